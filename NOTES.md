@@ -1,0 +1,38 @@
+# Notes
+
+## Open questions about the spec
+Each has the answer that the program uses until the owner gives another.
+
+1. **Which price?** The lowest at which the budget buys the most shares. The other common rule, the
+   lowest price that uses up the budget, lets one share offered at a huge price set everyone's
+   price. The spec gives no ceiling, so there is none: if the budget covers every offer at the
+   highest ask, that ask is the price.
+2. **Is the price revisited after withdrawals?** No, since the spec finds it first, and so the seed
+   can't move it. An offer can therefore set the price and then be withdrawn, which leaves the
+   company paying more than any actual seller asked, or leaves money unspent. An offer whose minimum
+   alone costs more than the budget at a price doesn't count toward that price.
+3. **Which small holdings qualify?** Those of fewer than 100 shares (the caller can change the
+   number), going by the register and not by the forms, and only if the whole holding is offered at
+   or below the price.
+4. **What if the small holdings alone cost more than the budget?** They are cut, withdrawn and drawn
+   among themselves, by the same rules as the other offers.
+5. **Who gets the shares that a withdrawal frees?** The offers that still stand. The draw only has
+   what is left once those are bought in full.
+
+## Rules that must always hold
+1. Every seller gets the same price, and never less than they asked.
+2. The company never spends more than its budget.
+3. A conditional offer sells at least its minimum, or nothing.
+4. Splitting a holding across several forms never earns small-holder priority.
+5. Every share offered is either bought or returned, and nobody sells more than they hold.
+6. Qualifying small holdings are bought first, and the other offers are cut in proportion.
+7. The same register, forms, terms and seed give the same result, in whatever order they are listed.
+
+## Other rules that a user would notice
+- A minimum is compared with the offer's proportional share rounded down, and all the offers that
+  fall short are withdrawn together.
+- A minimum belongs to its form, and not to the holder's forms taken together.
+- A minimum of 0 is the same as none.
+- Ids are compared exactly, so `Ann` and `ann` are two holders. Linking one person's accounts under
+  one id is the register's job. An id can't be empty, or begin or end with a space, since a stray
+  space would turn one holding into two.
