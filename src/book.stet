@@ -1,0 +1,84 @@
+// The register of who holds what, and the forms that holders have sent in.
+
+pub type Money = Decimal(2)
+pub type Price = Money where it > 0, "must be more than 0"
+pub type Shares = Int where it >= 0, "can't be negative"
+
+// A stray space would make one holding look like two smaller ones.
+pub type Id = Text
+  where not it.is_empty() and it == it.trim(), "can't be empty, or begin or end with a space"
+
+// One offer to sell.
+pub data Form {
+  id: Id,
+  holder: Id,
+  shares: Shares,
+  ask: Price,           // The lowest price that the holder will accept for a share.
+  minimum: Shares = 0,  // If it isn't 0, the form sells at least this many shares, or none.
+}
+
+pub table Refusal | message: LogLine {
+  too_many_shares | "the register has more shares than can be counted in 63 bits"
+  no_shares       | "the form offers no shares"
+  minimum_too_big | "the minimum is more than the shares offered"
+  repeated_form   | "an earlier form has the same id"
+  unknown_holder  | "the holder isn't in the register"
+  more_than_held  | "the holder's forms offer more shares than they hold"
+}
+
+type Account { held: Shares = 0, offered: Shares = 0 }
+
+pub type Book {
+  pub readonly forms: List<Form> = [],
+  accounts: Map<Text, Account> = Map(),
+  form_ids: Set<Text> = Set(),
+  total_held: Shares = 0,  // Since this fits in an Int, so does any total of the forms' shares.
+}
+  claim every form in @forms { form.minimum <= form.shares }
+  // Nobody offers more than they hold, however many forms they use.
+  claim every holder: Text {
+    shares_offered(@forms, holder) == account_of(@accounts, holder).offered
+      and shares_offered(@forms, holder) <= account_of(@accounts, holder).held
+  }
+
+pub spec fn shares_offered(forms: [Form], holder: Str) -> Int {
+  forms.sum(form => if form.holder == holder { form.shares } else { 0 })
+}
+
+fn account_of(accounts: Map<Text, Account>, holder: Str) -> Account {
+  accounts.get(holder) else Account {}
+}
+
+pub fn Book.new() -> Book { Book {} }
+
+// Returns all the shares that the register lists for this holder.
+pub fn Book.holding(self, holder: Str) -> Shares { account_of(@accounts, holder).held }
+
+// Adds a line of the register. A holder's lines add up to one holding.
+pub fn Book.add_holding(edit self, holder: Id, shares: Shares) {
+  claim if succeeds { @holding(holder) == (old self).holding(holder) + shares }
+  claim every other: Text {
+    other == holder or @holding(other) == (old self).holding(other)
+  }
+
+  claim if fails { identical(self, old self) }
+
+  @total_held = @total_held.checked_add(shares) else fail Refusal.too_many_shares
+  @accounts.get_or_insert(holder, Account {}).held += shares
+}
+
+// Adds a form, whose holder has to be in the register already. A refusal changes nothing.
+pub fn Book.add_form(edit self, take form: Form) {
+  claim if succeeds { @forms == old @forms + [old form] } else { identical(self, old self) }
+  claim every holder: Text { @holding(holder) == (old self).holding(holder) }
+
+  if form.shares == 0 { fail Refusal.no_shares }
+  if form.minimum > form.shares { fail Refusal.minimum_too_big }
+  if @form_ids.has(form.id) { fail Refusal.repeated_form }
+  edit account = @accounts.get(form.holder) else fail Refusal.unknown_holder
+  if form.shares > account.held - account.offered { fail Refusal.more_than_held }
+
+  account.offered += form.shares
+  @form_ids.add(form.id)
+  @forms.push(form)
+}
