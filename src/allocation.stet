@@ -5,12 +5,15 @@ import ./proration { prorate, share_of }
 pub type Status =
   | standing   // Its proportional share met its minimum, if it has one.
   | withdrawn  // Its proportional share fell below its minimum.
+  | drawn      // It was withdrawn, and the draw brought it back.
 
 pub data Award {
   status: Status,
   pro_rata: Shares,  // Its proportional share before any withdrawals, rounded down.
   sold: Shares,
 }
+
+pub spec fn total_sold(awards: [Award]) -> Int { awards.sum(award => award.sold) }
 
 // Whether an award is one that the form's holder agreed to.
 pub spec fn honors(award: Award, form: Form) -> Bool {
@@ -21,13 +24,36 @@ pub spec fn honors(award: Award, form: Form) -> Bool {
   }
 }
 
-// Returns an award for each form. The forms whose proportional share is below their minimum are
-// withdrawn, and all of `room` is shared among the others. That can only raise their shares, so no
-// more have to be withdrawn.
-pub fn cut(forms: [Form], room: Shares) -> List<Award> {
+// Whether `left` more shares couldn't buy anything else from this form.
+pub spec fn is_exhausted(award: Award, form: Form, left: Int) -> Bool {
+  left == 0
+    or if award.status is :withdrawn { form.minimum > left } else { award.sold == form.shares }
+}
+
+// Returns an award for each form. The forms have to be in the order of the draw.
+pub fn allocate(forms: [Form], room: Shares) -> List<Award> {
+  proved require every form in forms { form.minimum <= form.shares }
   claim result.size == forms.size
   claim every i, award in result { honors(award, forms[i]) }
-  claim result.sum(award => award.sold) <= room
+  claim total_sold(result) <= room
+  claim every i, award in result { is_exhausted(award, forms[i], room - total_sold(result)) }
+
+  var awards = cut(forms, room)
+  draw(forms, edit awards, room)
+  top_up(forms, edit awards, room)
+  awards
+}
+
+// The forms whose proportional share is below their minimum are
+// withdrawn, and all of `room` is shared among the others. That can only raise their shares, so no
+// more have to be withdrawn.
+fn cut(forms: [Form], room: Shares) -> List<Award> {
+  claim result.size == forms.size
+  claim every i, award in result { honors(award, forms[i]) }
+  claim total_sold(result) <= room
+  claim every i, award in result {
+    if award.status is :standing and total_sold(result) < room { award.sold == forms[i].shares }
+  }
 
   total = forms.sum(form => form.shares)
   pro_rata = forms.map(form => share_of(form.shares, total, room))
@@ -51,4 +77,55 @@ pub fn cut(forms: [Form], room: Shares) -> List<Award> {
     pro_rata: pro_rata[i],
     sold: sold[i],
   })
+}
+
+// Goes through the withdrawn forms in order, and buys the minimum of each one that still fits.
+fn draw(forms: [Form], edit awards: List<Award>, room: Shares) {
+  proved require awards.size == forms.size and total_sold(awards) <= room
+  proved require every i, award in awards { honors(award, forms[i]) }
+  proved require every form in forms { form.minimum <= form.shares }
+  claim awards.size == forms.size and total_sold(old awards) <= total_sold(awards) <= room
+  claim every i, award in awards {
+    honors(award, forms[i]) and if award.status is :standing { award == (old awards)[i] }
+  }
+
+  claim every i, award in awards {
+    if award.status is :withdrawn { forms[i].minimum > room - total_sold(awards) }
+  }
+
+  var left = room - awards.sum(award => award.sold)
+  for i, form in forms {
+    invariant awards.size == forms.size and left == room - total_sold(awards)
+    invariant every done in 0..i {
+      if awards[done].status is :withdrawn { forms[done].minimum > left }
+    }
+
+    if awards[i].status is :withdrawn and form.minimum <= left {
+      awards[i] = Award { ..awards[i], status: :drawn, sold: form.minimum }
+      left -= form.minimum
+    }
+  }
+}
+
+// Shares what's left after the draw among its winners, in proportion to what they haven't sold.
+fn top_up(forms: [Form], edit awards: List<Award>, room: Shares) {
+  proved require awards.size == forms.size and total_sold(awards) <= room
+  proved require every i, award in awards { honors(award, forms[i]) }
+  claim awards.size == forms.size and total_sold(old awards) <= total_sold(awards) <= room
+  claim every i, award in awards {
+    honors(award, forms[i])
+      and award.status == (old awards)[i].status
+      and award.sold >= (old awards)[i].sold
+  }
+
+  claim every i, award in awards {
+    if award.status is :drawn and total_sold(awards) < room { award.sold == forms[i].shares }
+  }
+
+  unsold: List<Shares> = List.filled_by(forms.size, i => {
+    if awards[i].status is :drawn { forms[i].shares - awards[i].sold } else { 0 }
+  })
+
+  extra = prorate(unsold, room - awards.sum(award => award.sold))
+  for i, edit award in awards { award.sold += extra[i] }
 }
