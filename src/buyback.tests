@@ -1,0 +1,70 @@
+import ./book { Id }
+
+fn offer(holder: Id, shares: Shares, ask: Price = 10, minimum: Shares = 0) -> Form {
+  Form { id: holder, holder, shares, ask, minimum }
+}
+
+// Each holder holds what they offer, and whatever `kept` lists for them.
+fn book_of(forms: [Form], kept: [(Id, Shares)] = []) -> Book {
+  var book = Book()
+  for (holder, shares) in kept { book.add_holding(holder, shares) }
+  for position, form in forms {
+    book.add_holding(form.holder, form.shares)
+    book.add_form(Form { ..form, id: "{position}" })
+  }
+
+  book
+}
+
+fn sales(book: Book, budget: Budget, seed: Int = 1) -> List<(Outcome, Int)> {
+  settle(book, Terms { budget, seed }).lines.map(line => (line.outcome, line.sold))
+}
+
+test "everyone who sells is paid one price, and the rest is returned" {
+  book = book_of([offer("ann", 100, 9), offer("bob", 500, 11), offer("cy", 300, 10.50)])
+  settlement = settle(book, Terms { budget: 2110, seed: 1 })
+  expect settlement.price == 10.50
+  expect settlement.lines.map(line => (line.sold, line.returned, line.paid))
+    == [(50, 50, 525), (0, 500, 0), (150, 150, 1575)]
+  expect settlement.bought() == 200 and settlement.spent() == 2100
+}
+
+test "each condition's effect is reported" {
+  book = book_of([
+    offer("ann", 100),
+    offer("bob", 100, minimum: 50),
+    offer("cy", 300, minimum: 300),
+    offer("dee", 500, minimum: 451),
+    offer("eve", 100, ask: 11, minimum: 1),
+    offer("flo", 400, minimum: 240),
+  ])
+  expect sales(book, 4500) == [
+    (:accepted, 100),
+    (:minimum_met, 100),
+    (:withdrawn, 0),
+    (:unaffordable, 0),
+    (:above_price, 0),
+    (:drawn, 250),
+  ]
+  expect settle(book, Terms { budget: 4500, seed: 1 }).lines.map(line => line.pro_rata)
+    == [50, 50, 150, 0, 0, 200]
+}
+
+test "the seed picks between two offers that can't both fit" {
+  book = book_of([offer("ann", 100, minimum: 100), offer("bob", 100, minimum: 100)])
+  results = Set.of(List.filled_by(20, seed => sales(book, 1500, seed).map(sale => sale.1)))
+  expect results.keys().sorted() == [[0, 100], [100, 0]]
+}
+
+test "everything is returned if nothing can be bought" {
+  book = book_of([offer("ann", 100)])
+  expect settle(book, Terms { budget: 9.99, seed: 1 }).price is none
+  expect sales(book, 9.99) == [(:unaffordable, 0)]
+  expect settle(Book(), Terms { budget: 10, seed: 1 }) == Settlement { price: none, lines: [] }
+}
+
+test "the largest budget and holdings don't overflow" {
+  half = Int.max_value() / 2
+  book = book_of([offer("ann", half, 0.02), offer("bob", half, 0.02)])
+  expect sales(book, Money.units(2 * (half - 1))) == [(:accepted, half / 2), (:accepted, half / 2)]
+}
