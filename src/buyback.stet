@@ -3,8 +3,16 @@ import ./allocation { Award, allocate }
 import ./book { Book, Form, Money, Price, Shares }
 import ./lottery { Entry, draw_order }
 import ./pricing { Budget, can_sell, capacity, find_price }
+import ./priority { small_holders }
 
-pub data Terms { budget: Budget, seed: Int }
+pub const default_small_below = 100  // The usual size of a round lot.
+
+pub data Terms {
+  budget: Budget,
+  seed: Int,
+  // A holding is small if it has fewer shares than this.
+  small_below: Shares = default_small_below,
+}
 
 pub type Outcome =
   | above_price   // It asked more than the purchase price.
@@ -19,6 +27,7 @@ pub data Line {
   position: Int,  // The form's position in the book.
   form: Form,
   outcome: Outcome,
+  has_priority: Bool,
   // Its proportional share before any withdrawals, which its minimum had to meet.
   pro_rata: Shares,
   sold: Shares,
@@ -43,7 +52,7 @@ pub fn settle(book: Book, terms: Terms) -> Settlement {
   entries = draw_order(book.forms, terms.seed)
   price = find_price(book.forms, terms.budget)
   var lines = if price is some(found) {
-    buy_at(found, entries, terms)
+    buy_at(found, entries, terms.budget, small_holders(book, terms.small_below, found))
   } else {
     entries.map(entry => returned_line(entry, :unaffordable))
   }
@@ -63,21 +72,28 @@ pub spec fn keeps_promises(line: Line, price: Price?) -> Bool {
     }
 }
 
-fn buy_at(price: Price, entries: [Entry], terms: Terms) -> List<Line> {
-  inside = entries.filter(entry => can_sell(entry.form, terms.budget, price))
-  outside = entries.filter(entry => not can_sell(entry.form, terms.budget, price))
-  buy_from(inside, capacity(terms.budget, price), price) + outside.map(entry => {
+fn buy_at(price: Price, entries: [Entry], budget: Budget, small: Set<Text>) -> List<Line> {
+  inside = entries.filter(entry => can_sell(entry.form, budget, price))
+  outside = entries.filter(entry => not can_sell(entry.form, budget, price))
+  buy_small_first(inside, capacity(budget, price), price, small) + outside.map(entry => {
     returned_line(entry, if entry.form.ask > price { :above_price } else { :unaffordable })
   })
 }
 
-// Buys up to `room` shares from forms of equal rank.
-fn buy_from(entries: [Entry], room: Shares, price: Price) -> List<Line> {
-  awards = allocate(entries.map(entry => entry.form), room)
-  List.filled_by(entries.size, i => awarded_line(entries[i], awards[i], price))
+fn buy_small_first(entries: [Entry], room: Shares, price: Price, small: Set<Text>) -> List<Line> {
+  favored = entries.filter(entry => small.has(entry.form.holder))
+  others = entries.filter(entry => not small.has(entry.form.holder))
+  first = buy_from(favored, room, price, has_priority: true)
+  first + buy_from(others, room - first.sum(line => line.sold), price, has_priority: false)
 }
 
-fn awarded_line(entry: Entry, award: Award, price: Price) -> Line {
+// Buys up to `room` shares from forms of equal rank.
+fn buy_from(entries: [Entry], room: Shares, price: Price, has_priority: Bool) -> List<Line> {
+  awards = allocate(entries.map(entry => entry.form), room)
+  List.filled_by(entries.size, i => awarded_line(entries[i], awards[i], price, has_priority))
+}
+
+fn awarded_line(entry: Entry, award: Award, price: Price, has_priority: Bool) -> Line {
   Line {
     position: entry.position,
     form: entry.form,
@@ -86,6 +102,7 @@ fn awarded_line(entry: Entry, award: Award, price: Price) -> Line {
       :drawn => :drawn
       :withdrawn => :withdrawn
     },
+    has_priority,
     pro_rata: award.pro_rata,
     sold: award.sold,
     returned: entry.form.shares - award.sold,
@@ -98,6 +115,7 @@ fn returned_line(entry: Entry, outcome: Outcome) -> Line {
     position: entry.position,
     form: entry.form,
     outcome,
+    has_priority: false,
     pro_rata: 0,
     sold: 0,
     returned: entry.form.shares,

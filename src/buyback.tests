@@ -68,3 +68,47 @@ test "the largest budget and holdings don't overflow" {
   book = book_of([offer("ann", half, 0.02), offer("bob", half, 0.02)])
   expect sales(book, Money.units(2 * (half - 1))) == [(:accepted, half / 2), (:accepted, half / 2)]
 }
+
+fn priorities(book: Book, small_below: Shares = 100) -> List<Bool> {
+  settle(book, Terms { budget: 2000, seed: 1, small_below }).lines.map(line => line.has_priority)
+}
+
+test "a small holding is bought in full before the others are cut" {
+  book = book_of([offer("ann", 100), offer("bob", 99), offer("cy", 300)])
+  expect sales(book, 1990) == [(:accepted, 25), (:accepted, 99), (:accepted, 75)]
+  expect priorities(book) == [false, true, false]
+  expect priorities(book, small_below: 101) == [true, true, false]
+  expect priorities(book, small_below: 0) == [false, false, false]
+}
+
+test "splitting a large holding doesn't earn priority, and splitting a small one doesn't lose it" {
+  book = book_of([offer("ann", 50), offer("ann", 50), offer("bob", 40), offer("bob", 40)])
+  expect priorities(book) == [false, false, true, true]
+}
+
+test "only a whole holding, offered at or below the price, has priority" {
+  forms = [
+    offer("ann", 50),
+    offer("bob", 50),
+    offer("cy", 50),
+    offer("cy", 1, ask: 99),
+    offer("dee", 900),
+  ]
+  expect priorities(book_of(forms, kept: [("ann", 1), ("bob", 5000)])).all(has => not has)
+}
+
+test "a holding split into single shares sells what it would on one form" (seed: Int) {
+  whole = sales(book_of([offer("bob", 333), offer("ann", 100)]), 2600, seed)
+  split = sales(book_of([offer("bob", 333)] + List.filled(100, offer("ann", 1))), 2600, seed)
+  expect split[1..].sum(sale => sale.1) == whole[1].1
+}
+
+test "small holdings that cost more than the budget are cut among themselves" {
+  book = book_of([offer("ann", 90), offer("bob", 30), offer("cy", 500)])
+  expect sales(book, 400) == [(:accepted, 30), (:accepted, 10), (:accepted, 0)]
+}
+
+test "what small holders can't use goes to the others" {
+  book = book_of([offer("ann", 90, minimum: 90), offer("bob", 30), offer("cy", 500)])
+  expect sales(book, 1000) == [(:withdrawn, 0), (:accepted, 30), (:accepted, 70)]
+}
