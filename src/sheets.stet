@@ -1,0 +1,88 @@
+// Reads the register and the forms from CSV, and writes a settlement as CSV.
+import csv
+import ./book { Book, Form, Id, Money, Price, Refusal, Shares }
+import ./buyback { Outcome, Settlement }
+
+pub data SheetError { message: Text }
+
+data HoldingRow { holder: Id, shares: Shares }
+HoldingRow is csv.Csv
+
+// The minimum's column has to be there, or a misspelled heading would drop every condition.
+data FormRow { form: Id, holder: Id, shares: Shares, ask: Price, minimum: Shares? }
+FormRow is csv.Csv
+
+data ResultRow {
+  form: Text,
+  holder: Text,
+  priority: Bool,
+  minimum: Shares?,
+  pro_rata: Shares,
+  outcome: Outcome,
+  sold: Shares,
+  returned: Shares,
+  price: Price?,
+  paid: Money,
+}
+
+ResultRow is csv.Csv
+
+pub fn read_register(text: Str, edit book: Book) {
+  each_row<HoldingRow>(text, row => book.add_holding(row.holder, row.shares))
+}
+
+pub fn read_forms(text: Str, edit book: Book) {
+  each_row<FormRow>(text, row => book.add_form(Form {
+    id: row.form,
+    holder: row.holder,
+    shares: row.shares,
+    ask: row.ask,
+    minimum: row.minimum else 0,
+  }))
+}
+
+fn each_row<Row: csv.Csv + Owned>(text: Str, add: fn(Row) fails Refusal) {
+  {
+    var reader = csv.named_reader(text, ',')
+    for column in csv.column_names<Row>() {
+      if not reader.names.has(column) {
+        fail SheetError { message: "there's no column called {column}" }
+      }
+    }
+
+    while reader.next() {
+      add(reader.decode<Row>()) catch Refusal(refusal) {
+        fail SheetError { message: "{refusal.message}, on line {reader.line}" }
+      }
+    }
+  } catch e {
+    fail match e {
+      SheetError(error) => error
+      csv.ParseError(error) => SheetError { message: "{error}" }
+      csv.RecordError(error) => SheetError { message: "{error}" }
+    }
+  }
+}
+
+pub fn write_settlement(settlement: Settlement) -> Text {
+  var writer = csv.Writer.for_people(',', [:general, :general], line_ending: :lf)
+  writer.write_header<ResultRow>()
+  for line in settlement.lines {
+    writer.write_record(ResultRow {
+      form: line.form.id,
+      holder: line.form.holder,
+      priority: line.has_priority,
+      minimum: if line.form.minimum > 0 { line.form.minimum } else { none },
+      pro_rata: line.pro_rata,
+      outcome: line.outcome,
+      sold: line.sold,
+      returned: line.returned,
+      price: if line.sold > 0 { settlement.price } else { none },
+      paid: line.paid,
+    }) catch e {
+      panic("every field of a result can be written: {e}")
+    }
+  }
+
+  writer.take_text()
+}

@@ -1,0 +1,48 @@
+import ./buyback { Terms, settle }
+
+fn book_with(forms: Str) -> Book {
+  var book = Book()
+  read_register("holder,name,shares\r\nann,\"Lee, Ann\",60\r\nann,Ann Lee,70\r\n", edit book)
+  read_forms(forms, edit book)
+  book
+}
+
+fn complaint(forms: Str) -> Text {
+  _ = book_with(forms) catch e { return e.message }
+  "nothing"
+}
+
+const header = "form,holder,shares,ask,minimum\n"
+
+test "columns are found by name, and a blank minimum is none" {
+  book = book_with("minimum,ask,shares,holder,form\n,9.5,100,ann,a\n20,10,30,ann,b\n")
+  expect book.holding("ann") == 130
+  expect book.forms == [
+    Form { id: "a", holder: "ann", shares: 100, ask: 9.50 },
+    Form { id: "b", holder: "ann", shares: 30, ask: 10, minimum: 20 },
+  ]
+}
+
+test "a missing column is refused, even if there are no rows" {
+  expect complaint("form,holder,shares,ask,minimun\na,ann,1,1,1\n")
+    == "there's no column called minimum"
+  expect complaint("") == "there's no column called form"
+  expect complaint(header) == "nothing"
+}
+
+test "a bad row is refused, with its line" {
+  (row, reason) = each(
+    ("b,ann,31,1,", "the holder's forms offer more shares than they hold"),
+    ("b,ann,1,1.005,", "ask: must be a number with at most 2 decimal places"),
+    ("b,ann,1,0,", "ask: must be more than 0"),
+    ("b,ann,-1,1,", "shares: can't be negative"),
+    ("b,ann ,1,1,", "holder: can't be empty, or begin or end with a space"),
+    ("b,ann,1,1", "a row has a different number of cells than the header"),
+  )
+  expect complaint("{header}a,ann,100,1,\n{row}\n") == "{reason}, on line 3"
+}
+
+test "an id can't run as a formula in a spreadsheet" {
+  settlement = settle(book_with("{header}=1+1,ann,5,2,\n"), Terms { budget: 10, seed: 1 })
+  expect write_settlement(settlement).lines()[1].starts_with(`"'=1+1",`)
+}
