@@ -3,7 +3,7 @@ import ./allocation { Award, allocate }
 import ./book { Book, Form, Money, Price, Shares }
 import ./lottery { Entry, draw_order }
 import ./pricing { Budget, can_sell, capacity, find_price }
-import ./priority { small_holders }
+import ./priority { qualifies, small_holders }
 
 pub const default_small_below = 100  // The usual size of a round lot.
 
@@ -49,6 +49,20 @@ pub fn settle(book: Book, terms: Terms) -> Settlement {
   claim every line in result.lines { keeps_promises(line, result.price) }
   claim result.lines.sum(line => line.paid.units) <= terms.budget.units
 
+  // However a large holding is split, none of it has priority.
+  claim every line in result.lines {
+    if line.has_priority { book.holding(line.form.holder) < terms.small_below }
+  }
+
+  claim every line in result.lines {
+    line.has_priority
+      == (result.price is some(price)
+        and can_sell(line.form, terms.budget, price)
+        and qualifies(book, line.form.holder, terms.small_below, price))
+  }
+
+  claim serves_priority_first(result.lines)
+
   entries = draw_order(book.forms, terms.seed)
   price = find_price(book.forms, terms.budget)
   var lines = if price is some(found) {
@@ -57,7 +71,15 @@ pub fn settle(book: Book, terms: Terms) -> Settlement {
     entries.map(entry => returned_line(entry, :unaffordable))
   }
 
+  prove answers(lines, entries) by {
+    if price is none {
+      prove lines.map(line => line.form) == entries.map(entry => entry.form)
+    }
+  }
+
+  spec unsorted = lines
   lines.sort_by_int(line => line.position)
+  proof permutation_map(lines, unsorted, line => line.form)
   Settlement { price, lines }
 }
 
@@ -72,23 +94,94 @@ pub spec fn keeps_promises(line: Line, price: Price?) -> Bool {
     }
 }
 
+// If anyone without priority sells, each form with priority sold in full or missed its minimum.
+pub spec fn serves_priority_first(lines: [Line]) -> Bool {
+  (every line in lines { line.has_priority or line.sold == 0 }) or every line in lines {
+    if line.has_priority { line.returned == 0 or line.outcome is :withdrawn }
+  }
+}
+
+spec fn answers(lines: [Line], entries: [Entry]) -> Bool {
+  is_permutation(lines.map(line => line.form), entries.map(entry => entry.form))
+}
+
+// Answering the entries that pass a test, and then those that don't, answers them all.
+proof fn both_parts_answer(entries: [Entry], passes: fn(Entry) -> Bool, a: [Line], b: [Line]) {
+  require answers(a, entries.filter(entry => passes(entry)))
+  require answers(b, entries.filter(entry => not passes(entry)))
+  claim answers(a + b, entries)
+
+  parts = entries.filter(entry => passes(entry)) + entries.filter(entry => not passes(entry))
+  permutation_partition(entries, entry => passes(entry), entry => not passes(entry))
+  permutation_map(parts, entries, entry => entry.form)
+  prove (a + b).map(line => line.form) == a.map(line => line.form) + b.map(line => line.form)
+  prove parts.map(entry => entry.form)
+    == entries.filter(entry => passes(entry)).map(entry => entry.form)
+      + entries.filter(entry => not passes(entry)).map(entry => entry.form)
+  prove answers(a + b, parts)
+}
+
 fn buy_at(price: Price, entries: [Entry], budget: Budget, small: Set<Text>) -> List<Line> {
+  proved require every entry in entries { entry.form.minimum <= entry.form.shares }
+  claim answers(result, entries) and serves_priority_first(result)
+  claim result.sum(line => line.paid.units) <= budget.units
+  claim every line in result {
+    keeps_promises(line, price)
+      and line.has_priority == (can_sell(line.form, budget, price) and small.has(line.form.holder))
+  }
+
   inside = entries.filter(entry => can_sell(entry.form, budget, price))
   outside = entries.filter(entry => not can_sell(entry.form, budget, price))
-  buy_small_first(inside, capacity(budget, price), price, small) + outside.map(entry => {
+  considered = buy_small_first(inside, capacity(budget, price), price, small)
+  returned = outside.map(entry => {
     returned_line(entry, if entry.form.ask > price { :above_price } else { :unaffordable })
   })
+
+  prove returned.map(line => line.form) == outside.map(entry => entry.form)
+  proof both_parts_answer(
+    entries,
+    entry => can_sell(entry.form, budget, price),
+    considered,
+    returned,
+  )
+  considered + returned
 }
 
 fn buy_small_first(entries: [Entry], room: Shares, price: Price, small: Set<Text>) -> List<Line> {
+  proved require every entry in entries {
+    entry.form.minimum <= entry.form.shares and entry.form.ask <= price
+  }
+
+  claim answers(result, entries) and serves_priority_first(result)
+  claim result.sum(line => line.paid.units) <= room * price.units
+  claim every line in result {
+    keeps_promises(line, price) and line.has_priority == small.has(line.form.holder)
+  }
+
   favored = entries.filter(entry => small.has(entry.form.holder))
   others = entries.filter(entry => not small.has(entry.form.holder))
   first = buy_from(favored, room, price, has_priority: true)
-  first + buy_from(others, room - first.sum(line => line.sold), price, has_priority: false)
+  rest = buy_from(others, room - first.sum(line => line.sold), price, has_priority: false)
+  proof both_parts_answer(entries, entry => small.has(entry.form.holder), first, rest)
+  first + rest
 }
 
 // Buys up to `room` shares from forms of equal rank.
 fn buy_from(entries: [Entry], room: Shares, price: Price, has_priority: Bool) -> List<Line> {
+  proved require every entry in entries {
+    entry.form.minimum <= entry.form.shares and entry.form.ask <= price
+  }
+
+  claim result.map(line => line.form) == entries.map(entry => entry.form)
+  claim every line in result {
+    keeps_promises(line, price) and line.has_priority == has_priority
+  }
+
+  claim result.sum(line => line.sold) <= room
+  claim result.sum(line => line.paid.units) == result.sum(line => line.sold) * price.units
+  claim result.sum(line => line.sold) == room
+    or every line in result { line.returned == 0 or line.outcome is :withdrawn }
+
   awards = allocate(entries.map(entry => entry.form), room)
   List.filled_by(entries.size, i => awarded_line(entries[i], awards[i], price, has_priority))
 }

@@ -14,7 +14,12 @@ pub fn small_holders(book: Book, small_below: Shares, price: Price) -> Set<Text>
   }
 
   var offered = Map<Text, Int>()
-  for form in book.forms.filter(form => form.ask <= price) {
+  forms = book.forms.filter(form => form.ask <= price)
+  for at, form in forms {
+    invariant every holder: Text {
+      (offered.get(holder) else 0) == shares_offered(forms[..at], holder)
+    }
+
     offered.get_or_insert(form.holder, 0) += form.shares
   }
 
