@@ -2,7 +2,7 @@
 import ./allocation { Award, allocate }
 import ./book { Book, Form, Money, Price, Shares }
 import ./lottery { Entry, draw_order }
-import ./pricing { Budget, can_sell, capacity, find_price }
+import ./pricing { Budget, can_sell, capacity, find_price, is_no_better }
 import ./priority { qualifies, small_holders }
 
 pub const default_small_below = 100  // The usual size of a round lot.
@@ -48,6 +48,10 @@ pub fn settle(book: Book, terms: Terms) -> Settlement {
   claim is_permutation(result.lines.map(line => line.form), book.forms)
   claim every line in result.lines { keeps_promises(line, result.price) }
   claim result.lines.sum(line => line.paid.units) <= terms.budget.units
+
+  claim every other: Int {
+    is_no_better(book.forms, terms.budget.units, other, result.price)
+  }
 
   // However a large holding is split, none of it has priority.
   claim every line in result.lines {
