@@ -67,6 +67,15 @@ pub fn settle(book: Book, terms: Terms) -> Settlement {
 
   claim serves_priority_first(result.lines)
 
+  // The money that's left couldn't buy anything more at this price.
+  claim if result.price is some(price) {
+    every line in result.lines {
+      if can_sell(line.form, terms.budget, price) {
+        has_no_more_to_sell(line, capacity(terms.budget, price) - shares_sold(result.lines))
+      }
+    }
+  }
+
   entries = draw_order(book.forms, terms.seed)
   price = find_price(book.forms, terms.budget)
   var lines = if price is some(found) {
@@ -105,6 +114,13 @@ pub spec fn serves_priority_first(lines: [Line]) -> Bool {
   }
 }
 
+pub spec fn shares_sold(lines: [Line]) -> Int { lines.sum(line => line.sold) }
+
+// Whether room for `left` more shares would be of no use to this form.
+pub spec fn has_no_more_to_sell(line: Line, left: Int) -> Bool {
+  left == 0 or line.returned == 0 or (line.sold == 0 and line.form.minimum > left)
+}
+
 spec fn answers(lines: [Line], entries: [Entry]) -> Bool {
   is_permutation(lines.map(line => line.form), entries.map(entry => entry.form))
 }
@@ -129,6 +145,12 @@ fn buy_at(price: Price, entries: [Entry], budget: Budget, small: Set<Text>) -> L
   proved require every entry in entries { entry.form.minimum <= entry.form.shares }
   claim answers(result, entries) and serves_priority_first(result)
   claim result.sum(line => line.paid.units) <= budget.units
+  claim every line in result {
+    if can_sell(line.form, budget, price) {
+      has_no_more_to_sell(line, capacity(budget, price) - shares_sold(result))
+    }
+  }
+
   claim every line in result {
     keeps_promises(line, price)
       and line.has_priority == (can_sell(line.form, budget, price) and small.has(line.form.holder))
@@ -158,6 +180,7 @@ fn buy_small_first(entries: [Entry], room: Shares, price: Price, small: Set<Text
 
   claim answers(result, entries) and serves_priority_first(result)
   claim result.sum(line => line.paid.units) <= room * price.units
+  claim every line in result { has_no_more_to_sell(line, room - shares_sold(result)) }
   claim every line in result {
     keeps_promises(line, price) and line.has_priority == small.has(line.form.holder)
   }
@@ -181,9 +204,10 @@ fn buy_from(entries: [Entry], room: Shares, price: Price, has_priority: Bool) ->
     keeps_promises(line, price) and line.has_priority == has_priority
   }
 
-  claim result.sum(line => line.sold) <= room
-  claim result.sum(line => line.paid.units) == result.sum(line => line.sold) * price.units
-  claim result.sum(line => line.sold) == room
+  claim shares_sold(result) <= room
+  claim every line in result { has_no_more_to_sell(line, room - shares_sold(result)) }
+  claim result.sum(line => line.paid.units) == shares_sold(result) * price.units
+  claim shares_sold(result) == room
     or every line in result { line.returned == 0 or line.outcome is :withdrawn }
 
   awards = allocate(entries.map(entry => entry.form), room)
