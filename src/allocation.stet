@@ -62,7 +62,11 @@ fn cut(forms: [Form], room: Shares) -> List<Award> {
   })
 
   sold = prorate(standing, room)
+
+  // The same room is shared among fewer shares, so a form that met its minimum still does.
   prove standing.sum() <= total
+
+  // Rounding can't undo that, as `pro_rata` was rounded down.
   prove every i in 0..forms.size {
     if pro_rata[i] >= forms[i].minimum { sold[i] >= pro_rata[i] }
   } by {
@@ -96,9 +100,6 @@ fn draw(forms: [Form], edit awards: List<Award>, room: Shares) {
   var left = room - awards.sum(award => award.sold)
   for i, form in forms {
     invariant awards.size == forms.size and left == room - total_sold(awards)
-    invariant every done in 0..i {
-      if awards[done].status is :withdrawn { forms[done].minimum > left }
-    }
 
     if awards[i].status is :withdrawn and form.minimum <= left {
       awards[i] = Award { ..awards[i], status: :drawn, sold: form.minimum }

@@ -1,4 +1,6 @@
 // The library's entry point. Fill a `book.Book` with holdings and forms, and pass it to `settle`.
+part proofs/buyback
+
 import ./allocation { Award, allocate }
 import ./book { Book, Form, Money, Price, Shares }
 import ./lottery { Entry, draw_order }
@@ -43,6 +45,7 @@ pub data Settlement {
 pub fn Settlement.bought(self) -> Int { @lines.sum(line => line.sold) }
 pub fn Settlement.spent(self) -> Money { @lines.sum(line => line.paid) }
 
+// Decides what the company buys from each form. README.md gives the procedure.
 pub fn settle(book: Book, terms: Terms) -> Settlement {
   // Every form is answered once.
   claim is_permutation(result.lines.map(line => line.form), book.forms)
@@ -90,9 +93,7 @@ pub fn settle(book: Book, terms: Terms) -> Settlement {
     }
   }
 
-  spec unsorted = lines
   lines.sort_by_int(line => line.position)
-  proof permutation_map(lines, unsorted, line => line.form)
   Settlement { price, lines }
 }
 
@@ -119,26 +120,6 @@ pub spec fn shares_sold(lines: [Line]) -> Int { lines.sum(line => line.sold) }
 // Whether room for `left` more shares would be of no use to this form.
 pub spec fn has_no_more_to_sell(line: Line, left: Int) -> Bool {
   left == 0 or line.returned == 0 or (line.sold == 0 and line.form.minimum > left)
-}
-
-spec fn answers(lines: [Line], entries: [Entry]) -> Bool {
-  is_permutation(lines.map(line => line.form), entries.map(entry => entry.form))
-}
-
-// Answering the entries that pass a test, and then those that don't, answers them all.
-proof fn both_parts_answer(entries: [Entry], passes: fn(Entry) -> Bool, a: [Line], b: [Line]) {
-  require answers(a, entries.filter(entry => passes(entry)))
-  require answers(b, entries.filter(entry => not passes(entry)))
-  claim answers(a + b, entries)
-
-  parts = entries.filter(entry => passes(entry)) + entries.filter(entry => not passes(entry))
-  permutation_partition(entries, entry => passes(entry), entry => not passes(entry))
-  permutation_map(parts, entries, entry => entry.form)
-  prove (a + b).map(line => line.form) == a.map(line => line.form) + b.map(line => line.form)
-  prove parts.map(entry => entry.form)
-    == entries.filter(entry => passes(entry)).map(entry => entry.form)
-      + entries.filter(entry => not passes(entry)).map(entry => entry.form)
-  prove answers(a + b, parts)
 }
 
 fn buy_at(price: Price, entries: [Entry], budget: Budget, small: Set<Text>) -> List<Line> {

@@ -1,10 +1,16 @@
 // Finds the purchase price.
+part proofs/pricing
+
 import ./book { Form, Money, Price, Shares }
 
 pub type Budget = Money where it >= 0, "can't be negative"
 
 // Returns how many whole shares the budget pays for.
-pub fn capacity(budget: Budget, price: Price) -> Shares { budget.units / price.units }
+pub fn capacity(budget: Budget, price: Price) -> Shares {
+  claim result * price.units <= budget.units < (result + 1) * price.units
+
+  budget.units / price.units
+}
 
 // Whether a form could sell anything at this price, if it were the only one.
 pub fn can_sell(form: Form, budget: Budget, price: Price) -> Bool {
@@ -89,7 +95,6 @@ pub fn find_price(forms: [Form], budget: Budget) -> Price? {
 
     while next < steps.size and steps[next].above < ask.units {
       invariant 0 <= next <= steps.size and supply == steps[..next].sum(step => step.shares)
-      invariant every step in steps[..next] { step.above < ask.units }
 
       supply += steps[next].shares
       next += 1
@@ -103,42 +108,9 @@ pub fn find_price(forms: [Form], budget: Budget) -> Price? {
     }
   }
 
-  prove every form in forms { is_no_better(forms, budget.units, form.ask.units, best) }
   prove every other: Int { is_no_better(forms, budget.units, other, best) } by {
     asks_are_enough(forms, budget.units, other, best)
   }
 
   best
-}
-
-// A price that nobody asked buys no more than one that's a cent lower.
-proof fn asks_are_enough(forms: [Form], budget: Int, other: Int, chosen: Price?) {
-  require budget >= 0, if chosen is some(price) { buyable_at(forms, budget, price.units) > 0 }
-  require every form in forms { is_no_better(forms, budget, form.ask.units, chosen) }
-  claim is_no_better(forms, budget, other, chosen)
-  decreases other
-
-  if other > 0 and every form in forms { form.ask.units != other } {
-    asks_are_enough(forms, budget, other - 1, chosen)
-    prove every form in forms {
-      if is_on_offer(form, budget, other) { is_on_offer(form, budget, other - 1) }
-    }
-
-    prove 0 <= supply_at(forms, budget, other) <= supply_at(forms, budget, other - 1)
-    prove if other == 1 {
-      supply_at(forms, budget, other) == 0
-    } else {
-      budget / other <= budget / (other - 1)
-    }
-  }
-}
-
-proof fn level_is_prefix(steps: [Step], count: Int, price: Int) {
-  require 0 <= count <= steps.size
-  require every i, step in steps { (i < count) == (step.above < price) }
-  claim level_at(steps, price) == steps[..count].sum(step => step.shares)
-
-  prove steps == steps[..count] + steps[count..]
-  prove level_at(steps[..count], price) == steps[..count].sum(step => step.shares)
-  prove level_at(steps[count..], price) == 0
 }

@@ -38,9 +38,6 @@ pub fn prorate(requests: [Shares], room: Shares) -> List<Shares> {
   for at, request in requests {
     invariant grants.size == at and 0 <= carry < total
     invariant grants.sum() * total + carry == requests[..at].sum() * room
-    invariant every i, granted in grants {
-      granted <= requests[i] and (granted - 1) * total < requests[i] * room < (granted + 1) * total
-    }
 
     due = i128(request) * room + carry
     grants.push(Int(due / total))
