@@ -19,7 +19,7 @@ pub data Terms {
 pub type Outcome =
   | above_price   // It asked more than the purchase price.
   | unaffordable  // The whole budget couldn't pay for its minimum, or for even one share.
-  | accepted      // It has no minimum, and sold its proportional share, which may round to 0.
+  | accepted      // It has no minimum, and sold at least `pro_rata`, which may be 0.
   | minimum_met   // Its proportional share met its minimum.
   | drawn         // It was withdrawn, and the draw brought it back.
   | withdrawn     // Its proportional share fell below its minimum, and the draw didn't take it.
