@@ -3,7 +3,7 @@ part proofs/buyback
 
 import ./allocation { Award, allocate }
 import ./book { Book, Form, Money, Price, Shares }
-import ./lottery { Entry, draw_order }
+import ./lottery { Entry, draw_order, numbered }
 import ./pricing { Budget, can_sell, capacity, find_price, is_no_better }
 import ./priority { qualifies, small_holders }
 
@@ -47,8 +47,9 @@ pub fn Settlement.spent(self) -> Money { @lines.sum(line => line.paid) }
 
 // Decides what the company buys from each form. README.md gives the procedure.
 pub fn settle(book: Book, terms: Terms) -> Settlement {
-  // Every form is answered once.
-  claim is_permutation(result.lines.map(line => line.form), book.forms)
+  // Every form is answered once, in the book's order.
+  claim result.lines.size == book.forms.size
+  claim every i, line in result.lines { line.position == i and line.form == book.forms[i] }
   claim every line in result.lines { keeps_promises(line, result.price) }
   claim result.lines.sum(line => line.paid.units) <= terms.budget.units
 
@@ -88,12 +89,11 @@ pub fn settle(book: Book, terms: Terms) -> Settlement {
   }
 
   prove answers(lines, entries) by {
-    if price is none {
-      prove lines.map(line => line.form) == entries.map(entry => entry.form)
-    }
+    if price is none { prove lines.map(entry_of) == entries }
   }
 
   lines.sort_by_int(line => line.position)
+  proof sorting_restores_order(lines, numbered(book.forms))
   Settlement { price, lines }
 }
 
@@ -144,7 +144,7 @@ fn buy_at(price: Price, entries: [Entry], budget: Budget, small: Set<Text>) -> L
     returned_line(entry, if entry.form.ask > price { :above_price } else { :unaffordable })
   })
 
-  prove returned.map(line => line.form) == outside.map(entry => entry.form)
+  prove returned.map(entry_of) == outside
   proof both_parts_answer(
     entries,
     entry => can_sell(entry.form, budget, price),
@@ -180,7 +180,7 @@ fn buy_from(entries: [Entry], room: Shares, price: Price, has_priority: Bool) ->
     entry.form.minimum <= entry.form.shares and entry.form.ask <= price
   }
 
-  claim result.map(line => line.form) == entries.map(entry => entry.form)
+  claim result.map(entry_of) == entries
   claim every line in result {
     keeps_promises(line, price) and line.has_priority == has_priority
   }
