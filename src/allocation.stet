@@ -15,12 +15,12 @@ pub data Award {
 
 pub spec fn total_sold(awards: [Award]) -> Int { awards.sum(award => award.sold) }
 
-// Whether an award is one that the form's holder agreed to.
+// Whether an award is one that the form's holder agreed to, and its status is true of it.
 pub spec fn honors(award: Award, form: Form) -> Bool {
-  if award.status is :withdrawn {
-    award.sold == 0
-  } else {
-    form.minimum <= award.sold <= form.shares
+  match award.status {
+    :standing => form.minimum <= award.pro_rata <= award.sold <= form.shares
+    :withdrawn => award.pro_rata < form.minimum and award.sold == 0
+    :drawn => award.pro_rata < form.minimum <= award.sold <= form.shares
   }
 }
 

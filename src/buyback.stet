@@ -1,10 +1,10 @@
 // The library's entry point. Fill a `book.Book` with holdings and forms, and pass it to `settle`.
-part proofs/buyback
+part rules, proofs/buyback
 
 import ./allocation { Award, allocate }
 import ./book { Book, Form, Money, Price, Shares }
 import ./lottery { Entry, draw_order, numbered }
-import ./pricing { Budget, can_sell, capacity, find_price, is_no_better }
+import ./pricing { Budget, can_sell, capacity, find_price, is_no_better, is_on_offer }
 import ./priority { qualifies, small_holders }
 
 pub const default_small_below = 100  // The usual size of a round lot.
@@ -52,6 +52,9 @@ pub fn settle(book: Book, terms: Terms) -> Settlement {
   claim every i, line in result.lines { line.position == i and line.form == book.forms[i] }
   claim every line in result.lines { keeps_promises(line, result.price) }
   claim result.lines.sum(line => line.paid.units) <= terms.budget.units
+  claim every line in result.lines {
+    explains_sale(line) and explains_exclusion(line, terms.budget, result.price)
+  }
 
   claim every other: Int {
     is_no_better(book.forms, terms.budget.units, other, result.price)
@@ -97,31 +100,6 @@ pub fn settle(book: Book, terms: Terms) -> Settlement {
   Settlement { price, lines }
 }
 
-// What each holder is promised about their own form.
-pub spec fn keeps_promises(line: Line, price: Price?) -> Bool {
-  line.sold + line.returned == line.form.shares
-    and (line.sold == 0 or line.sold >= line.form.minimum)
-    and if line.sold == 0 {
-      line.paid == 0
-    } else {
-      price is some(each) and each >= line.form.ask and line.paid.units == line.sold * each.units
-    }
-}
-
-// If anyone without priority sells, each form with priority sold in full or missed its minimum.
-pub spec fn serves_priority_first(lines: [Line]) -> Bool {
-  (every line in lines { line.has_priority or line.sold == 0 }) or every line in lines {
-    if line.has_priority { line.returned == 0 or line.outcome is :withdrawn }
-  }
-}
-
-pub spec fn shares_sold(lines: [Line]) -> Int { lines.sum(line => line.sold) }
-
-// Whether room for `left` more shares would be of no use to this form.
-pub spec fn has_no_more_to_sell(line: Line, left: Int) -> Bool {
-  left == 0 or line.returned == 0 or (line.sold == 0 and line.form.minimum > left)
-}
-
 fn buy_at(price: Price, entries: [Entry], budget: Budget, small: Set<Text>) -> List<Line> {
   proved require every entry in entries { entry.form.minimum <= entry.form.shares }
   claim answers(result, entries) and serves_priority_first(result)
@@ -135,6 +113,10 @@ fn buy_at(price: Price, entries: [Entry], budget: Budget, small: Set<Text>) -> L
   claim every line in result {
     keeps_promises(line, price)
       and line.has_priority == (can_sell(line.form, budget, price) and small.has(line.form.holder))
+  }
+
+  claim every line in result {
+    explains_sale(line) and explains_exclusion(line, budget, price)
   }
 
   inside = entries.filter(entry => can_sell(entry.form, budget, price))
@@ -166,6 +148,8 @@ fn buy_small_first(entries: [Entry], room: Shares, price: Price, small: Set<Text
     keeps_promises(line, price) and line.has_priority == small.has(line.form.holder)
   }
 
+  claim every line in result { takes_part(line) and explains_sale(line) }
+
   favored = entries.filter(entry => small.has(entry.form.holder))
   others = entries.filter(entry => not small.has(entry.form.holder))
   first = buy_from(favored, room, price, has_priority: true)
@@ -185,6 +169,7 @@ fn buy_from(entries: [Entry], room: Shares, price: Price, has_priority: Bool) ->
     keeps_promises(line, price) and line.has_priority == has_priority
   }
 
+  claim every line in result { takes_part(line) and explains_sale(line) }
   claim shares_sold(result) <= room
   claim every line in result { has_no_more_to_sell(line, room - shares_sold(result)) }
   claim result.sum(line => line.paid.units) == shares_sold(result) * price.units
