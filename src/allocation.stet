@@ -1,6 +1,6 @@
 // Shares out a number of shares among forms of equal rank, keeping to their minimums.
 import ./book { Form, Shares }
-import ./proration { prorate, share_of }
+import ./proration { is_rounded_down, prorate, share_of }
 
 pub type Status =
   | standing   // Its proportional share met its minimum, if it has one.
@@ -37,6 +37,9 @@ pub fn allocate(forms: [Form], room: Shares) -> List<Award> {
   claim every i, award in result { honors(award, forms[i]) }
   claim total_sold(result) <= room
   claim every i, award in result { is_exhausted(award, forms[i], room - total_sold(result)) }
+  claim every i, award in result {
+    is_rounded_down(award.pro_rata, forms[i].shares, forms.sum(form => form.shares), room)
+  }
 
   var awards = cut(forms, room)
   draw(forms, edit awards, room)
@@ -53,6 +56,10 @@ fn cut(forms: [Form], room: Shares) -> List<Award> {
   claim total_sold(result) <= room
   claim every i, award in result {
     if award.status is :standing and total_sold(result) < room { award.sold == forms[i].shares }
+  }
+
+  claim every i, award in result {
+    is_rounded_down(award.pro_rata, forms[i].shares, forms.sum(form => form.shares), room)
   }
 
   total = forms.sum(form => form.shares)
@@ -90,7 +97,9 @@ fn draw(forms: [Form], edit awards: List<Award>, room: Shares) {
   proved require every form in forms { form.minimum <= form.shares }
   claim awards.size == forms.size and total_sold(old awards) <= total_sold(awards) <= room
   claim every i, award in awards {
-    honors(award, forms[i]) and if award.status is :standing { award == (old awards)[i] }
+    honors(award, forms[i])
+      and award.pro_rata == (old awards)[i].pro_rata
+      and if award.status is :standing { award == (old awards)[i] }
   }
 
   claim every i, award in awards {
@@ -116,6 +125,7 @@ fn top_up(forms: [Form], edit awards: List<Award>, room: Shares) {
   claim every i, award in awards {
     honors(award, forms[i])
       and award.status == (old awards)[i].status
+      and award.pro_rata == (old awards)[i].pro_rata
       and award.sold >= (old awards)[i].sold
   }
 

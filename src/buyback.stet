@@ -6,6 +6,7 @@ import ./book { Book, Form, Money, Price, Shares }
 import ./lottery { Entry, draw_order, numbered }
 import ./pricing { Budget, can_sell, capacity, find_price, is_no_better, is_on_offer }
 import ./priority { qualifies, small_holders }
+import ./proration { is_rounded_down }
 
 pub const default_small_below = 100  // The usual size of a round lot.
 
@@ -73,6 +74,13 @@ pub fn settle(book: Book, terms: Terms) -> Settlement {
   }
 
   claim serves_priority_first(result.lines)
+  claim if result.price is some(price) {
+    has_two_rounds(result.lines, capacity(terms.budget, price))
+  }
+
+  claim if result.price is some(price) {
+    spares_priority(result.lines, capacity(terms.budget, price))
+  }
 
   // The money that's left couldn't buy anything more at this price.
   claim if result.price is some(price) {
@@ -95,7 +103,12 @@ pub fn settle(book: Book, terms: Terms) -> Settlement {
     if price is none { prove lines.map(entry_of) == entries }
   }
 
+  spec unsorted = lines
   lines.sort_by_int(line => line.position)
+  proof if price is some(found) {
+    rounds_ignore_order(unsorted, lines, capacity(terms.budget, found))
+  }
+
   proof sorting_restores_order(lines, numbered(book.forms))
   Settlement { price, lines }
 }
@@ -103,6 +116,7 @@ pub fn settle(book: Book, terms: Terms) -> Settlement {
 fn buy_at(price: Price, entries: [Entry], budget: Budget, small: Set<Text>) -> List<Line> {
   proved require every entry in entries { entry.form.minimum <= entry.form.shares }
   claim answers(result, entries) and serves_priority_first(result)
+  claim has_two_rounds(result, capacity(budget, price))
   claim result.sum(line => line.paid.units) <= budget.units
   claim every line in result {
     if can_sell(line.form, budget, price) {
@@ -133,6 +147,8 @@ fn buy_at(price: Price, entries: [Entry], budget: Budget, small: Set<Text>) -> L
     considered,
     returned,
   )
+  proof rounds_ignore_others(considered, returned, capacity(budget, price))
+  prove shares_sold(considered + returned) == shares_sold(considered)
   considered + returned
 }
 
@@ -142,6 +158,7 @@ fn buy_small_first(entries: [Entry], room: Shares, price: Price, small: Set<Text
   }
 
   claim answers(result, entries) and serves_priority_first(result)
+  claim has_two_rounds(result, room)
   claim result.sum(line => line.paid.units) <= room * price.units
   claim every line in result { has_no_more_to_sell(line, room - shares_sold(result)) }
   claim every line in result {
@@ -155,6 +172,10 @@ fn buy_small_first(entries: [Entry], room: Shares, price: Price, small: Set<Text
   first = buy_from(favored, room, price, has_priority: true)
   rest = buy_from(others, room - first.sum(line => line.sold), price, has_priority: false)
   proof both_parts_answer(entries, entry => small.has(entry.form.holder), first, rest)
+  proof rounds_join(first, rest, room)
+  prove (first + rest).sum(line => if line.has_priority { 0 } else { line.sold })
+    == shares_sold(rest)
+  prove every line in first { has_no_more_to_sell(line, shares_sold(rest)) }
   first + rest
 }
 
@@ -170,11 +191,10 @@ fn buy_from(entries: [Entry], room: Shares, price: Price, has_priority: Bool) ->
   }
 
   claim every line in result { takes_part(line) and explains_sale(line) }
+  claim is_fair_round(result, room)
   claim shares_sold(result) <= room
   claim every line in result { has_no_more_to_sell(line, room - shares_sold(result)) }
   claim result.sum(line => line.paid.units) == shares_sold(result) * price.units
-  claim shares_sold(result) == room
-    or every line in result { line.returned == 0 or line.outcome is :withdrawn }
 
   awards = allocate(entries.map(entry => entry.form), room)
   List.filled_by(entries.size, i => awarded_line(entries[i], awards[i], price, has_priority))

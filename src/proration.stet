@@ -1,14 +1,20 @@
 // Cuts requests in proportion, in whole shares.
 import ./book { Shares }
 
+// Whether `share` is a request's exact proportion of `room`, rounded down, when the requests add up
+// to `total`.
+pub spec fn is_rounded_down(share: Int, request: Int, total: Int, room: Int) -> Bool {
+  if total <= room {
+    share == request
+  } else {
+    share * total <= request * room < (share + 1) * total
+  }
+}
+
 // Returns a request's exact share of `room`, rounded down, when the requests add up to `total`.
 pub fn share_of(request: Shares, total: Shares, room: Shares) -> Shares {
   claim result <= request
-  claim if total <= room {
-    result == request
-  } else {
-    result * total <= request * room < (result + 1) * total
-  }
+  claim is_rounded_down(result, request, total, room)
 
   if total <= room { return request }
   Int(i128(request) * room / total)

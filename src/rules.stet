@@ -12,10 +12,20 @@ pub spec fn keeps_promises(line: Line, price: Price?) -> Bool {
     }
 }
 
-// If anyone without priority sells, each form with priority sold in full or missed its minimum.
+// Nothing is bought from the others that could have been bought from a form with priority. So if
+// they sell, each such form sold in full, or has a minimum that's more than they sold together.
 pub spec fn serves_priority_first(lines: [Line]) -> Bool {
-  (every line in lines { line.has_priority or line.sold == 0 }) or every line in lines {
-    if line.has_priority { line.returned == 0 or line.outcome is :withdrawn }
+  others_sold = lines.sum(line => if line.has_priority { 0 } else { line.sold })
+  every line in lines {
+    if line.has_priority { has_no_more_to_sell(line, others_sold) }
+  }
+}
+
+// If there's room for all the forms with priority, none is cut or withdrawn.
+pub spec fn spares_priority(lines: [Line], room: Int) -> Bool {
+  first = lines.filter(line => line.has_priority)
+  if first.sum(line => line.form.shares) <= room {
+    every line in first { line.returned == 0 }
   }
 }
 
@@ -46,4 +56,21 @@ pub spec fn explains_exclusion(line: Line, budget: Budget, price: Price?) -> Boo
   each = price else return line.outcome is :unaffordable
   takes_part(line) == is_on_offer(line.form, budget.units, each.units)
     and (line.outcome is :above_price) == (line.form.ask > each)
+}
+
+// The forms with priority share all the room, and then the others share what those didn't sell.
+pub spec fn has_two_rounds(lines: [Line], room: Int) -> Bool {
+  opaque
+  first = lines.filter(line => line.has_priority)
+  second = lines.filter(line => takes_part(line) and not line.has_priority)
+  is_fair_round(first, room) and is_fair_round(second, room - shares_sold(first))
+}
+
+// Whether these forms, which are of equal rank, shared `room` by steps 3 to 5.
+pub spec fn is_fair_round(lines: [Line], room: Int) -> Bool {
+  offered = lines.sum(line => line.form.shares)
+  every line in lines {
+    is_rounded_down(line.pro_rata, line.form.shares, offered, room)
+      and has_no_more_to_sell(line, room - shares_sold(lines))
+  }
 }

@@ -25,3 +25,51 @@ proof fn sorting_restores_order(lines: [Line], entries: [Entry]) {
 
   permutation_sorted(lines.map(entry_of), entries, (a, b) => a.position < b.position)
 }
+
+proof fn rounds_join(first: [Line], second: [Line], room: Int) {
+  require every line in first { line.has_priority }
+  require every line in second { takes_part(line) and not line.has_priority }
+  require is_fair_round(first, room), is_fair_round(second, room - shares_sold(first))
+  claim has_two_rounds(first + second, room)
+
+  prove (first + second).filter(line => line.has_priority) == first
+
+  filter_join(first, second, line => takes_part(line) and not line.has_priority)
+  filter_none(first, line => takes_part(line) and not line.has_priority)
+  filter_all(second, line => takes_part(line) and not line.has_priority)
+  prove (first + second).filter(line => takes_part(line) and not line.has_priority) == second
+}
+
+proof fn rounds_ignore_others(lines: [Line], others: [Line], room: Int) {
+  require has_two_rounds(lines, room)
+  require every line in others { not takes_part(line) and not line.has_priority }
+  claim has_two_rounds(lines + others, room)
+
+  prove (lines + others).filter(line => line.has_priority)
+    == lines.filter(line => line.has_priority)
+  prove (lines + others).filter(line => takes_part(line) and not line.has_priority)
+    == lines.filter(line => takes_part(line) and not line.has_priority)
+}
+
+proof fn rounds_ignore_order(a: [Line], b: [Line], room: Int) {
+  require has_two_rounds(a, room), is_permutation(a, b)
+  claim has_two_rounds(b, room)
+
+  permutation_filter(a, b, line => line.has_priority)
+  permutation_filter(a, b, line => takes_part(line) and not line.has_priority)
+  round_ignores_order(
+    a.filter(line => line.has_priority),
+    b.filter(line => line.has_priority),
+    room,
+  )
+  round_ignores_order(
+    a.filter(line => takes_part(line) and not line.has_priority),
+    b.filter(line => takes_part(line) and not line.has_priority),
+    room - shares_sold(a.filter(line => line.has_priority)),
+  )
+}
+
+proof fn round_ignores_order(a: [Line], b: [Line], room: Int) {
+  require is_fair_round(a, room), is_permutation(a, b)
+  claim is_fair_round(b, room) and shares_sold(a) == shares_sold(b)
+}
