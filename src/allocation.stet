@@ -1,6 +1,6 @@
 // Shares out a number of shares among forms of equal rank, keeping to their minimums.
 import ./book { Form, Shares }
-import ./proration { is_rounded_down, prorate, share_of }
+import ./proration { is_prorated, is_rounded_down, prorate, share_of }
 
 pub type Status =
   | standing   // Its proportional share met its minimum, if it has one.
@@ -30,6 +30,38 @@ pub spec fn is_exhausted(award: Award, form: Form, left: Int) -> Bool {
     or if award.status is :withdrawn { form.minimum > left } else { award.sold == form.shares }
 }
 
+// Whether these are the awards that steps 3 to 5 of README.md's procedure give.
+pub spec fn is_allocation(forms: [Form], awards: [Award], room: Int) -> Bool {
+  opaque
+  awards.size == forms.size
+    and every i, award in awards {
+      honors(award, forms[i])
+        and is_rounded_down(award.pro_rata, forms[i].shares, forms.sum(form => form.shares), room)
+        and is_exhausted(award, forms[i], room - total_sold(awards))
+    }
+    and is_cut(forms, awards, room)
+}
+
+// Whether the forms that stand share all of `room`, in proportion to their shares.
+pub spec fn is_cut(forms: [Form], awards: [Award], room: Int) -> Bool {
+  opaque
+
+  require awards.size == forms.size
+
+  is_prorated(standing_sales(awards), standing_shares(forms, awards), room)
+}
+
+pub spec fn standing_sales(awards: [Award]) -> [Int] {
+  awards.map(award => if award.status is :standing { award.sold } else { 0 })
+}
+
+pub spec fn standing_shares(forms: [Form], awards: [Award]) -> [Int] {
+  require awards.size == forms.size
+
+  range_list(0, forms.size)
+    .map(i => if awards[i].status is :standing { forms[i].shares } else { 0 })
+}
+
 // Returns an award for each form. The forms have to be in the order of the draw.
 pub fn allocate(forms: [Form], room: Shares) -> List<Award> {
   proved require every form in forms { form.minimum <= form.shares }
@@ -41,9 +73,17 @@ pub fn allocate(forms: [Form], room: Shares) -> List<Award> {
     is_rounded_down(award.pro_rata, forms[i].shares, forms.sum(form => form.shares), room)
   }
 
+  claim is_allocation(forms, result, room)
+
   var awards = cut(forms, room)
+  spec after_cut = awards
   draw(forms, edit awards, room)
   top_up(forms, edit awards, room)
+  prove is_cut(forms, awards, room) by {
+    prove standing_sales(awards) == standing_sales(after_cut)
+    prove standing_shares(forms, awards) == standing_shares(forms, after_cut)
+  }
+
   awards
 }
 
@@ -61,6 +101,8 @@ fn cut(forms: [Form], room: Shares) -> List<Award> {
   claim every i, award in result {
     is_rounded_down(award.pro_rata, forms[i].shares, forms.sum(form => form.shares), room)
   }
+
+  claim is_cut(forms, result, room)
 
   total = forms.sum(form => form.shares)
   pro_rata = forms.map(form => share_of(form.shares, total, room))
@@ -83,11 +125,15 @@ fn cut(forms: [Form], room: Shares) -> List<Award> {
     }
   }
 
-  List.filled_by(forms.size, i => Award {
+  awards = List.filled_by(forms.size, i => Award {
     status: if pro_rata[i] >= forms[i].minimum { :standing } else { :withdrawn },
     pro_rata: pro_rata[i],
     sold: sold[i],
   })
+
+  prove standing_sales(awards) == sold
+  prove standing_shares(forms, awards) == standing
+  awards
 }
 
 // Goes through the withdrawn forms in order, and buys the minimum of each one that still fits.
@@ -99,7 +145,9 @@ fn draw(forms: [Form], edit awards: List<Award>, room: Shares) {
   claim every i, award in awards {
     honors(award, forms[i])
       and award.pro_rata == (old awards)[i].pro_rata
-      and if award.status is :standing { award == (old awards)[i] }
+      and if award.status is :standing or (old awards)[i].status is :standing {
+        award == (old awards)[i]
+      }
   }
 
   claim every i, award in awards {
@@ -127,6 +175,7 @@ fn top_up(forms: [Form], edit awards: List<Award>, room: Shares) {
       and award.status == (old awards)[i].status
       and award.pro_rata == (old awards)[i].pro_rata
       and award.sold >= (old awards)[i].sold
+      and if award.status is not :drawn { award.sold == (old awards)[i].sold }
   }
 
   claim every i, award in awards {

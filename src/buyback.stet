@@ -1,12 +1,11 @@
 // The library's entry point. Fill a `book.Book` with holdings and forms, and pass it to `settle`.
 part rules, proofs/buyback
 
-import ./allocation { Award, allocate }
+import ./allocation { Award, Status, allocate, is_allocation }
 import ./book { Book, Form, Money, Price, Shares }
 import ./lottery { Entry, draw_order, numbered }
 import ./pricing { Budget, can_sell, capacity, find_price, is_no_better, is_on_offer }
 import ./priority { qualifies, small_holders }
-import ./proration { is_rounded_down }
 
 pub const default_small_below = 100  // The usual size of a round lot.
 
@@ -75,7 +74,10 @@ pub fn settle(book: Book, terms: Terms) -> Settlement {
 
   claim serves_priority_first(result.lines)
   claim if result.price is some(price) {
-    has_two_rounds(result.lines, capacity(terms.budget, price))
+    has_two_rounds(
+      arranged(result.lines, draw_order(book.forms, terms.seed)),
+      capacity(terms.budget, price),
+    )
   }
 
   claim if result.price is some(price) {
@@ -105,11 +107,20 @@ pub fn settle(book: Book, terms: Terms) -> Settlement {
 
   spec unsorted = lines
   lines.sort_by_int(line => line.position)
+  proof sorting_restores_order(lines, numbered(book.forms))
   proof if price is some(found) {
-    rounds_ignore_order(unsorted, lines, capacity(terms.budget, found))
+    small = small_holders(book, terms.small_below, found)
+    rounds_are_arranged(
+      unsorted,
+      lines,
+      entries,
+      entry => can_sell(entry.form, terms.budget, found),
+      small,
+      capacity(terms.budget, found),
+    )
+    permutation_filter(unsorted, lines, is_first)
   }
 
-  proof sorting_restores_order(lines, numbered(book.forms))
   Settlement { price, lines }
 }
 
@@ -117,6 +128,8 @@ fn buy_at(price: Price, entries: [Entry], budget: Budget, small: Set<Text>) -> L
   proved require every entry in entries { entry.form.minimum <= entry.form.shares }
   claim answers(result, entries) and serves_priority_first(result)
   claim has_two_rounds(result, capacity(budget, price))
+    and spares_priority(result, capacity(budget, price))
+  claim keeps_order(result, entries.filter(entry => can_sell(entry.form, budget, price)), small)
   claim result.sum(line => line.paid.units) <= budget.units
   claim every line in result {
     if can_sell(line.form, budget, price) {
@@ -158,7 +171,8 @@ fn buy_small_first(entries: [Entry], room: Shares, price: Price, small: Set<Text
   }
 
   claim answers(result, entries) and serves_priority_first(result)
-  claim has_two_rounds(result, room)
+  claim has_two_rounds(result, room) and spares_priority(result, room)
+  claim keeps_order(result, entries, small)
   claim result.sum(line => line.paid.units) <= room * price.units
   claim every line in result { has_no_more_to_sell(line, room - shares_sold(result)) }
   claim every line in result {
@@ -173,9 +187,8 @@ fn buy_small_first(entries: [Entry], room: Shares, price: Price, small: Set<Text
   rest = buy_from(others, room - first.sum(line => line.sold), price, has_priority: false)
   proof both_parts_answer(entries, entry => small.has(entry.form.holder), first, rest)
   proof rounds_join(first, rest, room)
-  prove (first + rest).sum(line => if line.has_priority { 0 } else { line.sold })
-    == shares_sold(rest)
-  prove every line in first { has_no_more_to_sell(line, shares_sold(rest)) }
+  proof first_round_is_served(first, rest, room)
+  proof rounds_keep_order(first, rest, entries, small)
   first + rest
 }
 
@@ -192,12 +205,20 @@ fn buy_from(entries: [Entry], room: Shares, price: Price, has_priority: Bool) ->
 
   claim every line in result { takes_part(line) and explains_sale(line) }
   claim is_fair_round(result, room)
+  claim if result.sum(line => line.form.shares) <= room {
+    every line in result { line.returned == 0 }
+  }
+
   claim shares_sold(result) <= room
   claim every line in result { has_no_more_to_sell(line, room - shares_sold(result)) }
   claim result.sum(line => line.paid.units) == shares_sold(result) * price.units
 
   awards = allocate(entries.map(entry => entry.form), room)
-  List.filled_by(entries.size, i => awarded_line(entries[i], awards[i], price, has_priority))
+  lines =
+    List.filled_by(entries.size, i => awarded_line(entries[i], awards[i], price, has_priority))
+  prove lines.map(award_of) == awards
+  prove lines.map(line => line.form) == entries.map(entry => entry.form)
+  lines
 }
 
 fn awarded_line(entry: Entry, award: Award, price: Price, has_priority: Bool) -> Line {

@@ -20,22 +20,26 @@ pub fn share_of(request: Shares, total: Shares, room: Shares) -> Shares {
   Int(i128(request) * room / total)
 }
 
+// Whether `room` is shared out in full, and each grant is less than one share away from its exact
+// proportion. If there's room for every request, each is granted.
+pub spec fn is_prorated(grants: [Int], requests: [Int], room: Int) -> Bool {
+  total = requests.sum()
+  grants.size == requests.size and grants.sum() == min(room, total) and every i, granted in grants {
+    if total <= room {
+      granted == requests[i]
+    } else {
+      (granted - 1) * total < requests[i] * room < (granted + 1) * total
+    }
+  }
+}
+
 // Shares out `room`, or grants every request if there's enough. Each request's fraction of a share
 // is carried to the next. So neighbors get the same total as one request of their combined size
 // would, and splitting a request gains nothing, as it could if the largest fractions were rounded
 // up.
 pub fn prorate(requests: [Shares], room: Shares) -> List<Shares> {
-  claim result.size == requests.size
-  claim result.sum() == min(room, requests.sum())
+  claim is_prorated(result, requests, room)
   claim every i, granted in result { granted <= requests[i] }
-  claim every i, granted in result {
-    if requests.sum() <= room {
-      granted == requests[i]
-    } else {
-      // It's less than one share away from the exact proportion.
-      (granted - 1) * requests.sum() < requests[i] * room < (granted + 1) * requests.sum()
-    }
-  }
 
   total = requests.sum()
   if total <= room { return copy requests }

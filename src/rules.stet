@@ -23,7 +23,7 @@ pub spec fn serves_priority_first(lines: [Line]) -> Bool {
 
 // If there's room for all the forms with priority, none is cut or withdrawn.
 pub spec fn spares_priority(lines: [Line], room: Int) -> Bool {
-  first = lines.filter(line => line.has_priority)
+  first = lines.filter(is_first)
   if first.sum(line => line.form.shares) <= room {
     every line in first { line.returned == 0 }
   }
@@ -58,19 +58,35 @@ pub spec fn explains_exclusion(line: Line, budget: Budget, price: Price?) -> Boo
     and (line.outcome is :above_price) == (line.form.ask > each)
 }
 
+// The lines of a settlement, taken in the order of these entries.
+pub spec fn arranged(lines: [Line], entries: [Entry]) -> [Line] {
+  require every entry in entries { 0 <= entry.position < lines.size }
+
+  entries.map(entry => lines[entry.position])
+}
+
+pub spec fn is_first(line: Line) -> Bool { line.has_priority }
+pub spec fn is_second(line: Line) -> Bool { takes_part(line) and not line.has_priority }
+
 // The forms with priority share all the room, and then the others share what those didn't sell.
 pub spec fn has_two_rounds(lines: [Line], room: Int) -> Bool {
   opaque
-  first = lines.filter(line => line.has_priority)
-  second = lines.filter(line => takes_part(line) and not line.has_priority)
+  first = lines.filter(is_first)
+  second = lines.filter(is_second)
   is_fair_round(first, room) and is_fair_round(second, room - shares_sold(first))
 }
 
 // Whether these forms, which are of equal rank, shared `room` by steps 3 to 5.
 pub spec fn is_fair_round(lines: [Line], room: Int) -> Bool {
-  offered = lines.sum(line => line.form.shares)
-  every line in lines {
-    is_rounded_down(line.pro_rata, line.form.shares, offered, room)
-      and has_no_more_to_sell(line, room - shares_sold(lines))
+  is_allocation(lines.map(line => line.form), lines.map(award_of), room)
+}
+
+pub spec fn award_of(line: Line) -> Award {
+  status: Status = match line.outcome {
+    :accepted | :minimum_met => :standing
+    :drawn => :drawn
+    :withdrawn | :above_price | :unaffordable => :withdrawn
   }
+
+  Award { status, pro_rata: line.pro_rata, sold: line.sold }
 }

@@ -26,50 +26,145 @@ proof fn sorting_restores_order(lines: [Line], entries: [Entry]) {
   permutation_sorted(lines.map(entry_of), entries, (a, b) => a.position < b.position)
 }
 
+// Whether each round's lines are in the order of these entries.
+spec fn keeps_order(lines: [Line], entries: [Entry], small: Set<Text>) -> Bool {
+  opaque
+  lines.filter(is_first).map(entry_of) == entries.filter(entry => small.has(entry.form.holder))
+    and lines.filter(is_second).map(entry_of)
+      == entries.filter(entry => not small.has(entry.form.holder))
+}
+
+proof fn rounds_keep_order(first: [Line], second: [Line], entries: [Entry], small: Set<Text>) {
+  require (first + second).filter(is_first) == first, (first + second).filter(is_second) == second
+  require first.map(entry_of) == entries.filter(entry => small.has(entry.form.holder))
+  require second.map(entry_of) == entries.filter(entry => not small.has(entry.form.holder))
+  claim keeps_order(first + second, entries, small)
+}
+
 proof fn rounds_join(first: [Line], second: [Line], room: Int) {
-  require every line in first { line.has_priority }
-  require every line in second { takes_part(line) and not line.has_priority }
+  require first.all(is_first), second.all(is_second)
   require is_fair_round(first, room), is_fair_round(second, room - shares_sold(first))
+  claim (first + second).filter(is_first) == first
+  claim (first + second).filter(is_second) == second
   claim has_two_rounds(first + second, room)
 
-  prove (first + second).filter(line => line.has_priority) == first
+  filter_join(first, second, is_first)
+  filter_all(first, is_first)
+  filter_none(second, is_first)
+  filter_join(first, second, is_second)
+  filter_none(first, is_second)
+  filter_all(second, is_second)
+}
 
-  filter_join(first, second, line => takes_part(line) and not line.has_priority)
-  filter_none(first, line => takes_part(line) and not line.has_priority)
-  filter_all(second, line => takes_part(line) and not line.has_priority)
-  prove (first + second).filter(line => takes_part(line) and not line.has_priority) == second
+// The second round only has what the first had no use for.
+proof fn first_round_is_served(first: [Line], second: [Line], room: Int) {
+  require first.all(is_first), second.all(is_second)
+  require shares_sold(first) + shares_sold(second) <= room
+  require every line in first { has_no_more_to_sell(line, room - shares_sold(first)) }
+  require every line in second {
+    has_no_more_to_sell(line, room - shares_sold(first) - shares_sold(second))
+  }
+
+  claim serves_priority_first(first + second)
+  claim every line in first + second {
+    has_no_more_to_sell(line, room - shares_sold(first + second))
+  }
+
+  prove (first + second).sum(line => if line.has_priority { 0 } else { line.sold })
+    == shares_sold(second)
+  prove every line in first { has_no_more_to_sell(line, shares_sold(second)) }
 }
 
 proof fn rounds_ignore_others(lines: [Line], others: [Line], room: Int) {
   require has_two_rounds(lines, room)
-  require every line in others { not takes_part(line) and not line.has_priority }
+  require every line in others { not is_first(line) and not is_second(line) }
+  claim (lines + others).filter(is_first) == lines.filter(is_first)
+  claim (lines + others).filter(is_second) == lines.filter(is_second)
   claim has_two_rounds(lines + others, room)
-
-  prove (lines + others).filter(line => line.has_priority)
-    == lines.filter(line => line.has_priority)
-  prove (lines + others).filter(line => takes_part(line) and not line.has_priority)
-    == lines.filter(line => takes_part(line) and not line.has_priority)
 }
 
-proof fn rounds_ignore_order(a: [Line], b: [Line], room: Int) {
-  require has_two_rounds(a, room), is_permutation(a, b)
-  claim has_two_rounds(b, room)
+proof fn rounds_are_arranged(
+  made: [Line],
+  sorted: [Line],
+  entries: [Entry],
+  is_inside: fn(Entry) -> Bool,
+  small: Set<Text>,
+  room: Int,
+) {
+  require is_permutation(made, sorted), answers(made, entries)
+  require every i, line in sorted { line.position == i }
+  require every entry in entries { 0 <= entry.position < sorted.size }
+  require every line in made {
+    takes_part(line) == is_inside(entry_of(line))
+      and line.has_priority == (takes_part(line) and small.has(line.form.holder))
+  }
 
-  permutation_filter(a, b, line => line.has_priority)
-  permutation_filter(a, b, line => takes_part(line) and not line.has_priority)
-  round_ignores_order(
-    a.filter(line => line.has_priority),
-    b.filter(line => line.has_priority),
-    room,
+  require has_two_rounds(made, room), keeps_order(made, entries.filter(is_inside), small)
+  claim has_two_rounds(arranged(sorted, entries), room)
+
+  unfold keeps_order(made, entries.filter(is_inside), small)
+  round_keeps_order(
+    made,
+    sorted,
+    entries,
+    is_first,
+    is_inside,
+    entry => small.has(entry.form.holder),
   )
-  round_ignores_order(
-    a.filter(line => takes_part(line) and not line.has_priority),
-    b.filter(line => takes_part(line) and not line.has_priority),
-    room - shares_sold(a.filter(line => line.has_priority)),
+  round_keeps_order(
+    made,
+    sorted,
+    entries,
+    is_second,
+    is_inside,
+    entry => not small.has(entry.form.holder),
   )
 }
 
-proof fn round_ignores_order(a: [Line], b: [Line], room: Int) {
-  require is_fair_round(a, room), is_permutation(a, b)
-  claim is_fair_round(b, room) and shares_sold(a) == shares_sold(b)
+// A round was made in the order of the entries, so arranging the sorted lines brings it back.
+proof fn round_keeps_order(
+  made: [Line],
+  sorted: [Line],
+  entries: [Entry],
+  is_in_round: fn(Line) -> Bool,
+  is_inside: fn(Entry) -> Bool,
+  has_rank: fn(Entry) -> Bool,
+) {
+  require is_permutation(made, sorted), answers(made, entries)
+  require every i, line in sorted { line.position == i }
+  require every entry in entries { 0 <= entry.position < sorted.size }
+  require every line in made {
+    is_in_round(line) == (is_inside(entry_of(line)) and has_rank(entry_of(line)))
+  }
+
+  require made.filter(is_in_round).map(entry_of) == entries.filter(is_inside).filter(has_rank)
+  claim arranged(sorted, entries).filter(is_in_round) == made.filter(is_in_round)
+
+  prove every line in made {
+    0 <= line.position < sorted.size and sorted[line.position] == line
+  }
+
+  permutation_has_same_items(made.map(entry_of), entries)
+  prove every entry in entries {
+    is_in_round(sorted[entry.position]) == (is_inside(entry) and has_rank(entry))
+  }
+
+  filter_arranged(sorted, entries, is_in_round, is_inside, has_rank)
+  prove made.filter(is_in_round) == arranged(sorted, made.filter(is_in_round).map(entry_of))
+}
+
+proof fn filter_arranged(
+  lines: [Line],
+  entries: [Entry],
+  is_in_round: fn(Line) -> Bool,
+  is_inside: fn(Entry) -> Bool,
+  has_rank: fn(Entry) -> Bool,
+) {
+  require every entry in entries {
+    0 <= entry.position < lines.size
+      and is_in_round(lines[entry.position]) == (is_inside(entry) and has_rank(entry))
+  }
+
+  claim arranged(lines, entries).filter(is_in_round)
+    == arranged(lines, entries.filter(is_inside).filter(has_rank))
 }
