@@ -1,4 +1,6 @@
 // Shares out a number of shares among forms of equal rank, keeping to their minimums.
+part rules/allocation
+
 import ./book { Form, Shares }
 import ./proration { is_prorated, is_rounded_down, prorate, share_of }
 
@@ -11,55 +13,6 @@ pub data Award {
   status: Status,
   pro_rata: Shares,  // Its proportional share before any withdrawals, rounded down.
   sold: Shares,
-}
-
-pub spec fn total_sold(awards: [Award]) -> Int { awards.sum(award => award.sold) }
-
-// Whether an award is one that the form's holder agreed to, and its status is true of it.
-pub spec fn honors(award: Award, form: Form) -> Bool {
-  match award.status {
-    :standing => form.minimum <= award.pro_rata <= award.sold <= form.shares
-    :withdrawn => award.pro_rata < form.minimum and award.sold == 0
-    :drawn => award.pro_rata < form.minimum <= award.sold <= form.shares
-  }
-}
-
-// Whether `left` more shares couldn't buy anything else from this form.
-pub spec fn is_exhausted(award: Award, form: Form, left: Int) -> Bool {
-  left == 0
-    or if award.status is :withdrawn { form.minimum > left } else { award.sold == form.shares }
-}
-
-// Whether these are the awards that steps 3 to 5 of README.md's procedure give.
-pub spec fn is_allocation(forms: [Form], awards: [Award], room: Int) -> Bool {
-  opaque
-  awards.size == forms.size
-    and every i, award in awards {
-      honors(award, forms[i])
-        and is_rounded_down(award.pro_rata, forms[i].shares, forms.sum(form => form.shares), room)
-        and is_exhausted(award, forms[i], room - total_sold(awards))
-    }
-    and is_cut(forms, awards, room)
-}
-
-// Whether the forms that stand share all of `room`, in proportion to their shares.
-pub spec fn is_cut(forms: [Form], awards: [Award], room: Int) -> Bool {
-  opaque
-
-  require awards.size == forms.size
-
-  is_prorated(standing_sales(awards), standing_shares(forms, awards), room)
-}
-
-pub spec fn standing_sales(awards: [Award]) -> [Int] {
-  awards.map(award => if award.status is :standing { award.sold } else { 0 })
-}
-
-pub spec fn standing_shares(forms: [Form], awards: [Award]) -> [Int] {
-  require awards.size == forms.size
-
-  range_list(0, forms.size)
-    .map(i => if awards[i].status is :standing { forms[i].shares } else { 0 })
 }
 
 // Returns an award for each form. The forms have to be in the order of the draw.
@@ -78,7 +31,13 @@ pub fn allocate(forms: [Form], room: Shares) -> List<Award> {
   var awards = cut(forms, room)
   spec after_cut = awards
   draw(forms, edit awards, room)
+  spec after_draw = awards
   top_up(forms, edit awards, room)
+  prove standing_sales(awards) == standing_sales(after_cut)
+  prove standing_sales(after_cut).sum() == total_sold(after_cut)
+  prove drawn_minimums(forms, awards) == drawn_minimums(forms, after_draw)
+  prove is_draw(forms, awards, room - total_sold(after_cut))
+  prove is_top_up(forms, awards, room - total_sold(after_cut))
   prove is_cut(forms, awards, room) by {
     prove standing_sales(awards) == standing_sales(after_cut)
     prove standing_shares(forms, awards) == standing_shares(forms, after_cut)
@@ -103,6 +62,7 @@ fn cut(forms: [Form], room: Shares) -> List<Award> {
   }
 
   claim is_cut(forms, result, room)
+  claim every award in result { award.status is not :drawn }
 
   total = forms.sum(form => form.shares)
   pro_rata = forms.map(form => share_of(form.shares, total, room))
@@ -141,6 +101,7 @@ fn draw(forms: [Form], edit awards: List<Award>, room: Shares) {
   proved require awards.size == forms.size and total_sold(awards) <= room
   proved require every i, award in awards { honors(award, forms[i]) }
   proved require every form in forms { form.minimum <= form.shares }
+  proved require every award in awards { award.status is not :drawn }
   claim awards.size == forms.size and total_sold(old awards) <= total_sold(awards) <= room
   claim every i, award in awards {
     honors(award, forms[i])
@@ -154,14 +115,34 @@ fn draw(forms: [Form], edit awards: List<Award>, room: Shares) {
     if award.status is :withdrawn { forms[i].minimum > room - total_sold(awards) }
   }
 
+  claim is_draw(forms, awards, room - total_sold(old awards))
+  claim every i, award in awards {
+    if award.status is :drawn { award.sold == forms[i].minimum }
+  }
+
+  claim total_sold(awards) == total_sold(old awards) + drawn_minimums(forms, awards).sum()
+
   var left = room - awards.sum(award => award.sold)
   for i, form in forms {
     invariant awards.size == forms.size and left == room - total_sold(awards)
+    invariant every j in i..forms.size { awards[j] == (old awards)[j] }
+    invariant left == room - total_sold(old awards) - drawn_minimums(forms, awards)[..i].sum()
+    invariant every j in 0..i {
+      if awards[j].status is not :standing {
+        (awards[j].status is :drawn)
+          == (drawn_minimums(forms, awards)[..j].sum() + forms[j].minimum
+            <= room - total_sold(old awards))
+      }
+    }
+
+    spec before = drawn_minimums(forms, awards)
 
     if awards[i].status is :withdrawn and form.minimum <= left {
       awards[i] = Award { ..awards[i], status: :drawn, sold: form.minimum }
       left -= form.minimum
     }
+
+    prove every j in 0..=i { drawn_minimums(forms, awards)[..j] == before[..j] }
   }
 }
 
@@ -169,6 +150,10 @@ fn draw(forms: [Form], edit awards: List<Award>, room: Shares) {
 fn top_up(forms: [Form], edit awards: List<Award>, room: Shares) {
   proved require awards.size == forms.size and total_sold(awards) <= room
   proved require every i, award in awards { honors(award, forms[i]) }
+  proved require every i, award in awards {
+    if award.status is :drawn { award.sold == forms[i].minimum }
+  }
+
   claim awards.size == forms.size and total_sold(old awards) <= total_sold(awards) <= room
   claim every i, award in awards {
     honors(award, forms[i])
@@ -182,10 +167,18 @@ fn top_up(forms: [Form], edit awards: List<Award>, room: Shares) {
     if award.status is :drawn and total_sold(awards) < room { award.sold == forms[i].shares }
   }
 
+  claim is_prorated(
+    drawn_extras(forms, awards),
+    drawn_optional(forms, awards),
+    room - total_sold(old awards),
+  )
+
   unsold: List<Shares> = List.filled_by(forms.size, i => {
     if awards[i].status is :drawn { forms[i].shares - awards[i].sold } else { 0 }
   })
 
   extra = prorate(unsold, room - awards.sum(award => award.sold))
   for i, edit award in awards { award.sold += extra[i] }
+  prove drawn_extras(forms, awards) == extra
+  prove drawn_optional(forms, awards) == unsold
 }

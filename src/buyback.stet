@@ -1,5 +1,5 @@
 // The library's entry point. Fill a `book.Book` with holdings and forms, and pass it to `settle`.
-part rules, proofs/buyback
+part rules/buyback, proofs/buyback
 
 import ./allocation { Award, Status, allocate, is_allocation }
 import ./book { Book, Form, Money, Price, Shares }
