@@ -1,11 +1,12 @@
 // The library's entry point. Fill a `book.Book` with holdings and forms, and pass it to `settle`.
-part rules/buyback, proofs/buyback
+part rules/buyback, proofs/buyback, proofs/splitting
 
-import ./allocation { Award, Status, allocate, is_allocation }
+import ./allocation { Award, Status, allocate, is_allocation, standing_sales, standing_shares }
 import ./book { Book, Form, Money, Price, Shares }
-import ./lottery { Entry, draw_order, numbered }
+import ./lottery { Entry, draw_order, keeps_holders_together, numbered }
 import ./pricing { Budget, can_sell, capacity, find_price, is_no_better, is_on_offer }
 import ./priority { qualifies, small_holders }
+import ./proration { carries_fractions, is_rounded_down, is_within_one }
 
 pub const default_small_below = 100  // The usual size of a round lot.
 
@@ -84,6 +85,14 @@ pub fn settle(book: Book, terms: Terms) -> Settlement {
     spares_priority(result.lines, capacity(terms.budget, price))
   }
 
+  // However many forms a holder sends, rounding moves their total by less than one share.
+  claim if result.price is some(price) {
+    rounds_holders_once(
+      arranged(result.lines, draw_order(book.forms, terms.seed)),
+      capacity(terms.budget, price),
+    )
+  }
+
   // The money that's left couldn't buy anything more at this price.
   claim if result.price is some(price) {
     every line in result.lines {
@@ -119,6 +128,8 @@ pub fn settle(book: Book, terms: Terms) -> Settlement {
       capacity(terms.budget, found),
     )
     permutation_filter(unsorted, lines, is_first)
+    prove arranged(lines, entries).map(line => line.form) == entries.map(entry => entry.form)
+    holders_are_rounded_once(arranged(lines, entries), capacity(terms.budget, found))
   }
 
   Settlement { price, lines }

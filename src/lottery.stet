@@ -5,19 +5,36 @@ import ./book { Form }
 // A form, and its position in the book.
 pub data Entry { position: Int, form: Form }
 
+// Whether no other holder's form comes between two of one holder's.
+pub spec fn keeps_holders_together(forms: [Form]) -> Bool {
+  opaque
+  every last in 0..forms.size {
+    every first in 0..last {
+      if forms[first].holder == forms[last].holder {
+        every i in first..last { forms[i].holder == forms[last].holder }
+      }
+    }
+  }
+}
+
 // Each holder has one place in the order, and their forms stay together there, so sending more
 // forms gives no more chances. The order depends on the ids, and not on how the forms are listed.
 pub fn draw_order(forms: [Form], seed: Int) -> List<Entry> {
   claim is_permutation(result, numbered(forms))
   claim is_permutation(result.map(entry => entry.form), forms)
   claim every entry in result { forms.get(entry.position) == entry.form }
+  claim keeps_holders_together(result.map(entry => entry.form))
 
-  places = holder_places(forms, seed)
+  places = places_of(shuffled_holders(forms, seed))
   var entries = numbered(forms)
   entries.sort_by(entry => {
     (places.get(entry.form.holder) else panic("every holder has a place"), entry.form.id[..])
   })
 
+  prove every entry in entries { places.has(entry.form.holder) }
+  prove entries.sorted(
+    (a, b) => (places.get(a.form.holder) else 0) < (places.get(b.form.holder) else 0)
+  )
   entries
 }
 
@@ -28,10 +45,18 @@ pub fn numbered(forms: [Form]) -> List<Entry> {
   List.filled_by(forms.size, position => Entry { position, form: forms[position] })
 }
 
-fn holder_places(forms: [Form], seed: Int) -> Map<Text, Int> {
+fn shuffled_holders(forms: [Form], seed: Int) -> List<Text> {
+  claim every form in forms { result.has(form.holder) }
+
   var holders: List<Text> = forms.map(form => form.holder).sorted(), rng = random.new(seed)
   holders.dedup()
   rng.shuffle(edit holders)
+  holders
+}
+
+fn places_of(holders: [Text]) -> Map<Text, Int> {
+  claim every holder in holders { result.has(holder) }
+  claim every holder, place in result { holders.get(place) == holder }
 
   var places = Map<Text, Int>()
   for place, holder in holders { places[holder] = place }

@@ -20,16 +20,32 @@ pub fn share_of(request: Shares, total: Shares, room: Shares) -> Shares {
   Int(i128(request) * room / total)
 }
 
-// Whether `room` is shared out in full, and each grant is less than one share away from its exact
-// proportion. If there's room for every request, each is granted.
+// Whether `share` is less than one away from that exact proportion, on either side.
+pub spec fn is_within_one(share: Int, request: Int, total: Int, room: Int) -> Bool {
+  if total <= room {
+    share == request
+  } else {
+    (share - 1) * total < request * room < (share + 1) * total
+  }
+}
+
+// Whether `room` is shared out in proportion. If it's enough for every request, each is granted.
 pub spec fn is_prorated(grants: [Int], requests: [Int], room: Int) -> Bool {
   total = requests.sum()
-  grants.size == requests.size and grants.sum() == min(room, total) and every i, granted in grants {
-    if total <= room {
-      granted == requests[i]
-    } else {
-      (granted - 1) * total < requests[i] * room < (granted + 1) * total
-    }
+  grants.size == requests.size
+    and grants.sum() == min(room, total)
+    and (every i, granted in grants { is_within_one(granted, requests[i], total, room) })
+    and carries_fractions(grants, requests, room)
+}
+
+// Whether the first n requests together always get their exact proportion, rounded down.
+pub spec fn carries_fractions(grants: [Int], requests: [Int], room: Int) -> Bool {
+  opaque
+
+  require grants.size == requests.size
+
+  every n in 0..=grants.size {
+    is_rounded_down(grants[..n].sum(), requests[..n].sum(), requests.sum(), room)
   }
 }
 
@@ -48,6 +64,9 @@ pub fn prorate(requests: [Shares], room: Shares) -> List<Shares> {
   for at, request in requests {
     invariant grants.size == at and 0 <= carry < total
     invariant grants.sum() * total + carry == requests[..at].sum() * room
+    invariant every n in 0..=at {
+      is_rounded_down(grants[..n].sum(), requests[..n].sum(), total, room)
+    }
 
     due = i128(request) * room + carry
     grants.push(Int(due / total))

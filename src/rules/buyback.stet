@@ -90,3 +90,32 @@ pub spec fn award_of(line: Line) -> Award {
 
   Award { status, pro_rata: line.pro_rata, sold: line.sold }
 }
+
+// Whether a holder's standing forms in one round together sold their exact proportion, to within
+// one share. Rounding each form by itself would let many forms gain nearly a share each.
+pub spec fn rounds_holder_once(lines: [Line], holder: Str, room: Int) -> Bool {
+  opaque
+
+  is_within_one(
+    lines.sum(line => if line.form.holder == holder and stands(line) { line.sold } else { 0 }),
+    lines.sum(line => if line.form.holder == holder and stands(line) {
+      line.form.shares
+    } else {
+      0
+    }),
+    lines.sum(line => if stands(line) { line.form.shares } else { 0 }),
+    room,
+  )
+}
+
+pub spec fn stands(line: Line) -> Bool { line.outcome is :accepted | :minimum_met }
+
+pub spec fn rounds_holders_once(lines: [Line], room: Int) -> Bool {
+  opaque
+
+  first = lines.filter(is_first)
+  every holder: Text {
+    rounds_holder_once(first, holder, room)
+      and rounds_holder_once(lines.filter(is_second), holder, room - shares_sold(first))
+  }
+}
