@@ -1,27 +1,10 @@
-// Compares `settle` with a slow model of the procedure in README.md, on small random buybacks. The
+// Compares `settle` with a slow model of the procedure in README.md, on random buybacks. The
 // model works in cents, and calls none of the program's code.
 import random
-import ./book { Book, Form, Money }
-import ./buyback { Outcome, Settlement, Terms, settle }
+import ./buyback { Outcome, Settlement }
+import ./cases { Bid, Case, large_case, random_case }
 
-data Bid { id: Int, holder: Int, shares: Int, ask: Int, minimum: Int }
-data Case { holdings: List<Int>, bids: List<Bid>, budget: Int, small_below: Int, seed: Int }
 data Answer { outcome: Outcome, has_priority: Bool = false, pro_rata: Int = 0, sold: Int = 0 }
-
-// There are fewer than ten holders and bids, so their ids sort the same as text and as numbers.
-fn random_case(seed: Int) -> Case {
-  var rng = random.new(seed), bids = List<Bid>()
-  var holdings = List.filled_by(6, _ => if rng.chance(0.2) { rng.between(1, 9) } else { 0 })
-  for id in 0..rng.below(10) {
-    holder = rng.below(6)
-    shares = rng.between(1, 12)
-    minimum = if rng.chance(0.5) { rng.between(1, shares) } else { 0 }
-    bids.push(Bid { id, holder, shares, ask: rng.between(2, 5), minimum })
-    holdings[holder] += shares
-  }
-
-  Case { holdings, bids, budget: rng.below(150), small_below: rng.below(15), seed: rng.below(1000) }
-}
 
 fn Bid.can_sell(self, price: Int, budget: Int) -> Bool {
   @ask <= price and price <= budget and @minimum * price <= budget
@@ -107,22 +90,6 @@ fn Case.answers(self) -> List<Answer> {
   answers
 }
 
-fn Case.settled(self) -> Settlement {
-  var book = Book()
-  for holder, shares in @holdings { book.add_holding("{holder}", shares) }
-  for bid in @bids {
-    book.add_form(Form {
-      id: "{bid.id}",
-      holder: "{bid.holder}",
-      shares: bid.shares,
-      ask: Money.units(bid.ask),
-      minimum: bid.minimum,
-    })
-  }
-
-  settle(book, Terms { budget: Money.units(@budget), seed: @seed, small_below: @small_below })
-}
-
 fn answers_in(settlement: Settlement) -> List<Answer> {
   settlement.lines.map(line => Answer {
     outcome: line.outcome,
@@ -144,6 +111,13 @@ test "agrees with the model" {
 
   // The cases reach all six outcomes, and the four that a small holder can have with priority.
   expect seen.size == 10
+}
+
+test "agrees with the model on larger books" (seed: Int) {
+  case = large_case(seed)
+  settlement = case.settled()
+  expect settlement.price.map(price => Int(price.units)) == case.price()
+  expect answers_in(settlement) == case.answers()
 }
 
 test "listing the forms in another order changes nothing" (seed: Int) {

@@ -1,0 +1,49 @@
+// Random buybacks for the other tests. Amounts are in cents, and holders and forms are numbers.
+import random
+import ./book { Book, Form, Id, Money }
+import ./buyback { Settlement, Terms, settle }
+
+pub data Bid { id: Int, holder: Int, shares: Int, ask: Int, minimum: Int }
+pub data Case { holdings: List<Int>, bids: List<Bid>, budget: Int, small_below: Int, seed: Int }
+
+pub fn random_case(seed: Int, holders: Int = 6, bids_below: Int = 10) -> Case {
+  var rng = random.new(seed), bids = List<Bid>()
+  var holdings = List.filled_by(holders, _ => if rng.chance(0.2) { rng.between(1, 9) } else { 0 })
+  for id in 0..rng.below(bids_below) {
+    holder = rng.below(holders)
+    shares = rng.between(1, 12)
+    minimum = if rng.chance(0.5) { rng.between(1, shares) } else { 0 }
+    bids.push(Bid { id, holder, shares, ask: rng.between(2, 5), minimum })
+    holdings[holder] += shares
+  }
+
+  budget = rng.below(15 * bids_below)
+  Case { holdings, bids, budget, small_below: rng.below(15), seed: rng.below(1000) }
+}
+
+// Sorts work differently on lists this long.
+pub fn large_case(seed: Int) -> Case { random_case(seed, holders: 50, bids_below: 100) }
+
+// Ids sort the same as text and as numbers.
+pub fn id_of(number: Int) -> Id { number.zero_pad(5) }
+
+pub fn Bid.form(self) -> Form {
+  Form {
+    id: id_of(@id),
+    holder: id_of(@holder),
+    shares: @shares,
+    ask: Money.units(@ask),
+    minimum: @minimum,
+  }
+}
+
+pub fn Case.terms(self) -> Terms {
+  Terms { budget: Money.units(@budget), seed: @seed, small_below: @small_below }
+}
+
+pub fn Case.settled(self) -> Settlement {
+  var book = Book()
+  for holder, shares in @holdings { book.add_holding(id_of(holder), shares) }
+  for bid in @bids { book.add_form(bid.form()) }
+  settle(book, @terms())
+}

@@ -1,0 +1,56 @@
+// The order in which the register and the forms are listed makes no difference.
+import random
+import ./book { Book }
+import ./buyback { Line, Settlement, settle }
+import ./cases { Case, id_of, large_case, random_case }
+
+// Shuffles the forms, and the register after breaking each holding into several rows. A row may
+// even be added after its holder's forms, if they didn't need it.
+fn scrambled_book(case: Case, seed: Int) -> Book {
+  var rng = random.new(seed), rows = List<(Int, Int)>(), bids = copy case.bids
+  for holder, shares in case.holdings {
+    first = rng.between(0, shares)
+    second = rng.between(0, shares - first)
+    rows.extend([(holder, first), (holder, second), (holder, shares - first - second)])
+  }
+
+  rng.shuffle(edit rows)
+  rng.shuffle(edit bids)
+
+  var book = Book(), offered = List.filled(case.holdings.size, 0)
+  for bid in bids {
+    offered[bid.holder] += bid.shares
+    while book.holding(id_of(bid.holder)) < offered[bid.holder] {
+      (holder, shares) = rows.pop() else panic("a holding covers its forms")
+      book.add_holding(id_of(holder), shares)
+    }
+
+    book.add_form(bid.form())
+  }
+
+  for (holder, shares) in rows { book.add_holding(id_of(holder), shares) }
+  book
+}
+
+fn by_id(settlement: Settlement) -> Settlement {
+  lines = settlement.lines.map(line => Line { ..line, position: 0 })
+  Settlement { ..settlement, lines: lines.sorted_by(line => line.form.id[..]) }
+}
+
+test "shuffling the register and the forms changes nothing" (seed: Int, order: Int) {
+  for case in [random_case(seed), large_case(seed)] {
+    expect by_id(settle(scrambled_book(case, order), case.terms())) == by_id(case.settled())
+  }
+}
+
+test "holders who send no forms change nothing, wherever the register lists them" (seed: Int) {
+  case = large_case(seed)
+  var book = Book()
+  for holder, shares in case.holdings {
+    book.add_holding("{id_of(holder)} junior", 1 + holder)
+    if case.bids.any(bid => bid.holder == holder) { book.add_holding(id_of(holder), shares) }
+  }
+
+  for bid in case.bids { book.add_form(bid.form()) }
+  expect settle(book, case.terms()) == case.settled()
+}
