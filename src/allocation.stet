@@ -1,5 +1,5 @@
 // Shares out a number of shares among forms of equal rank, keeping to their minimums.
-part rules/allocation
+part rules/allocation, proofs/allocation
 
 import ./book { Form, Shares }
 import ./proration { is_prorated, is_rounded_down, prorate, share_of }

@@ -35,6 +35,8 @@ pub type Book {
   total_held: Shares = 0,  // Since this fits in an Int, so does any total of the forms' shares.
 }
   claim every form in @forms { form.minimum <= form.shares }
+  claim @forms.all_distinct(form => form.id)
+  claim every id: Text { @form_ids.has(id) == @forms.any(form => form.id == id) }
   // Nobody offers more than they hold, however many forms they use.
   claim every holder: Text {
     shares_offered(@forms, holder) == account_of(@accounts, holder).offered

@@ -1,10 +1,12 @@
 // The library's entry point. Fill a `book.Book` with holdings and forms, and pass it to `settle`.
-part rules/buyback, proofs/buyback, proofs/splitting
+part rules/buyback, proofs/buyback, proofs/splitting, proofs/order
 
-import ./allocation { Award, Status, allocate, is_allocation, standing_sales, standing_shares }
+import ./allocation {
+  Award, Status, allocate, has_one_allocation, is_allocation, standing_sales, standing_shares,
+}
 import ./book { Book, Form, Money, Price, Shares }
-import ./lottery { Entry, draw_order, keeps_holders_together, numbered }
-import ./pricing { Budget, can_sell, capacity, find_price, is_no_better, is_on_offer }
+import ./lottery { Entry, draw_ignores_listing, draw_order, keeps_holders_together, numbered }
+import ./pricing { Budget, buyable_at, can_sell, capacity, find_price, is_no_better, is_on_offer }
 import ./priority { qualifies, small_holders }
 import ./proration { carries_fractions, is_rounded_down, is_within_one }
 
@@ -46,7 +48,8 @@ pub data Settlement {
 pub fn Settlement.bought(self) -> Int { @lines.sum(line => line.sold) }
 pub fn Settlement.spent(self) -> Money { @lines.sum(line => line.paid) }
 
-// Decides what the company buys from each form. README.md gives the procedure.
+// Decides what the company buys from each form. README.md gives the procedure, and
+// `listing_is_ignored` in proofs/order.stet shows that the book's order makes no difference.
 pub fn settle(book: Book, terms: Terms) -> Settlement {
   // Every form is answered once, in the book's order.
   claim result.lines.size == book.forms.size

@@ -1,6 +1,8 @@
 // The seeded order that decides the draw, and who gets the odd shares in a cut.
+part proofs/lottery
+
 import random
-import ./book { Form }
+import ./book { Form, Id }
 
 // A form, and its position in the book.
 pub data Entry { position: Int, form: Form }
@@ -18,12 +20,13 @@ pub spec fn keeps_holders_together(forms: [Form]) -> Bool {
 }
 
 // Each holder has one place in the order, and their forms stay together there, so sending more
-// forms gives no more chances. The order depends on the ids, and not on how the forms are listed.
+// forms gives no more chances.
 pub fn draw_order(forms: [Form], seed: Int) -> List<Entry> {
   claim is_permutation(result, numbered(forms))
   claim is_permutation(result.map(entry => entry.form), forms)
   claim every entry in result { forms.get(entry.position) == entry.form }
   claim keeps_holders_together(result.map(entry => entry.form))
+  claim is_in_order(result.map(entry => entry.form), places_of(shuffled_holders(forms, seed)))
 
   places = places_of(shuffled_holders(forms, seed))
   var entries = numbered(forms)
@@ -36,6 +39,19 @@ pub fn draw_order(forms: [Form], seed: Int) -> List<Entry> {
     (a, b) => (places.get(a.form.holder) else 0) < (places.get(b.form.holder) else 0)
   )
   entries
+}
+
+// The order depends on the ids and the seed, and not on how the forms are listed.
+pub proof fn draw_ignores_listing(a: [Form], b: [Form], seed: Int) {
+  require is_permutation(a, b), a.all_distinct(form => form.id)
+  claim draw_order(a, seed).map(entry => entry.form) == draw_order(b, seed).map(entry => entry.form)
+
+  shuffle_ignores_listing(a, b, seed)
+  has_one_order(
+    draw_order(a, seed).map(entry => entry.form),
+    draw_order(b, seed).map(entry => entry.form),
+    places_of(shuffled_holders(a, seed)),
+  )
 }
 
 pub fn numbered(forms: [Form]) -> List<Entry> {

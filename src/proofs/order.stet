@@ -1,0 +1,188 @@
+// The claims of `settle` leave it no choice, and none of them depends on how the book is listed.
+part of buyback
+
+// Two books with the same forms and holdings get the same price, and the same answer to each form.
+pub proof fn listing_is_ignored(a: Book, b: Book, terms: Terms) {
+  require is_permutation(a.forms, b.forms)
+  require every holder: Text { a.holding(holder) == b.holding(holder) }
+  require settle(a, terms) returns _, settle(b, terms) returns _
+  claim settle(a, terms).price == settle(b, terms).price
+  claim every line in settle(a, terms).lines {
+    every other in settle(b, terms).lines {
+      if line.form.id == other.form.id { is_same_answer(line, other) }
+    }
+  }
+
+  x = settle(a, terms)
+  y = settle(b, terms)
+  has_one_price(a.forms, b.forms, terms.budget.units, x.price, y.price)
+  draw_ignores_listing(a.forms, b.forms, terms.seed)
+  xs = arranged(x.lines, draw_order(a.forms, terms.seed))
+  ys = arranged(y.lines, draw_order(b.forms, terms.seed))
+  prove xs.size == ys.size
+  prove every i in 0..xs.size { xs[i].form == ys[i].form }
+  if x.price is some(price) {
+    prove every i in 0..xs.size { xs[i].has_priority == ys[i].has_priority } by {
+      has_one_priority(a, b, xs[i].form.holder, terms.small_below, price)
+    }
+  }
+
+  has_one_answer(xs, ys, terms.budget, x.price)
+  prove identical(x.lines.map(entry_of), numbered(a.forms))
+  answers_match_by_id(
+    x.lines,
+    y.lines,
+    draw_order(a.forms, terms.seed),
+    draw_order(b.forms, terms.seed),
+  )
+}
+
+pub spec fn is_same_answer(a: Line, b: Line) -> Bool { Line { ..a, position: b.position } == b }
+
+proof fn has_one_price(a: [Form], b: [Form], budget: Int, x: Price?, y: Price?) {
+  require is_permutation(a, b)
+  require every other: Int { is_no_better(a, budget, other, x) }
+  require every other: Int { is_no_better(b, budget, other, y) }
+  claim x == y
+
+  prove every price: Int { buyable_at(a, budget, price) == buyable_at(b, budget, price) }
+  prove is_no_better(a, budget, 0, x) and is_no_better(b, budget, 0, y)
+
+  if x is some(price) { prove is_no_better(b, budget, price.units, y) }
+  if y is some(price) { prove is_no_better(a, budget, price.units, x) }
+}
+
+proof fn has_one_priority(a: Book, b: Book, holder: Str, small_below: Int, price: Price) {
+  require is_permutation(a.forms, b.forms), a.holding(holder) == b.holding(holder)
+  claim qualifies(a, holder, small_below, price) == qualifies(b, holder, small_below, price)
+
+  permutation_filter(a.forms, b.forms, form => form.ask <= price)
+}
+
+proof fn has_one_answer(a: [Line], b: [Line], budget: Budget, price: Price?) {
+  require a.size == b.size
+  require every i in 0..a.size {
+    a[i].form == b[i].form and a[i].has_priority == b[i].has_priority
+  }
+
+  require every line in a {
+    keeps_promises(line, price) and explains_sale(line) and explains_exclusion(line, budget, price)
+  }
+
+  require every line in b {
+    keeps_promises(line, price) and explains_sale(line) and explains_exclusion(line, budget, price)
+  }
+
+  require if price is some(each) {
+    has_two_rounds(a, capacity(budget, each)) and has_two_rounds(b, capacity(budget, each))
+  }
+
+  claim every i in 0..a.size { is_same_answer(a[i], b[i]) }
+
+  if price is some(each) {
+    room = capacity(budget, each)
+    prove every i in 0..a.size { takes_part(a[i]) == takes_part(b[i]) }
+    has_one_round(a, b, is_first, room)
+    has_one_round(a, b, is_second, room - shares_sold(a.filter(is_first)))
+    prove every i in 0..a.size { award_of(a[i]) == award_of(b[i]) }
+  }
+
+  prove every i in 0..a.size { is_same_answer(a[i], b[i]) } by {
+    award_decides_line(a[i], b[i], budget, price)
+  }
+}
+
+proof fn award_decides_line(a: Line, b: Line, budget: Budget, price: Price?) {
+  require a.form == b.form, a.has_priority == b.has_priority, award_of(a) == award_of(b)
+  require keeps_promises(a, price), explains_sale(a), explains_exclusion(a, budget, price)
+  require keeps_promises(b, price), explains_sale(b), explains_exclusion(b, budget, price)
+  claim is_same_answer(a, b)
+}
+
+proof fn has_one_round(a: [Line], b: [Line], is_in_round: fn(Line) -> Bool, room: Int) {
+  require a.size == b.size
+  require every i in 0..a.size {
+    a[i].form == b[i].form and is_in_round(a[i]) == is_in_round(b[i])
+  }
+
+  require is_fair_round(a.filter(is_in_round), room), is_fair_round(b.filter(is_in_round), room)
+  claim every i in 0..a.size {
+    if is_in_round(a[i]) { award_of(a[i]) == award_of(b[i]) }
+  }
+
+  claim shares_sold(a.filter(is_in_round)) == shares_sold(b.filter(is_in_round))
+
+  kept_forms_agree(a, b, is_in_round)
+  has_one_allocation(
+    a.filter(is_in_round).map(line => line.form),
+    a.filter(is_in_round).map(award_of),
+    b.filter(is_in_round).map(award_of),
+    room,
+  )
+  kept_awards_agree(a, b, is_in_round)
+}
+
+// These two are about lists in which a test keeps the same places.
+proof fn kept_forms_agree(a: [Line], b: [Line], keeps: fn(Line) -> Bool) {
+  require a.size == b.size
+  require every i in 0..a.size { keeps(a[i]) == keeps(b[i]) and a[i].form == b[i].form }
+  claim a.filter(keeps).map(line => line.form) == b.filter(keeps).map(line => line.form)
+  decreases a.size
+
+  if a.size > 0 { kept_forms_agree(a[..a.size - 1], b[..a.size - 1], keeps) }
+}
+
+proof fn kept_awards_agree(a: [Line], b: [Line], keeps: fn(Line) -> Bool) {
+  require a.size == b.size, every i in 0..a.size { keeps(a[i]) == keeps(b[i]) }
+  require a.filter(keeps).map(award_of) == b.filter(keeps).map(award_of)
+  claim every i in 0..a.size {
+    if keeps(a[i]) { award_of(a[i]) == award_of(b[i]) }
+  }
+
+  decreases a.size
+
+  if a.size > 0 {
+    last = a.size - 1
+    prove a.filter(keeps) == a[..last].filter(keeps) + if keeps(a[last]) { [a[last]] } else { [] }
+    prove b.filter(keeps) == b[..last].filter(keeps) + if keeps(b[last]) { [b[last]] } else { [] }
+    count = a[..last].filter(keeps).size
+    prove count == b[..last].filter(keeps).size
+    prove every i in 0..a.filter(keeps).size {
+      award_of(a.filter(keeps)[i]) == award_of(b.filter(keeps)[i])
+    } by {
+      prove a.filter(keeps).map(award_of)[i] == b.filter(keeps).map(award_of)[i]
+    }
+
+    prove every i in 0..count {
+      a.filter(keeps)[i] == a[..last].filter(keeps)[i]
+        and b.filter(keeps)[i] == b[..last].filter(keeps)[i]
+    }
+
+    prove if keeps(a[last]) {
+      award_of(a.filter(keeps)[count]) == award_of(b.filter(keeps)[count])
+    }
+
+    kept_awards_agree(a[..last], b[..last], keeps)
+  }
+}
+
+proof fn answers_match_by_id(a: [Line], b: [Line], a_order: [Entry], b_order: [Entry]) {
+  require every i, line in a { line.position == i }
+  require every i, line in b { line.position == i }
+  require is_permutation(a_order, a.map(entry_of)), a_order.size == b_order.size
+  require every entry in a_order { 0 <= entry.position < a.size }
+  require every entry in b_order { 0 <= entry.position < b.size }
+  require b.all_distinct(line => line.form.id)
+  require every i in 0..a_order.size {
+    is_same_answer(a[a_order[i].position], b[b_order[i].position])
+  }
+
+  claim every line in a {
+    every other in b {
+      if line.form.id == other.form.id { is_same_answer(line, other) }
+    }
+  }
+
+  permutation_has_same_items(a.map(entry_of), a_order)
+  prove every i in 0..a.size { a_order.has(a.map(entry_of)[i]) }
+}
