@@ -37,6 +37,7 @@ pub type Book {
   claim every form in @forms { form.minimum <= form.shares }
   claim @forms.all_distinct(form => form.id)
   claim every id: Text { @form_ids.has(id) == @forms.any(form => form.id == id) }
+  claim @total_held == @accounts.values().sum(account => account.held)
   // Nobody offers more than they hold, however many forms they use.
   claim every holder: Text {
     shares_offered(@forms, holder) == account_of(@accounts, holder).offered
@@ -47,17 +48,30 @@ pub spec fn shares_offered(forms: [Form], holder: Str) -> Int {
   forms.sum(form => if form.holder == holder { form.shares } else { 0 })
 }
 
+// Whether the book has to accept this form.
+pub spec fn fits(form: Form, book: Book) -> Bool {
+  max(form.minimum, 1) <= form.shares
+    and shares_offered(book.forms, form.holder) + form.shares <= book.holding(form.holder)
+    and every other in book.forms { other.id != form.id }
+}
+
 fn account_of(accounts: Map<Text, Account>, holder: Str) -> Account {
   accounts.get(holder) else Account {}
 }
 
-pub fn Book.new() -> Book { Book {} }
+pub fn Book.new() -> Book {
+  claim result.forms.is_empty() and every holder: Text { result.holding(holder) == 0 }
+
+  Book {}
+}
 
 // Returns all the shares that the register lists for this holder.
 pub fn Book.holding(self, holder: Str) -> Shares { account_of(@accounts, holder).held }
 
 // Adds a line of the register. A holder's lines add up to one holding.
 pub fn Book.add_holding(edit self, holder: Id, shares: Shares) {
+  claim fails == (old @total_held + shares > Int.max_value())
+  claim @forms == old @forms
   claim if succeeds { @holding(holder) == (old self).holding(holder) + shares }
   claim every other: Text {
     other == holder or @holding(other) == (old self).holding(other)
@@ -71,6 +85,7 @@ pub fn Book.add_holding(edit self, holder: Id, shares: Shares) {
 
 // Adds a form, whose holder has to be in the register already. A refusal changes nothing.
 pub fn Book.add_form(edit self, take form: Form) {
+  claim succeeds == fits(old form, old self)
   claim if succeeds { @forms == old @forms + [old form] } else { identical(self, old self) }
   claim every holder: Text { @holding(holder) == (old self).holding(holder) }
 
