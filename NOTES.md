@@ -35,4 +35,5 @@ Each has the answer that the program uses until the owner gives another.
 - A minimum of 0 is the same as none.
 - Ids are compared exactly, so `Ann` and `ann` are two holders. Linking one person's accounts under
   one id is the register's job. An id can't be empty, or begin or end with a space, since a stray
-  space would turn one holding into two.
+  space would turn one holding into two. That's any of Unicode's white space, such as a tab or a
+  no-break space.

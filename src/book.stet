@@ -1,12 +1,14 @@
 // The register of who holds what, and the forms that holders have sent in.
+import unicode
 
 pub type Money = Decimal(2)
 pub type Price = Money where it > 0, "must be more than 0"
 pub type Shares = Int where it >= 0, "can't be negative"
 
-// A stray space would make one holding look like two smaller ones.
+// A stray space would make one holding look like two smaller ones. That includes the no-break
+// space that often comes with pasted text, which `Str.trim` would miss.
 pub type Id = Text
-  where not it.is_empty() and it == it.trim(), "can't be empty, or begin or end with a space"
+  where not it.is_empty() and it == unicode.trim(it), "can't be empty, or begin or end with a space"
 
 // One offer to sell.
 pub data Form {

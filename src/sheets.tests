@@ -46,3 +46,18 @@ test "an id can't run as a formula in a spreadsheet" {
   settlement = settle(book_with("{header}=1+1,ann,5,2,\n"), Terms { budget: 10, seed: 1 })
   expect write_settlement(settlement).lines()[1].starts_with(`"'=1+1",`)
 }
+
+test "a stray space of any kind can't turn one holding into two" {
+  space = each(" ", "\t", "\u{a0}", "\u{2009}", "\u{3000}")
+  holder = each("ann{space}", "{space}ann")
+  var book = Book()
+  expect read_register("holder,shares\nann,60\n{holder},60\n", edit book) fails SheetError {
+    message: "holder: can't be empty, or begin or end with a space, on line 3",
+  }
+}
+
+test "an id may have spaces inside it, and any letters" {
+  var book = Book()
+  read_register("holder,shares\nÅsa\u{a0}Lindå,60\n", edit book)
+  expect book.holding("Åsa\u{a0}Lindå") == 60
+}
