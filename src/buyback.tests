@@ -1,3 +1,4 @@
+import random
 import ./book { Id }
 
 fn offer(holder: Id, shares: Shares, ask: Price = 10, minimum: Shares = 0) -> Form {
@@ -111,4 +112,40 @@ test "small holdings that cost more than the budget are cut among themselves" {
 test "what small holders can't use goes to the others" {
   book = book_of([offer("ann", 90, minimum: 90), offer("bob", 30), offer("cy", 500)])
   expect sales(book, 1000) == [(:withdrawn, 0), (:accepted, 30), (:accepted, 70)]
+}
+
+// The claims only cover calls that return, so this looks for an overflow on the way. Every amount
+// is of a random magnitude, up to the most that the book and the budget allow.
+test "amounts of any size are settled without overflow" {
+  var rng = random.new(1), cut_outcomes = Set<Outcome>()
+  for seed in 0..10_000 {
+    var forms = List<Form>(), unissued = Int.max_value()
+    while forms.size < 6 and unissued > 0 {
+      shares = any_size(edit rng, unissued)
+      ask = Money.units(any_size(edit rng, if rng.chance(0.7) { 3 } else { Int.max_value() }))
+      minimum = if rng.chance(0.7) { any_size(edit rng, shares) } else { 0 }
+      forms.push(offer("{rng.below(4)}", shares, ask, minimum))
+      unissued -= shares
+    }
+
+    budget = Money.units(any_size(edit rng, Int.max_value()))
+    small_below = any_size(edit rng, Int.max_value())
+    settlement = settle(book_of(forms), Terms { budget, seed, small_below })
+    expect settlement.spent() <= budget
+    expect (settlement.price is none) == (settlement.bought() == 0)
+    for line in settlement.lines {
+      if line.sold > 1 << 32 and line.returned > 1 << 32 { cut_outcomes.add(line.outcome) }
+    }
+  }
+
+  // Each kind of cut was made with products that don't fit in 64 bits.
+  expect cut_outcomes == Set.of([Outcome.accepted, :minimum_met, :drawn])
+}
+
+fn any_size(edit rng: random.Rng, most: Int) -> Int {
+  match rng.below(4) {
+    0 => most
+    1 => rng.between(1, most)
+    else => rng.between(1, max(most >> rng.below(63), 1))
+  }
 }
