@@ -1,5 +1,6 @@
 // These tests run the real main on a simulated machine.
-import server/scenarios { CommandResult, run_command, start_command }
+import server/scenarios { CommandResult, run_command, start_command, write_file }
+import ./cases { Case, id_of, random_case }
 
 const header = "form,holder,priority,minimum,pro_rata,outcome,sold,returned,price,paid\n"
 
@@ -48,5 +49,68 @@ test "lost output is reported" with scenarios {
     process = start_command("register forms --budget 1005 --seed 1")
     process.close_output()
     expect process.wait_for_exit(1m) == 3
+  })
+}
+
+fn amount(cents: Int) -> Text { "{cents / 100}.{(cents % 100).zero_pad(2)}" }
+
+fn write_case(case: Case) {
+  var register = "holder,shares\n", forms = "form,holder,shares,ask,minimum\n"
+  for holder, shares in case.holdings { register.add("{id_of(holder)},{shares}\n") }
+  for bid in case.bids {
+    forms.add("{id_of(bid.id)},{id_of(bid.holder)},{bid.shares},{amount(bid.ask)},{bid.minimum}\n")
+  }
+
+  write_file("register", register)
+  write_file("forms", forms)
+}
+
+// This is written out by hand, so that it shares no mistakes with sheets.stet.
+fn expected_result(case: Case) -> CommandResult {
+  settlement = case.settled()
+  price = settlement.price?.units else 0
+  var stdout: Text = header, bought = 0
+  for i, bid in case.bids {
+    line = settlement.lines[i]
+    cells = [
+      "{id_of(bid.id)},{id_of(bid.holder)},{line.has_priority}",
+      if bid.minimum > 0 { "{bid.minimum}" } else { "" },
+      "{line.pro_rata},{line.outcome.name},{line.sold},{bid.shares - line.sold}",
+      if line.sold > 0 { amount(price) } else { "" },
+      amount(line.sold * price),
+    ]
+    stdout.add("{cells.join(",")}\n")
+    bought += line.sold
+  }
+
+  purchase = match bought {
+    0 => "nothing"
+    1 => "1 share at {amount(price)} for {amount(price)}"
+    else => "{bought} shares at {amount(price)} for {amount(bought * price)}"
+  }
+
+  CommandResult {
+    stdout,
+    stderr: "bought {purchase}, leaving {amount(case.budget - bought * price)}\n",
+  }
+}
+
+test "prints just what the library decides, for the seed and terms that it's given" with scenarios {
+  with_tool(() => {
+    for seed in 0..60 {
+      case = random_case(seed, holders: 8, bids_below: 16)
+      write_case(case)
+      terms = "--budget {amount(case.budget)} --seed {case.seed} --small-below {case.small_below}"
+      expect (seed, run_command("register forms {terms}")) == (seed, expected_result(case))
+    }
+  })
+}
+
+test "a holding is small below 100 shares, unless the command line says otherwise" with scenarios {
+  with_tool(() => {
+    write_file("register", "holder,shares\nann,99\nbob,100\n")
+    write_file("forms", "form,holder,shares,ask,minimum\n1,ann,99,1,\n2,bob,100,1,\n")
+    expect run_command("register forms --budget 100 --seed 1").stdout
+      == "{header}1,ann,true,,99,accepted,99,0,1.00,99.00\n2,bob,false,,1,accepted,1,99,1.00,1.00\n"
   })
 }

@@ -37,3 +37,13 @@ paste -d, forms.csv result.csv | awk -F, '
     check(NR == 1000001, "every form is answered")
     check(spent <= 200000000000 && spent > 200000000000 - price, "the budget is spent, and no more")
   }'
+
+# The same rows in another order get the same answers.
+export LC_ALL=C
+for sheet in register forms; do
+  { head -n 1 $sheet.csv; tail -n +2 $sheet.csv | sort -r; } > $sheet-reordered.csv
+done
+
+"$PROGRAM" register-reordered.csv forms-reordered.csv --budget 2000000000 --seed 7 > reordered.csv
+sort result.csv > expected.csv
+sort reordered.csv | cmp expected.csv -
