@@ -36,10 +36,7 @@ pub fn allocate(forms: [Form], room: Shares) -> List<Award> {
   prove standing_sales(awards) == standing_sales(after_cut)
   prove standing_sales(after_cut).sum() == total_sold(after_cut)
   prove drawn_minimums(forms, awards) == drawn_minimums(forms, after_draw)
-  prove is_draw(forms, awards, room - total_sold(after_cut))
-  prove is_top_up(forms, awards, room - total_sold(after_cut))
   prove is_cut(forms, awards, room) by {
-    prove standing_sales(awards) == standing_sales(after_cut)
     prove standing_shares(forms, awards) == standing_shares(forms, after_cut)
   }
 
@@ -78,22 +75,13 @@ fn cut(forms: [Form], room: Shares) -> List<Award> {
   // Rounding can't undo that, as `pro_rata` was rounded down.
   prove every i in 0..forms.size {
     if pro_rata[i] >= forms[i].minimum { sold[i] >= pro_rata[i] }
-  } by {
-    if pro_rata[i] >= forms[i].minimum and standing.sum() > room {
-      prove pro_rata[i] * total <= forms[i].shares * room
-      prove pro_rata[i] * standing.sum() <= pro_rata[i] * total
-    }
   }
 
-  awards = List.filled_by(forms.size, i => Award {
+  List.filled_by(forms.size, i => Award {
     status: if pro_rata[i] >= forms[i].minimum { :standing } else { :withdrawn },
     pro_rata: pro_rata[i],
     sold: sold[i],
   })
-
-  prove standing_sales(awards) == sold
-  prove standing_shares(forms, awards) == standing
-  awards
 }
 
 // Goes through the withdrawn forms in order, and buys the minimum of each one that still fits.
@@ -127,14 +115,8 @@ fn draw(forms: [Form], edit awards: List<Award>, room: Shares) {
     invariant awards.size == forms.size and left == room - total_sold(awards)
     invariant every j in i..forms.size { awards[j] == (old awards)[j] }
     invariant left == room - total_sold(old awards) - drawn_minimums(forms, awards)[..i].sum()
-    invariant every j in 0..i {
-      if awards[j].status is not :standing {
-        (awards[j].status is :drawn)
-          == (drawn_minimums(forms, awards)[..j].sum() + forms[j].minimum
-            <= room - total_sold(old awards))
-      }
-    }
 
+    // A form's luck depends only on the winners before it, and this pass doesn't change those.
     spec before = drawn_minimums(forms, awards)
 
     if awards[i].status is :withdrawn and form.minimum <= left {

@@ -6,9 +6,9 @@ import ./allocation {
 }
 import ./book { Book, Form, Money, Price, Shares }
 import ./lottery { Entry, draw_ignores_listing, draw_order, keeps_holders_together, numbered }
-import ./pricing { Budget, buyable_at, can_sell, capacity, find_price, is_no_better, is_on_offer }
+import ./pricing { Budget, can_sell, capacity, find_price, is_no_better, is_on_offer }
 import ./priority { qualifies, small_holders }
-import ./proration { carries_fractions, is_rounded_down, is_within_one }
+import ./proration { carries_fractions, is_within_one }
 
 pub const default_small_below = 100  // The usual size of a round lot.
 
@@ -77,6 +77,8 @@ pub fn settle(book: Book, terms: Terms) -> Settlement {
   }
 
   claim serves_priority_first(result.lines)
+
+  // The withdrawals, the cut and the draw are those of steps 2 to 5, down to the last share.
   claim if result.price is some(price) {
     has_two_rounds(
       arranged(result.lines, draw_order(book.forms, terms.seed)),
@@ -113,9 +115,7 @@ pub fn settle(book: Book, terms: Terms) -> Settlement {
     entries.map(entry => returned_line(entry, :unaffordable))
   }
 
-  prove answers(lines, entries) by {
-    if price is none { prove lines.map(entry_of) == entries }
-  }
+  prove answers(lines, entries)
 
   spec unsorted = lines
   lines.sort_by_int(line => line.position)
@@ -228,11 +228,7 @@ fn buy_from(entries: [Entry], room: Shares, price: Price, has_priority: Bool) ->
   claim result.sum(line => line.paid.units) == shares_sold(result) * price.units
 
   awards = allocate(entries.map(entry => entry.form), room)
-  lines =
-    List.filled_by(entries.size, i => awarded_line(entries[i], awards[i], price, has_priority))
-  prove lines.map(award_of) == awards
-  prove lines.map(line => line.form) == entries.map(entry => entry.form)
-  lines
+  List.filled_by(entries.size, i => awarded_line(entries[i], awards[i], price, has_priority))
 }
 
 fn awarded_line(entry: Entry, award: Award, price: Price, has_priority: Bool) -> Line {

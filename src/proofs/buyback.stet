@@ -13,7 +13,6 @@ proof fn both_parts_answer(entries: [Entry], passes: fn(Entry) -> Bool, a: [Line
   require answers(b, entries.filter(entry => not passes(entry)))
   claim answers(a + b, entries)
 
-  permutation_partition(entries, entry => passes(entry), entry => not passes(entry))
   prove (a + b).map(entry_of) == a.map(entry_of) + b.map(entry_of)
 }
 
@@ -50,10 +49,8 @@ proof fn rounds_join(first: [Line], second: [Line], room: Int) {
 
   filter_join(first, second, is_first)
   filter_all(first, is_first)
-  filter_none(second, is_first)
   filter_join(first, second, is_second)
   filter_none(first, is_second)
-  filter_all(second, is_second)
 }
 
 // The second round only has what the first had no use for.
@@ -69,10 +66,6 @@ proof fn first_round_is_served(first: [Line], second: [Line], room: Int) {
   claim every line in first + second {
     has_no_more_to_sell(line, room - shares_sold(first + second))
   }
-
-  prove (first + second).sum(line => if line.has_priority { 0 } else { line.sold })
-    == shares_sold(second)
-  prove every line in first { has_no_more_to_sell(line, shares_sold(second)) }
 }
 
 proof fn rounds_ignore_others(lines: [Line], others: [Line], room: Int) {
@@ -102,7 +95,6 @@ proof fn rounds_are_arranged(
   require has_two_rounds(made, room), keeps_order(made, entries.filter(is_inside), small)
   claim has_two_rounds(arranged(sorted, entries), room)
 
-  unfold keeps_order(made, entries.filter(is_inside), small)
   round_keeps_order(
     made,
     sorted,
@@ -144,13 +136,7 @@ proof fn round_keeps_order(
     0 <= line.position < sorted.size and sorted[line.position] == line
   }
 
-  permutation_has_same_items(made.map(entry_of), entries)
-  prove every entry in entries {
-    is_in_round(sorted[entry.position]) == (is_inside(entry) and has_rank(entry))
-  }
-
   filter_arranged(sorted, entries, is_in_round, is_inside, has_rank)
-  prove made.filter(is_in_round) == arranged(sorted, made.filter(is_in_round).map(entry_of))
 }
 
 proof fn filter_arranged(

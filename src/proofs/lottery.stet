@@ -15,29 +15,22 @@ proof fn shuffle_ignores_listing(a: [Form], b: [Form], seed: Int) {
   require is_permutation(a, b)
   claim shuffled_holders(a, seed) == shuffled_holders(b, seed)
 
-  permutation_map(a, b, form => form.holder)
   has_one_sorting(
     a.map(form => form.holder),
     b.map(form => form.holder),
     a.map(form => form.holder).sorted(),
     b.map(form => form.holder).sorted(),
   )
-  prove a.map(form => form.holder).sorted() == b.map(form => form.holder).sorted()
 }
 
 proof fn has_one_order(a: [Form], b: [Form], places: Map<Text, Int>) {
   require is_permutation(a, b), a.all_distinct(form => form.id)
   require is_in_order(a, places), is_in_order(b, places)
   claim a == b
-
-  permutation_distinct(a, b, form => form.id)
-  permutation_sorted(a, b, (x, y) => goes_before(x, y, places))
 }
 
 proof fn has_one_sorting(a: [Id], b: [Id], sorted_a: [Id], sorted_b: [Id]) {
   require is_permutation(a, b), is_permutation(sorted_a, a), is_permutation(sorted_b, b)
   require sorted_a.sorted((x, y) => x < y), sorted_b.sorted((x, y) => x < y)
   claim identical(sorted_a, sorted_b)
-
-  permutation_sorted(sorted_a, sorted_b, (x, y) => x < y)
 }

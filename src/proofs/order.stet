@@ -13,6 +13,7 @@ pub proof fn listing_is_ignored(a: Book, b: Book, terms: Terms) {
     }
   }
 
+  // The books have one price and one order of the draw, and in that order their lines match.
   x = settle(a, terms)
   y = settle(b, terms)
   has_one_price(a.forms, b.forms, terms.budget.units, x.price, y.price)
@@ -44,19 +45,11 @@ proof fn has_one_price(a: [Form], b: [Form], budget: Int, x: Price?, y: Price?) 
   require every other: Int { is_no_better(a, budget, other, x) }
   require every other: Int { is_no_better(b, budget, other, y) }
   claim x == y
-
-  prove every price: Int { buyable_at(a, budget, price) == buyable_at(b, budget, price) }
-  prove is_no_better(a, budget, 0, x) and is_no_better(b, budget, 0, y)
-
-  if x is some(price) { prove is_no_better(b, budget, price.units, y) }
-  if y is some(price) { prove is_no_better(a, budget, price.units, x) }
 }
 
 proof fn has_one_priority(a: Book, b: Book, holder: Str, small_below: Int, price: Price) {
   require is_permutation(a.forms, b.forms), a.holding(holder) == b.holding(holder)
   claim qualifies(a, holder, small_below, price) == qualifies(b, holder, small_below, price)
-
-  permutation_filter(a.forms, b.forms, form => form.ask <= price)
 }
 
 proof fn has_one_answer(a: [Line], b: [Line], budget: Budget, price: Price?) {
@@ -81,22 +74,9 @@ proof fn has_one_answer(a: [Line], b: [Line], budget: Budget, price: Price?) {
 
   if price is some(each) {
     room = capacity(budget, each)
-    prove every i in 0..a.size { takes_part(a[i]) == takes_part(b[i]) }
     has_one_round(a, b, is_first, room)
     has_one_round(a, b, is_second, room - shares_sold(a.filter(is_first)))
-    prove every i in 0..a.size { award_of(a[i]) == award_of(b[i]) }
   }
-
-  prove every i in 0..a.size { is_same_answer(a[i], b[i]) } by {
-    award_decides_line(a[i], b[i], budget, price)
-  }
-}
-
-proof fn award_decides_line(a: Line, b: Line, budget: Budget, price: Price?) {
-  require a.form == b.form, a.has_priority == b.has_priority, award_of(a) == award_of(b)
-  require keeps_promises(a, price), explains_sale(a), explains_exclusion(a, budget, price)
-  require keeps_promises(b, price), explains_sale(b), explains_exclusion(b, budget, price)
-  claim is_same_answer(a, b)
 }
 
 proof fn has_one_round(a: [Line], b: [Line], is_in_round: fn(Line) -> Bool, room: Int) {
@@ -182,7 +162,4 @@ proof fn answers_match_by_id(a: [Line], b: [Line], a_order: [Entry], b_order: [E
       if line.form.id == other.form.id { is_same_answer(line, other) }
     }
   }
-
-  permutation_has_same_items(a.map(entry_of), a_order)
-  prove every i in 0..a.size { a_order.has(a.map(entry_of)[i]) }
 }

@@ -9,9 +9,6 @@ proof fn asks_are_enough(forms: [Form], budget: Int, other: Int, chosen: Price?)
 
   if other > 0 and every form in forms { form.ask.units != other } {
     asks_are_enough(forms, budget, other - 1, chosen)
-    prove every form in forms {
-      if is_on_offer(form, budget, other) { is_on_offer(form, budget, other - 1) }
-    }
   }
 }
 

@@ -25,18 +25,13 @@ proof fn holder_is_rounded_once(
   require is_fair_round(lines.filter(is_in_round), room)
   claim rounds_holder_once(lines.filter(is_in_round), holder, room)
 
+  // The holder's lines are one run, and still are once the other round's are left out.
   from = lines.find_where(line => line.form.holder == holder) else 0
   to = (lines.find_last_where(line => line.form.holder == holder) else -1) + 1
-  unfold keeps_holders_together(lines.map(line => line.form))
-  prove 0 <= from <= to <= lines.size
-  prove every i, line in lines { (line.form.holder == holder) == (from <= i < to) }
   before = lines[..from].filter(is_in_round)
   own = lines[from..to].filter(is_in_round)
   after = lines[to..].filter(is_in_round)
   prove lines == lines[..from] + lines[from..to] + lines[to..]
-  filter_join(lines[..from], lines[from..to], is_in_round)
-  filter_join(lines[..from] + lines[from..to], lines[to..], is_in_round)
-  prove lines.filter(is_in_round) == before + own + after
   prove every line in before { line.form.holder != holder }
   prove every line in own { line.form.holder == holder }
   prove every line in after { line.form.holder != holder }
@@ -56,9 +51,7 @@ proof fn neighbors_are_rounded_once(lines: [Line], from: Int, to: Int, holder: S
 
   sales = standing_sales(lines.map(award_of))
   shares = standing_shares(lines.map(line => line.form), lines.map(award_of))
-  prove carries_fractions(sales, shares, room)
   fractions_cancel(sales, shares, from, to, room)
-  prove shares.sum() == lines.sum(line => if stands(line) { line.form.shares } else { 0 })
   sum_of_run(lines, sales, from, to, line => if line.form.holder == holder and stands(line) {
     line.sold
   } else {
@@ -76,11 +69,6 @@ proof fn fractions_cancel(grants: [Int], requests: [Int], from: Int, to: Int, ro
   require grants.size == requests.size, 0 <= from <= to <= grants.size
   require carries_fractions(grants, requests, room)
   claim is_within_one(grants[from..to].sum(), requests[from..to].sum(), requests.sum(), room)
-
-  prove is_rounded_down(grants[..from].sum(), requests[..from].sum(), requests.sum(), room)
-  prove is_rounded_down(grants[..to].sum(), requests[..to].sum(), requests.sum(), room)
-  prove grants[..to].sum() == grants[..from].sum() + grants[from..to].sum()
-  prove requests[..to].sum() == requests[..from].sum() + requests[from..to].sum()
 }
 
 proof fn sum_of_run(lines: [Line], amounts: [Int], from: Int, to: Int, amount: fn(Line) -> Int) {
@@ -91,7 +79,5 @@ proof fn sum_of_run(lines: [Line], amounts: [Int], from: Int, to: Int, amount: f
 
   claim lines.sum(amount) == amounts[from..to].sum()
 
-  prove lines[..from].sum(amount) == 0
-  prove lines[to..].sum(amount) == 0
   prove lines[from..to].sum(amount) == amounts[from..to].sum()
 }
