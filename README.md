@@ -96,23 +96,51 @@ open.
 
 ## What's proved, and what's tested
 
-Proved, for every book and terms for which `settle` returns:
+Proved, for every book and terms for which `settle` returns. Its claims are in src/buyback.stet, and
+their terms are defined in src/rules/.
 
-- Every seller is paid the same price for each share, at or above their ask, and the total is within
-  the budget.
-- A conditional offer sells at least its minimum, or nothing.
-- Each form is answered once, and its shares are either sold or returned. A holder's forms never
-  add up to more than they hold.
-- Priority goes to exactly the forms that step 2 describes, so a large holding never has it, however
-  it's split. If anyone else sells, each form with priority was bought in full or withdrawn.
-- No other price could buy more shares, and no lower one as many, counting forms as step 1 does.
-- The money that's left couldn't buy anything more at that price without breaking a minimum.
-- The function that makes a cut gives each request its exact proportion to within one share.
+- **Money.** Every seller is paid the same price for each share, at or above their ask, and the
+  total is within the budget. No other price could buy more shares, and no lower one as many,
+  counting forms as step 1 does. The money that's left couldn't buy anything more at that price
+  without breaking a minimum.
+- **Forms.** Each is answered once, in the book's order, and its shares are either sold or returned.
+  A conditional offer sells at least its minimum, or nothing.
+- **Priority.** It goes to exactly the forms that step 2 describes, so a large holding never has it,
+  however it's split. If the budget covers all those forms, each is bought in full. If anyone else
+  sells, each was bought in full, or has a minimum that's more than all the others sold together.
+- **Withdrawal.** `pro_rata` is the form's exact proportional share among the forms of its rank,
+  rounded down. A form is withdrawn just if that's below its minimum, so never if it has no minimum.
+- **Cut.** The forms that stand share the money in proportion, each to within one share, and none
+  sells less than its `pro_rata`. A holder's standing forms together are also within one share of
+  their proportion, however many there are.
+- **Draw.** A withdrawn form comes back just if its minimum fits in what the cut and the earlier
+  winners left. The winners share the rest in proportion, each to within one share. A holder's forms
+  are together in the order of the draw.
+- **Outcomes.** Each form's outcome means what the table above says.
+- **Order.** Two books with the same holdings and forms get the same price, and the same answer to
+  each form, in whatever order they were filled (src/proofs/order.stet).
 
-Only tested, mostly against a slow model on 3,000 random buybacks: that the right forms go into each
-cut, which are withdrawn and drawn, and the outcome and `pro_rata` that each reports; that splitting
-gains nothing in rounding or in the order of the draw; that results keep the forms' order and don't
-depend on it; and all of the command, including the CSV.
+Proved of the book: a holder's rows add up, and their forms never add up to more than they hold. It
+refuses a form just if it offers nothing, offers less than its minimum, repeats an id or would
+exceed the holding, and a holding just if the register's total wouldn't fit in 63 bits. A refusal
+changes nothing.
 
-Overflow is checked at run time. The book refuses a register whose total doesn't fit in 63 bits, and
-the tests try budgets and holdings at that limit.
+Only tested:
+
+- **The shuffle.** The proofs take the order of the holders as the seed gives it. That each holder
+  has the same chance, however many forms they send, and that a seed keeps its order from one
+  version to the next, are tested.
+- **A book before and after a split.** The proof above limits a holder's rounding to less than one
+  share. Tests on thousands of random books show more: splitting a form with no minimum changes
+  neither the price nor any holder's total. Nor does splitting a minimum among the pieces, as long
+  as the price stays and each piece has the whole form's outcome. Otherwise the pieces are a
+  different offer, since some can sell without the rest, and they may sell more or less.
+- **The command,** including the CSV, against the library on random books, and on a million forms in
+  two orders.
+- Which `Refusal` the book gives, and the totals from `bought` and `spent`.
+
+Whole settlements are also compared with a slow model, which shares no code with the claims.
+
+Checked at run time: that ids have no stray spaces, asks are above 0, and shares and budgets aren't
+negative. Overflow is too, so it isn't proved that `settle` always returns. The tests try budgets,
+asks, holdings and minimums of every magnitude up to 63 bits.
