@@ -1,12 +1,10 @@
 // buyback REGISTER FORMS --budget AMOUNT --seed N
 //
 // Prints a row for each form on standard output, and the totals on standard error.
+import buyback { Book, Budget, Settlement, Shares, Terms, default_small_below, settle }
 import cli
 import io
 import system
-import ./book { Book, Shares }
-import ./buyback { Settlement, Terms, default_small_below, settle }
-import ./pricing { Budget }
 import ./sheets
 
 // Decides whose shares a company buys when too many are offered.

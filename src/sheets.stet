@@ -1,7 +1,6 @@
 // Reads the register and the forms from CSV, and writes a settlement as CSV.
+import buyback { Book, Form, Id, Money, Outcome, Price, Refusal, Settlement, Shares }
 import csv
-import ./book { Book, Form, Id, Money, Price, Refusal, Shares }
-import ./buyback { Outcome, Settlement }
 
 pub data SheetError { message: Text }
 

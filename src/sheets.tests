@@ -1,4 +1,4 @@
-import ./buyback { Terms, settle }
+import buyback { Terms, settle }
 
 fn book_with(forms: Str) -> Book {
   var book = Book()
