@@ -6,8 +6,8 @@ priority for small holders and offers conditional on a minimum. A small command 
 
 ## The command
 
-    stet build
-    tmp/main example/register.csv example/forms.csv --budget 10600 --seed 1
+    stet build src/buyback/main.stet -o tmp/buyback
+    tmp/buyback example/register.csv example/forms.csv --budget 10600 --seed 1
 
 The register has the columns `holder,shares`, and a holder's rows add up. The forms look like this,
 where a blank minimum means no condition. Amounts of money have up to two decimal places.
@@ -55,12 +55,13 @@ run as a formula is printed with a `'` before it. A million forms take about 4 s
 
 ## The library
 
-Fill a `Book` (src/book.stet), and pass it to `settle` (src/buyback.stet). The book refuses a bad
-form with a `Refusal` and stays as it was, so a caller can set that form aside and go on.
+Add it to a project with `stet add DIR registrar/buyback`, where DIR is this folder and `registrar`
+is any scope that you like. Fill a `Book` (src/book.stet), and pass it to `settle` (buyback.stet).
+The book refuses a bad form with a `Refusal` and stays as it was, so a caller can set that form
+aside and go on.
 
 ```stet
-import ./book { Book, Form }
-import ./buyback { Terms, settle }
+import registrar/buyback { Book, Form, Terms, settle }
 
 fn main() {
   var book = Book()
@@ -96,7 +97,7 @@ open.
 
 ## What's proved, and what's tested
 
-Proved, for every book and terms for which `settle` returns. Its claims are in src/buyback.stet, and
+Proved, for every book and terms for which `settle` returns. Its claims are in buyback.stet, and
 their terms are defined in src/rules/.
 
 - **Money.** Every seller is paid the same price for each share, at or above their ask, and the

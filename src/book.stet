@@ -71,7 +71,7 @@ pub fn Book.new() -> Book {
 pub fn Book.holding(self, holder: Str) -> Shares { account_of(@accounts, holder).held }
 
 // Adds a line of the register. A holder's lines add up to one holding.
-pub fn Book.add_holding(edit self, holder: Id, shares: Shares) {
+pub fn Book.add_holding(edit self, holder: Id, shares: Shares) fails Refusal {
   claim fails == (old @total_held + shares > Int.max_value())
   claim @forms == old @forms
   claim if succeeds { @holding(holder) == (old self).holding(holder) + shares }
@@ -86,7 +86,7 @@ pub fn Book.add_holding(edit self, holder: Id, shares: Shares) {
 }
 
 // Adds a form, whose holder has to be in the register already. A refusal changes nothing.
-pub fn Book.add_form(edit self, take form: Form) {
+pub fn Book.add_form(edit self, take form: Form) fails Refusal {
   claim succeeds == fits(old form, old self)
   claim if succeeds { @forms == old @forms + [old form] } else { identical(self, old self) }
   claim every holder: Text { @holding(holder) == (old self).holding(holder) }

@@ -1,7 +1,7 @@
 // Random buybacks for the other tests. Amounts are in cents, and holders and forms are numbers.
 import random
 import ./book { Book, Form, Id, Money }
-import ./buyback { Settlement, Terms, settle }
+import ../buyback { Settlement, Terms, settle }
 
 pub data Bid { id: Int, holder: Int, shares: Int, ask: Int, minimum: Int }
 pub data Case { holdings: List<Int>, bids: List<Bid>, budget: Int, small_below: Int, seed: Int }

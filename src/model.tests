@@ -1,7 +1,7 @@
 // Compares `settle` with a slow model of the procedure in README.md, on random buybacks. The
 // model works in cents, and calls none of the program's code.
 import random
-import ./buyback { Outcome, Settlement }
+import ../buyback { Outcome, Settlement }
 import ./cases { Bid, Case, large_case, random_case }
 
 data Answer { outcome: Outcome, has_priority: Bool = false, pro_rata: Int = 0, sold: Int = 0 }

@@ -1,7 +1,7 @@
 // The order in which the register and the forms are listed makes no difference.
 import random
 import ./book { Book }
-import ./buyback { Line, Settlement, settle }
+import ../buyback { Line, Settlement, settle }
 import ./cases { Case, id_of, large_case, random_case }
 
 // Shuffles the forms, and the register after breaking each holding into several rows. A row may

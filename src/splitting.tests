@@ -1,6 +1,6 @@
 // Settles a random book twice, with one form whole and then in pieces.
 import random
-import ./buyback { Line, Outcome, Settlement }
+import ../buyback { Line, Outcome, Settlement }
 import ./cases { Bid, Case, id_of, random_case }
 
 const max_pieces = 12

@@ -1,6 +1,9 @@
 #!/bin/sh
 # Settles a million forms with the built program, $PROGRAM, and checks the rules on what it prints.
 set -eu
+scratch="$(mktemp -d)"
+trap 'rm -rf "$scratch"' EXIT
+cd "$scratch"
 
 # Each holder has two forms, and one holder in five is small. Amounts are compared in cents.
 awk 'BEGIN {

@@ -1,7 +1,7 @@
 #!/bin/sh
 # Adds the library to a new project, as README.md tells a user to, and settles a buyback there.
 set -eu
-library="$(cd "$(dirname "$0")/.." && pwd)"
+library="$PWD"
 scratch="$(mktemp -d)"
 trap 'rm -rf "$scratch"' EXIT
 

@@ -1,7 +1,10 @@
 #!/bin/sh
-# Runs README.md's example through the built program, $PROGRAM. It runs in an empty folder.
+# Runs README.md's example through the built program, $PROGRAM.
 set -eu
-example="$(dirname "$0")/../example"
+example="$PWD/example"
+scratch="$(mktemp -d)"
+trap 'rm -rf "$scratch"' EXIT
+cd "$scratch"
 
 "$PROGRAM" "$example/register.csv" "$example/forms.csv" --budget 10600 --seed 1 > out 2> err
 diff "$example/result.csv" out

@@ -59,7 +59,7 @@ pub spec fn explains_exclusion(line: Line, budget: Budget, price: Price?) -> Boo
 }
 
 // The lines of a settlement, taken in the order of these entries.
-pub spec fn arranged(lines: [Line], entries: [Entry]) -> [Line] {
+internal spec fn arranged(lines: [Line], entries: [Entry]) -> [Line] {
   require every entry in entries { 0 <= entry.position < lines.size }
 
   entries.map(entry => lines[entry.position])
@@ -81,7 +81,7 @@ pub spec fn is_fair_round(lines: [Line], room: Int) -> Bool {
   is_allocation(lines.map(line => line.form), lines.map(award_of), room)
 }
 
-pub spec fn award_of(line: Line) -> Award {
+internal spec fn award_of(line: Line) -> Award {
   status: Status = match line.outcome {
     :accepted | :minimum_met => :standing
     :drawn => :drawn

@@ -1,14 +1,26 @@
-// The library's entry point. Fill a `book.Book` with holdings and forms, and pass it to `settle`.
-part rules/buyback, proofs/buyback, proofs/splitting, proofs/order
+// The library's entry point. Fill a `Book` with holdings and forms, and pass it to `settle`.
+pub module
 
-import ./allocation {
+part src/rules/buyback, src/proofs/buyback, src/proofs/splitting, src/proofs/order
+
+import ./src/allocation {
   Award, Status, allocate, has_one_allocation, is_allocation, standing_sales, standing_shares,
 }
-import ./book { Book, Form, Money, Price, Shares }
-import ./lottery { Entry, draw_ignores_listing, draw_order, keeps_holders_together, numbered }
-import ./pricing { Budget, can_sell, capacity, find_price, is_no_better, is_on_offer }
-import ./priority { qualifies, small_holders }
-import ./proration { carries_fractions, is_within_one }
+import ./src/book as books
+import ./src/lottery { Entry, draw_ignores_listing, draw_order, keeps_holders_together, numbered }
+import ./src/pricing { can_sell, capacity, find_price, is_no_better, is_on_offer }
+import ./src/priority { qualifies, small_holders }
+import ./src/proration { carries_fractions, is_within_one }
+
+// A caller needs these too.
+pub type Book = books.Book
+pub type Form = books.Form
+pub type Refusal = books.Refusal
+pub type Id = books.Id
+pub type Money = books.Money
+pub type Price = books.Price
+pub type Shares = books.Shares
+pub type Budget = pricing.Budget
 
 pub const default_small_below = 100  // The usual size of a round lot.
 
@@ -49,7 +61,7 @@ pub fn Settlement.bought(self) -> Int { @lines.sum(line => line.sold) }
 pub fn Settlement.spent(self) -> Money { @lines.sum(line => line.paid) }
 
 // Decides what the company buys from each form. README.md gives the procedure, and
-// `listing_is_ignored` in proofs/order.stet shows that the book's order makes no difference.
+// `listing_is_ignored` in src/proofs/order.stet shows that the book's order makes no difference.
 pub fn settle(book: Book, terms: Terms) -> Settlement {
   // Every form is answered once, in the book's order.
   claim result.lines.size == book.forms.size

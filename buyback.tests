@@ -1,5 +1,4 @@
 import random
-import ./book { Id }
 
 fn offer(holder: Id, shares: Shares, ask: Price = 10, minimum: Shares = 0) -> Form {
   Form { id: holder, holder, shares, ask, minimum }

@@ -1,6 +1,6 @@
 // These tests run the real main on a simulated machine.
 import server/scenarios { CommandResult, run_command, start_command, write_file }
-import ./cases { Case, id_of, random_case }
+import ../cases { Case, id_of, random_case }
 
 const header = "form,holder,priority,minimum,pro_rata,outcome,sold,returned,price,paid\n"
 
