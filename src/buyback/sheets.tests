@@ -61,3 +61,21 @@ test "an id may have spaces inside it, and any letters" {
   read_register("holder,shares\nÅsa\u{a0}Lindå,60\n", edit book)
   expect book.holding("Åsa\u{a0}Lindå") == 60
 }
+
+test "a difference that nobody can see can't turn one holding into two" {
+  (holder, twin) = each(
+    ("ann", "ann\u{200b}"),
+    ("\u{feff}ann", "ann"),
+    ("Jos\u{e9}", "Jose\u{301}"),
+    ("Ann Lee", "Ann\u{a0}Lee"),
+  )
+  var book = Book()
+  expect read_register("holder,shares\n{holder},60\n{twin},6000\n", edit book) fails SheetError {
+    message: "an earlier holder's id differs only in spacing, hidden characters or how an accent is typed, on line 3",
+  }
+}
+
+test "a difference that nobody can see can't get one form counted twice" {
+  expect complaint("{header}7,ann,50,1,\n7\u{200b},ann,50,1,\n")
+    == "an earlier form has the same id, on line 3"
+}
