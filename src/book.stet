@@ -1,5 +1,6 @@
 // The register of who holds what, and the forms that holders have sent in.
 import unicode
+import ./ids { appearance }
 
 pub type Money = Decimal(2)
 pub type Price = Money where it > 0, "must be more than 0"
@@ -38,6 +39,9 @@ pub type Book {
 }
   claim every form in @forms { form.minimum <= form.shares }
   claim @forms.all_distinct(form => form.id)
+  // Ids that look the same never count as two forms, or as two holders.
+  claim @forms.all_distinct(form => appearance(form.id))
+  claim @accounts.keys().all_distinct(holder => appearance(holder))
   claim every id: Text { @form_ids.has(id) == @forms.any(form => form.id == id) }
   claim @total_held == @accounts.values().sum(account => account.held)
   // Nobody offers more than they hold, however many forms they use.

@@ -1,3 +1,5 @@
+import unicode
+
 fn book_of_ann(shares: Shares) -> Book {
   var book = Book()
   book.add_holding("ann", shares)
@@ -35,4 +37,69 @@ test "a form that makes no sense is refused" {
 test "a register too large to count is refused" {
   var book = book_of_ann(Int.max_value())
   expect book.add_holding("bob", 1) fails :too_many_shares
+}
+
+// Whether the book takes the second id after the first, as a holder and as a form.
+fn takes_both(first: Id, second: Id) -> (Bool, Bool) {
+  var book = book_of_ann(2), as_holder = true, as_form = true
+  book.add_holding(first, 1)
+  book.add_form(anns_form(first, 1))
+  book.add_holding(second, 1) catch _ { as_holder = false }
+  book.add_form(anns_form(second, 1)) catch _ { as_form = false }
+  (as_holder, as_form)
+}
+
+// Other ways to write an id, with this character in them, that look the same as the usual way.
+fn disguises(char: Char) -> List<(Text, Text)> {
+  text = "{char}"
+  if char.is_space() { return [("a b", "a{char}b"), ("a b", "a {char}b")] }
+  if unicode.is_default_ignorable(char) or Int(char) is 0..=0x1f | 0x7f..=0x9f {
+    return [
+      ("ab", "{char}ab"),
+      ("ab", "a{char}b"),
+      ("ab", "ab{char}"),
+      ("ab", "ab {char}"),
+      ("\u{e9}", "e{char}\u{301}"),
+    ]
+  }
+
+  [(unicode.nfd(text), text)]
+}
+
+test "no character can disguise an id as a new one" {
+  var pairs = 0
+  for code in 0..0x110000 {
+    char = Char.of(u32(code)) else continue
+    for (usual, twin) in disguises(char) {
+      if usual == twin { continue }
+      expect (code, takes_both(usual, twin)) == (code, (false, false))
+      expect (code, takes_both(twin, usual)) == (code, (false, false))
+      pairs += 1
+    }
+  }
+
+  expect pairs > 30_000
+}
+
+test "ids that differ in something that can be seen are different" {
+  (first, second) = each(
+    ("Bob", "bob"),
+    ("Ann Lee", "AnnLee"),
+    ("Ann\tLee", "AnnLee"),
+    ("Jos\u{e9}", "Jose"),
+    ("Jose\u{301}", "Jose\u{300}"),
+    ("007", "7"),
+    ("a\u{b2}", "a2"),
+  )
+  expect takes_both(first, second) == (true, true)
+}
+
+// Persian names are written with a zero-width non-joiner.
+test "an id may have hidden characters, if it's always written the same way" {
+  holder = each("علی\u{200c}رضا", "Jose\u{301}", "Ann\u{a0}Lee")
+  var book = Book()
+  book.add_holding(holder, 60)
+  book.add_holding(holder, 70)
+  book.add_form(Form { id: holder, holder, shares: 130, ask: 10 })
+  expect book.holding(holder) == 130
 }
