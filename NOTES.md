@@ -37,3 +37,6 @@ Each has the answer that the program uses until the owner gives another.
   one id is the register's job. An id can't be empty, or begin or end with a space, since a stray
   space would turn one holding into two. That's any of Unicode's white space, such as a tab or a
   no-break space.
+- Two ids that differ only in hidden characters, in the kind or number of spaces between words, or
+  in how an accent is typed can't both be holders, or both be forms. The second is refused, and not
+  merged with the first. Either is fine by itself, as long as it's always written the same way.

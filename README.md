@@ -51,7 +51,7 @@ are withdrawn. That lets the others sell in full, and what remains pays for Eve'
 A holding is small if it has fewer than 100 shares, which `--small-below N` changes. One bad row,
 such as a form for more than its holder has, stops the run and names the line. The exit code is 1
 for bad input, 2 for a bad command line, and 3 if output was lost. An id that a spreadsheet would
-run as a formula is printed with a `'` before it. A million forms take about 4 seconds and 600 MB.
+run as a formula is printed with a `'` before it. A million forms take about 5 seconds and 700 MB.
 
 ## The library
 
@@ -121,10 +121,11 @@ their terms are defined in src/rules/.
 - **Order.** Two books with the same holdings and forms get the same price, and the same answer to
   each form, in whatever order they were filled (src/proofs/order.stet).
 
-Proved of the book: a holder's rows add up, and their forms never add up to more than they hold. It
-refuses a form just if it offers nothing, offers less than its minimum, repeats an id or would
-exceed the holding, and a holding just if the register's total wouldn't fit in 63 bits. A refusal
-changes nothing.
+Proved of the book: a holder's rows add up, and their forms never add up to more than they hold. No
+two holders, and no two forms, have ids that look the same. It refuses a form just if it offers
+nothing, offers less than its minimum, would exceed the holding or has an id that looks like an
+earlier form's. It refuses a holding just if its id looks like another holder's, or the register's
+total wouldn't fit in 63 bits. A refusal changes nothing.
 
 Only tested:
 
@@ -136,6 +137,8 @@ Only tested:
   neither the price nor any holder's total. Nor does splitting a minimum among the pieces, as long
   as the price stays and each piece has the whole form's outcome. Otherwise the pieces are a
   different offer, since some can sell without the rest, and they may sell more or less.
+- **Which ids look the same:** those that differ only in hidden characters, spacing or how an accent
+  is typed. That's tried with every Unicode character.
 - **The command,** including the CSV, against the library on random books, and on a million forms in
   two orders.
 - Which `Refusal` the book gives, and the totals from `bought` and `spent`.

@@ -20,13 +20,14 @@ pub data Form {
   minimum: Shares = 0,  // If it isn't 0, the form sells at least this many shares, or none.
 }
 
-pub table Refusal | message: LogLine {
-  too_many_shares | "the register has more shares than can be counted in 63 bits"
-  no_shares       | "the form offers no shares"
-  minimum_too_big | "the minimum is more than the shares offered"
-  repeated_form   | "an earlier form has the same id"
-  unknown_holder  | "the holder isn't in the register"
-  more_than_held  | "the holder's forms offer more shares than they hold"
+pub table Refusal  | message: LogLine {
+  too_many_shares  | "the register has more shares than can be counted in 63 bits"
+  lookalike_holder | "an earlier holder's id differs only in spacing, hidden characters or how an accent is typed"
+  no_shares        | "the form offers no shares"
+  minimum_too_big  | "the minimum is more than the shares offered"
+  repeated_form    | "an earlier form has the same id"
+  unknown_holder   | "the holder isn't in the register"
+  more_than_held   | "the holder's forms offer more shares than they hold"
 }
 
 type Account { held: Shares = 0, offered: Shares = 0 }
@@ -34,7 +35,8 @@ type Account { held: Shares = 0, offered: Shares = 0 }
 pub type Book {
   pub readonly forms: List<Form> = [],
   accounts: Map<Text, Account> = Map(),
-  form_ids: Set<Text> = Set(),
+  holder_looks: Set<Text> = Set(),  // These two have the `appearance` of each id.
+  form_looks: Set<Text> = Set(),
   total_held: Shares = 0,  // Since this fits in an Int, so does any total of the forms' shares.
 }
   claim every form in @forms { form.minimum <= form.shares }
@@ -42,7 +44,12 @@ pub type Book {
   // Ids that look the same never count as two forms, or as two holders.
   claim @forms.all_distinct(form => appearance(form.id))
   claim @accounts.keys().all_distinct(holder => appearance(holder))
-  claim every id: Text { @form_ids.has(id) == @forms.any(form => form.id == id) }
+  claim every look: Text {
+    @form_looks.has(look) == @forms.any(form => appearance(form.id) == look)
+  }
+  claim every look: Text {
+    @holder_looks.has(look) == @accounts.keys().any(holder => appearance(holder) == look)
+  }
   claim @total_held == @accounts.values().sum(account => account.held)
   // Nobody offers more than they hold, however many forms they use.
   claim every holder: Text {
@@ -58,7 +65,12 @@ pub spec fn shares_offered(forms: [Form], holder: Str) -> Int {
 pub spec fn fits(form: Form, book: Book) -> Bool {
   max(form.minimum, 1) <= form.shares
     and shares_offered(book.forms, form.holder) + form.shares <= book.holding(form.holder)
-    and every other in book.forms { other.id != form.id }
+    and every other in book.forms { appearance(other.id) != appearance(form.id) }
+}
+
+// Whether the register has a different id that looks like this one.
+pub spec fn has_lookalike(book: Book, holder: Str) -> Bool {
+  book.accounts.keys().any(other => other != holder and appearance(other) == appearance(holder))
 }
 
 fn account_of(accounts: Map<Text, Account>, holder: Str) -> Account {
@@ -74,9 +86,10 @@ pub fn Book.new() -> Book {
 // Returns all the shares that the register lists for this holder.
 pub fn Book.holding(self, holder: Str) -> Shares { account_of(@accounts, holder).held }
 
-// Adds a line of the register. A holder's lines add up to one holding.
+// Adds a line of the register. A holder's lines add up to one holding. An id that only looks like
+// an earlier one is refused, since it could be part of that holding or belong to someone else.
 pub fn Book.add_holding(edit self, holder: Id, shares: Shares) fails Refusal {
-  claim fails == (old @total_held + shares > Int.max_value())
+  claim fails == (old @total_held + shares > Int.max_value() or has_lookalike(old self, holder))
   claim @forms == old @forms
   claim if succeeds { @holding(holder) == (old self).holding(holder) + shares }
   claim every other: Text {
@@ -85,7 +98,11 @@ pub fn Book.add_holding(edit self, holder: Id, shares: Shares) fails Refusal {
 
   claim if fails { identical(self, old self) }
 
+  look = appearance(holder)
+  if @holder_looks.has(look) and not @accounts.has(holder) { fail Refusal.lookalike_holder }
+
   @total_held = @total_held.checked_add(shares) else fail Refusal.too_many_shares
+  @holder_looks.add(look)
   @accounts.get_or_insert(holder, Account {}).held += shares
 }
 
@@ -97,11 +114,12 @@ pub fn Book.add_form(edit self, take form: Form) fails Refusal {
 
   if form.shares == 0 { fail Refusal.no_shares }
   if form.minimum > form.shares { fail Refusal.minimum_too_big }
-  if @form_ids.has(form.id) { fail Refusal.repeated_form }
+  look = appearance(form.id)
+  if @form_looks.has(look) { fail Refusal.repeated_form }
   edit account = @accounts.get(form.holder) else fail Refusal.unknown_holder
   if form.shares > account.held - account.offered { fail Refusal.more_than_held }
 
   account.offered += form.shares
-  @form_ids.add(form.id)
+  @form_looks.add(look)
   @forms.push(form)
 }

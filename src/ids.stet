@@ -1,8 +1,8 @@
 // Tells when two ids would look the same to whoever checks the register or the forms.
 import unicode
 
-// Returns what a reader sees of an id. Hidden characters are dropped, each run of white space is one
-// plain space, and an accented letter is the same however it was typed.
+// Returns what a reader sees of an id. Hidden characters are dropped, each run of white space is
+// one plain space, and an accented letter is the same however it was typed.
 pub fn appearance(id: Str) -> Text {
   var shown = ""
   for char in id.chars {
