@@ -51,14 +51,17 @@ are withdrawn. That lets the others sell in full, and what remains pays for Eve'
 A holding is small if it has fewer than 100 shares, which `--small-below N` changes. One bad row,
 such as a form for more than its holder has, stops the run and names the line. The exit code is 1
 for bad input, 2 for a bad command line, and 3 if output was lost. An id that a spreadsheet would
-run as a formula is printed with a `'` before it. A million forms take about 5 seconds and 700 MB.
+run as a formula is printed with a `'` before it, and so is a number of more than 15 significant
+digits, which it would round. A million forms take about 5 seconds and 700 MB.
 
 ## The library
 
 Add it to a project with `stet add DIR registrar/buyback`, where DIR is this folder and `registrar`
 is any scope that you like. Fill a `Book` (src/book.stet), and pass it to `settle` (buyback.stet).
 The book refuses a bad form with a `Refusal` and stays as it was, so a caller can set that form
-aside and go on.
+aside and go on. But putting a value in a field whose type rules it out, such as an ask of 0 or an
+empty id, is a panic. So convert outside data with `Price.of`, `Id.of`, `Shares.of` and `Budget.of`,
+which return none for such a value.
 
 ```stet
 import registrar/buyback { Book, Form, Terms, settle }
@@ -101,14 +104,17 @@ Proved, for every book and terms for which `settle` returns. Its claims are in b
 their terms are defined in src/rules/.
 
 - **Money.** Every seller is paid the same price for each share, at or above their ask, and the
-  total is within the budget. No other price could buy more shares, and no lower one as many,
-  counting forms as step 1 does. The money that's left couldn't buy anything more at that price
-  without breaking a minimum.
+  total is within the budget. The money that's left couldn't buy anything more at that price without
+  breaking a minimum.
+- **Price.** It's the one that step 1 describes. That step counts forms that are later withdrawn, so
+  another price may in the end have bought more shares, or the same ones for less (NOTES.md,
+  question 2).
 - **Forms.** Each is answered once, in the book's order, and its shares are either sold or returned.
   A conditional offer sells at least its minimum, or nothing.
 - **Priority.** It goes to exactly the forms that step 2 describes, so a large holding never has it,
-  however it's split. If the budget covers all those forms, each is bought in full. If anyone else
-  sells, each was bought in full, or has a minimum that's more than all the others sold together.
+  however it's split among forms. A holding is what the register lists under one id. If the budget
+  covers all the forms with priority, each is bought in full. If forms without priority sell, each
+  form with it was bought in full, or has a minimum that's more than those sold together.
 - **Withdrawal.** `pro_rata` is the form's exact proportional share among the forms of its rank,
   rounded down. A form is withdrawn just if that's below its minimum, so never if it has no minimum.
 - **Cut.** The forms that stand share the money in proportion, each to within one share, and none
