@@ -11,6 +11,15 @@ Each has the answer that the program uses until the owner gives another.
    can't move it. An offer can therefore set the price and then be withdrawn, which leaves the
    company paying more than any actual seller asked, or leaves money unspent. An offer whose minimum
    alone costs more than the budget at a price doesn't count toward that price.
+   **This can cost nearly the whole budget,** even through an offer that no seed would accept:
+   - The budget is 1,000,000. Ann offers 1,000 shares at 10.00, and Bob 1,001 at 999.00, all or
+     nothing. Bob is withdrawn, and Ann is paid 999,000.00 for shares that she offered for
+     10,000.00.
+   - The budget is 10,000. Ann offers 1 share at 10.00, Bob 1,000 at 10.00, all or nothing, and Cy
+     5,000 at 10.01. Bob is withdrawn, and the company buys 1 share.
+
+   A ceiling on the price would limit the first. Finding the price again without the withdrawn
+   offers would stop both, but then the seed could move it.
 3. **Which small holdings qualify?** Those of fewer than 100 shares (the caller can change the
    number), going by the register and not by the forms, and only if the whole holding is offered at
    or below the price.
@@ -18,6 +27,12 @@ Each has the answer that the program uses until the owner gives another.
    among themselves, by the same rules as the other offers.
 5. **Who gets the shares that a withdrawal frees?** The offers that still stand. The draw only has
    what is left once those are bought in full.
+6. **Are `Ann` and `ann` one holder?** No, and nor are names with look-alike letters from different
+   alphabets. A holding of 120 that the register lists as 60 under each gets priority twice. The
+   book could refuse such pairs, but then ids that rely on case couldn't be used.
+7. **Must a file end with a line break?** No, since CSV doesn't require one. So a file that was cut
+   short inside its last number is read without warning, and a minimum of 400 can become 4.
+   Requiring one would catch that, and refuse some whole files.
 
 ## Rules that must always hold
 1. Every seller gets the same price, and never less than they asked.

@@ -63,6 +63,17 @@ test "everything is returned if nothing can be bought" {
   expect settle(Book(), Terms { budget: 10, seed: 1 }) == Settlement { price: none, lines: [] }
 }
 
+// These are the examples in NOTES.md's question 2.
+test "the price stays where it is when the offer that set it is withdrawn" {
+  raised = book_of([offer("ann", 1000), offer("bob", 1001, ask: 999, minimum: 1001)])
+  expect sales(raised, 1_000_000) == [(:accepted, 1000), (:withdrawn, 0)]
+  expect settle(raised, Terms { budget: 1_000_000, seed: 1 }).spent() == 999_000
+
+  held_down =
+    book_of([offer("ann", 1), offer("bob", 1000, minimum: 1000), offer("cy", 5000, 10.01)])
+  expect sales(held_down, 10_000) == [(:accepted, 1), (:withdrawn, 0), (:above_price, 0)]
+}
+
 test "the largest budget and holdings don't overflow" {
   half = Int.max_value() / 2
   book = book_of([offer("ann", half, 0.02), offer("bob", half, 0.02)])
