@@ -114,3 +114,32 @@ test "a holding is small below 100 shares, unless the command line says otherwis
       == "{header}1,ann,true,,99,accepted,99,0,1.00,99.00\n2,bob,false,,1,accepted,1,99,1.00,1.00\n"
   })
 }
+
+const sixty_of_6000 = "form,holder,shares,ask,minimum\n1,ann,60,10.00,\n2,bob,500,10.00,\n"
+
+test "the forms are refused as the register, under any name" with scenarios {
+  with_tool(() => {
+    write_file("forms", sixty_of_6000)
+    write_file("holdings", sixty_of_6000)
+    for register in ["forms", "holdings"] {
+      expect run_command("{register} forms --budget 2800 --seed 1") == CommandResult {
+        exit_code: 1,
+        stderr: "buyback: {register}: this looks like a forms file, and not a register\n",
+      }
+    }
+  })
+}
+
+test "a register may have other columns, even one called form" with scenarios {
+  with_tool(() => {
+    write_file("forms", sixty_of_6000)
+    write_file(
+      "register",
+      "holder,shares,name,form\nann,6000,Ann A,paper\nbob,500,Bob B,electronic\n",
+    )
+    expect run_command("register forms --budget 2800 --seed 1") == CommandResult {
+      stdout: "{header}1,ann,false,,30,accepted,30,30,10.00,300.00\n2,bob,false,,250,accepted,250,250,10.00,2500.00\n",
+      stderr: "bought 280 shares at 10.00 for 2800.00, leaving 0.00\n",
+    }
+  })
+}
