@@ -1,4 +1,5 @@
 import buyback { Terms, settle }
+import random
 
 fn book_with(forms: Str) -> Book {
   var book = Book()
@@ -78,4 +79,23 @@ test "a difference that nobody can see can't turn one holding into two" {
 test "a difference that nobody can see can't get one form counted twice" {
   expect complaint("{header}7,ann,50,1,\n7\u{200b},ann,50,1,\n")
     == "an earlier form has the same id, on line 3"
+}
+
+fn is_accepted(read_sheet: fn() fails SheetError) -> Bool {
+  read_sheet() catch _ { return false }
+  true
+}
+
+// Each column is there or not, in any order. The row is valid whichever way it's read.
+test "a file with holders and shares is the register or the forms, and never both" (seed: Int) {
+  names = ["form", "holder", "shares", "ask", "minimum", "name", "asked", "minimums"]
+  var rng = random.new(seed), book = Book()
+  var columns = names.filter(_ => rng.chance(0.8))
+  rng.shuffle(edit columns)
+  text = "{columns.join(",")}\n{columns.map(_ => "1").join(",")}\n"
+
+  book.add_holding("1", 1)
+  is_forms = is_accepted(() => read_forms(text, edit book))
+  is_register = is_accepted(() => read_register(text, edit book))
+  expect is_register == (columns.has("holder") and columns.has("shares") and not is_forms)
 }
