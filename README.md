@@ -9,8 +9,9 @@ priority for small holders and offers conditional on a minimum. A small command 
     stet build src/buyback/main.stet -o tmp/buyback
     tmp/buyback example/register.csv example/forms.csv --budget 10600 --seed 1
 
-The register has the columns `holder,shares`, and a holder's rows add up. The forms look like this,
-where a blank minimum means no condition. Amounts of money have up to two decimal places.
+The register has the columns `holder,shares`, and a holder's rows add up. It may have others, but is
+refused if it has all five of a forms file's. The forms look like this, where a blank minimum means
+no condition. Amounts of money have up to two decimal places.
 
     form,holder,shares,ask,minimum
     1,ann,60,9.50,

@@ -27,7 +27,17 @@ data ResultRow {
 ResultRow is csv.Csv
 
 pub fn read_register(text: Str, edit book: Book) {
+  if has_form_columns(text) {
+    fail SheetError { message: "this looks like a forms file, and not a register" }
+  }
+
   each_row<HoldingRow>(text, row => book.add_holding(row.holder, row.shares))
+}
+
+// The forms have a register's columns too, and would make every offer look like a whole holding.
+fn has_form_columns(text: Str) -> Bool {
+  reader = csv.named_reader(text, ',') catch e { fail SheetError { message: "{e}" } }
+  csv.column_names<FormRow>().all(column => reader.names.has(column))
 }
 
 pub fn read_forms(text: Str, edit book: Book) {
