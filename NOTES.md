@@ -5,8 +5,7 @@ Each has the answer that the program uses until the owner gives another.
 
 1. **Which price?** The lowest at which the budget buys the most shares. The other common rule, the
    lowest price that uses up the budget, lets one share offered at a huge price set everyone's
-   price. The spec gives no ceiling, so there is none: if the budget covers every offer at the
-   highest ask, that ask is the price.
+   price.
 2. **Is the price revisited after withdrawals?** No, since the spec finds it first, and so the seed
    can't move it. An offer can therefore set the price and then be withdrawn, which leaves the
    company paying more than any actual seller asked, or leaves money unspent. An offer whose minimum
@@ -20,19 +19,6 @@ Each has the answer that the program uses until the owner gives another.
 
    A ceiling on the price would limit the first. Finding the price again without the withdrawn
    offers would stop both, but then the seed could move it.
-3. **Which small holdings qualify?** Those of fewer than 100 shares (the caller can change the
-   number), going by the register and not by the forms, and only if the whole holding is offered at
-   or below the price.
-4. **What if the small holdings alone cost more than the budget?** They are cut, withdrawn and drawn
-   among themselves, by the same rules as the other offers.
-5. **Who gets the shares that a withdrawal frees?** The offers that still stand. The draw only has
-   what is left once those are bought in full.
-6. **Are `Ann` and `ann` one holder?** No, and nor are names with look-alike letters from different
-   alphabets. A holding of 120 that the register lists as 60 under each gets priority twice. The
-   book could refuse such pairs, but then ids that rely on case couldn't be used.
-7. **Must a file end with a line break?** No, since CSV doesn't require one. So a file that was cut
-   short inside its last number is read without warning, and a minimum of 400 can become 4.
-   Requiring one would catch that, and refuse some whole files.
 
 ## Rules that must always hold
 1. Every seller gets the same price, and never less than they asked.
@@ -44,14 +30,25 @@ Each has the answer that the program uses until the owner gives another.
 7. The same register, forms, terms and seed give the same result, in whatever order they are listed.
 
 ## Other rules that a user would notice
+- There's no ceiling on the price. If the budget covers every offer at the highest ask, that ask is
+  the price.
+- A holding is small if it has fewer than 100 shares (the caller can change the number), going by
+  the register and not by the forms. It has priority only if all of it is offered at or below the
+  price.
+- If the small holdings alone cost more than the budget, they are cut, withdrawn and drawn among
+  themselves, by the same rules as the other offers.
+- The shares that a withdrawal frees go to the offers that still stand. The draw only has what is
+  left once those are bought in full.
 - A minimum is compared with the offer's proportional share rounded down, and all the offers that
   fall short are withdrawn together.
 - A minimum belongs to its form, and not to the holder's forms taken together.
 - A minimum of 0 is the same as none.
-- Ids are compared exactly, so `Ann` and `ann` are two holders. Linking one person's accounts under
-  one id is the register's job. An id can't be empty, or begin or end with a space, since a stray
-  space would turn one holding into two. That's any of Unicode's white space, such as a tab or a
-  no-break space.
+- Ids are compared exactly, so `Ann` and `ann` are two holders, and so are names with look-alike
+  letters from different alphabets. Linking one person's accounts under one id is the register's
+  job.
+- An id can't be empty, or begin or end with a space, since a stray space would turn one holding
+  into two. That's any of Unicode's white space, such as a tab or a no-break space.
 - Two ids that differ only in hidden characters, in the kind or number of spaces between words, or
   in how an accent is typed can't both be holders, or both be forms. The second is refused, and not
   merged with the first. Either is fine by itself, as long as it's always written the same way.
+- A file needn't end with a line break, so one that was cut short may go unnoticed.

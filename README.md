@@ -55,6 +55,14 @@ for bad input, 2 for a bad command line, and 3 if output was lost. An id that a 
 run as a formula is printed with a `'` before it, and so is a number of more than 15 significant
 digits, which it would round. A million forms take about 5 seconds and 700 MB.
 
+Two mistakes in the files aren't caught:
+
+- `Ann` and `ann` are different holders, and so are names with look-alike letters from different
+  alphabets. A holding of 120 that's listed as 60 under each gets priority twice. Linking them is
+  the register's job.
+- A file needn't end with a line break, so one that was cut short may go unnoticed. If it ends
+  inside its last number, a minimum of 400 can become 4.
+
 ## The library
 
 Add it to a project with `stet add DIR registrar/buyback`, where DIR is this folder and `registrar`
