@@ -63,15 +63,53 @@ test "everything is returned if nothing can be bought" {
   expect settle(Book(), Terms { budget: 10, seed: 1 }) == Settlement { price: none, lines: [] }
 }
 
-// These are the examples in NOTES.md's question 2.
-test "the price stays where it is when the offer that set it is withdrawn" {
-  raised = book_of([offer("ann", 1000), offer("bob", 1001, ask: 999, minimum: 1001)])
-  expect sales(raised, 1_000_000) == [(:accepted, 1000), (:withdrawn, 0)]
-  expect settle(raised, Terms { budget: 1_000_000, seed: 1 }).spent() == 999_000
+// Returns the price, the money that's left, and each form's outcome, `pro_rata` and shares sold.
+fn result_of(
+  forms: [Form],
+  budget: Budget,
+  seed: Int = 1,
+) -> (Price?, Money, List<(Outcome, Shares, Shares)>) {
+  settlement = settle(book_of(forms), Terms { budget, seed })
+  lines = settlement.lines.map(line => (line.outcome, line.pro_rata, line.sold))
+  (settlement.price, budget - settlement.spent(), lines)
+}
 
-  held_down =
-    book_of([offer("ann", 1), offer("bob", 1000, minimum: 1000), offer("cy", 5000, 10.01)])
-  expect sales(held_down, 10_000) == [(:accepted, 1), (:withdrawn, 0), (:above_price, 0)]
+test "an offer that would be withdrawn doesn't raise the price of the same shares" {
+  forms = [offer("ann", 1000), offer("bob", 1001, ask: 999, minimum: 1001)]
+  expect result_of(forms, 1_000_000)
+    == (10, 990_000, [(:accepted, 1000, 1000), (:above_price, 0, 0)])
+}
+
+test "an offer that would be withdrawn doesn't hold the price down" {
+  forms = [offer("ann", 1), offer("bob", 1000, minimum: 1000), offer("cy", 5000, 10.01)]
+  expect result_of(forms, 10_000)
+    == (10.01, 0.01, [(:accepted, 1, 1), (:unaffordable, 0, 0), (:accepted, 998, 998)])
+  expect settle(book_of(forms), Terms { budget: 10_000, seed: 1 }).lines[0].has_priority
+}
+
+test "the price passes over an ask that buys no more, to one that does" {
+  forms = [offer("ann", 500), offer("bob", 900, 10.50, minimum: 900), offer("cy", 100, 11)]
+  expect result_of(forms, 10_000)
+    == (11, 3400, [(:accepted, 303, 500), (:withdrawn, 545, 0), (:accepted, 60, 100)])
+}
+
+test "the seed can move the price" {
+  forms = [
+    offer("ann", 600, minimum: 600),
+    offer("bob", 990, minimum: 990),
+    offer("cy", 5000, 10.50),
+  ]
+  expect result_of(forms, 10_000, seed: 1)
+    == (10.50, 4, [(:withdrawn, 102, 0), (:unaffordable, 0, 0), (:accepted, 850, 952)])
+  expect result_of(forms, 10_000, seed: 2)
+    == (10, 100, [(:withdrawn, 377, 0), (:drawn, 622, 990), (:above_price, 0, 0)])
+}
+
+test "a conditional offer raises the price if its minimum is met, and not if it's a share short" {
+  expect result_of([offer("ann", 300), offer("bob", 900, 11, minimum: 750)], 11_000)
+    == (11, 0, [(:accepted, 250, 250), (:minimum_met, 750, 750)])
+  expect result_of([offer("ann", 300), offer("bob", 900, 11, minimum: 751)], 11_000)
+    == (10, 8000, [(:accepted, 300, 300), (:above_price, 0, 0)])
 }
 
 test "the largest budget and holdings don't overflow" {
