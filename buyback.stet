@@ -76,6 +76,15 @@ pub fn settle(book: Book, terms: Terms) -> Settlement {
     is_no_better(book.forms, terms.budget.units, other, result.price)
   }
 
+  // The price is an ask. Settling at any other would buy fewer shares, or as many for more.
+  claim if result.price is some(price) { book.forms.any(form => form.ask == price) }
+  claim (result.price is none) == (shares_sold(result.lines) == 0)
+  claim every form in book.forms {
+    order = draw_order(book.forms, terms.seed)
+    small = small_holders(book, terms.small_below, form.ask)
+    is_no_worse(result, form.ask, shares_sold(buy_at(form.ask, order, terms.budget, small)))
+  }
+
   // However a large holding is split, none of it has priority.
   claim every line in result.lines {
     if line.has_priority { book.holding(line.form.holder) < terms.small_below }

@@ -10,13 +10,11 @@ fn Bid.can_sell(self, price: Int, budget: Int) -> Bool {
   @ask <= price and price <= budget and @minimum * price <= budget
 }
 
-fn Case.buyable(self, price: Int) -> Int {
-  min(@bids.filter(bid => bid.can_sell(price, @budget)).sum(bid => bid.shares), @budget / price)
-}
+fn Case.bought_at(self, price: Int) -> Int { @answers_at(price).sum(answer => answer.sold) }
 
 fn Case.price(self) -> Int? {
-  prices = List.filled_by(@budget, below => below + 1).filter(price => @buyable(price) > 0)
-  prices.min_by(price => (-@buyable(price), price))
+  asks = Set.of(@bids.map(bid => bid.ask)).keys().filter(ask => @bought_at(ask) > 0)
+  asks.min_by(ask => (-@bought_at(ask), ask))
 }
 
 fn Case.is_small(self, holder: Int, price: Int) -> Bool {
@@ -75,6 +73,10 @@ fn serve(bids: [Bid], room: Int, has_priority: Bool, edit answers: List<Answer>)
 
 fn Case.answers(self) -> List<Answer> {
   price = @price() else return @bids.map(_ => Answer { outcome: :unaffordable })
+  @answers_at(price)
+}
+
+fn Case.answers_at(self, price: Int) -> List<Answer> {
   var answers = @bids.map(bid => {
     Answer { outcome: if bid.ask > price { :above_price } else { :unaffordable } }
   })
@@ -118,6 +120,23 @@ test "agrees with the model on larger books" (seed: Int) {
   settlement = case.settled()
   expect settlement.price.map(price => Int(price.units)) == case.price()
   expect answers_in(settlement) == case.answers()
+}
+
+// With asks this close, a share or two that the draw leaves unbought can move the price.
+test "agrees with the model when there are many asks, close together" {
+  var rng = random.new(1)
+  for seed in 0..3000 {
+    var case = random_case(seed, holders: 8, bids_below: 16)
+    case.budget = rng.below(5000)
+    for edit bid in case.bids {
+      bid.ask = rng.between(100, 115)
+      if rng.chance(0.5) { bid.minimum = bid.shares }
+    }
+
+    settlement = case.settled()
+    expect (seed, settlement.price.map(price => Int(price.units))) == (seed, case.price())
+    expect (seed, answers_in(settlement)) == (seed, case.answers())
+  }
 }
 
 test "listing the forms in another order changes nothing" (seed: Int) {

@@ -31,6 +31,13 @@ pub spec fn spares_priority(lines: [Line], room: Int) -> Bool {
 
 pub spec fn shares_sold(lines: [Line]) -> Int { lines.sum(line => line.sold) }
 
+// Whether the settlement buys more than `shares`, or as many for no more than `ask` each.
+pub spec fn is_no_worse(settlement: Settlement, ask: Price, shares: Int) -> Bool {
+  price = settlement.price else return shares == 0
+  bought = shares_sold(settlement.lines)
+  bought > shares or (bought == shares and price <= ask)
+}
+
 // Whether room for `left` more shares would be of no use to this form.
 pub spec fn has_no_more_to_sell(line: Line, left: Int) -> Bool {
   left == 0 or line.returned == 0 or (line.sold == 0 and line.form.minimum > left)
