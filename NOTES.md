@@ -1,24 +1,7 @@
 # Notes
 
 ## Open questions about the spec
-Each has the answer that the program uses until the owner gives another.
-
-1. **Which price?** The lowest at which the budget buys the most shares. The other common rule, the
-   lowest price that uses up the budget, lets one share offered at a huge price set everyone's
-   price.
-2. **Is the price revisited after withdrawals?** No, since the spec finds it first, and so the seed
-   can't move it. An offer can therefore set the price and then be withdrawn, which leaves the
-   company paying more than any actual seller asked, or leaves money unspent. An offer whose minimum
-   alone costs more than the budget at a price doesn't count toward that price.
-   **This can cost nearly the whole budget,** even through an offer that no seed would accept:
-   - The budget is 1,000,000. Ann offers 1,000 shares at 10.00, and Bob 1,001 at 999.00, all or
-     nothing. Bob is withdrawn, and Ann is paid 999,000.00 for shares that she offered for
-     10,000.00.
-   - The budget is 10,000. Ann offers 1 share at 10.00, Bob 1,000 at 10.00, all or nothing, and Cy
-     5,000 at 10.01. Bob is withdrawn, and the company buys 1 share.
-
-   A ceiling on the price would limit the first. Finding the price again without the withdrawn
-   offers would stop both, but then the seed could move it.
+None.
 
 ## Rules that must always hold
 1. Every seller gets the same price, and never less than they asked.
@@ -28,8 +11,12 @@ Each has the answer that the program uses until the owner gives another.
 5. Every share offered is either bought or returned, and nobody sells more than they hold.
 6. Qualifying small holdings are bought first, and the other offers are cut in proportion.
 7. The same register, forms, terms and seed give the same result, in whatever order they are listed.
+8. With the same seed, no other ask would have bought more shares in the end, and no lower ask as
+   many.
 
 ## Other rules that a user would notice
+- Every form's ask is a candidate for the price, even if that form can't sell, and no other price
+  is.
 - There's no ceiling on the price. If the budget covers every offer at the highest ask, that ask is
   the price.
 - A holding is small if it has fewer than 100 shares (the caller can change the number), going by

@@ -91,8 +91,9 @@ fn main() {
 
 ## The procedure
 
-1. **Price.** It's the lowest price at which the budget buys the most shares. A form counts at a
-   price if it asks no more, and the budget could pay for its minimum. Only those forms go on.
+1. **Price.** It's the ask at which steps 2 to 5 end up buying the most shares, and the lowest if
+   several tie. If no ask buys a share, nothing is bought. A form goes on to those steps if it asks
+   no more than the price, and the budget could pay for its minimum.
 2. **Priority.** Holders who offer the whole of a small holding at or below the price go through
    steps 3 to 5 first. Everyone else then goes through them with the money that's left.
 3. **Withdrawal.** A form whose proportional share is below its minimum is withdrawn.
@@ -103,9 +104,11 @@ fn main() {
 
 The seed shuffles the holders who sent forms, and a holder's forms go together, sorted by id. That
 is the order of the draw. A cut follows it too, carrying each fraction of a share to the next form,
-so a holder gains nothing from rounding by sending more forms. Choose the seed after the forms are
-in, since someone who knows it can work out the order. NOTES.md has the choices that the spec left
-open.
+so a holder gains nothing from rounding by sending more forms.
+
+The order is the same at every ask. It decides which minimums fit, and so **the seed can move the
+price.** Choose the seed after the forms are in, since someone who knows it can work out the order.
+NOTES.md has the choices that the spec left open.
 
 ## What's proved, and what's tested
 

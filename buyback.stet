@@ -8,8 +8,8 @@ import ./src/allocation {
 }
 import ./src/book as books
 import ./src/lottery { Entry, draw_ignores_listing, draw_order, keeps_holders_together, numbered }
-import ./src/pricing { can_sell, capacity, find_price, is_no_better, is_on_offer }
-import ./src/priority { qualifies, small_holders }
+import ./src/pricing { can_sell, capacity, find_price, is_on_offer }
+import ./src/priority { priority_prices, qualifies, small_holders }
 import ./src/proration { carries_fractions, is_within_one }
 
 // A caller needs these too.
@@ -72,16 +72,12 @@ pub fn settle(book: Book, terms: Terms) -> Settlement {
     explains_sale(line) and explains_exclusion(line, terms.budget, result.price)
   }
 
-  claim every other: Int {
-    is_no_better(book.forms, terms.budget.units, other, result.price)
-  }
-
   // The price is an ask. Settling at any other would buy fewer shares, or as many for more.
   claim if result.price is some(price) { book.forms.any(form => form.ask == price) }
   claim (result.price is none) == (shares_sold(result.lines) == 0)
   claim every form in book.forms {
     order = draw_order(book.forms, terms.seed)
-    small = small_holders(book, terms.small_below, form.ask)
+    small = small_holders(priority_prices(book, terms.small_below), form.ask)
     is_no_worse(result, form.ask, shares_sold(buy_at(form.ask, order, terms.budget, small)))
   }
 
@@ -129,9 +125,10 @@ pub fn settle(book: Book, terms: Terms) -> Settlement {
   }
 
   entries = draw_order(book.forms, terms.seed)
-  price = find_price(book.forms, terms.budget)
+  priority = priority_prices(book, terms.small_below)
+  price = find_price(entries, terms.budget, priority)
   var lines = if price is some(found) {
-    buy_at(found, entries, terms.budget, small_holders(book, terms.small_below, found))
+    buy_at(found, entries, terms.budget, small_holders(priority, found))
   } else {
     entries.map(entry => returned_line(entry, :unaffordable))
   }
@@ -142,7 +139,7 @@ pub fn settle(book: Book, terms: Terms) -> Settlement {
   lines.sort_by_int(line => line.position)
   proof sorting_restores_order(lines, numbered(book.forms))
   proof if price is some(found) {
-    small = small_holders(book, terms.small_below, found)
+    small = small_holders(priority, found)
     rounds_are_arranged(
       unsorted,
       lines,

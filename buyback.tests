@@ -112,6 +112,13 @@ test "a conditional offer raises the price if its minimum is met, and not if it'
     == (10, 8000, [(:accepted, 300, 300), (:above_price, 0, 0)])
 }
 
+// At 10.00 Ann stands, and leaves no room for Bob. At Cy's ask she's withdrawn, and Bob is drawn.
+test "the ask of a form that sells nothing is still the price, if it buys the most" {
+  forms = [offer("ann", 100, minimum: 91), offer("bob", 950, minimum: 950)]
+  expect result_of(forms + [offer("cy", 5000, 10.50, minimum: 5000)], 10_000, seed: 2)
+    == (10.50, 25, [(:withdrawn, 90, 0), (:drawn, 861, 950), (:unaffordable, 0, 0)])
+}
+
 test "the largest budget and holdings don't overflow" {
   half = Int.max_value() / 2
   book = book_of([offer("ann", half, 0.02), offer("bob", half, 0.02)])

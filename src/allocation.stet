@@ -164,3 +164,23 @@ fn top_up(forms: [Form], edit awards: List<Award>, room: Shares) {
   prove drawn_extras(forms, awards) == extra
   prove drawn_optional(forms, awards) == unsold
 }
+
+// What a form asks of a round.
+pub data Request { shares: Shares, minimum: Shares }
+
+// Returns how many shares `allocate` would award in all, without working out who sells them. It
+// only needs the forms that have a minimum, in the order of the draw, and every form's `total`.
+pub fn count_sold(conditional: [Request], total: Shares, room: Shares) -> Shares {
+  withdrawn =
+    conditional.filter(request => i128(request.shares) * room < i128(request.minimum) * total)
+  var supply = total - withdrawn.sum(request => request.shares)
+  var left = room - supply
+  for request in withdrawn {
+    if request.minimum <= left {
+      supply += request.shares
+      left -= request.minimum
+    }
+  }
+
+  min(supply, room)
+}

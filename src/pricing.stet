@@ -1,7 +1,7 @@
-// Finds the purchase price.
-part proofs/pricing
-
+// Finds the purchase price, by counting the shares that each ask would end up buying.
+import ./allocation { Request, count_sold }
 import ./book { Form, Money, Price, Shares }
+import ./lottery { Entry }
 
 pub type Budget = Money where it >= 0, "can't be negative"
 
@@ -19,98 +19,115 @@ pub fn can_sell(form: Form, budget: Budget, price: Price) -> Bool {
   form.ask <= price and max(form.minimum, 1) <= capacity(budget, price)
 }
 
-// These three take their amounts in cents.
+// This takes its amounts in cents.
 pub spec fn is_on_offer(form: Form, budget: Int, price: Int) -> Bool {
   form.ask.units <= price and max(form.minimum, 1) * price <= budget
 }
 
-pub spec fn supply_at(forms: [Form], budget: Int, price: Int) -> Int {
-  forms.sum(form => if is_on_offer(form, budget, price) { form.shares } else { 0 })
+// Returns the lowest of the asks that end up buying the most shares, or none if no ask buys any.
+// The entries have to be in the order of the draw.
+pub fn find_price(entries: [Entry], budget: Budget, priority: Map<Text, Price>) -> Price? {
+  var asks = entries.map(entry => entry.form.ask).sorted()
+  asks.dedup()
+  (favored, others) = offers_by_round(entries, budget, priority)
+  first = round_of(favored, asks)
+  second = round_of(others, asks)
+
+  var best: Price? = none, most = 0
+  for at, ask in asks {
+    // Counting takes a pass over the conditional offers, so skip the asks that can't win.
+    room = capacity(budget, ask)
+    if room <= most { continue }
+
+    bought_first = sold_at(first.conditional, ask, first.supply[at], room)
+    bought = bought_first + sold_at(second.conditional, ask, second.supply[at], room - bought_first)
+    if bought > most {
+      best = ask
+      most = bought
+    }
+  }
+
+  best
 }
 
-pub spec fn buyable_at(forms: [Form], budget: Int, price: Int) -> Int {
-  if price <= 0 { 0 } else { min(supply_at(forms, budget, price), budget / price) }
+// A form's part in one round, which it's in at the prices from `lowest` to `highest`, in cents.
+data Offer { request: Request, lowest: Int, highest: Int }
+
+fn Offer.is_open(self, price: Price) -> Bool { @lowest <= price.units <= @highest }
+
+// A form joins at its ask, and leaves once the budget can't pay for its minimum. In between, it
+// moves up to the first round at the price that gives its holder priority.
+fn offers_by_round(
+  entries: [Entry],
+  budget: Budget,
+  priority: Map<Text, Price>,
+) -> (List<Offer>, List<Offer>) {
+  var first = List<Offer>(), second = List<Offer>()
+  for entry in entries {
+    form = entry.form
+    offer = Offer {
+      request: Request { shares: form.shares, minimum: form.minimum },
+      lowest: form.ask.units,
+      highest: budget.units / max(form.minimum, 1),
+    }
+
+    if priority.get(form.holder) is some(from) {
+      first.push(Offer { ..offer, lowest: max(offer.lowest, from.units) })
+      second.push(Offer { ..offer, highest: min(offer.highest, from.units - 1) })
+    } else {
+      second.push(offer)
+    }
+  }
+
+  (first, second)
+}
+
+// All that's needed to count what a round buys at any of the asks.
+data Round {
+  supply: List<Shares>,      // The shares on offer at each ask.
+  conditional: List<Offer>,  // The offers that have a minimum, in the order of the draw.
+}
+
+fn round_of(offers: [Offer], asks: [Price]) -> Round {
+  Round {
+    supply: supply_at_each(offers, asks),
+    conditional: offers.filter(offer => offer.request.minimum > 0),
+  }
+}
+
+fn sold_at(conditional: [Offer], price: Price, supply: Shares, room: Shares) -> Shares {
+  if supply <= room { return supply }
+
+  open = conditional.filter(offer => offer.is_open(price)).map(offer => offer.request)
+  count_sold(open, supply, room)
 }
 
 // The shares on offer change by `shares` at every price above `above`, which is in cents.
 data Step { above: Int, shares: Int }
 
-spec fn level_at(steps: [Step], price: Int) -> Int {
-  steps.sum(step => if step.above < price { step.shares } else { 0 })
-}
-
-// A form joins the supply at its ask, and leaves it once the budget can't pay for its minimum.
-fn supply_steps(forms: [Form], budget: Budget) -> List<Step> {
-  claim every price: Int {
-    level_at(result, price) == supply_at(forms, budget.units, price)
-  }
-
-  claim result.sorted((a, b) => a.above < b.above)
-
+fn supply_steps(offers: [Offer]) -> List<Step> {
   var steps = List<Step>()
-  for at, form in forms {
-    invariant every price: Int {
-      level_at(steps, price) == supply_at(forms[..at], budget.units, price)
-    }
-
-    if not can_sell(form, budget, form.ask) { continue }
-    steps.push(Step { above: form.ask.units - 1, shares: form.shares })
-    steps.push(Step { above: budget.units / max(form.minimum, 1), shares: -form.shares })
+  for offer in offers {
+    if offer.lowest > offer.highest { continue }
+    steps.push(Step { above: offer.lowest - 1, shares: offer.request.shares })
+    steps.push(Step { above: offer.highest, shares: -offer.request.shares })
   }
 
   steps.sort_by_int(step => step.above)
   steps
 }
 
-// Whether `other` buys fewer shares than the chosen price does, or as many for no less money.
-pub spec fn is_no_better(forms: [Form], budget: Int, other: Int, chosen: Price?) -> Bool {
-  shares = buyable_at(forms, budget, other)
-  price = chosen else return shares == 0
-  most = buyable_at(forms, budget, price.units)
-  shares < most or (shares == most and other >= price.units)
-}
-
-// Returns the lowest price at which the budget buys the most shares, or none if it can't buy any.
-// That's always one of the asks, since a price between two asks brings in no more shares.
-pub fn find_price(forms: [Form], budget: Budget) -> Price? {
-  claim if result is some(price) { buyable_at(forms, budget.units, price.units) > 0 }
-  claim every other: Int { is_no_better(forms, budget.units, other, result) }
-
-  steps = supply_steps(forms, budget)
-  asks = forms.map(form => form.ask).sorted()
-  var best: Price? = none, most = 0, supply = 0, next = 0
-  for at, ask in asks {
-    invariant 0 <= next <= steps.size and supply == steps[..next].sum(step => step.shares)
-    invariant every step in steps[..next] { at > 0 and step.above < asks[at - 1].units }
-    invariant if best is some(price) {
-      most > 0
-        and most == buyable_at(forms, budget.units, price.units)
-        and at > 0
-        and price <= asks[at - 1]
-    } else {
-      most == 0
-    }
-
-    invariant every done in asks[..at] { is_no_better(forms, budget.units, done.units, best) }
-
+fn supply_at_each(offers: [Offer], asks: [Price]) -> List<Shares> {
+  steps = supply_steps(offers)
+  var supplies = List<Shares>(), supply = 0, next = 0
+  for ask in asks {
     while next < steps.size and steps[next].above < ask.units {
-      invariant 0 <= next <= steps.size and supply == steps[..next].sum(step => step.shares)
-
       supply += steps[next].shares
       next += 1
     }
 
-    proof level_is_prefix(steps, next, ask.units)
-    buyable = min(supply, capacity(budget, ask))
-    if buyable > most {
-      best = ask
-      most = buyable
-    }
+    supplies.push(supply)
   }
 
-  prove every other: Int { is_no_better(forms, budget.units, other, best) } by {
-    asks_are_enough(forms, budget.units, other, best)
-  }
-
-  best
+  supplies
 }

@@ -7,25 +7,35 @@ pub spec fn qualifies(book: Book, holder: Str, small_below: Int, price: Price) -
     and shares_offered(book.forms.filter(form => form.ask <= price), holder) == book.holding(holder)
 }
 
-// Returns those who hold fewer than `small_below` shares, and offer them all at this price.
-pub fn small_holders(book: Book, small_below: Shares, price: Price) -> Set<Text> {
-  claim every holder: Text {
-    result.has(holder) == qualifies(book, holder, small_below, price)
+// What a holder's small forms add up to.
+data Offered { shares: Int, highest_ask: Price }
+
+// Returns those who hold fewer than `small_below` shares and offer them all, each with the lowest
+// price at which they do.
+pub fn priority_prices(book: Book, small_below: Shares) -> Map<Text, Price> {
+  var offered = Map<Text, Offered>()
+  for form in book.forms {
+    if form.shares >= small_below { continue }  // Most forms are too big for a small holding.
+    edit all = offered.get_or_insert(form.holder, Offered { shares: 0, highest_ask: form.ask })
+    all.shares += form.shares
+    all.highest_ask = max(all.highest_ask, form.ask)
   }
 
-  var offered = Map<Text, Int>()
-  forms = book.forms.filter(form => form.ask <= price)
-  for at, form in forms {
-    invariant every holder: Text {
-      (offered.get(holder) else 0) == shares_offered(forms[..at], holder)
+  var prices = Map<Text, Price>()
+  for holder, all in offered {
+    if all.shares < small_below and all.shares == book.holding(holder) {
+      prices[holder] = all.highest_ask
     }
-
-    offered.get_or_insert(form.holder, 0) += form.shares
   }
 
+  prices
+}
+
+// Returns those who have priority at this price.
+pub fn small_holders(priority: Map<Text, Price>, price: Price) -> Set<Text> {
   var holders = Set<Text>()
-  for holder, shares in offered {
-    if 0 < shares < small_below and shares == book.holding(holder) { holders.add(holder) }
+  for holder, from in priority {
+    if from <= price { holders.add(holder) }
   }
 
   holders

@@ -16,8 +16,8 @@ fn with_tool(scene: fn()) {
 test "prints a row for each form, and the totals" with scenarios {
   with_tool(() => {
     expect run_command("register forms --budget 1005 --seed 1") == CommandResult {
-      stdout: "{header}1,ann,true,,60,accepted,60,0,10.00,600.00\n2,bob,false,50,40,withdrawn,0,140,,0.00\n",
-      stderr: "bought 60 shares at 10.00 for 600.00, leaving 405.00\n",
+      stdout: "{header}1,ann,true,,60,accepted,60,0,9.00,540.00\n2,bob,false,50,0,above_price,0,140,,0.00\n",
+      stderr: "bought 60 shares at 9.00 for 540.00, leaving 465.00\n",
     }
 
     expect run_command("register forms --budget 1005 --seed 1 --small-below 60") == CommandResult {

@@ -16,7 +16,6 @@ pub proof fn listing_is_ignored(a: Book, b: Book, terms: Terms) {
   // The books have one price and one order of the draw, and in that order their lines match.
   x = settle(a, terms)
   y = settle(b, terms)
-  has_one_price(a.forms, b.forms, terms.budget.units, x.price, y.price)
   draw_ignores_listing(a.forms, b.forms, terms.seed)
   xs = arranged(x.lines, draw_order(a.forms, terms.seed))
   ys = arranged(y.lines, draw_order(b.forms, terms.seed))
@@ -39,13 +38,6 @@ pub proof fn listing_is_ignored(a: Book, b: Book, terms: Terms) {
 }
 
 pub spec fn is_same_answer(a: Line, b: Line) -> Bool { Line { ..a, position: b.position } == b }
-
-proof fn has_one_price(a: [Form], b: [Form], budget: Int, x: Price?, y: Price?) {
-  require is_permutation(a, b)
-  require every other: Int { is_no_better(a, budget, other, x) }
-  require every other: Int { is_no_better(b, budget, other, y) }
-  claim x == y
-}
 
 proof fn has_one_priority(a: Book, b: Book, holder: Str, small_below: Int, price: Price) {
   require is_permutation(a.forms, b.forms), a.holding(holder) == b.holding(holder)
