@@ -9,7 +9,7 @@ import ./src/allocation {
 import ./src/book as books
 import ./src/lottery { Entry, draw_ignores_listing, draw_order, keeps_holders_together, numbered }
 import ./src/pricing { can_sell, capacity, find_price, is_on_offer }
-import ./src/priority { priority_prices, qualifies, small_holders }
+import ./src/priority as priorities { Priority, find_priority, qualifies }
 import ./src/proration { carries_fractions, is_within_one }
 
 // A caller needs these too.
@@ -77,7 +77,7 @@ pub fn settle(book: Book, terms: Terms) -> Settlement {
   claim (result.price is none) == (shares_sold(result.lines) == 0)
   claim every form in book.forms {
     order = draw_order(book.forms, terms.seed)
-    small = small_holders(priority_prices(book, terms.small_below), form.ask)
+    small = find_priority(book, terms.small_below)
     is_no_worse(result, form.ask, shares_sold(buy_at(form.ask, order, terms.budget, small)))
   }
 
@@ -125,10 +125,10 @@ pub fn settle(book: Book, terms: Terms) -> Settlement {
   }
 
   entries = draw_order(book.forms, terms.seed)
-  priority = priority_prices(book, terms.small_below)
+  priority = find_priority(book, terms.small_below)
   price = find_price(entries, terms.budget, priority)
   var lines = if price is some(found) {
-    buy_at(found, entries, terms.budget, small_holders(priority, found))
+    buy_at(found, entries, terms.budget, priority)
   } else {
     entries.map(entry => returned_line(entry, :unaffordable))
   }
@@ -139,13 +139,13 @@ pub fn settle(book: Book, terms: Terms) -> Settlement {
   lines.sort_by_int(line => line.position)
   proof sorting_restores_order(lines, numbered(book.forms))
   proof if price is some(found) {
-    small = small_holders(priority, found)
     rounds_are_arranged(
       unsorted,
       lines,
       entries,
       entry => can_sell(entry.form, terms.budget, found),
-      small,
+      priority,
+      found,
       capacity(terms.budget, found),
     )
     permutation_filter(unsorted, lines, is_first)
@@ -156,12 +156,17 @@ pub fn settle(book: Book, terms: Terms) -> Settlement {
   Settlement { price, lines }
 }
 
-fn buy_at(price: Price, entries: [Entry], budget: Budget, small: Set<Text>) -> List<Line> {
+fn buy_at(price: Price, entries: [Entry], budget: Budget, priority: Priority) -> List<Line> {
   proved require every entry in entries { entry.form.minimum <= entry.form.shares }
   claim answers(result, entries) and serves_priority_first(result)
   claim has_two_rounds(result, capacity(budget, price))
     and spares_priority(result, capacity(budget, price))
-  claim keeps_order(result, entries.filter(entry => can_sell(entry.form, budget, price)), small)
+  claim keeps_order(
+    result,
+    entries.filter(entry => can_sell(entry.form, budget, price)),
+    priority,
+    price,
+  )
   claim result.sum(line => line.paid.units) <= budget.units
   claim every line in result {
     if can_sell(line.form, budget, price) {
@@ -171,7 +176,8 @@ fn buy_at(price: Price, entries: [Entry], budget: Budget, small: Set<Text>) -> L
 
   claim every line in result {
     keeps_promises(line, price)
-      and line.has_priority == (can_sell(line.form, budget, price) and small.has(line.form.holder))
+      and line.has_priority
+        == (can_sell(line.form, budget, price) and priority.covers(line.form.holder, price))
   }
 
   claim every line in result {
@@ -180,7 +186,7 @@ fn buy_at(price: Price, entries: [Entry], budget: Budget, small: Set<Text>) -> L
 
   inside = entries.filter(entry => can_sell(entry.form, budget, price))
   outside = entries.filter(entry => not can_sell(entry.form, budget, price))
-  considered = buy_small_first(inside, capacity(budget, price), price, small)
+  considered = buy_small_first(inside, capacity(budget, price), price, priority)
   returned = outside.map(entry => {
     returned_line(entry, if entry.form.ask > price { :above_price } else { :unaffordable })
   })
@@ -197,30 +203,30 @@ fn buy_at(price: Price, entries: [Entry], budget: Budget, small: Set<Text>) -> L
   considered + returned
 }
 
-fn buy_small_first(entries: [Entry], room: Shares, price: Price, small: Set<Text>) -> List<Line> {
+fn buy_small_first(entries: [Entry], room: Shares, price: Price, priority: Priority) -> List<Line> {
   proved require every entry in entries {
     entry.form.minimum <= entry.form.shares and entry.form.ask <= price
   }
 
   claim answers(result, entries) and serves_priority_first(result)
   claim has_two_rounds(result, room) and spares_priority(result, room)
-  claim keeps_order(result, entries, small)
+  claim keeps_order(result, entries, priority, price)
   claim result.sum(line => line.paid.units) <= room * price.units
   claim every line in result { has_no_more_to_sell(line, room - shares_sold(result)) }
   claim every line in result {
-    keeps_promises(line, price) and line.has_priority == small.has(line.form.holder)
+    keeps_promises(line, price) and line.has_priority == priority.covers(line.form.holder, price)
   }
 
   claim every line in result { takes_part(line) and explains_sale(line) }
 
-  favored = entries.filter(entry => small.has(entry.form.holder))
-  others = entries.filter(entry => not small.has(entry.form.holder))
+  favored = entries.filter(entry => priority.covers(entry.form.holder, price))
+  others = entries.filter(entry => not priority.covers(entry.form.holder, price))
   first = buy_from(favored, room, price, has_priority: true)
   rest = buy_from(others, room - first.sum(line => line.sold), price, has_priority: false)
-  proof both_parts_answer(entries, entry => small.has(entry.form.holder), first, rest)
+  proof both_parts_answer(entries, entry => priority.covers(entry.form.holder, price), first, rest)
   proof rounds_join(first, rest, room)
   proof first_round_is_served(first, rest, room)
-  proof rounds_keep_order(first, rest, entries, small)
+  proof rounds_keep_order(first, rest, entries, priority, price)
   first + rest
 }
 

@@ -2,6 +2,7 @@
 import ./allocation { Request, count_sold }
 import ./book { Form, Money, Price, Shares }
 import ./lottery { Entry }
+import ./priority as priorities { Priority }
 
 pub type Budget = Money where it >= 0, "can't be negative"
 
@@ -26,7 +27,7 @@ pub spec fn is_on_offer(form: Form, budget: Int, price: Int) -> Bool {
 
 // Returns the lowest of the asks that end up buying the most shares, or none if no ask buys any.
 // The entries have to be in the order of the draw.
-pub fn find_price(entries: [Entry], budget: Budget, priority: Map<Text, Price>) -> Price? {
+pub fn find_price(entries: [Entry], budget: Budget, priority: Priority) -> Price? {
   var asks = entries.map(entry => entry.form.ask).sorted()
   asks.dedup()
   (favored, others) = offers_by_round(entries, budget, priority)
@@ -60,7 +61,7 @@ fn Offer.is_open(self, price: Price) -> Bool { @lowest <= price.units <= @highes
 fn offers_by_round(
   entries: [Entry],
   budget: Budget,
-  priority: Map<Text, Price>,
+  priority: Priority,
 ) -> (List<Offer>, List<Offer>) {
   var first = List<Offer>(), second = List<Offer>()
   for entry in entries {
@@ -71,7 +72,7 @@ fn offers_by_round(
       highest: budget.units / max(form.minimum, 1),
     }
 
-    if priority.get(form.holder) is some(from) {
+    if priority.prices.get(form.holder) is some(from) {
       first.push(Offer { ..offer, lowest: max(offer.lowest, from.units) })
       second.push(Offer { ..offer, highest: min(offer.highest, from.units - 1) })
     } else {

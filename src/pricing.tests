@@ -6,7 +6,9 @@ fn offer(shares: Shares, ask: Price, minimum: Shares = 0) -> Form {
 }
 
 // The forms are drawn in the order given, and nobody has priority.
-fn price_of(forms: [Form], budget: Budget) -> Price? { find_price(numbered(forms), budget, Map()) }
+fn price_of(forms: [Form], budget: Budget) -> Price? {
+  find_price(numbered(forms), budget, Priority { prices: Map() })
+}
 
 test "the price rises until the offers use up the budget" {
   expect price_of([offer(50, 12), offer(50, 10), offer(50, 11)], 1100) == 11

@@ -7,12 +7,19 @@ pub spec fn qualifies(book: Book, holder: Str, small_below: Int, price: Price) -
     and shares_offered(book.forms.filter(form => form.ask <= price), holder) == book.holding(holder)
 }
 
+// Those who can have priority, each with the lowest price at which they do.
+pub data Priority { prices: Map<Text, Price> }
+
+pub fn Priority.covers(self, holder: Str, price: Price) -> Bool {
+  @prices.get(holder) is some(from) and from <= price
+}
+
 // What a holder's small forms add up to.
 data Offered { shares: Int, highest_ask: Price }
 
-// Returns those who hold fewer than `small_below` shares and offer them all, each with the lowest
-// price at which they do.
-pub fn priority_prices(book: Book, small_below: Shares) -> Map<Text, Price> {
+// Those who hold fewer than `small_below` shares and offer them all have priority from their
+// highest ask.
+pub fn find_priority(book: Book, small_below: Shares) -> Priority {
   var offered = Map<Text, Offered>()
   for form in book.forms {
     if form.shares >= small_below { continue }  // Most forms are too big for a small holding.
@@ -28,15 +35,5 @@ pub fn priority_prices(book: Book, small_below: Shares) -> Map<Text, Price> {
     }
   }
 
-  prices
-}
-
-// Returns those who have priority at this price.
-pub fn small_holders(priority: Map<Text, Price>, price: Price) -> Set<Text> {
-  var holders = Set<Text>()
-  for holder, from in priority {
-    if from <= price { holders.add(holder) }
-  }
-
-  holders
+  Priority { prices }
 }

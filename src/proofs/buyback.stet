@@ -26,18 +26,26 @@ proof fn sorting_restores_order(lines: [Line], entries: [Entry]) {
 }
 
 // Whether each round's lines are in the order of these entries.
-spec fn keeps_order(lines: [Line], entries: [Entry], small: Set<Text>) -> Bool {
+spec fn keeps_order(lines: [Line], entries: [Entry], priority: Priority, price: Price) -> Bool {
   opaque
-  lines.filter(is_first).map(entry_of) == entries.filter(entry => small.has(entry.form.holder))
+  lines.filter(is_first).map(entry_of)
+      == entries.filter(entry => priority.covers(entry.form.holder, price))
     and lines.filter(is_second).map(entry_of)
-      == entries.filter(entry => not small.has(entry.form.holder))
+      == entries.filter(entry => not priority.covers(entry.form.holder, price))
 }
 
-proof fn rounds_keep_order(first: [Line], second: [Line], entries: [Entry], small: Set<Text>) {
+proof fn rounds_keep_order(
+  first: [Line],
+  second: [Line],
+  entries: [Entry],
+  priority: Priority,
+  price: Price,
+) {
   require (first + second).filter(is_first) == first, (first + second).filter(is_second) == second
-  require first.map(entry_of) == entries.filter(entry => small.has(entry.form.holder))
-  require second.map(entry_of) == entries.filter(entry => not small.has(entry.form.holder))
-  claim keeps_order(first + second, entries, small)
+  require first.map(entry_of) == entries.filter(entry => priority.covers(entry.form.holder, price))
+  require second.map(entry_of)
+    == entries.filter(entry => not priority.covers(entry.form.holder, price))
+  claim keeps_order(first + second, entries, priority, price)
 }
 
 proof fn rounds_join(first: [Line], second: [Line], room: Int) {
@@ -81,7 +89,8 @@ proof fn rounds_are_arranged(
   sorted: [Line],
   entries: [Entry],
   is_inside: fn(Entry) -> Bool,
-  small: Set<Text>,
+  priority: Priority,
+  price: Price,
   room: Int,
 ) {
   require is_permutation(made, sorted), answers(made, entries)
@@ -89,10 +98,10 @@ proof fn rounds_are_arranged(
   require every entry in entries { 0 <= entry.position < sorted.size }
   require every line in made {
     takes_part(line) == is_inside(entry_of(line))
-      and line.has_priority == (takes_part(line) and small.has(line.form.holder))
+      and line.has_priority == (takes_part(line) and priority.covers(line.form.holder, price))
   }
 
-  require has_two_rounds(made, room), keeps_order(made, entries.filter(is_inside), small)
+  require has_two_rounds(made, room), keeps_order(made, entries.filter(is_inside), priority, price)
   claim has_two_rounds(arranged(sorted, entries), room)
 
   round_keeps_order(
@@ -101,7 +110,7 @@ proof fn rounds_are_arranged(
     entries,
     is_first,
     is_inside,
-    entry => small.has(entry.form.holder),
+    entry => priority.covers(entry.form.holder, price),
   )
   round_keeps_order(
     made,
@@ -109,7 +118,7 @@ proof fn rounds_are_arranged(
     entries,
     is_second,
     is_inside,
-    entry => not small.has(entry.form.holder),
+    entry => not priority.covers(entry.form.holder, price),
   )
 }
 
