@@ -4,11 +4,14 @@ pub module
 part src/rules/buyback, src/proofs/buyback, src/proofs/splitting, src/proofs/order
 
 import ./src/allocation {
-  Award, Status, allocate, has_one_allocation, is_allocation, standing_sales, standing_shares,
+  Award, Request, Status, allocate, has_one_allocation, is_allocation, request_of, round_buys,
+  standing_sales, standing_shares,
 }
 import ./src/book as books
 import ./src/lottery { Entry, draw_ignores_listing, draw_order, keeps_holders_together, numbered }
-import ./src/pricing { can_sell, capacity, find_price, is_on_offer }
+import ./src/pricing {
+  bought_at, can_sell, capacity, find_price, is_best_price, requests_at, is_on_offer,
+}
 import ./src/priority as priorities { Priority, find_priority, qualifies }
 import ./src/proration { carries_fractions, is_within_one }
 
@@ -80,6 +83,14 @@ pub fn settle(book: Book, terms: Terms) -> Settlement {
     small = find_priority(book, terms.small_below)
     is_no_worse(result, form.ask, shares_sold(buy_at(form.ask, order, terms.budget, small)))
   }
+
+  // The same, in a form that lets two books be compared.
+  claim is_best_price(
+    result.price,
+    draw_order(book.forms, terms.seed).map(entry => entry.form),
+    terms.budget,
+    find_priority(book, terms.small_below),
+  )
 
   // However a large holding is split, none of it has priority.
   claim every line in result.lines {
@@ -153,6 +164,8 @@ pub fn settle(book: Book, terms: Terms) -> Settlement {
     holders_are_rounded_once(arranged(lines, entries), capacity(terms.budget, found))
   }
 
+  prove shares_sold(lines) == shares_sold(unsorted)
+  prove every form in book.forms { entries.map(entry => entry.form).has(form) }
   Settlement { price, lines }
 }
 
@@ -168,6 +181,7 @@ fn buy_at(price: Price, entries: [Entry], budget: Budget, priority: Priority) ->
     price,
   )
   claim result.sum(line => line.paid.units) <= budget.units
+  claim shares_sold(result) == bought_at(entries.map(entry => entry.form), budget, priority, price)
   claim every line in result {
     if can_sell(line.form, budget, price) {
       has_no_more_to_sell(line, capacity(budget, price) - shares_sold(result))
@@ -199,6 +213,7 @@ fn buy_at(price: Price, entries: [Entry], budget: Budget, priority: Priority) ->
     returned,
   )
   proof rounds_ignore_others(considered, returned, capacity(budget, price))
+  proof rounds_are_counted(entries, budget, priority, price)
   prove shares_sold(considered + returned) == shares_sold(considered)
   considered + returned
 }
@@ -212,6 +227,7 @@ fn buy_small_first(entries: [Entry], room: Shares, price: Price, priority: Prior
   claim has_two_rounds(result, room) and spares_priority(result, room)
   claim keeps_order(result, entries, priority, price)
   claim result.sum(line => line.paid.units) <= room * price.units
+  claim shares_sold(result) == both_rounds_buy(entries, room, priority, price)
   claim every line in result { has_no_more_to_sell(line, room - shares_sold(result)) }
   claim every line in result {
     keeps_promises(line, price) and line.has_priority == priority.covers(line.form.holder, price)
@@ -248,6 +264,7 @@ fn buy_from(entries: [Entry], room: Shares, price: Price, has_priority: Bool) ->
   }
 
   claim shares_sold(result) <= room
+  claim shares_sold(result) == round_buys(requests_of(entries), room)
   claim every line in result { has_no_more_to_sell(line, room - shares_sold(result)) }
   claim result.sum(line => line.paid.units) == shares_sold(result) * price.units
 

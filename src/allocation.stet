@@ -27,6 +27,7 @@ pub fn allocate(forms: [Form], room: Shares) -> List<Award> {
   }
 
   claim is_allocation(forms, result, room)
+  claim total_sold(result) == round_buys(forms.map(request_of), room)
 
   var awards = cut(forms, room)
   spec after_cut = awards
@@ -40,6 +41,7 @@ pub fn allocate(forms: [Form], room: Shares) -> List<Award> {
     prove standing_shares(forms, awards) == standing_shares(forms, after_cut)
   }
 
+  proof allocation_is_counted(forms, awards, room)
   awards
 }
 
@@ -171,11 +173,21 @@ pub data Request { shares: Shares, minimum: Shares }
 // Returns how many shares `allocate` would award in all, without working out who sells them. It
 // only needs the forms that have a minimum, in the order of the draw, and every form's `total`.
 pub fn count_sold(conditional: [Request], total: Shares, room: Shares) -> Shares {
+  claim result == bought_after_draw(
+    conditional.filter(request => falls_short(request, total, room)),
+    total,
+    room,
+  )
+
   withdrawn =
     conditional.filter(request => i128(request.shares) * room < i128(request.minimum) * total)
   var supply = total - withdrawn.sum(request => request.shares)
   var left = room - supply
-  for request in withdrawn {
+  spec standing = supply
+  for at, request in withdrawn {
+    invariant supply + drawn_shares(withdrawn[at..], left)
+      == standing + drawn_shares(withdrawn, room - standing)
+
     if request.minimum <= left {
       supply += request.shares
       left -= request.minimum

@@ -39,7 +39,7 @@ pub type Book {
   form_looks: Set<Text> = Set(),
   total_held: Shares = 0,  // Since this fits in an Int, so does any total of the forms' shares.
 }
-  claim every form in @forms { form.minimum <= form.shares }
+  claim every form in @forms { max(form.minimum, 1) <= form.shares }
   claim @forms.all_distinct(form => form.id)
   // Ids that look the same never count as two forms, or as two holders.
   claim @forms.all_distinct(form => appearance(form.id))

@@ -1,5 +1,7 @@
 // Finds the purchase price, by counting the shares that each ask would end up buying.
-import ./allocation { Request, count_sold }
+part rules/pricing, proofs/pricing
+
+import ./allocation { Request, bought_after_draw, count_sold, falls_short, request_of, round_buys }
 import ./book { Form, Money, Price, Shares }
 import ./lottery { Entry }
 import ./priority as priorities { Priority }
@@ -20,14 +22,13 @@ pub fn can_sell(form: Form, budget: Budget, price: Price) -> Bool {
   form.ask <= price and max(form.minimum, 1) <= capacity(budget, price)
 }
 
-// This takes its amounts in cents.
-pub spec fn is_on_offer(form: Form, budget: Int, price: Int) -> Bool {
-  form.ask.units <= price and max(form.minimum, 1) * price <= budget
-}
-
 // Returns the lowest of the asks that end up buying the most shares, or none if no ask buys any.
 // The entries have to be in the order of the draw.
 pub fn find_price(entries: [Entry], budget: Budget, priority: Priority) -> Price? {
+  spec forms = entries.map(entry => entry.form)
+
+  claim is_best_price(result, forms, budget, priority)
+
   var asks = entries.map(entry => entry.form.ask).sorted()
   asks.dedup()
   (favored, others) = offers_by_round(entries, budget, priority)
@@ -36,12 +37,24 @@ pub fn find_price(entries: [Entry], budget: Budget, priority: Priority) -> Price
 
   var best: Price? = none, most = 0
   for at, ask in asks {
+    invariant if best is some(price) {
+      most > 0 and most == bought_at(forms, budget, priority, price) and asks[..at].has(price)
+    } else {
+      most == 0
+    }
+
+    invariant every done in asks[..at] { is_no_better(done, best, forms, budget, priority) }
+
     // Counting takes a pass over the conditional offers, so skip the asks that can't win.
     room = capacity(budget, ask)
     if room <= most { continue }
 
     bought_first = sold_at(first.conditional, ask, first.supply[at], room)
     bought = bought_first + sold_at(second.conditional, ask, second.supply[at], room - bought_first)
+    proof plain_offers_stand(favored, ask, first.supply[at], room)
+    proof plain_offers_stand(others, ask, second.supply[at], room - bought_first)
+    prove bought_first == round_buys(open_at(favored, ask), room)
+    prove bought == bought_at(forms, budget, priority, ask)
     if bought > most {
       best = ask
       most = bought
@@ -63,8 +76,23 @@ fn offers_by_round(
   budget: Budget,
   priority: Priority,
 ) -> (List<Offer>, List<Offer>) {
+  spec forms = entries.map(entry => entry.form)
+
+  claim every price: Price {
+    open_at(result.0, price) == requests_at(forms, budget, priority, price, true)
+      and open_at(result.1, price) == requests_at(forms, budget, priority, price, false)
+  }
+
   var first = List<Offer>(), second = List<Offer>()
-  for entry in entries {
+  for at, entry in entries {
+    invariant every price: Price {
+      open_at(first, price) == requests_at(forms[..at], budget, priority, price, true)
+    }
+
+    invariant every price: Price {
+      open_at(second, price) == requests_at(forms[..at], budget, priority, price, false)
+    }
+
     form = entry.form
     offer = Offer {
       request: Request { shares: form.shares, minimum: form.minimum },
@@ -90,6 +118,8 @@ data Round {
 }
 
 fn round_of(offers: [Offer], asks: [Price]) -> Round {
+  proved require asks.sorted((a, b) => a < b)
+
   Round {
     supply: supply_at_each(offers, asks),
     conditional: offers.filter(offer => offer.request.minimum > 0),
@@ -97,6 +127,17 @@ fn round_of(offers: [Offer], asks: [Price]) -> Round {
 }
 
 fn sold_at(conditional: [Offer], price: Price, supply: Shares, room: Shares) -> Shares {
+  claim result
+    == if supply <= room {
+      supply
+    } else {
+      bought_after_draw(
+        open_at(conditional, price).filter(request => falls_short(request, supply, room)),
+        supply,
+        room,
+      )
+    }
+
   if supply <= room { return supply }
 
   open = conditional.filter(offer => offer.is_open(price)).map(offer => offer.request)
@@ -107,8 +148,15 @@ fn sold_at(conditional: [Offer], price: Price, supply: Shares, room: Shares) -> 
 data Step { above: Int, shares: Int }
 
 fn supply_steps(offers: [Offer]) -> List<Step> {
+  claim every price: Price { level_at(result, price.units) == supply_at(offers, price) }
+  claim result.sorted((a, b) => a.above < b.above)
+
   var steps = List<Step>()
-  for offer in offers {
+  for at, offer in offers {
+    invariant every price: Price {
+      level_at(steps, price.units) == supply_at(offers[..at], price)
+    }
+
     if offer.lowest > offer.highest { continue }
     steps.push(Step { above: offer.lowest - 1, shares: offer.request.shares })
     steps.push(Step { above: offer.highest, shares: -offer.request.shares })
@@ -119,14 +167,26 @@ fn supply_steps(offers: [Offer]) -> List<Step> {
 }
 
 fn supply_at_each(offers: [Offer], asks: [Price]) -> List<Shares> {
+  proved require asks.sorted((a, b) => a < b)
+  claim result.size == asks.size
+  claim every i, supply in result { supply == supply_at(offers, asks[i]) }
+
   steps = supply_steps(offers)
   var supplies = List<Shares>(), supply = 0, next = 0
-  for ask in asks {
+  for at, ask in asks {
+    invariant 0 <= next <= steps.size and supply == steps[..next].sum(step => step.shares)
+    invariant every step in steps[..next] { at > 0 and step.above < asks[at - 1].units }
+    invariant supplies.size == at
+    invariant every i, done in supplies { done == supply_at(offers, asks[i]) }
+
     while next < steps.size and steps[next].above < ask.units {
+      invariant 0 <= next <= steps.size and supply == steps[..next].sum(step => step.shares)
+
       supply += steps[next].shares
       next += 1
     }
 
+    proof level_is_prefix(steps, next, ask.units)
     supplies.push(supply)
   }
 

@@ -1,5 +1,7 @@
 // Decides which holders are bought from first.
-import ./book { Book, Price, Shares, shares_offered }
+part proofs/priority
+
+import ./book { Book, Form, Price, Shares, shares_offered }
 
 // Only the register says whether a holding is small, so the sizes of the forms make no difference.
 pub spec fn qualifies(book: Book, holder: Str, small_below: Int, price: Price) -> Bool {
@@ -20,8 +22,20 @@ data Offered { shares: Int, highest_ask: Price }
 // Those who hold fewer than `small_below` shares and offer them all have priority from their
 // highest ask.
 pub fn find_priority(book: Book, small_below: Shares) -> Priority {
+  claim every holder: Text {
+    every price: Price {
+      result.covers(holder, price) == qualifies(book, holder, small_below, price)
+    }
+  }
+
   var offered = Map<Text, Offered>()
-  for form in book.forms {
+  for at, form in book.forms {
+    invariant every holder: Text {
+      if book.holding(holder) < small_below {
+        adds_up(offered.get(holder), book.forms[..at], holder)
+      }
+    }
+
     if form.shares >= small_below { continue }  // Most forms are too big for a small holding.
     edit all = offered.get_or_insert(form.holder, Offered { shares: 0, highest_ask: form.ask })
     all.shares += form.shares
@@ -33,6 +47,25 @@ pub fn find_priority(book: Book, small_below: Shares) -> Priority {
     if all.shares < small_below and all.shares == book.holding(holder) {
       prices[holder] = all.highest_ask
     }
+  }
+
+  prove every holder: Text {
+    prices.get(holder)
+      == if offered.get(holder) is some(all)
+          and all.shares < small_below
+          and all.shares == book.holding(holder) {
+            all.highest_ask
+          } else {
+            none
+          }
+  }
+
+  prove every holder: Text {
+    every price: Price {
+      Priority { prices }.covers(holder, price) == qualifies(book, holder, small_below, price)
+    }
+  } by {
+    is_all_offered(book.forms, holder, price)
   }
 
   Priority { prices }

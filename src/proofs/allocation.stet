@@ -40,3 +40,70 @@ proof fn has_one_proration(a: [Int], b: [Int], requests: [Int], room: Int) {
 
   prove every i in 0..a.size { a[i] == b[i] } by { prove a[..i + 1].sum() == b[..i + 1].sum() }
 }
+
+// So the total can be counted without making the awards.
+proof fn allocation_is_counted(forms: [Form], awards: [Award], room: Int) {
+  require room >= 0, is_allocation(forms, awards, room)
+  require every form in forms { form.minimum <= form.shares }
+  claim total_sold(awards) == round_buys(forms.map(request_of), room)
+
+  unfold is_allocation(forms, awards, room)
+  requests = forms.map(request_of)
+  total = forms.sum(form => form.shares)
+  prove requests.sum(request => request.shares) == total
+  if total <= room {
+    prove every i in 0..forms.size { awards[i].sold == forms[i].shares }
+    prove total_sold(awards) == total
+  } else {
+    prove every i in 0..forms.size {
+      (awards[i].status is :standing) == not falls_short(requests[i], total, room)
+    }
+
+    standing = standing_shares(forms, awards).sum()
+    spare = room - standing_sales(awards).sum()
+    withdrawn = requests.filter(request => falls_short(request, total, room))
+    draw_is_counted(forms, awards, total, room, spare, 0)
+    prove standing == total - withdrawn.sum(request => request.shares)
+    prove standing_sales(awards).sum() == min(room, standing)
+    prove total_sold(awards)
+      == standing_sales(awards).sum()
+        + drawn_minimums(forms, awards).sum()
+        + drawn_extras(forms, awards).sum()
+    prove drawn_extras(forms, awards).sum()
+      == min(spare - drawn_minimums(forms, awards).sum(), drawn_optional(forms, awards).sum())
+    prove drawn_shares(withdrawn, spare)
+      == drawn_minimums(forms, awards).sum() + drawn_optional(forms, awards).sum()
+    prove total_sold(awards) == bought_after_draw(withdrawn, total, room)
+  }
+}
+
+proof fn draw_is_counted(
+  forms: [Form],
+  awards: [Award],
+  total: Int,
+  room: Int,
+  spare: Int,
+  from: Int,
+) {
+  require awards.size == forms.size, 0 <= from <= forms.size, is_draw(forms, awards, spare)
+  require every i in 0..forms.size {
+    (awards[i].status is :standing) == not falls_short(request_of(forms[i]), total, room)
+  }
+
+  claim drawn_shares(
+    forms.map(request_of)[from..].filter(request => falls_short(request, total, room)),
+    spare - drawn_minimums(forms, awards)[..from].sum(),
+  ) == drawn_minimums(forms, awards)[from..].sum() + drawn_optional(forms, awards)[from..].sum()
+  decreases forms.size - from
+
+  if from < forms.size {
+    draw_is_counted(forms, awards, total, room, spare, from + 1)
+    requests = forms.map(request_of)
+    prove requests[from..] == [requests[from]] + requests[from + 1..]
+    filter_join(
+      [requests[from]],
+      requests[from + 1..],
+      request => falls_short(request, total, room),
+    )
+  }
+}

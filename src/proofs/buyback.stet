@@ -163,3 +163,46 @@ proof fn filter_arranged(
   claim arranged(lines, entries).filter(is_in_round)
     == arranged(lines, entries.filter(is_inside).filter(has_rank))
 }
+
+spec fn requests_of(entries: [Entry]) -> [Request] {
+  entries.map(entry => entry.form).map(request_of)
+}
+
+spec fn both_rounds_buy(entries: [Entry], room: Int, priority: Priority, price: Price) -> Int {
+  opaque
+
+  favored = entries.filter(entry => priority.covers(entry.form.holder, price))
+  others = entries.filter(entry => not priority.covers(entry.form.holder, price))
+  first = round_buys(requests_of(favored), room)
+  first + round_buys(requests_of(others), room - first)
+}
+
+// The rounds that `buy_at` makes are those that the search for the price counts.
+proof fn rounds_are_counted(entries: [Entry], budget: Budget, priority: Priority, price: Price) {
+  spec inside = entries.filter(entry => can_sell(entry.form, budget, price))
+  spec forms = entries.map(entry => entry.form)
+
+  claim both_rounds_buy(inside, capacity(budget, price), priority, price)
+    == bought_at(forms, budget, priority, price)
+
+  round_is_counted(entries, budget, priority, price, true)
+  round_is_counted(entries, budget, priority, price, false)
+  prove inside.filter(entry => priority.covers(entry.form.holder, price))
+    == inside.filter(entry => priority.covers(entry.form.holder, price) == true)
+  prove inside.filter(entry => not priority.covers(entry.form.holder, price))
+    == inside.filter(entry => priority.covers(entry.form.holder, price) == false)
+}
+
+proof fn round_is_counted(
+  entries: [Entry],
+  budget: Budget,
+  priority: Priority,
+  price: Price,
+  has_priority: Bool,
+) {
+  claim requests_of(
+    entries
+      .filter(entry => can_sell(entry.form, budget, price))
+      .filter(entry => priority.covers(entry.form.holder, price) == has_priority)
+  ) == requests_at(entries.map(entry => entry.form), budget, priority, price, has_priority)
+}

@@ -17,6 +17,23 @@ pub proof fn listing_is_ignored(a: Book, b: Book, terms: Terms) {
   x = settle(a, terms)
   y = settle(b, terms)
   draw_ignores_listing(a.forms, b.forms, terms.seed)
+  prove every holder: Text {
+    every price: Price {
+      find_priority(a, terms.small_below).covers(holder, price)
+        == find_priority(b, terms.small_below).covers(holder, price)
+    }
+  } by {
+    has_one_priority(a, b, holder, terms.small_below, price)
+  }
+
+  has_one_price(
+    draw_order(a.forms, terms.seed).map(entry => entry.form),
+    terms.budget,
+    find_priority(a, terms.small_below),
+    find_priority(b, terms.small_below),
+    x.price,
+    y.price,
+  )
   xs = arranged(x.lines, draw_order(a.forms, terms.seed))
   ys = arranged(y.lines, draw_order(b.forms, terms.seed))
   prove xs.size == ys.size
@@ -38,6 +55,29 @@ pub proof fn listing_is_ignored(a: Book, b: Book, terms: Terms) {
 }
 
 pub spec fn is_same_answer(a: Line, b: Line) -> Bool { Line { ..a, position: b.position } == b }
+
+proof fn has_one_price(
+  forms: [Form],
+  budget: Budget,
+  a: Priority,
+  b: Priority,
+  x: Price?,
+  y: Price?,
+) {
+  require every holder: Text {
+    every price: Price { a.covers(holder, price) == b.covers(holder, price) }
+  }
+
+  require is_best_price(x, forms, budget, a), is_best_price(y, forms, budget, b)
+  claim x == y
+
+  prove every price: Price {
+    bought_at(forms, budget, a, price) == bought_at(forms, budget, b, price)
+  } by {
+    prove requests_at(forms, budget, a, price, true) == requests_at(forms, budget, b, price, true)
+    prove requests_at(forms, budget, a, price, false) == requests_at(forms, budget, b, price, false)
+  }
+}
 
 proof fn has_one_priority(a: Book, b: Book, holder: Str, small_below: Int, price: Price) {
   require is_permutation(a.forms, b.forms), a.holding(holder) == b.holding(holder)

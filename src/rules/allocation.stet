@@ -101,3 +101,37 @@ pub spec fn drawn_extras(forms: [Form], awards: [Award]) -> [Int] {
   range_list(0, forms.size)
     .map(i => if awards[i].status is :drawn { awards[i].sold - forms[i].minimum } else { 0 })
 }
+
+pub spec fn request_of(form: Form) -> Request {
+  Request { shares: form.shares, minimum: form.minimum }
+}
+
+// How many shares a round buys in all, from these requests in the order of the draw.
+pub spec fn round_buys(requests: [Request], room: Int) -> Int {
+  opaque
+
+  claim result <= room
+
+  total = requests.sum(request => request.shares)
+  if total <= room { return total }
+  bought_after_draw(requests.filter(request => falls_short(request, total, room)), total, room)
+}
+
+pub spec fn falls_short(request: Request, total: Int, room: Int) -> Bool {
+  request.shares * room < request.minimum * total
+}
+
+// The forms that stand and the draw's winners sell all their shares, or else fill the room.
+pub spec fn bought_after_draw(withdrawn: [Request], total: Int, room: Int) -> Int {
+  standing = total - withdrawn.sum(request => request.shares)
+  min(standing + drawn_shares(withdrawn, room - standing), room)
+}
+
+// The shares that the winners offer, if the draw has room for `left`.
+pub spec fn drawn_shares(withdrawn: [Request], left: Int) -> Int {
+  claim result >= 0
+
+  next = withdrawn.first() else return 0
+  if next.minimum > left { return drawn_shares(withdrawn[1..], left) }
+  next.shares + drawn_shares(withdrawn[1..], left - next.minimum)
+}

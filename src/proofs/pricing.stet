@@ -1,0 +1,46 @@
+part of pricing
+
+spec fn open_at(offers: [Offer], price: Price) -> [Request] {
+  offers.filter(offer => offer.is_open(price)).map(offer => offer.request)
+}
+
+spec fn supply_at(offers: [Offer], price: Price) -> Int {
+  offers.sum(offer => if offer.is_open(price) { offer.request.shares } else { 0 })
+}
+
+// An offer with no minimum never falls short, so it only counts through the supply.
+proof fn plain_offers_stand(offers: [Offer], price: Price, supply: Int, room: Int) {
+  require room >= 0, supply == supply_at(offers, price)
+  claim open_at(offers, price).sum(request => request.shares) == supply
+  claim open_at(offers.filter(offer => offer.request.minimum > 0), price)
+      .filter(request => falls_short(request, supply, room))
+    == open_at(offers, price).filter(request => falls_short(request, supply, room))
+
+  only_minimums_fall_short(offers, price, supply, room)
+}
+
+proof fn only_minimums_fall_short(offers: [Offer], price: Price, supply: Int, room: Int) {
+  require room >= 0
+  claim open_at(offers.filter(offer => offer.request.minimum > 0), price)
+      .filter(request => falls_short(request, supply, room))
+    == open_at(offers, price).filter(request => falls_short(request, supply, room))
+  decreases offers.size
+
+  if offers.last() is some(last) {
+    before = offers[..offers.size - 1]
+    only_minimums_fall_short(before, price, supply, room)
+    prove offers == before + [last]
+    prove if last.request.minimum == 0 { not falls_short(last.request, supply, room) }
+  }
+}
+
+spec fn level_at(steps: [Step], price: Int) -> Int {
+  steps.sum(step => if step.above < price { step.shares } else { 0 })
+}
+
+// The level at a price is the running total of the steps below it.
+proof fn level_is_prefix(steps: [Step], count: Int, price: Int) {
+  require 0 <= count <= steps.size
+  require every i, step in steps { (i < count) == (step.above < price) }
+  claim level_at(steps, price) == steps[..count].sum(step => step.shares)
+}

@@ -1,0 +1,21 @@
+part of priority
+
+spec fn adds_up(offered: Offered?, forms: [Form], holder: Str) -> Bool {
+  all = offered else return every form in forms { form.holder != holder }
+  0 < all.shares == shares_offered(forms, holder)
+    and (every form in forms {
+      if form.holder == holder { form.ask <= all.highest_ask }
+    })
+    and any form in forms { form.holder == holder and form.ask == all.highest_ask }
+}
+
+proof fn is_all_offered(forms: [Form], holder: Str, price: Price) {
+  require every form in forms { form.shares > 0 }
+  claim shares_offered(forms.filter(form => form.ask <= price), holder)
+    <= shares_offered(forms, holder)
+  claim (shares_offered(forms.filter(form => form.ask <= price), holder)
+      == shares_offered(forms, holder))
+    == every form in forms {
+      if form.holder == holder { form.ask <= price }
+    }
+}
