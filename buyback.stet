@@ -10,7 +10,7 @@ import ./src/allocation {
 import ./src/book as books
 import ./src/lottery { Entry, draw_ignores_listing, draw_order, keeps_holders_together, numbered }
 import ./src/pricing {
-  bought_at, can_sell, capacity, find_price, is_best_price, requests_at, is_on_offer,
+  bought_at, can_sell, capacity, find_price, is_best_price, is_on_offer, requests_at,
 }
 import ./src/priority as priorities { Priority, find_priority, qualifies }
 import ./src/proration { carries_fractions, is_within_one }
@@ -80,11 +80,11 @@ pub fn settle(book: Book, terms: Terms) -> Settlement {
   claim (result.price is none) == (shares_sold(result.lines) == 0)
   claim every form in book.forms {
     order = draw_order(book.forms, terms.seed)
-    small = find_priority(book, terms.small_below)
-    is_no_worse(result, form.ask, shares_sold(buy_at(form.ask, order, terms.budget, small)))
+    other = buy_at(form.ask, order, terms.budget, find_priority(book, terms.small_below))
+    is_no_worse(result, form.ask, shares_sold(other))
   }
 
-  // The same, in a form that lets two books be compared.
+  // The same, by the count that `buy_at` is proved to match. `listing_is_ignored` needs this one.
   claim is_best_price(
     result.price,
     draw_order(book.forms, terms.seed).map(entry => entry.form),

@@ -181,6 +181,8 @@ pub fn count_sold(conditional: [Request], total: Shares, room: Shares) -> Shares
 
   withdrawn =
     conditional.filter(request => i128(request.shares) * room < i128(request.minimum) * total)
+
+  // Those that stand and those that are drawn sell all their shares, unless the room runs out.
   var supply = total - withdrawn.sum(request => request.shares)
   var left = room - supply
   spec standing = supply

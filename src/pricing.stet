@@ -126,17 +126,11 @@ fn round_of(offers: [Offer], asks: [Price]) -> Round {
   }
 }
 
+// Returns how many shares a round buys at this price, where `supply` are on offer.
 fn sold_at(conditional: [Offer], price: Price, supply: Shares, room: Shares) -> Shares {
-  claim result
-    == if supply <= room {
-      supply
-    } else {
-      bought_after_draw(
-        open_at(conditional, price).filter(request => falls_short(request, supply, room)),
-        supply,
-        room,
-      )
-    }
+  spec withdrawn = open_at(conditional, price).filter(each => falls_short(each, supply, room))
+
+  claim result == if supply <= room { supply } else { bought_after_draw(withdrawn, supply, room) }
 
   if supply <= room { return supply }
 
@@ -152,11 +146,7 @@ fn supply_steps(offers: [Offer]) -> List<Step> {
   claim result.sorted((a, b) => a.above < b.above)
 
   var steps = List<Step>()
-  for at, offer in offers {
-    invariant every price: Price {
-      level_at(steps, price.units) == supply_at(offers[..at], price)
-    }
-
+  for offer in offers {
     if offer.lowest > offer.highest { continue }
     steps.push(Step { above: offer.lowest - 1, shares: offer.request.shares })
     steps.push(Step { above: offer.highest, shares: -offer.request.shares })
@@ -177,7 +167,6 @@ fn supply_at_each(offers: [Offer], asks: [Price]) -> List<Shares> {
     invariant 0 <= next <= steps.size and supply == steps[..next].sum(step => step.shares)
     invariant every step in steps[..next] { at > 0 and step.above < asks[at - 1].units }
     invariant supplies.size == at
-    invariant every i, done in supplies { done == supply_at(offers, asks[i]) }
 
     while next < steps.size and steps[next].above < ask.units {
       invariant 0 <= next <= steps.size and supply == steps[..next].sum(step => step.shares)

@@ -41,7 +41,7 @@ proof fn has_one_proration(a: [Int], b: [Int], requests: [Int], room: Int) {
   prove every i in 0..a.size { a[i] == b[i] } by { prove a[..i + 1].sum() == b[..i + 1].sum() }
 }
 
-// So the total can be counted without making the awards.
+// The awards add up to what `round_buys` counts without making them.
 proof fn allocation_is_counted(forms: [Form], awards: [Award], room: Int) {
   require room >= 0, is_allocation(forms, awards, room)
   require every form in forms { form.minimum <= form.shares }

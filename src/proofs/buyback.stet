@@ -187,10 +187,6 @@ proof fn rounds_are_counted(entries: [Entry], budget: Budget, priority: Priority
 
   round_is_counted(entries, budget, priority, price, true)
   round_is_counted(entries, budget, priority, price, false)
-  prove inside.filter(entry => priority.covers(entry.form.holder, price))
-    == inside.filter(entry => priority.covers(entry.form.holder, price) == true)
-  prove inside.filter(entry => not priority.covers(entry.form.holder, price))
-    == inside.filter(entry => priority.covers(entry.form.holder, price) == false)
 }
 
 proof fn round_is_counted(

@@ -5,21 +5,13 @@ spec fn open_at(offers: [Offer], price: Price) -> [Request] {
 }
 
 spec fn supply_at(offers: [Offer], price: Price) -> Int {
+  claim result == open_at(offers, price).sum(request => request.shares)
+
   offers.sum(offer => if offer.is_open(price) { offer.request.shares } else { 0 })
 }
 
 // An offer with no minimum never falls short, so it only counts through the supply.
 proof fn plain_offers_stand(offers: [Offer], price: Price, supply: Int, room: Int) {
-  require room >= 0, supply == supply_at(offers, price)
-  claim open_at(offers, price).sum(request => request.shares) == supply
-  claim open_at(offers.filter(offer => offer.request.minimum > 0), price)
-      .filter(request => falls_short(request, supply, room))
-    == open_at(offers, price).filter(request => falls_short(request, supply, room))
-
-  only_minimums_fall_short(offers, price, supply, room)
-}
-
-proof fn only_minimums_fall_short(offers: [Offer], price: Price, supply: Int, room: Int) {
   require room >= 0
   claim open_at(offers.filter(offer => offer.request.minimum > 0), price)
       .filter(request => falls_short(request, supply, room))
@@ -28,8 +20,7 @@ proof fn only_minimums_fall_short(offers: [Offer], price: Price, supply: Int, ro
 
   if offers.last() is some(last) {
     before = offers[..offers.size - 1]
-    only_minimums_fall_short(before, price, supply, room)
-    prove offers == before + [last]
+    plain_offers_stand(before, price, supply, room)
     prove if last.request.minimum == 0 { not falls_short(last.request, supply, room) }
   }
 }

@@ -1,5 +1,6 @@
 part of priority
 
+// Whether `offered` has the total and the highest ask of the holder's forms.
 spec fn adds_up(offered: Offered?, forms: [Form], holder: Str) -> Bool {
   all = offered else return every form in forms { form.holder != holder }
   0 < all.shares == shares_offered(forms, holder)
@@ -9,6 +10,7 @@ spec fn adds_up(offered: Offered?, forms: [Form], holder: Str) -> Bool {
     and any form in forms { form.holder == holder and form.ask == all.highest_ask }
 }
 
+// A holder offers everything at a price just if none of their forms asks more.
 proof fn is_all_offered(forms: [Form], holder: Str, price: Price) {
   require every form in forms { form.shares > 0 }
   claim shares_offered(forms.filter(form => form.ask <= price), holder)
