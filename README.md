@@ -53,7 +53,7 @@ A holding is small if it has fewer than 100 shares, which `--small-below N` chan
 such as a form for more than its holder has, stops the run and names the line. The exit code is 1
 for bad input, 2 for a bad command line, and 3 if output was lost. An id that a spreadsheet would
 run as a formula is printed with a `'` before it, and so is a number of more than 15 significant
-digits, which it would round. A million forms take about 5 seconds and 700 MB.
+digits, which it would round.
 
 Two mistakes in the files aren't caught:
 
@@ -109,6 +109,24 @@ so a holder gains nothing from rounding by sending more forms.
 The order is the same at every ask. It decides which minimums fit, and so **the seed can move the
 price.** Choose the seed after the forms are in, since someone who knows it can work out the order.
 NOTES.md has the choices that the spec left open.
+
+## Speed
+
+A million forms usually take about 4 seconds and up to 800 MB. With no minimums, that's so however
+many different asks they have.
+
+A book is much slower if it has many forms with a minimum, and also many asks at which it's
+oversubscribed and yet withdrawals leave money unspent. Very large all-or-nothing offers can cause
+that. Each such ask takes about 10 nanoseconds for each form with a minimum. These times were
+measured on a million forms, with such an offer at every ask:
+
+| Different asks | Forms with a minimum | Seconds |
+|-:|-:|-:|
+| 300 | one in ten | 4 |
+| 300 | all | 6 |
+| 10,000 | one in ten | 9 |
+| 10,000 | all | 110 |
+| 100,000 | one in five | 93 |
 
 ## What's proved, and what's tested
 
