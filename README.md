@@ -108,7 +108,10 @@ so a holder gains nothing from rounding by sending more forms.
 
 The order is the same at every ask. It decides which minimums fit, and so **the seed can move the
 price.** Choose the seed after the forms are in, since someone who knows it can work out the order.
-NOTES.md has the choices that the spec left open.
+
+The price has no ceiling, so a much higher ask wins if it buys even one more share. It can be the
+ask of a form that sells nothing, if the others end up selling more at that price. NOTES.md has the
+choices that the spec left open.
 
 ## Speed
 
@@ -136,9 +139,8 @@ their terms are defined in src/rules/.
 - **Money.** Every seller is paid the same price for each share, at or above their ask, and the
   total is within the budget. The money that's left couldn't buy anything more at that price without
   breaking a minimum.
-- **Price.** It's the one that step 1 describes. That step counts forms that are later withdrawn, so
-  another price may in the end have bought more shares, or the same ones for less (NOTES.md,
-  question 2).
+- **Price.** It's one of the asks. With the same seed, settling at another ask wouldn't have bought
+  more shares, nor a lower ask as many. There's no price just if no ask buys a share.
 - **Forms.** Each is answered once, in the book's order, and its shares are either sold or returned.
   A conditional offer sells at least its minimum, or nothing.
 - **Priority.** It goes to exactly the forms that step 2 describes, so a large holding never has it,
@@ -176,7 +178,7 @@ Only tested:
 - **Which ids look the same:** those that differ only in hidden characters, spacing or how an accent
   is typed. That's tried with every Unicode character.
 - **The command,** including the CSV, against the library on random books, and on a million forms in
-  two orders.
+  two orders. That a forms file is refused as the register is tried on random headings.
 - Which `Refusal` the book gives, and the totals from `bought` and `spent`.
 
 Whole settlements are also compared with a slow model, which shares no code with the claims.
