@@ -11,17 +11,30 @@ None.
 5. Every share offered is either bought or returned, and nobody sells more than they hold.
 6. Qualifying small holdings are bought first, and the other offers are cut in proportion.
 7. The same register, forms, terms and seed give the same result, in whatever order they are listed.
-8. With the same seed, no other ask would have bought more shares in the end, and no lower ask as
-   many.
+8. With the same seed, no other candidate would have bought more shares in the end, and no lower one
+   as many.
+9. With a range, the price paid is always an announced price, and never below what a seller really
+   asked.
+10. A form that's out of range changes neither the price, nor any other form's answer, nor the
+    report.
+11. The report's chosen row is exactly what's bought and spent. No row buys more, and no lower one
+    as many.
 
 ## Other rules that a user would notice
-- Every form's ask is a candidate for the price, even if that form can't sell, and no other price
-  is.
-- There's no ceiling on the price. If the budget covers every offer at the highest ask, that ask is
-  the price.
+- A form is entered at the lowest announced price that's at or above its ask, or with no range at
+  its ask. An ask of `any` is entered at the lowest announced price, and is refused with no range.
+- Every price at which a form is entered is a candidate, even if that form can't sell, and no other
+  price is. The report has a row for each.
+- Only a range puts a ceiling on the price. If the budget covers every offer at the highest
+  candidate, that's the price.
+- A form that asks more than the highest announced price is `out_of_range`. It's still checked, and
+  counts towards what its holder may offer. A holder whose forms are all out of range has no place
+  in the draw.
+- The report's factor is 0.0000, and not blank, if forms without priority stand but those with it
+  leave them nothing.
 - A holding is small if it has fewer than 100 shares (the caller can change the number), going by
   the register and not by the forms. It has priority only if all of it is offered at or below the
-  price.
+  price, so not if part of it is out of range.
 - If the small holdings alone cost more than the budget, they are cut, withdrawn and drawn among
   themselves, by the same rules as the other offers.
 - The shares that a withdrawal frees go to the offers that still stand. The draw only has what is
