@@ -9,6 +9,7 @@ import ./src/allocation {
 }
 import ./src/book as books
 import ./src/lottery { Entry, draw_ignores_listing, draw_order, keeps_holders_together, numbered }
+import ./src/price_range
 import ./src/pricing {
   bought_at, can_sell, capacity, find_price, is_best_price, is_on_offer, requests_at,
 }
@@ -24,6 +25,7 @@ pub type Money = books.Money
 pub type Price = books.Price
 pub type Shares = books.Shares
 pub type Budget = pricing.Budget
+pub type PriceRange = price_range.PriceRange
 
 pub const default_small_below = 100  // The usual size of a round lot.
 
