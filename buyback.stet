@@ -9,9 +9,9 @@ import ./src/allocation {
 }
 import ./src/book as books
 import ./src/lottery { Entry, draw_ignores_listing, draw_order, keeps_holders_together, numbered }
-import ./src/price_range
+import ./src/price_range { is_announced }
 import ./src/pricing {
-  bought_at, can_sell, capacity, find_price, is_best_price, is_on_offer, requests_at,
+  bought_at, can_sell, capacity, find_price, is_best_price, is_candidate, is_on_offer, requests_at,
 }
 import ./src/priority as priorities { Priority, find_priority, qualifies }
 import ./src/proration { carries_fractions, is_within_one }
@@ -43,6 +43,7 @@ pub type Outcome =
   | minimum_met   // Its proportional share met its minimum.
   | drawn         // It was withdrawn, and the draw brought it back.
   | withdrawn     // Its proportional share fell below its minimum, and the draw didn't take it.
+  | out_of_range  // It asked more than the highest announced price.
 
 // What became of one form.
 pub data Line {
@@ -74,22 +75,32 @@ pub fn settle(book: Book, terms: Terms) -> Settlement {
   claim every line in result.lines { keeps_promises(line, result.price) }
   claim result.lines.sum(line => line.paid.units) <= terms.budget.units
   claim every line in result.lines {
-    explains_sale(line) and explains_exclusion(line, terms.budget, result.price)
+    explains_sale(line)
+      and if is_above_range(line.form, book.range) {
+        line.outcome is :out_of_range
+      } else {
+        explains_exclusion(line, terms.budget, result.price)
+      }
   }
 
-  // The price is an ask. Settling at any other would buy fewer shares, or as many for more.
-  claim if result.price is some(price) { book.forms.any(form => form.ask == price) }
+  claim if result.price is some(price) and book.range is some(range) { is_announced(price, range) }
+
+  // The price is a candidate. Settling at any other would buy fewer shares, or as many for more.
+  claim if result.price is some(price) { is_candidate(price, book.forms, book.range) }
   claim (result.price is none) == (shares_sold(result.lines) == 0)
   claim every form in book.forms {
-    order = draw_order(book.forms, terms.seed)
-    other = buy_at(form.ask, order, terms.budget, find_priority(book, terms.small_below))
-    is_no_worse(result, form.ask, shares_sold(other))
+    if form.entered_at(book.range) is some(ask) {
+      order = draw_order(entries_in_range(book), terms.seed)
+      other = buy_at(ask, order, terms.budget, find_priority(book, terms.small_below))
+      is_no_worse(result, ask, shares_sold(other))
+    }
   }
 
   // The same, by the count that `buy_at` is proved to match. `listing_is_ignored` needs this one.
   claim is_best_price(
     result.price,
-    draw_order(book.forms, terms.seed).map(entry => entry.form),
+    draw_order(entries_in_range(book), terms.seed).map(entry => entry.form),
+    book.range,
     terms.budget,
     find_priority(book, terms.small_below),
   )
@@ -111,7 +122,7 @@ pub fn settle(book: Book, terms: Terms) -> Settlement {
   // The withdrawals, the cut and the draw are those of steps 2 to 5, down to the last share.
   claim if result.price is some(price) {
     has_two_rounds(
-      arranged(result.lines, draw_order(book.forms, terms.seed)),
+      arranged(result.lines, draw_order(entries_in_range(book), terms.seed)),
       capacity(terms.budget, price),
     )
   }
@@ -123,7 +134,7 @@ pub fn settle(book: Book, terms: Terms) -> Settlement {
   // However many forms a holder sends, rounding moves their total by less than one share.
   claim if result.price is some(price) {
     rounds_holders_once(
-      arranged(result.lines, draw_order(book.forms, terms.seed)),
+      arranged(result.lines, draw_order(entries_in_range(book), terms.seed)),
       capacity(terms.budget, price),
     )
   }
@@ -137,9 +148,9 @@ pub fn settle(book: Book, terms: Terms) -> Settlement {
     }
   }
 
-  entries = draw_order(book.forms, terms.seed)
+  entries = draw_order(entries_in_range(book), terms.seed)
   priority = find_priority(book, terms.small_below)
-  price = find_price(entries, terms.budget, priority)
+  price = find_price(entries, book.range, terms.budget, priority)
   var lines = if price is some(found) {
     buy_at(found, entries, terms.budget, priority)
   } else {
@@ -149,6 +160,7 @@ pub fn settle(book: Book, terms: Terms) -> Settlement {
   prove answers(lines, entries)
 
   spec unsorted = lines
+  lines.append(lines_out_of_range(book))
   lines.sort_by_int(line => line.position)
   proof sorting_restores_order(lines, numbered(book.forms))
   proof if price is some(found) {
@@ -171,6 +183,26 @@ pub fn settle(book: Book, terms: Terms) -> Settlement {
   Settlement { price, lines }
 }
 
+// The other forms are set aside before the draw, so they can't change its order.
+fn entries_in_range(book: Book) -> List<Entry> {
+  var entries = numbered(book.forms)
+  entries.retain(entry => entry.form.is_in_range(book.range))
+  entries
+}
+
+fn lines_out_of_range(book: Book) -> List<Line> {
+  var lines = List<Line>()
+  for position, form in book.forms {
+    if not form.is_in_range(book.range) {
+      lines.push(returned_line(Entry { position, form }, :out_of_range))
+    }
+  }
+
+  lines
+}
+
+// An announced price is at or above a form's ask just if it's at or above the price at which the
+// form is entered. So from here on, the real ask gives the same answers as that price would.
 fn buy_at(price: Price, entries: [Entry], budget: Budget, priority: Priority) -> List<Line> {
   proved require every entry in entries { entry.form.minimum <= entry.form.shares }
   claim answers(result, entries) and serves_priority_first(result)

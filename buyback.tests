@@ -5,8 +5,8 @@ fn offer(holder: Id, shares: Shares, ask: Price = 10, minimum: Shares = 0) -> Fo
 }
 
 // Each holder holds what they offer, and whatever `kept` lists for them.
-fn book_of(forms: [Form], kept: [(Id, Shares)] = []) -> Book {
-  var book = Book()
+fn book_of(forms: [Form], kept: [(Id, Shares)] = [], range: PriceRange? = none) -> Book {
+  var book = if range is some(announced) { Book.with_range(announced) } else { Book() }
   for (holder, shares) in kept { book.add_holding(holder, shares) }
   for position, form in forms {
     book.add_holding(form.holder, form.shares)
@@ -167,6 +167,51 @@ test "small holdings that cost more than the budget are cut among themselves" {
 test "what small holders can't use goes to the others" {
   book = book_of([offer("ann", 90, minimum: 90), offer("bob", 30), offer("cy", 500)])
   expect sales(book, 1000) == [(:withdrawn, 0), (:accepted, 30), (:accepted, 70)]
+}
+
+fn announced(lowest: Price = 9, highest: Price = 11, step: Price = 0.25) -> PriceRange {
+  PriceRange.of(lowest, highest, step) else panic("the test's range is valid")
+}
+
+test "one share that asks more than the highest price can't raise the price" {
+  forms = [offer("ann", 1000), offer("bob", 1, 900)]
+  book = book_of(forms, range: announced())
+  settlement = settle(book, Terms { budget: 1_000_000, seed: 1 })
+  expect settlement.price == 10 and settlement.spent() == 10_000
+  expect settlement.lines[1] == Line {
+    position: 1,
+    form: book.forms[1],
+    outcome: :out_of_range,
+    has_priority: false,
+    pro_rata: 0,
+    sold: 0,
+    returned: 1,
+    paid: 0,
+  }
+
+  expect result_of(forms, 1_000_000).0 == 900
+}
+
+test "a form is entered at the next announced price, and still shows what it asked" {
+  book = book_of([offer("ann", 100, 8), offer("bob", 100, 9.30)], range: announced())
+  settlement = settle(book, Terms { budget: 2000, seed: 1 })
+  expect settlement.price == 9.50
+  expect settlement.lines.map(line => (line.form.ask, line.paid)) == [(8, 950), (9.30, 950)]
+}
+
+test "a form that's out of range has no place in the draw" {
+  pair = [offer("ann", 600, minimum: 600), offer("bob", 990, minimum: 990)]
+  forms = pair[..] + [offer("cy", 100, 90_000)]
+  expect sales(book_of(pair), 10_000, seed: 7) == [(:drawn, 600), (:withdrawn, 0)]
+  expect sales(book_of(forms, range: announced()), 10_000, seed: 7)
+    == [(:drawn, 600), (:withdrawn, 0), (:out_of_range, 0)]
+  expect sales(book_of(forms), 10_000, seed: 7)
+    == [(:withdrawn, 0), (:drawn, 990), (:above_price, 0)]
+}
+
+test "a form is out of range even if nothing is bought" {
+  book = book_of([offer("ann", 300, 9), offer("bob", 100, 12)], range: announced())
+  expect sales(book, 8) == [(:unaffordable, 0), (:out_of_range, 0)]
 }
 
 // The claims only cover calls that return, so this looks for an overflow on the way. Every amount

@@ -1,6 +1,7 @@
 // The register of who holds what, and the forms that holders have sent in.
 import unicode
 import ./ids { appearance }
+import ./price_range { PriceRange }
 
 pub type Money = Decimal(2)
 pub type Price = Money where it > 0, "must be more than 0"
@@ -20,6 +21,14 @@ pub data Form {
   minimum: Shares = 0,  // If it isn't 0, the form sells at least this many shares, or none.
 }
 
+// Returns the price that stands for the form's ask, or none if the form is out of range.
+pub fn Form.entered_at(self, range: PriceRange?) -> Price? {
+  announced = range else return @ask
+  announced.round_up(@ask)
+}
+
+pub fn Form.is_in_range(self, range: PriceRange?) -> Bool { @entered_at(range) is not none }
+
 pub table Refusal  | message: LogLine {
   too_many_shares  | "the register has more shares than can be counted in 63 bits"
   lookalike_holder | "an earlier holder's id differs only in spacing, hidden characters or how an accent is typed"
@@ -33,6 +42,7 @@ pub table Refusal  | message: LogLine {
 type Account { held: Shares = 0, offered: Shares = 0 }
 
 pub type Book {
+  pub readonly range: PriceRange? = none,
   pub readonly forms: List<Form> = [],
   accounts: Map<Text, Account> = Map(),
   holder_looks: Set<Text> = Set(),  // These two have the `appearance` of each id.
@@ -79,8 +89,17 @@ fn account_of(accounts: Map<Text, Account>, holder: Str) -> Account {
 
 pub fn Book.new() -> Book {
   claim result.forms.is_empty() and every holder: Text { result.holding(holder) == 0 }
+  claim result.range is none
 
   Book {}
+}
+
+// The range isn't optional here, so one that `PriceRange.of` refused can't pass for no range.
+pub fn Book.with_range(range: PriceRange) -> Book {
+  claim result.forms.is_empty() and every holder: Text { result.holding(holder) == 0 }
+  claim result.range == range
+
+  Book { range }
 }
 
 // Returns all the shares that the register lists for this holder.
@@ -90,7 +109,7 @@ pub fn Book.holding(self, holder: Str) -> Shares { account_of(@accounts, holder)
 // an earlier one is refused, since it could be part of that holding or belong to someone else.
 pub fn Book.add_holding(edit self, holder: Id, shares: Shares) fails Refusal {
   claim fails == (old @total_held + shares > Int.max_value() or has_lookalike(old self, holder))
-  claim @forms == old @forms
+  claim @forms == old @forms and @range == old @range
   claim if succeeds { @holding(holder) == (old self).holding(holder) + shares }
   claim every other: Text {
     other == holder or @holding(other) == (old self).holding(other)
@@ -111,6 +130,7 @@ pub fn Book.add_form(edit self, take form: Form) fails Refusal {
   claim succeeds == fits(old form, old self)
   claim if succeeds { @forms == old @forms + [old form] } else { identical(self, old self) }
   claim every holder: Text { @holding(holder) == (old self).holding(holder) }
+  claim @range == old @range
 
   if form.shares == 0 { fail Refusal.no_shares }
   if form.minimum > form.shares { fail Refusal.minimum_too_big }

@@ -1,10 +1,19 @@
 // Random buybacks for the other tests. Amounts are in cents, and holders and forms are numbers.
 import random
 import ./book { Book, Form, Id, Money }
-import ../buyback { Settlement, Terms, settle }
+import ../buyback { PriceRange, Settlement, Terms, settle }
 
 pub data Bid { id: Int, holder: Int, shares: Int, ask: Int, minimum: Int }
-pub data Case { holdings: List<Int>, bids: List<Bid>, budget: Int, small_below: Int, seed: Int }
+pub data Announced { lowest: Int, highest: Int, step: Int }
+
+pub data Case {
+  holdings: List<Int>,
+  bids: List<Bid>,
+  budget: Int,
+  small_below: Int,
+  seed: Int,
+  range: Announced? = none,
+}
 
 pub fn random_case(seed: Int, holders: Int = 6, bids_below: Int = 10) -> Case {
   var rng = random.new(seed), bids = List<Bid>()
@@ -24,6 +33,18 @@ pub fn random_case(seed: Int, holders: Int = 6, bids_below: Int = 10) -> Case {
 // Sorts work differently on lists this long.
 pub fn large_case(seed: Int) -> Case { random_case(seed, holders: 50, bids_below: 100) }
 
+// The asks fall below, on, between and above the announced prices.
+pub fn ranged_case(seed: Int, holders: Int = 8, bids_below: Int = 16) -> Case {
+  var case = random_case(seed, holders, bids_below), rng = random.new(~seed)
+  lowest = rng.between(2, 5)
+  step = rng.between(1, 3)
+  highest = lowest + step * rng.below(4)
+  case.range = Announced { lowest, highest, step }
+  case.budget *= 2
+  for edit bid in case.bids { bid.ask = rng.between(1, highest + 2) }
+  case
+}
+
 // Ids sort the same as text and as numbers.
 pub fn id_of(number: Int) -> Id { number.zero_pad(5) }
 
@@ -41,9 +62,18 @@ pub fn Case.terms(self) -> Terms {
   Terms { budget: Money.units(@budget), seed: @seed, small_below: @small_below }
 }
 
-pub fn Case.settled(self) -> Settlement {
-  var book = Book()
+pub fn Case.empty_book(self) -> Book {
+  range = @range else return Book()
+  prices =
+    PriceRange.of(Money.units(range.lowest), Money.units(range.highest), Money.units(range.step))
+  Book.with_range(prices else panic("a case's range is valid"))
+}
+
+pub fn Case.book(self) -> Book {
+  var book = @empty_book()
   for holder, shares in @holdings { book.add_holding(id_of(holder), shares) }
   for bid in @bids { book.add_form(bid.form()) }
-  settle(book, @terms())
+  book
 }
+
+pub fn Case.settled(self) -> Settlement { settle(@book(), @terms()) }

@@ -21,15 +21,13 @@ pub spec fn keeps_holders_together(forms: [Form]) -> Bool {
 
 // Each holder has one place in the order, and their forms stay together there, so sending more
 // forms gives no more chances.
-pub fn draw_order(forms: [Form], seed: Int) -> List<Entry> {
-  claim is_permutation(result, numbered(forms))
-  claim is_permutation(result.map(entry => entry.form), forms)
-  claim every entry in result { forms.get(entry.position) == entry.form }
+pub fn draw_order(take entries: List<Entry>, seed: Int) -> List<Entry> {
+  claim is_permutation(result, old entries)
+  claim is_permutation(result.map(entry => entry.form), (old entries).map(entry => entry.form))
   claim keeps_holders_together(result.map(entry => entry.form))
-  claim is_in_order(result.map(entry => entry.form), places_of(shuffled_holders(forms, seed)))
+  claim is_in_order(result.map(entry => entry.form), places_of(shuffled_holders(old entries, seed)))
 
-  places = places_of(shuffled_holders(forms, seed))
-  var entries = numbered(forms)
+  places = places_of(shuffled_holders(entries, seed))
   entries.sort_by(entry => {
     (places.get(entry.form.holder) else panic("every holder has a place"), entry.form.id[..])
   })
@@ -42,8 +40,9 @@ pub fn draw_order(forms: [Form], seed: Int) -> List<Entry> {
 }
 
 // The order depends on the ids and the seed, and not on how the forms are listed.
-pub proof fn draw_ignores_listing(a: [Form], b: [Form], seed: Int) {
-  require is_permutation(a, b), a.all_distinct(form => form.id)
+pub proof fn draw_ignores_listing(a: List<Entry>, b: List<Entry>, seed: Int) {
+  require is_permutation(a.map(entry => entry.form), b.map(entry => entry.form))
+  require a.all_distinct(entry => entry.form.id)
   claim draw_order(a, seed).map(entry => entry.form) == draw_order(b, seed).map(entry => entry.form)
 
   shuffle_ignores_listing(a, b, seed)
@@ -61,10 +60,10 @@ pub fn numbered(forms: [Form]) -> List<Entry> {
   List.filled_by(forms.size, position => Entry { position, form: forms[position] })
 }
 
-fn shuffled_holders(forms: [Form], seed: Int) -> List<Text> {
-  claim every form in forms { result.has(form.holder) }
+fn shuffled_holders(entries: [Entry], seed: Int) -> List<Text> {
+  claim every entry in entries { result.has(entry.form.holder) }
 
-  var holders: List<Text> = forms.map(form => form.holder).sorted(), rng = random.new(seed)
+  var holders: List<Text> = entries.map(entry => entry.form.holder).sorted(), rng = random.new(seed)
   holders.dedup()
   rng.shuffle(edit holders)
   holders

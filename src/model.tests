@@ -2,30 +2,49 @@
 // model works in cents, and calls none of the program's code.
 import random
 import ../buyback { Outcome, Settlement }
-import ./cases { Bid, Case, large_case, random_case }
+import ./cases { Bid, Case, large_case, random_case, ranged_case }
 
 data Answer { outcome: Outcome, has_priority: Bool = false, pro_rata: Int = 0, sold: Int = 0 }
 
-fn Bid.can_sell(self, price: Int, budget: Int) -> Bool {
-  @ask <= price and price <= budget and @minimum * price <= budget
+fn Case.entered_at(self, bid: Bid) -> Int? {
+  range = @range else return bid.ask
+  for price in range.lowest..=range.highest by range.step {
+    if price >= bid.ask { return price }
+  }
+
+  none
+}
+
+fn Case.is_entered_by(self, bid: Bid, price: Int) -> Bool {
+  @entered_at(bid) is some(entered) and entered <= price
+}
+
+fn Case.can_sell(self, bid: Bid, price: Int) -> Bool {
+  @is_entered_by(bid, price) and price <= @budget and bid.minimum * price <= @budget
+}
+
+fn Case.candidates(self) -> List<Int> {
+  Set.of(@bids.filter_map(bid => @entered_at(bid))).keys().sorted()
 }
 
 fn Case.bought_at(self, price: Int) -> Int { @answers_at(price).sum(answer => answer.sold) }
 
 fn Case.price(self) -> Int? {
-  asks = Set.of(@bids.map(bid => bid.ask)).keys().filter(ask => @bought_at(ask) > 0)
+  asks = @candidates().filter(ask => @bought_at(ask) > 0)
   asks.min_by(ask => (-@bought_at(ask), ask))
 }
 
 fn Case.is_small(self, holder: Int, price: Int) -> Bool {
-  offered = @bids.filter(bid => bid.holder == holder and bid.ask <= price).sum(bid => bid.shares)
+  offered =
+    @bids.filter(bid => bid.holder == holder and @is_entered_by(bid, price)).sum(bid => bid.shares)
   @holdings[holder] < @small_below and offered == @holdings[holder]
 }
 
 fn Case.bids_by_lot(self) -> List<Bid> {
-  var holders = Set.of(@bids.map(bid => bid.holder)).keys().sorted(), rng = random.new(@seed)
+  bids = @bids.filter(bid => @entered_at(bid) is not none)
+  var holders = Set.of(bids.map(bid => bid.holder)).keys().sorted(), rng = random.new(@seed)
   rng.shuffle(edit holders)
-  holders.flat_map(holder => @bids.filter(bid => bid.holder == holder))
+  holders.flat_map(holder => bids.filter(bid => bid.holder == holder))
 }
 
 // The first n requests together get their exact proportion, rounded down.
@@ -72,18 +91,27 @@ fn serve(bids: [Bid], room: Int, has_priority: Bool, edit answers: List<Answer>)
 }
 
 fn Case.answers(self) -> List<Answer> {
-  price = @price() else return @bids.map(_ => Answer { outcome: :unaffordable })
-  @answers_at(price)
+  var answers = if @price() is some(price) {
+    @answers_at(price)
+  } else {
+    @bids.map(_ => Answer { outcome: :unaffordable })
+  }
+
+  for bid in @bids {
+    if @entered_at(bid) is none { answers[bid.id] = Answer { outcome: :out_of_range } }
+  }
+
+  answers
 }
 
 fn Case.answers_at(self, price: Int) -> List<Answer> {
   var answers = @bids.map(bid => {
-    Answer { outcome: if bid.ask > price { :above_price } else { :unaffordable } }
+    Answer { outcome: if @is_entered_by(bid, price) { :unaffordable } else { :above_price } }
   })
 
   for is_small in [true, false] {
     bids = @bids_by_lot().filter(bid => {
-      bid.can_sell(price, @budget) and @is_small(bid.holder, price) == is_small
+      @can_sell(bid, price) and @is_small(bid.holder, price) == is_small
     })
 
     serve(bids, @budget / price - answers.sum(answer => answer.sold), is_small, edit answers)
@@ -113,6 +141,19 @@ test "agrees with the model" {
 
   // The cases reach all six outcomes, and the four that a small holder can have with priority.
   expect seen.size == 10
+}
+
+test "agrees with the model within a range" {
+  var seen = Set<(Outcome, Bool)>()
+  for seed in 0..3000 {
+    case = ranged_case(seed)
+    settlement = case.settled()
+    expect (seed, settlement.price.map(price => Int(price.units))) == (seed, case.price())
+    expect (seed, answers_in(settlement)) == (seed, case.answers())
+    seen.extend(settlement.lines.map(line => (line.outcome, line.has_priority)))
+  }
+
+  expect seen.size == 11  // The same ten, and `out_of_range`.
 }
 
 test "agrees with the model on larger books" (seed: Int) {

@@ -2,7 +2,7 @@
 import random
 import ./book { Book }
 import ../buyback { Line, Settlement, settle }
-import ./cases { Case, id_of, large_case, random_case }
+import ./cases { Case, id_of, large_case, random_case, ranged_case }
 
 // Shuffles the forms, and the register after breaking each holding into several rows. A row may
 // even be added after its holder's forms, if they didn't need it.
@@ -17,7 +17,7 @@ fn scrambled_book(case: Case, seed: Int) -> Book {
   rng.shuffle(edit rows)
   rng.shuffle(edit bids)
 
-  var book = Book(), offered = List.filled(case.holdings.size, 0)
+  var book = case.empty_book(), offered = List.filled(case.holdings.size, 0)
   for bid in bids {
     offered[bid.holder] += bid.shares
     while book.holding(id_of(bid.holder)) < offered[bid.holder] {
@@ -38,7 +38,7 @@ fn by_id(settlement: Settlement) -> Settlement {
 }
 
 test "shuffling the register and the forms changes nothing" (seed: Int, order: Int) {
-  for case in [random_case(seed), large_case(seed)] {
+  for case in [random_case(seed), large_case(seed), ranged_case(seed)] {
     expect by_id(settle(scrambled_book(case, order), case.terms())) == by_id(case.settled())
   }
 }
@@ -53,4 +53,14 @@ test "holders who send no forms change nothing, wherever the register lists them
 
   for bid in case.bids { book.add_form(bid.form()) }
   expect settle(book, case.terms()) == case.settled()
+}
+
+test "forms that are out of range change nothing for the others" (seed: Int) {
+  for case in [ranged_case(seed), ranged_case(seed, holders: 50, bids_below: 100)] {
+    range = case.range else panic("the case has a range")
+    unsent = Case { ..case, bids: case.bids.filter(bid => bid.ask <= range.highest) }
+    var others = case.settled()
+    others.lines.retain(line => line.outcome != :out_of_range)
+    expect by_id(others) == by_id(unsent.settled())
+  }
 }

@@ -4,6 +4,7 @@ part rules/pricing, proofs/pricing
 import ./allocation { Request, bought_after_draw, count_sold, falls_short, request_of, round_buys }
 import ./book { Form, Money, Price, Shares }
 import ./lottery { Entry }
+import ./price_range { PriceRange }
 import ./priority as priorities { Priority }
 
 pub type Budget = Money where it >= 0, "can't be negative"
@@ -22,15 +23,26 @@ pub fn can_sell(form: Form, budget: Budget, price: Price) -> Bool {
   form.ask <= price and max(form.minimum, 1) <= capacity(budget, price)
 }
 
-// Returns the lowest of the asks that end up buying the most shares, or none if no ask buys any.
-// The entries have to be in the order of the draw.
-pub fn find_price(entries: [Entry], budget: Budget, priority: Priority) -> Price? {
+// Returns the prices at which these forms are entered, lowest first.
+pub fn candidates(entries: [Entry], range: PriceRange?) -> List<Price> {
+  var prices = entries.filter_map(entry => entry.form.entered_at(range)).sorted()
+  prices.dedup()
+  prices
+}
+
+// Returns the lowest of the candidates that end up buying the most shares, or none if none buys
+// any. The entries have to be in the order of the draw.
+pub fn find_price(
+  entries: [Entry],
+  range: PriceRange?,
+  budget: Budget,
+  priority: Priority,
+) -> Price? {
   spec forms = entries.map(entry => entry.form)
 
-  claim is_best_price(result, forms, budget, priority)
+  claim is_best_price(result, forms, range, budget, priority)
 
-  var asks = entries.map(entry => entry.form.ask).sorted()
-  asks.dedup()
+  asks = candidates(entries, range)
   (favored, others) = offers_by_round(entries, budget, priority)
   first = round_of(favored, asks)
   second = round_of(others, asks)

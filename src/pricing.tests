@@ -7,7 +7,7 @@ fn offer(shares: Shares, ask: Price, minimum: Shares = 0) -> Form {
 
 // The forms are drawn in the order given, and nobody has priority.
 fn price_of(forms: [Form], budget: Budget) -> Price? {
-  find_price(numbered(forms), budget, Priority { prices: Map() })
+  find_price(numbered(forms), none, budget, Priority { prices: Map() })
 }
 
 test "the price rises until the offers use up the budget" {

@@ -11,15 +11,15 @@ spec fn is_in_order(forms: [Form], places: Map<Text, Int>) -> Bool {
   forms.sorted((a, b) => goes_before(a, b, places))
 }
 
-proof fn shuffle_ignores_listing(a: [Form], b: [Form], seed: Int) {
-  require is_permutation(a, b)
+proof fn shuffle_ignores_listing(a: [Entry], b: [Entry], seed: Int) {
+  require is_permutation(a.map(entry => entry.form), b.map(entry => entry.form))
   claim shuffled_holders(a, seed) == shuffled_holders(b, seed)
 
   has_one_sorting(
-    a.map(form => form.holder),
-    b.map(form => form.holder),
-    a.map(form => form.holder).sorted(),
-    b.map(form => form.holder).sorted(),
+    a.map(entry => entry.form.holder),
+    b.map(entry => entry.form.holder),
+    a.map(entry => entry.form.holder).sorted(),
+    b.map(entry => entry.form.holder).sorted(),
   )
 }
 

@@ -3,7 +3,7 @@ part of buyback
 
 // Two books with the same forms and holdings get the same price, and the same answer to each form.
 pub proof fn listing_is_ignored(a: Book, b: Book, terms: Terms) {
-  require is_permutation(a.forms, b.forms)
+  require a.range == b.range, is_permutation(a.forms, b.forms)
   require every holder: Text { a.holding(holder) == b.holding(holder) }
   require settle(a, terms) returns _, settle(b, terms) returns _
   claim settle(a, terms).price == settle(b, terms).price
@@ -16,7 +16,7 @@ pub proof fn listing_is_ignored(a: Book, b: Book, terms: Terms) {
   // The books have one price and one order of the draw, and in that order their lines match.
   x = settle(a, terms)
   y = settle(b, terms)
-  draw_ignores_listing(a.forms, b.forms, terms.seed)
+  draw_ignores_listing(entries_in_range(a), entries_in_range(b), terms.seed)
   prove every holder: Text {
     every price: Price {
       find_priority(a, terms.small_below).covers(holder, price)
@@ -27,15 +27,16 @@ pub proof fn listing_is_ignored(a: Book, b: Book, terms: Terms) {
   }
 
   has_one_price(
-    draw_order(a.forms, terms.seed).map(entry => entry.form),
+    draw_order(entries_in_range(a), terms.seed).map(entry => entry.form),
+    a.range,
     terms.budget,
     find_priority(a, terms.small_below),
     find_priority(b, terms.small_below),
     x.price,
     y.price,
   )
-  xs = arranged(x.lines, draw_order(a.forms, terms.seed))
-  ys = arranged(y.lines, draw_order(b.forms, terms.seed))
+  xs = arranged(x.lines, draw_order(entries_in_range(a), terms.seed))
+  ys = arranged(y.lines, draw_order(entries_in_range(b), terms.seed))
   prove xs.size == ys.size
   prove every i in 0..xs.size { xs[i].form == ys[i].form }
   if x.price is some(price) {
@@ -49,8 +50,8 @@ pub proof fn listing_is_ignored(a: Book, b: Book, terms: Terms) {
   answers_match_by_id(
     x.lines,
     y.lines,
-    draw_order(a.forms, terms.seed),
-    draw_order(b.forms, terms.seed),
+    draw_order(entries_in_range(a), terms.seed),
+    draw_order(entries_in_range(b), terms.seed),
   )
 }
 
@@ -58,6 +59,7 @@ pub spec fn is_same_answer(a: Line, b: Line) -> Bool { Line { ..a, position: b.p
 
 proof fn has_one_price(
   forms: [Form],
+  range: PriceRange?,
   budget: Budget,
   a: Priority,
   b: Priority,
@@ -68,7 +70,7 @@ proof fn has_one_price(
     every price: Price { a.covers(holder, price) == b.covers(holder, price) }
   }
 
-  require is_best_price(x, forms, budget, a), is_best_price(y, forms, budget, b)
+  require is_best_price(x, forms, range, budget, a), is_best_price(y, forms, range, budget, b)
   claim x == y
 
   prove every price: Price {

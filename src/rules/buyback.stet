@@ -44,13 +44,15 @@ pub spec fn has_no_more_to_sell(line: Line, left: Int) -> Bool {
 }
 
 // Whether the form went on past step 1, to be cut or withdrawn.
-pub spec fn takes_part(line: Line) -> Bool { line.outcome is not :above_price | :unaffordable }
+pub spec fn takes_part(line: Line) -> Bool {
+  line.outcome is not :above_price | :unaffordable | :out_of_range
+}
 
 // Whether the outcome is true of the form's minimum, its proportional share and what it sold.
 pub spec fn explains_sale(line: Line) -> Bool {
   minimum = line.form.minimum
   match line.outcome {
-    :above_price | :unaffordable => line.pro_rata == 0 and line.sold == 0
+    :above_price | :unaffordable | :out_of_range => line.pro_rata == 0 and line.sold == 0
     :accepted => minimum == 0 and line.pro_rata <= line.sold
     :minimum_met => 0 < minimum <= line.pro_rata <= line.sold
     :drawn => line.pro_rata < minimum <= line.sold
@@ -58,11 +60,17 @@ pub spec fn explains_sale(line: Line) -> Bool {
   }
 }
 
-// Whether the form was left out only if step 1 leaves it out, and for the reason that it gives.
+pub spec fn is_above_range(form: Form, range: PriceRange?) -> Bool {
+  range is some(announced) and form.ask > announced.highest
+}
+
+// Whether a form that's in range was left out only if step 1 leaves it out, and for the reason that
+// it gives.
 pub spec fn explains_exclusion(line: Line, budget: Budget, price: Price?) -> Bool {
   each = price else return line.outcome is :unaffordable
   takes_part(line) == is_on_offer(line.form, budget.units, each.units)
     and (line.outcome is :above_price) == (line.form.ask > each)
+    and line.outcome is not :out_of_range
 }
 
 // The lines of a settlement, taken in the order of these entries.
@@ -92,7 +100,7 @@ internal spec fn award_of(line: Line) -> Award {
   status: Status = match line.outcome {
     :accepted | :minimum_met => :standing
     :drawn => :drawn
-    :withdrawn | :above_price | :unaffordable => :withdrawn
+    :withdrawn | :above_price | :unaffordable | :out_of_range => :withdrawn
   }
 
   Award { status, pro_rata: line.pro_rata, sold: line.sold }

@@ -47,16 +47,23 @@ pub spec fn is_no_better(
   shares < most or (shares == most and other >= price)
 }
 
+pub spec fn is_candidate(price: Price, forms: [Form], range: PriceRange?) -> Bool {
+  forms.any(form => form.entered_at(range) == price)
+}
+
 pub spec fn is_best_price(
   chosen: Price?,
   forms: [Form],
+  range: PriceRange?,
   budget: Budget,
   priority: Priority,
 ) -> Bool {
   opaque
 
-  (every form in forms { is_no_better(form.ask, chosen, forms, budget, priority) })
+  (every form in forms {
+    if form.entered_at(range) is some(ask) { is_no_better(ask, chosen, forms, budget, priority) }
+  })
     and if chosen is some(price) {
-      forms.any(form => form.ask == price) and bought_at(forms, budget, priority, price) > 0
+      is_candidate(price, forms, range) and bought_at(forms, budget, priority, price) > 0
     }
 }
