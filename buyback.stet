@@ -7,7 +7,7 @@ import ./src/allocation {
   Award, Request, Status, allocate, has_one_allocation, is_allocation, request_of, round_buys,
   standing_sales, standing_shares,
 }
-import ./src/book as books
+import ./src/book as books { accepts }
 import ./src/lottery { Entry, draw_ignores_listing, draw_order, keeps_holders_together, numbered }
 import ./src/price_range { is_announced }
 import ./src/pricing {
@@ -236,7 +236,7 @@ fn buy_at(price: Price, entries: [Entry], budget: Budget, priority: Priority) ->
   outside = entries.filter(entry => not can_sell(entry.form, budget, price))
   considered = buy_small_first(inside, capacity(budget, price), price, priority)
   returned = outside.map(entry => {
-    returned_line(entry, if entry.form.ask > price { :above_price } else { :unaffordable })
+    returned_line(entry, if entry.form.floor() > price { :above_price } else { :unaffordable })
   })
 
   prove returned.map(entry_of) == outside
@@ -254,7 +254,7 @@ fn buy_at(price: Price, entries: [Entry], budget: Budget, priority: Priority) ->
 
 fn buy_small_first(entries: [Entry], room: Shares, price: Price, priority: Priority) -> List<Line> {
   proved require every entry in entries {
-    entry.form.minimum <= entry.form.shares and entry.form.ask <= price
+    entry.form.minimum <= entry.form.shares and accepts(entry.form, price)
   }
 
   claim answers(result, entries) and serves_priority_first(result)
@@ -283,7 +283,7 @@ fn buy_small_first(entries: [Entry], room: Shares, price: Price, priority: Prior
 // Buys up to `room` shares from forms of equal rank.
 fn buy_from(entries: [Entry], room: Shares, price: Price, has_priority: Bool) -> List<Line> {
   proved require every entry in entries {
-    entry.form.minimum <= entry.form.shares and entry.form.ask <= price
+    entry.form.minimum <= entry.form.shares and accepts(entry.form, price)
   }
 
   claim result.map(entry_of) == entries

@@ -1,6 +1,6 @@
 import random
 
-fn offer(holder: Id, shares: Shares, ask: Price = 10, minimum: Shares = 0) -> Form {
+fn offer(holder: Id, shares: Shares, ask: Price? = 10, minimum: Shares = 0) -> Form {
   Form { id: holder, holder, shares, ask, minimum }
 }
 
@@ -199,6 +199,24 @@ test "a form is entered at the next announced price, and still shows what it ask
   expect settlement.lines.map(line => (line.form.ask, line.paid)) == [(8, 950), (9.30, 950)]
 }
 
+test "an ask of any is entered at the lowest announced price" {
+  book = book_of([offer("ann", 100, none), offer("bob", 100, 11)], range: announced())
+  settlement = settle(book, Terms { budget: 1000, seed: 1 })
+  expect settlement.price == 9
+  expect settlement.lines.map(line => (line.form.ask, line.sold)) == [(none, 100), (11, 0)]
+}
+
+fn with_second_ask(ask: Price) -> (Price?, List<(Bool, Shares)>) {
+  forms = [offer("ann", 50, none), offer("ann", 40, ask), offer("bob", 950, 9.25)]
+  settlement = settle(book_of(forms, range: announced()), Terms { budget: 4625, seed: 1 })
+  (settlement.price, settlement.lines.map(line => (line.has_priority, line.sold)))
+}
+
+test "a small holding has priority from its highest entered price, unless that's out of range" {
+  expect with_second_ask(9.10) == (9.25, [(true, 50), (true, 40), (false, 410)])
+  expect with_second_ask(12) == (9.25, [(false, 25), (false, 0), (false, 475)])
+}
+
 test "a form that's out of range has no place in the draw" {
   pair = [offer("ann", 600, minimum: 600), offer("bob", 990, minimum: 990)]
   forms = pair[..] + [offer("cy", 100, 90_000)]
@@ -210,7 +228,7 @@ test "a form that's out of range has no place in the draw" {
 }
 
 test "a form is out of range even if nothing is bought" {
-  book = book_of([offer("ann", 300, 9), offer("bob", 100, 12)], range: announced())
+  book = book_of([offer("ann", 300, none), offer("bob", 100, 12)], range: announced())
   expect sales(book, 8) == [(:unaffordable, 0), (:out_of_range, 0)]
 }
 

@@ -17,14 +17,25 @@ pub data Form {
   id: Id,
   holder: Id,
   shares: Shares,
-  ask: Price,           // The lowest price that the holder will accept for a share.
+  ask: Price?,          // The lowest price that the holder will accept. With none, it's `any`.
   minimum: Shares = 0,  // If it isn't 0, the form sells at least this many shares, or none.
+}
+
+pub spec fn accepts(form: Form, price: Price) -> Bool {
+  if form.ask is some(ask) { ask <= price }
+}
+
+// Returns the least that the holder would take, for comparing with a price. It isn't a candidate.
+pub fn Form.floor(self) -> Price {
+  claim every price: Price { (result <= price) == accepts(self, price) }
+
+  @ask else 0.01  // No price is lower.
 }
 
 // Returns the price that stands for the form's ask, or none if the form is out of range.
 pub fn Form.entered_at(self, range: PriceRange?) -> Price? {
   announced = range else return @ask
-  announced.round_up(@ask)
+  announced.round_up(@floor())
 }
 
 pub fn Form.is_in_range(self, range: PriceRange?) -> Bool { @entered_at(range) is not none }
@@ -34,6 +45,7 @@ pub table Refusal  | message: LogLine {
   lookalike_holder | "an earlier holder's id differs only in spacing, hidden characters or how an accent is typed"
   no_shares        | "the form offers no shares"
   minimum_too_big  | "the minimum is more than the shares offered"
+  needs_range      | "an ask of `any` needs a price range"
   repeated_form    | "an earlier form has the same id"
   unknown_holder   | "the holder isn't in the register"
   more_than_held   | "the holder's forms offer more shares than they hold"
@@ -50,6 +62,7 @@ pub type Book {
   total_held: Shares = 0,  // Since this fits in an Int, so does any total of the forms' shares.
 }
   claim every form in @forms { max(form.minimum, 1) <= form.shares }
+  claim every form in @forms { form.ask is not none or @range is not none }
   claim @forms.all_distinct(form => form.id)
   // Ids that look the same never count as two forms, or as two holders.
   claim @forms.all_distinct(form => appearance(form.id))
@@ -74,6 +87,7 @@ pub spec fn shares_offered(forms: [Form], holder: Str) -> Int {
 // Whether the book has to accept this form.
 pub spec fn fits(form: Form, book: Book) -> Bool {
   max(form.minimum, 1) <= form.shares
+    and (form.ask is not none or book.range is not none)
     and shares_offered(book.forms, form.holder) + form.shares <= book.holding(form.holder)
     and every other in book.forms { appearance(other.id) != appearance(form.id) }
 }
@@ -134,6 +148,7 @@ pub fn Book.add_form(edit self, take form: Form) fails Refusal {
 
   if form.shares == 0 { fail Refusal.no_shares }
   if form.minimum > form.shares { fail Refusal.minimum_too_big }
+  if form.ask is none and @range is none { fail Refusal.needs_range }
   look = appearance(form.id)
   if @form_looks.has(look) { fail Refusal.repeated_form }
   edit account = @accounts.get(form.holder) else fail Refusal.unknown_holder

@@ -34,6 +34,26 @@ test "a form that makes no sense is refused" {
   expect book.add_form(Form { ..anns_form("b", 10), holder: "bob" }) fails :unknown_holder
 }
 
+test "an ask of any is refused unless the book has a range" {
+  form = Form { ..anns_form("a", 10), ask: none }
+  var book = book_of_ann(10)
+  expect book.add_form(form) fails :needs_range
+
+  book = Book.with_range(PriceRange.of(9, 11) else panic("that's a range"))
+  book.add_holding("ann", 10)
+  book.add_form(form)
+  expect book.forms == [form]
+}
+
+test "a form that's out of range is still checked, and counts towards the holding" {
+  var book = Book.with_range(PriceRange.of(8, 9) else panic("that's a range"))
+  book.add_holding("ann", 100)
+  book.add_form(anns_form("a", 60))
+  expect book.add_form(anns_form("a", 1)) fails :repeated_form
+  expect book.add_form(Form { ..anns_form("b", 10), minimum: 11 }) fails :minimum_too_big
+  expect book.add_form(Form { ..anns_form("b", 41), ask: 9 }) fails :more_than_held
+}
+
 test "a register too large to count is refused" {
   var book = book_of_ann(Int.max_value())
   expect book.add_holding("bob", 1) fails :too_many_shares

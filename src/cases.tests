@@ -3,7 +3,7 @@ import random
 import ./book { Book, Form, Id, Money }
 import ../buyback { PriceRange, Settlement, Terms, settle }
 
-pub data Bid { id: Int, holder: Int, shares: Int, ask: Int, minimum: Int }
+pub data Bid { id: Int, holder: Int, shares: Int, ask: Int?, minimum: Int }
 pub data Announced { lowest: Int, highest: Int, step: Int }
 
 pub data Case {
@@ -33,7 +33,7 @@ pub fn random_case(seed: Int, holders: Int = 6, bids_below: Int = 10) -> Case {
 // Sorts work differently on lists this long.
 pub fn large_case(seed: Int) -> Case { random_case(seed, holders: 50, bids_below: 100) }
 
-// The asks fall below, on, between and above the announced prices.
+// The asks fall below, on, between and above the announced prices, and some are `any`.
 pub fn ranged_case(seed: Int, holders: Int = 8, bids_below: Int = 16) -> Case {
   var case = random_case(seed, holders, bids_below), rng = random.new(~seed)
   lowest = rng.between(2, 5)
@@ -41,7 +41,10 @@ pub fn ranged_case(seed: Int, holders: Int = 8, bids_below: Int = 16) -> Case {
   highest = lowest + step * rng.below(4)
   case.range = Announced { lowest, highest, step }
   case.budget *= 2
-  for edit bid in case.bids { bid.ask = rng.between(1, highest + 2) }
+  for edit bid in case.bids {
+    bid.ask = if rng.chance(0.2) { none } else { rng.between(1, highest + 2) }
+  }
+
   case
 }
 
@@ -53,7 +56,7 @@ pub fn Bid.form(self) -> Form {
     id: id_of(@id),
     holder: id_of(@holder),
     shares: @shares,
-    ask: Money.units(@ask),
+    ask: if @ask is some(cents) { Money.units(cents) } else { none },
     minimum: @minimum,
   }
 }

@@ -8,8 +8,9 @@ data Answer { outcome: Outcome, has_priority: Bool = false, pro_rata: Int = 0, s
 
 fn Case.entered_at(self, bid: Bid) -> Int? {
   range = @range else return bid.ask
+  ask = bid.ask else return range.lowest
   for price in range.lowest..=range.highest by range.step {
-    if price >= bid.ask { return price }
+    if price >= ask { return price }
   }
 
   none

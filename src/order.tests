@@ -58,7 +58,11 @@ test "holders who send no forms change nothing, wherever the register lists them
 test "forms that are out of range change nothing for the others" (seed: Int) {
   for case in [ranged_case(seed), ranged_case(seed, holders: 50, bids_below: 100)] {
     range = case.range else panic("the case has a range")
-    unsent = Case { ..case, bids: case.bids.filter(bid => bid.ask <= range.highest) }
+    unsent = Case {
+      ..case,
+      bids: case.bids.filter(bid => (bid.ask else range.lowest) <= range.highest),
+    }
+
     var others = case.settled()
     others.lines.retain(line => line.outcome != :out_of_range)
     expect by_id(others) == by_id(unsent.settled())

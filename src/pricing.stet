@@ -20,7 +20,7 @@ pub fn capacity(budget: Budget, price: Price) -> Shares {
 pub fn can_sell(form: Form, budget: Budget, price: Price) -> Bool {
   claim result == is_on_offer(form, budget.units, price.units)
 
-  form.ask <= price and max(form.minimum, 1) <= capacity(budget, price)
+  form.floor() <= price and max(form.minimum, 1) <= capacity(budget, price)
 }
 
 // Returns the prices at which these forms are entered, lowest first.
@@ -108,7 +108,7 @@ fn offers_by_round(
     form = entry.form
     offer = Offer {
       request: Request { shares: form.shares, minimum: form.minimum },
-      lowest: form.ask.units,
+      lowest: form.floor().units,
       highest: budget.units / max(form.minimum, 1),
     }
 

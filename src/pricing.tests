@@ -52,9 +52,9 @@ test "agrees with allocating at every ask" (bids: List<Bid>, budget: Cents) {
   })
 
   var best: Price? = none, most = 0
-  for ask in forms.map(form => form.ask).sorted() {
+  for ask in forms.map(form => form.floor()).sorted() {
     room = budget / ask.units
-    inside = forms.filter(form => form.ask <= ask and form.minimum <= room)
+    inside = forms.filter(form => form.floor() <= ask and form.minimum <= room)
     bought = allocate(inside, room).sum(award => award.sold)
     if bought > most {
       best = ask

@@ -1,12 +1,13 @@
 // Decides which holders are bought from first.
 part proofs/priority
 
-import ./book { Book, Form, Price, Shares, shares_offered }
+import ./book { Book, Form, Price, Shares, accepts, shares_offered }
 
 // Only the register says whether a holding is small, so the sizes of the forms make no difference.
 pub spec fn qualifies(book: Book, holder: Str, small_below: Int, price: Price) -> Bool {
   0 < book.holding(holder) < small_below
-    and shares_offered(book.forms.filter(form => form.ask <= price), holder) == book.holding(holder)
+    and shares_offered(book.forms.filter(form => accepts(form, price)), holder)
+      == book.holding(holder)
 }
 
 // Those who can have priority, each with the lowest price at which they do.
@@ -37,9 +38,9 @@ pub fn find_priority(book: Book, small_below: Shares) -> Priority {
     }
 
     if form.shares >= small_below { continue }  // Most forms are too big for a small holding.
-    edit all = offered.get_or_insert(form.holder, Offered { shares: 0, highest_ask: form.ask })
+    edit all = offered.get_or_insert(form.holder, Offered { shares: 0, highest_ask: form.floor() })
     all.shares += form.shares
-    all.highest_ask = max(all.highest_ask, form.ask)
+    all.highest_ask = max(all.highest_ask, form.floor())
   }
 
   var prices = Map<Text, Price>()

@@ -58,7 +58,8 @@ fn write_case(case: Case) {
   var register = "holder,shares\n", forms = "form,holder,shares,ask,minimum\n"
   for holder, shares in case.holdings { register.add("{id_of(holder)},{shares}\n") }
   for bid in case.bids {
-    forms.add("{id_of(bid.id)},{id_of(bid.holder)},{bid.shares},{amount(bid.ask)},{bid.minimum}\n")
+    ask = if bid.ask is some(cents) { amount(cents) } else { "any" }
+    forms.add("{id_of(bid.id)},{id_of(bid.holder)},{bid.shares},{ask},{bid.minimum}\n")
   }
 
   write_file("register", register)

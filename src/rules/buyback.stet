@@ -8,7 +8,7 @@ pub spec fn keeps_promises(line: Line, price: Price?) -> Bool {
     and if line.sold == 0 {
       line.paid == 0
     } else {
-      price is some(each) and each >= line.form.ask and line.paid.units == line.sold * each.units
+      price is some(each) and accepts(line.form, each) and line.paid.units == line.sold * each.units
     }
 }
 
@@ -61,7 +61,7 @@ pub spec fn explains_sale(line: Line) -> Bool {
 }
 
 pub spec fn is_above_range(form: Form, range: PriceRange?) -> Bool {
-  range is some(announced) and form.ask > announced.highest
+  range is some(announced) and form.ask is some(ask) and ask > announced.highest
 }
 
 // Whether a form that's in range was left out only if step 1 leaves it out, and for the reason that
@@ -69,7 +69,7 @@ pub spec fn is_above_range(form: Form, range: PriceRange?) -> Bool {
 pub spec fn explains_exclusion(line: Line, budget: Budget, price: Price?) -> Bool {
   each = price else return line.outcome is :unaffordable
   takes_part(line) == is_on_offer(line.form, budget.units, each.units)
-    and (line.outcome is :above_price) == (line.form.ask > each)
+    and (line.outcome is :above_price) == not accepts(line.form, each)
     and line.outcome is not :out_of_range
 }
 

@@ -3,7 +3,7 @@ part of pricing
 
 // This takes its amounts in cents.
 pub spec fn is_on_offer(form: Form, budget: Int, price: Int) -> Bool {
-  form.ask.units <= price and max(form.minimum, 1) * price <= budget
+  (if form.ask is some(ask) { ask.units <= price }) and max(form.minimum, 1) * price <= budget
 }
 
 // What the forms with priority ask of the first round at this price, or the others of the second.
