@@ -28,6 +28,7 @@ pub type Budget = pricing.Budget
 pub type PriceRange = price_range.PriceRange
 
 pub const default_small_below = 100  // The usual size of a round lot.
+pub const default_step: Price = price_range.default_step
 
 pub data Terms {
   budget: Budget,

@@ -1,7 +1,10 @@
-// buyback REGISTER FORMS --budget AMOUNT --seed N
+// buyback REGISTER FORMS --budget AMOUNT --seed N [--lowest AMOUNT --highest AMOUNT]
 //
 // Prints a row for each form on standard output, and the totals on standard error.
-import buyback { Book, Budget, Settlement, Shares, Terms, default_small_below, settle }
+import buyback {
+  Book, Budget, Price, PriceRange, Settlement, Shares, Terms, default_small_below, default_step,
+  settle,
+}
 import cli
 import io
 import system
@@ -14,10 +17,29 @@ data Options {
   budget: Budget,  // the most that the company will spend
   seed: Int,  // decides the draw, and who gets odd shares
   small_below: Shares = default_small_below,  // a holding is small if it's below N shares
+  lowest: Price?,  // the lowest announced price
+  highest: Price?,  // the highest announced price
+  step: Price?,  // the gap between announced prices (0.01 by default)
 }
 
 Options is cli.Cli {
-  register as "REGISTER", forms as "FORMS", budget as "--budget AMOUNT"
+  register as "REGISTER",
+  forms as "FORMS",
+  budget as "--budget AMOUNT",
+  lowest as "--lowest AMOUNT",
+  highest as "--highest AMOUNT",
+  step as "--step AMOUNT"
+}
+
+fn announced_range(options: Options) -> PriceRange? {
+  match (options.lowest, options.highest, options.step) {
+    (none, none, none) => none
+    (some(lowest), some(highest), step) => {
+      PriceRange.of(lowest, highest, step else default_step)
+        else fail cli.invalid("buyback", "--highest must be --lowest plus zero or more whole steps")
+    }
+    else => fail cli.invalid("buyback", "a price range needs both --lowest and --highest")
+  }
 }
 
 data InputError { message: Text }
@@ -27,8 +49,8 @@ fn read_sheet(file: cli.File, parse: fn(Str) fails sheets.SheetError) {
   parse(text) catch e { fail InputError { message: "{file.text()}: {e.message}" } }
 }
 
-fn read_book(options: Options) -> Book {
-  var book = Book()
+fn read_book(options: Options, range: PriceRange?) -> Book {
+  var book = if range is some(announced) { Book.with_range(announced) } else { Book() }
   read_sheet(options.register, text => sheets.read_register(text, edit book))
   read_sheet(options.forms, text => sheets.read_forms(text, edit book))
   book
@@ -42,7 +64,8 @@ fn summary(settlement: Settlement, terms: Terms) -> Text {
 
 fn main() -> u8 {
   options = cli.read<Options>("buyback") catch e { return cli.report(e) }
-  book = read_book(options) catch e {
+  range = announced_range(options) catch e { return cli.report(e) }
+  book = read_book(options, range) catch e {
     return io.report(1, "buyback: {system.unquoted_line(e.message)}")
   }
 

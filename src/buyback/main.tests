@@ -1,6 +1,6 @@
 // These tests run the real main on a simulated machine.
 import server/scenarios { CommandResult, run_command, start_command, write_file }
-import ../cases { Case, id_of, random_case }
+import ../cases { Case, id_of, random_case, ranged_case }
 
 const header = "form,holder,priority,minimum,pro_rata,outcome,sold,returned,price,paid\n"
 
@@ -66,6 +66,13 @@ fn write_case(case: Case) {
   write_file("forms", forms)
 }
 
+fn command_for(case: Case) -> Text {
+  terms = "--budget {amount(case.budget)} --seed {case.seed} --small-below {case.small_below}"
+  range = case.range else return "register forms {terms}"
+  ends = "--lowest {amount(range.lowest)} --highest {amount(range.highest)}"
+  "register forms {terms} {ends} --step {amount(range.step)}"
+}
+
 // This is written out by hand, so that it shares no mistakes with sheets.stet.
 fn expected_result(case: Case) -> CommandResult {
   settlement = case.settled()
@@ -99,10 +106,10 @@ fn expected_result(case: Case) -> CommandResult {
 test "prints just what the library decides, for the seed and terms that it's given" with scenarios {
   with_tool(() => {
     for seed in 0..60 {
-      case = random_case(seed, holders: 8, bids_below: 16)
-      write_case(case)
-      terms = "--budget {amount(case.budget)} --seed {case.seed} --small-below {case.small_below}"
-      expect (seed, run_command("register forms {terms}")) == (seed, expected_result(case))
+      for case in [random_case(seed, holders: 8, bids_below: 16), ranged_case(seed)] {
+        write_case(case)
+        expect (seed, run_command(command_for(case))) == (seed, expected_result(case))
+      }
     }
   })
 }
@@ -141,6 +148,119 @@ test "a register may have other columns, even one called form" with scenarios {
     expect run_command("register forms --budget 2800 --seed 1") == CommandResult {
       stdout: "{header}1,ann,false,,30,accepted,30,30,10.00,300.00\n2,bob,false,,250,accepted,250,250,10.00,2500.00\n",
       stderr: "bought 280 shares at 10.00 for 2800.00, leaving 0.00\n",
+    }
+  })
+}
+
+const nine_to_eleven = "--lowest 9.00 --highest 11.00 --step 0.25"
+
+// Each offer is "holder,shares,ask,minimum", and each holder holds just what they offer.
+fn write_offers(offers: [Str]) {
+  var register = "holder,shares,ask,minimum\n", forms = "form,holder,shares,ask,minimum\n"
+  for i, offer in offers {
+    register.add("{offer}\n")
+    forms.add("{i + 1},{offer}\n")
+  }
+
+  write_file("register", register)
+  write_file("forms", forms)
+}
+
+fn write_five_offers(anns_ask: Str = "any") {
+  write_offers([
+    "ann,400,{anns_ask},",
+    "bob,300,8.00,",
+    "cy,550,9.30,",
+    "dee,200,11.00,",
+    "eve,100,11.01,",
+  ])
+}
+
+fn rows_for(options: Str) -> List<Text> {
+  run = run_command("register forms {options}")
+  expect run.exit_code == 0
+  run.stdout.lines()[1..].map(row => "{row}")
+}
+
+test "a form that's out of range keeps its row" with scenarios {
+  with_tool(() => {
+    write_offers(["ann,1000,10.00,", "bob,1,900.00,"])
+    expect rows_for("--budget 1000000 --seed 1 {nine_to_eleven}") == [
+      "1,ann,false,,1000,accepted,1000,0,10.00,10000.00",
+      "2,bob,false,,0,out_of_range,0,1,,0.00",
+    ]
+    expect run_command("register forms --budget 1000000 --seed 1").stderr
+      == "bought 1,001 shares at 900.00 for 900900.00, leaving 99100.00\n"
+  })
+}
+
+test "asks below, between and above the announced prices are settled with any" with scenarios {
+  with_tool(() => {
+    write_five_offers()
+    expect rows_for("--budget 9500 --seed 1 {nine_to_eleven}") == [
+      "1,ann,false,,320,accepted,320,80,9.50,3040.00",
+      "2,bob,false,,240,accepted,240,60,9.50,2280.00",
+      "3,cy,false,,440,accepted,440,110,9.50,4180.00",
+      "4,dee,false,,0,above_price,0,200,,0.00",
+      "5,eve,false,,0,out_of_range,0,100,,0.00",
+    ]
+  })
+}
+
+test "equal ends fix the price, and the step is a cent unless it's given" with scenarios {
+  with_tool(() => {
+    write_offers(["ann,300,any,", "bob,900,9.50,600", "cy,100,10.01,"])
+    expect rows_for("--budget 8000 --seed 1 --lowest 10 --highest 10") == [
+      "1,ann,false,,200,accepted,200,100,10.00,2000.00",
+      "2,bob,false,600,600,minimum_met,600,300,10.00,6000.00",
+      "3,cy,false,,0,out_of_range,0,100,,0.00",
+    ]
+    expect run_command("register forms --budget 20000 --seed 1 --lowest 10 --highest 11").stderr
+      == "bought 1,300 shares at 10.01 for 13013.00, leaving 6987.00\n"
+  })
+}
+
+test "any needs a range, and a range lets no other bad form through" with scenarios {
+  with_tool(() => {
+    write_five_offers()
+    expect run_command("register forms --budget 9500 --seed 1") == CommandResult {
+      exit_code: 1,
+      stderr: "buyback: forms: an ask of `any` needs a price range, on line 2\n",
+    }
+
+    command = "register forms --budget 9500 --seed 1 {nine_to_eleven}"
+    write_file("register", "holder,shares\nann,400\nbob,300\ncy,550\ndee,200\neve,99\n")
+    expect run_command(command) == CommandResult {
+      exit_code: 1,
+      stderr: "buyback: forms: the holder's forms offer more shares than they hold, on line 6\n",
+    }
+
+    for ask in ["", "ANY", "Any", " any", "any "] {
+      write_five_offers(anns_ask: ask)
+      run = run_command(command)
+      expect (ask, run.exit_code, run.stdout) == (ask, 1, "")
+      expect run.stderr.starts_with("buyback: forms: ask: ") and run.stderr.ends_with("line 2\n")
+    }
+  })
+}
+
+test "a range that makes no sense is a bad command line" with scenarios {
+  with_tool(() => {
+    write_five_offers()
+    for range in [
+      "--lowest 9",
+      "--highest 11",
+      "--step 0.25",
+      "--step 0.01",
+      "--lowest 9 --step 0.25",
+      "--lowest 11 --highest 9",
+      "--lowest 0 --highest 11",
+      "--lowest 9 --highest 11 --step 0",
+      "--lowest 9 --highest 11 --step -0.25",
+      "--lowest 9 --highest 11 --step 0.30",
+    ] {
+      run = run_command("register forms --budget 9500 --seed 1 {range}")
+      expect (range, run.exit_code, run.stdout) == (range, 2, "")
     }
   })
 }

@@ -8,8 +8,8 @@ data HoldingRow { holder: Id, shares: Shares }
 HoldingRow is csv.Csv
 
 // The minimum's column has to be there, or a misspelled heading would drop every condition.
-data FormRow { form: Id, holder: Id, shares: Shares, ask: Price, minimum: Shares? }
-FormRow is csv.Csv
+data FormRow<Ask: Owned> { form: Id, holder: Id, shares: Shares, ask: Ask, minimum: Shares? }
+FormRow<Ask: csv.Csv + Owned> is csv.Csv
 
 data ResultRow {
   form: Text,
@@ -31,26 +31,34 @@ pub fn read_register(text: Str, edit book: Book) {
     fail SheetError { message: "this looks like a forms file, and not a register" }
   }
 
-  each_row<HoldingRow>(text, row => book.add_holding(row.holder, row.shares))
+  each_row<HoldingRow>(text, reader => {
+    row = reader.decode<HoldingRow>()
+    book.add_holding(row.holder, row.shares)
+  })
 }
 
 // The forms have a register's columns too, and would make every offer look like a whole holding.
 fn has_form_columns(text: Str) -> Bool {
   reader = csv.named_reader(text, ',') catch e { fail SheetError { message: "{e}" } }
-  csv.column_names<FormRow>().all(column => reader.names.has(column))
+  csv.column_names<FormRow<Price>>().all(column => reader.names.has(column))
 }
 
 pub fn read_forms(text: Str, edit book: Book) {
-  each_row<FormRow>(text, row => book.add_form(Form {
-    id: row.form,
-    holder: row.holder,
-    shares: row.shares,
-    ask: row.ask,
-    minimum: row.minimum else 0,
-  }))
+  each_row<FormRow<Price>>(text, reader => book.add_form(read_form(reader)))
 }
 
-fn each_row<Row: csv.Csv + Owned>(text: Str, add: fn(Row) fails Refusal) {
+// The ask isn't read as a `Price?`, which would take a blank cell to mean `any`.
+fn read_form(reader: csv.Reader) -> Form {
+  if reader.get("ask") == "any" { return reader.decode<FormRow<Text>>().form_asking(none) }
+  row = reader.decode<FormRow<Price>>()
+  row.form_asking(row.ask)
+}
+
+fn FormRow.form_asking(self, ask: Price?) -> Form {
+  Form { id: @form, holder: @holder, shares: @shares, ask, minimum: @minimum else 0 }
+}
+
+fn each_row<Row: csv.Csv + Owned>(text: Str, add: fn(csv.Reader) fails Refusal | csv.RecordError) {
   {
     var reader = csv.named_reader(text, ',')
     for column in csv.column_names<Row>() {
@@ -60,7 +68,7 @@ fn each_row<Row: csv.Csv + Owned>(text: Str, add: fn(Row) fails Refusal) {
     }
 
     while reader.next() {
-      add(reader.decode<Row>()) catch Refusal(refusal) {
+      add(reader) catch Refusal(refusal) {
         fail SheetError { message: "{refusal.message}, on line {reader.line}" }
       }
     }

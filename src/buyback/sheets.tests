@@ -36,6 +36,7 @@ test "a bad row is refused, with its line" {
     ("b,ann,31,1,", "the holder's forms offer more shares than they hold"),
     ("b,ann,1,1.005,", "ask: must be a number with at most 2 decimal places"),
     ("b,ann,1,0,", "ask: must be more than 0"),
+    ("b,ann,1,any,", "an ask of `any` needs a price range"),
     ("b,ann,-1,1,", "shares: can't be negative"),
     ("b,ann ,1,1,", "holder: can't be empty, or begin or end with a space"),
     ("b,ann,1,1", "a row has a different number of cells than the header"),
