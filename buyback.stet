@@ -11,10 +11,11 @@ import ./src/book as books { accepts }
 import ./src/lottery { Entry, draw_ignores_listing, draw_order, keeps_holders_together, numbered }
 import ./src/price_range { is_announced }
 import ./src/pricing {
-  bought_at, can_sell, capacity, find_price, is_best_price, is_candidate, is_on_offer, requests_at,
+  bought_at, can_sell, candidates, capacity, offered_at_each, tally_each, find_price, is_best_price,
+  is_candidate, is_on_offer, requests_at,
 }
 import ./src/priority as priorities { Priority, find_priority, qualifies }
-import ./src/proration { carries_fractions, is_within_one }
+import ./src/proration { carries_fractions, is_within_one, share_of }
 
 // A caller needs these too.
 pub type Book = books.Book
@@ -182,6 +183,44 @@ pub fn settle(book: Book, terms: Terms) -> Settlement {
   prove shares_sold(lines) == shares_sold(unsorted)
   prove every form in book.forms { entries.map(entry => entry.form).has(form) }
   Settlement { price, lines }
+}
+
+pub type Percent = Decimal(4)
+
+const in_full: Percent = 100
+
+// A row of the report: what settling at one price would come to.
+pub data Candidate {
+  price: Price,
+  offered: Shares,  // The shares entered at or below the price, whether or not they could sell.
+  bought: Shares,
+  cost: Money,
+  // How much of their shares the forms without priority would sell, rounded down. Only those that
+  // are `accepted` or `minimum_met` count, and it's none if there aren't any.
+  factor: Percent?,
+  is_chosen: Bool,  // Whether this is the purchase price.
+}
+
+// Returns a row for each price at which a form is entered, lowest first.
+pub fn report(book: Book, terms: Terms) -> List<Candidate> {
+  entries = draw_order(entries_in_range(book), terms.seed)
+  prices = candidates(entries, book.range)
+  offered = offered_at_each(entries, prices)
+  tallies = tally_each(entries, prices, terms.budget, find_priority(book, terms.small_below))
+  best = tallies.find_max_by(tally => tally.bought)
+  List.filled_by(prices.size, at => Candidate {
+    price: prices[at],
+    offered: offered[at],
+    bought: tallies[at].bought,
+    cost: Money.units(tallies[at].bought * prices[at].units),
+    factor: proration_factor(tallies[at].standing, tallies[at].left),
+    is_chosen: best == at and tallies[at].bought > 0,
+  })
+}
+
+fn proration_factor(standing: Shares, room: Shares) -> Percent? {
+  if standing == 0 { return none }
+  Percent.units(share_of(in_full.units, standing, room))
 }
 
 // The other forms are set aside before the draw, so they can't change its order.

@@ -232,6 +232,38 @@ test "a form is out of range even if nothing is bought" {
   expect sales(book, 8) == [(:unaffordable, 0), (:out_of_range, 0)]
 }
 
+test "the report has a row for each price at which a form is entered, even if it buys nothing" {
+  book = book_of(
+    [offer("ann", 300, none), offer("bob", 100, 9.60), offer("cy", 5, 9.70)],
+    range: announced(),
+  )
+  expect report(book, Terms { budget: 9, seed: 1, small_below: 0 }) == [
+    Candidate { price: 9, offered: 300, bought: 1, cost: 9, factor: 0.3333, is_chosen: true },
+    Candidate { price: 9.75, offered: 405, bought: 0, cost: 0, factor: none, is_chosen: false },
+  ]
+}
+
+test "the factor is 0 if the small holders leave the others nothing" {
+  book = book_of([offer("ann", 90), offer("bob", 500)])
+  expect report(book, Terms { budget: 400, seed: 1 }).map(row => row.factor) == [0]
+}
+
+// The chosen row is what's bought and spent. No row buys more, and no lower one as many.
+fn expect_report_of(settlement: Settlement, rows: [Candidate]) {
+  for row in rows {
+    expect row.is_chosen == (settlement.price == row.price) and row.bought <= settlement.bought()
+    if row.is_chosen {
+      expect (row.bought, row.cost) == (settlement.bought(), settlement.spent())
+    }
+
+    if settlement.price is some(price) and row.price < price {
+      expect row.bought < settlement.bought()
+    }
+  }
+
+  expect rows.any(row => row.is_chosen) == (settlement.price is not none)
+}
+
 // The claims only cover calls that return, so this looks for an overflow on the way. Every amount
 // is of a random magnitude, up to the most that the book and the budget allow.
 test "amounts of any size are settled without overflow" {
@@ -251,6 +283,7 @@ test "amounts of any size are settled without overflow" {
     settlement = settle(book_of(forms), Terms { budget, seed, small_below })
     expect settlement.spent() <= budget
     expect (settlement.price is none) == (settlement.bought() == 0)
+    expect_report_of(settlement, report(book_of(forms), Terms { budget, seed, small_below }))
     for line in settlement.lines {
       if line.sold > 1 << 32 and line.returned > 1 << 32 { cut_outcomes.add(line.outcome) }
     }
@@ -258,6 +291,33 @@ test "amounts of any size are settled without overflow" {
 
   // Each kind of cut was made with products that don't fit in 64 bits.
   expect cut_outcomes == Set.of([Outcome.accepted, :minimum_met, :drawn])
+}
+
+test "ranges of any size are settled and reported without overflow" {
+  var rng = random.new(2)
+  for seed in 0..3000 {
+    lowest = any_size(edit rng, Int.max_value() - 1)
+    step = any_size(edit rng, Int.max_value() - lowest)
+    highest = lowest + step * any_size(edit rng, (Int.max_value() - lowest) / step)
+    range = announced(Money.units(lowest), Money.units(highest), Money.units(step))
+    forms = List.filled_by(4, holder => {
+      ask = Money.units(any_size(edit rng, if rng.chance(0.7) { highest } else { Int.max_value() }))
+      offer(
+        "{holder}",
+        any_size(edit rng, Int.max_value() / 4),
+        if rng.chance(0.2) { none } else { ask },
+      )
+    })
+
+    book = book_of(forms, range: range)
+    terms = Terms { budget: Money.units(any_size(edit rng, Int.max_value())), seed }
+    settlement = settle(book, terms)
+    expect_report_of(settlement, report(book, terms))
+    if settlement.price is some(price) {
+      expect lowest <= price.units <= highest and (price.units - lowest) % step == 0
+      expect settlement.lines.all(line => line.sold == 0 or (line.form.ask else price) <= price)
+    }
+  }
 }
 
 fn any_size(edit rng: random.Rng, most: Int) -> Int {

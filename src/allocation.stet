@@ -170,22 +170,25 @@ fn top_up(forms: [Form], edit awards: List<Award>, room: Shares) {
 // What a form asks of a round.
 pub data Request { shares: Shares, minimum: Shares }
 
+pub data Count {
+  standing: Shares,  // The shares on the forms that aren't withdrawn.
+  sold: Shares,
+}
+
 // Returns how many shares `allocate` would award in all, without working out who sells them. It
 // only needs the forms that have a minimum, in the order of the draw, and every form's `total`.
-pub fn count_sold(conditional: [Request], total: Shares, room: Shares) -> Shares {
-  claim result == bought_after_draw(
-    conditional.filter(request => falls_short(request, total, room)),
-    total,
-    room,
-  )
+pub fn count_sold(conditional: [Request], total: Shares, room: Shares) -> Count {
+  spec short = conditional.filter(request => falls_short(request, total, room))
+
+  claim result.standing == total - short.sum(request => request.shares)
+  claim result.sold == bought_after_draw(short, total, room)
 
   withdrawn =
     conditional.filter(request => i128(request.shares) * room < i128(request.minimum) * total)
 
   // Those that stand and those that are drawn sell all their shares, unless the room runs out.
-  var supply = total - withdrawn.sum(request => request.shares)
-  var left = room - supply
-  spec standing = supply
+  standing = total - withdrawn.sum(request => request.shares)
+  var supply = standing, left = room - standing
   for at, request in withdrawn {
     invariant supply + drawn_shares(withdrawn[at..], left)
       == standing + drawn_shares(withdrawn, room - standing)
@@ -196,5 +199,5 @@ pub fn count_sold(conditional: [Request], total: Shares, room: Shares) -> Shares
     }
   }
 
-  min(supply, room)
+  Count { standing, sold: min(supply, room) }
 }

@@ -1,7 +1,7 @@
 // Random buybacks for the other tests. Amounts are in cents, and holders and forms are numbers.
 import random
 import ./book { Book, Form, Id, Money }
-import ../buyback { PriceRange, Settlement, Terms, settle }
+import ../buyback { Candidate, PriceRange, Settlement, Terms, report, settle }
 
 pub data Bid { id: Int, holder: Int, shares: Int, ask: Int?, minimum: Int }
 pub data Announced { lowest: Int, highest: Int, step: Int }
@@ -80,3 +80,4 @@ pub fn Case.book(self) -> Book {
 }
 
 pub fn Case.settled(self) -> Settlement { settle(@book(), @terms()) }
+pub fn Case.reported(self) -> List<Candidate> { report(@book(), @terms()) }

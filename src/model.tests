@@ -1,7 +1,7 @@
 // Compares `settle` with a slow model of the procedure in README.md, on random buybacks. The
 // model works in cents, and calls none of the program's code.
 import random
-import ../buyback { Outcome, Settlement }
+import ../buyback { Candidate, Outcome, Settlement }
 import ./cases { Bid, Case, large_case, random_case, ranged_case }
 
 data Answer { outcome: Outcome, has_priority: Bool = false, pro_rata: Int = 0, sold: Int = 0 }
@@ -121,6 +121,41 @@ fn Case.answers_at(self, price: Int) -> List<Answer> {
   answers
 }
 
+// The factor is in millionths.
+data Row { price: Int, offered: Int, bought: Int, cost: Int, factor: Int?, is_chosen: Bool }
+
+fn Case.rows(self) -> List<Row> {
+  chosen = @price()
+  @candidates().map(price => {
+    answers = @answers_at(price)
+    bought = answers.sum(answer => answer.sold)
+    cut = @bids.filter(bid => {
+      not answers[bid.id].has_priority and answers[bid.id].outcome is :accepted | :minimum_met
+    })
+
+    sold = cut.sum(bid => answers[bid.id].sold)
+    Row {
+      price,
+      offered: @bids.filter(bid => @is_entered_by(bid, price)).sum(bid => bid.shares),
+      bought,
+      cost: bought * price,
+      factor: if cut.is_empty() { none } else { 1_000_000 * sold / cut.sum(bid => bid.shares) },
+      is_chosen: chosen == price,
+    }
+  })
+}
+
+fn rows_in(report: [Candidate]) -> List<Row> {
+  report.map(row => Row {
+    price: row.price.units,
+    offered: row.offered,
+    bought: row.bought,
+    cost: row.cost.units,
+    factor: row.factor?.units,
+    is_chosen: row.is_chosen,
+  })
+}
+
 fn answers_in(settlement: Settlement) -> List<Answer> {
   settlement.lines.map(line => Answer {
     outcome: line.outcome,
@@ -178,6 +213,25 @@ test "agrees with the model when there are many asks, close together" {
     settlement = case.settled()
     expect (seed, settlement.price.map(price => Int(price.units))) == (seed, case.price())
     expect (seed, answers_in(settlement)) == (seed, case.answers())
+  }
+}
+
+test "the report agrees with the model" {
+  var factors = Set<Int?>()
+  for seed in 0..2000 {
+    for case in [random_case(seed), ranged_case(seed)] {
+      rows = rows_in(case.reported())
+      expect (seed, rows) == (seed, case.rows())
+      factors.extend(rows.map(row => row.factor))
+    }
+  }
+
+  expect factors.has(none) and factors.has(0) and factors.has(1_000_000) and factors.size > 100
+}
+
+test "the report agrees with the model on larger books" (seed: Int) {
+  for case in [large_case(seed), ranged_case(seed, holders: 50, bids_below: 100)] {
+    expect rows_in(case.reported()) == case.rows()
   }
 }
 

@@ -1,7 +1,7 @@
 // The order in which the register and the forms are listed makes no difference.
 import random
 import ./book { Book }
-import ../buyback { Line, Settlement, settle }
+import ../buyback { Line, Settlement, report, settle }
 import ./cases { Case, id_of, large_case, random_case, ranged_case }
 
 // Shuffles the forms, and the register after breaking each holding into several rows. A row may
@@ -40,6 +40,7 @@ fn by_id(settlement: Settlement) -> Settlement {
 test "shuffling the register and the forms changes nothing" (seed: Int, order: Int) {
   for case in [random_case(seed), large_case(seed), ranged_case(seed)] {
     expect by_id(settle(scrambled_book(case, order), case.terms())) == by_id(case.settled())
+    expect report(scrambled_book(case, order), case.terms()) == case.reported()
   }
 }
 
@@ -55,7 +56,7 @@ test "holders who send no forms change nothing, wherever the register lists them
   expect settle(book, case.terms()) == case.settled()
 }
 
-test "forms that are out of range change nothing for the others" (seed: Int) {
+test "forms that are out of range change nothing for the others, or in the report" (seed: Int) {
   for case in [ranged_case(seed), ranged_case(seed, holders: 50, bids_below: 100)] {
     range = case.range else panic("the case has a range")
     unsent = Case {
@@ -66,5 +67,6 @@ test "forms that are out of range change nothing for the others" (seed: Int) {
     var others = case.settled()
     others.lines.retain(line => line.outcome != :out_of_range)
     expect by_id(others) == by_id(unsent.settled())
+    expect case.reported() == unsent.reported()
   }
 }

@@ -1,7 +1,9 @@
 // Finds the purchase price, by counting the shares that each ask would end up buying.
 part rules/pricing, proofs/pricing
 
-import ./allocation { Request, bought_after_draw, count_sold, falls_short, request_of, round_buys }
+import ./allocation {
+  Count, Request, bought_after_draw, count_sold, falls_short, request_of, round_buys,
+}
 import ./book { Form, Money, Price, Shares }
 import ./lottery { Entry }
 import ./price_range { PriceRange }
@@ -61,11 +63,7 @@ pub fn find_price(
     room = capacity(budget, ask)
     if room <= most { continue }
 
-    bought_first = sold_at(first.conditional, ask, first.supply[at], room)
-    bought = bought_first + sold_at(second.conditional, ask, second.supply[at], room - bought_first)
-    proof plain_offers_stand(favored, ask, first.supply[at], room)
-    proof plain_offers_stand(others, ask, second.supply[at], room - bought_first)
-    prove bought_first == round_buys(open_at(favored, ask), room)
+    bought = tally_at(first, second, at, ask, room).bought
     prove bought == bought_at(forms, budget, priority, ask)
     if bought > most {
       best = ask
@@ -74,6 +72,38 @@ pub fn find_price(
   }
 
   best
+}
+
+// What settling at one price would come to.
+pub data Tally {
+  bought: Shares,
+  standing: Shares,  // The shares on the forms without priority that wouldn't be withdrawn.
+  left: Shares,      // The room that the forms with priority would leave for those.
+}
+
+// Returns a tally for each of the asks, which have to be rising. Unlike `find_price`, it can't skip
+// any. The entries have to be in the order of the draw.
+pub fn tally_each(
+  entries: [Entry],
+  asks: [Price],
+  budget: Budget,
+  priority: Priority,
+) -> List<Tally> {
+  (favored, others) = offers_by_round(entries, budget, priority)
+  first = round_of(favored, asks)
+  second = round_of(others, asks)
+  List.filled_by(asks.size, at => tally_at(first, second, at, asks[at], capacity(budget, asks[at])))
+}
+
+// Returns the shares on all the forms that would take each of the asks, which have to be rising.
+pub fn offered_at_each(entries: [Entry], asks: [Price]) -> List<Shares> {
+  offers = entries.map(entry => Offer {
+    request: Request { shares: entry.form.shares, minimum: entry.form.minimum },
+    lowest: entry.form.floor().units,
+    highest: Int.max_value(),
+  })
+
+  supply_at_each(offers, asks)
 }
 
 // A form's part in one round, which it's in at the prices from `lowest` to `highest`, in cents.
@@ -138,13 +168,22 @@ fn round_of(offers: [Offer], asks: [Price]) -> Round {
   }
 }
 
-// Returns how many shares a round buys at this price, where `supply` are on offer.
-fn sold_at(conditional: [Offer], price: Price, supply: Shares, room: Shares) -> Shares {
+// `at` is the position of `ask` among those that the rounds were made for.
+fn tally_at(first: Round, second: Round, at: Int, ask: Price, room: Shares) -> Tally {
+  favored = count_at(first.conditional, ask, first.supply[at], room)
+  left = room - favored.sold
+  others = count_at(second.conditional, ask, second.supply[at], left)
+  Tally { bought: favored.sold + others.sold, standing: others.standing, left }
+}
+
+// Counts what a round buys at this price, where `supply` are on offer.
+fn count_at(conditional: [Offer], price: Price, supply: Shares, room: Shares) -> Count {
   spec withdrawn = open_at(conditional, price).filter(each => falls_short(each, supply, room))
 
-  claim result == if supply <= room { supply } else { bought_after_draw(withdrawn, supply, room) }
+  claim result.sold
+    == if supply <= room { supply } else { bought_after_draw(withdrawn, supply, room) }
 
-  if supply <= room { return supply }
+  if supply <= room { return Count { standing: supply, sold: supply } }
 
   open = conditional.filter(offer => offer.is_open(price)).map(offer => offer.request)
   count_sold(open, supply, room)
