@@ -9,3 +9,7 @@ cd "$scratch"
 "$PROGRAM" "$example/register.csv" "$example/forms.csv" --budget 10600 --seed 1 > out 2> err
 diff "$example/result.csv" out
 echo "bought 1,060 shares at 10.00 for 10600.00, leaving 0.00" | diff - err
+
+"$PROGRAM" "$example/register.csv" "$example/forms.csv" --budget 10600 --seed 1 --report > out 2> totals
+diff "$example/report.csv" out
+diff err totals

@@ -1,9 +1,10 @@
-// buyback REGISTER FORMS --budget AMOUNT --seed N [--lowest AMOUNT --highest AMOUNT]
+// buyback REGISTER FORMS --budget AMOUNT --seed N [--lowest AMOUNT --highest AMOUNT] [--report]
 //
-// Prints a row for each form on standard output, and the totals on standard error.
+// Prints a row for each form, or for each candidate price, on standard output, and the totals on
+// standard error.
 import buyback {
   Book, Budget, Price, PriceRange, Settlement, Shares, Terms, default_small_below, default_step,
-  settle,
+  report, settle,
 }
 import cli
 import io
@@ -20,6 +21,7 @@ data Options {
   lowest: Price?,  // the lowest announced price
   highest: Price?,  // the highest announced price
   step: Price?,  // the gap between announced prices (0.01 by default)
+  report: Bool,  // print a row for each candidate price, in place of the forms' rows
 }
 
 Options is cli.Cli {
@@ -71,7 +73,13 @@ fn main() -> u8 {
 
   terms = Terms { budget: options.budget, seed: options.seed, small_below: options.small_below }
   settlement = settle(book, terms)
-  io.write_stdout(sheets.write_settlement(settlement)) catch e {
+  rows = if options.report {
+    sheets.write_report(report(book, terms))
+  } else {
+    sheets.write_settlement(settlement)
+  }
+
+  io.write_stdout(rows) catch e {
     return io.report(3, "buyback: the output is incomplete: {e}")
   }
 

@@ -46,9 +46,11 @@ test "bad input is refused before anything is printed" with scenarios {
 
 test "lost output is reported" with scenarios {
   with_tool(() => {
-    process = start_command("register forms --budget 1005 --seed 1")
-    process.close_output()
-    expect process.wait_for_exit(1m) == 3
+    for flag in ["", " --report"] {
+      process = start_command("register forms --budget 1005 --seed 1{flag}")
+      process.close_output()
+      expect process.wait_for_exit(1m) == 3
+    }
   })
 }
 
@@ -262,5 +264,51 @@ test "a range that makes no sense is a bad command line" with scenarios {
       run = run_command("register forms --budget 9500 --seed 1 {range}")
       expect (range, run.exit_code, run.stdout) == (range, 2, "")
     }
+  })
+}
+
+// Returns the report's rows, having checked its heading and that the totals are as without it.
+fn report_for(options: Str) -> List<Text> {
+  run = run_command("register forms {options} --report")
+  expect run.exit_code == 0 and run.stdout.starts_with("price,offered,bought,cost,factor,chosen\n")
+  expect run.stderr == run_command("register forms {options}").stderr
+  run.stdout.lines()[1..].map(row => "{row}")
+}
+
+test "the report has a row for each price at which a form is entered" with scenarios {
+  with_tool(() => {
+    write_five_offers()
+    expect report_for("--budget 9500 --seed 1 {nine_to_eleven}") == [
+      "9.00,700,700,6300.00,100.0000,false",
+      "9.50,1250,1000,9500.00,80.0000,true",
+      "11.00,1450,863,9493.00,59.5172,false",
+    ]
+  })
+}
+
+test "the factor is rounded down, and only counts standing forms without priority" with scenarios {
+  with_tool(() => {
+    write_offers(["ann,50,any,", "ann,40,9.10,", "bob,950,9.25,"])
+    expect report_for("--budget 4625 --seed 1 {nine_to_eleven}")
+      == ["9.00,50,50,450.00,100.0000,false", "9.25,1040,500,4625.00,43.1578,true"]
+
+    write_offers(["ann,600,10.00,600", "bob,990,10.00,990", "cy,100,90000.00,"])
+    expect report_for("--budget 10000 --seed 7 {nine_to_eleven}")
+      == ["10.00,1590,600,6000.00,,true"]
+
+    write_offers(["ann,300,any,", "bob,900,9.50,600", "cy,100,10.01,"])
+    expect report_for("--budget 8000 --seed 1 --lowest 10 --highest 10")
+      == ["10.00,1200,800,8000.00,66.6666,true"]
+  })
+}
+
+test "the report chooses no row if nothing is bought, and has none with no candidates"
+    with scenarios {
+  with_tool(() => {
+    write_offers(["ann,300,any,", "bob,100,12.00,"])
+    expect report_for("--budget 8 --seed 1 {nine_to_eleven}") == ["9.00,300,0,0.00,,false"]
+
+    write_offers(["bob,100,12.00,"])
+    expect report_for("--budget 8 --seed 1 {nine_to_eleven}").is_empty()
   })
 }

@@ -1,5 +1,7 @@
-// Reads the register and the forms from CSV, and writes a settlement as CSV.
-import buyback { Book, Form, Id, Money, Outcome, Price, Refusal, Settlement, Shares }
+// Reads the register and the forms from CSV, and writes a settlement or its report as CSV.
+import buyback {
+  Book, Candidate, Form, Id, Money, Outcome, Percent, Price, Refusal, Settlement, Shares,
+}
 import csv
 
 pub data SheetError { message: Text }
@@ -25,6 +27,17 @@ data ResultRow {
 }
 
 ResultRow is csv.Csv
+
+data ReportRow {
+  price: Price,
+  offered: Shares,
+  bought: Shares,
+  cost: Money,
+  factor: Percent?,
+  chosen: Bool,
+}
+
+ReportRow is csv.Csv
 
 pub fn read_register(text: Str, edit book: Book) {
   if has_form_columns(text) {
@@ -98,6 +111,25 @@ pub fn write_settlement(settlement: Settlement) -> Text {
       paid: line.paid,
     }) catch e {
       panic("every field of a result can be written: {e}")
+    }
+  }
+
+  writer.take_text()
+}
+
+pub fn write_report(candidates: [Candidate]) -> Text {
+  var writer = csv.Writer.for_people(',', line_ending: :lf)
+  writer.write_header<ReportRow>()
+  for candidate in candidates {
+    writer.write_record(ReportRow {
+      price: candidate.price,
+      offered: candidate.offered,
+      bought: candidate.bought,
+      cost: candidate.cost,
+      factor: candidate.factor,
+      chosen: candidate.is_chosen,
+    }) catch e {
+      panic("every field of a report can be written: {e}")
     }
   }
 
