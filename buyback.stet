@@ -161,13 +161,17 @@ pub fn settle(book: Book, terms: Terms) -> Settlement {
 
   prove answers(lines, entries)
 
-  spec unsorted = lines
+  spec made = lines
   lines.append(lines_out_of_range(book))
+  spec aside = lines[made.size..]
+  prove lines == made + aside
   lines.sort_by_int(line => line.position)
-  proof sorting_restores_order(lines, numbered(book.forms))
+  proof every_form_is_answered(book, entries, made, aside, lines)
+  proof totals_ignore_aside(made, aside, lines)
+  proof only_candidates_count(book, entries)
   proof if price is some(found) {
     rounds_are_arranged(
-      unsorted,
+      made,
       lines,
       entries,
       entry => can_sell(entry.form, terms.budget, found),
@@ -175,13 +179,10 @@ pub fn settle(book: Book, terms: Terms) -> Settlement {
       found,
       capacity(terms.budget, found),
     )
-    permutation_filter(unsorted, lines, is_first)
-    prove arranged(lines, entries).map(line => line.form) == entries.map(entry => entry.form)
+    priority_ignores_aside(made, aside, lines, capacity(terms.budget, found))
     holders_are_rounded_once(arranged(lines, entries), capacity(terms.budget, found))
   }
 
-  prove shares_sold(lines) == shares_sold(unsorted)
-  prove every form in book.forms { entries.map(entry => entry.form).has(form) }
   Settlement { price, lines }
 }
 
@@ -225,12 +226,21 @@ fn proration_factor(standing: Shares, room: Shares) -> Percent? {
 
 // The other forms are set aside before the draw, so they can't change its order.
 fn entries_in_range(book: Book) -> List<Entry> {
+  claim result == numbered(book.forms).filter(entry => entry.form.is_in_range(book.range))
+  claim result.map(entry => entry.form) == forms_in_range(book)
+  claim every entry in result { book.forms.get(entry.position) == entry.form }
+
   var entries = numbered(book.forms)
+  proof kept_entries_have_kept_forms(entries, book.forms, book.range)
   entries.retain(entry => entry.form.is_in_range(book.range))
   entries
 }
 
 fn lines_out_of_range(book: Book) -> List<Line> {
+  claim result.map(entry_of)
+    == numbered(book.forms).filter(entry => not entry.form.is_in_range(book.range))
+  claim every line in result { is_set_aside(line) and is_above_range(line.form, book.range) }
+
   var lines = List<Line>()
   for position, form in book.forms {
     if not form.is_in_range(book.range) {

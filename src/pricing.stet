@@ -2,9 +2,9 @@
 part rules/pricing, proofs/pricing
 
 import ./allocation {
-  Count, Request, bought_after_draw, count_sold, falls_short, request_of, round_buys,
+  Count, Request, bought_after_draw, count_sold, falls_short, request_of, round_buys, round_stands,
 }
-import ./book { Form, Money, Price, Shares }
+import ./book { Form, Money, Price, Shares, accepts }
 import ./lottery { Entry }
 import ./price_range { PriceRange }
 import ./priority as priorities { Priority }
@@ -27,6 +27,15 @@ pub fn can_sell(form: Form, budget: Budget, price: Price) -> Bool {
 
 // Returns the prices at which these forms are entered, lowest first.
 pub fn candidates(entries: [Entry], range: PriceRange?) -> List<Price> {
+  spec forms = entries.map(entry => entry.form)
+
+  claim result.strictly_sorted((a, b) => a < b)
+  claim result.sorted((a, b) => a < b)
+  claim every price in result { is_candidate(price, forms, range) }
+  claim every form in forms {
+    if form.entered_at(range) is some(price) { result.has(price) }
+  }
+
   var prices = entries.filter_map(entry => entry.form.entered_at(range)).sorted()
   prices.dedup()
   prices
@@ -89,6 +98,12 @@ pub fn tally_each(
   budget: Budget,
   priority: Priority,
 ) -> List<Tally> {
+  spec forms = entries.map(entry => entry.form)
+
+  proved require asks.sorted((a, b) => a < b)
+  claim result.size == asks.size
+  claim every at, tally in result { is_tally(tally, forms, budget, priority, asks[at]) }
+
   (favored, others) = offers_by_round(entries, budget, priority)
   first = round_of(favored, asks)
   second = round_of(others, asks)
@@ -97,6 +112,12 @@ pub fn tally_each(
 
 // Returns the shares on all the forms that would take each of the asks, which have to be rising.
 pub fn offered_at_each(entries: [Entry], asks: [Price]) -> List<Shares> {
+  spec forms = entries.map(entry => entry.form)
+
+  proved require asks.sorted((a, b) => a < b)
+  claim result.size == asks.size
+  claim every at, offered in result { offered == offered_at(forms, asks[at]) }
+
   offers = entries.map(entry => Offer {
     request: Request { shares: entry.form.shares, minimum: entry.form.minimum },
     lowest: entry.form.floor().units,
@@ -161,6 +182,17 @@ data Round {
 
 fn round_of(offers: [Offer], asks: [Price]) -> Round {
   proved require asks.sorted((a, b) => a < b)
+  claim result.supply.size == asks.size
+  claim every at, ask in asks {
+    every room: Shares {
+      sold_at(result.conditional, ask, result.supply[at], room)
+          == round_buys(open_at(offers, ask), room)
+        and standing_at(result.conditional, ask, result.supply[at], room)
+          == round_stands(open_at(offers, ask), room)
+    }
+  } by {
+    plain_offers_stand(offers, ask, result.supply[at], room)
+  }
 
   Round {
     supply: supply_at_each(offers, asks),
@@ -178,10 +210,8 @@ fn tally_at(first: Round, second: Round, at: Int, ask: Price, room: Shares) -> T
 
 // Counts what a round buys at this price, where `supply` are on offer.
 fn count_at(conditional: [Offer], price: Price, supply: Shares, room: Shares) -> Count {
-  spec withdrawn = open_at(conditional, price).filter(each => falls_short(each, supply, room))
-
-  claim result.sold
-    == if supply <= room { supply } else { bought_after_draw(withdrawn, supply, room) }
+  claim result.sold == sold_at(conditional, price, supply, room)
+  claim result.standing == standing_at(conditional, price, supply, room)
 
   if supply <= room { return Count { standing: supply, sold: supply } }
 

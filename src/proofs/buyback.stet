@@ -93,8 +93,7 @@ proof fn rounds_are_arranged(
   price: Price,
   room: Int,
 ) {
-  require is_permutation(made, sorted), answers(made, entries)
-  require every i, line in sorted { line.position == i }
+  require answers(made, entries), every line in made { sorted.get(line.position) == line }
   require every entry in entries { 0 <= entry.position < sorted.size }
   require every line in made {
     takes_part(line) == is_inside(entry_of(line))
@@ -131,8 +130,7 @@ proof fn round_keeps_order(
   is_inside: fn(Entry) -> Bool,
   has_rank: fn(Entry) -> Bool,
 ) {
-  require is_permutation(made, sorted), answers(made, entries)
-  require every i, line in sorted { line.position == i }
+  require answers(made, entries), every line in made { sorted.get(line.position) == line }
   require every entry in entries { 0 <= entry.position < sorted.size }
   require every line in made {
     is_in_round(line) == (is_inside(entry_of(line)) and has_rank(entry_of(line)))
@@ -140,10 +138,6 @@ proof fn round_keeps_order(
 
   require made.filter(is_in_round).map(entry_of) == entries.filter(is_inside).filter(has_rank)
   claim arranged(sorted, entries).filter(is_in_round) == made.filter(is_in_round)
-
-  prove every line in made {
-    0 <= line.position < sorted.size and sorted[line.position] == line
-  }
 
   filter_arranged(sorted, entries, is_in_round, is_inside, has_rank)
 }
@@ -201,4 +195,93 @@ proof fn round_is_counted(
       .filter(entry => can_sell(entry.form, budget, price))
       .filter(entry => priority.covers(entry.form.holder, price) == has_priority)
   ) == requests_at(entries.map(entry => entry.form), budget, priority, price, has_priority)
+}
+
+spec fn is_set_aside(line: Line) -> Bool {
+  line.outcome is :out_of_range
+    and not line.has_priority
+    and line.pro_rata == 0
+    and line.sold == 0
+    and line.returned == line.form.shares
+    and line.paid == 0
+}
+
+proof fn every_form_is_answered(
+  book: Book,
+  entries: [Entry],
+  made: [Line],
+  aside: [Line],
+  sorted: [Line],
+) {
+  spec all = numbered(book.forms)
+
+  require is_permutation(entries, all.filter(entry => entry.form.is_in_range(book.range)))
+  require answers(made, entries)
+  require aside.map(entry_of) == all.filter(entry => not entry.form.is_in_range(book.range))
+  require is_permutation(sorted, made + aside), sorted.sorted((a, b) => a.position < b.position)
+
+  claim sorted.size == book.forms.size
+  claim every i, line in sorted { line.position == i and line.form == book.forms[i] }
+  claim every line in made {
+    sorted.get(line.position) == line and not is_above_range(line.form, book.range)
+  }
+
+  claim every entry in entries { 0 <= entry.position < sorted.size }
+  claim arranged(sorted, entries).map(line => line.form) == entries.map(entry => entry.form)
+
+  both_parts_answer(all, entry => entry.form.is_in_range(book.range), made, aside)
+  permutation_map(sorted, made + aside, entry_of)
+  sorting_restores_order(sorted, all)
+}
+
+proof fn totals_ignore_aside(made: [Line], aside: [Line], sorted: [Line]) {
+  require is_permutation(sorted, made + aside), aside.all(is_set_aside)
+  claim every line in sorted { made.has(line) or aside.has(line) }
+  claim shares_sold(sorted) == shares_sold(made)
+  claim sorted.sum(line => line.paid.units) == made.sum(line => line.paid.units)
+  claim if serves_priority_first(made) { serves_priority_first(sorted) }
+
+  permutation_sum(sorted, made + aside, line => line.sold)
+  permutation_sum(sorted, made + aside, line => line.paid.units)
+  permutation_sum(sorted, made + aside, line => if line.has_priority { 0 } else { line.sold })
+}
+
+proof fn priority_ignores_aside(made: [Line], aside: [Line], sorted: [Line], room: Int) {
+  require is_permutation(sorted, made + aside), aside.all(is_set_aside), spares_priority(made, room)
+  claim spares_priority(sorted, room)
+
+  permutation_filter(sorted, made + aside, is_first)
+  filter_join(made, aside, is_first)
+  filter_none(aside, is_first)
+  prove is_permutation(sorted.filter(is_first), made.filter(is_first))
+}
+
+// The forms that are set aside aren't entered at any price.
+proof fn only_candidates_count(book: Book, entries: [Entry]) {
+  spec forms = entries.map(entry => entry.form)
+
+  require is_permutation(forms, forms_in_range(book))
+
+  claim every form in book.forms {
+    if form.entered_at(book.range) is not none { forms.has(form) }
+  }
+
+  claim every price: Price {
+    is_candidate(price, forms, book.range) == is_candidate(price, book.forms, book.range)
+  }
+}
+
+proof fn kept_entries_have_kept_forms(entries: [Entry], forms: [Form], range: PriceRange?) {
+  require entries.size == forms.size
+  require every i, entry in entries {
+    entry.form == forms[i] and entry.form.is_in_range(range) == not is_above_range(forms[i], range)
+  }
+
+  claim entries.filter(entry => entry.form.is_in_range(range)).map(entry => entry.form)
+    == forms.filter(form => not is_above_range(form, range))
+  decreases forms.size
+
+  if forms.size > 0 {
+    kept_entries_have_kept_forms(entries[..forms.size - 1], forms[..forms.size - 1], range)
+  }
 }

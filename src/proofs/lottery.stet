@@ -15,6 +15,9 @@ proof fn shuffle_ignores_listing(a: [Entry], b: [Entry], seed: Int) {
   require is_permutation(a.map(entry => entry.form), b.map(entry => entry.form))
   claim shuffled_holders(a, seed) == shuffled_holders(b, seed)
 
+  permutation_map(a.map(entry => entry.form), b.map(entry => entry.form), form => form.holder)
+  prove a.map(entry => entry.form).map(form => form.holder) == a.map(entry => entry.form.holder)
+  prove b.map(entry => entry.form).map(form => form.holder) == b.map(entry => entry.form.holder)
   has_one_sorting(
     a.map(entry => entry.form.holder),
     b.map(entry => entry.form.holder),

@@ -13,21 +13,42 @@ pub proof fn listing_is_ignored(a: Book, b: Book, terms: Terms) {
     }
   }
 
+  permutation_filter(a.forms, b.forms, form => not is_above_range(form, a.range))
+  out_of_range_is_ignored(a, b, terms)
+  prove every form in a.forms {
+    every other in b.forms {
+      if form.id == other.id { form == other }
+    }
+  }
+}
+
+// Whether two books differ only in their order, and in forms that are out of range.
+pub spec fn is_same_tender(a: Book, b: Book) -> Bool {
+  a.range == b.range
+    and is_permutation(forms_in_range(a), forms_in_range(b))
+    and every holder: Text { a.holding(holder) == b.holding(holder) }
+}
+
+// Such books get the same price, and the same answer to each form that's in both.
+pub proof fn out_of_range_is_ignored(a: Book, b: Book, terms: Terms) {
+  require is_same_tender(a, b)
+  require settle(a, terms) returns _, settle(b, terms) returns _
+  claim settle(a, terms).price == settle(b, terms).price
+  claim every line in settle(a, terms).lines {
+    every other in settle(b, terms).lines {
+      if line.form == other.form { is_same_answer(line, other) }
+    }
+  }
+
   // The books have one price and one order of the draw, and in that order their lines match.
   x = settle(a, terms)
   y = settle(b, terms)
-  draw_ignores_listing(entries_in_range(a), entries_in_range(b), terms.seed)
-  prove every holder: Text {
-    every price: Price {
-      find_priority(a, terms.small_below).covers(holder, price)
-        == find_priority(b, terms.small_below).covers(holder, price)
-    }
-  } by {
-    has_one_priority(a, b, holder, terms.small_below, price)
-  }
-
+  a_order = draw_order(entries_in_range(a), terms.seed)
+  b_order = draw_order(entries_in_range(b), terms.seed)
+  has_one_draw_order(a, b, terms.seed)
+  has_one_priority_table(a, b, terms.small_below)
   has_one_price(
-    draw_order(entries_in_range(a), terms.seed).map(entry => entry.form),
+    a_order.map(entry => entry.form),
     a.range,
     terms.budget,
     find_priority(a, terms.small_below),
@@ -35,8 +56,10 @@ pub proof fn listing_is_ignored(a: Book, b: Book, terms: Terms) {
     x.price,
     y.price,
   )
-  xs = arranged(x.lines, draw_order(entries_in_range(a), terms.seed))
-  ys = arranged(y.lines, draw_order(entries_in_range(b), terms.seed))
+  order_covers_range(a, a_order, x.lines)
+  order_covers_range(b, b_order, y.lines)
+  xs = arranged(x.lines, a_order)
+  ys = arranged(y.lines, b_order)
   prove xs.size == ys.size
   prove every i in 0..xs.size { xs[i].form == ys[i].form }
   if x.price is some(price) {
@@ -46,13 +69,74 @@ pub proof fn listing_is_ignored(a: Book, b: Book, terms: Terms) {
   }
 
   has_one_answer(xs, ys, terms.budget, x.price)
-  prove identical(x.lines.map(entry_of), numbered(a.forms))
-  answers_match_by_id(
-    x.lines,
-    y.lines,
-    draw_order(entries_in_range(a), terms.seed),
-    draw_order(entries_in_range(b), terms.seed),
+  answers_match_by_id(x.lines, y.lines, a_order, b_order, a.range)
+  prove every line in x.lines {
+    if is_above_range(line.form, a.range) { is_set_aside(line) }
+  }
+
+  prove every line in y.lines {
+    if is_above_range(line.form, a.range) { is_set_aside(line) }
+  }
+}
+
+spec fn is_under_ceiling(price: Price, range: PriceRange?) -> Bool {
+  if range is some(announced) { price <= announced.highest }
+}
+
+// Above the highest price, a form that's out of range could complete a small holding.
+spec fn agree_in_range(a: Priority, b: Priority, range: PriceRange?) -> Bool {
+  every holder: Text {
+    every price: Price {
+      if is_under_ceiling(price, range) { a.covers(holder, price) == b.covers(holder, price) }
+    }
+  }
+}
+
+proof fn has_one_priority_table(a: Book, b: Book, small_below: Shares) {
+  require is_same_tender(a, b)
+  require find_priority(a, small_below) returns _, find_priority(b, small_below) returns _
+  claim agree_in_range(find_priority(a, small_below), find_priority(b, small_below), a.range)
+
+  prove every holder: Text {
+    every price: Price {
+      if is_under_ceiling(price, a.range) {
+        qualifies(a, holder, small_below, price) == qualifies(b, holder, small_below, price)
+      }
+    }
+  } by {
+    if is_under_ceiling(price, a.range) { has_one_priority(a, b, holder, small_below, price) }
+  }
+}
+
+proof fn has_one_draw_order(a: Book, b: Book, seed: Int) {
+  require is_same_tender(a, b)
+  claim draw_order(entries_in_range(a), seed).map(entry => entry.form)
+    == draw_order(entries_in_range(b), seed).map(entry => entry.form)
+
+  prove forms_in_range(a).all_distinct(form => form.id)
+
+  draw_ignores_listing(entries_in_range(a), entries_in_range(b), seed)
+}
+
+// The order of the draw leads to each line that's in range, and to no other.
+proof fn order_covers_range(book: Book, order: [Entry], lines: [Line]) {
+  require is_permutation(
+    order,
+    numbered(book.forms).filter(entry => entry.form.is_in_range(book.range)),
   )
+  require lines.size == book.forms.size
+  require every i, line in lines { line.position == i and line.form == book.forms[i] }
+  claim every entry in order {
+    0 <= entry.position < lines.size
+      and lines[entry.position].form == entry.form
+      and not is_above_range(entry.form, book.range)
+  }
+
+  claim every line in lines {
+    is_above_range(line.form, book.range) or order.has(entry_of(line))
+  }
+
+  prove lines.map(entry_of) == numbered(book.forms)
 }
 
 pub spec fn is_same_answer(a: Line, b: Line) -> Bool { Line { ..a, position: b.position } == b }
@@ -66,24 +150,42 @@ proof fn has_one_price(
   x: Price?,
   y: Price?,
 ) {
-  require every holder: Text {
-    every price: Price { a.covers(holder, price) == b.covers(holder, price) }
-  }
-
+  require agree_in_range(a, b, range)
   require is_best_price(x, forms, range, budget, a), is_best_price(y, forms, range, budget, b)
   claim x == y
 
   prove every price: Price {
-    bought_at(forms, budget, a, price) == bought_at(forms, budget, b, price)
+    if is_under_ceiling(price, range) {
+      bought_at(forms, budget, a, price) == bought_at(forms, budget, b, price)
+    }
   } by {
-    prove requests_at(forms, budget, a, price, true) == requests_at(forms, budget, b, price, true)
-    prove requests_at(forms, budget, a, price, false) == requests_at(forms, budget, b, price, false)
+    if is_under_ceiling(price, range) { has_same_requests(forms, budget, a, b, price) }
   }
 }
 
+proof fn has_same_requests(forms: [Form], budget: Budget, a: Priority, b: Priority, price: Price) {
+  require every holder: Text { a.covers(holder, price) == b.covers(holder, price) }
+  claim requests_at(forms, budget, a, price, true) == requests_at(forms, budget, b, price, true)
+  claim requests_at(forms, budget, a, price, false) == requests_at(forms, budget, b, price, false)
+  claim bought_at(forms, budget, a, price) == bought_at(forms, budget, b, price)
+}
+
 proof fn has_one_priority(a: Book, b: Book, holder: Str, small_below: Int, price: Price) {
-  require is_permutation(a.forms, b.forms), a.holding(holder) == b.holding(holder)
+  require is_same_tender(a, b), is_under_ceiling(price, a.range)
   claim qualifies(a, holder, small_below, price) == qualifies(b, holder, small_below, price)
+
+  only_range_accepts(a.forms, a.range, price)
+  only_range_accepts(b.forms, b.range, price)
+  permutation_filter(forms_in_range(a), forms_in_range(b), form => accepts(form, price))
+}
+
+proof fn only_range_accepts(forms: [Form], range: PriceRange?, price: Price) {
+  require is_under_ceiling(price, range)
+  claim forms.filter(form => accepts(form, price))
+    == forms.filter(form => not is_above_range(form, range)).filter(form => accepts(form, price))
+  decreases forms.size
+
+  if forms.size > 0 { only_range_accepts(forms[..forms.size - 1], range, price) }
 }
 
 proof fn has_one_answer(a: [Line], b: [Line], budget: Budget, price: Price?) {
@@ -180,10 +282,20 @@ proof fn kept_awards_agree(a: [Line], b: [Line], keeps: fn(Line) -> Bool) {
   }
 }
 
-proof fn answers_match_by_id(a: [Line], b: [Line], a_order: [Entry], b_order: [Entry]) {
+proof fn answers_match_by_id(
+  a: [Line],
+  b: [Line],
+  a_order: [Entry],
+  b_order: [Entry],
+  range: PriceRange?,
+) {
   require every i, line in a { line.position == i }
   require every i, line in b { line.position == i }
-  require is_permutation(a_order, a.map(entry_of)), a_order.size == b_order.size
+  require every line in a {
+    is_above_range(line.form, range) or a_order.has(entry_of(line))
+  }
+
+  require a_order.size == b_order.size
   require every entry in a_order { 0 <= entry.position < a.size }
   require every entry in b_order { 0 <= entry.position < b.size }
   require b.all_distinct(line => line.form.id)
@@ -193,7 +305,9 @@ proof fn answers_match_by_id(a: [Line], b: [Line], a_order: [Entry], b_order: [E
 
   claim every line in a {
     every other in b {
-      if line.form.id == other.form.id { is_same_answer(line, other) }
+      if line.form.id == other.form.id and not is_above_range(line.form, range) {
+        is_same_answer(line, other)
+      }
     }
   }
 }

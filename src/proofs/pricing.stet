@@ -10,6 +10,24 @@ spec fn supply_at(offers: [Offer], price: Price) -> Int {
   offers.sum(offer => if offer.is_open(price) { offer.request.shares } else { 0 })
 }
 
+spec fn withdrawn_at(conditional: [Offer], price: Price, supply: Int, room: Int) -> [Request] {
+  open_at(conditional, price).filter(request => falls_short(request, supply, room))
+}
+
+spec fn sold_at(conditional: [Offer], price: Price, supply: Int, room: Int) -> Int {
+  opaque
+
+  if supply <= room { return supply }
+  bought_after_draw(withdrawn_at(conditional, price, supply, room), supply, room)
+}
+
+spec fn standing_at(conditional: [Offer], price: Price, supply: Int, room: Int) -> Int {
+  opaque
+
+  if supply <= room { return supply }
+  supply - withdrawn_at(conditional, price, supply, room).sum(request => request.shares)
+}
+
 // An offer with no minimum never falls short, so it only counts through the supply.
 proof fn plain_offers_stand(offers: [Offer], price: Price, supply: Int, room: Int) {
   require room >= 0

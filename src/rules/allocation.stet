@@ -117,6 +117,16 @@ pub spec fn round_buys(requests: [Request], room: Int) -> Int {
   bought_after_draw(requests.filter(request => falls_short(request, total, room)), total, room)
 }
 
+// How many shares are on the requests that a round doesn't withdraw.
+pub spec fn round_stands(requests: [Request], room: Int) -> Int {
+  opaque
+
+  total = requests.sum(request => request.shares)
+  if total <= room { return total }
+  total
+    - requests.filter(request => falls_short(request, total, room)).sum(request => request.shares)
+}
+
 pub spec fn falls_short(request: Request, total: Int, room: Int) -> Bool {
   request.shares * room < request.minimum * total
 }

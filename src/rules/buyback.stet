@@ -64,6 +64,10 @@ pub spec fn is_above_range(form: Form, range: PriceRange?) -> Bool {
   range is some(announced) and form.ask is some(ask) and ask > announced.highest
 }
 
+pub spec fn forms_in_range(book: Book) -> [Form] {
+  book.forms.filter(form => not is_above_range(form, book.range))
+}
+
 // Whether a form that's in range was left out only if step 1 leaves it out, and for the reason that
 // it gives.
 pub spec fn explains_exclusion(line: Line, budget: Budget, price: Price?) -> Bool {

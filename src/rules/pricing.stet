@@ -33,6 +33,24 @@ pub spec fn bought_at(forms: [Form], budget: Budget, priority: Priority, price: 
   first + round_buys(requests_at(forms, budget, priority, price, false), room - first)
 }
 
+pub spec fn is_tally(
+  tally: Tally,
+  forms: [Form],
+  budget: Budget,
+  priority: Priority,
+  price: Price,
+) -> Bool {
+  room = budget.units / price.units
+  tally.bought == bought_at(forms, budget, priority, price)
+    and tally.left == room - round_buys(requests_at(forms, budget, priority, price, true), room)
+    and tally.standing
+      == round_stands(requests_at(forms, budget, priority, price, false), tally.left)
+}
+
+pub spec fn offered_at(forms: [Form], price: Price) -> Int {
+  forms.sum(form => if accepts(form, price) { form.shares } else { 0 })
+}
+
 // Whether `other` buys fewer shares than the chosen price does, or as many for no less money.
 pub spec fn is_no_better(
   other: Price,
