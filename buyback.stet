@@ -1,21 +1,25 @@
 // The library's entry point. Fill a `Book` with holdings and forms, and pass it to `settle`.
 pub module
 
-part src/rules/buyback, src/proofs/buyback, src/proofs/splitting, src/proofs/order
+part src/rules/buyback
+part src/proofs/buyback
+part src/proofs/splitting
+part src/proofs/order
+part src/proofs/report
 
 import ./src/allocation {
   Award, Request, Status, allocate, has_one_allocation, is_allocation, request_of, round_buys,
-  standing_sales, standing_shares,
+  round_stands, allocation_is_counted, standing_sales, standing_shares,
 }
 import ./src/book as books { accepts }
 import ./src/lottery { Entry, draw_ignores_listing, draw_order, keeps_holders_together, numbered }
 import ./src/price_range { is_announced }
 import ./src/pricing {
-  bought_at, can_sell, candidates, capacity, offered_at_each, tally_each, find_price, is_best_price,
-  is_candidate, is_on_offer, requests_at,
+  bought_at, can_sell, candidates, capacity, offered_at_each, tally_each, offered_at, Tally,
+  is_tally, find_price, is_best_price, is_candidate, is_on_offer, requests_at,
 }
 import ./src/priority as priorities { Priority, find_priority, qualifies }
-import ./src/proration { carries_fractions, is_within_one, share_of }
+import ./src/proration { carries_fractions, is_rounded_down, is_within_one, share_of }
 
 // A caller needs these too.
 pub type Book = books.Book
@@ -98,7 +102,17 @@ pub fn settle(book: Book, terms: Terms) -> Settlement {
     }
   }
 
-  // The same, by the count that `buy_at` is proved to match. `listing_is_ignored` needs this one.
+  // The same, by the count that `buy_at` is proved to match. The proofs that compare two calls need
+  // these two.
+  claim if result.price is some(price) {
+    shares_sold(result.lines) == bought_at(
+      draw_order(entries_in_range(book), terms.seed).map(entry => entry.form),
+      terms.budget,
+      find_priority(book, terms.small_below),
+      price,
+    )
+  }
+
   claim is_best_price(
     result.price,
     draw_order(entries_in_range(book), terms.seed).map(entry => entry.form),
@@ -203,13 +217,52 @@ pub data Candidate {
 }
 
 // Returns a row for each price at which a form is entered, lowest first.
+// `report_matches_settlement` in src/proofs/report.stet shows that the chosen row is what `settle`
+// buys.
 pub fn report(book: Book, terms: Terms) -> List<Candidate> {
+  claim result.strictly_sorted((a, b) => a.price < b.price)
+  claim every row in result { is_candidate(row.price, book.forms, book.range) }
+  claim every form in book.forms {
+    if form.entered_at(book.range) is some(price) { result.any(row => row.price == price) }
+  }
+
+  claim every row in result { row.offered == offered_at(book.forms, row.price) }
+  claim every row in result { row.is_chosen == is_best_row(row, result) }
+
+  // Each row is what settling at its price would really come to.
+  claim every row in result {
+    order = draw_order(entries_in_range(book), terms.seed)
+    describes(row, buy_at(row.price, order, terms.budget, find_priority(book, terms.small_below)))
+  } by {
+    order = draw_order(entries_in_range(book), terms.seed)
+    favored = find_priority(book, terms.small_below)
+    row_is_true(row, buy_at(row.price, order, terms.budget, favored), order, terms.budget, favored)
+  }
+
+  // The same, by the counts alone. The proofs that compare two calls need this one.
+  claim every row in result {
+    is_counted(
+      row,
+      draw_order(entries_in_range(book), terms.seed).map(entry => entry.form),
+      terms.budget,
+      find_priority(book, terms.small_below),
+    )
+  }
+
   entries = draw_order(entries_in_range(book), terms.seed)
   prices = candidates(entries, book.range)
   offered = offered_at_each(entries, prices)
-  tallies = tally_each(entries, prices, terms.budget, find_priority(book, terms.small_below))
+  priority = find_priority(book, terms.small_below)
+  tallies = tally_each(entries, prices, terms.budget, priority)
   best = tallies.find_max_by(tally => tally.bought)
-  List.filled_by(prices.size, at => Candidate {
+  proof only_candidates_count(book, entries)
+  prove every price in prices {
+    offered_at(entries.map(entry => entry.form), price) == offered_at(book.forms, price)
+  } by {
+    aside_offers_nothing(book, entries.map(entry => entry.form), price)
+  }
+
+  rows = List.filled_by(prices.size, at => Candidate {
     price: prices[at],
     offered: offered[at],
     bought: tallies[at].bought,
@@ -217,9 +270,19 @@ pub fn report(book: Book, terms: Terms) -> List<Candidate> {
     factor: proration_factor(tallies[at].standing, tallies[at].left),
     is_chosen: best == at and tallies[at].bought > 0,
   })
+
+  prove rows.map(row => row.price) == prices
+  prove every price in prices { rows.any(row => row.price == price) }
+  prove every row in rows {
+    is_counted(row, entries.map(entry => entry.form), terms.budget, priority)
+  }
+
+  rows
 }
 
 fn proration_factor(standing: Shares, room: Shares) -> Percent? {
+  claim is_factor(result, min(standing, room), standing)
+
   if standing == 0 { return none }
   Percent.units(share_of(in_full.units, standing, room))
 }

@@ -1,7 +1,7 @@
 // The register of who holds what, and the forms that holders have sent in.
 import unicode
 import ./ids { appearance }
-import ./price_range { PriceRange }
+import ./price_range { PriceRange, is_announced }
 
 pub type Money = Decimal(2)
 pub type Price = Money where it > 0, "must be more than 0"
@@ -34,6 +34,16 @@ pub fn Form.floor(self) -> Price {
 
 // Returns the price that stands for the form's ask, or none if the form is out of range.
 pub fn Form.entered_at(self, range: PriceRange?) -> Price? {
+  claim if range is none { result == @ask }
+  claim if range is some(announced) and result is some(entered) { is_announced(entered, announced) }
+
+  // At an announced price, it makes no difference whether a rule reads this or the real ask.
+  claim every price: Price {
+    if range is some(announced) and is_announced(price, announced) {
+      (result is some(entered) and entered <= price) == accepts(self, price)
+    }
+  }
+
   announced = range else return @ask
   announced.round_up(@floor())
 }

@@ -42,10 +42,12 @@ proof fn has_one_proration(a: [Int], b: [Int], requests: [Int], room: Int) {
 }
 
 // The awards add up to what `round_buys` counts without making them.
-proof fn allocation_is_counted(forms: [Form], awards: [Award], room: Int) {
+pub proof fn allocation_is_counted(forms: [Form], awards: [Award], room: Int) {
   require room >= 0, is_allocation(forms, awards, room)
   require every form in forms { form.minimum <= form.shares }
   claim total_sold(awards) == round_buys(forms.map(request_of), room)
+  claim standing_shares(forms, awards).sum() == round_stands(forms.map(request_of), room)
+  claim standing_sales(awards).sum() == min(room, round_stands(forms.map(request_of), room))
 
   unfold is_allocation(forms, awards, room)
   requests = forms.map(request_of)

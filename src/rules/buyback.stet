@@ -138,3 +138,30 @@ pub spec fn rounds_holders_once(lines: [Line], room: Int) -> Bool {
       and rounds_holder_once(lines.filter(is_second), holder, room - shares_sold(first))
   }
 }
+
+// Whether the row buys something, no row buys more, and no lower one as many.
+pub spec fn is_best_row(row: Candidate, rows: [Candidate]) -> Bool {
+  row.bought > 0 and every other in rows {
+    other.bought < row.bought or (other.bought == row.bought and other.price >= row.price)
+  }
+}
+
+// Whether the row has the totals of these lines.
+pub spec fn describes(row: Candidate, lines: [Line]) -> Bool {
+  opaque
+
+  cut = lines.filter(is_second)
+  row.bought == shares_sold(lines)
+    and row.cost.units == lines.sum(line => line.paid.units)
+    and is_factor(
+      row.factor,
+      cut.sum(line => if stands(line) { line.sold } else { 0 }),
+      cut.sum(line => if stands(line) { line.form.shares } else { 0 }),
+    )
+}
+
+// Whether it's `sold` as a percentage of `shares`, rounded down to four places.
+pub spec fn is_factor(factor: Percent?, sold: Int, shares: Int) -> Bool {
+  percent = factor else return shares == 0
+  shares > 0 and percent.units * shares <= sold * 1_000_000 < (percent.units + 1) * shares
+}

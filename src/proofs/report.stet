@@ -1,0 +1,218 @@
+// The report agrees with the settlement, and depends only on the forms that are in range.
+part of buyback
+
+// The chosen row is the one for the purchase price, and is exactly what's bought and spent.
+pub proof fn report_matches_settlement(book: Book, terms: Terms) {
+  require settle(book, terms) returns _, report(book, terms) returns _
+  claim every row in report(book, terms) {
+    row.is_chosen == (settle(book, terms).price == row.price)
+  }
+
+  claim if settle(book, terms).price is some(price) {
+    report(book, terms).any(row => row.price == price)
+  }
+
+  claim every row in report(book, terms) {
+    if row.is_chosen {
+      row.bought == shares_sold(settle(book, terms).lines)
+        and row.cost.units == settle(book, terms).lines.sum(line => line.paid.units)
+    }
+  }
+
+  settlement = settle(book, terms)
+  order = draw_order(entries_in_range(book), terms.seed)
+  only_candidates_count(book, order)
+  best_row_has_best_price(
+    report(book, terms),
+    settlement.price,
+    order.map(entry => entry.form),
+    book.range,
+    terms.budget,
+    find_priority(book, terms.small_below),
+  )
+  if settlement.price is some(price) { cost_is_counted(settlement.lines, price) }
+}
+
+// Neither the order of a book nor its forms that are out of range make a difference to the report.
+pub proof fn report_ignores_out_of_range(a: Book, b: Book, terms: Terms) {
+  require is_same_tender(a, b)
+  require report(a, terms) returns _, report(b, terms) returns _
+  claim report(a, terms) == report(b, terms)
+
+  x = report(a, terms)
+  y = report(b, terms)
+  a_order = draw_order(entries_in_range(a), terms.seed)
+  has_one_draw_order(a, b, terms.seed)
+  has_one_priority_table(a, b, terms.small_below)
+  only_candidates_count(a, a_order)
+  only_candidates_count(b, draw_order(entries_in_range(b), terms.seed))
+  has_one_report(
+    x,
+    y,
+    a_order.map(entry => entry.form),
+    a.range,
+    terms.budget,
+    find_priority(a, terms.small_below),
+    find_priority(b, terms.small_below),
+  )
+}
+
+// Whether the row has the counts for its price, from forms in the order of the draw.
+spec fn is_counted(row: Candidate, forms: [Form], budget: Budget, priority: Priority) -> Bool {
+  room = budget.units / row.price.units
+  left = room - round_buys(requests_at(forms, budget, priority, row.price, true), room)
+  standing = round_stands(requests_at(forms, budget, priority, row.price, false), left)
+  row.offered == offered_at(forms, row.price)
+    and row.bought == bought_at(forms, budget, priority, row.price)
+    and row.cost.units == row.bought * row.price.units
+    and is_factor(row.factor, min(standing, left), standing)
+}
+
+// Whether there's a row for each candidate, and no other.
+spec fn lists_candidates(rows: [Candidate], forms: [Form], range: PriceRange?) -> Bool {
+  (every row in rows { is_candidate(row.price, forms, range) }) and every form in forms {
+    if form.entered_at(range) is some(price) { rows.any(row => row.price == price) }
+  }
+}
+
+proof fn best_row_has_best_price(
+  rows: [Candidate],
+  chosen: Price?,
+  forms: [Form],
+  range: PriceRange?,
+  budget: Budget,
+  priority: Priority,
+) {
+  require is_best_price(chosen, forms, range, budget, priority),
+    lists_candidates(rows, forms, range)
+  require every row in rows { row.bought == bought_at(forms, budget, priority, row.price) }
+  claim every row in rows { is_best_row(row, rows) == (chosen == row.price) }
+}
+
+proof fn has_one_report(
+  x: [Candidate],
+  y: [Candidate],
+  forms: [Form],
+  range: PriceRange?,
+  budget: Budget,
+  a: Priority,
+  b: Priority,
+) {
+  require agree_in_range(a, b, range),
+    lists_candidates(x, forms, range),
+    lists_candidates(y, forms, range)
+  require x.strictly_sorted((p, q) => p.price < q.price),
+    y.strictly_sorted((p, q) => p.price < q.price)
+  require every row in x {
+    is_counted(row, forms, budget, a) and row.is_chosen == is_best_row(row, x)
+  }
+
+  require every row in y {
+    is_counted(row, forms, budget, b) and row.is_chosen == is_best_row(row, y)
+  }
+
+  claim x == y
+
+  same_members_sorted(x.map(row => row.price), y.map(row => row.price), (p, q) => p < q)
+  prove x.size == y.size
+  prove every i in 0..x.size { Candidate { ..x[i], is_chosen: y[i].is_chosen } == y[i] } by {
+    prove x[i].price == y[i].price and is_under_ceiling(x[i].price, range)
+    has_one_row(x[i], y[i], forms, budget, a, b)
+  }
+
+  prove every i in 0..x.size { x[i].is_chosen == y[i].is_chosen }
+}
+
+proof fn has_one_row(
+  x: Candidate,
+  y: Candidate,
+  forms: [Form],
+  budget: Budget,
+  a: Priority,
+  b: Priority,
+) {
+  require x.price == y.price, is_counted(x, forms, budget, a), is_counted(y, forms, budget, b)
+  require every holder: Text { a.covers(holder, x.price) == b.covers(holder, x.price) }
+  claim Candidate { ..x, is_chosen: y.is_chosen } == y
+
+  has_same_requests(forms, budget, a, b, x.price)
+}
+
+proof fn aside_offers_nothing(book: Book, forms: [Form], price: Price) {
+  require is_permutation(forms, forms_in_range(book)), is_under_ceiling(price, book.range)
+  claim offered_at(forms, price) == offered_at(book.forms, price)
+
+  permutation_sum(forms, forms_in_range(book), form => if accepts(form, price) {
+    form.shares
+  } else {
+    0
+  })
+}
+
+proof fn cost_is_counted(lines: [Line], price: Price) {
+  require every line in lines { keeps_promises(line, price) }
+  claim lines.sum(line => line.paid.units) == shares_sold(lines) * price.units
+}
+
+// The lines that `buy_at` makes add up to the row that was counted without them.
+proof fn row_is_true(
+  row: Candidate,
+  lines: [Line],
+  entries: [Entry],
+  budget: Budget,
+  priority: Priority,
+) {
+  spec forms = entries.map(entry => entry.form)
+  spec inside = entries.filter(entry => can_sell(entry.form, budget, row.price))
+
+  require is_counted(row, forms, budget, priority)
+  require answers(lines, entries),
+    every entry in entries { entry.form.minimum <= entry.form.shares }
+  require every line in lines { keeps_promises(line, row.price) }
+  require has_two_rounds(lines, capacity(budget, row.price)),
+    keeps_order(lines, inside, priority, row.price)
+  require shares_sold(lines) == bought_at(forms, budget, priority, row.price)
+
+  claim describes(row, lines)
+
+  prove every line in lines { entries.has(entry_of(line)) }
+  room = capacity(budget, row.price)
+  first = lines.filter(is_first)
+  second = lines.filter(is_second)
+  round_is_counted(entries, budget, priority, row.price, true)
+  round_is_counted(entries, budget, priority, row.price, false)
+  prove requests_of(first.map(entry_of)) == requests_at(forms, budget, priority, row.price, true)
+  prove requests_of(second.map(entry_of)) == requests_at(forms, budget, priority, row.price, false)
+  lines_are_counted(first, room)
+  lines_are_counted(second, room - shares_sold(first))
+  cost_is_counted(lines, row.price)
+}
+
+proof fn lines_are_counted(lines: [Line], room: Int) {
+  spec requests = requests_of(lines.map(entry_of))
+
+  require room >= 0, is_fair_round(lines, room)
+  require every line in lines { line.form.minimum <= line.form.shares }
+
+  claim shares_sold(lines) == round_buys(requests, room)
+  claim lines.sum(line => if stands(line) { line.form.shares } else { 0 })
+    == round_stands(requests, room)
+  claim lines.sum(line => if stands(line) { line.sold } else { 0 })
+    == min(round_stands(requests, room), room)
+
+  forms = lines.map(line => line.form)
+  awards = lines.map(award_of)
+  prove requests == forms.map(request_of)
+  allocation_is_counted(forms, awards, room)
+  sum_of_run(lines, standing_sales(awards), 0, lines.size, line => if stands(line) {
+    line.sold
+  } else {
+    0
+  })
+
+  sum_of_run(lines, standing_shares(forms, awards), 0, lines.size, line => if stands(line) {
+    line.form.shares
+  } else {
+    0
+  })
+}
