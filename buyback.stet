@@ -8,18 +8,18 @@ part src/proofs/order
 part src/proofs/report
 
 import ./src/allocation {
-  Award, Request, Status, allocate, has_one_allocation, is_allocation, request_of, round_buys,
-  round_stands, allocation_is_counted, standing_sales, standing_shares,
+  Award, Request, Status, allocate, allocation_is_counted, has_one_allocation, is_allocation,
+  request_of, round_buys, round_stands, standing_sales, standing_shares,
 }
 import ./src/book as books { accepts }
 import ./src/lottery { Entry, draw_ignores_listing, draw_order, keeps_holders_together, numbered }
 import ./src/price_range { is_announced }
 import ./src/pricing {
-  bought_at, can_sell, candidates, capacity, offered_at_each, tally_each, offered_at, Tally,
-  is_tally, find_price, is_best_price, is_candidate, is_on_offer, requests_at,
+  bought_at, can_sell, candidates, capacity, find_price, is_best_price, is_candidate, is_on_offer,
+  offered_at, offered_at_each, requests_at, tally_each,
 }
 import ./src/priority as priorities { Priority, find_priority, qualifies }
-import ./src/proration { carries_fractions, is_rounded_down, is_within_one, share_of }
+import ./src/proration { carries_fractions, is_within_one, share_of }
 
 // A caller needs these too.
 pub type Book = books.Book
@@ -255,6 +255,7 @@ pub fn report(book: Book, terms: Terms) -> List<Candidate> {
   priority = find_priority(book, terms.small_below)
   tallies = tally_each(entries, prices, terms.budget, priority)
   best = tallies.find_max_by(tally => tally.bought)
+
   proof only_candidates_count(book, entries)
   prove every price in prices {
     offered_at(entries.map(entry => entry.form), price) == offered_at(book.forms, price)
@@ -271,7 +272,6 @@ pub fn report(book: Book, terms: Terms) -> List<Candidate> {
     is_chosen: best == at and tallies[at].bought > 0,
   })
 
-  prove rows.map(row => row.price) == prices
   prove every price in prices { rows.any(row => row.price == price) }
   prove every row in rows {
     is_counted(row, entries.map(entry => entry.form), terms.budget, priority)

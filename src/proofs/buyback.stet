@@ -197,6 +197,7 @@ proof fn round_is_counted(
   ) == requests_at(entries.map(entry => entry.form), budget, priority, price, has_priority)
 }
 
+// Whether this is the answer to a form that's out of range.
 spec fn is_set_aside(line: Line) -> Bool {
   line.outcome is :out_of_range
     and not line.has_priority
@@ -206,6 +207,7 @@ spec fn is_set_aside(line: Line) -> Bool {
     and line.paid == 0
 }
 
+// The lines that were made and those that were set aside sort back into the book's order.
 proof fn every_form_is_answered(
   book: Book,
   entries: [Entry],
@@ -241,8 +243,6 @@ proof fn totals_ignore_aside(made: [Line], aside: [Line], sorted: [Line]) {
   claim sorted.sum(line => line.paid.units) == made.sum(line => line.paid.units)
   claim if serves_priority_first(made) { serves_priority_first(sorted) }
 
-  permutation_sum(sorted, made + aside, line => line.sold)
-  permutation_sum(sorted, made + aside, line => line.paid.units)
   permutation_sum(sorted, made + aside, line => if line.has_priority { 0 } else { line.sold })
 }
 
@@ -250,10 +250,7 @@ proof fn priority_ignores_aside(made: [Line], aside: [Line], sorted: [Line], roo
   require is_permutation(sorted, made + aside), aside.all(is_set_aside), spares_priority(made, room)
   claim spares_priority(sorted, room)
 
-  permutation_filter(sorted, made + aside, is_first)
-  filter_join(made, aside, is_first)
   filter_none(aside, is_first)
-  prove is_permutation(sorted.filter(is_first), made.filter(is_first))
 }
 
 // The forms that are set aside aren't entered at any price.

@@ -13,7 +13,6 @@ pub proof fn listing_is_ignored(a: Book, b: Book, terms: Terms) {
     }
   }
 
-  permutation_filter(a.forms, b.forms, form => not is_above_range(form, a.range))
   out_of_range_is_ignored(a, b, terms)
   prove every form in a.forms {
     every other in b.forms {
@@ -46,7 +45,7 @@ pub proof fn out_of_range_is_ignored(a: Book, b: Book, terms: Terms) {
   a_order = draw_order(entries_in_range(a), terms.seed)
   b_order = draw_order(entries_in_range(b), terms.seed)
   has_one_draw_order(a, b, terms.seed)
-  has_one_priority_table(a, b, terms.small_below)
+  has_one_priority_table(a, b, terms.small_below)  // They differ only above the highest price.
   has_one_price(
     a_order.map(entry => entry.form),
     a.range,
@@ -70,13 +69,6 @@ pub proof fn out_of_range_is_ignored(a: Book, b: Book, terms: Terms) {
 
   has_one_answer(xs, ys, terms.budget, x.price)
   answers_match_by_id(x.lines, y.lines, a_order, b_order, a.range)
-  prove every line in x.lines {
-    if is_above_range(line.form, a.range) { is_set_aside(line) }
-  }
-
-  prove every line in y.lines {
-    if is_above_range(line.form, a.range) { is_set_aside(line) }
-  }
 }
 
 spec fn is_under_ceiling(price: Price, range: PriceRange?) -> Bool {
@@ -174,6 +166,7 @@ proof fn has_one_priority(a: Book, b: Book, holder: Str, small_below: Int, price
   require is_same_tender(a, b), is_under_ceiling(price, a.range)
   claim qualifies(a, holder, small_below, price) == qualifies(b, holder, small_below, price)
 
+  // In either book, a form that's out of range wouldn't take this price.
   only_range_accepts(a.forms, a.range, price)
   only_range_accepts(b.forms, b.range, price)
   permutation_filter(forms_in_range(a), forms_in_range(b), form => accepts(form, price))

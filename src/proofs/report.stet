@@ -114,13 +114,9 @@ proof fn has_one_report(
   claim x == y
 
   same_members_sorted(x.map(row => row.price), y.map(row => row.price), (p, q) => p < q)
-  prove x.size == y.size
   prove every i in 0..x.size { Candidate { ..x[i], is_chosen: y[i].is_chosen } == y[i] } by {
-    prove x[i].price == y[i].price and is_under_ceiling(x[i].price, range)
     has_one_row(x[i], y[i], forms, budget, a, b)
   }
-
-  prove every i in 0..x.size { x[i].is_chosen == y[i].is_chosen }
 }
 
 proof fn has_one_row(
@@ -141,12 +137,6 @@ proof fn has_one_row(
 proof fn aside_offers_nothing(book: Book, forms: [Form], price: Price) {
   require is_permutation(forms, forms_in_range(book)), is_under_ceiling(price, book.range)
   claim offered_at(forms, price) == offered_at(book.forms, price)
-
-  permutation_sum(forms, forms_in_range(book), form => if accepts(form, price) {
-    form.shares
-  } else {
-    0
-  })
 }
 
 proof fn cost_is_counted(lines: [Line], price: Price) {
