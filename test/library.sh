@@ -10,7 +10,7 @@ cd "$scratch/caller"
 stet add "$library" registrar/buyback
 
 cat > src/main.stet <<'END'
-import registrar/buyback { Book, Form, Price, Terms, settle }
+import registrar/buyback { Book, Form, Price, PriceRange, Terms, report, settle }
 
 fn main() {
   var book = Book()
@@ -26,6 +26,15 @@ fn main() {
   for line in settle(book, Terms { budget: 2000, seed: 1 }).lines {
     Console.print("{line.form.holder} sells {line.sold} for {line.paid}: {line.outcome}")
   }
+
+  if PriceRange.of(9, 11, step: 0.30) is none { Console.print("0.30 is no step from 9 to 11") }
+  range = PriceRange.of(9, 11, step: 0.25) else panic("11 is eight steps above 9")
+  book = Book.with_range(range)
+  book.add_holding("ann", 400)
+  book.add_form(Form { id: "1", holder: "ann", shares: 400, ask: none })
+  for row in report(book, Terms { budget: 900, seed: 1 }) {
+    Console.print("{row.price} buys {row.bought} of {row.offered}")
+  }
 }
 END
 
@@ -36,4 +45,6 @@ refused: the holder's forms offer more shares than they hold
 0 is no price
 ann sells 60 for 600.00: accepted
 bob sells 140 for 1400.00: minimum_met
+0.30 is no step from 9 to 11
+9.00 buys 100 of 400
 END
