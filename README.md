@@ -2,7 +2,8 @@
 
 A company offers to spend a fixed sum on its own shares, and holders name the lowest price that they
 will accept. This library finds one purchase price and decides whose shares are bought, with
-priority for small holders and offers conditional on a minimum. A small command drives it.
+priority for small holders and offers conditional on a minimum. The company may announce a range of
+prices beforehand, and get a report of what each price would buy. A small command drives it.
 
 ## The command
 
@@ -48,6 +49,7 @@ are withdrawn. That lets the others sell in full, and what remains pays for Eve'
 | `drawn` | was withdrawn, and the draw brought it back |
 | `above_price` | asked more than the purchase price |
 | `unaffordable` | has a minimum that the whole budget couldn't pay for, or nothing could be bought at all |
+| `out_of_range` | asked more than the highest announced price, whether or not anything was bought |
 
 A holding is small if it has fewer than 100 shares, which `--small-below N` changes. One bad row,
 such as a form for more than its holder has, stops the run and names the line. The exit code is 1
@@ -62,6 +64,43 @@ Two mistakes in the files aren't caught:
   the register's job.
 - A file needn't end with a line break, so one that was cut short may go unnoticed. If it ends
   inside its last number, a minimum of 400 can become 4.
+
+### A price range
+
+`--lowest 9.00 --highest 11.00 --step 0.25` announces the prices 9.00, 9.25 and so on up to 11.00.
+The step is 0.01 unless it's given, and equal ends make a fixed-price tender. All three are amounts
+above 0. It's a bad command line to give one end alone, a step without the ends, or a highest that
+isn't the lowest plus zero or more whole steps.
+
+- A form is entered at the lowest announced price that's at or above its ask. That price then stands
+  for its ask in every rule, priority included.
+- The ask may be `any`, in lower case, which is entered at the lowest announced price. With no range
+  it's bad input, as a blank ask always is.
+- A form that asks more than the highest price is `out_of_range`, and all its shares are returned.
+  It's still checked, and counts towards what its holder may offer. Otherwise the other forms are
+  answered as if it had never been sent.
+
+### The report
+
+`--report` prints this in place of the forms' rows, with or without a range. The totals on standard
+error stay the same. For the example above, it's:
+
+    price,offered,bought,cost,factor,chosen
+    9.00,200,200,1800.00,100.0000,false
+    9.50,335,335,3182.50,100.0000,false
+    9.75,585,585,5703.75,100.0000,false
+    10.00,1660,1060,10600.00,100.0000,true
+    10.50,1960,960,10080.00,100.0000,false
+
+There's a row for each candidate, which is a price at which some form is entered. With no range, a
+form is entered at its ask.
+
+| Column | What it has |
+|-|-|
+| `offered` | The shares on all forms entered at or below the price, whether or not they could sell |
+| `bought`, `cost` | The shares and money that settling at that price would come to, with the same seed |
+| `factor` | The percentage of their shares that the `accepted` and `minimum_met` forms without priority would sell, rounded down. It's blank if there are no such forms |
+| `chosen` | Whether it's the purchase price |
 
 ## The library
 
@@ -89,11 +128,28 @@ fn main() {
 }
 ```
 
+For a range, start the book with `Book.with_range`. `PriceRange.of` is the only way to make one, and
+returns none if the ends and the step don't agree. A form's `ask` is optional, and none means `any`,
+which a book with no range refuses. Each line of a settlement still has what its form really asked.
+`report` takes the same arguments as `settle`, and returns the report's rows.
+
+```stet
+range = PriceRange.of(9, 11, step: 0.25) else panic("11 is eight steps above 9")
+var book = Book.with_range(range)
+book.add_holding("ann", 400)
+book.add_form(Form { id: "1", holder: "ann", shares: 400, ask: none })
+
+// 9.00 buys 100 of 400.
+for row in report(book, Terms { budget: 900, seed: 1 }) {
+  Console.print("{row.price} buys {row.bought} of {row.offered}")
+}
+```
+
 ## The procedure
 
-1. **Price.** It's the ask at which steps 2 to 5 end up buying the most shares, and the lowest if
-   several tie. If no ask buys a share, nothing is bought. A form goes on to those steps if it asks
-   no more than the price, and the budget could pay for its minimum.
+1. **Price.** It's the candidate at which steps 2 to 5 end up buying the most shares, and the lowest
+   if several tie. If none buys a share, nothing is bought. A form goes on to those steps if it's
+   entered at or below the price, and the budget could pay for its minimum.
 2. **Priority.** Holders who offer the whole of a small holding at or below the price go through
    steps 3 to 5 first. Everyone else then goes through them with the money that's left.
 3. **Withdrawal.** A form whose proportional share is below its minimum is withdrawn.
@@ -102,21 +158,21 @@ fn main() {
    its minimum if that still fits. Those that do then share the rest, in proportion to their unsold
    shares.
 
-The seed shuffles the holders who sent forms, and a holder's forms go together, sorted by id. That
-is the order of the draw. A cut follows it too, carrying each fraction of a share to the next form,
-so a holder gains nothing from rounding by sending more forms.
+The seed shuffles the holders who sent forms that aren't out of range, and a holder's forms go
+together, sorted by id. That is the order of the draw. A cut follows it too, carrying each fraction
+of a share to the next form, so a holder gains nothing from rounding by sending more forms.
 
-The order is the same at every ask. It decides which minimums fit, and so **the seed can move the
+The order is the same at every price. It decides which minimums fit, and so **the seed can move the
 price.** Choose the seed after the forms are in, since someone who knows it can work out the order.
 
-The price has no ceiling, so a much higher ask wins if it buys even one more share. It can be the
-ask of a form that sells nothing, if the others end up selling more at that price. NOTES.md has the
-choices that the spec left open.
+With no range the price has no ceiling, so a much higher ask wins if it buys even one more share.
+With or without one, the price can come from a form that sells nothing, if the others end up selling
+more at that price. NOTES.md has the choices that the spec left open.
 
 ## Speed
 
 A million forms usually take about 4 seconds and up to 800 MB. With no minimums, that's so however
-many different asks they have.
+many different asks they have. A range adds nothing to that, however wide it is.
 
 A book is much slower if it has many forms with a minimum, and also many asks at which it's
 oversubscribed and yet withdrawals leave money unspent. Very large all-or-nothing offers can cause
@@ -131,16 +187,23 @@ measured on a million forms, with such an offer at every ask:
 | 10,000 | all | 110 |
 | 100,000 | one in five | 93 |
 
+A report counts every candidate, including those that the search for the price can skip. So it pays
+that cost at each oversubscribed one, whether or not money is left unspent. With one form in ten
+conditional, a million forms and their report took 6 seconds at 300 prices, and 12 at 10,000. At
+about 600,000 prices it was stopped after five minutes.
+
 ## What's proved, and what's tested
 
-Proved, for every book and terms for which `settle` returns. Its claims are in buyback.stet, and
-their terms are defined in src/rules/.
+Proved, for every book and terms for which `settle` and `report` return. Their claims are in
+buyback.stet, and the terms that those use are defined in src/rules/.
 
-- **Money.** Every seller is paid the same price for each share, at or above their ask, and the
-  total is within the budget. The money that's left couldn't buy anything more at that price without
-  breaking a minimum.
-- **Price.** It's one of the asks. With the same seed, settling at another ask wouldn't have bought
-  more shares, nor a lower ask as many. There's no price just if no ask buys a share.
+- **Money.** Every seller is paid the same price for each share, at or above what they really
+  asked, and the total is within the budget. The money that's left couldn't buy anything more at
+  that price without breaking a minimum.
+- **Price.** It's one of the candidates. With the same seed, settling at another wouldn't have
+  bought more shares, nor a lower one as many. There's no price just if no candidate buys a share.
+- **Range.** A form is entered at the lowest announced price that it would accept, and the price
+  paid is always an announced one.
 - **Forms.** Each is answered once, in the book's order, and its shares are either sold or returned.
   A conditional offer sells at least its minimum, or nothing.
 - **Priority.** It goes to exactly the forms that step 2 describes, so a large holding never has it,
@@ -156,14 +219,20 @@ their terms are defined in src/rules/.
   winners left. The winners share the rest in proportion, each to within one share. A holder's forms
   are together in the order of the draw.
 - **Outcomes.** Each form's outcome means what the table above says.
-- **Order.** Two books with the same holdings and forms get the same price, and the same answer to
-  each form, in whatever order they were filled (src/proofs/order.stet).
+- **Order.** Two books with the same range, holdings and forms get the same price, the same answer
+  to each form and the same report, in whatever order they were filled. So do two that differ in
+  forms that are out of range, for each form that's in both (src/proofs/order.stet and report.stet).
+- **Report.** It has one row for each candidate, lowest first. `offered` is as the table above says,
+  and `bought`, `cost` and `factor` are those of really settling at that price. The chosen row is
+  the purchase price's, and is exactly what's bought and spent. No row buys more, and no lower one
+  as many.
 
 Proved of the book: a holder's rows add up, and their forms never add up to more than they hold. No
 two holders, and no two forms, have ids that look the same. It refuses a form just if it offers
-nothing, offers less than its minimum, would exceed the holding or has an id that looks like an
-earlier form's. It refuses a holding just if its id looks like another holder's, or the register's
-total wouldn't fit in 63 bits. A refusal changes nothing.
+nothing, offers less than its minimum, asks `any` with no range, would exceed the holding or has an
+id that looks like an earlier form's. It refuses a holding just if its id looks like another
+holder's, or the register's total wouldn't fit in 63 bits. A refusal changes nothing. A range is
+refused just if its highest price isn't its lowest plus zero or more whole steps.
 
 Only tested:
 
@@ -178,11 +247,13 @@ Only tested:
 - **Which ids look the same:** those that differ only in hidden characters, spacing or how an accent
   is typed. That's tried with every Unicode character.
 - **The command,** including the CSV, against the library on random books, and on a million forms in
-  two orders. That a forms file is refused as the register is tried on random headings.
+  two orders. That a forms file is refused as the register is tried on random headings. Reading
+  `any` and the range's options, and printing the report, are tried on examples.
 - Which `Refusal` the book gives, and the totals from `bought` and `spent`.
 
-Whole settlements are also compared with a slow model, which shares no code with the claims.
+Whole settlements and reports are also compared with a slow model, which shares no code with the
+claims.
 
-Checked at run time: that ids have no stray spaces, asks are above 0, and shares and budgets aren't
-negative. Overflow is too, so it isn't proved that `settle` always returns. The tests try budgets,
-asks, holdings and minimums of every magnitude up to 63 bits.
+Checked at run time: that ids have no stray spaces, prices and steps are above 0, and shares and
+budgets aren't negative. Overflow is too, so it isn't proved that `settle` and `report` always
+return. The tests try budgets, asks, ranges, holdings and minimums of every magnitude up to 63 bits.
