@@ -1,14 +1,24 @@
 # Notes
 
 ## Open questions about the spec
-None.
+1. **Which of two forms with equal asks is the later one, for trimming?** Going by the file's order
+   would break rule 7, since sorting the file could change what's sold. So it's the form with the
+   later id, where numbers go by their value: 10 is later than 9, and `f10` than `f9`. That's the
+   file's order whenever the forms are numbered as they're listed. If the file's order should decide
+   even when they aren't, rule 7 has to give way.
+2. **What if trimming leaves a form fewer shares than its minimum?** Lowering the minimum would break
+   rule 3, and buying it would break rule 5. So the form keeps its minimum and sells nothing, and
+   the shares that it has left are returned. They still count as offered, in the proportional shares
+   too. The form is then `withdrawn`, and the draw passes over it. Should it be left out earlier,
+   with an outcome of its own?
 
 ## Rules that must always hold
 1. Every seller gets the same price, and never less than they asked.
 2. The company never spends more than its budget.
 3. A conditional offer sells at least its minimum, or nothing.
 4. Splitting a holding across several forms never earns small-holder priority.
-5. Every share offered is either bought or returned, and nobody sells more than they hold.
+5. Every share written on a form is bought, returned or trimmed, and nobody sells more than they
+   hold.
 6. Qualifying small holdings are bought first, and the other offers are cut in proportion.
 7. The same register, forms, terms and seed give the same result, in whatever order they are listed.
 8. With the same seed, no other candidate would have bought more shares in the end, and no lower one
@@ -19,17 +29,27 @@ None.
     report.
 11. The report's chosen row is exactly what's bought and spent. No row buys more, and no lower one
     as many.
+12. A holder loses to trimming only what they offered beyond their holding.
+13. If nobody offers too much, trimming changes nothing but the added column.
 
 ## Other rules that a user would notice
 - A form is entered at the lowest announced price that's at or above its ask, or with no range at
   its ask. An ask of `any` is entered at the lowest announced price, and is refused with no range.
 - Every price at which a form is entered is a candidate, even if that form can't sell, and no other
   price is. The report has a row for each.
+- Forms that add up to more than their holder has are refused, unless trimming is chosen. Then the
+  excess comes off the highest ask first, going by what each form really asked, with `any` below
+  even 0.01. Among equal asks it comes off the later form first (question 1).
+- A trimmed form counts as a form for the shares that it has left, with the minimum that was written
+  on it (question 2). A form with none left is `void`, whatever it asked. It's entered at no price,
+  and the other forms are answered as if it had never been sent.
+- A form is checked as it was written, even if it ends up void. So trimming doesn't excuse a minimum
+  that's more than the shares written, or a form for no shares.
 - Only a range puts a ceiling on the price. If the budget covers every offer at the highest
   candidate, that's the price.
-- A form that asks more than the highest announced price is `out_of_range`. It's still checked, and
-  counts towards what its holder may offer. A holder whose forms are all out of range has no place
-  in the draw.
+- A form that asks more than the highest announced price is `out_of_range`, unless it's void. It's
+  still checked, and counts towards what its holder may offer. A holder whose forms are all out of
+  range or void has no place in the draw.
 - The report's factor is 0.0000, and not blank, if forms without priority stand but those with it
   leave them nothing.
 - A holding is small if it has fewer than 100 shares (the caller can change the number), going by
