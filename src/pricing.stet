@@ -177,17 +177,18 @@ fn offers_by_round(
 // All that's needed to count what a round buys at any of the asks.
 data Round {
   supply: List<Shares>,      // The shares on offer at each ask.
-  conditional: List<Offer>,  // The offers that have a minimum, in the order of the draw.
+  stranded: List<Shares>,    // How many of those are on offers that can't meet their minimums.
+  conditional: List<Offer>,  // The other offers that have a minimum, in the order of the draw.
 }
 
 fn round_of(offers: [Offer], asks: [Price]) -> Round {
   proved require asks.sorted((a, b) => a < b)
-  claim result.supply.size == asks.size
+  claim result.supply.size == asks.size and result.stranded.size == asks.size
   claim every at, ask in asks {
     every room: Shares {
-      sold_at(result.conditional, ask, result.supply[at], room)
+      sold_at(result.conditional, ask, result.supply[at], result.stranded[at], room)
           == round_buys(open_at(offers, ask), room)
-        and standing_at(result.conditional, ask, result.supply[at], room)
+        and standing_at(result.conditional, ask, result.supply[at], result.stranded[at], room)
           == round_stands(open_at(offers, ask), room)
     }
   } by {
@@ -196,27 +197,39 @@ fn round_of(offers: [Offer], asks: [Price]) -> Round {
 
   Round {
     supply: supply_at_each(offers, asks),
-    conditional: offers.filter(offer => offer.request.minimum > 0),
+    stranded: supply_at_each(
+      offers.filter(offer => offer.request.shares < offer.request.minimum),
+      asks,
+    ),
+    conditional: offers.filter(offer => 0 < offer.request.minimum <= offer.request.shares),
   }
 }
 
 // `at` is the position of `ask` among those that the rounds were made for.
 fn tally_at(first: Round, second: Round, at: Int, ask: Price, room: Shares) -> Tally {
-  favored = count_at(first.conditional, ask, first.supply[at], room)
+  favored = count_at(first.conditional, ask, first.supply[at], first.stranded[at], room)
   left = room - favored.sold
-  others = count_at(second.conditional, ask, second.supply[at], left)
+  others = count_at(second.conditional, ask, second.supply[at], second.stranded[at], left)
   Tally { bought: favored.sold + others.sold, standing: others.standing, left }
 }
 
 // Counts what a round buys at this price, where `supply` are on offer.
-fn count_at(conditional: [Offer], price: Price, supply: Shares, room: Shares) -> Count {
-  claim result.sold == sold_at(conditional, price, supply, room)
-  claim result.standing == standing_at(conditional, price, supply, room)
+fn count_at(
+  conditional: [Offer],
+  price: Price,
+  supply: Shares,
+  stranded: Shares,
+  room: Shares,
+) -> Count {
+  claim result.sold == sold_at(conditional, price, supply, stranded, room)
+  claim result.standing == standing_at(conditional, price, supply, stranded, room)
 
-  if supply <= room { return Count { standing: supply, sold: supply } }
+  if supply <= room {
+    return Count { standing: supply - stranded, sold: supply - stranded }
+  }
 
   open = conditional.filter(offer => offer.is_open(price)).map(offer => offer.request)
-  count_sold(open, supply, room)
+  count_sold(open, supply, stranded, room)
 }
 
 // The shares on offer change by `shares` at every price above `above`, which is in cents.

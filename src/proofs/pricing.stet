@@ -14,18 +14,24 @@ spec fn withdrawn_at(conditional: [Offer], price: Price, supply: Int, room: Int)
   open_at(conditional, price).filter(request => falls_short(request, supply, room))
 }
 
-spec fn sold_at(conditional: [Offer], price: Price, supply: Int, room: Int) -> Int {
+spec fn sold_at(conditional: [Offer], price: Price, supply: Int, stranded: Int, room: Int) -> Int {
   opaque
 
-  if supply <= room { return supply }
-  bought_after_draw(withdrawn_at(conditional, price, supply, room), supply, room)
+  if supply <= room { return supply - stranded }
+  bought_after_draw(withdrawn_at(conditional, price, supply, room), supply - stranded, room)
 }
 
-spec fn standing_at(conditional: [Offer], price: Price, supply: Int, room: Int) -> Int {
+spec fn standing_at(
+  conditional: [Offer],
+  price: Price,
+  supply: Int,
+  stranded: Int,
+  room: Int,
+) -> Int {
   opaque
 
-  if supply <= room { return supply }
-  supply - withdrawn_at(conditional, price, supply, room).sum(request => request.shares)
+  if supply <= room { return supply - stranded }
+  supply - stranded - withdrawn_at(conditional, price, supply, room).sum(request => request.shares)
 }
 
 // An offer with no minimum never falls short, so it only counts through the supply.
