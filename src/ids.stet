@@ -1,4 +1,4 @@
-// Tells when two ids would look the same to whoever checks the register or the forms.
+// Compares ids as whoever checks the register or the forms would.
 import unicode
 
 // Returns what a reader sees of an id. Hidden characters are dropped, each run of white space is
@@ -14,4 +14,21 @@ pub fn appearance(id: Str) -> Text {
 
 fn is_hidden(char: Char) -> Bool {
   unicode.is_default_ignorable(char) or (unicode.category(char) is :control and not char.is_space())
+}
+
+// Returns a key that sorts ids as text, except that each run of digits goes by its value, so that
+// f9 comes before f10. Ids that differ only in leading zeros have the same key.
+pub fn numbering(id: Str) -> List<Int> {
+  var key = List<Int>()
+  for run in id.bytes.chunks_by(byte => byte.is_digit()) {
+    var significant = run
+    if run[0].is_digit() {
+      significant = run[run.skip(0, "0")..]
+      key.extend([Int('0'), significant.size])  // A number with fewer digits is smaller.
+    }
+
+    for byte in significant { key.push(byte) }
+  }
+
+  key
 }
