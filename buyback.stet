@@ -20,6 +20,7 @@ import ./src/pricing {
 }
 import ./src/priority as priorities { Priority, find_priority, qualifies }
 import ./src/proration { carries_fractions, is_within_one, share_of }
+import ./src/tender as tenders { Tender }
 
 // A caller needs these too.
 pub type Book = books.Book
@@ -75,29 +76,37 @@ pub fn Settlement.spent(self) -> Money { @lines.sum(line => line.paid) }
 // Decides what the company buys from each form. README.md gives the procedure, and
 // `listing_is_ignored` in src/proofs/order.stet shows that the book's order makes no difference.
 pub fn settle(book: Book, terms: Terms) -> Settlement {
+  claim result == settle_tender(Tender.of(book), terms)
+
+  settle_tender(Tender.of(book), terms)
+}
+
+fn settle_tender(tender: Tender, terms: Terms) -> Settlement {
   // Every form is answered once, in the book's order.
-  claim result.lines.size == book.forms.size
-  claim every i, line in result.lines { line.position == i and line.form == book.forms[i] }
+  claim result.lines.size == tender.forms().size
+  claim every i, line in result.lines { line.position == i and line.form == tender.forms()[i] }
   claim every line in result.lines { keeps_promises(line, result.price) }
   claim result.lines.sum(line => line.paid.units) <= terms.budget.units
   claim every line in result.lines {
     explains_sale(line)
-      and if is_above_range(line.form, book.range) {
+      and if is_above_range(line.form, tender.range) {
         line.outcome is :out_of_range
       } else {
         explains_exclusion(line, terms.budget, result.price)
       }
   }
 
-  claim if result.price is some(price) and book.range is some(range) { is_announced(price, range) }
+  claim if result.price is some(price) and tender.range is some(range) {
+    is_announced(price, range)
+  }
 
   // The price is a candidate. Settling at any other would buy fewer shares, or as many for more.
-  claim if result.price is some(price) { is_candidate(price, book.forms, book.range) }
+  claim if result.price is some(price) { is_candidate(price, tender.forms(), tender.range) }
   claim (result.price is none) == (shares_sold(result.lines) == 0)
-  claim every form in book.forms {
-    if form.entered_at(book.range) is some(ask) {
-      order = draw_order(entries_in_range(book), terms.seed)
-      other = buy_at(ask, order, terms.budget, find_priority(book, terms.small_below))
+  claim every form in tender.forms() {
+    if form.entered_at(tender.range) is some(ask) {
+      order = draw_order(entries_in_range(tender), terms.seed)
+      other = buy_at(ask, order, terms.budget, find_priority(tender, terms.small_below))
       is_no_worse(result, ask, shares_sold(other))
     }
   }
@@ -106,31 +115,31 @@ pub fn settle(book: Book, terms: Terms) -> Settlement {
   // these two.
   claim if result.price is some(price) {
     shares_sold(result.lines) == bought_at(
-      draw_order(entries_in_range(book), terms.seed).map(entry => entry.form),
+      draw_order(entries_in_range(tender), terms.seed).map(entry => entry.form),
       terms.budget,
-      find_priority(book, terms.small_below),
+      find_priority(tender, terms.small_below),
       price,
     )
   }
 
   claim is_best_price(
     result.price,
-    draw_order(entries_in_range(book), terms.seed).map(entry => entry.form),
-    book.range,
+    draw_order(entries_in_range(tender), terms.seed).map(entry => entry.form),
+    tender.range,
     terms.budget,
-    find_priority(book, terms.small_below),
+    find_priority(tender, terms.small_below),
   )
 
   // However a large holding is split, none of it has priority.
   claim every line in result.lines {
-    if line.has_priority { book.holding(line.form.holder) < terms.small_below }
+    if line.has_priority { tender.holding(line.form.holder) < terms.small_below }
   }
 
   claim every line in result.lines {
     line.has_priority
       == (result.price is some(price)
         and can_sell(line.form, terms.budget, price)
-        and qualifies(book, line.form.holder, terms.small_below, price))
+        and qualifies(tender, line.form.holder, terms.small_below, price))
   }
 
   claim serves_priority_first(result.lines)
@@ -138,7 +147,7 @@ pub fn settle(book: Book, terms: Terms) -> Settlement {
   // The withdrawals, the cut and the draw are those of steps 2 to 5, down to the last share.
   claim if result.price is some(price) {
     has_two_rounds(
-      arranged(result.lines, draw_order(entries_in_range(book), terms.seed)),
+      arranged(result.lines, draw_order(entries_in_range(tender), terms.seed)),
       capacity(terms.budget, price),
     )
   }
@@ -150,7 +159,7 @@ pub fn settle(book: Book, terms: Terms) -> Settlement {
   // However many forms a holder sends, rounding moves their total by less than one share.
   claim if result.price is some(price) {
     rounds_holders_once(
-      arranged(result.lines, draw_order(entries_in_range(book), terms.seed)),
+      arranged(result.lines, draw_order(entries_in_range(tender), terms.seed)),
       capacity(terms.budget, price),
     )
   }
@@ -164,9 +173,9 @@ pub fn settle(book: Book, terms: Terms) -> Settlement {
     }
   }
 
-  entries = draw_order(entries_in_range(book), terms.seed)
-  priority = find_priority(book, terms.small_below)
-  price = find_price(entries, book.range, terms.budget, priority)
+  entries = draw_order(entries_in_range(tender), terms.seed)
+  priority = find_priority(tender, terms.small_below)
+  price = find_price(entries, tender.range, terms.budget, priority)
   var lines = if price is some(found) {
     buy_at(found, entries, terms.budget, priority)
   } else {
@@ -176,13 +185,13 @@ pub fn settle(book: Book, terms: Terms) -> Settlement {
   prove answers(lines, entries)
 
   spec made = lines
-  lines.append(lines_out_of_range(book))
+  lines.append(lines_out_of_range(tender))
   spec aside = lines[made.size..]
   prove lines == made + aside
   lines.sort_by_int(line => line.position)
-  proof every_form_is_answered(book, entries, made, aside, lines)
+  proof every_form_is_answered(tender, entries, made, aside, lines)
   proof totals_ignore_aside(made, aside, lines)
-  proof only_candidates_count(book, entries)
+  proof only_candidates_count(tender, entries)
   proof if price is some(found) {
     rounds_are_arranged(
       made,
@@ -220,22 +229,28 @@ pub data Candidate {
 // `report_matches_settlement` in src/proofs/report.stet shows that the chosen row is what `settle`
 // buys.
 pub fn report(book: Book, terms: Terms) -> List<Candidate> {
+  claim result == report_on(Tender.of(book), terms)
+
+  report_on(Tender.of(book), terms)
+}
+
+fn report_on(tender: Tender, terms: Terms) -> List<Candidate> {
   claim result.strictly_sorted((a, b) => a.price < b.price)
-  claim every row in result { is_candidate(row.price, book.forms, book.range) }
-  claim every form in book.forms {
-    if form.entered_at(book.range) is some(price) { result.any(row => row.price == price) }
+  claim every row in result { is_candidate(row.price, tender.forms(), tender.range) }
+  claim every form in tender.forms() {
+    if form.entered_at(tender.range) is some(price) { result.any(row => row.price == price) }
   }
 
-  claim every row in result { row.offered == offered_at(book.forms, row.price) }
+  claim every row in result { row.offered == offered_at(tender.forms(), row.price) }
   claim every row in result { row.is_chosen == is_best_row(row, result) }
 
   // Each row is what settling at its price would really come to.
   claim every row in result {
-    order = draw_order(entries_in_range(book), terms.seed)
-    describes(row, buy_at(row.price, order, terms.budget, find_priority(book, terms.small_below)))
+    order = draw_order(entries_in_range(tender), terms.seed)
+    describes(row, buy_at(row.price, order, terms.budget, find_priority(tender, terms.small_below)))
   } by {
-    order = draw_order(entries_in_range(book), terms.seed)
-    favored = find_priority(book, terms.small_below)
+    order = draw_order(entries_in_range(tender), terms.seed)
+    favored = find_priority(tender, terms.small_below)
     row_is_true(row, buy_at(row.price, order, terms.budget, favored), order, terms.budget, favored)
   }
 
@@ -243,24 +258,24 @@ pub fn report(book: Book, terms: Terms) -> List<Candidate> {
   claim every row in result {
     is_counted(
       row,
-      draw_order(entries_in_range(book), terms.seed).map(entry => entry.form),
+      draw_order(entries_in_range(tender), terms.seed).map(entry => entry.form),
       terms.budget,
-      find_priority(book, terms.small_below),
+      find_priority(tender, terms.small_below),
     )
   }
 
-  entries = draw_order(entries_in_range(book), terms.seed)
-  prices = candidates(entries, book.range)
+  entries = draw_order(entries_in_range(tender), terms.seed)
+  prices = candidates(entries, tender.range)
   offered = offered_at_each(entries, prices)
-  priority = find_priority(book, terms.small_below)
+  priority = find_priority(tender, terms.small_below)
   tallies = tally_each(entries, prices, terms.budget, priority)
   best = tallies.find_max_by(tally => tally.bought)
 
-  proof only_candidates_count(book, entries)
+  proof only_candidates_count(tender, entries)
   prove every price in prices {
-    offered_at(entries.map(entry => entry.form), price) == offered_at(book.forms, price)
+    offered_at(entries.map(entry => entry.form), price) == offered_at(tender.forms(), price)
   } by {
-    aside_offers_nothing(book, entries.map(entry => entry.form), price)
+    aside_offers_nothing(tender, entries.map(entry => entry.form), price)
   }
 
   rows = List.filled_by(prices.size, at => Candidate {
@@ -288,25 +303,27 @@ fn proration_factor(standing: Shares, room: Shares) -> Percent? {
 }
 
 // The other forms are set aside before the draw, so they can't change its order.
-fn entries_in_range(book: Book) -> List<Entry> {
-  claim result == numbered(book.forms).filter(entry => entry.form.is_in_range(book.range))
-  claim result.map(entry => entry.form) == forms_in_range(book)
-  claim every entry in result { book.forms.get(entry.position) == entry.form }
+fn entries_in_range(tender: Tender) -> List<Entry> {
+  claim result == numbered(tender.forms()).filter(entry => entry.form.is_in_range(tender.range))
+  claim result.map(entry => entry.form) == entered_forms(tender)
+  claim every entry in result { tender.forms().get(entry.position) == entry.form }
 
-  var entries = numbered(book.forms)
-  proof kept_entries_have_kept_forms(entries, book.forms, book.range)
-  entries.retain(entry => entry.form.is_in_range(book.range))
+  var entries = numbered(tender.forms())
+  proof kept_entries_have_kept_forms(entries, tender.forms(), tender.range)
+  entries.retain(entry => entry.form.is_in_range(tender.range))
   entries
 }
 
-fn lines_out_of_range(book: Book) -> List<Line> {
+fn lines_out_of_range(tender: Tender) -> List<Line> {
   claim result.map(entry_of)
-    == numbered(book.forms).filter(entry => not entry.form.is_in_range(book.range))
-  claim every line in result { is_set_aside(line) and is_above_range(line.form, book.range) }
+    == numbered(tender.forms()).filter(entry => not entry.form.is_in_range(tender.range))
+  claim every line in result {
+    is_set_aside(line) and is_above_range(line.form, tender.range)
+  }
 
   var lines = List<Line>()
-  for position, form in book.forms {
-    if not form.is_in_range(book.range) {
+  for position, form in tender.forms() {
+    if not form.is_in_range(tender.range) {
       lines.push(returned_line(Entry { position, form }, :out_of_range))
     }
   }

@@ -1,13 +1,14 @@
 // Decides which holders are bought from first.
 part proofs/priority
 
-import ./book { Book, Form, Price, Shares, accepts, shares_offered }
+import ./book { Form, Price, Shares, accepts, shares_offered }
+import ./tender as tenders { Tender }
 
 // Only the register says whether a holding is small, so the sizes of the forms make no difference.
-pub spec fn qualifies(book: Book, holder: Str, small_below: Int, price: Price) -> Bool {
-  0 < book.holding(holder) < small_below
-    and shares_offered(book.forms.filter(form => accepts(form, price)), holder)
-      == book.holding(holder)
+pub spec fn qualifies(tender: Tender, holder: Str, small_below: Int, price: Price) -> Bool {
+  0 < tender.holding(holder) < small_below
+    and shares_offered(tender.forms().filter(form => accepts(form, price)), holder)
+      == tender.holding(holder)
 }
 
 // Those who can have priority, each with the lowest price at which they do.
@@ -22,18 +23,18 @@ data Offered { shares: Int, highest_ask: Price }
 
 // Those who hold fewer than `small_below` shares and offer them all have priority from their
 // highest ask.
-pub fn find_priority(book: Book, small_below: Shares) -> Priority {
+pub fn find_priority(tender: Tender, small_below: Shares) -> Priority {
   claim every holder: Text {
     every price: Price {
-      result.covers(holder, price) == qualifies(book, holder, small_below, price)
+      result.covers(holder, price) == qualifies(tender, holder, small_below, price)
     }
   }
 
   var offered = Map<Text, Offered>()
-  for at, form in book.forms {
+  for at, form in tender.forms() {
     invariant every holder: Text {
-      if book.holding(holder) < small_below {
-        adds_up(offered.get(holder), book.forms[..at], holder)
+      if tender.holding(holder) < small_below {
+        adds_up(offered.get(holder), tender.forms()[..at], holder)
       }
     }
 
@@ -45,7 +46,7 @@ pub fn find_priority(book: Book, small_below: Shares) -> Priority {
 
   var prices = Map<Text, Price>()
   for holder, all in offered {
-    if all.shares < small_below and all.shares == book.holding(holder) {
+    if all.shares < small_below and all.shares == tender.holding(holder) {
       prices[holder] = all.highest_ask
     }
   }
@@ -54,7 +55,7 @@ pub fn find_priority(book: Book, small_below: Shares) -> Priority {
     prices.get(holder)
       == if offered.get(holder) is some(all)
           and all.shares < small_below
-          and all.shares == book.holding(holder) {
+          and all.shares == tender.holding(holder) {
             all.highest_ask
           } else {
             none
@@ -63,10 +64,10 @@ pub fn find_priority(book: Book, small_below: Shares) -> Priority {
 
   prove every holder: Text {
     every price: Price {
-      Priority { prices }.covers(holder, price) == qualifies(book, holder, small_below, price)
+      Priority { prices }.covers(holder, price) == qualifies(tender, holder, small_below, price)
     }
   } by {
-    is_all_offered(book.forms, holder, price)
+    is_all_offered(tender.forms(), holder, price)
   }
 
   Priority { prices }

@@ -209,29 +209,29 @@ spec fn is_set_aside(line: Line) -> Bool {
 
 // The lines that were made and those that were set aside sort back into the book's order.
 proof fn every_form_is_answered(
-  book: Book,
+  tender: Tender,
   entries: [Entry],
   made: [Line],
   aside: [Line],
   sorted: [Line],
 ) {
-  spec all = numbered(book.forms)
+  spec all = numbered(tender.forms())
 
-  require is_permutation(entries, all.filter(entry => entry.form.is_in_range(book.range)))
+  require is_permutation(entries, all.filter(entry => entry.form.is_in_range(tender.range)))
   require answers(made, entries)
-  require aside.map(entry_of) == all.filter(entry => not entry.form.is_in_range(book.range))
+  require aside.map(entry_of) == all.filter(entry => not entry.form.is_in_range(tender.range))
   require is_permutation(sorted, made + aside), sorted.sorted((a, b) => a.position < b.position)
 
-  claim sorted.size == book.forms.size
-  claim every i, line in sorted { line.position == i and line.form == book.forms[i] }
+  claim sorted.size == tender.forms().size
+  claim every i, line in sorted { line.position == i and line.form == tender.forms()[i] }
   claim every line in made {
-    sorted.get(line.position) == line and not is_above_range(line.form, book.range)
+    sorted.get(line.position) == line and not is_above_range(line.form, tender.range)
   }
 
   claim every entry in entries { 0 <= entry.position < sorted.size }
   claim arranged(sorted, entries).map(line => line.form) == entries.map(entry => entry.form)
 
-  both_parts_answer(all, entry => entry.form.is_in_range(book.range), made, aside)
+  both_parts_answer(all, entry => entry.form.is_in_range(tender.range), made, aside)
   permutation_map(sorted, made + aside, entry_of)
   sorting_restores_order(sorted, all)
 }
@@ -254,17 +254,17 @@ proof fn priority_ignores_aside(made: [Line], aside: [Line], sorted: [Line], roo
 }
 
 // The forms that are set aside aren't entered at any price.
-proof fn only_candidates_count(book: Book, entries: [Entry]) {
+proof fn only_candidates_count(tender: Tender, entries: [Entry]) {
   spec forms = entries.map(entry => entry.form)
 
-  require is_permutation(forms, forms_in_range(book))
+  require is_permutation(forms, entered_forms(tender))
 
-  claim every form in book.forms {
-    if form.entered_at(book.range) is not none { forms.has(form) }
+  claim every form in tender.forms() {
+    if form.entered_at(tender.range) is not none { forms.has(form) }
   }
 
   claim every price: Price {
-    is_candidate(price, forms, book.range) == is_candidate(price, book.forms, book.range)
+    is_candidate(price, forms, tender.range) == is_candidate(price, tender.forms(), tender.range)
   }
 }
 

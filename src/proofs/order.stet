@@ -39,9 +39,29 @@ pub proof fn out_of_range_is_ignored(a: Book, b: Book, terms: Terms) {
     }
   }
 
-  // The books have one price and one order of the draw, and in that order their lines match.
-  x = settle(a, terms)
-  y = settle(b, terms)
+  has_one_settlement(Tender.of(a), Tender.of(b), terms)
+}
+
+// The same as `is_same_tender`, for the forms as they count.
+spec fn counts_alike(a: Tender, b: Tender) -> Bool {
+  a.range == b.range
+    and is_permutation(entered_forms(a), entered_forms(b))
+    and every holder: Text { a.holding(holder) == b.holding(holder) }
+}
+
+proof fn has_one_settlement(a: Tender, b: Tender, terms: Terms) {
+  require counts_alike(a, b)
+  require settle_tender(a, terms) returns _, settle_tender(b, terms) returns _
+  claim settle_tender(a, terms).price == settle_tender(b, terms).price
+  claim every line in settle_tender(a, terms).lines {
+    every other in settle_tender(b, terms).lines {
+      if line.form == other.form { is_same_answer(line, other) }
+    }
+  }
+
+  // The tenders have one price and one order of the draw, and in that order their lines match.
+  x = settle_tender(a, terms)
+  y = settle_tender(b, terms)
   a_order = draw_order(entries_in_range(a), terms.seed)
   b_order = draw_order(entries_in_range(b), terms.seed)
   has_one_draw_order(a, b, terms.seed)
@@ -84,8 +104,8 @@ spec fn agree_in_range(a: Priority, b: Priority, range: PriceRange?) -> Bool {
   }
 }
 
-proof fn has_one_priority_table(a: Book, b: Book, small_below: Shares) {
-  require is_same_tender(a, b)
+proof fn has_one_priority_table(a: Tender, b: Tender, small_below: Shares) {
+  require counts_alike(a, b)
   require find_priority(a, small_below) returns _, find_priority(b, small_below) returns _
   claim agree_in_range(find_priority(a, small_below), find_priority(b, small_below), a.range)
 
@@ -100,35 +120,35 @@ proof fn has_one_priority_table(a: Book, b: Book, small_below: Shares) {
   }
 }
 
-proof fn has_one_draw_order(a: Book, b: Book, seed: Int) {
-  require is_same_tender(a, b)
+proof fn has_one_draw_order(a: Tender, b: Tender, seed: Int) {
+  require counts_alike(a, b)
   claim draw_order(entries_in_range(a), seed).map(entry => entry.form)
     == draw_order(entries_in_range(b), seed).map(entry => entry.form)
 
-  prove forms_in_range(a).all_distinct(form => form.id)
+  prove entered_forms(a).all_distinct(form => form.id)
 
   draw_ignores_listing(entries_in_range(a), entries_in_range(b), seed)
 }
 
 // The order of the draw leads to each line that's in range, and to no other.
-proof fn order_covers_range(book: Book, order: [Entry], lines: [Line]) {
+proof fn order_covers_range(tender: Tender, order: [Entry], lines: [Line]) {
   require is_permutation(
     order,
-    numbered(book.forms).filter(entry => entry.form.is_in_range(book.range)),
+    numbered(tender.forms()).filter(entry => entry.form.is_in_range(tender.range)),
   )
-  require lines.size == book.forms.size
-  require every i, line in lines { line.position == i and line.form == book.forms[i] }
+  require lines.size == tender.forms().size
+  require every i, line in lines { line.position == i and line.form == tender.forms()[i] }
   claim every entry in order {
     0 <= entry.position < lines.size
       and lines[entry.position].form == entry.form
-      and not is_above_range(entry.form, book.range)
+      and not is_above_range(entry.form, tender.range)
   }
 
   claim every line in lines {
-    is_above_range(line.form, book.range) or order.has(entry_of(line))
+    is_above_range(line.form, tender.range) or order.has(entry_of(line))
   }
 
-  prove lines.map(entry_of) == numbered(book.forms)
+  prove lines.map(entry_of) == numbered(tender.forms())
 }
 
 pub spec fn is_same_answer(a: Line, b: Line) -> Bool { Line { ..a, position: b.position } == b }
@@ -162,14 +182,14 @@ proof fn has_same_requests(forms: [Form], budget: Budget, a: Priority, b: Priori
   claim bought_at(forms, budget, a, price) == bought_at(forms, budget, b, price)
 }
 
-proof fn has_one_priority(a: Book, b: Book, holder: Str, small_below: Int, price: Price) {
-  require is_same_tender(a, b), is_under_ceiling(price, a.range)
+proof fn has_one_priority(a: Tender, b: Tender, holder: Str, small_below: Int, price: Price) {
+  require counts_alike(a, b), is_under_ceiling(price, a.range)
   claim qualifies(a, holder, small_below, price) == qualifies(b, holder, small_below, price)
 
   // In either book, a form that's out of range wouldn't take this price.
-  only_range_accepts(a.forms, a.range, price)
-  only_range_accepts(b.forms, b.range, price)
-  permutation_filter(forms_in_range(a), forms_in_range(b), form => accepts(form, price))
+  only_range_accepts(a.forms(), a.range, price)
+  only_range_accepts(b.forms(), b.range, price)
+  permutation_filter(entered_forms(a), entered_forms(b), form => accepts(form, price))
 }
 
 proof fn only_range_accepts(forms: [Form], range: PriceRange?, price: Price) {

@@ -19,18 +19,7 @@ pub proof fn report_matches_settlement(book: Book, terms: Terms) {
     }
   }
 
-  settlement = settle(book, terms)
-  order = draw_order(entries_in_range(book), terms.seed)
-  only_candidates_count(book, order)
-  best_row_has_best_price(
-    report(book, terms),
-    settlement.price,
-    order.map(entry => entry.form),
-    book.range,
-    terms.budget,
-    find_priority(book, terms.small_below),
-  )
-  if settlement.price is some(price) { cost_is_counted(settlement.lines, price) }
+  chosen_row_is_settled(Tender.of(book), terms)
 }
 
 // Neither the order of a book nor its forms that are out of range make a difference to the report.
@@ -39,8 +28,47 @@ pub proof fn report_ignores_out_of_range(a: Book, b: Book, terms: Terms) {
   require report(a, terms) returns _, report(b, terms) returns _
   claim report(a, terms) == report(b, terms)
 
-  x = report(a, terms)
-  y = report(b, terms)
+  reports_agree(Tender.of(a), Tender.of(b), terms)
+}
+
+proof fn chosen_row_is_settled(tender: Tender, terms: Terms) {
+  require settle_tender(tender, terms) returns _, report_on(tender, terms) returns _
+  claim every row in report_on(tender, terms) {
+    row.is_chosen == (settle_tender(tender, terms).price == row.price)
+  }
+
+  claim if settle_tender(tender, terms).price is some(price) {
+    report_on(tender, terms).any(row => row.price == price)
+  }
+
+  claim every row in report_on(tender, terms) {
+    if row.is_chosen {
+      row.bought == shares_sold(settle_tender(tender, terms).lines)
+        and row.cost.units == settle_tender(tender, terms).lines.sum(line => line.paid.units)
+    }
+  }
+
+  settlement = settle_tender(tender, terms)
+  order = draw_order(entries_in_range(tender), terms.seed)
+  only_candidates_count(tender, order)
+  best_row_has_best_price(
+    report_on(tender, terms),
+    settlement.price,
+    order.map(entry => entry.form),
+    tender.range,
+    terms.budget,
+    find_priority(tender, terms.small_below),
+  )
+  if settlement.price is some(price) { cost_is_counted(settlement.lines, price) }
+}
+
+proof fn reports_agree(a: Tender, b: Tender, terms: Terms) {
+  require counts_alike(a, b)
+  require report_on(a, terms) returns _, report_on(b, terms) returns _
+  claim report_on(a, terms) == report_on(b, terms)
+
+  x = report_on(a, terms)
+  y = report_on(b, terms)
   a_order = draw_order(entries_in_range(a), terms.seed)
   has_one_draw_order(a, b, terms.seed)
   has_one_priority_table(a, b, terms.small_below)
@@ -134,9 +162,9 @@ proof fn has_one_row(
   has_same_requests(forms, budget, a, b, x.price)
 }
 
-proof fn aside_offers_nothing(book: Book, forms: [Form], price: Price) {
-  require is_permutation(forms, forms_in_range(book)), is_under_ceiling(price, book.range)
-  claim offered_at(forms, price) == offered_at(book.forms, price)
+proof fn aside_offers_nothing(tender: Tender, forms: [Form], price: Price) {
+  require is_permutation(forms, entered_forms(tender)), is_under_ceiling(price, tender.range)
+  claim offered_at(forms, price) == offered_at(tender.forms(), price)
 }
 
 proof fn cost_is_counted(lines: [Line], price: Price) {
