@@ -51,11 +51,12 @@ pub type Outcome =
   | drawn         // It was withdrawn, and the draw brought it back.
   | withdrawn     // Its proportional share fell below its minimum, and the draw didn't take it.
   | out_of_range  // It asked more than the highest announced price.
+  | void          // Trimming left it no shares.
 
 // What became of one form.
 pub data Line {
   position: Int,  // The form's position in the book.
-  form: Form,
+  form: Form,     // It's as it was written, before any trimming.
   outcome: Outcome,
   has_priority: Bool,
   // Its proportional share before any withdrawals, which its minimum had to meet.
@@ -63,6 +64,7 @@ pub data Line {
   sold: Shares,
   returned: Shares,
   paid: Money,
+  trimmed: Shares = 0,  // These count as never offered, so they aren't in `returned`.
 }
 
 pub data Settlement {
@@ -76,11 +78,31 @@ pub fn Settlement.spent(self) -> Money { @lines.sum(line => line.paid) }
 // Decides what the company buys from each form. README.md gives the procedure, and
 // `listing_is_ignored` in src/proofs/order.stet shows that the book's order makes no difference.
 pub fn settle(book: Book, terms: Terms) -> Settlement {
-  claim result == settle_tender(Tender.of(book), terms)
+  var settlement = settle_tender(Tender.of(book), terms)
+  if book.trims {
+    settlement.lines = lines_as_written(book.forms, settlement.lines)
+  }
 
-  settle_tender(Tender.of(book), terms)
+  settlement
 }
 
+// Returns a line for each form as it was written, given those of the forms that had shares left.
+fn lines_as_written(forms: [Form], counted: [Line]) -> List<Line> {
+  var lines = List<Line>(), next = 0
+  for position, form in forms {
+    if counted.get(next) is some(line) and line.form.id == form.id {
+      lines.push(Line { ..line, position, form, trimmed: form.shares - line.form.shares })
+      next += 1
+    } else {
+      line = returned_line(Entry { position, form }, :void)
+      lines.push(Line { ..line, returned: 0, trimmed: form.shares })
+    }
+  }
+
+  lines
+}
+
+// Settles the forms as they count, so each line here has its form's trimmed shares and position.
 fn settle_tender(tender: Tender, terms: Terms) -> Settlement {
   // Every form is answered once, in the book's order.
   claim result.lines.size == tender.forms().size

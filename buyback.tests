@@ -327,3 +327,54 @@ fn any_size(edit rng: random.Rng, most: Int) -> Int {
     else => rng.between(1, max(most >> rng.below(63), 1))
   }
 }
+
+// The forms are numbered from 1.
+fn trimming_book(holdings: [(Id, Shares)], forms: [Form]) -> Book {
+  var book = Book(trims: true)
+  for (holder, shares) in holdings { book.add_holding(holder, shares) }
+  for position, form in forms { book.add_form(Form { ..form, id: "{position + 1}" }) }
+  book
+}
+
+// Returns each form's outcome, and its shares sold, returned and trimmed.
+fn fates(book: Book, budget: Budget, seed: Int = 1) -> List<(Outcome, Shares, Shares, Shares)> {
+  settle(book, Terms { budget, seed }).lines
+    .map(line => { (line.outcome, line.sold, line.returned, line.trimmed) })
+}
+
+test "a trimmed form counts for the shares that it has left, and its line has it as written" {
+  forms = [offer("ann", 50, 11), offer("ann", 4000), offer("bob", 600)]
+  book = trimming_book([("ann", 400), ("bob", 600)], forms)
+  expect fates(book, 5000)
+    == [(:void, 0, 0, 50), (:accepted, 200, 200, 3600), (:accepted, 300, 300, 0)]
+  for position, line in settle(book, Terms { budget: 5000, seed: 1 }).lines {
+    expect line.position == position and line.form == book.forms[position]
+  }
+}
+
+test "trimming goes by the whole holding, even if some of it is added after the forms" {
+  var book = trimming_book([("ann", 100)], [offer("ann", 600)])
+  book.add_holding("ann", 400)
+  expect fates(book, 10_000) == [(:accepted, 500, 0, 100)]
+}
+
+test "a form that's trimmed below its minimum sells nothing, and one that's trimmed to it sells" {
+  forms = [offer("ann", 900, minimum: 400), offer("bob", 400)]
+  expect fates(trimming_book([("ann", 399), ("bob", 400)], forms), 100_000)
+    == [(:withdrawn, 0, 399, 501), (:accepted, 400, 0, 0)]
+  expect fates(trimming_book([("ann", 400), ("bob", 400)], forms), 100_000)
+    == [(:minimum_met, 400, 0, 500), (:accepted, 400, 0, 0)]
+}
+
+test "a void form neither delays its holder's priority nor has a place in the draw" {
+  forms = [offer("ann", 60), offer("ann", 10, 12), offer("bob", 500)]
+  expect priorities(trimming_book([("ann", 60), ("bob", 500)], forms)) == [true, false, false]
+
+  rivals = [
+    offer("ann", 600, minimum: 600),
+    offer("bob", 990, minimum: 990),
+    offer("cy", 100, 90_000),
+  ]
+  expect sales(trimming_book([("ann", 600), ("bob", 990), ("cy", 0)], rivals), 10_000, seed: 7)
+    == [(:drawn, 600), (:withdrawn, 0), (:void, 0)]
+}

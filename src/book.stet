@@ -61,15 +61,18 @@ pub table Refusal  | message: LogLine {
   more_than_held   | "the holder's forms offer more shares than they hold"
 }
 
+// A book that trims doesn't count what's offered, which could be more than fits in an Int.
 type Account { held: Shares = 0, offered: Shares = 0 }
 
 pub type Book {
   pub readonly range: PriceRange? = none,
-  pub readonly forms: List<Form> = [],
+  // Whether a holder may offer more than they hold, and have the excess taken off their forms.
+  pub readonly trims: Bool = false,
+  pub readonly forms: List<Form> = [],  // These are always as they were written.
   accounts: Map<Text, Account> = Map(),
   holder_looks: Set<Text> = Set(),  // These two have the `appearance` of each id.
   form_looks: Set<Text> = Set(),
-  total_held: Shares = 0,  // Since this fits in an Int, so does any total of the forms' shares.
+  total_held: Shares = 0,  // Since this fits in an Int, so does any total of the shares that count.
 }
   claim every form in @forms { max(form.minimum, 1) <= form.shares }
   claim every form in @forms { form.ask is not none or @range is not none }
@@ -84,10 +87,12 @@ pub type Book {
     @holder_looks.has(look) == @accounts.keys().any(holder => appearance(holder) == look)
   }
   claim @total_held == @accounts.values().sum(account => account.held)
-  // Nobody offers more than they hold, however many forms they use.
+  // Unless the book trims, nobody offers more than they hold, however many forms they use.
   claim every holder: Text {
-    shares_offered(@forms, holder) == account_of(@accounts, holder).offered
-      and shares_offered(@forms, holder) <= account_of(@accounts, holder).held
+    if not @trims {
+      shares_offered(@forms, holder) == account_of(@accounts, holder).offered
+        and shares_offered(@forms, holder) <= account_of(@accounts, holder).held
+    }
   }
 
 pub spec fn shares_offered(forms: [Form], holder: Str) -> Int {
@@ -98,7 +103,9 @@ pub spec fn shares_offered(forms: [Form], holder: Str) -> Int {
 pub spec fn fits(form: Form, book: Book) -> Bool {
   max(form.minimum, 1) <= form.shares
     and (form.ask is not none or book.range is not none)
-    and shares_offered(book.forms, form.holder) + form.shares <= book.holding(form.holder)
+    and book.accounts.has(form.holder)
+    and (book.trims
+      or shares_offered(book.forms, form.holder) + form.shares <= book.holding(form.holder))
     and every other in book.forms { appearance(other.id) != appearance(form.id) }
 }
 
@@ -111,19 +118,19 @@ fn account_of(accounts: Map<Text, Account>, holder: Str) -> Account {
   accounts.get(holder) else Account {}
 }
 
-pub fn Book.new() -> Book {
+pub fn Book.new(trims: Bool = false) -> Book {
   claim result.forms.is_empty() and every holder: Text { result.holding(holder) == 0 }
-  claim result.range is none
+  claim result.range is none and result.trims == trims
 
-  Book {}
+  Book { trims }
 }
 
 // The range isn't optional here, so one that `PriceRange.of` refused can't pass for no range.
-pub fn Book.with_range(range: PriceRange) -> Book {
+pub fn Book.with_range(range: PriceRange, trims: Bool = false) -> Book {
   claim result.forms.is_empty() and every holder: Text { result.holding(holder) == 0 }
-  claim result.range == range
+  claim result.range == range and result.trims == trims
 
-  Book { range }
+  Book { range, trims }
 }
 
 // Returns all the shares that the register lists for this holder.
@@ -133,7 +140,7 @@ pub fn Book.holding(self, holder: Str) -> Shares { account_of(@accounts, holder)
 // an earlier one is refused, since it could be part of that holding or belong to someone else.
 pub fn Book.add_holding(edit self, holder: Id, shares: Shares) fails Refusal {
   claim fails == (old @total_held + shares > Int.max_value() or has_lookalike(old self, holder))
-  claim @forms == old @forms and @range == old @range
+  claim @forms == old @forms and @range == old @range and @trims == old @trims
   claim if succeeds { @holding(holder) == (old self).holding(holder) + shares }
   claim every other: Text {
     other == holder or @holding(other) == (old self).holding(other)
@@ -154,7 +161,7 @@ pub fn Book.add_form(edit self, take form: Form) fails Refusal {
   claim succeeds == fits(old form, old self)
   claim if succeeds { @forms == old @forms + [old form] } else { identical(self, old self) }
   claim every holder: Text { @holding(holder) == (old self).holding(holder) }
-  claim @range == old @range
+  claim @range == old @range and @trims == old @trims
 
   if form.shares == 0 { fail Refusal.no_shares }
   if form.minimum > form.shares { fail Refusal.minimum_too_big }
@@ -162,9 +169,11 @@ pub fn Book.add_form(edit self, take form: Form) fails Refusal {
   look = appearance(form.id)
   if @form_looks.has(look) { fail Refusal.repeated_form }
   edit account = @accounts.get(form.holder) else fail Refusal.unknown_holder
-  if form.shares > account.held - account.offered { fail Refusal.more_than_held }
+  if not @trims {
+    if form.shares > account.held - account.offered { fail Refusal.more_than_held }
+    account.offered += form.shares
+  }
 
-  account.offered += form.shares
   @form_looks.add(look)
   @forms.push(form)
 }

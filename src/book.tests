@@ -123,3 +123,16 @@ test "an id may have hidden characters, if it's always written the same way" {
   book.add_form(Form { id: holder, holder, shares: 130, ask: 10 })
   expect book.holding(holder) == 130
 }
+
+test "a book that trims takes forms for more than the holding, and refuses every other bad one" {
+  var book = Book(trims: true)
+  book.add_holding("ann", 0)
+  forms = [anns_form("a", Int.max_value()), anns_form("b", Int.max_value())]
+  for form in forms { book.add_form(form) }
+  expect book.add_form(anns_form("a", 10)) fails :repeated_form
+  expect book.add_form(anns_form("c", 0)) fails :no_shares
+  expect book.add_form(Form { ..anns_form("c", 10), minimum: 11 }) fails :minimum_too_big
+  expect book.add_form(Form { ..anns_form("c", 10), ask: none }) fails :needs_range
+  expect book.add_form(Form { ..anns_form("c", 10), holder: "bob" }) fails :unknown_holder
+  expect book.forms == forms
+}

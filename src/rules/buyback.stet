@@ -51,14 +51,14 @@ pub spec fn is_stranded(line: Line) -> Bool { line.form.shares < line.form.minim
 
 // Whether the form went on past step 1, to be cut or withdrawn.
 pub spec fn takes_part(line: Line) -> Bool {
-  line.outcome is not :above_price | :unaffordable | :out_of_range
+  line.outcome is not :above_price | :unaffordable | :out_of_range | :void
 }
 
 // Whether the outcome is true of the form's minimum, its proportional share and what it sold.
 pub spec fn explains_sale(line: Line) -> Bool {
   minimum = line.form.minimum
   match line.outcome {
-    :above_price | :unaffordable | :out_of_range => line.pro_rata == 0 and line.sold == 0
+    :above_price | :unaffordable | :out_of_range | :void => line.pro_rata == 0 and line.sold == 0
     :accepted => minimum == 0 and line.pro_rata <= line.sold
     :minimum_met => 0 < minimum <= line.pro_rata <= line.sold
     :drawn => line.pro_rata < minimum <= line.sold
@@ -84,7 +84,7 @@ pub spec fn explains_exclusion(line: Line, budget: Budget, price: Price?) -> Boo
   each = price else return line.outcome is :unaffordable
   takes_part(line) == is_on_offer(line.form, budget.units, each.units)
     and (line.outcome is :above_price) == not accepts(line.form, each)
-    and line.outcome is not :out_of_range
+    and line.outcome is not :out_of_range | :void
 }
 
 // The lines of a settlement, taken in the order of these entries.
@@ -114,7 +114,7 @@ internal spec fn award_of(line: Line) -> Award {
   status: Status = match line.outcome {
     :accepted | :minimum_met => :standing
     :drawn => :drawn
-    :withdrawn | :above_price | :unaffordable | :out_of_range => :withdrawn
+    :withdrawn | :above_price | :unaffordable | :out_of_range | :void => :withdrawn
   }
 
   Award { status, pro_rata: line.pro_rata, sold: line.sold }
