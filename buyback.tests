@@ -378,3 +378,27 @@ test "a void form neither delays its holder's priority nor has a place in the dr
   expect sales(trimming_book([("ann", 600), ("bob", 990), ("cy", 0)], rivals), 10_000, seed: 7)
     == [(:drawn, 600), (:withdrawn, 0), (:void, 0)]
 }
+
+test "forms of any size are trimmed and settled without overflow" {
+  var rng = random.new(3)
+  for seed in 0..3000 {
+    holdings: List<(Id, Shares)> =
+      List.filled_by(3, holder => { ("{holder}", any_size(edit rng, Int.max_value() / 3)) })
+
+    forms = List.filled_by(6, _ => {
+      shares = any_size(edit rng, Int.max_value())
+      minimum = if rng.chance(0.5) { any_size(edit rng, shares) } else { 0 }
+      offer("{rng.below(3)}", shares, Money.units(any_size(edit rng, 3)), minimum)
+    })
+
+    book = trimming_book(holdings, forms)
+    terms = Terms { budget: Money.units(any_size(edit rng, Int.max_value())), seed }
+    settlement = settle(book, terms)
+    expect_report_of(settlement, report(book, terms))
+    for (holder, held) in holdings {
+      own = settlement.lines.filter(line => line.form.holder == holder)
+      kept = own.sum(line => line.sold + line.returned)
+      expect kept == held or (kept < held and own.all(line => line.trimmed == 0))
+    }
+  }
+}

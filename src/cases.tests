@@ -13,6 +13,7 @@ pub data Case {
   small_below: Int,
   seed: Int,
   range: Announced? = none,
+  trims: Bool = false,
 }
 
 pub fn random_case(seed: Int, holders: Int = 6, bids_below: Int = 10) -> Case {
@@ -48,6 +49,13 @@ pub fn ranged_case(seed: Int, holders: Int = 8, bids_below: Int = 16) -> Case {
   case
 }
 
+// The same buyback with trimming, where about half the holders hold less than they did.
+pub fn Case.overoffered(self) -> Case {
+  var rng = random.new(@seed)
+  holdings = @holdings.map(held => if rng.chance(0.5) { rng.between(0, held) } else { held })
+  Case { ..self, holdings, trims: true }
+}
+
 // Ids sort the same as text and as numbers.
 pub fn id_of(number: Int) -> Id { number.zero_pad(5) }
 
@@ -66,10 +74,10 @@ pub fn Case.terms(self) -> Terms {
 }
 
 pub fn Case.empty_book(self) -> Book {
-  range = @range else return Book()
+  range = @range else return Book(trims: @trims)
   prices =
     PriceRange.of(Money.units(range.lowest), Money.units(range.highest), Money.units(range.step))
-  Book.with_range(prices else panic("a case's range is valid"))
+  Book.with_range(prices else panic("a case's range is valid"), trims: @trims)
 }
 
 pub fn Case.book(self) -> Book {

@@ -4,9 +4,32 @@ import random
 import ../buyback { Candidate, Outcome, Settlement }
 import ./cases { Bid, Case, large_case, random_case, ranged_case }
 
-data Answer { outcome: Outcome, has_priority: Bool = false, pro_rata: Int = 0, sold: Int = 0 }
+data Answer {
+  outcome: Outcome,
+  has_priority: Bool = false,
+  pro_rata: Int = 0,
+  sold: Int = 0,
+  trimmed: Int = 0,
+}
+
+// Takes one share at a time off each holder's highest ask, and off the last of several. A form with
+// no shares left stays in the list, and is entered at no price.
+fn Case.trimmed(self) -> Case {
+  var bids = copy @bids
+  for holder, held in @holdings {
+    while bids.filter(bid => bid.holder == holder).sum(bid => bid.shares) > held {
+      own = bids.filter(bid => bid.holder == holder and bid.shares > 0)
+      last = own.max_by(bid => (bid.ask is not none, bid.ask else 0, bid.id))
+        else panic("there's an excess")
+      bids[last.id].shares -= 1
+    }
+  }
+
+  Case { ..self, bids }
+}
 
 fn Case.entered_at(self, bid: Bid) -> Int? {
+  if bid.shares == 0 { return none }
   range = @range else return bid.ask
   ask = bid.ask else return range.lowest
   for price in range.lowest..=range.highest by range.step {
@@ -79,7 +102,7 @@ fn serve(bids: [Bid], room: Int, has_priority: Bool, edit answers: List<Answer>)
 
   var left = room - standing.sum(bid => answers[bid.id].sold), winners = List<Bid>()
   for bid in bids {
-    if answers[bid.id].outcome == :withdrawn and bid.minimum <= left {
+    if answers[bid.id].outcome == :withdrawn and bid.minimum <= left and bid.minimum <= bid.shares {
       winners.push(bid)
       left -= bid.minimum
     }
@@ -100,6 +123,17 @@ fn Case.answers(self) -> List<Answer> {
 
   for bid in @bids {
     if @entered_at(bid) is none { answers[bid.id] = Answer { outcome: :out_of_range } }
+  }
+
+  answers
+}
+
+fn Case.trimmed_answers(self) -> List<Answer> {
+  case = @trimmed()
+  var answers = case.answers()
+  for bid in case.bids {
+    answers[bid.id].trimmed = @bids[bid.id].shares - bid.shares
+    if bid.shares == 0 { answers[bid.id].outcome = :void }
   }
 
   answers
@@ -162,6 +196,7 @@ fn answers_in(settlement: Settlement) -> List<Answer> {
     has_priority: line.has_priority,
     pro_rata: line.pro_rata,
     sold: line.sold,
+    trimmed: line.trimmed,
   })
 }
 
@@ -233,6 +268,32 @@ test "the report agrees with the model on larger books" (seed: Int) {
   for case in [large_case(seed), ranged_case(seed, holders: 50, bids_below: 100)] {
     expect rows_in(case.reported()) == case.rows()
   }
+}
+
+test "the settlement and the report agree with the model when forms are trimmed" {
+  var seen = Set<(Outcome, Bool)>(), stranded = 0
+  for seed in 0..2000 {
+    for case in [random_case(seed).overoffered(), ranged_case(seed).overoffered()] {
+      settlement = case.settled()
+      expect (seed, settlement.price.map(price => Int(price.units)))
+        == (seed, case.trimmed().price())
+      expect (seed, answers_in(settlement)) == (seed, case.trimmed_answers())
+      expect (seed, rows_in(case.reported())) == (seed, case.trimmed().rows())
+      for line in settlement.lines {
+        expect line.sold + line.returned + line.trimmed == line.form.shares
+        if line.trimmed > 0 { seen.add((line.outcome, line.has_priority)) }
+        if 0 < line.form.shares - line.trimmed < line.form.minimum { stranded += 1 }
+      }
+    }
+  }
+
+  expect seen.size == 12 and stranded > 500  // Trimmed forms reach the same eleven, and `void`.
+}
+
+test "agrees with the model when larger books are trimmed" (seed: Int) {
+  case = large_case(seed).overoffered()
+  expect answers_in(case.settled()) == case.trimmed_answers()
+  expect rows_in(case.reported()) == case.trimmed().rows()
 }
 
 test "listing the forms in another order changes nothing" (seed: Int) {

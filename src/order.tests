@@ -70,3 +70,38 @@ test "forms that are out of range change nothing for the others, or in the repor
     expect case.reported() == unsent.reported()
   }
 }
+
+test "shuffling the forms changes nothing when they're trimmed" (seed: Int, order: Int) {
+  for case in [random_case(seed), large_case(seed), ranged_case(seed)].map(
+    case => case.overoffered()
+  ) {
+    var shuffled = copy case, rng = random.new(order)
+    rng.shuffle(edit shuffled.bids)
+    expect by_id(shuffled.settled()) == by_id(case.settled())
+    expect shuffled.reported() == case.reported()
+  }
+}
+
+test "forms that are void or out of range change nothing for the others when they're trimmed" (
+  seed: Int,
+) {
+  case = ranged_case(seed).overoffered()
+  range = case.range else panic("the case has a range")
+  settlement = case.settled()
+  for kept in [
+    case.bids.filter(bid => settlement.lines[bid.id].outcome != :void),
+    case.bids.filter(bid => (bid.ask else range.lowest) <= range.highest),
+  ] {
+    unsent = Case { ..case, bids: kept }
+    others = Settlement { ..settlement, lines: kept.map(bid => settlement.lines[bid.id]) }
+    expect by_id(others) == by_id(unsent.settled())
+    expect case.reported() == unsent.reported()
+  }
+}
+
+test "trimming changes nothing if nobody offers too much" (seed: Int) {
+  for case in [random_case(seed), large_case(seed), ranged_case(seed)] {
+    trimming = Case { ..case, trims: true }
+    expect trimming.settled() == case.settled() and trimming.reported() == case.reported()
+  }
+}
