@@ -13,3 +13,8 @@ echo "bought 1,060 shares at 10.00 for 10600.00, leaving 0.00" | diff - err
 "$PROGRAM" "$example/register.csv" "$example/forms.csv" --budget 10600 --seed 1 --report > out 2> totals
 diff "$example/report.csv" out
 diff err totals
+
+# Nobody offers too much, so --trim only adds its column.
+"$PROGRAM" "$example/register.csv" "$example/forms.csv" --budget 10600 --seed 1 --trim > out 2> totals
+sed '1s/$/,trimmed/; 2,$s/$/,0/' "$example/result.csv" | diff - out
+diff err totals

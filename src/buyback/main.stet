@@ -1,4 +1,5 @@
 // buyback REGISTER FORMS --budget AMOUNT --seed N [--lowest AMOUNT --highest AMOUNT] [--report]
+//   [--trim]
 //
 // Prints a row for each form, or for each candidate price, on standard output, and the totals on
 // standard error.
@@ -22,6 +23,7 @@ data Options {
   highest: Price?,  // the highest announced price
   step: Price?,  // the gap between announced prices (0.01 by default)
   report: Bool,  // print a row for each candidate price, in place of the forms' rows
+  trim: Bool,  // take what a holder offers beyond their holding off their forms
 }
 
 Options is cli.Cli {
@@ -52,7 +54,12 @@ fn read_sheet(file: cli.File, parse: fn(Str) fails sheets.SheetError) {
 }
 
 fn read_book(options: Options, range: PriceRange?) -> Book {
-  var book = if range is some(announced) { Book.with_range(announced) } else { Book() }
+  var book = if range is some(announced) {
+    Book.with_range(announced, trims: options.trim)
+  } else {
+    Book(trims: options.trim)
+  }
+
   read_sheet(options.register, text => sheets.read_register(text, edit book))
   read_sheet(options.forms, text => sheets.read_forms(text, edit book))
   book
@@ -76,7 +83,7 @@ fn main() -> u8 {
   rows = if options.report {
     sheets.write_report(report(book, terms))
   } else {
-    sheets.write_settlement(settlement)
+    sheets.write_settlement(settlement, shows_trimmed: options.trim)
   }
 
   io.write_stdout(rows) catch e {

@@ -312,3 +312,113 @@ test "the report chooses no row if nothing is bought, and has none with no candi
     expect report_for("--budget 8 --seed 1 {nine_to_eleven}").is_empty()
   })
 }
+
+// Each holding is "holder,shares", and each offer is "holder,shares,ask,minimum".
+fn write_book(holdings: [Str], offers: [Str]) {
+  write_offers(offers)
+  write_file("register", "holder,shares\n{holdings.join("\n")}\n")
+}
+
+test "a form for more than is held is trimmed with --trim, and refused without it" with scenarios {
+  with_tool(() => {
+    write_book(["ann,500"], ["ann,600,10.00,"])
+    expect run_command("register forms --budget 10000 --seed 1 --trim") == CommandResult {
+      stdout: "{header.trim_end()},trimmed\n1,ann,false,,500,accepted,500,0,10.00,5000.00,100\n",
+      stderr: "bought 500 shares at 10.00 for 5000.00, leaving 5000.00\n",
+    }
+
+    expect run_command("register forms --budget 10000 --seed 1") == CommandResult {
+      exit_code: 1,
+      stderr: "buyback: forms: the holder's forms offer more shares than they hold, on line 2\n",
+    }
+  })
+}
+
+test "trimmed shares count in neither the cut nor the report" with scenarios {
+  with_tool(() => {
+    write_book(["ann,400", "bob,600"], ["ann,4000,10.00,", "bob,600,10.00,"])
+    expect report_for("--budget 5000 --seed 1 --trim") == ["10.00,1000,500,5000.00,50.0000,true"]
+    expect rows_for("--budget 5000 --seed 1 --trim") == [
+      "1,ann,false,,200,accepted,200,200,10.00,2000.00,3600",
+      "2,bob,false,,300,accepted,300,300,10.00,3000.00,0",
+    ]
+  })
+}
+
+test "a small holding has priority once it's trimmed" with scenarios {
+  with_tool(() => {
+    write_book(["ann,60", "bob,480"], ["ann,100,10.00,", "bob,480,10.00,"])
+    expect rows_for("--budget 3000 --seed 1 --trim") == [
+      "1,ann,true,,60,accepted,60,0,10.00,600.00,40",
+      "2,bob,false,,240,accepted,240,240,10.00,2400.00,0",
+    ]
+  })
+}
+
+test "the highest ask is trimmed first, and a void form isn't a candidate" with scenarios {
+  with_tool(() => {
+    write_book(["ann,500"], ["ann,300,10.50,", "ann,300,9.00,", "ann,200,11.00,"])
+    expect report_for("--budget 100000 --seed 1 --trim")
+      == ["9.00,300,300,2700.00,100.0000,false", "10.50,500,500,5250.00,100.0000,true"]
+    expect rows_for("--budget 100000 --seed 1 --trim") == [
+      "1,ann,false,,200,accepted,200,0,10.50,2100.00,100",
+      "2,ann,false,,300,accepted,300,0,10.50,3150.00,0",
+      "3,ann,false,,0,void,0,0,,0.00,200",
+    ]
+  })
+}
+
+test "a form that's out of range is trimmed too, and is void if nothing is left" with scenarios {
+  with_tool(() => {
+    write_book(
+      ["ann,100", "bob,300"],
+      ["ann,100,any,", "ann,50,12.00,", "bob,200,12.00,", "bob,200,9.10,"],
+    )
+    expect rows_for("--budget 100000 --seed 1 --trim {nine_to_eleven}") == [
+      "1,ann,false,,100,accepted,100,0,9.25,925.00,0",
+      "2,ann,false,,0,void,0,0,,0.00,50",
+      "3,bob,false,,0,out_of_range,0,100,,0.00,100",
+      "4,bob,false,,200,accepted,200,0,9.25,1850.00,0",
+    ]
+  })
+}
+
+test "a trimmed form keeps its minimum, even if it can no longer meet it" with scenarios {
+  with_tool(() => {
+    offers = ["ann,900,10.00,400", "bob,400,10.00,"]
+    write_book(["ann,600", "bob,400"], offers)
+    expect rows_for("--budget 8000 --seed 1 --trim") == [
+      "1,ann,false,400,480,minimum_met,480,120,10.00,4800.00,300",
+      "2,bob,false,,320,accepted,320,80,10.00,3200.00,0",
+    ]
+
+    write_book(["ann,300", "bob,400"], offers)
+    expect rows_for("--budget 8000 --seed 1 --trim") == [
+      "1,ann,false,400,300,withdrawn,0,300,,0.00,600",
+      "2,bob,false,,400,accepted,400,0,10.00,4000.00,0",
+    ]
+  })
+}
+
+test "a holder of no shares has a void form, but other bad input still stops the run"
+    with scenarios {
+  with_tool(() => {
+    options = "--budget 1000 --seed 1 --trim"
+    write_book(["ann,0"], ["ann,50,10.00,"])
+    expect rows_for(options) == ["1,ann,false,,0,void,0,0,,0.00,50"]
+    expect report_for(options).is_empty()
+    expect run_command("register forms {options}").stderr == "bought nothing, leaving 1000.00\n"
+
+    write_book(["bob,50"], ["ann,50,10.00,"])
+    expect run_command("register forms {options}") == CommandResult {
+      exit_code: 1,
+      stderr: "buyback: forms: the holder isn't in the register, on line 2\n",
+    }
+
+    write_file("forms", "form,holder,shares,ask,minimum\n1,bob,50,10,\n1,bob,50,10,\n")
+    expect run_command("register forms {options}") == CommandResult {
+      exit_code: 1,
+      stderr: "buyback: forms: an earlier form has the same id, on line 3\n",
+    }
+  })
+}

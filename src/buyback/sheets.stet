@@ -24,6 +24,7 @@ data ResultRow {
   returned: Shares,
   price: Price?,
   paid: Money,
+  trimmed: Shares?,  // It's none just if the column is left out.
 }
 
 ResultRow is csv.Csv
@@ -94,9 +95,11 @@ fn each_row<Row: csv.Csv + Owned>(text: Str, add: fn(csv.Reader) fails Refusal |
   }
 }
 
-pub fn write_settlement(settlement: Settlement) -> Text {
+pub fn write_settlement(settlement: Settlement, shows_trimmed: Bool = false) -> Text {
   var writer = csv.Writer.for_people(',', [:general, :general], line_ending: :lf)
-  writer.write_header<ResultRow>()
+  columns = csv.column_names<ResultRow>().filter(name => shows_trimmed or name != "trimmed")
+  writer.write_row(columns)
+  writer.use_header(columns)
   for line in settlement.lines {
     writer.write_record(ResultRow {
       form: line.form.id,
@@ -109,6 +112,7 @@ pub fn write_settlement(settlement: Settlement) -> Text {
       returned: line.returned,
       price: if line.sold > 0 { settlement.price } else { none },
       paid: line.paid,
+      trimmed: if shows_trimmed { line.trimmed } else { none },
     }) catch e {
       panic("every field of a result can be written: {e}")
     }
