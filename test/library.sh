@@ -35,6 +35,13 @@ fn main() {
   for row in report(book, Terms { budget: 900, seed: 1 }) {
     Console.print("{row.price} buys {row.bought} of {row.offered}")
   }
+
+  book = Book(trims: true)
+  book.add_holding("ann", 500)
+  book.add_form(Form { id: "1", holder: "ann", shares: 600, ask: 10 })
+  for line in settle(book, Terms { budget: 10_000, seed: 1 }).lines {
+    Console.print("{line.sold} of {line.form.shares} are sold, and {line.trimmed} trimmed")
+  }
 }
 END
 
@@ -47,4 +54,5 @@ ann sells 60 for 600.00: accepted
 bob sells 140 for 1400.00: minimum_met
 0.30 is no step from 9 to 11
 9.00 buys 100 of 400
+500 of 600 are sold, and 100 trimmed
 END
