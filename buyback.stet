@@ -6,12 +6,13 @@ part src/proofs/buyback
 part src/proofs/splitting
 part src/proofs/order
 part src/proofs/report
+part src/proofs/written
 
 import ./src/allocation {
   Award, Request, Status, allocate, allocation_is_counted, has_one_allocation, is_allocation,
   request_of, round_buys, round_stands, standing_sales, standing_shares,
 }
-import ./src/book as books { accepts }
+import ./src/book as books { accepts, shares_offered }
 import ./src/lottery { Entry, draw_ignores_listing, draw_order, keeps_holders_together, numbered }
 import ./src/price_range { is_announced }
 import ./src/pricing {
@@ -21,6 +22,9 @@ import ./src/pricing {
 import ./src/priority as priorities { Priority, find_priority, qualifies }
 import ./src/proration { carries_fractions, is_within_one, share_of }
 import ./src/tender as tenders { Tender }
+import ./src/trimming {
+  as_counted, counted_forms, no_excess_is_kept, outlasts, shares_ahead, shares_kept, total_kept,
+}
 
 // A caller needs these too.
 pub type Book = books.Book
@@ -78,18 +82,68 @@ pub fn Settlement.spent(self) -> Money { @lines.sum(line => line.paid) }
 // Decides what the company buys from each form. README.md gives the procedure, and
 // `listing_is_ignored` in src/proofs/order.stet shows that the book's order makes no difference.
 pub fn settle(book: Book, terms: Terms) -> Settlement {
-  var settlement = settle_tender(Tender.of(book), terms)
-  if book.trims {
-    settlement.lines = lines_as_written(book.forms, settlement.lines)
+  // Every form is answered once, in the book's order.
+  claim result.lines.size == book.forms.size
+  claim every i, line in result.lines { line.position == i and line.form == book.forms[i] }
+  claim every line in result.lines {
+    keeps_promises(line, result.price) and is_trimmed(line, book)
   }
 
+  claim result.lines.sum(line => line.paid.units) <= terms.budget.units
+
+  // A holder loses to trimming just what they offered beyond their holding, and sells no more than
+  // they hold.
+  claim every holder: Text {
+    shares_trimmed(result.lines, holder)
+      == max(0, shares_offered(book.forms, holder) - book.holding(holder))
+  }
+
+  claim every holder: Text { shares_sold_by(result.lines, holder) <= book.holding(holder) }
+
+  // The forms that aren't void are answered as forms for the shares that they have left, as if no
+  // others had been sent. So all that `settle_tender` claims is true of them.
+  claim result.price == settle_tender(Tender.of(book), terms).price
+  claim restates(result.lines, settle_tender(Tender.of(book), terms).lines)
+  claim shares_sold(result.lines) == shares_sold(settle_tender(Tender.of(book), terms).lines)
+
+  var settlement = settle_tender(Tender.of(book), terms)
+  spec counted = settlement.lines
+  if book.trims {
+    settlement.lines = lines_as_written(book, settlement.lines)
+  } else {
+    proof nothing_is_trimmed(book, counted)
+  }
+
+  proof promises_carry_over(book, settlement.lines, counted, settlement.price)
   settlement
 }
 
 // Returns a line for each form as it was written, given those of the forms that had shares left.
-fn lines_as_written(forms: [Form], counted: [Line]) -> List<Line> {
+fn lines_as_written(book: Book, counted: [Line]) -> List<Line> {
+  proved require counted.map(line => line.form) == counted_forms(book.forms, book)
+  proved require every line in counted {
+    line.outcome is not :void and line.sold + line.returned == line.form.shares
+  }
+
+  claim result.size == book.forms.size
+  claim every i, line in result {
+    line.position == i and line.form == book.forms[i] and is_trimmed(line, book)
+  }
+
+  claim restates(result, counted)
+
   var lines = List<Line>(), next = 0
-  for position, form in forms {
+  for position, form in book.forms {
+    invariant lines.size == position
+      and next <= counted.size
+      and next == counted_forms(book.forms[..position], book).size
+    invariant every i, line in lines {
+      line.position == i and line.form == book.forms[i] and is_trimmed(line, book)
+    }
+
+    invariant restates(lines, counted[..next])
+
+    proof next_form_is_found(book, position)
     if counted.get(next) is some(line) and line.form.id == form.id {
       lines.push(Line { ..line, position, form, trimmed: form.shares - line.form.shares })
       next += 1
@@ -107,7 +161,7 @@ fn settle_tender(tender: Tender, terms: Terms) -> Settlement {
   // Every form is answered once, in the book's order.
   claim result.lines.size == tender.forms().size
   claim every i, line in result.lines { line.position == i and line.form == tender.forms()[i] }
-  claim every line in result.lines { keeps_promises(line, result.price) }
+  claim every line in result.lines { keeps_promises(line, result.price) and line.trimmed == 0 }
   claim result.lines.sum(line => line.paid.units) <= terms.budget.units
   claim every line in result.lines {
     explains_sale(line)
@@ -375,6 +429,7 @@ fn buy_at(price: Price, entries: [Entry], budget: Budget, priority: Priority) ->
 
   claim every line in result {
     keeps_promises(line, price)
+      and line.trimmed == 0
       and line.has_priority
         == (can_sell(line.form, budget, price) and priority.covers(line.form.holder, price))
   }
@@ -412,7 +467,9 @@ fn buy_small_first(entries: [Entry], room: Shares, price: Price, priority: Prior
   claim shares_sold(result) == both_rounds_buy(entries, room, priority, price)
   claim every line in result { has_no_more_to_sell(line, room - shares_sold(result)) }
   claim every line in result {
-    keeps_promises(line, price) and line.has_priority == priority.covers(line.form.holder, price)
+    keeps_promises(line, price)
+      and line.trimmed == 0
+      and line.has_priority == priority.covers(line.form.holder, price)
   }
 
   claim every line in result { takes_part(line) and explains_sale(line) }
@@ -433,7 +490,7 @@ fn buy_from(entries: [Entry], room: Shares, price: Price, has_priority: Bool) ->
   proved require every entry in entries { accepts(entry.form, price) }
   claim result.map(entry_of) == entries
   claim every line in result {
-    keeps_promises(line, price) and line.has_priority == has_priority
+    keeps_promises(line, price) and line.trimmed == 0 and line.has_priority == has_priority
   }
 
   claim every line in result { takes_part(line) and explains_sale(line) }

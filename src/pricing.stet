@@ -2,7 +2,8 @@
 part rules/pricing, proofs/pricing
 
 import ./allocation {
-  Count, Request, bought_after_draw, count_sold, falls_short, request_of, round_buys, round_stands,
+  Count, Request, bought_after_draw, count_sold, falls_short, is_in_draw, request_of, round_buys,
+  round_stands, stranded_shares,
 }
 import ./book { Form, Money, Price, Shares, accepts }
 import ./lottery { Entry }
@@ -193,6 +194,7 @@ fn round_of(offers: [Offer], asks: [Price]) -> Round {
     }
   } by {
     plain_offers_stand(offers, ask, result.supply[at], room)
+    stranded_is_counted(offers, ask)
   }
 
   Round {

@@ -1,15 +1,37 @@
 // What a settlement or a report works from: a book's forms as they count, after any trimming.
-import ./book as books { Book, Form, Shares }
+import ./book as books { Book, Form, Shares, shares_offered }
 import ./price_range { PriceRange }
-import ./trimming { trim }
+import ./trimming { as_counted, counted_forms, no_excess_is_kept, shares_kept, trim }
 
 pub type Tender {
   pub readonly range: PriceRange?,
   book: read Book,
   trimmed: List<Form>?,  // It's none if the book doesn't trim, which saves copying its forms.
 }
+  claim every form in @forms() {
+    form.shares > 0 and (form.ask is not none or @range is not none)
+  }
+  claim @forms().all_distinct(form => form.id)
+  // Nobody offers more than they hold, however many forms they use.
+  claim every holder: Text { shares_offered(@forms(), holder) <= @holding(holder) }
 
 pub fn Tender.of(book: Book) -> Tender {
+  claim result.range == book.range and result.forms() == counted_forms(book.forms, book)
+  claim every holder: Text { result.holding(holder) == book.holding(holder) }
+  claim if not book.trims { result.forms() == book.forms }
+  claim every holder: Text {
+    shares_offered(result.forms(), holder)
+      == min(shares_offered(book.forms, holder), book.holding(holder))
+  }
+
+  prove every form in book.forms {
+    if not book.trims {
+      as_counted(form, book) == form and shares_kept(form, book) > 0
+    }
+  } by {
+    if not book.trims { no_excess_is_kept(form, book) }
+  }
+
   Tender { range: book.range, book, trimmed: if book.trims { trim(book) } else { none } }
 }
 

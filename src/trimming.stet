@@ -1,13 +1,25 @@
 // Takes what a holder offers beyond their holding off their forms.
-import ./book as books { Book, Form, Shares }
+part rules/trimming, proofs/trimming
+
+import ./book as books { Book, Form, Shares, shares_offered }
 import ./ids { numbering }
 
 // Returns the forms that have shares left, each for just those shares, in the book's order. A
 // minimum is never lowered, so it may now be more than the form's shares.
 pub fn trim(book: Book) -> List<Form> {
+  claim result == counted_forms(book.forms, book)
+  claim every holder: Text {
+    shares_offered(result, holder) == min(shares_offered(book.forms, holder), book.holding(holder))
+  }
+
   left = shares_left(book)
   var forms = List<Form>()
   for position, form in book.forms {
+    invariant forms == counted_forms(book.forms[..position], book)
+    invariant every holder: Text {
+      shares_offered(forms, holder) == total_kept(book.forms[..position], holder, book)
+    }
+
     if left[position] > 0 { forms.push(Form { ..form, shares: left[position] }) }
   }
 
@@ -17,11 +29,33 @@ pub fn trim(book: Book) -> List<Form> {
 // Each holding is dealt out to the forms that keep their shares longest. That comes to the same as
 // taking the excess off the others, but never adds up the forms, whose total could overflow.
 fn shares_left(book: Book) -> List<Shares> {
-  var order = List.filled_by(book.forms.size, position => position)
-  order.sort_by(position => rank(book.forms[position]))
+  claim result.size == book.forms.size
+  claim every i, form in book.forms { result[i] == shares_kept(form, book) }
+  claim every holder: Text {
+    total_kept(book.forms, holder, book)
+      == min(shares_offered(book.forms, holder), book.holding(holder))
+  }
+
+  order = dealing_order(book.forms)
+  spec sorted = order.map(position => book.forms[position])
+  prove sorted.all_distinct(form => form.id)
+  proof ranks_are_strict(sorted)
 
   var left: List<Shares> = List.filled(book.forms.size, 0), undealt = Map<Text, Shares>()
-  for position in order {
+  for at, position in order {
+    invariant left.size == book.forms.size
+    invariant every done in order[..at] { left[done] == shares_kept(book.forms[done], book) }
+    invariant every holder: Text {
+      (undealt.get(holder) else book.holding(holder))
+        == max(0, book.holding(holder) - shares_offered(sorted[..at], holder))
+    }
+
+    invariant every holder: Text {
+      total_kept(sorted[..at], holder, book)
+        == min(shares_offered(sorted[..at], holder), book.holding(holder))
+    }
+
+    proof earlier_forms_outlast(book.forms, sorted, at)
     form = book.forms[position]
     edit rest = undealt.get_or_insert(form.holder, book.holding(form.holder))
     left[position] = min(form.shares, rest)
@@ -29,6 +63,19 @@ fn shares_left(book: Book) -> List<Shares> {
   }
 
   left
+}
+
+fn dealing_order(forms: [Form]) -> List<Int> {
+  claim is_permutation(result, range_list(0, forms.size))
+  claim is_permutation(result.map(position => forms[position]), forms)
+  claim result.map(position => forms[position]).sorted((a, b) => outlasts(a, b))
+
+  var order = List.filled_by(forms.size, position => position)
+  prove order == range_list(0, forms.size)
+  order.sort_by(position => rank(forms[position]))
+  prove order.sorted((a, b) => rank(forms[a]) < rank(forms[b]))
+  prove order.sorted((a, b) => outlasts(forms[a], forms[b]))
+  order
 }
 
 // The excess comes off the highest rank first. `any` is below every price. The later of two equal

@@ -205,6 +205,7 @@ spec fn is_set_aside(line: Line) -> Bool {
     and line.sold == 0
     and line.returned == line.form.shares
     and line.paid == 0
+    and line.trimmed == 0
 }
 
 // The lines that were made and those that were set aside sort back into the book's order.

@@ -14,6 +14,10 @@ pub proof fn listing_is_ignored(a: Book, b: Book, terms: Terms) {
   }
 
   out_of_range_is_ignored(a, b, terms)
+  prove every form in a.forms { shares_kept(form, a) == shares_kept(form, b) } by {
+    has_one_queue(form, a.forms, b.forms)
+  }
+
   prove every form in a.forms {
     every other in b.forms {
       if form.id == other.id { form == other }
@@ -28,18 +32,40 @@ pub spec fn is_same_tender(a: Book, b: Book) -> Bool {
     and every holder: Text { a.holding(holder) == b.holding(holder) }
 }
 
-// Such books get the same price, and the same answer to each form that's in both.
+// Such books get the same price, and the same answer to each form that's in both. But a form that's
+// out of range counts towards a holding, so it can change what's trimmed from another such form.
 pub proof fn out_of_range_is_ignored(a: Book, b: Book, terms: Terms) {
   require is_same_tender(a, b)
   require settle(a, terms) returns _, settle(b, terms) returns _
   claim settle(a, terms).price == settle(b, terms).price
   claim every line in settle(a, terms).lines {
     every other in settle(b, terms).lines {
-      if line.form == other.form { is_same_answer(line, other) }
+      if line.form == other.form
+          and (not is_above_range(line.form, a.range) or line.trimmed == other.trimmed) {
+        is_same_answer(line, other)
+      }
     }
   }
 
+  range_is_trimmed_alike(a, b)
+  tenders_count_alike(a, b)
   has_one_settlement(Tender.of(a), Tender.of(b), terms)
+  x = settle_tender(Tender.of(a), terms).lines
+  y = settle_tender(Tender.of(b), terms).lines
+  answers_carry_over(a, b, settle(a, terms).lines, settle(b, terms).lines, x, y)
+}
+
+// Whether a book trims makes no difference, if both kinds of book would take its forms.
+pub proof fn needless_trimming_is_ignored(a: Book, b: Book, terms: Terms) {
+  require a.range == b.range, a.forms == b.forms
+  require every holder: Text { a.holding(holder) == b.holding(holder) }
+  require settle(a, terms) returns _, settle(b, terms) returns _
+  require report(a, terms) returns _, report(b, terms) returns _
+  claim settle(a, terms) == settle(b, terms) and report(a, terms) == report(b, terms)
+
+  listing_is_ignored(a, b, terms)
+  report_ignores_out_of_range(a, b, terms)
+  prove every i in 0..a.forms.size { settle(a, terms).lines[i] == settle(b, terms).lines[i] }
 }
 
 // The same as `is_same_tender`, for the forms as they count.
@@ -208,11 +234,17 @@ proof fn has_one_answer(a: [Line], b: [Line], budget: Budget, price: Price?) {
   }
 
   require every line in a {
-    keeps_promises(line, price) and explains_sale(line) and explains_exclusion(line, budget, price)
+    keeps_promises(line, price)
+      and line.trimmed == 0
+      and explains_sale(line)
+      and explains_exclusion(line, budget, price)
   }
 
   require every line in b {
-    keeps_promises(line, price) and explains_sale(line) and explains_exclusion(line, budget, price)
+    keeps_promises(line, price)
+      and line.trimmed == 0
+      and explains_sale(line)
+      and explains_exclusion(line, budget, price)
   }
 
   require if price is some(each) {

@@ -20,6 +20,10 @@ pub proof fn report_matches_settlement(book: Book, terms: Terms) {
   }
 
   chosen_row_is_settled(Tender.of(book), terms)
+  if settle(book, terms).price is some(price) {
+    cost_is_counted(settle(book, terms).lines, price)
+    cost_is_counted(settle_tender(Tender.of(book), terms).lines, price)
+  }
 }
 
 // Neither the order of a book nor its forms that are out of range make a difference to the report.
@@ -28,6 +32,7 @@ pub proof fn report_ignores_out_of_range(a: Book, b: Book, terms: Terms) {
   require report(a, terms) returns _, report(b, terms) returns _
   claim report(a, terms) == report(b, terms)
 
+  tenders_count_alike(a, b)
   reports_agree(Tender.of(a), Tender.of(b), terms)
 }
 
@@ -184,8 +189,7 @@ proof fn row_is_true(
   spec inside = entries.filter(entry => can_sell(entry.form, budget, row.price))
 
   require is_counted(row, forms, budget, priority)
-  require answers(lines, entries),
-    every entry in entries { entry.form.minimum <= entry.form.shares }
+  require answers(lines, entries)
   require every line in lines { keeps_promises(line, row.price) }
   require has_two_rounds(lines, capacity(budget, row.price)),
     keeps_order(lines, inside, priority, row.price)
@@ -210,7 +214,6 @@ proof fn lines_are_counted(lines: [Line], room: Int) {
   spec requests = requests_of(lines.map(entry_of))
 
   require room >= 0, is_fair_round(lines, room)
-  require every line in lines { line.form.minimum <= line.form.shares }
 
   claim shares_sold(lines) == round_buys(requests, room)
   claim lines.sum(line => if stands(line) { line.form.shares } else { 0 })

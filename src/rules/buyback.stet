@@ -1,15 +1,46 @@
-// The terms in which `settle` states its claims. None of this is run.
+// The terms in which `settle` and `report` state their claims. None of this is run.
 part of buyback
 
 // What each holder is promised about their own form.
 pub spec fn keeps_promises(line: Line, price: Price?) -> Bool {
-  line.sold + line.returned == line.form.shares
+  line.sold + line.returned + line.trimmed == line.form.shares
     and (line.sold == 0 or line.sold >= line.form.minimum)
     and if line.sold == 0 {
       line.paid == 0
     } else {
       price is some(each) and accepts(line.form, each) and line.paid.units == line.sold * each.units
     }
+}
+
+// Whether the form lost what src/rules/trimming.stet says, and is void just if that was all of it.
+pub spec fn is_trimmed(line: Line, book: Book) -> Bool {
+  line.trimmed == line.form.shares - shares_kept(line.form, book)
+    and (line.outcome is :void) == (line.trimmed == line.form.shares)
+    and if line.outcome is :void {
+      not line.has_priority
+        and line.pro_rata == 0
+        and line.sold == 0
+        and line.returned == 0
+        and line.paid == 0
+    }
+}
+
+pub spec fn shares_trimmed(lines: [Line], holder: Str) -> Int {
+  lines.sum(line => if line.form.holder == holder { line.trimmed } else { 0 })
+}
+
+pub spec fn shares_sold_by(lines: [Line], holder: Str) -> Int {
+  lines.sum(line => if line.form.holder == holder { line.sold } else { 0 })
+}
+
+// Whether the lines that aren't void are the counted ones, in the same order.
+pub spec fn restates(lines: [Line], counted: [Line]) -> Bool {
+  lines.filter(line => line.outcome is not :void).map(answer_of) == counted.map(answer_of)
+}
+
+// A line without its position, and without the shares that its form had or lost.
+spec fn answer_of(line: Line) -> Line {
+  Line { ..line, position: 0, form: Form { ..line.form, shares: 0 }, trimmed: 0 }
 }
 
 // Nothing is bought from the others that could have been bought from a form with priority. So if

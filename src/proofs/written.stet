@@ -1,0 +1,147 @@
+// What's true of the forms as they count carries over to the forms as they were written.
+part of buyback
+
+// The next counted form has this form's id just if this one has shares left.
+proof fn next_form_is_found(book: Book, position: Int) {
+  spec counted = counted_forms(book.forms, book)
+
+  require 0 <= position < book.forms.size
+
+  spec form = book.forms[position]
+  spec next = counted_forms(book.forms[..position], book).size
+
+  claim if shares_kept(form, book) > 0 {
+    next < counted.size and counted[next] == as_counted(form, book)
+  } else {
+    every other in counted { other.id != form.id }
+  }
+
+  prove book.forms == book.forms[..position] + [form] + book.forms[position + 1..]
+  prove counted
+    == counted_forms(book.forms[..position], book)
+      + counted_forms([form], book)
+      + counted_forms(book.forms[position + 1..], book)
+}
+
+proof fn nothing_is_trimmed(book: Book, lines: [Line]) {
+  require not book.trims, lines.map(line => line.form) == book.forms
+  require every line in lines { line.trimmed == 0 and line.outcome is not :void }
+  claim restates(lines, lines)
+  claim every line in lines { is_trimmed(line, book) }
+
+  prove every form in book.forms { shares_kept(form, book) == form.shares } by {
+    no_excess_is_kept(form, book)
+  }
+}
+
+proof fn promises_carry_over(book: Book, lines: [Line], counted: [Line], price: Price?) {
+  require lines.map(line => line.form) == book.forms
+  require counted.map(line => line.form) == counted_forms(book.forms, book)
+  require restates(lines, counted), every line in lines { is_trimmed(line, book) }
+  require every line in counted { keeps_promises(line, price) and line.trimmed == 0 }
+
+  claim every line in lines { keeps_promises(line, price) }
+  claim shares_sold(lines) == shares_sold(counted)
+  claim lines.sum(line => line.paid.units) == counted.sum(line => line.paid.units)
+  claim every holder: Text {
+    shares_trimmed(lines, holder)
+      == shares_offered(book.forms, holder)
+        - shares_offered(counted_forms(book.forms, book), holder)
+  }
+
+  claim every holder: Text {
+    shares_sold_by(lines, holder) <= shares_offered(counted_forms(book.forms, book), holder)
+  }
+
+  each_line_is_counted(book, lines, counted)
+  kept = lines.filter(line => line.outcome is not :void)
+  prove shares_sold(kept.map(answer_of)) == shares_sold(lines)
+  prove shares_sold(counted.map(answer_of)) == shares_sold(counted)
+  prove kept.map(answer_of).sum(line => line.paid.units) == lines.sum(line => line.paid.units)
+  prove counted.map(answer_of).sum(line => line.paid.units) == counted.sum(line => line.paid.units)
+  prove every holder: Text {
+    shares_offered(counted_forms(book.forms, book), holder) == total_kept(book.forms, holder, book)
+  }
+}
+
+proof fn each_line_is_counted(book: Book, lines: [Line], counted: [Line]) {
+  require every line in lines { book.forms.has(line.form) }
+  require counted.map(line => line.form) == counted_forms(book.forms, book),
+    restates(lines, counted)
+  claim every line in lines {
+    if line.outcome is not :void {
+      any other in counted {
+        other.form == as_counted(line.form, book) and answer_of(other) == answer_of(line)
+      }
+    }
+  }
+}
+
+proof fn has_one_queue(form: Form, a: [Form], b: [Form]) {
+  require is_permutation(a, b)
+  claim shares_ahead(form, a) == shares_ahead(form, b)
+
+  permutation_sum(a, b, other => if other.holder == form.holder and outlasts(other, form) {
+    other.shares
+  } else {
+    0
+  })
+}
+
+// Only forms that are in range can outlast one that is.
+proof fn range_is_trimmed_alike(a: Book, b: Book) {
+  require is_same_tender(a, b)
+  claim every form in forms_in_range(a) { shares_kept(form, a) == shares_kept(form, b) } by {
+    prove shares_ahead(form, a.forms) == shares_ahead(form, forms_in_range(a))
+    prove shares_ahead(form, b.forms) == shares_ahead(form, forms_in_range(b))
+    has_one_queue(form, forms_in_range(a), forms_in_range(b))
+  }
+}
+
+proof fn tenders_count_alike(a: Book, b: Book) {
+  require is_same_tender(a, b), Tender.of(a) returns _, Tender.of(b) returns _
+  claim counts_alike(Tender.of(a), Tender.of(b))
+
+  range_is_trimmed_alike(a, b)
+  trimming_keeps_range(a.forms, a)
+  trimming_keeps_range(b.forms, b)
+  x = forms_in_range(a)
+  y = forms_in_range(b)
+  prove counted_forms(x, a) == counted_forms(x, b)
+  permutation_filter(x, y, form => shares_kept(form, b) > 0)
+  permutation_map(
+    x.filter(form => shares_kept(form, b) > 0),
+    y.filter(form => shares_kept(form, b) > 0),
+    form => as_counted(form, b),
+  )
+}
+
+proof fn trimming_keeps_range(forms: [Form], book: Book) {
+  claim counted_forms(forms, book).filter(form => not is_above_range(form, book.range))
+    == counted_forms(forms.filter(form => not is_above_range(form, book.range)), book)
+  decreases forms.size
+
+  if forms.size > 0 { trimming_keeps_range(forms[..forms.size - 1], book) }
+}
+
+// `xs` and `ys` answer the books' forms as written, and `x` and `y` as they count.
+proof fn answers_carry_over(a: Book, b: Book, xs: [Line], ys: [Line], x: [Line], y: [Line]) {
+  require every line in xs { a.forms.has(line.form) and is_trimmed(line, a) }
+  require every line in ys { b.forms.has(line.form) and is_trimmed(line, b) }
+  require x.map(line => line.form) == counted_forms(a.forms, a), restates(xs, x)
+  require y.map(line => line.form) == counted_forms(b.forms, b), restates(ys, y)
+  require every line in x {
+    every other in y {
+      if line.form == other.form { is_same_answer(line, other) }
+    }
+  }
+
+  claim every line in xs {
+    every other in ys {
+      if line.form == other.form and line.trimmed == other.trimmed { is_same_answer(line, other) }
+    }
+  }
+
+  each_line_is_counted(a, xs, x)
+  each_line_is_counted(b, ys, y)
+}
