@@ -73,10 +73,7 @@ pub proof fn allocation_is_counted(forms: [Form], awards: [Award], room: Int) {
     shares_are_divided(forms, awards, total, room)
     prove standing == total - stranded_shares(requests) - withdrawn.sum(request => request.shares)
     prove standing_sales(awards).sum() == min(room, standing)
-    prove total_sold(awards)
-      == standing_sales(awards).sum()
-        + drawn_minimums(forms, awards).sum()
-        + drawn_extras(forms, awards).sum()
+    sales_are_divided(forms, awards)
     prove drawn_extras(forms, awards).sum()
       == min(spare - drawn_minimums(forms, awards).sum(), drawn_optional(forms, awards).sum())
     prove drawn_shares(withdrawn, spare)
@@ -84,6 +81,15 @@ pub proof fn allocation_is_counted(forms: [Form], awards: [Award], room: Int) {
     prove total_sold(awards)
       == bought_after_draw(withdrawn, total - stranded_shares(requests), room)
   }
+}
+
+// Each share is sold by a form that stands, or as part of a winner's minimum, or on top of one.
+proof fn sales_are_divided(forms: [Form], awards: [Award]) {
+  require awards.size == forms.size, every i, award in awards { honors(award, forms[i]) }
+  claim total_sold(awards)
+    == standing_sales(awards).sum()
+      + drawn_minimums(forms, awards).sum()
+      + drawn_extras(forms, awards).sum()
 }
 
 // Each form stands, is stranded or is in the draw.

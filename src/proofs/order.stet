@@ -14,9 +14,9 @@ pub proof fn listing_is_ignored(a: Book, b: Book, terms: Terms) {
   }
 
   out_of_range_is_ignored(a, b, terms)
-  prove every form in a.forms { shares_kept(form, a) == shares_kept(form, b) } by {
-    has_one_queue(form, a.forms, b.forms)
-  }
+
+  // What a form keeps depends on a sum over the others, which their order doesn't change.
+  prove every form in a.forms { shares_kept(form, a) == shares_kept(form, b) }
 
   prove every form in a.forms {
     every other in b.forms {
@@ -65,7 +65,6 @@ pub proof fn needless_trimming_is_ignored(a: Book, b: Book, terms: Terms) {
 
   listing_is_ignored(a, b, terms)
   report_ignores_out_of_range(a, b, terms)
-  prove every i in 0..a.forms.size { settle(a, terms).lines[i] == settle(b, terms).lines[i] }
 }
 
 // The same as `is_same_tender`, for the forms as they count.

@@ -20,10 +20,7 @@ pub proof fn report_matches_settlement(book: Book, terms: Terms) {
   }
 
   chosen_row_is_settled(Tender.of(book), terms)
-  if settle(book, terms).price is some(price) {
-    cost_is_counted(settle(book, terms).lines, price)
-    cost_is_counted(settle_tender(Tender.of(book), terms).lines, price)
-  }
+  if settle(book, terms).price is some(price) { cost_is_counted(settle(book, terms).lines, price) }
 }
 
 // Neither the order of a book nor its forms that are out of range make a difference to the report.
@@ -197,7 +194,6 @@ proof fn row_is_true(
 
   claim describes(row, lines)
 
-  prove every line in lines { entries.has(entry_of(line)) }
   room = capacity(budget, row.price)
   first = lines.filter(is_first)
   second = lines.filter(is_second)

@@ -23,9 +23,11 @@ pub proof fn no_excess_is_kept(form: Form, book: Book) {
   require book.forms.has(form), shares_offered(book.forms, form.holder) <= book.holding(form.holder)
   claim shares_kept(form, book) == form.shares
 
+  // No form outlasts itself, so it isn't counted twice.
   prove shares_ahead(form, book.forms) + form.shares <= shares_offered(book.forms, form.holder)
 }
 
+// Forms with different ids never tie.
 proof fn ranks_are_strict(sorted: [Form]) {
   require sorted.all_distinct(form => form.id), sorted.sorted((a, b) => outlasts(a, b))
   claim every i in 0..sorted.size {

@@ -17,10 +17,6 @@ proof fn next_form_is_found(book: Book, position: Int) {
   }
 
   prove book.forms == book.forms[..position] + [form] + book.forms[position + 1..]
-  prove counted
-    == counted_forms(book.forms[..position], book)
-      + counted_forms([form], book)
-      + counted_forms(book.forms[position + 1..], book)
 }
 
 proof fn nothing_is_trimmed(book: Book, lines: [Line]) {
@@ -77,24 +73,12 @@ proof fn each_line_is_counted(book: Book, lines: [Line], counted: [Line]) {
   }
 }
 
-proof fn has_one_queue(form: Form, a: [Form], b: [Form]) {
-  require is_permutation(a, b)
-  claim shares_ahead(form, a) == shares_ahead(form, b)
-
-  permutation_sum(a, b, other => if other.holder == form.holder and outlasts(other, form) {
-    other.shares
-  } else {
-    0
-  })
-}
-
 // Only forms that are in range can outlast one that is.
 proof fn range_is_trimmed_alike(a: Book, b: Book) {
   require is_same_tender(a, b)
   claim every form in forms_in_range(a) { shares_kept(form, a) == shares_kept(form, b) } by {
     prove shares_ahead(form, a.forms) == shares_ahead(form, forms_in_range(a))
     prove shares_ahead(form, b.forms) == shares_ahead(form, forms_in_range(b))
-    has_one_queue(form, forms_in_range(a), forms_in_range(b))
   }
 }
 
@@ -108,7 +92,6 @@ proof fn tenders_count_alike(a: Book, b: Book) {
   x = forms_in_range(a)
   y = forms_in_range(b)
   prove counted_forms(x, a) == counted_forms(x, b)
-  permutation_filter(x, y, form => shares_kept(form, b) > 0)
   permutation_map(
     x.filter(form => shares_kept(form, b) > 0),
     y.filter(form => shares_kept(form, b) > 0),
