@@ -90,6 +90,14 @@ pub fn settle(book: Book, terms: Terms) -> Settlement {
   }
 
   claim result.lines.sum(line => line.paid.units) <= terms.budget.units
+  claim every line in result.lines { explains_sale(line) }
+  claim (result.price is none) == (shares_sold(result.lines) == 0)
+  claim if result.price is some(price) and book.range is some(range) { is_announced(price, range) }
+
+  // However a large holding is split or trimmed, none of it has priority.
+  claim every line in result.lines {
+    if line.has_priority { book.holding(line.form.holder) < terms.small_below }
+  }
 
   // A holder loses to trimming just what they offered beyond their holding, and sells no more than
   // they hold.
@@ -114,6 +122,7 @@ pub fn settle(book: Book, terms: Terms) -> Settlement {
     proof nothing_is_trimmed(book, counted)
   }
 
+  proof each_line_is_counted(book, settlement.lines, counted)
   proof promises_carry_over(book, settlement.lines, counted, settlement.price)
   settlement
 }
@@ -156,7 +165,8 @@ fn lines_as_written(book: Book, counted: [Line]) -> List<Line> {
   lines
 }
 
-// Settles the forms as they count, so each line here has its form's trimmed shares and position.
+// Settles the forms as they count. So a line here has the shares that its form has left, and its
+// position among the forms that aren't void.
 fn settle_tender(tender: Tender, terms: Terms) -> Settlement {
   // Every form is answered once, in the book's order.
   claim result.lines.size == tender.forms().size
