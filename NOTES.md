@@ -9,8 +9,11 @@
 2. **What if trimming leaves a form fewer shares than its minimum?** Lowering the minimum would break
    rule 3, and buying it would break rule 5. So the form keeps its minimum and sells nothing, and
    the shares that it has left are returned. They still count as offered, in the proportional shares
-   too. The form is then `withdrawn`, and the draw passes over it. Should it be left out earlier,
-   with an outcome of its own?
+   too. If it gets past the procedure's first step it's `withdrawn`, and the draw passes over it.
+   Should it be left out earlier, with an outcome of its own?
+3. **May one form that's out of range change what's trimmed from another?** It does, since both
+   count towards their holder's offer, as they always have. Otherwise some of the excess would stay
+   on the forms. Neither sells anything either way, and rule 10 now names this exception.
 
 ## Rules that must always hold
 1. Every seller gets the same price, and never less than they asked.
@@ -26,7 +29,7 @@
 9. With a range, the price paid is always an announced price, and never below what a seller really
    asked.
 10. A form that's out of range changes neither the price, nor any other form's answer, nor the
-    report.
+    report. It can only change what's trimmed from its holder's other forms that are out of range.
 11. The report's chosen row is exactly what's bought and spent. No row buys more, and no lower one
     as many.
 12. A holder loses to trimming only what they offered beyond their holding.

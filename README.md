@@ -3,7 +3,8 @@
 A company offers to spend a fixed sum on its own shares, and holders name the lowest price that they
 will accept. This library finds one purchase price and decides whose shares are bought, with
 priority for small holders and offers conditional on a minimum. The company may announce a range of
-prices beforehand, and get a report of what each price would buy. A small command drives it.
+prices beforehand, and get a report of what each price would buy. Forms that offer more than is held
+can be trimmed. A small command drives it.
 
 ## The command
 
@@ -50,12 +51,13 @@ are withdrawn. That lets the others sell in full, and what remains pays for Eve'
 | `above_price` | asked more than the purchase price |
 | `unaffordable` | has a minimum that the whole budget couldn't pay for, or nothing could be bought at all |
 | `out_of_range` | asked more than the highest announced price, whether or not anything was bought |
+| `void` | has no shares left after `--trim`, whatever it asked |
 
 A holding is small if it has fewer than 100 shares, which `--small-below N` changes. One bad row,
-such as a form for more than its holder has, stops the run and names the line. The exit code is 1
-for bad input, 2 for a bad command line, and 3 if output was lost. An id that a spreadsheet would
-run as a formula is printed with a `'` before it, and so is a number of more than 15 significant
-digits, which it would round.
+such as a form for more than its holder has (without `--trim`), stops the run and names the line.
+The exit code is 1 for bad input, 2 for a bad command line, and 3 if output was lost. An id that a
+spreadsheet would run as a formula is printed with a `'` before it, and so is a number of more than
+15 significant digits, which it would round.
 
 Two mistakes in the files aren't caught:
 
@@ -79,6 +81,27 @@ isn't the lowest plus zero or more whole steps.
 - A form that asks more than the highest price is `out_of_range`, and all its shares are returned.
   It's still checked, and counts towards what its holder may offer. Otherwise the other forms are
   answered as if it had never been sent.
+
+### Trimming
+
+With `--trim`, if a holder's forms add up to more than they hold, the excess is taken off those
+forms. The rows gain a last column, `trimmed`. Here Ann holds 500, and offers 300 at 10.50, 300 at
+9.00 and 200 at 11.00:
+
+    form,holder,priority,minimum,pro_rata,outcome,sold,returned,price,paid,trimmed
+    1,ann,false,,200,accepted,200,0,10.50,2100.00,100
+    2,ann,false,,300,accepted,300,0,10.50,3150.00,0
+    3,ann,false,,0,void,0,0,,0.00,200
+
+- The excess comes off the highest ask first, going by what each form really asked, with `any`
+  lowest.
+- Among equal asks it comes off the later form first. **That goes by the form's id,** so that the
+  file's order never matters. Numbers in an id go by their value, so `f10` is later than `f9`.
+- A trimmed form counts as a form for the shares that it has left, here and in the report. Trimmed
+  shares were never offered, so they aren't in `returned`.
+- **A minimum isn't lowered.** A form that's left with fewer shares than its minimum sells nothing.
+- A form with no shares left is `void`, and the others are answered as if it had never been sent.
+- Any other bad input still stops the run, even on a form that would be void.
 
 ### The report
 
@@ -145,7 +168,13 @@ for row in report(book, Terms { budget: 900, seed: 1 }) {
 }
 ```
 
+To trim, start the book with `Book(trims: true)` or `Book.with_range(range, trims: true)`. It then
+takes forms for more than is held, and `settle` and `report` trim them against the whole holding.
+Each line has its `form` as it was written, and the number of shares `trimmed`.
+
 ## The procedure
+
+Any trimming comes first, and the steps only see the shares that are left.
 
 1. **Price.** It's the candidate at which steps 2 to 5 end up buying the most shares, and the lowest
    if several tie. If none buys a share, nothing is bought. A form goes on to those steps if it's
@@ -155,12 +184,12 @@ for row in report(book, Terms { budget: 900, seed: 1 }) {
 3. **Withdrawal.** A form whose proportional share is below its minimum is withdrawn.
 4. **Cut.** The money is shared among the other forms, in proportion to their shares.
 5. **Draw.** If money remains, the withdrawn forms are taken in the order of the draw, and each sells
-   its minimum if that still fits. Those that do then share the rest, in proportion to their unsold
-   shares.
+   its minimum if it has the shares and that still fits. Those that do then share the rest, in
+   proportion to their unsold shares.
 
-The seed shuffles the holders who sent forms that aren't out of range, and a holder's forms go
-together, sorted by id. That is the order of the draw. A cut follows it too, carrying each fraction
-of a share to the next form, so a holder gains nothing from rounding by sending more forms.
+The seed shuffles the holders who sent forms that aren't out of range or void, and a holder's forms
+go together, sorted by id. That is the order of the draw. A cut follows it too, carrying each
+fraction of a share to the next form, so a holder gains nothing from rounding by sending more forms.
 
 The order is the same at every price. It decides which minimums fit, and so **the seed can move the
 price.** Choose the seed after the forms are in, since someone who knows it can work out the order.
@@ -172,7 +201,8 @@ more at that price. NOTES.md has the choices that the spec left open.
 ## Speed
 
 A million forms usually take about 4 seconds and up to 800 MB. With no minimums, that's so however
-many different asks they have. A range adds nothing to that, however wide it is.
+many different asks they have. A range adds nothing to that, however wide it is. Trimming adds up to
+about 2 seconds and 150 MB.
 
 A book is much slower if it has many forms with a minimum, and also many asks at which it's
 oversubscribed and yet withdrawals leave money unspent. Very large all-or-nothing offers can cause
@@ -195,8 +225,16 @@ about 600,000 prices it was stopped after five minutes.
 ## What's proved, and what's tested
 
 Proved, for every book and terms for which `settle` and `report` return. Their claims are in
-buyback.stet, and the terms that those use are defined in src/rules/.
+buyback.stet, and the terms that those use are defined in src/rules/. In a book that trims,
+the points from Price on are about the forms that aren't void, and the shares that those have left.
 
+- **Forms.** Each is answered once, in the book's order, and its shares sold, returned and trimmed
+  add up to those written on it. A conditional offer sells at least its written minimum, or nothing.
+  Nobody sells more than they hold.
+- **Trimming.** A holder loses exactly what they offered beyond their holding, from the highest ask
+  first, and then from the later id. A form is void just if nothing is left of it. The other forms
+  and the report come out as they would from only the shares that are left. If nobody offers too
+  much, choosing to trim changes neither the settlement nor the report.
 - **Money.** Every seller is paid the same price for each share, at or above what they really
   asked, and the total is within the budget. The money that's left couldn't buy anything more at
   that price without breaking a minimum.
@@ -204,35 +242,36 @@ buyback.stet, and the terms that those use are defined in src/rules/.
   bought more shares, nor a lower one as many. There's no price just if no candidate buys a share.
 - **Range.** A form is entered at the lowest announced price that it would accept, and the price
   paid is always an announced one.
-- **Forms.** Each is answered once, in the book's order, and its shares are either sold or returned.
-  A conditional offer sells at least its minimum, or nothing.
 - **Priority.** It goes to exactly the forms that step 2 describes, so a large holding never has it,
   however it's split among forms. A holding is what the register lists under one id. If the budget
   covers all the forms with priority, each is bought in full. If forms without priority sell, each
-  form with it was bought in full, or has a minimum that's more than those sold together.
+  form with it was bought in full, or has a minimum that's more than those sold together. Both leave
+  out a form that's trimmed below its minimum.
 - **Withdrawal.** `pro_rata` is the form's exact proportional share among the forms of its rank,
   rounded down. A form is withdrawn just if that's below its minimum, so never if it has no minimum.
 - **Cut.** The forms that stand share the money in proportion, each to within one share, and none
   sells less than its `pro_rata`. A holder's standing forms together are also within one share of
   their proportion, however many there are.
-- **Draw.** A withdrawn form comes back just if its minimum fits in what the cut and the earlier
-  winners left. The winners share the rest in proportion, each to within one share. A holder's forms
-  are together in the order of the draw.
+- **Draw.** A withdrawn form comes back just if it has the shares for its minimum, and that fits in
+  what the cut and the earlier winners left. The winners share the rest in proportion, each to
+  within one share. A holder's forms are together in the order of the draw.
 - **Outcomes.** Each form's outcome means what the table above says.
 - **Order.** Two books with the same range, holdings and forms get the same price, the same answer
   to each form and the same report, in whatever order they were filled. So do two that differ in
   forms that are out of range, for each form that's in both (src/proofs/order.stet and report.stet).
+  The exception is a form that's itself out of range, and has more trimmed in one of the books.
 - **Report.** It has one row for each candidate, lowest first. `offered` is as the table above says,
   and `bought`, `cost` and `factor` are those of really settling at that price. The chosen row is
   the purchase price's, and is exactly what's bought and spent. No row buys more, and no lower one
   as many.
 
-Proved of the book: a holder's rows add up, and their forms never add up to more than they hold. No
-two holders, and no two forms, have ids that look the same. It refuses a form just if it offers
-nothing, offers less than its minimum, asks `any` with no range, would exceed the holding or has an
-id that looks like an earlier form's. It refuses a holding just if its id looks like another
-holder's, or the register's total wouldn't fit in 63 bits. A refusal changes nothing. A range is
-refused just if its highest price isn't its lowest plus zero or more whole steps.
+Proved of the book: a holder's rows add up, and unless it trims, their forms never add up to more than
+they hold. No two holders, and no two forms, have ids that look the same. It refuses a form just if
+it offers nothing, offers less than its minimum, asks `any` with no range, is from someone who isn't
+in the register, would exceed the holding in a book that doesn't trim, or has an id that looks like
+an earlier form's. It refuses a holding just if its id looks like another holder's, or the
+register's total wouldn't fit in 63 bits. A refusal changes nothing. A range is refused just if its
+highest price isn't its lowest plus zero or more whole steps.
 
 Only tested:
 
@@ -246,9 +285,11 @@ Only tested:
   different offer, since some can sell without the rest, and they may sell more or less.
 - **Which ids look the same:** those that differ only in hidden characters, spacing or how an accent
   is typed. That's tried with every Unicode character.
+- **Which of two ids is later,** for trimming. The proofs take that order as given.
 - **The command,** including the CSV, against the library on random books, and on a million forms in
   two orders. That a forms file is refused as the register is tried on random headings. Reading
-  `any` and the range's options, and printing the report, are tried on examples.
+  `any` and the range's options, and printing the report, are tried on examples. So is `--trim`,
+  which is also compared with a corrected file of a million forms.
 - Which `Refusal` the book gives, and the totals from `bought` and `spent`.
 
 Whole settlements and reports are also compared with a slow model, which shares no code with the
