@@ -6,11 +6,11 @@
    later id, where numbers go by their value: 10 is later than 9, and `f10` than `f9`. That's the
    file's order whenever the forms are numbered as they're listed. If the file's order should decide
    even when they aren't, rule 7 has to give way.
-2. **What if trimming leaves a form fewer shares than its minimum?** Lowering the minimum would break
-   rule 3, and buying it would break rule 5. So the form keeps its minimum and sells nothing, and
-   the shares that it has left are returned. They still count as offered, in the proportional shares
-   too. If it gets past the procedure's first step it's `withdrawn`, and the draw passes over it.
-   Should it be left out earlier, with an outcome of its own?
+2. **What if trimming leaves a form fewer shares than its minimum?** Lowering the minimum would
+   break rule 3, and buying it would break rule 5. So the form keeps its minimum and sells nothing,
+   and the shares that it has left are returned. They still count as offered, in the proportional
+   shares too. If it gets past the procedure's first step it's `withdrawn`, and the draw passes over
+   it. Should it be left out earlier, with an outcome of its own?
 3. **May one form that's out of range change what's trimmed from another?** It does, since both
    count towards their holder's offer, as they always have. Otherwise some of the excess would stay
    on the forms. Neither sells anything either way, and rule 10 now names this exception.

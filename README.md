@@ -183,8 +183,8 @@ Any trimming comes first, and the steps only see the shares that are left.
    steps 3 to 5 first. Everyone else then goes through them with the money that's left.
 3. **Withdrawal.** A form whose proportional share is below its minimum is withdrawn.
 4. **Cut.** The money is shared among the other forms, in proportion to their shares.
-5. **Draw.** If money remains, the withdrawn forms are taken in the order of the draw, and each sells
-   its minimum if it has the shares and that still fits. Those that do then share the rest, in
+5. **Draw.** If money remains, the withdrawn forms are taken in the order of the draw, and each
+   sells its minimum if it has the shares and that still fits. Those that do then share the rest, in
    proportion to their unsold shares.
 
 The seed shuffles the holders who sent forms that aren't out of range or void, and a holder's forms
@@ -265,13 +265,13 @@ the points from Price on are about the forms that aren't void, and the shares th
   the purchase price's, and is exactly what's bought and spent. No row buys more, and no lower one
   as many.
 
-Proved of the book: a holder's rows add up, and unless it trims, their forms never add up to more than
-they hold. No two holders, and no two forms, have ids that look the same. It refuses a form just if
-it offers nothing, offers less than its minimum, asks `any` with no range, is from someone who isn't
-in the register, would exceed the holding in a book that doesn't trim, or has an id that looks like
-an earlier form's. It refuses a holding just if its id looks like another holder's, or the
-register's total wouldn't fit in 63 bits. A refusal changes nothing. A range is refused just if its
-highest price isn't its lowest plus zero or more whole steps.
+Proved of the book: a holder's rows add up, and unless it trims, their forms never add up to more
+than they hold. No two holders, and no two forms, have ids that look the same. It refuses a form
+just if it offers nothing, offers less than its minimum, asks `any` with no range, is from someone
+who isn't in the register, would exceed the holding in a book that doesn't trim, or has an id that
+looks like an earlier form's. It refuses a holding just if its id looks like another holder's, or
+the register's total wouldn't fit in 63 bits. A refusal changes nothing. A range is refused just if
+its highest price isn't its lowest plus zero or more whole steps.
 
 Only tested:
 
