@@ -224,54 +224,63 @@ about 600,000 prices it was stopped after five minutes.
 
 ## What's proved, and what's tested
 
-Proved, for every book and terms for which `settle` and `report` return. Their claims are in
-buyback.stet, and the terms that those use are defined in src/rules/. In a book that trims,
-the points from Price on are about the forms that aren't void, and the shares that those have left.
+These are proved for every book and terms for which `settle` and `report` return. The claims are in
+buyback.stet and src/proofs/, and the terms that they use are defined in src/rules/.
+
+In a book that trims, the points from Price on are about the forms that aren't void, and the shares
+that those have left. **A form that's trimmed below its minimum sells nothing, but its shares still
+count as offered.** So they can complete a small holding and give its other forms priority, and they
+can lower another form's `pro_rata` enough to get it withdrawn.
 
 - **Forms.** Each is answered once, in the book's order, and its shares sold, returned and trimmed
   add up to those written on it. A conditional offer sells at least its written minimum, or nothing.
   Nobody sells more than they hold.
 - **Trimming.** A holder loses exactly what they offered beyond their holding, from the highest ask
-  first, and then from the later id. A form is void just if nothing is left of it. The other forms
-  and the report come out as they would from only the shares that are left. If nobody offers too
-  much, choosing to trim changes neither the settlement nor the report.
+  first, and then from the later id. A form is void exactly when nothing is left of it. The other
+  forms and the report come out as they would from only the shares that are left. If nobody offers
+  too much, choosing to trim changes neither the settlement nor the report.
 - **Money.** Every seller is paid the same price for each share, at or above what they really
   asked, and the total is within the budget. The money that's left couldn't buy anything more at
-  that price without breaking a minimum.
-- **Price.** It's one of the candidates. With the same seed, settling at another wouldn't have
-  bought more shares, nor a lower one as many. There's no price just if no candidate buys a share.
+  that price without breaking a minimum, though a different draw might have spent more.
+- **Price.** It's one of the candidates. With the same seed, no other candidate would have bought
+  more shares, and no lower one as many. There's a price exactly when some candidate buys a share.
 - **Range.** A form is entered at the lowest announced price that it would accept, and the price
   paid is always an announced one.
 - **Priority.** It goes to exactly the forms that step 2 describes, so a large holding never has it,
   however it's split among forms. A holding is what the register lists under one id. If the budget
-  covers all the forms with priority, each is bought in full. If forms without priority sell, each
-  form with it was bought in full, or has a minimum that's more than those sold together. Both leave
-  out a form that's trimmed below its minimum.
-- **Withdrawal.** `pro_rata` is the form's exact proportional share among the forms of its rank,
-  rounded down. A form is withdrawn just if that's below its minimum, so never if it has no minimum.
-- **Cut.** The forms that stand share the money in proportion, each to within one share, and none
-  sells less than its `pro_rata`. A holder's standing forms together are also within one share of
-  their proportion, however many there are.
-- **Draw.** A withdrawn form comes back just if it has the shares for its minimum, and that fits in
-  what the cut and the earlier winners left. The winners share the rest in proportion, each to
-  within one share. A holder's forms are together in the order of the draw.
+  covers all the forms with priority, each one that has the shares for its minimum is bought in
+  full. The other forms only get money that those with priority couldn't use.
+- **Withdrawal.** `pro_rata` is the form's exact proportional share, rounded down. It's worked out
+  separately for the forms with priority and for the others, as are the cut and the draw. A form is
+  withdrawn exactly when that's below its minimum, so never if it has no minimum.
+- **Cut.** The forms that aren't withdrawn share the money in proportion, each to within one share,
+  and none sells less than its `pro_rata`. A holder's total on those forms is also within one share
+  of its proportion, however many forms there are.
+- **Draw.** A withdrawn form comes back exactly when it has the shares for its minimum, and that
+  fits in what the cut and the earlier winners left. The winners share the rest in proportion, each
+  to within one share. A holder's forms are together in the order of the draw.
 - **Outcomes.** Each form's outcome means what the table above says.
 - **Order.** Two books with the same range, holdings and forms get the same price, the same answer
-  to each form and the same report, in whatever order they were filled. So do two that differ in
-  forms that are out of range, for each form that's in both (src/proofs/order.stet and report.stet).
-  The exception is a form that's itself out of range, and has more trimmed in one of the books.
+  to each form and the same report, in whatever order they were filled.
+- **Out of range.** Adding or removing a form that's out of range changes neither the price, nor the
+  report, nor another form's answer. The one exception is that it can change what's trimmed from
+  another form that's out of range.
 - **Report.** It has one row for each candidate, lowest first. `offered` is as the table above says,
   and `bought`, `cost` and `factor` are those of really settling at that price. The chosen row is
   the purchase price's, and is exactly what's bought and spent. No row buys more, and no lower one
   as many.
 
-Proved of the book: a holder's rows add up, and unless it trims, their forms never add up to more
-than they hold. No two holders, and no two forms, have ids that look the same. It refuses a form
-just if it offers nothing, offers less than its minimum, asks `any` with no range, is from someone
-who isn't in the register, would exceed the holding in a book that doesn't trim, or has an id that
-looks like an earlier form's. It refuses a holding just if its id looks like another holder's, or
-the register's total wouldn't fit in 63 bits. A refusal changes nothing. A range is refused just if
-its highest price isn't its lowest plus zero or more whole steps.
+These are proved of filling a book (src/book.stet and src/price_range.stet):
+
+- A holder's rows add up. Unless the book trims, their forms never add up to more than they hold.
+- No two holders, and no two forms, have ids that look the same.
+- A form is refused exactly when it offers nothing, offers less than its minimum, asks `any` with no
+  range, is from someone who isn't in the register, would exceed the holding in a book that doesn't
+  trim, or has an id that looks like an earlier form's.
+- A holding is refused exactly when its id looks like another holder's, or the register's total
+  wouldn't fit in 63 bits.
+- A refusal changes nothing.
+- A range is refused exactly when its highest price isn't its lowest plus zero or more whole steps.
 
 Only tested:
 
@@ -279,10 +288,11 @@ Only tested:
   has the same chance, however many forms they send, and that a seed keeps its order from one
   version to the next, are tested.
 - **A book before and after a split.** The proof above limits a holder's rounding to less than one
-  share. Tests on thousands of random books show more: splitting a form with no minimum changes
-  neither the price nor any holder's total. Nor does splitting a minimum among the pieces, as long
-  as the price stays and each piece has the whole form's outcome. Otherwise the pieces are a
-  different offer, since some can sell without the rest, and they may sell more or less.
+  share. Tests on thousands of random books that don't trim show more: splitting a form with no
+  minimum changes neither the price nor any holder's total. Nor does splitting a minimum among the
+  pieces, as long as the price stays and each piece has the whole form's outcome. Otherwise the
+  pieces are a different offer, since some can sell without the rest, and they may sell more or
+  less. With trimming, a split can change which forms lose shares, and so what sells.
 - **Which ids look the same:** those that differ only in hidden characters, spacing or how an accent
   is typed. That's tried with every Unicode character.
 - **Which of two ids is later,** for trimming. The proofs take that order as given.
