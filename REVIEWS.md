@@ -68,3 +68,53 @@ asks are 10.00, and holders hold what they offer, unless it says otherwise.
    offers are for 600, 500 and 500. Seed 1 buys 600 shares, and seed 2 buys 1,000.
 9. **A report on very many prices is slow.** With every ask different and one form in ten
    conditional, 100,000 forms took 3 seconds and 300,000 took 30.
+
+## 2027-01-09, a second review, at f7f2ec7
+
+No new bug was found. The code hasn't changed since the review above, so its bug is still open.
+
+### What was tried
+- This version against the one from before trimming (fa719b6), on 5,000 random books. They had
+  amounts of up to 17 digits, negative seeds, and `--small-below` from 0 to the largest allowed.
+  Without `--trim`, the rows, reports, totals, refusals and exit codes were the same, byte for byte.
+- The same books with `--trim`. Dropping the void forms and shuffling the rest changed no other row
+  and no report. Each row's shares added up, and the report's chosen row matched the rows.
+- Words and exponents in place of numbers, formulas and control characters in ids, every Unicode
+  space inside an id, and the line that's named after blank lines and cells of several lines.
+- A file joined to itself, the output fed back as either input, one pipe as both inputs, UTF-16 and
+  semicolons, which were all refused. A linked file and a pipe gave the example's result.
+- README.md's two library examples from another project, an empty book, and settling a book again
+  after adding to it.
+- A million forms with UUIDs, with non-ASCII ids, or all small and all-or-nothing. They took 5 to 15
+  seconds and up to 1.3 GB, and without `--trim` about as long as before. Files of 200 columns, and
+  ids with 400,000 accents, were quick too.
+
+### For the owner to decide
+These go on from the list above, with the same defaults. Each was run, and exits with 0.
+
+10. **With `--trim`, a corrected form loses to the one that it corrects.** Ann holds 500, offers
+    them at 9.00, and then sends a second form for 500 at 11.00. With a budget of 100,000, the
+    second is void and she sells at 9.00. A minimum that she adds on a second form is lost the same
+    way. That's the ticket's rule, but such a holder sells on terms that she meant to take back.
+11. **An ask of `1.000` is read as 1.00,** though in much of Europe it means a thousand. The budget
+    is 475,000. Ann offers 1,000 at 950, and Bob 100 at `1.000`. He sells 46 at 950.00, where with
+    `1000` he sells none. `--budget 10.000` is 10.00 too. README.md allows two decimal places, and
+    `1.000` is refused as a number of shares.
+12. **A register's rows that are pasted in twice double those holdings,** since a holder's rows add
+    up. With `ann,60` and `bob,1000` each there twice and a budget of 1,000, Ann loses priority and
+    sells 5 in place of 60. With a larger budget, Bob can sell 2,000 shares.
+13. **Ids that a spreadsheet has changed merge or split holders.** If two accounts, of 60 and 500,
+    were both saved as `1.20816E+11`, they're one holder, and the 60 have no priority. `00123` and
+    `123` are two holders, as in case 7. Ids such as `007`, `1E5` and `3-4` are also printed with no
+    `'`, so a spreadsheet may change them when it opens the result.
+14. **More ids look the same than README.md warns of.** It names case, and letters from different
+    alphabets. But `O'Neil` and `O’Neil` are two holders too, and so are `A-1` with a plain and a
+    non-breaking hyphen, and `Ștefan` and `Ştefan`. Each pair got priority twice, as in case 7.
+15. **Form 10 comes before form 9 in the draw, but after it in trimming.** README.md says only that
+    the draw has a holder's forms "sorted by id". The budget is 10,000, and Ann sends all-or-nothing
+    forms for 600 and then 500. Numbered 1 and 2, they sell 600. Numbered 9 and 10, they sell 500.
+16. **A form that's above the price can change who wins the draw.** The budget is 6,000 and the seed
+    is 7. Ann and Bob each offer 600, all or nothing, and Ann wins. If Cy also offers 1 share at
+    99.00, Bob wins. So once the seed is known, adding or removing any holder's form is a new draw.
+17. **An option that's given twice takes its last value.** `--budget 1000 --budget 5000` spends
+    5,000.00, with no warning.
