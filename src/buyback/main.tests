@@ -422,3 +422,57 @@ test "a holder of no shares has a void form, but other bad input still stops the
     }
   })
 }
+
+test "a form that's trimmed below its minimum doesn't earn its holder priority" with scenarios {
+  with_tool(() => {
+    write_book(["ann,99", "bob,1000"], ["ann,50,10.00,", "bob,1000,10.00,", "ann,50,10.00,50"])
+    expect rows_for("--budget 1000 --seed 1 --trim") == [
+      "1,ann,false,,4,accepted,4,46,10.00,40.00,0",
+      "2,bob,false,,95,accepted,96,904,10.00,960.00,0",
+      "3,ann,false,50,0,void,0,0,,0.00,50",
+    ]
+  })
+}
+
+test "a form that's trimmed below its minimum doesn't get another withdrawn" with scenarios {
+  with_tool(() => {
+    write_book(
+      ["ann,500", "bob,400", "cy,400"],
+      ["ann,600,10.00,600", "bob,400,10.00,300", "cy,400,10.00,"],
+    )
+    expect report_for("--budget 6000 --seed 1 --trim") == ["10.00,800,600,6000.00,75.0000,true"]
+    expect rows_for("--budget 6000 --seed 1 --trim") == [
+      "1,ann,false,600,0,void,0,0,,0.00,600",
+      "2,bob,false,300,300,minimum_met,300,100,10.00,3000.00,0",
+      "3,cy,false,,300,accepted,300,100,10.00,3000.00,0",
+    ]
+  })
+}
+
+test "a form only uses up the holding if that covers its minimum" with scenarios {
+  with_tool(() => {
+    write_book(["ann,500"], ["ann,600,10.00,600", "ann,500,10.00,"])
+    expect rows_for("--budget 10000 --seed 1 --trim")
+      == ["1,ann,false,600,0,void,0,0,,0.00,600", "2,ann,false,,500,accepted,500,0,10.00,5000.00,0"]
+
+    write_book(["ann,500"], ["ann,600,10.00,500", "ann,500,10.00,"])
+    expect rows_for("--budget 10000 --seed 1 --trim") == [
+      "1,ann,false,500,500,minimum_met,500,0,10.00,5000.00,100",
+      "2,ann,false,,0,void,0,0,,0.00,500",
+    ]
+  })
+}
+
+test "shares too few for a form's minimum pass to the next, and its ask isn't a candidate"
+    with scenarios {
+  with_tool(() => {
+    write_book(["ann,500"], ["ann,300,9.00,", "ann,300,9.50,300", "ann,300,10.00,"])
+    expect report_for("--budget 100000 --seed 1 --trim")
+      == ["9.00,300,300,2700.00,100.0000,false", "10.00,500,500,5000.00,100.0000,true"]
+    expect rows_for("--budget 100000 --seed 1 --trim") == [
+      "1,ann,false,,300,accepted,300,0,10.00,3000.00,0",
+      "2,ann,false,300,0,void,0,0,,0.00,300",
+      "3,ann,false,,200,accepted,200,0,10.00,2000.00,100",
+    ]
+  })
+}
