@@ -99,6 +99,11 @@ pub fn settle(book: Book, terms: Terms) -> Settlement {
     if line.has_priority { book.holding(line.form.holder) < terms.small_below }
   }
 
+  // A form that isn't void has enough shares left to sell.
+  claim every line in result.lines {
+    if line.outcome is not :void { max(line.form.minimum, 1) <= line.form.shares - line.trimmed }
+  }
+
   // A holder loses to trimming just what they offered beyond their holding, and sells no more than
   // they hold.
   claim every holder: Text {

@@ -99,6 +99,25 @@ test "forms that are void or out of range change nothing for the others when the
   }
 }
 
+// With no range and money for everything, a form that sells nothing could never have sold.
+test "a form that can't sell at any budget changes nothing for the others, or in the report" {
+  var conditional = 0
+  for seed in 0..1000 {
+    case = random_case(seed).overoffered()
+    settlement = case.settled()
+    unlimited = Case { ..case, budget: 1_000_000 }.settled()
+    for useless in case.bids.filter(bid => unlimited.lines[bid.id].sold == 0) {
+      unsent = Case { ..case, bids: case.bids.filter(bid => bid != useless) }
+      others = Settlement { ..settlement, lines: unsent.bids.map(bid => settlement.lines[bid.id]) }
+      expect (seed, by_id(others)) == (seed, by_id(unsent.settled()))
+      expect (seed, case.reported()) == (seed, unsent.reported())
+      if useless.minimum > 0 { conditional += 1 }
+    }
+  }
+
+  expect conditional > 300
+}
+
 test "trimming changes nothing if nobody offers too much" (seed: Int) {
   for case in [random_case(seed), large_case(seed), ranged_case(seed)] {
     trimming = Case { ..case, trims: true }

@@ -8,9 +8,9 @@ pub type Tender {
   book: read Book,
   trimmed: List<Form>?,  // It's none if the book doesn't trim, which saves copying its forms.
 }
-  claim every form in @forms() {
-    form.shares > 0 and (form.ask is not none or @range is not none)
-  }
+  // A form only counts if it could sell.
+  claim every form in @forms() { max(form.minimum, 1) <= form.shares }
+  claim every form in @forms() { form.ask is not none or @range is not none }
   claim @forms().all_distinct(form => form.id)
   // Nobody offers more than they hold, however many forms they use.
   claim every holder: Text { shares_offered(@forms(), holder) <= @holding(holder) }
