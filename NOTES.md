@@ -1,19 +1,7 @@
 # Notes
 
 ## Open questions about the spec
-1. **Which of two forms with equal asks is the later one, for trimming?** Going by the file's order
-   would break rule 7, since sorting the file could change what's sold. So it's the form with the
-   later id, where numbers go by their value: 10 is later than 9, and `f10` than `f9`. That's the
-   file's order whenever the forms are numbered as they're listed. If the file's order should decide
-   even when they aren't, rule 7 has to give way.
-2. **What if trimming leaves a form fewer shares than its minimum?** Lowering the minimum would
-   break rule 3, and buying it would break rule 5. So the form keeps its minimum and sells nothing,
-   and the shares that it has left are returned. They still count as offered, in the proportional
-   shares too. If it gets past the procedure's first step it's `withdrawn`, and the draw passes over
-   it. Should it be left out earlier, with an outcome of its own?
-3. **May one form that's out of range change what's trimmed from another?** It does, since both
-   count towards their holder's offer, as they always have. Otherwise some of the excess would stay
-   on the forms. Neither sells anything either way, and rule 10 now names this exception.
+None.
 
 ## Rules that must always hold
 1. Every seller gets the same price, and never less than they asked.
@@ -32,20 +20,24 @@
     report. It can only change what's trimmed from its holder's other forms that are out of range.
 11. The report's chosen row is exactly what's bought and spent. No row buys more, and no lower one
     as many.
-12. A holder loses to trimming only what they offered beyond their holding.
+12. Leaving aside forms that can't keep their minimums, a holder loses to trimming only what they
+    offered beyond their holding.
 13. If nobody offers too much, trimming changes nothing but the added column.
+14. Removing a void form changes no other row, nor the price, nor the report.
+15. Every form that isn't void keeps at least its minimum after trimming.
 
 ## Other rules that a user would notice
 - A form is entered at the lowest announced price that's at or above its ask, or with no range at
   its ask. An ask of `any` is entered at the lowest announced price, and is refused with no range.
 - Every price at which a form is entered is a candidate, even if that form can't sell, and no other
   price is. The report has a row for each.
-- Forms that add up to more than their holder has are refused, unless trimming is chosen. Then the
-  excess comes off the highest ask first, going by what each form really asked, with `any` below
-  even 0.01. Among equal asks it comes off the later form first (question 1).
+- Forms that add up to more than their holder has are refused, unless trimming is chosen. Then they
+  keep their shares lowest ask first, going by what each form really asked, with `any` below even
+  0.01. Among equal asks the earlier id goes first, and not the earlier row, because of rule 7.
 - A trimmed form counts as a form for the shares that it has left, with the minimum that was written
-  on it (question 2). A form with none left is `void`, whatever it asked. It's entered at no price,
-  and the other forms are answered as if it had never been sent.
+  on it. One that would keep fewer than its minimum keeps none, and those shares pass to its
+  holder's next forms. A form with none left is `void`, whatever it asked, and is entered at no
+  price.
 - A form is checked as it was written, even if it ends up void. So trimming doesn't excuse a minimum
   that's more than the shares written, or a form for no shares.
 - Only a range puts a ceiling on the price. If the budget covers every offer at the highest

@@ -51,7 +51,7 @@ are withdrawn. That lets the others sell in full, and what remains pays for Eve'
 | `above_price` | asked more than the purchase price |
 | `unaffordable` | has a minimum that the whole budget couldn't pay for, or nothing could be bought at all |
 | `out_of_range` | asked more than the highest announced price, whether or not anything was bought |
-| `void` | has no shares left after `--trim`, whatever it asked |
+| `void` | would have no shares left after `--trim`, or fewer than its minimum, whatever it asked |
 
 A holding is small if it has fewer than 100 shares, which `--small-below N` changes. One bad row,
 such as a form for more than its holder has (without `--trim`), stops the run and names the line.
@@ -93,14 +93,16 @@ forms. The rows gain a last column, `trimmed`. Here Ann holds 500, and offers 30
     2,ann,false,,300,accepted,300,0,10.50,3150.00,0
     3,ann,false,,0,void,0,0,,0.00,200
 
-- The excess comes off the highest ask first, going by what each form really asked, with `any`
-  lowest.
-- Among equal asks it comes off the later form first. **That goes by the form's id,** so that the
-  file's order never matters. Numbers in an id go by their value, so `f10` is later than `f9`.
+- A holder's forms keep their shares lowest ask first, going by what each form really asked, with
+  `any` lowest. So the excess comes off the highest ask.
+- Among equal asks the earlier form goes first. **That goes by the form's id,** so that the file's
+  order never matters. Numbers in an id go by their value, so `f9` is earlier than `f10`.
 - A trimmed form counts as a form for the shares that it has left, here and in the report. Trimmed
   shares were never offered, so they aren't in `returned`.
-- **A minimum isn't lowered.** A form that's left with fewer shares than its minimum sells nothing.
-- A form with no shares left is `void`, and the others are answered as if it had never been sent.
+- **A minimum isn't lowered.** A form that would keep fewer shares than its minimum keeps none, and
+  those shares pass to its holder's next forms.
+- A form with no shares left is `void`, with all its shares in `trimmed`. The other rows and the
+  report are as if it had never been sent.
 - Any other bad input still stops the run, even on a form that would be void.
 
 ### The report
@@ -228,9 +230,7 @@ These are proved for every book and terms for which `settle` and `report` return
 buyback.stet and src/proofs/, and the terms that they use are defined in src/rules/.
 
 In a book that trims, the points from Price on are about the forms that aren't void, and the shares
-that those have left. **A form that's trimmed below its minimum sells nothing, but its shares still
-count as offered.** So they can complete a small holding and give its other forms priority, and they
-can lower another form's `pro_rata` enough to get it withdrawn.
+that those have left.
 
 - **Forms.** Each is answered once, in the book's order, and its shares sold, returned and trimmed
   add up to those written on it. A conditional offer sells at least its written minimum, or nothing.

@@ -23,7 +23,7 @@ import ./src/priority as priorities { Priority, find_priority, qualifies }
 import ./src/proration { carries_fractions, is_within_one, share_of }
 import ./src/tender as tenders { Tender }
 import ./src/trimming {
-  as_counted, counted_forms, no_excess_is_kept, outlasts, shares_ahead, shares_kept, total_kept,
+  as_counted, counted_forms, no_excess_is_kept, shares_kept, total_kept, viable_shares,
 }
 
 // A caller needs these too.
@@ -55,7 +55,7 @@ pub type Outcome =
   | drawn         // It was withdrawn, and the draw brought it back.
   | withdrawn     // Its proportional share fell below its minimum, and the draw didn't take it.
   | out_of_range  // It asked more than the highest announced price.
-  | void          // Trimming left it no shares.
+  | void          // Trimming would have left it no shares, or fewer than its minimum.
 
 // What became of one form.
 pub data Line {
@@ -104,11 +104,11 @@ pub fn settle(book: Book, terms: Terms) -> Settlement {
     if line.outcome is not :void { max(line.form.minimum, 1) <= line.form.shares - line.trimmed }
   }
 
-  // A holder loses to trimming just what they offered beyond their holding, and sells no more than
-  // they hold.
+  // Leaving aside the forms that can't keep their minimums, a holder loses to trimming just what
+  // they offered beyond their holding. Nobody sells more than they hold.
   claim every holder: Text {
-    shares_trimmed(result.lines, holder)
-      == max(0, shares_offered(book.forms, holder) - book.holding(holder))
+    shares_offered(book.forms, holder) - shares_trimmed(result.lines, holder)
+      == min(viable_shares(book.forms, holder, book), book.holding(holder))
   }
 
   claim every holder: Text { shares_sold_by(result.lines, holder) <= book.holding(holder) }

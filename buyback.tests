@@ -358,10 +358,10 @@ test "trimming goes by the whole holding, even if some of it is added after the 
   expect fates(book, 10_000) == [(:accepted, 500, 0, 100)]
 }
 
-test "a form that's trimmed below its minimum sells nothing, and one that's trimmed to it sells" {
+test "a form that's trimmed below its minimum is void, and one that's trimmed to it sells" {
   forms = [offer("ann", 900, minimum: 400), offer("bob", 400)]
   expect fates(trimming_book([("ann", 399), ("bob", 400)], forms), 100_000)
-    == [(:withdrawn, 0, 399, 501), (:accepted, 400, 0, 0)]
+    == [(:void, 0, 0, 900), (:accepted, 400, 0, 0)]
   expect fates(trimming_book([("ann", 400), ("bob", 400)], forms), 100_000)
     == [(:minimum_met, 400, 0, 500), (:accepted, 400, 0, 0)]
 }
@@ -398,7 +398,10 @@ test "forms of any size are trimmed and settled without overflow" {
     for (holder, held) in holdings {
       own = settlement.lines.filter(line => line.form.holder == holder)
       kept = own.sum(line => line.sold + line.returned)
-      expect kept == held or (kept < held and own.all(line => line.trimmed == 0))
+      expect kept == held
+        or (kept < held and own.all(line => {
+          line.trimmed == 0 or (line.outcome == :void and line.form.minimum > held - kept)
+        }))
     }
   }
 }

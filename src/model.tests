@@ -12,17 +12,18 @@ data Answer {
   trimmed: Int = 0,
 }
 
-// Takes one share at a time off each holder's highest ask, and off the last of several. A form with
+// Each holder's forms take their shares in turn, lowest ask first and then earlier id. A form with
 // no shares left stays in the list, and is entered at no price.
 fn Case.trimmed(self) -> Case {
-  var bids = copy @bids
-  for holder, held in @holdings {
-    while bids.filter(bid => bid.holder == holder).sum(bid => bid.shares) > held {
-      own = bids.filter(bid => bid.holder == holder and bid.shares > 0)
-      last = own.max_by(bid => (bid.ask is not none, bid.ask else 0, bid.id))
-        else panic("there's an excess")
-      bids[last.id].shares -= 1
+  var bids = @bids.map(bid => Bid { ..bid, shares: 0 })
+  for bid in @bids.sorted_by(bid => (bid.ask is not none, bid.ask else 0, bid.id)) {
+    while bids[bid.id].shares < bid.shares
+        and bids.filter(own => own.holder == bid.holder).sum(own => own.shares)
+          < @holdings[bid.holder] {
+      bids[bid.id].shares += 1
     }
+
+    if bids[bid.id].shares < bid.minimum { bids[bid.id].shares = 0 }
   }
 
   Case { ..self, bids }
@@ -102,7 +103,7 @@ fn serve(bids: [Bid], room: Int, has_priority: Bool, edit answers: List<Answer>)
 
   var left = room - standing.sum(bid => answers[bid.id].sold), winners = List<Bid>()
   for bid in bids {
-    if answers[bid.id].outcome == :withdrawn and bid.minimum <= left and bid.minimum <= bid.shares {
+    if answers[bid.id].outcome == :withdrawn and bid.minimum <= left {
       winners.push(bid)
       left -= bid.minimum
     }
@@ -271,7 +272,7 @@ test "the report agrees with the model on larger books" (seed: Int) {
 }
 
 test "the settlement and the report agree with the model when forms are trimmed" {
-  var seen = Set<(Outcome, Bool)>(), stranded = 0
+  var seen = Set<(Outcome, Bool)>(), passed_over = 0
   for seed in 0..2000 {
     for case in [random_case(seed).overoffered(), ranged_case(seed).overoffered()] {
       settlement = case.settled()
@@ -282,12 +283,18 @@ test "the settlement and the report agree with the model when forms are trimmed"
       for line in settlement.lines {
         expect line.sold + line.returned + line.trimmed == line.form.shares
         if line.trimmed > 0 { seen.add((line.outcome, line.has_priority)) }
-        if 0 < line.form.shares - line.trimmed < line.form.minimum { stranded += 1 }
       }
+
+      // These forms are void though some of the holding is left, so it was for their minimums.
+      left = case.trimmed().bids
+      passed_over += left.count(bid => {
+        kept = left.filter(own => own.holder == bid.holder).sum(own => own.shares)
+        bid.shares == 0 and kept < case.holdings[bid.holder]
+      })
     }
   }
 
-  expect seen.size == 12 and stranded > 500  // Trimmed forms reach the same eleven, and `void`.
+  expect seen.size == 12 and passed_over > 500  // Trimmed forms reach the same eleven, and `void`.
 }
 
 test "agrees with the model when larger books are trimmed" (seed: Int) {

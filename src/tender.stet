@@ -1,7 +1,7 @@
 // What a settlement or a report works from: a book's forms as they count, after any trimming.
 import ./book as books { Book, Form, Shares, shares_offered }
 import ./price_range { PriceRange }
-import ./trimming { as_counted, counted_forms, no_excess_is_kept, shares_kept, trim }
+import ./trimming { as_counted, counted_forms, no_excess_is_kept, shares_kept, trim, viable_shares }
 
 pub type Tender {
   pub readonly range: PriceRange?,
@@ -21,7 +21,7 @@ pub fn Tender.of(book: Book) -> Tender {
   claim if not book.trims { result.forms() == book.forms }
   claim every holder: Text {
     shares_offered(result.forms(), holder)
-      == min(shares_offered(book.forms, holder), book.holding(holder))
+      == min(viable_shares(book.forms, holder, book), book.holding(holder))
   }
 
   prove every form in book.forms {

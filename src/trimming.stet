@@ -4,12 +4,12 @@ part rules/trimming, proofs/trimming
 import ./book as books { Book, Form, Shares, shares_offered }
 import ./ids { numbering }
 
-// Returns the forms that have shares left, each for just those shares, in the book's order. A
-// minimum is never lowered, so it may now be more than the form's shares.
+// Returns the forms that have shares left, each for just those shares, in the book's order.
 pub fn trim(book: Book) -> List<Form> {
   claim result == counted_forms(book.forms, book)
   claim every holder: Text {
-    shares_offered(result, holder) == min(shares_offered(book.forms, holder), book.holding(holder))
+    shares_offered(result, holder)
+      == min(viable_shares(book.forms, holder, book), book.holding(holder))
   }
 
   left = shares_left(book)
@@ -26,14 +26,14 @@ pub fn trim(book: Book) -> List<Form> {
   forms
 }
 
-// Each holding is dealt out to the forms that keep their shares longest. That comes to the same as
-// taking the excess off the others, but never adds up the forms, whose total could overflow.
+// Each holding is dealt out to the forms that keep their shares longest, passing over any whose
+// minimum it no longer covers. The forms are never added up, since their total could overflow.
 fn shares_left(book: Book) -> List<Shares> {
   claim result.size == book.forms.size
   claim every i, form in book.forms { result[i] == shares_kept(form, book) }
   claim every holder: Text {
     total_kept(book.forms, holder, book)
-      == min(shares_offered(book.forms, holder), book.holding(holder))
+      == min(viable_shares(book.forms, holder, book), book.holding(holder))
   }
 
   order = dealing_order(book.forms)
@@ -47,18 +47,18 @@ fn shares_left(book: Book) -> List<Shares> {
     invariant every done in order[..at] { left[done] == shares_kept(book.forms[done], book) }
     invariant every holder: Text {
       (undealt.get(holder) else book.holding(holder))
-        == max(0, book.holding(holder) - shares_offered(sorted[..at], holder))
+        == book.holding(holder) - total_kept(sorted[..at], holder, book)
     }
 
     invariant every holder: Text {
       total_kept(sorted[..at], holder, book)
-        == min(shares_offered(sorted[..at], holder), book.holding(holder))
+        == min(viable_shares(sorted[..at], holder, book), book.holding(holder))
     }
 
-    proof earlier_forms_outlast(book.forms, sorted, at)
+    proof earlier_forms_outlast(book, sorted, at)
     form = book.forms[position]
     edit rest = undealt.get_or_insert(form.holder, book.holding(form.holder))
-    left[position] = min(form.shares, rest)
+    left[position] = if rest < form.minimum { 0 } else { min(form.shares, rest) }
     rest -= left[position]
   }
 

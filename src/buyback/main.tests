@@ -383,7 +383,7 @@ test "a form that's out of range is trimmed too, and is void if nothing is left"
   })
 }
 
-test "a trimmed form keeps its minimum, even if it can no longer meet it" with scenarios {
+test "a trimmed form keeps its minimum, and is void if it can no longer meet it" with scenarios {
   with_tool(() => {
     offers = ["ann,900,10.00,400", "bob,400,10.00,"]
     write_book(["ann,600", "bob,400"], offers)
@@ -394,7 +394,7 @@ test "a trimmed form keeps its minimum, even if it can no longer meet it" with s
 
     write_book(["ann,300", "bob,400"], offers)
     expect rows_for("--budget 8000 --seed 1 --trim") == [
-      "1,ann,false,400,300,withdrawn,0,300,,0.00,600",
+      "1,ann,false,400,0,void,0,0,,0.00,900",
       "2,bob,false,,400,accepted,400,0,10.00,4000.00,0",
     ]
   })

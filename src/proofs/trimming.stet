@@ -1,21 +1,26 @@
 part of trimming
 
 // In the order of the deal, the forms that outlast one are just those before it.
-proof fn earlier_forms_outlast(forms: [Form], sorted: [Form], at: Int) {
-  require is_permutation(sorted, forms), 0 <= at < sorted.size
+proof fn earlier_forms_outlast(book: Book, sorted: [Form], at: Int) {
+  require is_permutation(sorted, book.forms), 0 <= at < sorted.size
   require every i, form in sorted { outlasts(form, sorted[at]) == (i < at) }
-  claim shares_ahead(sorted[at], forms) == shares_offered(sorted[..at], sorted[at].holder)
+  claim kept_ahead(sorted[at], book.forms, book)
+    == total_kept(sorted[..at], sorted[at].holder, book)
 
   form = sorted[at]
-  permutation_sum(sorted, forms, other => if other.holder == form.holder and outlasts(other, form) {
-    other.shares
+  permutation_sum(sorted, book.forms, other => if is_ahead(other, form) {
+    shares_kept(other, book)
   } else {
     0
   })
 
   prove sorted == sorted[..at] + sorted[at..]
-  prove shares_ahead(form, sorted[at..]) == 0
-  prove shares_ahead(form, sorted[..at]) == shares_offered(sorted[..at], form.holder)
+  prove kept_ahead(form, sorted[at..], book) == 0
+  prove kept_ahead(form, sorted[..at], book) == total_kept(sorted[..at], form.holder, book)
+}
+
+spec fn kept_ahead(form: Form, forms: [Form], book: Book) -> Int {
+  forms.sum(other => if is_ahead(other, form) { shares_kept(other, book) } else { 0 })
 }
 
 // A holder who offers no more than they hold keeps it all.
@@ -24,7 +29,7 @@ pub proof fn no_excess_is_kept(form: Form, book: Book) {
   claim shares_kept(form, book) == form.shares
 
   // No form outlasts itself, so it isn't counted twice.
-  prove shares_ahead(form, book.forms) + form.shares <= shares_offered(book.forms, form.holder)
+  prove kept_ahead(form, book.forms, book) + form.shares <= shares_offered(book.forms, form.holder)
 }
 
 // Forms with different ids never tie.

@@ -76,10 +76,7 @@ proof fn each_line_is_counted(book: Book, lines: [Line], counted: [Line]) {
 // Only forms that are in range can outlast one that is.
 proof fn range_is_trimmed_alike(a: Book, b: Book) {
   require is_same_tender(a, b)
-  claim every form in forms_in_range(a) { shares_kept(form, a) == shares_kept(form, b) } by {
-    prove shares_ahead(form, a.forms) == shares_ahead(form, forms_in_range(a))
-    prove shares_ahead(form, b.forms) == shares_ahead(form, forms_in_range(b))
-  }
+  claim every form in forms_in_range(a) { shares_kept(form, a) == shares_kept(form, b) }
 }
 
 proof fn tenders_count_alike(a: Book, b: Book) {

@@ -12,20 +12,30 @@ pub spec fn is_later(a: Str, b: Str) -> Bool {
   numbering(b) < numbering(a) or (numbering(b) == numbering(a) and b < a)
 }
 
-// The shares on the holder's forms that outlast this one.
-pub spec fn shares_ahead(form: Form, forms: [Form]) -> Int {
-  forms.sum(other => if other.holder == form.holder and outlasts(other, form) {
-    other.shares
-  } else {
-    0
-  })
+pub spec fn is_ahead(other: Form, form: Form) -> Bool {
+  other.holder == form.holder and outlasts(other, form)
 }
 
-// A form keeps as many of its shares as the holding covers, after the forms that outlast it.
+// A form keeps as many of its shares as the holding covers, after what the forms ahead of it keep.
+// If that's fewer than its minimum, it keeps none.
 pub spec fn shares_kept(form: Form, book: Book) -> Int {
-  claim 0 <= result <= form.shares
+  claim result == 0 or form.minimum <= result <= form.shares
+  decreases book.forms.count(other => is_ahead(other, form))
 
-  max(0, min(form.shares, book.holding(form.holder) - shares_ahead(form, book.forms)))
+  taken = book.forms.sum(other => if is_ahead(other, form) { shares_kept(other, book) } else { 0 })
+  covered = min(form.shares, book.holding(form.holder) - taken)
+  if covered < form.minimum { 0 } else { covered }
+}
+
+pub spec fn misses_minimum(form: Form, book: Book) -> Bool {
+  shares_kept(form, book) < form.minimum
+}
+
+// What the holder offered, leaving aside the forms that can't keep their minimums.
+pub spec fn viable_shares(forms: [Form], holder: Str, book: Book) -> Int {
+  forms.sum(form => {
+    if form.holder == holder and not misses_minimum(form, book) { form.shares } else { 0 }
+  })
 }
 
 pub spec fn as_counted(form: Form, book: Book) -> Form {
