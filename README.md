@@ -186,7 +186,7 @@ Any trimming comes first, and the steps only see the shares that are left.
 3. **Withdrawal.** A form whose proportional share is below its minimum is withdrawn.
 4. **Cut.** The money is shared among the other forms, in proportion to their shares.
 5. **Draw.** If money remains, the withdrawn forms are taken in the order of the draw, and each
-   sells its minimum if it has the shares and that still fits. Those that do then share the rest, in
+   sells its minimum if that still fits. Those that do then share the rest, in
    proportion to their unsold shares.
 
 The seed shuffles the holders who sent forms that aren't out of range or void, and a holder's forms
@@ -248,16 +248,14 @@ that those have left.
   paid is always an announced one.
 - **Priority.** It goes to exactly the forms that step 2 describes, so a large holding never has it,
   however it's split among forms. A holding is what the register lists under one id. If the budget
-  covers all the forms with priority, each one that has the shares for its minimum is bought in
-  full. The other forms only get money that those with priority couldn't use.
+  covers all the forms with priority, each one is bought in full. The other forms only get money that those with priority couldn't use.
 - **Withdrawal.** `pro_rata` is the form's exact proportional share, rounded down. It's worked out
   separately for the forms with priority and for the others, as are the cut and the draw. A form is
   withdrawn exactly when that's below its minimum, so never if it has no minimum.
 - **Cut.** The forms that aren't withdrawn share the money in proportion, each to within one share,
   and none sells less than its `pro_rata`. A holder's total on those forms is also within one share
   of its proportion, however many forms there are.
-- **Draw.** A withdrawn form comes back exactly when it has the shares for its minimum, and that
-  fits in what the cut and the earlier winners left. The winners share the rest in proportion, each
+- **Draw.** A withdrawn form comes back exactly when its minimum fits in what the cut and the earlier winners left. The winners share the rest in proportion, each
   to within one share. A holder's forms are together in the order of the draw.
 - **Outcomes.** Each form's outcome means what the table above says.
 - **Order.** Two books with the same range, holdings and forms get the same price, the same answer

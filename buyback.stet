@@ -425,6 +425,7 @@ fn lines_out_of_range(tender: Tender) -> List<Line> {
 // An announced price is at or above a form's ask just if it's at or above the price at which the
 // form is entered. So from here on, the real ask gives the same answers as that price would.
 fn buy_at(price: Price, entries: [Entry], budget: Budget, priority: Priority) -> List<Line> {
+  proved require every entry in entries { entry.form.minimum <= entry.form.shares }
   claim answers(result, entries) and serves_priority_first(result)
   claim has_two_rounds(result, capacity(budget, price))
     and spares_priority(result, capacity(budget, price))
@@ -474,7 +475,10 @@ fn buy_at(price: Price, entries: [Entry], budget: Budget, priority: Priority) ->
 }
 
 fn buy_small_first(entries: [Entry], room: Shares, price: Price, priority: Priority) -> List<Line> {
-  proved require every entry in entries { accepts(entry.form, price) }
+  proved require every entry in entries {
+    entry.form.minimum <= entry.form.shares and accepts(entry.form, price)
+  }
+
   claim answers(result, entries) and serves_priority_first(result)
   claim has_two_rounds(result, room) and spares_priority(result, room)
   claim keeps_order(result, entries, priority, price)
@@ -502,7 +506,10 @@ fn buy_small_first(entries: [Entry], room: Shares, price: Price, priority: Prior
 
 // Buys up to `room` shares from forms of equal rank.
 fn buy_from(entries: [Entry], room: Shares, price: Price, has_priority: Bool) -> List<Line> {
-  proved require every entry in entries { accepts(entry.form, price) }
+  proved require every entry in entries {
+    entry.form.minimum <= entry.form.shares and accepts(entry.form, price)
+  }
+
   claim result.map(entry_of) == entries
   claim every line in result {
     keeps_promises(line, price) and line.trimmed == 0 and line.has_priority == has_priority
@@ -511,7 +518,7 @@ fn buy_from(entries: [Entry], room: Shares, price: Price, has_priority: Bool) ->
   claim every line in result { takes_part(line) and explains_sale(line) }
   claim is_fair_round(result, room)
   claim if result.sum(line => line.form.shares) <= room {
-    every line in result { line.returned == 0 or is_stranded(line) }
+    every line in result { line.returned == 0 }
   }
 
   claim shares_sold(result) <= room

@@ -17,6 +17,7 @@ pub data Award {
 
 // Returns an award for each form. The forms have to be in the order of the draw.
 pub fn allocate(forms: [Form], room: Shares) -> List<Award> {
+  proved require every form in forms { form.minimum <= form.shares }
   claim result.size == forms.size
   claim every i, award in result { honors(award, forms[i]) }
   claim total_sold(result) <= room
@@ -86,10 +87,10 @@ fn cut(forms: [Form], room: Shares) -> List<Award> {
 }
 
 // Goes through the withdrawn forms in order, and buys the minimum of each one that still fits.
-// It passes over a form that trimming has left with fewer shares than its minimum.
 fn draw(forms: [Form], edit awards: List<Award>, room: Shares) {
   proved require awards.size == forms.size and total_sold(awards) <= room
   proved require every i, award in awards { honors(award, forms[i]) }
+  proved require every form in forms { form.minimum <= form.shares }
   proved require every award in awards { award.status is not :drawn }
   claim awards.size == forms.size and total_sold(old awards) <= total_sold(awards) <= room
   claim every i, award in awards {
@@ -101,9 +102,7 @@ fn draw(forms: [Form], edit awards: List<Award>, room: Shares) {
   }
 
   claim every i, award in awards {
-    if award.status is :withdrawn {
-      forms[i].minimum > min(forms[i].shares, room - total_sold(awards))
-    }
+    if award.status is :withdrawn { forms[i].minimum > room - total_sold(awards) }
   }
 
   claim is_draw(forms, awards, room - total_sold(old awards))
@@ -122,7 +121,7 @@ fn draw(forms: [Form], edit awards: List<Award>, room: Shares) {
     // A form's luck depends only on the winners before it, and this pass doesn't change those.
     spec before = drawn_minimums(forms, awards)
 
-    if awards[i].status is :withdrawn and form.minimum <= min(form.shares, left) {
+    if awards[i].status is :withdrawn and form.minimum <= left {
       awards[i] = Award { ..awards[i], status: :drawn, sold: form.minimum }
       left -= form.minimum
     }
@@ -168,7 +167,7 @@ fn top_up(forms: [Form], edit awards: List<Award>, room: Shares) {
   prove drawn_optional(forms, awards) == unsold
 }
 
-// What a form asks of a round. Its shares are stranded if they're fewer than its minimum.
+// What a form asks of a round.
 pub data Request { shares: Shares, minimum: Shares }
 
 pub data Count {
@@ -177,19 +176,18 @@ pub data Count {
 }
 
 // Returns how many shares `allocate` would award in all, without working out who sells them. It
-// only needs every form's `total`, how much of that is `stranded`, and the other forms that have a
-// minimum, in the order of the draw.
-pub fn count_sold(conditional: [Request], total: Shares, stranded: Shares, room: Shares) -> Count {
+// only needs the forms that have a minimum, in the order of the draw, and every form's `total`.
+pub fn count_sold(conditional: [Request], total: Shares, room: Shares) -> Count {
   spec short = conditional.filter(request => falls_short(request, total, room))
 
-  claim result.standing == total - stranded - short.sum(request => request.shares)
-  claim result.sold == bought_after_draw(short, total - stranded, room)
+  claim result.standing == total - short.sum(request => request.shares)
+  claim result.sold == bought_after_draw(short, total, room)
 
   withdrawn =
     conditional.filter(request => i128(request.shares) * room < i128(request.minimum) * total)
 
   // Those that stand and those that are drawn sell all their shares, unless the room runs out.
-  standing = total - stranded - withdrawn.sum(request => request.shares)
+  standing = total - withdrawn.sum(request => request.shares)
   var supply = standing, left = room - standing
   for at, request in withdrawn {
     invariant supply + drawn_shares(withdrawn[at..], left)

@@ -43,15 +43,3 @@ test "the winners share what's left once no other minimum fits" {
   forms = [offer(140, minimum: 40), offer(340, minimum: 40), offer(9000, minimum: 99)]
   expect sales(allocate(forms, 100)) == [(:drawn, 45), (:drawn, 55), (:withdrawn, 0)]
 }
-
-test "a form with fewer shares than its minimum is withdrawn, however much room there is" {
-  expect allocate([offer(30, minimum: 40), offer(50)], 1000) == [
-    Award { status: :withdrawn, pro_rata: 30, sold: 0 },
-    Award { status: :standing, pro_rata: 50, sold: 50 },
-  ]
-}
-
-test "the draw passes over a form with fewer shares than its minimum, though that would fit" {
-  forms = [offer(30, minimum: 40), offer(90, minimum: 90)]
-  expect sales(allocate(forms, 100)) == [(:withdrawn, 0), (:drawn, 90)]
-}

@@ -2,8 +2,7 @@
 part rules/pricing, proofs/pricing
 
 import ./allocation {
-  Count, Request, bought_after_draw, count_sold, falls_short, is_in_draw, request_of, round_buys,
-  round_stands, stranded_shares,
+  Count, Request, bought_after_draw, count_sold, falls_short, request_of, round_buys, round_stands,
 }
 import ./book { Form, Money, Price, Shares, accepts }
 import ./lottery { Entry }
@@ -178,60 +177,46 @@ fn offers_by_round(
 // All that's needed to count what a round buys at any of the asks.
 data Round {
   supply: List<Shares>,      // The shares on offer at each ask.
-  stranded: List<Shares>,    // How many of those are on offers that can't meet their minimums.
-  conditional: List<Offer>,  // The other offers that have a minimum, in the order of the draw.
+  conditional: List<Offer>,  // The offers that have a minimum, in the order of the draw.
 }
 
 fn round_of(offers: [Offer], asks: [Price]) -> Round {
   proved require asks.sorted((a, b) => a < b)
-  claim result.supply.size == asks.size and result.stranded.size == asks.size
+  claim result.supply.size == asks.size
   claim every at, ask in asks {
     every room: Shares {
-      sold_at(result.conditional, ask, result.supply[at], result.stranded[at], room)
+      sold_at(result.conditional, ask, result.supply[at], room)
           == round_buys(open_at(offers, ask), room)
-        and standing_at(result.conditional, ask, result.supply[at], result.stranded[at], room)
+        and standing_at(result.conditional, ask, result.supply[at], room)
           == round_stands(open_at(offers, ask), room)
     }
   } by {
     plain_offers_stand(offers, ask, result.supply[at], room)
-    stranded_is_counted(offers, ask)
   }
 
   Round {
     supply: supply_at_each(offers, asks),
-    stranded: supply_at_each(
-      offers.filter(offer => offer.request.shares < offer.request.minimum),
-      asks,
-    ),
-    conditional: offers.filter(offer => 0 < offer.request.minimum <= offer.request.shares),
+    conditional: offers.filter(offer => offer.request.minimum > 0),
   }
 }
 
 // `at` is the position of `ask` among those that the rounds were made for.
 fn tally_at(first: Round, second: Round, at: Int, ask: Price, room: Shares) -> Tally {
-  favored = count_at(first.conditional, ask, first.supply[at], first.stranded[at], room)
+  favored = count_at(first.conditional, ask, first.supply[at], room)
   left = room - favored.sold
-  others = count_at(second.conditional, ask, second.supply[at], second.stranded[at], left)
+  others = count_at(second.conditional, ask, second.supply[at], left)
   Tally { bought: favored.sold + others.sold, standing: others.standing, left }
 }
 
 // Counts what a round buys at this price, where `supply` are on offer.
-fn count_at(
-  conditional: [Offer],
-  price: Price,
-  supply: Shares,
-  stranded: Shares,
-  room: Shares,
-) -> Count {
-  claim result.sold == sold_at(conditional, price, supply, stranded, room)
-  claim result.standing == standing_at(conditional, price, supply, stranded, room)
+fn count_at(conditional: [Offer], price: Price, supply: Shares, room: Shares) -> Count {
+  claim result.sold == sold_at(conditional, price, supply, room)
+  claim result.standing == standing_at(conditional, price, supply, room)
 
-  if supply <= room {
-    return Count { standing: supply - stranded, sold: supply - stranded }
-  }
+  if supply <= room { return Count { standing: supply, sold: supply } }
 
   open = conditional.filter(offer => offer.is_open(price)).map(offer => offer.request)
-  count_sold(open, supply, stranded, room)
+  count_sold(open, supply, room)
 }
 
 // The shares on offer change by `shares` at every price above `above`, which is in cents.

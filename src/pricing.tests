@@ -31,12 +31,6 @@ test "a minimum that the budget can't pay for doesn't move the price" {
   expect price_of([offer(10, 10), offer(1000, 20, minimum: 51)], 1000) == 10
 }
 
-test "shares that are too few for their minimum don't count towards a price" {
-  expect price_of([offer(30, 5, minimum: 40), offer(10, 10)], 1000) == 10
-  expect price_of([offer(10, 5), offer(30, 10, minimum: 40)], 1000) == 5
-  expect price_of([offer(30, 10, minimum: 40)], 1000) is none
-}
-
 test "there's no price if nothing can be bought" {
   expect price_of([], 1000) is none
   expect price_of([offer(5, 10)], 9.99) is none
@@ -51,7 +45,12 @@ type Few = Int where 1 <= it <= 12
 type Cents = Int where 0 <= it <= 200
 data Bid { optional: Few, cents: Few, minimum: Few? }
 
-fn price_by_allocating(forms: [Form], budget: Cents) -> Price? {
+test "agrees with allocating at every ask" (bids: List<Bid>, budget: Cents) {
+  forms = bids.map(bid => {
+    minimum = bid.minimum else 0
+    offer(minimum + bid.optional, Money.units(bid.cents), minimum)
+  })
+
   var best: Price? = none, most = 0
   for ask in forms.map(form => form.floor()).sorted() {
     room = budget / ask.units
@@ -63,21 +62,7 @@ fn price_by_allocating(forms: [Form], budget: Cents) -> Price? {
     }
   }
 
-  best
-}
-
-test "agrees with allocating at every ask" (bids: List<Bid>, budget: Cents) {
-  forms = bids.map(bid => {
-    minimum = bid.minimum else 0
-    offer(minimum + bid.optional, Money.units(bid.cents), minimum)
-  })
-
-  expect price_of(forms, Money.units(budget)) == price_by_allocating(forms, budget)
-}
-
-test "agrees with allocating when minimums may exceed the shares" (bids: List<Bid>, budget: Cents) {
-  forms = bids.map(bid => offer(bid.optional, Money.units(bid.cents), bid.minimum else 0))
-  expect price_of(forms, Money.units(budget)) == price_by_allocating(forms, budget)
+  expect price_of(forms, Money.units(budget)) == best
 }
 
 test "with no minimums, agrees with trying every price" (bids: List<Bid>, budget: Cents) {

@@ -44,6 +44,7 @@ proof fn has_one_proration(a: [Int], b: [Int], requests: [Int], room: Int) {
 // The awards add up to what `round_buys` counts without making them.
 pub proof fn allocation_is_counted(forms: [Form], awards: [Award], room: Int) {
   require room >= 0, is_allocation(forms, awards, room)
+  require every form in forms { form.minimum <= form.shares }
   claim total_sold(awards) == round_buys(forms.map(request_of), room)
   claim standing_shares(forms, awards).sum() == round_stands(forms.map(request_of), room)
   claim standing_sales(awards).sum() == min(room, round_stands(forms.map(request_of), room))
@@ -53,67 +54,29 @@ pub proof fn allocation_is_counted(forms: [Form], awards: [Award], room: Int) {
   total = forms.sum(form => form.shares)
   prove requests.sum(request => request.shares) == total
   if total <= room {
-    prove every i in 0..forms.size {
-      (awards[i].status is :standing) == (forms[i].minimum <= forms[i].shares)
-    }
-
-    prove standing_shares(forms, awards).sum() == total - stranded_shares(requests)
-    prove every i in 0..forms.size { awards[i].sold == standing_sales(awards)[i] }
-    prove total_sold(awards) == total - stranded_shares(requests)
+    prove every i in 0..forms.size { awards[i].sold == forms[i].shares }
+    prove total_sold(awards) == total
   } else {
     prove every i in 0..forms.size {
-      (awards[i].status is :standing)
-        == (forms[i].minimum <= forms[i].shares and not falls_short(requests[i], total, room))
+      (awards[i].status is :standing) == not falls_short(requests[i], total, room)
     }
 
     standing = standing_shares(forms, awards).sum()
     spare = room - standing_sales(awards).sum()
-    withdrawn = requests.filter(request => is_in_draw(request, total, room))
+    withdrawn = requests.filter(request => falls_short(request, total, room))
     draw_is_counted(forms, awards, total, room, spare, 0)
-    shares_are_divided(forms, awards, total, room)
-    prove standing == total - stranded_shares(requests) - withdrawn.sum(request => request.shares)
+    prove standing == total - withdrawn.sum(request => request.shares)
     prove standing_sales(awards).sum() == min(room, standing)
-    sales_are_divided(forms, awards)
+    prove total_sold(awards)
+      == standing_sales(awards).sum()
+        + drawn_minimums(forms, awards).sum()
+        + drawn_extras(forms, awards).sum()
     prove drawn_extras(forms, awards).sum()
       == min(spare - drawn_minimums(forms, awards).sum(), drawn_optional(forms, awards).sum())
     prove drawn_shares(withdrawn, spare)
       == drawn_minimums(forms, awards).sum() + drawn_optional(forms, awards).sum()
-    prove total_sold(awards)
-      == bought_after_draw(withdrawn, total - stranded_shares(requests), room)
+    prove total_sold(awards) == bought_after_draw(withdrawn, total, room)
   }
-}
-
-// Each share is sold by a form that stands, or as part of a winner's minimum, or on top of one.
-proof fn sales_are_divided(forms: [Form], awards: [Award]) {
-  require awards.size == forms.size, every i, award in awards { honors(award, forms[i]) }
-  claim total_sold(awards)
-    == standing_sales(awards).sum()
-      + drawn_minimums(forms, awards).sum()
-      + drawn_extras(forms, awards).sum()
-}
-
-// Each form stands, is stranded or is in the draw.
-proof fn shares_are_divided(forms: [Form], awards: [Award], total: Int, room: Int) {
-  spec requests = forms.map(request_of)
-
-  require awards.size == forms.size
-  require every i in 0..forms.size {
-    (awards[i].status is :standing)
-      == (forms[i].minimum <= forms[i].shares and not falls_short(requests[i], total, room))
-  }
-
-  claim standing_shares(forms, awards).sum()
-      + stranded_shares(requests)
-      + requests.filter(request => is_in_draw(request, total, room)).sum(request => request.shares)
-    == requests.sum(request => request.shares)
-
-  prove standing_shares(forms, awards) == requests.map(request => {
-    if request.minimum <= request.shares and not falls_short(request, total, room) {
-      request.shares
-    } else {
-      0
-    }
-  })
 }
 
 proof fn draw_is_counted(
@@ -126,13 +89,11 @@ proof fn draw_is_counted(
 ) {
   require awards.size == forms.size, 0 <= from <= forms.size, is_draw(forms, awards, spare)
   require every i in 0..forms.size {
-    (awards[i].status is :standing)
-      == (forms[i].minimum <= forms[i].shares
-        and not falls_short(request_of(forms[i]), total, room))
+    (awards[i].status is :standing) == not falls_short(request_of(forms[i]), total, room)
   }
 
   claim drawn_shares(
-    forms.map(request_of)[from..].filter(request => is_in_draw(request, total, room)),
+    forms.map(request_of)[from..].filter(request => falls_short(request, total, room)),
     spare - drawn_minimums(forms, awards)[..from].sum(),
   ) == drawn_minimums(forms, awards)[from..].sum() + drawn_optional(forms, awards)[from..].sum()
   decreases forms.size - from
@@ -141,6 +102,10 @@ proof fn draw_is_counted(
     draw_is_counted(forms, awards, total, room, spare, from + 1)
     requests = forms.map(request_of)
     prove requests[from..] == [requests[from]] + requests[from + 1..]
-    filter_join([requests[from]], requests[from + 1..], request => is_in_draw(request, total, room))
+    filter_join(
+      [requests[from]],
+      requests[from + 1..],
+      request => falls_short(request, total, room),
+    )
   }
 }

@@ -14,32 +14,26 @@ spec fn withdrawn_at(conditional: [Offer], price: Price, supply: Int, room: Int)
   open_at(conditional, price).filter(request => falls_short(request, supply, room))
 }
 
-spec fn sold_at(conditional: [Offer], price: Price, supply: Int, stranded: Int, room: Int) -> Int {
+spec fn sold_at(conditional: [Offer], price: Price, supply: Int, room: Int) -> Int {
   opaque
 
-  if supply <= room { return supply - stranded }
-  bought_after_draw(withdrawn_at(conditional, price, supply, room), supply - stranded, room)
+  if supply <= room { return supply }
+  bought_after_draw(withdrawn_at(conditional, price, supply, room), supply, room)
 }
 
-spec fn standing_at(
-  conditional: [Offer],
-  price: Price,
-  supply: Int,
-  stranded: Int,
-  room: Int,
-) -> Int {
+spec fn standing_at(conditional: [Offer], price: Price, supply: Int, room: Int) -> Int {
   opaque
 
-  if supply <= room { return supply - stranded }
-  supply - stranded - withdrawn_at(conditional, price, supply, room).sum(request => request.shares)
+  if supply <= room { return supply }
+  supply - withdrawn_at(conditional, price, supply, room).sum(request => request.shares)
 }
 
 // An offer with no minimum never falls short, so it only counts through the supply.
 proof fn plain_offers_stand(offers: [Offer], price: Price, supply: Int, room: Int) {
   require room >= 0
-  claim open_at(offers.filter(offer => 0 < offer.request.minimum <= offer.request.shares), price)
+  claim open_at(offers.filter(offer => offer.request.minimum > 0), price)
       .filter(request => falls_short(request, supply, room))
-    == open_at(offers, price).filter(request => is_in_draw(request, supply, room))
+    == open_at(offers, price).filter(request => falls_short(request, supply, room))
   decreases offers.size
 
   if offers.last() is some(last) {
@@ -47,11 +41,6 @@ proof fn plain_offers_stand(offers: [Offer], price: Price, supply: Int, room: In
     plain_offers_stand(before, price, supply, room)
     prove if last.request.minimum == 0 { not falls_short(last.request, supply, room) }
   }
-}
-
-proof fn stranded_is_counted(offers: [Offer], price: Price) {
-  claim supply_at(offers.filter(offer => offer.request.shares < offer.request.minimum), price)
-    == stranded_shares(open_at(offers, price))
 }
 
 spec fn level_at(steps: [Step], price: Int) -> Int {

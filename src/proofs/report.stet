@@ -186,7 +186,8 @@ proof fn row_is_true(
   spec inside = entries.filter(entry => can_sell(entry.form, budget, row.price))
 
   require is_counted(row, forms, budget, priority)
-  require answers(lines, entries)
+  require answers(lines, entries),
+    every entry in entries { entry.form.minimum <= entry.form.shares }
   require every line in lines { keeps_promises(line, row.price) }
   require has_two_rounds(lines, capacity(budget, row.price)),
     keeps_order(lines, inside, priority, row.price)
@@ -194,6 +195,7 @@ proof fn row_is_true(
 
   claim describes(row, lines)
 
+  prove every line in lines { entries.has(entry_of(line)) }
   room = capacity(budget, row.price)
   first = lines.filter(is_first)
   second = lines.filter(is_second)
@@ -210,6 +212,7 @@ proof fn lines_are_counted(lines: [Line], room: Int) {
   spec requests = requests_of(lines.map(entry_of))
 
   require room >= 0, is_fair_round(lines, room)
+  require every line in lines { line.form.minimum <= line.form.shares }
 
   claim shares_sold(lines) == round_buys(requests, room)
   claim lines.sum(line => if stands(line) { line.form.shares } else { 0 })

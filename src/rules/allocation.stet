@@ -15,11 +15,7 @@ pub spec fn honors(award: Award, form: Form) -> Bool {
 // Whether `left` more shares couldn't buy anything else from this form.
 pub spec fn is_exhausted(award: Award, form: Form, left: Int) -> Bool {
   left == 0
-    or if award.status is :withdrawn {
-      form.minimum > min(form.shares, left)
-    } else {
-      award.sold == form.shares
-    }
+    or if award.status is :withdrawn { form.minimum > left } else { award.sold == form.shares }
 }
 
 // Whether these are the awards that steps 3 to 5 of README.md's procedure give.
@@ -45,8 +41,8 @@ pub spec fn is_cut(forms: [Form], awards: [Award], room: Int) -> Bool {
   is_prorated(standing_sales(awards), standing_shares(forms, awards), room)
 }
 
-// Whether each form that fell short is drawn just if it has the shares for its minimum, and that
-// fits in what the winners before it leave of `spare`.
+// Whether each form that fell short is drawn just if its minimum fits in what the winners before it
+// leave of `spare`.
 pub spec fn is_draw(forms: [Form], awards: [Award], spare: Int) -> Bool {
   opaque
 
@@ -55,8 +51,7 @@ pub spec fn is_draw(forms: [Form], awards: [Award], spare: Int) -> Bool {
   minimums = drawn_minimums(forms, awards)
   every i, award in awards {
     if award.status is not :standing {
-      (award.status is :drawn)
-        == (forms[i].minimum <= min(forms[i].shares, spare - minimums[..i].sum()))
+      (award.status is :drawn) == (minimums[..i].sum() + forms[i].minimum <= spare)
     }
   }
 }
@@ -118,9 +113,8 @@ pub spec fn round_buys(requests: [Request], room: Int) -> Int {
   claim result <= room
 
   total = requests.sum(request => request.shares)
-  sellable = total - stranded_shares(requests)
-  if total <= room { return sellable }
-  bought_after_draw(requests.filter(request => is_in_draw(request, total, room)), sellable, room)
+  if total <= room { return total }
+  bought_after_draw(requests.filter(request => falls_short(request, total, room)), total, room)
 }
 
 // How many shares are on the requests that a round doesn't withdraw.
@@ -128,19 +122,9 @@ pub spec fn round_stands(requests: [Request], room: Int) -> Int {
   opaque
 
   total = requests.sum(request => request.shares)
-  sellable = total - stranded_shares(requests)
-  if total <= room { return sellable }
-  sellable
-    - requests.filter(request => is_in_draw(request, total, room)).sum(request => request.shares)
-}
-
-// These count towards the proportional shares, and are then withdrawn however much room there is.
-pub spec fn stranded_shares(requests: [Request]) -> Int {
-  requests.sum(request => if request.shares < request.minimum { request.shares } else { 0 })
-}
-
-pub spec fn is_in_draw(request: Request, total: Int, room: Int) -> Bool {
-  request.minimum <= request.shares and falls_short(request, total, room)
+  if total <= room { return total }
+  total
+    - requests.filter(request => falls_short(request, total, room)).sum(request => request.shares)
 }
 
 pub spec fn falls_short(request: Request, total: Int, room: Int) -> Bool {
@@ -148,8 +132,8 @@ pub spec fn falls_short(request: Request, total: Int, room: Int) -> Bool {
 }
 
 // The forms that stand and the draw's winners sell all their shares, or else fill the room.
-pub spec fn bought_after_draw(withdrawn: [Request], sellable: Int, room: Int) -> Int {
-  standing = sellable - withdrawn.sum(request => request.shares)
+pub spec fn bought_after_draw(withdrawn: [Request], total: Int, room: Int) -> Int {
+  standing = total - withdrawn.sum(request => request.shares)
   min(standing + drawn_shares(withdrawn, room - standing), room)
 }
 

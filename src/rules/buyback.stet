@@ -52,11 +52,11 @@ pub spec fn serves_priority_first(lines: [Line]) -> Bool {
   }
 }
 
-// If there's room for all the forms with priority, none is cut or withdrawn unless it's stranded.
+// If there's room for all the forms with priority, none is cut or withdrawn.
 pub spec fn spares_priority(lines: [Line], room: Int) -> Bool {
   first = lines.filter(is_first)
   if first.sum(line => line.form.shares) <= room {
-    every line in first { line.returned == 0 or is_stranded(line) }
+    every line in first { line.returned == 0 }
   }
 }
 
@@ -71,14 +71,8 @@ pub spec fn is_no_worse(settlement: Settlement, ask: Price, shares: Int) -> Bool
 
 // Whether room for `left` more shares would be of no use to this form.
 pub spec fn has_no_more_to_sell(line: Line, left: Int) -> Bool {
-  left == 0
-    or line.returned == 0
-    or (line.sold == 0 and line.form.minimum > left)
-    or is_stranded(line)
+  left == 0 or line.returned == 0 or (line.sold == 0 and line.form.minimum > left)
 }
-
-// Whether trimming left the form fewer shares than its minimum, so that it can't sell at all.
-pub spec fn is_stranded(line: Line) -> Bool { line.form.shares < line.form.minimum }
 
 // Whether the form went on past step 1, to be cut or withdrawn.
 pub spec fn takes_part(line: Line) -> Bool {
