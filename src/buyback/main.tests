@@ -476,3 +476,38 @@ test "shares too few for a form's minimum pass to the next, and its ask isn't a 
     ]
   })
 }
+
+test "an ask with more than two decimal places is bad input, even if they're zeros" with scenarios {
+  with_tool(() => {
+    for ask in ["1.000", "9.5000"] {
+      write_offers(["ann,1000,950,", "bob,100,{ask},"])
+      expect run_command("register forms --budget 475000 --seed 1") == CommandResult {
+        exit_code: 1,
+        stderr: "buyback: forms: ask: must be a number with at most 2 decimal places, on line 3\n",
+      }
+    }
+
+    for ask in ["1000", "1000.00"] {
+      write_offers(["ann,1000,950,", "bob,100,{ask},"])
+      expect rows_for("--budget 475000 --seed 1") == [
+        "1,ann,false,,500,accepted,500,500,950.00,475000.00",
+        "2,bob,false,,0,above_price,0,100,,0.00",
+      ]
+    }
+  })
+}
+
+test "an option with more than two decimal places is a bad command line" with scenarios {
+  with_tool(() => {
+    write_offers(["ann,1000,950,", "bob,100,1000,"])
+    for (name, options) in [
+      ("--budget", "--budget 10.000"),
+      ("--step", "--budget 475000 --lowest 9.00 --highest 11.00 --step 0.250"),
+    ] {
+      expect run_command("register forms --seed 1 {options}") == CommandResult {
+        exit_code: 2,
+        stderr: "buyback: {name} has to be a number with at most 2 decimal places (see --help)\n",
+      }
+    }
+  })
+}
