@@ -511,3 +511,34 @@ test "an option with more than two decimal places is a bad command line" with sc
     }
   })
 }
+
+// Each place that takes an amount is given a whole one, with any number of zeros after its point.
+test "every amount means the same with up to two decimal places, and is refused with more"
+    with scenarios {
+  with_tool(() => {
+    for (ask, options, refusal) in [
+      ("#", "--budget 900", 1),
+      ("9", "--budget #", 2),
+      ("9", "--budget 900 --lowest # --highest 400", 2),
+      ("1", "--budget 900 --lowest 1 --highest #", 2),
+      ("9", "--budget 900 --lowest 1 --highest 601 --step #", 2),
+    ] {
+      for whole in ["1", "20", "+300"] {
+        plain = run_with_amount(ask, options, whole)
+        expect plain.exit_code == 0
+        for places in [0, 1, 2, 3, 4, 6, 20] {
+          written = "{whole}.{"0".repeat(places)}"
+          run = run_with_amount(ask, options, written)
+          expected = if places <= 2 { (0, plain.stdout) } else { (refusal, "") }
+          expect (options, written, (run.exit_code, run.stdout)) == (options, written, expected)
+        }
+      }
+    }
+  })
+}
+
+// The amount takes the place of # in the ask or the options.
+fn run_with_amount(ask: Str, options: Str, written: Str) -> CommandResult {
+  write_offers(["ann,1000,{ask.replace("#", written)},"])
+  run_command("register forms --seed 1 {options.replace("#", written)}")
+}
