@@ -13,7 +13,8 @@ can be trimmed. A small command drives it.
 
 The register has the columns `holder,shares`, and a holder's rows add up. It may have others, but is
 refused if it has all five of a forms file's. The forms look like this, where a blank minimum means
-no condition. Amounts of money have up to two decimal places.
+no condition. Amounts of money have up to two decimal places, here and in the options. More are
+refused even if they're zeros, since `1.000` may have meant a thousand.
 
     form,holder,shares,ask,minimum
     1,ann,60,9.50,

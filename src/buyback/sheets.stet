@@ -3,6 +3,7 @@ import buyback {
   Book, Candidate, Form, Id, Money, Outcome, Percent, Price, Refusal, Settlement, Shares,
 }
 import csv
+import ./amounts
 
 pub data SheetError { message: Text }
 
@@ -63,8 +64,13 @@ pub fn read_forms(text: Str, edit book: Book) {
 
 // The ask isn't read as a `Price?`, which would take a blank cell to mean `any`.
 fn read_form(reader: csv.Reader) -> Form {
-  if reader.get("ask") == "any" { return reader.decode<FormRow<Text>>().form_asking(none) }
+  ask = reader.get("ask") else panic("the columns were checked")
+  if ask == "any" { return reader.decode<FormRow<Text>>().form_asking(none) }
   row = reader.decode<FormRow<Price>>()
+  if amounts.has_extra_places(ask) {
+    fail csv.RecordError { column: "ask", line: reader.line, message: "must be {amounts.expected}" }
+  }
+
   row.form_asking(row.ask)
 }
 
