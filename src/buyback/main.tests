@@ -1,4 +1,5 @@
 // These tests run the real main on a simulated machine.
+import csv
 import server/scenarios { CommandResult, run_command, start_command, write_file }
 import ../cases { Case, id_of, random_case, ranged_case }
 
@@ -541,4 +542,23 @@ test "every amount means the same with up to two decimal places, and is refused 
 fn run_with_amount(ask: Str, options: Str, written: Str) -> CommandResult {
   write_offers(["ann,1000,{ask.replace("#", written)},"])
   run_command("register forms --seed 1 {options.replace("#", written)}")
+}
+
+test "an id that a spreadsheet would change as a number is marked" with scenarios {
+  with_tool(() => {
+    for (ann, bob, printed) in [
+      ("1208160000123456", "1208160000123457", ("'1208160000123456", "'1208160000123457")),
+      ("12345678901", "123456789012", ("12345678901", "'123456789012")),
+      ("1E5", "3-4", ("'1E5", "'3-4")),
+      ("12", "bob", ("12", "bob")),
+    ] {
+      write_file("register", "holder,shares\n{ann},60\n{bob},500\n")
+      write_file("forms", "form,holder,shares,ask,minimum\n007,{ann},60,10,\nf10,{bob},500,10,\n")
+      rows = csv.rows(run_command("register forms --budget 1000 --seed 1").stdout, ',')
+      expect rows[1..].map(row => row.join(",")) == [
+        "'007,{printed.0},true,,60,accepted,60,0,10.00,600.00",
+        "f10,{printed.1},false,,40,accepted,40,460,10.00,400.00",
+      ]
+    }
+  })
 }
