@@ -100,3 +100,41 @@ test "a file with holders and shares is the register or the forms, and never bot
   is_register = is_accepted(() => read_register(text, edit book))
   expect is_register == (columns.has("holder") and columns.has("shares") and not is_forms)
 }
+
+// Every text of up to four of these characters that's an id, and numbers of up to 20 digits.
+fn many_ids() -> List<Text> {
+  var texts: List<Text> = [""]
+  for _ in 0..4 {
+    texts = [""] + texts.flat_map(text => "07.-+Ef'".char_list().map(char => "{text}{char}"))
+  }
+
+  texts[1..] + List.filled_by(20, zeros => "9" + "0".repeat(zeros)) + ["ann", "True", "e10"]
+}
+
+// Returns the cells that are printed for these ids, as forms or as holders.
+fn printed_ids(ids: [Text], column: Int) -> List<Text> {
+  var book = Book()
+  for i, id in ids {
+    (form, holder) = if column == 0 { (id, "h{i}") } else { ("f{i}", id) }
+    book.add_holding(holder, 1)
+    book.add_form(Form { id: form, holder, shares: 1, ask: 1 })
+  }
+
+  rows = csv.rows(write_settlement(settle(book, Terms { budget: 1, seed: 1 })), ',')
+  rows[1..].map(row => row[column])
+}
+
+test "a bare id is never a number that a spreadsheet would change, and every mark can be undone" {
+  ids = many_ids()
+  for i, cell in printed_ids(ids, column: each(0, 1)) {
+    id = ids[i]
+    is_shown_as_written = id.to_u64() is some(number) and "{number}" == id and id.size < 12
+    if is_shown_as_written or id[0].is_letter() {
+      expect cell == id
+    } else if id.to_float() is not none {
+      expect cell == "'{id}"
+    }
+
+    expect csv.unescape_formula(cell) == id
+  }
+}
