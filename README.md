@@ -56,9 +56,7 @@ are withdrawn. That lets the others sell in full, and what remains pays for Eve'
 
 A holding is small if it has fewer than 100 shares, which `--small-below N` changes. One bad row,
 such as a form for more than its holder has (without `--trim`), stops the run and names the line.
-The exit code is 1 for bad input, 2 for a bad command line, and 3 if output was lost. An id that a
-spreadsheet would run as a formula is printed with a `'` before it, and so is a number of more than
-15 significant digits, which it would round.
+The exit code is 1 for bad input, 2 for a bad command line, and 3 if output was lost.
 
 Two mistakes in the files aren't caught:
 
@@ -67,6 +65,31 @@ Two mistakes in the files aren't caught:
   the register's job.
 - A file needn't end with a line break, so one that was cut short may go unnoticed. If it ends
   inside its last number, a minimum of 400 can become 4.
+
+### Ids in a spreadsheet
+
+A form's or a holder's id is printed with a `'` before it if a spreadsheet would change it as a
+number, or run it as a formula. The library's ids stay as they were written.
+
+- **Numbers.** An id is marked if it has a digit, doesn't start with a letter, and is made only of
+  digits, spaces, `E`, `e` and the signs `+ - . , / : % $ ( )`. The exception is a whole number of
+  up to 11 digits with no leading zero. So `123456789012`, `007`, `1E5` and `3-4` are marked, and
+  `12`, `ann`, `f10` and `E5` aren't.
+- **Formulas.** So is an id such as `=1+1`, `@ann` or `-ann`. A formula that follows a comma or a
+  semicolon inside an id gets a `'` there.
+- An id that already looks marked, such as `'007`, gets a second `'`. One such as `'tis` doesn't.
+- A number in another column is marked if it has more than 15 significant digits.
+
+The rule has limits. An id with other letters or signs isn't marked, though a spreadsheet may read
+`MAR12` as a date, `£5` as money and `true` as `TRUE`. A few harmless ids are, such as `12E`. Excel,
+LibreOffice and Numbers show the mark as part of the cell. Nothing can restore an id that a
+spreadsheet changed before the files were read.
+
+**A program that reads the rows** has to parse them as CSV, since a row with a mark has all its
+cells in quotes, and then remove the mark. If none of your ids starts with `'` or has a comma, a
+semicolon, a tab or a line break, just drop a leading `'`. Otherwise go by position, since the rows
+are in the order of the forms, or in Stet call `csv.unescape_formula`. The command doesn't remove
+marks from its own input, so there `'007` and `007` are different ids.
 
 ### A price range
 

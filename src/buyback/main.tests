@@ -76,7 +76,8 @@ fn command_for(case: Case) -> Text {
   "register forms {terms} {ends} --step {amount(range.step)}"
 }
 
-// This is written out by hand, so that it shares no mistakes with sheets.stet.
+// This is written out by hand, so that it shares no mistakes with sheets.stet. The ids have leading
+// zeros, so they're marked, and then each cell of the row is quoted.
 fn expected_result(case: Case) -> CommandResult {
   settlement = case.settled()
   price = settlement.price?.units else 0
@@ -84,13 +85,14 @@ fn expected_result(case: Case) -> CommandResult {
   for i, bid in case.bids {
     line = settlement.lines[i]
     cells = [
-      "{id_of(bid.id)},{id_of(bid.holder)},{line.has_priority}",
+      "'{id_of(bid.id)},'{id_of(bid.holder)},{line.has_priority}",
       if bid.minimum > 0 { "{bid.minimum}" } else { "" },
       "{line.pro_rata},{line.outcome.name},{line.sold},{bid.shares - line.sold}",
       if line.sold > 0 { amount(price) } else { "" },
       amount(line.sold * price),
     ]
-    stdout.add("{cells.join(",")}\n")
+    quoted = cells.join(",").replace(",", `","`)
+    stdout.add("\"{quoted}\"\n")
     bought += line.sold
   }
 

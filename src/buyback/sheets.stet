@@ -102,11 +102,19 @@ fn each_row<Row: csv.Csv + Owned>(text: Str, add: fn(csv.Reader) fails Refusal |
 }
 
 pub fn write_settlement(settlement: Settlement, shows_trimmed: Bool = false) -> Text {
-  var writer = csv.Writer.for_people(',', [:general, :general], line_ending: :lf)
   columns = csv.column_names<ResultRow>().filter(name => shows_trimmed or name != "trimmed")
-  writer.write_row(columns)
-  writer.use_header(columns)
+  var rows = "{columns.join(",")}\n"
+
+  // A writer's formats are fixed, so there's one for each pair that the two ids need.
+  var writers = Map<(csv.ColumnFormat, csv.ColumnFormat), csv.Writer>()
   for line in settlement.lines {
+    formats = (id_format(line.form.id), id_format(line.form.holder))
+    edit writer = writers.get_or_insert_by(formats, () => {
+      var made = csv.Writer.for_people(',', [formats.0, formats.1], line_ending: :lf)
+      made.use_header(columns)
+      made
+    })
+
     writer.write_record(ResultRow {
       form: line.form.id,
       holder: line.form.holder,
@@ -122,9 +130,17 @@ pub fn write_settlement(settlement: Settlement, shows_trimmed: Bool = false) -> 
     }) catch e {
       panic("every field of a result can be written: {e}")
     }
+
+    rows.add(writer.take_text())
   }
 
-  writer.take_text()
+  rows
+}
+
+// `:words` marks what a spreadsheet would change as a number. But it would also mark ids such as
+// E123, and no number starts with a letter.
+fn id_format(id: Id) -> csv.ColumnFormat {
+  if id[0].is_letter() { :general } else { :words }
 }
 
 pub fn write_report(candidates: [Candidate]) -> Text {
