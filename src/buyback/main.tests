@@ -564,3 +564,27 @@ test "an id that a spreadsheet would change as a number is marked" with scenario
     }
   })
 }
+
+test "an option that takes a value can't be given twice, even if the values agree" with scenarios {
+  with_tool(() => {
+    write_offers(["ann,1000,10.00,"])
+    for (name, options) in [
+      ("--budget", "--budget 1000 --budget 5000 --seed 1"),
+      ("--budget", "--budget=1000 --budget 1000 --seed 1"),
+      ("--seed", "--budget 1000 --seed 1 --seed 2"),
+      ("--small-below", "--small-below 100 --budget 1000 --seed 1 --small-below 100"),
+      ("--lowest", "--budget 1000 --seed 1 {nine_to_eleven} --lowest 10"),
+      ("--highest", "--budget 1000 --seed 1 {nine_to_eleven} --highest 10"),
+      ("--step", "--budget 1000 --seed 1 {nine_to_eleven} --step 1"),
+    ] {
+      expect run_command("register forms {options}")
+        == CommandResult { exit_code: 2, stderr: "buyback: {name} was given twice (see --help)\n" }
+    }
+
+    // A flag has no value to lose.
+    for flag in ["--trim", "--report"] {
+      once = "--budget 1000 --seed 1 {flag}"
+      expect rows_for("{once} {flag}") == rows_for(once)
+    }
+  })
+}
