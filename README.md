@@ -56,7 +56,8 @@ are withdrawn. That lets the others sell in full, and what remains pays for Eve'
 
 A holding is small if it has fewer than 100 shares, which `--small-below N` changes. One bad row,
 such as a form for more than its holder has (without `--trim`), stops the run and names the line.
-The exit code is 1 for bad input, 2 for a bad command line, and 3 if output was lost.
+The exit code is 1 for bad input, 2 for a bad command line, and 3 if output was lost. An option that
+takes a value and is given twice is a bad command line, even if the values agree.
 
 Two mistakes in the files aren't caught:
 

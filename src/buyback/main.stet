@@ -75,7 +75,7 @@ fn summary(settlement: Settlement, terms: Terms) -> Text {
 }
 
 fn main() -> u8 {
-  options = cli.read<Options>("buyback") catch e { return cli.report(e) }
+  options = cli.read<Options>("buyback", reject_repeats: true) catch e { return cli.report(e) }
   range = announced_range(options) catch e { return cli.report(e) }
   book = read_book(options, range) catch e {
     return io.report(1, "buyback: {system.unquoted_line(e.message)}")
