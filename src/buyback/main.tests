@@ -588,3 +588,31 @@ test "an option that takes a value can't be given twice, even if the values agre
     }
   })
 }
+
+// The forms are each "form,holder,shares,ask,minimum". Returns their rows, which have to be the
+// same if they're listed backward.
+fn rows_in_either_order(forms: [Str], options: Str) -> List<Text> {
+  write_file("forms", "form,holder,shares,ask,minimum\n{forms.reversed().join("\n")}\n")
+  backward = rows_for(options)
+  write_file("forms", "form,holder,shares,ask,minimum\n{forms.join("\n")}\n")
+  expect rows_for(options) == backward.reversed()
+  backward.reversed()
+}
+
+test "form 9 goes before form 10 in the draw and in the cut" with scenarios {
+  with_tool(() => {
+    write_file("register", "holder,shares\nann,1100\n")
+    expect rows_in_either_order(
+      ["9,ann,600,10,600", "10,ann,500,10,500"],
+      "--budget 10000 --seed 1",
+    )
+      == [
+        "9,ann,false,600,545,drawn,600,0,10.00,6000.00",
+        "10,ann,false,500,454,withdrawn,0,500,,0.00",
+      ]
+    expect rows_in_either_order(["9,ann,500,10,", "10,ann,500,10,"], "--budget 1010 --seed 1") == [
+      "9,ann,false,,50,accepted,50,450,10.00,500.00",
+      "10,ann,false,,50,accepted,51,449,10.00,510.00",
+    ]
+  })
+}
