@@ -56,12 +56,12 @@ pub fn Case.overoffered(self) -> Case {
   Case { ..self, holdings, trims: true }
 }
 
-// Ids sort the same as text and as numbers.
+// Holders' ids sort the same as text and as numbers. Forms' ids are plain numbers, which don't.
 pub fn id_of(number: Int) -> Id { number.zero_pad(5) }
 
 pub fn Bid.form(self) -> Form {
   Form {
-    id: id_of(@id),
+    id: "{@id}",
     holder: id_of(@holder),
     shares: @shares,
     ask: if @ask is some(cents) { Money.units(cents) } else { none },

@@ -16,6 +16,11 @@ fn is_hidden(char: Char) -> Bool {
   unicode.is_default_ignorable(char) or (unicode.category(char) is :control and not char.is_space())
 }
 
+// The one order of form ids, for trimming, the draw and the cut.
+pub spec fn is_later(a: Str, b: Str) -> Bool {
+  numbering(b) < numbering(a) or (numbering(b) == numbering(a) and b < a)
+}
+
 // Returns a key that sorts ids as text, except that each run of digits goes by its value, so that
 // f9 comes before f10. Ids that differ only in leading zeros have the same key.
 pub fn numbering(id: Str) -> List<Int> {

@@ -3,6 +3,7 @@ part proofs/lottery
 
 import random
 import ./book { Form, Id }
+import ./ids { is_later }
 
 // A form, and its position in the book.
 pub data Entry { position: Int, form: Form }
@@ -19,12 +20,22 @@ pub spec fn keeps_holders_together(forms: [Form]) -> Bool {
   }
 }
 
+pub spec fn puts_earlier_ids_first(forms: [Form]) -> Bool {
+  opaque
+  every last in 0..forms.size {
+    every first in 0..last {
+      if forms[first].holder == forms[last].holder { not is_later(forms[first].id, forms[last].id) }
+    }
+  }
+}
+
 // Each holder has one place in the order, and their forms stay together there, so sending more
 // forms gives no more chances.
 pub fn draw_order(take entries: List<Entry>, seed: Int) -> List<Entry> {
   claim is_permutation(result, old entries)
   claim is_permutation(result.map(entry => entry.form), (old entries).map(entry => entry.form))
   claim keeps_holders_together(result.map(entry => entry.form))
+  claim puts_earlier_ids_first(result.map(entry => entry.form))
   claim is_in_order(result.map(entry => entry.form), places_of(shuffled_holders(old entries, seed)))
 
   places = places_of(shuffled_holders(entries, seed))

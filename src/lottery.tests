@@ -22,6 +22,11 @@ test "a seed always gives the same order" {
     == ["a1 a2 a3 b c", "c b a1 a2 a3"]
 }
 
+test "holders' ids are shuffled from their order as text, even if they're numbers" {
+  forms = [form_of("9", "a"), form_of("10", "b"), form_of("100", "c")]
+  expect [drawn_ids(forms, 1), drawn_ids(forms, 2)] == ["b c a", "a c b"]
+}
+
 test "a holder's forms stay together, however the forms are listed" (seed: Int) {
   expect drawn_ids(some_forms(), seed).contains("a1 a2 a3")
   expect drawn_ids(some_forms().reversed(), seed) == drawn_ids(some_forms(), seed)

@@ -33,7 +33,7 @@ fn with_pieces(case: Case, whole: Bid, pieces: [Bid]) -> Case {
 }
 
 fn lines_for(settlement: Settlement, bids: [Bid]) -> List<Line> {
-  settlement.lines.filter(line => bids.any(bid => id_of(bid.id) == line.form.id))
+  settlement.lines.filter(line => bids.any(bid => bid.form().id == line.form.id))
 }
 
 // What a split by this holder mustn't change: the price, their total, and all the others' lines.

@@ -2,7 +2,7 @@
 part rules/trimming, proofs/trimming
 
 import ./book as books { Book, Form, Shares, shares_offered }
-import ./ids { numbering }
+import ./ids { is_later, numbering }
 
 // Returns the forms that have shares left, each for just those shares, in the book's order.
 pub fn trim(book: Book) -> List<Form> {

@@ -62,7 +62,7 @@ fn write_case(case: Case) {
   for holder, shares in case.holdings { register.add("{id_of(holder)},{shares}\n") }
   for bid in case.bids {
     ask = if bid.ask is some(cents) { amount(cents) } else { "any" }
-    forms.add("{id_of(bid.id)},{id_of(bid.holder)},{bid.shares},{ask},{bid.minimum}\n")
+    forms.add("{bid.id},{id_of(bid.holder)},{bid.shares},{ask},{bid.minimum}\n")
   }
 
   write_file("register", register)
@@ -76,8 +76,8 @@ fn command_for(case: Case) -> Text {
   "register forms {terms} {ends} --step {amount(range.step)}"
 }
 
-// This is written out by hand, so that it shares no mistakes with sheets.stet. The ids have leading
-// zeros, so they're marked, and then each cell of the row is quoted.
+// This is written out by hand, so that it shares no mistakes with sheets.stet. The holders' ids
+// have leading zeros, so they're marked, and then each cell of the row is quoted.
 fn expected_result(case: Case) -> CommandResult {
   settlement = case.settled()
   price = settlement.price?.units else 0
@@ -85,7 +85,7 @@ fn expected_result(case: Case) -> CommandResult {
   for i, bid in case.bids {
     line = settlement.lines[i]
     cells = [
-      "'{id_of(bid.id)},'{id_of(bid.holder)},{line.has_priority}",
+      "{bid.id},'{id_of(bid.holder)},{line.has_priority}",
       if bid.minimum > 0 { "{bid.minimum}" } else { "" },
       "{line.pro_rata},{line.outcome.name},{line.sold},{bid.shares - line.sold}",
       if line.sold > 0 { amount(price) } else { "" },

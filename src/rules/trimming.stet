@@ -8,10 +8,6 @@ pub spec fn outlasts(a: Form, b: Form) -> Bool {
   if a.ask is some(ask) { ask < higher }
 }
 
-pub spec fn is_later(a: Str, b: Str) -> Bool {
-  numbering(b) < numbering(a) or (numbering(b) == numbering(a) and b < a)
-}
-
 pub spec fn is_ahead(other: Form, form: Form) -> Bool {
   other.holder == form.holder and outlasts(other, form)
 }
