@@ -40,6 +40,8 @@ None.
   price.
 - A form is checked as it was written, even if it ends up void. So trimming doesn't excuse a minimum
   that's more than the shares written, or a form for no shares.
+- Trimming, the draw and the cut share one order of form ids. Ids that differ only in leading zeros
+  go by their text, so `07` is earlier than `7`.
 - Only a range puts a ceiling on the price. If the budget covers every offer at the highest
   candidate, that's the price.
 - A form that asks more than the highest announced price is `out_of_range`, unless it's void. It's

@@ -215,7 +215,7 @@ Any trimming comes first, and the steps only see the shares that are left.
    proportion to their unsold shares.
 
 The seed shuffles the holders who sent forms that aren't out of range or void, and a holder's forms
-go together, sorted by id. That is the order of the draw. A cut follows it too, carrying each
+go together, earlier id first as in trimming, so 9 is before 10. That is the order of the draw. A cut follows it too, carrying each
 fraction of a share to the next form, so a holder gains nothing from rounding by sending more forms.
 
 The order is the same at every price. It decides which minimums fit, and so **the seed can move the

@@ -3,7 +3,7 @@ part proofs/lottery
 
 import random
 import ./book { Form, Id }
-import ./ids { is_later }
+import ./ids { is_later, numbering }
 
 // A form, and its position in the book.
 pub data Entry { position: Int, form: Form }
@@ -40,7 +40,8 @@ pub fn draw_order(take entries: List<Entry>, seed: Int) -> List<Entry> {
 
   places = places_of(shuffled_holders(entries, seed))
   entries.sort_by(entry => {
-    (places.get(entry.form.holder) else panic("every holder has a place"), entry.form.id[..])
+    place = places.get(entry.form.holder) else panic("every holder has a place")
+    (place, numbering(entry.form.id), entry.form.id[..])
   })
 
   prove every entry in entries { places.has(entry.form.holder) }

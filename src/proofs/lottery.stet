@@ -2,7 +2,7 @@ part of lottery
 
 spec fn goes_before(a: Form, b: Form, places: Map<Text, Int>) -> Bool {
   (first, second) = (places.get(a.holder) else 0, places.get(b.holder) else 0)
-  first < second or (first == second and a.id < b.id)
+  first < second or (first == second and is_later(b.id, a.id))
 }
 
 spec fn is_in_order(forms: [Form], places: Map<Text, Int>) -> Bool {
