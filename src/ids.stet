@@ -23,16 +23,20 @@ pub spec fn is_later(a: Str, b: Str) -> Bool {
 
 // Returns a key that sorts ids as text, except that each run of digits goes by its value, so that
 // f9 comes before f10. Ids that differ only in leading zeros have the same key.
-pub fn numbering(id: Str) -> List<Int> {
-  var key = List<Int>()
+pub fn numbering(id: Str) -> List<u8> {
+  var key = List<u8>()
   for run in id.bytes.chunks_by(byte => byte.is_digit()) {
     var significant = run
     if run[0].is_digit() {
       significant = run[run.skip(0, "0")..]
-      key.extend([Int('0'), significant.size])  // A number with fewer digits is smaller.
+
+      // A shorter number is smaller, so its length goes first, as bytes that add up to it.
+      key.push('0')
+      key.grow_by(significant.size / 255, 255)
+      key.push(u8(significant.size % 255))
     }
 
-    for byte in significant { key.push(byte) }
+    key.extend(significant)
   }
 
   key

@@ -8,7 +8,10 @@ test "ids sort as text, with their numbers by value" {
 }
 
 test "a number can be of any length, and its leading zeros don't count" {
-  expect numbering("9".repeat(300)) < numbering("1" + "0".repeat(300))
+  for digits in 1..600 {
+    expect numbering("9".repeat(digits)) < numbering("1" + "0".repeat(digits))
+  }
+
   expect numbering("f007") == numbering("f7")
 }
 

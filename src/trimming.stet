@@ -80,6 +80,6 @@ fn dealing_order(forms: [Form]) -> List<Int> {
 
 // The excess comes off the highest rank first. `any` is below every price. The later of two equal
 // asks goes by id and not by position, since the book's order mustn't change a result.
-fn rank(form: Form) -> (Int, List<Int>, Text) {
+fn rank(form: Form) -> (Int, List<u8>, Text) {
   (form.ask?.units else 0, numbering(form.id), form.id)
 }
