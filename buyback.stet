@@ -23,7 +23,8 @@ import ./src/priority as priorities { Priority, find_priority, qualifies }
 import ./src/proration { carries_fractions, is_within_one, share_of }
 import ./src/tender as tenders { Tender }
 import ./src/trimming {
-  as_counted, counted_forms, no_excess_is_kept, shares_kept, total_kept, viable_shares,
+  as_counted, counted_forms, is_trimmed_alike, no_excess_is_kept, shares_kept, total_kept,
+  viable_shares,
 }
 
 // A caller needs these too.

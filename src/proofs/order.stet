@@ -16,7 +16,9 @@ pub proof fn listing_is_ignored(a: Book, b: Book, terms: Terms) {
   out_of_range_is_ignored(a, b, terms)
 
   // What a form keeps depends on a sum over the others, which their order doesn't change.
-  prove every form in a.forms { shares_kept(form, a) == shares_kept(form, b) }
+  prove every form in a.forms { shares_kept(form, a) == shares_kept(form, b) } by {
+    is_trimmed_alike(form, a, b, _ => true)
+  }
 
   prove every form in a.forms {
     every other in b.forms {

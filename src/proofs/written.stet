@@ -76,7 +76,9 @@ proof fn each_line_is_counted(book: Book, lines: [Line], counted: [Line]) {
 // Only forms that are in range can outlast one that is.
 proof fn range_is_trimmed_alike(a: Book, b: Book) {
   require is_same_tender(a, b)
-  claim every form in forms_in_range(a) { shares_kept(form, a) == shares_kept(form, b) }
+  claim every form in forms_in_range(a) { shares_kept(form, a) == shares_kept(form, b) } by {
+    is_trimmed_alike(form, a, b, other => not is_above_range(other, a.range))
+  }
 }
 
 proof fn tenders_count_alike(a: Book, b: Book) {

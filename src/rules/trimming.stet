@@ -16,11 +16,25 @@ pub spec fn is_ahead(other: Form, form: Form) -> Bool {
 // If that's fewer than its minimum, it keeps none.
 pub spec fn shares_kept(form: Form, book: Book) -> Int {
   claim result == 0 or form.minimum <= result <= form.shares
-  decreases book.forms.count(other => is_ahead(other, form))
 
-  taken = book.forms.sum(other => if is_ahead(other, form) { shares_kept(other, book) } else { 0 })
-  covered = min(form.shares, book.holding(form.holder) - taken)
-  if covered < form.minimum { 0 } else { covered }
+  part_kept(form, book.holding(form.holder) - kept_ahead(form, book, book.forms.size))
+}
+
+spec fn part_kept(form: Form, rest: Int) -> Int {
+  if min(form.shares, rest) < form.minimum { 0 } else { min(form.shares, rest) }
+}
+
+// The sum of `shares_kept` over those of the book's first `count` forms that are ahead of this one.
+spec fn kept_ahead(form: Form, book: Book, count: Int) -> Int {
+  opaque
+
+  decreases (book.forms.count(other => is_ahead(other, form)), count)
+
+  other = book.forms.get(count - 1) else return 0
+  before = kept_ahead(form, book, count - 1)
+  if not is_ahead(other, form) { return before }
+  proof fewer_are_ahead(other, form, book.forms)
+  before + part_kept(other, book.holding(other.holder) - kept_ahead(other, book, book.forms.size))
 }
 
 pub spec fn misses_minimum(form: Form, book: Book) -> Bool {
