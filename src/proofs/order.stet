@@ -57,6 +57,29 @@ pub proof fn out_of_range_is_ignored(a: Book, b: Book, terms: Terms) {
   answers_carry_over(a, b, settle(a, terms).lines, settle(b, terms).lines, x, y)
 }
 
+// Removing a void form changes no other line, nor the price, nor the report.
+pub proof fn void_form_is_ignored(a: Book, b: Book, at: Int, terms: Terms) {
+  require a.range == b.range, 0 <= at < a.forms.size, b.forms == a.forms.without(at)
+  require every holder: Text { a.holding(holder) == b.holding(holder) }
+  require settle(a, terms) returns _, settle(b, terms) returns _
+  require report(a, terms) returns _, report(b, terms) returns _
+  require settle(a, terms).lines[at].outcome is :void
+  claim settle(a, terms).price == settle(b, terms).price and report(a, terms) == report(b, terms)
+  claim every line in settle(a, terms).lines {
+    every other in settle(b, terms).lines {
+      if line.form == other.form { is_same_answer(line, other) }
+    }
+  }
+
+  void_form_takes_nothing(a, b, at)
+  prove Tender.of(a).forms() == Tender.of(b).forms()
+  has_one_settlement(Tender.of(a), Tender.of(b), terms)
+  reports_agree(Tender.of(a), Tender.of(b), terms)
+  x = settle_tender(Tender.of(a), terms).lines
+  y = settle_tender(Tender.of(b), terms).lines
+  answers_carry_over(a, b, settle(a, terms).lines, settle(b, terms).lines, x, y)
+}
+
 // Whether a book trims makes no difference, if both kinds of book would take its forms.
 pub proof fn needless_trimming_is_ignored(a: Book, b: Book, terms: Terms) {
   require a.range == b.range, a.forms == b.forms

@@ -81,6 +81,23 @@ proof fn range_is_trimmed_alike(a: Book, b: Book) {
   }
 }
 
+proof fn void_form_takes_nothing(a: Book, b: Book, at: Int) {
+  require 0 <= at < a.forms.size, b.forms == a.forms.without(at), shares_kept(a.forms[at], a) == 0
+  require every holder: Text { a.holding(holder) == b.holding(holder) }
+  claim every form in b.forms { shares_kept(form, a) == shares_kept(form, b) }
+  claim counted_forms(a.forms, a) == counted_forms(b.forms, b)
+
+  gone = a.forms[at]
+  prove a.forms == a.forms[..at] + [gone] + a.forms[at + 1..]
+  prove b.forms == a.forms[..at] + a.forms[at + 1..]
+  prove a.forms.filter(other => other != gone) == b.forms.filter(other => other != gone)
+  prove every form in b.forms { shares_kept(form, a) == shares_kept(form, b) } by {
+    is_trimmed_alike(form, a, b, other => other != gone)
+  }
+
+  prove counted_forms(a.forms, a) == counted_forms(b.forms, a)
+}
+
 proof fn tenders_count_alike(a: Book, b: Book) {
   require is_same_tender(a, b), Tender.of(a) returns _, Tender.of(b) returns _
   claim counts_alike(Tender.of(a), Tender.of(b))
