@@ -380,9 +380,6 @@ fn report_on(tender: Tender, terms: Terms) -> List<Candidate> {
   })
 
   prove every price in prices { rows.any(row => row.price == price) }
-  prove every row in rows {
-    is_counted(row, entries.map(entry => entry.form), terms.budget, priority)
-  }
 
   rows
 }

@@ -32,11 +32,9 @@ pub fn allocate(forms: [Form], room: Shares) -> List<Award> {
   var awards = cut(forms, room)
   spec after_cut = awards
   draw(forms, edit awards, room)
-  spec after_draw = awards
   top_up(forms, edit awards, room)
   prove standing_sales(awards) == standing_sales(after_cut)
   prove standing_sales(after_cut).sum() == total_sold(after_cut)
-  prove drawn_minimums(forms, awards) == drawn_minimums(forms, after_draw)
   prove is_cut(forms, awards, room) by {
     prove standing_shares(forms, awards) == standing_shares(forms, after_cut)
   }

@@ -250,8 +250,6 @@ proof fn totals_ignore_aside(made: [Line], aside: [Line], sorted: [Line]) {
 proof fn priority_ignores_aside(made: [Line], aside: [Line], sorted: [Line], room: Int) {
   require is_permutation(sorted, made + aside), aside.all(is_set_aside), spares_priority(made, room)
   claim spares_priority(sorted, room)
-
-  filter_none(aside, is_first)
 }
 
 // The forms that are set aside aren't entered at any price.

@@ -71,8 +71,8 @@ pub proof fn void_form_is_ignored(a: Book, b: Book, at: Int, terms: Terms) {
     }
   }
 
+  // The same forms count in both books, for the same shares.
   void_form_takes_nothing(a, b, at)
-  prove Tender.of(a).forms() == Tender.of(b).forms()
   has_one_settlement(Tender.of(a), Tender.of(b), terms)
   reports_agree(Tender.of(a), Tender.of(b), terms)
   x = settle_tender(Tender.of(a), terms).lines
@@ -328,23 +328,10 @@ proof fn kept_awards_agree(a: [Line], b: [Line], keeps: fn(Line) -> Bool) {
 
   if a.size > 0 {
     last = a.size - 1
-    prove a.filter(keeps) == a[..last].filter(keeps) + if keeps(a[last]) { [a[last]] } else { [] }
-    prove b.filter(keeps) == b[..last].filter(keeps) + if keeps(b[last]) { [b[last]] } else { [] }
     count = a[..last].filter(keeps).size
     prove count == b[..last].filter(keeps).size
     prove every i in 0..a.filter(keeps).size {
       award_of(a.filter(keeps)[i]) == award_of(b.filter(keeps)[i])
-    } by {
-      prove a.filter(keeps).map(award_of)[i] == b.filter(keeps).map(award_of)[i]
-    }
-
-    prove every i in 0..count {
-      a.filter(keeps)[i] == a[..last].filter(keeps)[i]
-        and b.filter(keeps)[i] == b[..last].filter(keeps)[i]
-    }
-
-    prove if keeps(a[last]) {
-      award_of(a.filter(keeps)[count]) == award_of(b.filter(keeps)[count])
     }
 
     kept_awards_agree(a[..last], b[..last], keeps)

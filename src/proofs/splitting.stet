@@ -78,6 +78,4 @@ proof fn sum_of_run(lines: [Line], amounts: [Int], from: Int, to: Int, amount: f
   }
 
   claim lines.sum(amount) == amounts[from..to].sum()
-
-  prove lines[from..to].sum(amount) == amounts[from..to].sum()
 }

@@ -12,6 +12,7 @@ proof fn kept_ahead_is_a_sum(form: Form, book: Book, count: Int) {
   if count > 0 { kept_ahead_is_a_sum(form, book, count - 1) }
 }
 
+// This is why a recursion on the forms ahead comes to an end.
 proof fn fewer_are_ahead(first: Form, second: Form, forms: [Form]) {
   require forms.has(first), is_ahead(first, second)
   claim forms.count(other => is_ahead(other, first)) < forms.count(other => is_ahead(other, second))
@@ -20,7 +21,7 @@ proof fn fewer_are_ahead(first: Form, second: Form, forms: [Form]) {
     if is_ahead(other, first) { is_ahead(other, second) }
   }
 
-  prove not is_ahead(first, first)
+  prove not is_ahead(first, first)  // So only the second count includes `first`.
 }
 
 // In the order of the deal, the forms that outlast one are just those before it.
