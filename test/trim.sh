@@ -7,6 +7,7 @@ cd "$scratch"
 
 # One holder sends half the forms, and the others two each. The asks never fall, so each holding
 # goes to its holder's forms in the order listed. The corrected file has just what's left of them.
+# One form in ten has a minimum, and is passed over if the rest of the holding is less than that.
 awk 'BEGIN {
   print "holder,shares" > "register.csv"
   print "form,holder,shares,ask,minimum" > "forms.csv"
@@ -21,12 +22,16 @@ awk 'BEGIN {
 
     shares = 1 + form % 199
     left = shares < rest[holder] ? shares : rest[holder]
+    minimum = form % 10 == 0 ? 1 + form % shares : 0
+    if (left > 0 && left < minimum) { left = 0; passed_over++ }
     rest[holder] -= left
-    terms = sprintf("10.%02d,%s", int(form / 100000), form % 10 == 0 && left ? 1 + form % left : "")
+    terms = sprintf("10.%02d,%s", int(form / 100000), minimum ? minimum : "")
     printf "f%d,h%d,%d,%s\n", form, holder, shares, terms > "forms.csv"
     if (left) printf "f%d,h%d,%d,%s\n", form, holder, left, terms > "corrected.csv"
     print shares - left > "trimmed"
   }
+
+  if (passed_over < 1000) exit 1
 }'
 
 run() { timeout 120 "$PROGRAM" register.csv "$@" --budget 600000000 --seed 1; }
