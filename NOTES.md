@@ -1,7 +1,11 @@
 # Notes
 
 ## Open questions about the spec
-None.
+1. **Should a form that the budget can't pay for help to complete a small holding?** It does, with
+   or without trimming. The budget is 500, asks are 10.00, and Bob offers 1,000. Ann holds 99, and
+   offers 40, and then 59 with a minimum of 59. The second form is `unaffordable`, but gives the
+   first priority, so she sells 40 and is sure to keep 59. That's close to what rule 4 forbids. It
+   takes a budget too small for one small holding, and a larger one would buy all 99.
 
 ## Rules that must always hold
 1. Every seller gets the same price, and never less than they asked.

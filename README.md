@@ -211,12 +211,13 @@ Any trimming comes first, and the steps only see the shares that are left.
 3. **Withdrawal.** A form whose proportional share is below its minimum is withdrawn.
 4. **Cut.** The money is shared among the other forms, in proportion to their shares.
 5. **Draw.** If money remains, the withdrawn forms are taken in the order of the draw, and each
-   sells its minimum if that still fits. Those that do then share the rest, in
-   proportion to their unsold shares.
+   sells its minimum if that still fits. Those that do then share the rest, in proportion to their
+   unsold shares.
 
 The seed shuffles the holders who sent forms that aren't out of range or void, and a holder's forms
-go together, earlier id first as in trimming, so 9 is before 10. That is the order of the draw. A cut follows it too, carrying each
-fraction of a share to the next form, so a holder gains nothing from rounding by sending more forms.
+go together, earlier id first as in trimming, so 9 is before 10. That is the order of the draw. A
+cut follows it too, carrying each fraction of a share to the next form, so a holder gains nothing
+from rounding by sending more forms.
 
 The order is the same at every price. It decides which minimums fit, and so **the seed can move the
 price.** Choose the seed after the forms are in, since someone who knows it can work out the order.
@@ -260,10 +261,13 @@ that those have left.
 - **Forms.** Each is answered once, in the book's order, and its shares sold, returned and trimmed
   add up to those written on it. A conditional offer sells at least its written minimum, or nothing.
   Nobody sells more than they hold.
-- **Trimming.** A holder loses exactly what they offered beyond their holding, from the highest ask
-  first, and then from the later id. A form is void exactly when nothing is left of it. The other
-  forms and the report come out as they would from only the shares that are left. If nobody offers
-  too much, choosing to trim changes neither the settlement nor the report.
+- **Trimming.** A holder's forms keep their shares lowest ask first, and then earlier id. A form is
+  void exactly when what's left of the holding is nothing, or less than its minimum. Every other
+  form keeps at least its minimum. Leaving aside void forms that have a minimum, a holder loses
+  exactly what they offered beyond their holding. The forms that aren't void and the report come out
+  as they would from only the shares that are left. If nobody offers too much, choosing to trim
+  changes neither the settlement nor the report.
+- **Void.** Removing a void form changes no other form's answer, nor the price, nor the report.
 - **Money.** Every seller is paid the same price for each share, at or above what they really
   asked, and the total is within the budget. The money that's left couldn't buy anything more at
   that price without breaking a minimum, though a different draw might have spent more.
@@ -273,15 +277,17 @@ that those have left.
   paid is always an announced one.
 - **Priority.** It goes to exactly the forms that step 2 describes, so a large holding never has it,
   however it's split among forms. A holding is what the register lists under one id. If the budget
-  covers all the forms with priority, each one is bought in full. The other forms only get money that those with priority couldn't use.
+  covers all the forms with priority, each one is bought in full. The other forms only get money
+  that those with priority couldn't use.
 - **Withdrawal.** `pro_rata` is the form's exact proportional share, rounded down. It's worked out
   separately for the forms with priority and for the others, as are the cut and the draw. A form is
   withdrawn exactly when that's below its minimum, so never if it has no minimum.
 - **Cut.** The forms that aren't withdrawn share the money in proportion, each to within one share,
   and none sells less than its `pro_rata`. A holder's total on those forms is also within one share
   of its proportion, however many forms there are.
-- **Draw.** A withdrawn form comes back exactly when its minimum fits in what the cut and the earlier winners left. The winners share the rest in proportion, each
-  to within one share. A holder's forms are together in the order of the draw.
+- **Draw.** A withdrawn form comes back exactly when its minimum fits in what the cut and the
+  earlier winners left. The winners share the rest in proportion, each to within one share. A
+  holder's forms are together in the order of the draw, earlier id first.
 - **Outcomes.** Each form's outcome means what the table above says.
 - **Order.** Two books with the same range, holdings and forms get the same price, the same answer
   to each form and the same report, in whatever order they were filled.
@@ -318,11 +324,14 @@ Only tested:
   less. With trimming, a split can change which forms lose shares, and so what sells.
 - **Which ids look the same:** those that differ only in hidden characters, spacing or how an accent
   is typed. That's tried with every Unicode character.
-- **Which of two ids is later,** for trimming. The proofs take that order as given.
+- **Which of two ids is later,** for trimming, the draw and the cut. The proofs take that order as
+  given.
 - **The command,** including the CSV, against the library on random books, and on a million forms in
   two orders. That a forms file is refused as the register is tried on random headings. Reading
   `any` and the range's options, and printing the report, are tried on examples. So is `--trim`,
-  which is also compared with a corrected file of a million forms.
+  which is also compared with a corrected file of a million forms. Extra decimal places and repeated
+  options are tried wherever they can occur. The marks on ids are tried on thousands of ids, but not
+  in a real spreadsheet.
 - Which `Refusal` the book gives, and the totals from `bought` and `spent`.
 
 Whole settlements and reports are also compared with a slow model, which shares no code with the
