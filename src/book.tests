@@ -1,4 +1,5 @@
 import unicode
+import ./fixtures { range_of }
 
 fn book_of_ann(shares: Shares) -> Book {
   var book = Book()
@@ -39,14 +40,14 @@ test "an ask of any is refused unless the book has a range" {
   var book = book_of_ann(10)
   expect book.add_form(form) fails :needs_range
 
-  book = Book.with_range(PriceRange.of(9, 11) else panic("that's a range"))
+  book = Book.with_range(range_of())
   book.add_holding("ann", 10)
   book.add_form(form)
   expect book.forms == [form]
 }
 
 test "a form that's out of range is still checked, and counts towards the holding" {
-  var book = Book.with_range(PriceRange.of(8, 9) else panic("that's a range"))
+  var book = Book.with_range(range_of(8, 9))
   book.add_holding("ann", 100)
   book.add_form(anns_form("a", 60))
   expect book.add_form(anns_form("a", 1)) fails :repeated_form

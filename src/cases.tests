@@ -1,7 +1,8 @@
 // Random buybacks for the other tests. Amounts are in cents, and holders and forms are numbers.
 import random
 import ./book { Book, Form, Id, Money }
-import ../buyback { Candidate, PriceRange, Settlement, Terms, report, settle }
+import ../buyback { Candidate, Settlement, Terms, report, settle }
+import ./fixtures { range_of }
 
 pub data Bid { id: Int, holder: Int, shares: Int, ask: Int?, minimum: Int }
 pub data Announced { lowest: Int, highest: Int, step: Int }
@@ -75,9 +76,8 @@ pub fn Case.terms(self) -> Terms {
 
 pub fn Case.empty_book(self) -> Book {
   range = @range else return Book(trims: @trims)
-  prices =
-    PriceRange.of(Money.units(range.lowest), Money.units(range.highest), Money.units(range.step))
-  Book.with_range(prices else panic("a case's range is valid"), trims: @trims)
+  prices = range_of(Money.units(range.lowest), Money.units(range.highest), Money.units(range.step))
+  Book.with_range(prices, trims: @trims)
 }
 
 pub fn Case.book(self) -> Book {

@@ -1,6 +1,4 @@
-fn range_of(lowest: Price, highest: Price, step: Price) -> PriceRange {
-  PriceRange.of(lowest, highest, step) else panic("the test's range is valid")
-}
+import ./fixtures { range_of }
 
 test "the highest price has to be the lowest plus zero or more whole steps" {
   expect PriceRange.of(9, 11, 0.25) is not none

@@ -1,9 +1,9 @@
 import ./book { Id, Price }
-import ./price_range { PriceRange }
+import ./fixtures { range_of }
 
 // Ann's forms are each an id, shares and an ask. Returns the id and shares of those that are left.
 fn left_of(held: Shares, forms: [(Id, Shares, Price?)]) -> List<(Text, Shares)> {
-  var book = Book.with_range(PriceRange.of(9, 11, 1) else panic("that's a range"), trims: true)
+  var book = Book.with_range(range_of(step: 1), trims: true)
   book.add_holding("ann", held)
   for (id, shares, ask) in forms { book.add_form(Form { id, holder: "ann", shares, ask }) }
   trim(book).map(form => (form.id, form.shares))
