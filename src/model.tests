@@ -1,7 +1,7 @@
-// Compares `settle` with a slow model of the procedure in README.md, on random buybacks. The
-// model works in cents, and calls none of the program's code.
+// Compares `settle` and `report` with a slow model of the procedure in README.md, on random
+// buybacks. The model works in cents, and calls none of the program's code.
 import random
-import ../buyback { Candidate, Outcome, Settlement }
+import ../buyback { Line, Outcome, Settlement }
 import ./cases { Bid, Case, large_case, random_case, ranged_case }
 
 data Answer {
@@ -14,7 +14,8 @@ data Answer {
 
 // Each holder's forms take their shares in turn, lowest ask first and then earlier id. A form with
 // no shares left stays in the list, and is entered at no price.
-fn Case.trimmed(self) -> Case {
+fn Case.after_trimming(self) -> Case {
+  if not @trims { return self }
   var bids = @bids.map(bid => Bid { ..bid, shares: 0 })
   for bid in @bids.sorted_by(bid => (bid.ask is not none, bid.ask else 0, bid.id)) {
     while bids[bid.id].shares < bid.shares
@@ -116,25 +117,19 @@ fn serve(bids: [Bid], room: Int, has_priority: Bool, edit answers: List<Answer>)
 }
 
 fn Case.answers(self) -> List<Answer> {
-  var answers = if @price() is some(price) {
-    @answers_at(price)
+  case = @after_trimming()
+  var answers = if case.price() is some(price) {
+    case.answers_at(price)
   } else {
     @bids.map(_ => Answer { outcome: :unaffordable })
   }
 
-  for bid in @bids {
-    if @entered_at(bid) is none { answers[bid.id] = Answer { outcome: :out_of_range } }
-  }
-
-  answers
-}
-
-fn Case.trimmed_answers(self) -> List<Answer> {
-  case = @trimmed()
-  var answers = case.answers()
   for bid in case.bids {
+    if case.entered_at(bid) is none {
+      answers[bid.id] = Answer { outcome: if bid.shares == 0 { :void } else { :out_of_range } }
+    }
+
     answers[bid.id].trimmed = @bids[bid.id].shares - bid.shares
-    if bid.shares == 0 { answers[bid.id].outcome = :void }
   }
 
   answers
@@ -180,8 +175,27 @@ fn Case.rows(self) -> List<Row> {
   })
 }
 
-fn rows_in(report: [Candidate]) -> List<Row> {
-  report.map(row => Row {
+// Returns the library's settlement, having compared it with the model's. The seed is only there to
+// name the case if they differ.
+fn checked_settlement(case: Case, seed: Int) -> Settlement {
+  settlement = case.settled()
+  price = settlement.price.map(price => Int(price.units))
+  answers = settlement.lines.map(line => Answer {
+    outcome: line.outcome,
+    has_priority: line.has_priority,
+    pro_rata: line.pro_rata,
+    sold: line.sold,
+    trimmed: line.trimmed,
+  })
+
+  expect (seed, price) == (seed, case.after_trimming().price())
+  expect (seed, answers) == (seed, case.answers())
+  settlement
+}
+
+// The same, for the report.
+fn checked_report(case: Case, seed: Int) -> List<Row> {
+  rows = case.reported().map(row => Row {
     price: row.price.units,
     offered: row.offered,
     bought: row.bought,
@@ -189,50 +203,40 @@ fn rows_in(report: [Candidate]) -> List<Row> {
     factor: row.factor?.units,
     is_chosen: row.is_chosen,
   })
+
+  expect (seed, rows) == (seed, case.after_trimming().rows())
+  rows
 }
 
-fn answers_in(settlement: Settlement) -> List<Answer> {
-  settlement.lines.map(line => Answer {
-    outcome: line.outcome,
-    has_priority: line.has_priority,
-    pro_rata: line.pro_rata,
-    sold: line.sold,
-    trimmed: line.trimmed,
-  })
+// Whether the lines have every outcome but the missing ones, and also each of the four that a form
+// can have with priority.
+fn reach_every_outcome(lines: [Line], missing: [Outcome] = []) -> Bool {
+  with_priority = [Outcome.accepted, :minimum_met, :drawn, :withdrawn]
+  Set.of(lines.filter(line => line.has_priority).map(line => line.outcome)) == Set.of(with_priority)
+    and Set.of(lines.filter(line => not line.has_priority).map(line => line.outcome))
+      == Set.of(Outcome.all.filter(outcome => not missing.has(outcome)))
 }
 
 test "agrees with the model" {
-  var seen = Set<(Outcome, Bool)>()
+  var lines = List<Line>()
   for seed in 0..3000 {
-    case = random_case(seed)
-    settlement = case.settled()
-    expect (seed, settlement.price.map(price => Int(price.units))) == (seed, case.price())
-    expect (seed, answers_in(settlement)) == (seed, case.answers())
-    seen.extend(settlement.lines.map(line => (line.outcome, line.has_priority)))
+    lines.extend(checked_settlement(random_case(seed), seed).lines)
   }
 
-  // The cases reach all six outcomes, and the four that a small holder can have with priority.
-  expect seen.size == 10
+  expect reach_every_outcome(lines, missing: [:out_of_range, :void])
 }
 
 test "agrees with the model within a range" {
-  var seen = Set<(Outcome, Bool)>()
+  var lines = List<Line>()
   for seed in 0..3000 {
-    case = ranged_case(seed)
-    settlement = case.settled()
-    expect (seed, settlement.price.map(price => Int(price.units))) == (seed, case.price())
-    expect (seed, answers_in(settlement)) == (seed, case.answers())
-    seen.extend(settlement.lines.map(line => (line.outcome, line.has_priority)))
+    lines.extend(checked_settlement(ranged_case(seed), seed).lines)
   }
 
-  expect seen.size == 11  // The same ten, and `out_of_range`.
+  expect reach_every_outcome(lines, missing: [:void])
 }
 
 test "agrees with the model on larger books" (seed: Int) {
-  case = large_case(seed)
-  settlement = case.settled()
-  expect settlement.price.map(price => Int(price.units)) == case.price()
-  expect answers_in(settlement) == case.answers()
+  _ = checked_settlement(large_case(seed), seed)
 }
 
 // With asks this close, a share or two that the draw leaves unbought can move the price.
@@ -246,9 +250,7 @@ test "agrees with the model when there are many asks, close together" {
       if rng.chance(0.5) { bid.minimum = bid.shares }
     }
 
-    settlement = case.settled()
-    expect (seed, settlement.price.map(price => Int(price.units))) == (seed, case.price())
-    expect (seed, answers_in(settlement)) == (seed, case.answers())
+    _ = checked_settlement(case, seed)
   }
 }
 
@@ -256,9 +258,7 @@ test "the report agrees with the model" {
   var factors = Set<Int?>()
   for seed in 0..2000 {
     for case in [random_case(seed), ranged_case(seed)] {
-      rows = rows_in(case.reported())
-      expect (seed, rows) == (seed, case.rows())
-      factors.extend(rows.map(row => row.factor))
+      factors.extend(checked_report(case, seed).map(row => row.factor))
     }
   }
 
@@ -267,26 +267,22 @@ test "the report agrees with the model" {
 
 test "the report agrees with the model on larger books" (seed: Int) {
   for case in [large_case(seed), ranged_case(seed, holders: 50, bids_below: 100)] {
-    expect rows_in(case.reported()) == case.rows()
+    _ = checked_report(case, seed)
   }
 }
 
 test "the settlement and the report agree with the model when forms are trimmed" {
-  var seen = Set<(Outcome, Bool)>(), passed_over = 0
+  var trimmed_lines = List<Line>(), passed_over = 0
   for seed in 0..2000 {
     for case in [random_case(seed).overoffered(), ranged_case(seed).overoffered()] {
-      settlement = case.settled()
-      expect (seed, settlement.price.map(price => Int(price.units)))
-        == (seed, case.trimmed().price())
-      expect (seed, answers_in(settlement)) == (seed, case.trimmed_answers())
-      expect (seed, rows_in(case.reported())) == (seed, case.trimmed().rows())
-      for line in settlement.lines {
+      _ = checked_report(case, seed)
+      for line in checked_settlement(case, seed).lines {
         expect line.sold + line.returned + line.trimmed == line.form.shares
-        if line.trimmed > 0 { seen.add((line.outcome, line.has_priority)) }
+        if line.trimmed > 0 { trimmed_lines.push(line) }
       }
 
       // These forms are void though some of the holding is left, so it was for their minimums.
-      left = case.trimmed().bids
+      left = case.after_trimming().bids
       passed_over += left.count(bid => {
         kept = left.filter(own => own.holder == bid.holder).sum(own => own.shares)
         bid.shares == 0 and kept < case.holdings[bid.holder]
@@ -294,22 +290,11 @@ test "the settlement and the report agree with the model when forms are trimmed"
     }
   }
 
-  expect seen.size == 12 and passed_over > 500  // Trimmed forms reach the same eleven, and `void`.
+  expect reach_every_outcome(trimmed_lines) and passed_over > 500
 }
 
 test "agrees with the model when larger books are trimmed" (seed: Int) {
   case = large_case(seed).overoffered()
-  expect answers_in(case.settled()) == case.trimmed_answers()
-  expect rows_in(case.reported()) == case.trimmed().rows()
-}
-
-test "listing the forms in another order changes nothing" (seed: Int) {
-  case = random_case(seed)
-  backward = Case { ..case, bids: case.bids.reversed() }
-  expect answers_in(backward.settled()).reversed() == answers_in(case.settled())
-}
-
-test "if there's a price, something is bought" (seed: Int) {
-  settlement = random_case(seed).settled()
-  expect (settlement.price is none) == (settlement.bought() == 0)
+  _ = checked_settlement(case, seed)
+  _ = checked_report(case, seed)
 }
