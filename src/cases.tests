@@ -1,7 +1,7 @@
 // Random buybacks for the other tests. Amounts are in cents, and holders and forms are numbers.
 import random
 import ./book { Book, Form, Id, Money }
-import ../buyback { Candidate, Settlement, Terms, report, settle }
+import ../buyback { Candidate, Line, Settlement, Terms, report, settle }
 import ./fixtures { range_of }
 
 pub data Bid { id: Int, holder: Int, shares: Int, ask: Int?, minimum: Int }
@@ -89,3 +89,9 @@ pub fn Case.book(self) -> Book {
 
 pub fn Case.settled(self) -> Settlement { settle(@book(), @terms()) }
 pub fn Case.reported(self) -> List<Candidate> { report(@book(), @terms()) }
+
+// Puts a settlement in a shape that doesn't depend on where each form was listed.
+pub fn by_id(settlement: Settlement) -> Settlement {
+  lines = settlement.lines.map(line => Line { ..line, position: 0 })
+  Settlement { ..settlement, lines: lines.sorted_by(line => line.form.id[..]) }
+}
