@@ -52,6 +52,29 @@ test "a register may have other columns, even one called form" with scenarios {
   })
 }
 
+test "a file may have a byte-order mark, CRLF line endings and no last line break" with scenarios {
+  with_command(() => {
+    write_file("register", "\u{feff}holder,shares\r\nann,60\r\nbob,500")
+    write_file(
+      "forms",
+      "\u{feff}{forms_header.trim_end()}\r\n1,ann,60,10.00,\r\n2,bob,500,10.00,40",
+    )
+    expect run_command("register forms --budget 1000 --seed 1").stdout
+      == "{result_header}1,ann,true,,60,accepted,60,0,10.00,600.00\n2,bob,false,40,40,minimum_met,40,460,10.00,400.00\n"
+  })
+}
+
+test "ids that differ in punctuation are different holders" with scenarios {
+  with_command(() => {
+    write_book(["1,O'Neil,60,10.00,", "2,O’Neil,60,10.00,", "3,bob,1000,10.00,"])
+    expect rows_for("--budget 1200 --seed 1") == [
+      "1,O'Neil,true,,60,accepted,60,0,10.00,600.00",
+      "2,O’Neil,true,,60,accepted,60,0,10.00,600.00",
+      "3,bob,false,,0,accepted,0,1000,,0.00",
+    ]
+  })
+}
+
 test "an ask with more than two decimal places is bad input, even if they're zeros" with scenarios {
   with_command(() => {
     for ask in ["1.000", "9.5000"] {
@@ -72,17 +95,22 @@ test "an ask with more than two decimal places is bad input, even if they're zer
   })
 }
 
-test "an option with more than two decimal places is a bad command line" with scenarios {
+test "an option with extra decimal places, or beyond its limit, is a bad command line"
+    with scenarios {
   with_command(() => {
     write_book(["1,ann,1000,950,", "2,bob,100,1000,"])
-    for (name, options) in [
-      ("--budget", "--budget 10.000"),
-      ("--step", "--budget 475000 --lowest 9.00 --highest 11.00 --step 0.250"),
+    places = "has to be a number with at most 2 decimal places"
+    for (options, complaint) in [
+      ("--budget 10.000", "--budget {places}"),
+      ("--budget -1.000", "--budget {places}"),
+      ("--budget 475000 --lowest 9.00 --highest 11.00 --step 0.250", "--step {places}"),
+      ("--budget -0.01", "--budget: can't be negative"),
+      ("--budget 0 --lowest 0 --highest 11", "--lowest: must be more than 0"),
+      ("--budget 0 --lowest 9 --highest -11", "--highest: must be more than 0"),
+      ("--budget 0 --lowest 9 --highest 11 --step 0", "--step: must be more than 0"),
     ] {
-      expect run_command("register forms --seed 1 {options}") == CommandResult {
-        exit_code: 2,
-        stderr: "buyback: {name} has to be a number with at most 2 decimal places (see --help)\n",
-      }
+      expect run_command("register forms --seed 1 {options}")
+        == CommandResult { exit_code: 2, stderr: "buyback: {complaint} (see --help)\n" }
     }
   })
 }

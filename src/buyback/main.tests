@@ -1,7 +1,7 @@
 // What the command prints for a plain buyback. Its other tests are in this folder, by topic.
 import csv
 import server/scenarios { CommandResult, run_command, start_command }
-import ./harness { result_header, rows_for, two_forms, with_command, write_book }
+import ./harness { report_for, result_header, rows_for, two_forms, with_command, write_book }
 
 fn listed(rows: [Text], is_backward: Bool) -> List<Text> {
   if is_backward { rows.reversed() } else { copy rows }
@@ -44,6 +44,18 @@ test "a holding is small below 100 shares, unless the command line says otherwis
   })
 }
 
+test "a form that the budget can't pay for still completes a small holding" with scenarios {
+  with_command(() => {
+    write_book(["1,ann,40,10.00,", "2,ann,59,10.00,59", "3,bob,1000,10.00,"])
+    expect report_for("--budget 500 --seed 1") == ["10.00,1099,50,500.00,1.0000,true"]
+    expect rows_for("--budget 500 --seed 1") == [
+      "1,ann,true,,40,accepted,40,0,10.00,400.00",
+      "2,ann,false,59,0,unaffordable,0,59,,0.00",
+      "3,bob,false,,10,accepted,10,990,10.00,100.00",
+    ]
+  })
+}
+
 test "form 9 goes before form 10 in the draw and in the cut, however they're listed"
     with scenarios {
   is_backward = each(false, true)
@@ -58,6 +70,16 @@ test "form 9 goes before form 10 in the draw and in the cut, however they're lis
     expect listed(rows_for("--budget 1010 --seed 1"), is_backward) == [
       "9,ann,false,,50,accepted,50,450,10.00,500.00",
       "10,ann,false,,50,accepted,51,449,10.00,510.00",
+    ]
+  })
+}
+
+test "form 07 goes before form 7 in the draw" with scenarios {
+  with_command(() => {
+    write_book(["7,ann,600,10.00,600", "07,ann,500,10.00,500"])
+    expect rows_for("--budget 10000 --seed 1") == [
+      "7,ann,false,600,545,withdrawn,0,600,,0.00",
+      `"'07","ann","false","500","454","drawn","500","0","10.00","5000.00"`,
     ]
   })
 }
@@ -77,5 +99,16 @@ test "an id that a spreadsheet would change as a number is marked" with scenario
         "f10,{printed.1},false,,40,accepted,40,460,10.00,400.00",
       ]
     }
+  })
+}
+
+test "a number of more than 15 digits is marked, in a form's row and in the report" with scenarios {
+  with_command(() => {
+    write_book(["1,ann,1234567890123456,0.01,"])
+    expect rows_for("--budget 12345678901234.56 --seed 1") == [
+      `"1","ann","false","","'1234567890123456","accepted","'1234567890123456","0","0.01","'12345678901234.56"`,
+    ]
+    expect report_for("--budget 12345678901234.56 --seed 1")
+      == [`"0.01","'1234567890123456","'1234567890123456","'12345678901234.56","100.0000","true"`]
   })
 }

@@ -24,6 +24,10 @@ test "columns are found by name, and a blank minimum is none" {
   ]
 }
 
+test "an ask may have spaces around it" {
+  expect book_with("{header}a,ann,100, 9.50 ,\n").forms[0].ask == 9.50
+}
+
 test "a missing column is refused, even if there are no rows" {
   expect complaint("form,holder,shares,ask,minimun\na,ann,1,1,1\n")
     == "there's no column called minimum"
@@ -36,6 +40,9 @@ test "a bad row is refused, with its line" {
     ("b,ann,31,1,", "the holder's forms offer more shares than they hold"),
     ("b,ann,1,1.005,", "ask: must be a number with at most 2 decimal places"),
     ("b,ann,1,0,", "ask: must be more than 0"),
+    ("b,ann,1,,", "ask: is empty, but must be a number with at most 2 decimal places"),
+    ("b,ann,1,0.000,", "ask: must be more than 0"),
+    ("b,ann,1,1.000,x", "minimum: must be a whole number"),
     ("b,ann,1,any,", "an ask of `any` needs a price range"),
     ("b,ann,-1,1,", "shares: can't be negative"),
     ("b,ann ,1,1,", "holder: can't be empty, or begin or end with a space"),

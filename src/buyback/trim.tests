@@ -51,6 +51,26 @@ test "the highest ask is trimmed first, and a void form isn't a candidate" with 
   })
 }
 
+test "a corrected form doesn't replace the first" with scenarios {
+  with_command(() => {
+    write_book(["1,ann,500,9.00,", "2,ann,500,11.00,"], register: ["ann,500"])
+    expect rows_for("--budget 100000 --seed 1 --trim")
+      == ["1,ann,false,,500,accepted,500,0,9.00,4500.00,0", "2,ann,false,,0,void,0,0,,0.00,500"]
+  })
+}
+
+test "a form that's out of range can change what's trimmed from another such form" with scenarios {
+  with_command(() => {
+    options = "--budget 1000 --seed 1 --trim --lowest 9 --highest 11"
+    write_book(["1,ann,80,12.00,", "2,ann,80,13.00,"], register: ["ann,100"])
+    expect rows_for(options)
+      == ["1,ann,false,,0,out_of_range,0,80,,0.00,0", "2,ann,false,,0,out_of_range,0,20,,0.00,60"]
+
+    write_book(["2,ann,80,13.00,"], register: ["ann,100"])
+    expect rows_for(options) == ["2,ann,false,,0,out_of_range,0,80,,0.00,0"]
+  })
+}
+
 test "a form that's out of range is trimmed too, and is void if nothing is left" with scenarios {
   with_command(() => {
     write_book(
