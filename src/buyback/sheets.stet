@@ -1,8 +1,9 @@
 // Reads the register and the forms from CSV, and writes a settlement or its report as CSV.
 import buyback {
-  Book, Candidate, Form, Id, Money, Outcome, Percent, Price, Refusal, Settlement, Shares,
+  Book, Candidate, Form, Id, Line, Money, Outcome, Percent, Price, Refusal, Settlement, Shares,
 }
 import csv
+import format { Flat }
 import ./amounts
 
 pub data SheetError { message: Text }
@@ -25,10 +26,13 @@ data ResultRow {
   returned: Shares,
   price: Price?,
   paid: Money,
-  trimmed: Shares?,  // It's none just if the column is left out.
 }
 
 ResultRow is csv.Csv
+
+// With --trim, a row has one more column.
+data TrimmedRow { usual: Flat<ResultRow>, trimmed: Shares }
+TrimmedRow is csv.Csv
 
 data ReportRow {
   price: Price,
@@ -102,39 +106,56 @@ fn each_row<Row: csv.Csv + Owned>(text: Str, add: fn(csv.Reader) fails Refusal |
 }
 
 pub fn write_settlement(settlement: Settlement, shows_trimmed: Bool = false) -> Text {
-  columns = csv.column_names<ResultRow>().filter(name => shows_trimmed or name != "trimmed")
-  var rows = "{columns.join(",")}\n"
+  if not shows_trimmed {
+    return write_lines(settlement.lines, line => result_row(line, settlement.price))
+  }
+
+  write_lines(settlement.lines, line => TrimmedRow {
+    usual: Flat(result_row(line, settlement.price)),
+    trimmed: line.trimmed,
+  })
+}
+
+fn result_row(line: Line, price: Price?) -> ResultRow {
+  ResultRow {
+    form: line.form.id,
+    holder: line.form.holder,
+    priority: line.has_priority,
+    minimum: if line.form.minimum > 0 { line.form.minimum } else { none },
+    pro_rata: line.pro_rata,
+    outcome: line.outcome,
+    sold: line.sold,
+    returned: line.returned,
+    price: if line.sold > 0 { price } else { none },
+    paid: line.paid,
+  }
+}
+
+// The row's first two columns have to be the form's id and its holder's.
+fn write_lines<Row: csv.Csv + Owned>(lines: [Line], row_of: fn(Line) -> Row) -> Text {
+  columns = csv.column_names<Row>()
+  var sheet = "{columns.join(",")}\n"
 
   // A writer's formats are fixed, so there's one for each pair that the two ids need.
   var writers = Map<(csv.ColumnFormat, csv.ColumnFormat), csv.Writer>()
-  for line in settlement.lines {
+  for line in lines {
     formats = (id_format(line.form.id), id_format(line.form.holder))
-    edit writer = writers.get_or_insert_by(formats, () => {
-      var made = csv.Writer.for_people(',', [formats.0, formats.1], line_ending: :lf)
-      made.use_header(columns)
-      made
-    })
-
-    writer.write_record(ResultRow {
-      form: line.form.id,
-      holder: line.form.holder,
-      priority: line.has_priority,
-      minimum: if line.form.minimum > 0 { line.form.minimum } else { none },
-      pro_rata: line.pro_rata,
-      outcome: line.outcome,
-      sold: line.sold,
-      returned: line.returned,
-      price: if line.sold > 0 { settlement.price } else { none },
-      paid: line.paid,
-      trimmed: if shows_trimmed { line.trimmed } else { none },
-    }) catch e {
+    edit writer =
+      writers.get_or_insert_by(formats, () => writer_for(columns, [formats.0, formats.1]))
+    writer.write_record(row_of(line)) catch e {
       panic("every field of a result can be written: {e}")
     }
 
-    rows.add(writer.take_text())
+    sheet.add(writer.take_text())
   }
 
-  rows
+  sheet
+}
+
+fn writer_for(columns: [Text], take formats: List<csv.ColumnFormat>) -> csv.Writer {
+  var writer = csv.Writer.for_people(',', formats, line_ending: :lf)
+  writer.use_header(columns)
+  writer
 }
 
 // `:words` marks what a spreadsheet would change as a number. But it would also mark ids such as
