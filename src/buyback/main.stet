@@ -4,7 +4,8 @@
 // Prints a row for each form, or for each candidate price, on standard output, and the totals on
 // standard error.
 import buyback {
-  Book, PriceRange, Settlement, Shares, Terms, default_small_below, default_step, report, settle,
+  Book, Budget, Price, PriceRange, Settlement, Shares, Terms, default_small_below, default_step,
+  report, settle,
 }
 import cli
 import io
@@ -12,19 +13,16 @@ import system
 import ./amounts { Amount }
 import ./sheets
 
-type BudgetAmount = Amount where it.money >= 0, "can't be negative"
-type PriceAmount = Amount where it.money > 0, "must be more than 0"
-
 // Decides whose shares a company buys when too many are offered.
 data Options {
   register: cli.File,  // a CSV file with the columns holder and shares
   forms: cli.File,  // a CSV file with the columns form, holder, shares, ask and minimum
-  budget: BudgetAmount,  // the most that the company will spend
+  budget: Amount<Budget>,  // the most that the company will spend
   seed: Int,  // decides the draw, and who gets odd shares
   small_below: Shares = default_small_below,  // a holding is small if it's below N shares
-  lowest: PriceAmount?,  // the lowest announced price
-  highest: PriceAmount?,  // the highest announced price
-  step: PriceAmount?,  // the gap between announced prices (0.01 by default)
+  lowest: Amount<Price>?,  // the lowest announced price
+  highest: Amount<Price>?,  // the highest announced price
+  step: Amount<Price>?,  // the gap between announced prices (0.01 by default)
   report: Bool,  // print a row for each candidate price, in place of the forms' rows
   trim: Bool,  // take what a holder offers beyond their holding off their forms
 }
@@ -42,7 +40,7 @@ fn announced_range(options: Options) -> PriceRange? {
   match (options.lowest, options.highest, options.step) {
     (none, none, none) => none
     (some(lowest), some(highest), step) => {
-      PriceRange.of(lowest.money, highest.money, step?.money else default_step)
+      PriceRange.of(lowest.value, highest.value, step?.value else default_step)
         else fail cli.invalid("buyback", "--highest must be --lowest plus zero or more whole steps")
     }
     else => fail cli.invalid("buyback", "a price range needs both --lowest and --highest")
@@ -82,7 +80,7 @@ fn main() -> u8 {
   }
 
   terms = Terms {
-    budget: options.budget.money,
+    budget: options.budget.value,
     seed: options.seed,
     small_below: options.small_below,
   }

@@ -4,7 +4,7 @@ import buyback {
 }
 import csv
 import format { Flat }
-import ./amounts
+import ./amounts { Ask }
 
 pub data SheetError { message: Text }
 
@@ -12,8 +12,10 @@ data HoldingRow { holder: Id, shares: Shares }
 HoldingRow is csv.Csv
 
 // The minimum's column has to be there, or a misspelled heading would drop every condition.
-data FormRow<Ask: Owned> { form: Id, holder: Id, shares: Shares, ask: Ask, minimum: Shares? }
-FormRow<Ask: csv.Csv + Owned> is csv.Csv
+data FormRow { form: Id, holder: Id, shares: Shares, ask: Ask, minimum: Shares? }
+  where not ask.has_extra_places, "ask: must be a number with at most 2 decimal places"
+
+FormRow is csv.Csv
 
 data ResultRow {
   form: Text,
@@ -50,39 +52,26 @@ pub fn read_register(text: Str, edit book: Book) {
     fail SheetError { message: "this looks like a forms file, and not a register" }
   }
 
-  each_row<HoldingRow>(text, reader => {
-    row = reader.decode<HoldingRow>()
-    book.add_holding(row.holder, row.shares)
-  })
+  each_row<HoldingRow>(text, row => book.add_holding(row.holder, row.shares))
 }
 
 // The forms have a register's columns too, and would make every offer look like a whole holding.
 fn has_form_columns(text: Str) -> Bool {
   reader = csv.named_reader(text, ',') catch e { fail SheetError { message: "{e}" } }
-  csv.column_names<FormRow<Price>>().all(column => reader.names.has(column))
+  csv.column_names<FormRow>().all(column => reader.names.has(column))
 }
 
 pub fn read_forms(text: Str, edit book: Book) {
-  each_row<FormRow<Price>>(text, reader => book.add_form(read_form(reader)))
+  each_row<FormRow>(text, row => book.add_form(Form {
+    id: row.form,
+    holder: row.holder,
+    shares: row.shares,
+    ask: row.ask.price,
+    minimum: row.minimum else 0,
+  }))
 }
 
-// The ask isn't read as a `Price?`, which would take a blank cell to mean `any`.
-fn read_form(reader: csv.Reader) -> Form {
-  ask = reader.get("ask") else panic("the columns were checked")
-  if ask == "any" { return reader.decode<FormRow<Text>>().form_asking(none) }
-  row = reader.decode<FormRow<Price>>()
-  if amounts.has_extra_places(ask) {
-    fail csv.RecordError { column: "ask", line: reader.line, message: "must be {amounts.expected}" }
-  }
-
-  row.form_asking(row.ask)
-}
-
-fn FormRow.form_asking(self, ask: Price?) -> Form {
-  Form { id: @form, holder: @holder, shares: @shares, ask, minimum: @minimum else 0 }
-}
-
-fn each_row<Row: csv.Csv + Owned>(text: Str, add: fn(csv.Reader) fails Refusal | csv.RecordError) {
+fn each_row<Row: csv.Csv + Owned>(text: Str, add: fn(take Row) fails Refusal) {
   {
     var reader = csv.named_reader(text, ',')
     for column in csv.column_names<Row>() {
@@ -92,7 +81,7 @@ fn each_row<Row: csv.Csv + Owned>(text: Str, add: fn(csv.Reader) fails Refusal |
     }
 
     while reader.next() {
-      add(reader) catch Refusal(refusal) {
+      add(reader.decode<Row>()) catch Refusal(refusal) {
         fail SheetError { message: "{refusal.message}, on line {reader.line}" }
       }
     }
