@@ -34,8 +34,8 @@ pub type Refusal = books.Refusal
 pub type Id = books.Id
 pub type Money = books.Money
 pub type Price = books.Price
+pub type Budget = books.Budget
 pub type Shares = books.Shares
-pub type Budget = pricing.Budget
 pub type PriceRange = price_range.PriceRange
 
 pub const default_small_below = 100  // The usual size of a round lot.

@@ -5,6 +5,7 @@ import ./price_range { PriceRange, is_announced }
 
 pub type Money = Decimal(2)
 pub type Price = Money where it > 0, "must be more than 0"
+pub type Budget = Money where it >= 0, "can't be negative"
 pub type Shares = Int where it >= 0, "can't be negative"
 
 // A stray space would make one holding look like two smaller ones. That includes the no-break

@@ -4,12 +4,10 @@ part rules/pricing, proofs/pricing
 import ./allocation {
   Count, Request, bought_after_draw, count_sold, falls_short, request_of, round_buys, round_stands,
 }
-import ./book { Form, Money, Price, Shares, accepts }
+import ./book { Budget, Form, Price, Shares, accepts }
 import ./lottery { Entry }
 import ./price_range { PriceRange }
 import ./priority as priorities { Priority }
-
-pub type Budget = Money where it >= 0, "can't be negative"
 
 // Returns how many whole shares the budget pays for.
 pub fn capacity(budget: Budget, price: Price) -> Shares {

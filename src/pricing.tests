@@ -1,4 +1,5 @@
 import ./allocation { allocate }
+import ./book { Money }
 import ./lottery { numbered }
 
 fn offer(shares: Shares, ask: Price, minimum: Shares = 0) -> Form {
