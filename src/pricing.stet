@@ -1,4 +1,4 @@
-// Finds the purchase price, by counting the shares that each ask would end up buying.
+// Finds the purchase price, by counting the shares that each candidate would end up buying.
 part rules/pricing, proofs/pricing
 
 import ./allocation {
@@ -51,29 +51,27 @@ pub fn find_price(
 
   claim is_best_price(result, forms, range, budget, priority)
 
-  asks = candidates(entries, range)
-  (favored, others) = offers_by_round(entries, budget, priority)
-  first = round_of(favored, asks)
-  second = round_of(others, asks)
+  prices = candidates(entries, range)
+  rounds = Rounds.of(entries, prices, budget, priority)
 
   var best: Price? = none, most = 0
-  for at, ask in asks {
-    invariant if best is some(price) {
-      most > 0 and most == bought_at(forms, budget, priority, price) and asks[..at].has(price)
+  for at, price in prices {
+    invariant if best is some(leader) {
+      most > 0 and most == bought_at(forms, budget, priority, leader) and prices[..at].has(leader)
     } else {
       most == 0
     }
 
-    invariant every done in asks[..at] { is_no_better(done, best, forms, budget, priority) }
+    invariant every done in prices[..at] { is_no_better(done, best, forms, budget, priority) }
 
-    // Counting takes a pass over the conditional offers, so skip the asks that can't win.
-    room = capacity(budget, ask)
+    // A tally takes a pass over the conditional offers, so skip the prices that can't win.
+    room = capacity(budget, price)
     if room <= most { continue }
 
-    bought = tally_at(first, second, at, ask, room).bought
-    prove bought == bought_at(forms, budget, priority, ask)
+    bought = rounds.tally_at(at, price, room).bought
+    prove bought == bought_at(forms, budget, priority, price)
     if bought > most {
-      best = ask
+      best = price
       most = bought
     }
   }
@@ -88,45 +86,42 @@ pub data Tally {
   left: Shares,      // The room that the forms with priority would leave for those.
 }
 
-// Returns a tally for each of the asks, which have to be rising. Unlike `find_price`, it can't skip
-// any. The entries have to be in the order of the draw.
+// Returns a tally for each of the prices, which have to be rising. Unlike `find_price`, it can't
+// skip any. The entries have to be in the order of the draw.
 pub fn tally_each(
   entries: [Entry],
-  asks: [Price],
+  prices: [Price],
   budget: Budget,
   priority: Priority,
 ) -> List<Tally> {
   spec forms = entries.map(entry => entry.form)
 
-  proved require asks.sorted((a, b) => a < b)
-  claim result.size == asks.size
-  claim every at, tally in result { is_tally(tally, forms, budget, priority, asks[at]) }
+  proved require prices.sorted((a, b) => a < b)
+  claim result.size == prices.size
+  claim every at, tally in result { is_tally(tally, forms, budget, priority, prices[at]) }
 
-  (favored, others) = offers_by_round(entries, budget, priority)
-  first = round_of(favored, asks)
-  second = round_of(others, asks)
-  List.filled_by(asks.size, at => tally_at(first, second, at, asks[at], capacity(budget, asks[at])))
+  rounds = Rounds.of(entries, prices, budget, priority)
+  List.filled_by(prices.size, at => rounds.tally_at(at, prices[at], capacity(budget, prices[at])))
 }
 
-// Returns the shares on all the forms that would take each of the asks, which have to be rising.
-pub fn offered_at_each(entries: [Entry], asks: [Price]) -> List<Shares> {
+// Returns the shares on all the forms that would take each of the prices, which have to be rising.
+pub fn offered_at_each(entries: [Entry], prices: [Price]) -> List<Shares> {
   spec forms = entries.map(entry => entry.form)
 
-  proved require asks.sorted((a, b) => a < b)
-  claim result.size == asks.size
-  claim every at, offered in result { offered == offered_at(forms, asks[at]) }
+  proved require prices.sorted((a, b) => a < b)
+  claim result.size == prices.size
+  claim every at, offered in result { offered == offered_at(forms, prices[at]) }
 
-  offers = entries.map(entry => Offer {
-    request: Request { shares: entry.form.shares, minimum: entry.form.minimum },
-    lowest: entry.form.floor().units,
-    highest: Int.max_value(),
-  })
-
-  supply_at_each(offers, asks)
+  supply_at_each(entries.map(entry => Offer.of(entry.form, highest: Int.max_value())), prices)
 }
 
 // A form's part in one round, which it's in at the prices from `lowest` to `highest`, in cents.
 data Offer { request: Request, lowest: Int, highest: Int }
+
+fn Offer.of(form: Form, highest: Int) -> Offer {
+  request = Request { shares: form.shares, minimum: form.minimum }
+  Offer { request, lowest: form.floor().units, highest }
+}
 
 fn Offer.is_open(self, price: Price) -> Bool { @lowest <= price.units <= @highest }
 
@@ -154,14 +149,8 @@ fn offers_by_round(
       open_at(second, price) == requests_at(forms[..at], budget, priority, price, false)
     }
 
-    form = entry.form
-    offer = Offer {
-      request: Request { shares: form.shares, minimum: form.minimum },
-      lowest: form.floor().units,
-      highest: budget.units / max(form.minimum, 1),
-    }
-
-    if priority.prices.get(form.holder) is some(from) {
+    offer = Offer.of(entry.form, highest: budget.units / max(entry.form.minimum, 1))
+    if priority.prices.get(entry.form.holder) is some(from) {
       first.push(Offer { ..offer, lowest: max(offer.lowest, from.units) })
       second.push(Offer { ..offer, highest: min(offer.highest, from.units - 1) })
     } else {
@@ -172,37 +161,47 @@ fn offers_by_round(
   (first, second)
 }
 
-// All that's needed to count what a round buys at any of the asks.
+// All that's needed to count what a round buys at any of the prices.
 data Round {
-  supply: List<Shares>,      // The shares on offer at each ask.
+  supply: List<Shares>,      // The shares on offer at each price.
   conditional: List<Offer>,  // The offers that have a minimum, in the order of the draw.
 }
 
-fn round_of(offers: [Offer], asks: [Price]) -> Round {
-  proved require asks.sorted((a, b) => a < b)
-  claim result.supply.size == asks.size
-  claim every at, ask in asks {
+fn round_of(offers: [Offer], prices: [Price]) -> Round {
+  proved require prices.sorted((a, b) => a < b)
+  claim result.supply.size == prices.size
+  claim every at, price in prices {
     every room: Shares {
-      sold_at(result.conditional, ask, result.supply[at], room)
-          == round_buys(open_at(offers, ask), room)
-        and standing_at(result.conditional, ask, result.supply[at], room)
-          == round_stands(open_at(offers, ask), room)
+      sold_at(result.conditional, price, result.supply[at], room)
+          == round_buys(open_at(offers, price), room)
+        and standing_at(result.conditional, price, result.supply[at], room)
+          == round_stands(open_at(offers, price), room)
     }
   } by {
-    plain_offers_stand(offers, ask, result.supply[at], room)
+    plain_offers_stand(offers, price, result.supply[at], room)
   }
 
   Round {
-    supply: supply_at_each(offers, asks),
+    supply: supply_at_each(offers, prices),
     conditional: offers.filter(offer => offer.request.minimum > 0),
   }
 }
 
-// `at` is the position of `ask` among those that the rounds were made for.
-fn tally_at(first: Round, second: Round, at: Int, ask: Price, room: Shares) -> Tally {
-  favored = count_at(first.conditional, ask, first.supply[at], room)
+// The forms with priority are in the first round, and the others in the second.
+data Rounds { first: Round, second: Round }
+
+fn Rounds.of(entries: [Entry], prices: [Price], budget: Budget, priority: Priority) -> Rounds {
+  proved require prices.sorted((a, b) => a < b)
+
+  (favored, others) = offers_by_round(entries, budget, priority)
+  Rounds { first: round_of(favored, prices), second: round_of(others, prices) }
+}
+
+// `at` is the position of `price` among those that the rounds were made for.
+fn Rounds.tally_at(self, at: Int, price: Price, room: Shares) -> Tally {
+  favored = count_at(@first.conditional, price, @first.supply[at], room)
   left = room - favored.sold
-  others = count_at(second.conditional, ask, second.supply[at], left)
+  others = count_at(@second.conditional, price, @second.supply[at], left)
   Tally { bought: favored.sold + others.sold, standing: others.standing, left }
 }
 
@@ -235,26 +234,26 @@ fn supply_steps(offers: [Offer]) -> List<Step> {
   steps
 }
 
-fn supply_at_each(offers: [Offer], asks: [Price]) -> List<Shares> {
-  proved require asks.sorted((a, b) => a < b)
-  claim result.size == asks.size
-  claim every i, supply in result { supply == supply_at(offers, asks[i]) }
+fn supply_at_each(offers: [Offer], prices: [Price]) -> List<Shares> {
+  proved require prices.sorted((a, b) => a < b)
+  claim result.size == prices.size
+  claim every i, supply in result { supply == supply_at(offers, prices[i]) }
 
   steps = supply_steps(offers)
   var supplies = List<Shares>(), supply = 0, next = 0
-  for at, ask in asks {
+  for at, price in prices {
     invariant 0 <= next <= steps.size and supply == steps[..next].sum(step => step.shares)
-    invariant every step in steps[..next] { at > 0 and step.above < asks[at - 1].units }
+    invariant every step in steps[..next] { at > 0 and step.above < prices[at - 1].units }
     invariant supplies.size == at
 
-    while next < steps.size and steps[next].above < ask.units {
+    while next < steps.size and steps[next].above < price.units {
       invariant 0 <= next <= steps.size and supply == steps[..next].sum(step => step.shares)
 
       supply += steps[next].shares
       next += 1
     }
 
-    proof level_is_prefix(steps, next, ask.units)
+    proof level_is_prefix(steps, next, price.units)
     supplies.push(supply)
   }
 

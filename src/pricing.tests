@@ -46,7 +46,7 @@ type Few = Int where 1 <= it <= 12
 type Cents = Int where 0 <= it <= 200
 data Bid { optional: Few, cents: Few, minimum: Few? }
 
-test "agrees with allocating at every ask" (bids: List<Bid>, budget: Cents) {
+test "agrees with allocating at every candidate" (bids: List<Bid>, budget: Cents) {
   forms = bids.map(bid => {
     minimum = bid.minimum else 0
     offer(minimum + bid.optional, Money.units(bid.cents), minimum)

@@ -79,7 +79,9 @@ pub spec fn is_best_price(
   opaque
 
   (every form in forms {
-    if form.entered_at(range) is some(ask) { is_no_better(ask, chosen, forms, budget, priority) }
+    if form.entered_at(range) is some(other) {
+      is_no_better(other, chosen, forms, budget, priority)
+    }
   })
     and if chosen is some(price) {
       is_candidate(price, forms, range) and bought_at(forms, budget, priority, price) > 0
