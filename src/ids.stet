@@ -18,12 +18,15 @@ fn is_hidden(char: Char) -> Bool {
 
 // The one order of form ids, for trimming, the draw and the cut.
 pub spec fn is_later(a: Str, b: Str) -> Bool {
-  numbering(b) < numbering(a) or (numbering(b) == numbering(a) and b < a)
+  natural_key(b) < natural_key(a) or (natural_key(b) == natural_key(a) and b < a)
 }
+
+// Returns a key that puts ids in that order.
+pub fn sort_key(id: Str) -> (List<u8>, Str) { (natural_key(id), id) }
 
 // Returns a key that sorts ids as text, except that each run of digits goes by its value, so that
 // f9 comes before f10. Ids that differ only in leading zeros have the same key.
-pub fn numbering(id: Str) -> List<u8> {
+fn natural_key(id: Str) -> List<u8> {
   var key = List<u8>()
   for run in id.bytes.chunks_by(byte => byte.is_digit()) {
     var significant = run

@@ -3,7 +3,7 @@ part proofs/lottery
 
 import random
 import ./book { Form, Id }
-import ./ids { is_later, numbering }
+import ./ids { is_later, sort_key }
 
 // A form, and its position in the book.
 pub data Entry { position: Int, form: Form }
@@ -41,7 +41,7 @@ pub fn draw_order(take entries: List<Entry>, seed: Int) -> List<Entry> {
   places = places_of(shuffled_holders(entries, seed))
   entries.sort_by(entry => {
     place = places.get(entry.form.holder) else panic("every holder has a place")
-    (place, numbering(entry.form.id), entry.form.id[..])
+    (place, sort_key(entry.form.id))
   })
 
   prove every entry in entries { places.has(entry.form.holder) }

@@ -2,7 +2,7 @@
 part rules/trimming, proofs/trimming
 
 import ./book as books { Book, Form, Shares, shares_offered }
-import ./ids { is_later, numbering }
+import ./ids { is_later, sort_key }
 
 // Returns the forms that have shares left, each for just those shares, in the book's order.
 pub fn trim(book: Book) -> List<Form> {
@@ -80,6 +80,4 @@ fn dealing_order(forms: [Form]) -> List<Int> {
 
 // The excess comes off the highest rank first. `any` is below every price. The later of two equal
 // asks goes by id and not by position, since the book's order mustn't change a result.
-fn rank(form: Form) -> (Int, List<u8>, Text) {
-  (form.ask?.units else 0, numbering(form.id), form.id)
-}
+fn rank(form: Form) -> (Int, (List<u8>, Str)) { (form.ask?.units else 0, sort_key(form.id)) }
