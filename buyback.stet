@@ -9,11 +9,13 @@ part src/proofs/report
 part src/proofs/written
 
 import ./src/allocation {
-  Award, Request, Status, allocate, allocation_is_counted, has_one_allocation, is_allocation,
+  Award, Request, Status, allocate, allocation_matches_tally, has_one_allocation, is_allocation,
   request_of, round_buys, round_stands, standing_sales, standing_shares,
 }
 import ./src/book as books { accepts, shares_offered }
-import ./src/lottery { Entry, draw_ignores_listing, draw_order, keeps_holders_together, numbered }
+import ./src/lottery {
+  Entry, draw_ignores_listing, draw_order, keeps_holders_together, with_positions,
+}
 import ./src/price_range { is_announced }
 import ./src/pricing {
   bought_at, can_sell, candidates, capacity, find_price, is_best_price, is_candidate, is_on_offer,
@@ -23,8 +25,7 @@ import ./src/priority as priorities { Priority, find_priority, qualifies }
 import ./src/proration { carries_fractions, is_within_one, share_of }
 import ./src/tender as tenders { Tender }
 import ./src/trimming {
-  as_counted, counted_forms, is_trimmed_alike, no_excess_is_kept, shares_kept, total_kept,
-  viable_shares,
+  as_kept, kept_forms, is_trimmed_alike, no_excess_is_kept, shares_kept, total_kept, viable_shares,
 }
 
 // A caller needs these too.
@@ -128,14 +129,14 @@ pub fn settle(book: Book, terms: Terms) -> Settlement {
     proof nothing_is_trimmed(book, counted)
   }
 
-  proof each_line_is_counted(book, settlement.lines, counted)
+  proof each_line_has_an_answer(book, settlement.lines, counted)
   proof promises_carry_over(book, settlement.lines, counted, settlement.price)
   settlement
 }
 
 // Returns a line for each form as it was written, given those of the forms that had shares left.
 fn lines_as_written(book: Book, counted: [Line]) -> List<Line> {
-  proved require counted.map(line => line.form) == counted_forms(book.forms, book)
+  proved require counted.map(line => line.form) == kept_forms(book.forms, book)
   proved require every line in counted {
     line.outcome is not :void and line.sold + line.returned == line.form.shares
   }
@@ -151,7 +152,7 @@ fn lines_as_written(book: Book, counted: [Line]) -> List<Line> {
   for position, form in book.forms {
     invariant lines.size == position
       and next <= counted.size
-      and next == counted_forms(book.forms[..position], book).size
+      and next == kept_forms(book.forms[..position], book).size
     invariant every i, line in lines {
       line.position == i and line.form == book.forms[i] and is_trimmed(line, book)
     }
@@ -283,7 +284,7 @@ fn settle_tender(tender: Tender, terms: Terms) -> Settlement {
   lines.sort_by_int(line => line.position)
   proof every_form_is_answered(tender, entries, made, aside, lines)
   proof totals_ignore_aside(made, aside, lines)
-  proof only_candidates_count(tender, entries)
+  proof only_range_has_candidates(tender, entries)
   proof if price is some(found) {
     rounds_are_arranged(
       made,
@@ -348,7 +349,7 @@ fn report_on(tender: Tender, terms: Terms) -> List<Candidate> {
 
   // The same, by the counts alone. The proofs that compare two calls need this one.
   claim every row in result {
-    is_counted(
+    matches_tally(
       row,
       draw_order(entries_in_range(tender), terms.seed).map(entry => entry.form),
       terms.budget,
@@ -363,7 +364,7 @@ fn report_on(tender: Tender, terms: Terms) -> List<Candidate> {
   tallies = tally_each(entries, prices, terms.budget, priority)
   best = tallies.find_max_by(tally => tally.bought)
 
-  proof only_candidates_count(tender, entries)
+  proof only_range_has_candidates(tender, entries)
   prove every price in prices {
     offered_at(entries.map(entry => entry.form), price) == offered_at(tender.forms(), price)
   } by {
@@ -393,19 +394,20 @@ fn proration_factor(standing: Shares, room: Shares) -> Percent? {
 
 // The other forms are set aside before the draw, so they can't change its order.
 fn entries_in_range(tender: Tender) -> List<Entry> {
-  claim result == numbered(tender.forms()).filter(entry => entry.form.is_in_range(tender.range))
+  claim result
+    == with_positions(tender.forms()).filter(entry => entry.form.is_in_range(tender.range))
   claim result.map(entry => entry.form) == entered_forms(tender)
   claim every entry in result { tender.forms().get(entry.position) == entry.form }
 
-  var entries = numbered(tender.forms())
-  proof kept_entries_have_kept_forms(entries, tender.forms(), tender.range)
+  var entries = with_positions(tender.forms())
+  proof filtering_entries_filters_forms(entries, tender.forms(), tender.range)
   entries.retain(entry => entry.form.is_in_range(tender.range))
   entries
 }
 
 fn lines_out_of_range(tender: Tender) -> List<Line> {
   claim result.map(entry_of)
-    == numbered(tender.forms()).filter(entry => not entry.form.is_in_range(tender.range))
+    == with_positions(tender.forms()).filter(entry => not entry.form.is_in_range(tender.range))
   claim every line in result {
     is_set_aside(line) and is_above_range(line.form, tender.range)
   }
@@ -467,7 +469,7 @@ fn buy_at(price: Price, entries: [Entry], budget: Budget, priority: Priority) ->
     returned,
   )
   proof rounds_ignore_others(considered, returned, capacity(budget, price))
-  proof rounds_are_counted(entries, budget, priority, price)
+  proof rounds_match_tally(entries, budget, priority, price)
   prove shares_sold(considered + returned) == shares_sold(considered)
   considered + returned
 }

@@ -39,7 +39,7 @@ pub fn allocate(forms: [Form], room: Shares) -> List<Award> {
     prove standing_shares(forms, awards) == standing_shares(forms, after_cut)
   }
 
-  proof allocation_is_counted(forms, awards, room)
+  proof allocation_matches_tally(forms, awards, room)
   awards
 }
 

@@ -62,7 +62,7 @@ pub table Refusal  | message: LogLine {
   more_than_held   | "the holder's forms offer more shares than they hold"
 }
 
-// A book that trims doesn't count what's offered, which could be more than fits in an Int.
+// A book that trims doesn't add up what's offered, which could be more than fits in an Int.
 type Account { held: Shares = 0, offered: Shares = 0 }
 
 pub type Book {
@@ -73,7 +73,8 @@ pub type Book {
   accounts: Map<Text, Account> = Map(),
   holder_looks: Set<Text> = Set(),  // These two have the `appearance` of each id.
   form_looks: Set<Text> = Set(),
-  total_held: Shares = 0,  // Since this fits in an Int, so does any total of the shares that count.
+  // Since this fits in an Int, so does any total of the shares that are kept.
+  total_held: Shares = 0,
 }
   claim every form in @forms { max(form.minimum, 1) <= form.shares }
   claim every form in @forms { form.ask is not none or @range is not none }

@@ -65,7 +65,7 @@ pub proof fn draw_ignores_listing(a: List<Entry>, b: List<Entry>, seed: Int) {
   )
 }
 
-pub fn numbered(forms: [Form]) -> List<Entry> {
+pub fn with_positions(forms: [Form]) -> List<Entry> {
   claim result.size == forms.size
   claim every i, entry in result { entry.position == i and entry.form == forms[i] }
 

@@ -13,7 +13,7 @@ fn some_forms() -> List<Form> {
 }
 
 fn drawn_ids(forms: [Form], seed: Int) -> Text {
-  draw_order(numbered(forms), seed).map(entry => entry.form.id).join(" ")
+  draw_order(with_positions(forms), seed).map(entry => entry.form.id).join(" ")
 }
 
 // A published result has to be repeatable by later versions.
@@ -35,7 +35,7 @@ test "a holder's forms stay together, however the forms are listed" (seed: Int) 
 test "a holder with three forms comes first no more often than one with one" {
   var wins = Map<Text, Int>()
   for seed in 0..3000 {
-    wins.increment(draw_order(numbered(some_forms()), seed)[0].form.holder)
+    wins.increment(draw_order(with_positions(some_forms()), seed)[0].form.holder)
   }
 
   expect wins.size == 3 and wins.all((_, count) => 900 <= count <= 1100)

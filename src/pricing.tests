@@ -1,6 +1,6 @@
 import ./allocation { allocate }
 import ./book { Money }
-import ./lottery { numbered }
+import ./lottery { with_positions }
 
 fn offer(shares: Shares, ask: Price, minimum: Shares = 0) -> Form {
   Form { id: "form", holder: "holder", shares, ask, minimum }
@@ -8,7 +8,7 @@ fn offer(shares: Shares, ask: Price, minimum: Shares = 0) -> Form {
 
 // The forms are drawn in the order given, and nobody has priority.
 fn price_of(forms: [Form], budget: Budget) -> Price? {
-  find_price(numbered(forms), none, budget, Priority { prices: Map() })
+  find_price(with_positions(forms), none, budget, Priority { prices: Map() })
 }
 
 test "the price rises until the offers use up the budget" {

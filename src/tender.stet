@@ -1,14 +1,14 @@
-// What a settlement or a report works from: a book's forms as they count, after any trimming.
+// What a settlement or a report works from: the forms that a book keeps after any trimming.
 import ./book as books { Book, Form, Shares, shares_offered }
 import ./price_range { PriceRange }
-import ./trimming { as_counted, counted_forms, no_excess_is_kept, shares_kept, trim, viable_shares }
+import ./trimming { as_kept, kept_forms, no_excess_is_kept, shares_kept, trim, viable_shares }
 
 pub type Tender {
   pub readonly range: PriceRange?,
   book: read Book,
-  trimmed: List<Form>?,  // It's none if the book doesn't trim, which saves copying its forms.
+  kept: List<Form>?,  // It's none if the book doesn't trim, which saves copying its forms.
 }
-  // A form only counts if it could sell.
+  // A form is only kept if it could sell.
   claim every form in @forms() { max(form.minimum, 1) <= form.shares }
   claim every form in @forms() { form.ask is not none or @range is not none }
   claim @forms().all_distinct(form => form.id)
@@ -16,7 +16,7 @@ pub type Tender {
   claim every holder: Text { shares_offered(@forms(), holder) <= @holding(holder) }
 
 pub fn Tender.of(book: Book) -> Tender {
-  claim result.range == book.range and result.forms() == counted_forms(book.forms, book)
+  claim result.range == book.range and result.forms() == kept_forms(book.forms, book)
   claim every holder: Text { result.holding(holder) == book.holding(holder) }
   claim if not book.trims { result.forms() == book.forms }
   claim every holder: Text {
@@ -25,18 +25,16 @@ pub fn Tender.of(book: Book) -> Tender {
   }
 
   prove every form in book.forms {
-    if not book.trims {
-      as_counted(form, book) == form and shares_kept(form, book) > 0
-    }
+    if not book.trims { as_kept(form, book) == form and shares_kept(form, book) > 0 }
   } by {
     if not book.trims { no_excess_is_kept(form, book) }
   }
 
-  Tender { range: book.range, book, trimmed: if book.trims { trim(book) } else { none } }
+  Tender { range: book.range, book, kept: if book.trims { trim(book) } else { none } }
 }
 
 pub fn Tender.forms(self) -> [Form] {
-  if @trimmed is some(forms) { forms } else { @book.forms }
+  if @kept is some(forms) { forms } else { @book.forms }
 }
 
 pub fn Tender.holding(self, holder: Str) -> Shares { @book.holding(holder) }

@@ -6,7 +6,7 @@ import ./ids { is_later, sort_key }
 
 // Returns the forms that have shares left, each for just those shares, in the book's order.
 pub fn trim(book: Book) -> List<Form> {
-  claim result == counted_forms(book.forms, book)
+  claim result == kept_forms(book.forms, book)
   claim every holder: Text {
     shares_offered(result, holder)
       == min(viable_shares(book.forms, holder, book), book.holding(holder))
@@ -15,7 +15,7 @@ pub fn trim(book: Book) -> List<Form> {
   left = shares_left(book)
   var forms = List<Form>()
   for position, form in book.forms {
-    invariant forms == counted_forms(book.forms[..position], book)
+    invariant forms == kept_forms(book.forms[..position], book)
     invariant every holder: Text {
       shares_offered(forms, holder) == total_kept(book.forms[..position], holder, book)
     }

@@ -42,7 +42,7 @@ proof fn has_one_proration(a: [Int], b: [Int], requests: [Int], room: Int) {
 }
 
 // The awards add up to what `round_buys` counts without making them.
-pub proof fn allocation_is_counted(forms: [Form], awards: [Award], room: Int) {
+pub proof fn allocation_matches_tally(forms: [Form], awards: [Award], room: Int) {
   require room >= 0, is_allocation(forms, awards, room)
   require every form in forms { form.minimum <= form.shares }
   claim total_sold(awards) == round_buys(forms.map(request_of), room)
@@ -64,7 +64,7 @@ pub proof fn allocation_is_counted(forms: [Form], awards: [Award], room: Int) {
     standing = standing_shares(forms, awards).sum()
     spare = room - standing_sales(awards).sum()
     withdrawn = requests.filter(request => falls_short(request, total, room))
-    draw_is_counted(forms, awards, total, room, spare, 0)
+    draw_matches_tally(forms, awards, total, room, spare, 0)
     prove standing == total - withdrawn.sum(request => request.shares)
     prove standing_sales(awards).sum() == min(room, standing)
     prove total_sold(awards)
@@ -79,7 +79,7 @@ pub proof fn allocation_is_counted(forms: [Form], awards: [Award], room: Int) {
   }
 }
 
-proof fn draw_is_counted(
+proof fn draw_matches_tally(
   forms: [Form],
   awards: [Award],
   total: Int,
@@ -99,7 +99,7 @@ proof fn draw_is_counted(
   decreases forms.size - from
 
   if from < forms.size {
-    draw_is_counted(forms, awards, total, room, spare, from + 1)
+    draw_matches_tally(forms, awards, total, room, spare, from + 1)
     requests = forms.map(request_of)
     prove requests[from..] == [requests[from]] + requests[from + 1..]
     filter_join(

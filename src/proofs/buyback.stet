@@ -172,18 +172,18 @@ spec fn both_rounds_buy(entries: [Entry], room: Int, priority: Priority, price: 
 }
 
 // The rounds that `buy_at` makes are those that the search for the price counts.
-proof fn rounds_are_counted(entries: [Entry], budget: Budget, priority: Priority, price: Price) {
+proof fn rounds_match_tally(entries: [Entry], budget: Budget, priority: Priority, price: Price) {
   spec inside = entries.filter(entry => can_sell(entry.form, budget, price))
   spec forms = entries.map(entry => entry.form)
 
   claim both_rounds_buy(inside, capacity(budget, price), priority, price)
     == bought_at(forms, budget, priority, price)
 
-  round_is_counted(entries, budget, priority, price, true)
-  round_is_counted(entries, budget, priority, price, false)
+  round_has_same_requests(entries, budget, priority, price, true)
+  round_has_same_requests(entries, budget, priority, price, false)
 }
 
-proof fn round_is_counted(
+proof fn round_has_same_requests(
   entries: [Entry],
   budget: Budget,
   priority: Priority,
@@ -216,7 +216,7 @@ proof fn every_form_is_answered(
   aside: [Line],
   sorted: [Line],
 ) {
-  spec all = numbered(tender.forms())
+  spec all = with_positions(tender.forms())
 
   require is_permutation(entries, all.filter(entry => entry.form.is_in_range(tender.range)))
   require answers(made, entries)
@@ -253,7 +253,7 @@ proof fn priority_ignores_aside(made: [Line], aside: [Line], sorted: [Line], roo
 }
 
 // The forms that are set aside aren't entered at any price.
-proof fn only_candidates_count(tender: Tender, entries: [Entry]) {
+proof fn only_range_has_candidates(tender: Tender, entries: [Entry]) {
   spec forms = entries.map(entry => entry.form)
 
   require is_permutation(forms, entered_forms(tender))
@@ -267,7 +267,7 @@ proof fn only_candidates_count(tender: Tender, entries: [Entry]) {
   }
 }
 
-proof fn kept_entries_have_kept_forms(entries: [Entry], forms: [Form], range: PriceRange?) {
+proof fn filtering_entries_filters_forms(entries: [Entry], forms: [Form], range: PriceRange?) {
   require entries.size == forms.size
   require every i, entry in entries {
     entry.form == forms[i] and entry.form.is_in_range(range) == not is_above_range(forms[i], range)
@@ -278,6 +278,6 @@ proof fn kept_entries_have_kept_forms(entries: [Entry], forms: [Form], range: Pr
   decreases forms.size
 
   if forms.size > 0 {
-    kept_entries_have_kept_forms(entries[..forms.size - 1], forms[..forms.size - 1], range)
+    filtering_entries_filters_forms(entries[..forms.size - 1], forms[..forms.size - 1], range)
   }
 }

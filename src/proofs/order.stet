@@ -28,16 +28,19 @@ pub proof fn listing_is_ignored(a: Book, b: Book, terms: Terms) {
 }
 
 // Whether two books differ only in their order, and in forms that are out of range.
-pub spec fn is_same_tender(a: Book, b: Book) -> Bool {
+pub spec fn books_agree_in_range(a: Book, b: Book) -> Bool {
   a.range == b.range
     and is_permutation(forms_in_range(a), forms_in_range(b))
     and every holder: Text { a.holding(holder) == b.holding(holder) }
 }
 
+// The name that callers' own claims may still use.
+pub spec fn is_same_tender(a: Book, b: Book) -> Bool { books_agree_in_range(a, b) }
+
 // Such books get the same price, and the same answer to each form that's in both. But a form that's
 // out of range counts towards a holding, so it can change what's trimmed from another such form.
 pub proof fn out_of_range_is_ignored(a: Book, b: Book, terms: Terms) {
-  require is_same_tender(a, b)
+  require books_agree_in_range(a, b)
   require settle(a, terms) returns _, settle(b, terms) returns _
   claim settle(a, terms).price == settle(b, terms).price
   claim every line in settle(a, terms).lines {
@@ -50,7 +53,7 @@ pub proof fn out_of_range_is_ignored(a: Book, b: Book, terms: Terms) {
   }
 
   range_is_trimmed_alike(a, b)
-  tenders_count_alike(a, b)
+  trimming_keeps_agreement(a, b)
   has_one_settlement(Tender.of(a), Tender.of(b), terms)
   x = settle_tender(Tender.of(a), terms).lines
   y = settle_tender(Tender.of(b), terms).lines
@@ -71,7 +74,7 @@ pub proof fn void_form_is_ignored(a: Book, b: Book, at: Int, terms: Terms) {
     }
   }
 
-  // The same forms count in both books, for the same shares.
+  // Both books keep the same forms, for the same shares.
   void_form_takes_nothing(a, b, at)
   has_one_settlement(Tender.of(a), Tender.of(b), terms)
   reports_agree(Tender.of(a), Tender.of(b), terms)
@@ -92,15 +95,15 @@ pub proof fn needless_trimming_is_ignored(a: Book, b: Book, terms: Terms) {
   report_ignores_out_of_range(a, b, terms)
 }
 
-// The same as `is_same_tender`, for the forms as they count.
-spec fn counts_alike(a: Tender, b: Tender) -> Bool {
+// The same as `books_agree_in_range`, for the forms that trimming keeps.
+spec fn tenders_agree_in_range(a: Tender, b: Tender) -> Bool {
   a.range == b.range
     and is_permutation(entered_forms(a), entered_forms(b))
     and every holder: Text { a.holding(holder) == b.holding(holder) }
 }
 
 proof fn has_one_settlement(a: Tender, b: Tender, terms: Terms) {
-  require counts_alike(a, b)
+  require tenders_agree_in_range(a, b)
   require settle_tender(a, terms) returns _, settle_tender(b, terms) returns _
   claim settle_tender(a, terms).price == settle_tender(b, terms).price
   claim every line in settle_tender(a, terms).lines {
@@ -146,7 +149,7 @@ spec fn is_under_ceiling(price: Price, range: PriceRange?) -> Bool {
 }
 
 // Above the highest price, a form that's out of range could complete a small holding.
-spec fn agree_in_range(a: Priority, b: Priority, range: PriceRange?) -> Bool {
+spec fn priorities_agree_in_range(a: Priority, b: Priority, range: PriceRange?) -> Bool {
   every holder: Text {
     every price: Price {
       if is_under_ceiling(price, range) { a.covers(holder, price) == b.covers(holder, price) }
@@ -155,9 +158,13 @@ spec fn agree_in_range(a: Priority, b: Priority, range: PriceRange?) -> Bool {
 }
 
 proof fn has_one_priority_table(a: Tender, b: Tender, small_below: Shares) {
-  require counts_alike(a, b)
+  require tenders_agree_in_range(a, b)
   require find_priority(a, small_below) returns _, find_priority(b, small_below) returns _
-  claim agree_in_range(find_priority(a, small_below), find_priority(b, small_below), a.range)
+  claim priorities_agree_in_range(
+    find_priority(a, small_below),
+    find_priority(b, small_below),
+    a.range,
+  )
 
   prove every holder: Text {
     every price: Price {
@@ -171,7 +178,7 @@ proof fn has_one_priority_table(a: Tender, b: Tender, small_below: Shares) {
 }
 
 proof fn has_one_draw_order(a: Tender, b: Tender, seed: Int) {
-  require counts_alike(a, b)
+  require tenders_agree_in_range(a, b)
   claim draw_order(entries_in_range(a), seed).map(entry => entry.form)
     == draw_order(entries_in_range(b), seed).map(entry => entry.form)
 
@@ -184,7 +191,7 @@ proof fn has_one_draw_order(a: Tender, b: Tender, seed: Int) {
 proof fn order_covers_range(tender: Tender, order: [Entry], lines: [Line]) {
   require is_permutation(
     order,
-    numbered(tender.forms()).filter(entry => entry.form.is_in_range(tender.range)),
+    with_positions(tender.forms()).filter(entry => entry.form.is_in_range(tender.range)),
   )
   require lines.size == tender.forms().size
   require every i, line in lines { line.position == i and line.form == tender.forms()[i] }
@@ -198,7 +205,7 @@ proof fn order_covers_range(tender: Tender, order: [Entry], lines: [Line]) {
     is_above_range(line.form, tender.range) or order.has(entry_of(line))
   }
 
-  prove lines.map(entry_of) == numbered(tender.forms())
+  prove lines.map(entry_of) == with_positions(tender.forms())
 }
 
 pub spec fn is_same_answer(a: Line, b: Line) -> Bool { Line { ..a, position: b.position } == b }
@@ -212,7 +219,7 @@ proof fn has_one_price(
   x: Price?,
   y: Price?,
 ) {
-  require agree_in_range(a, b, range)
+  require priorities_agree_in_range(a, b, range)
   require is_best_price(x, forms, range, budget, a), is_best_price(y, forms, range, budget, b)
   claim x == y
 
@@ -233,7 +240,7 @@ proof fn has_same_requests(forms: [Form], budget: Budget, a: Priority, b: Priori
 }
 
 proof fn has_one_priority(a: Tender, b: Tender, holder: Str, small_below: Int, price: Price) {
-  require counts_alike(a, b), is_under_ceiling(price, a.range)
+  require tenders_agree_in_range(a, b), is_under_ceiling(price, a.range)
   claim qualifies(a, holder, small_below, price) == qualifies(b, holder, small_below, price)
 
   // In either book, a form that's out of range wouldn't take this price.
@@ -297,27 +304,29 @@ proof fn has_one_round(a: [Line], b: [Line], is_in_round: fn(Line) -> Bool, room
 
   claim shares_sold(a.filter(is_in_round)) == shares_sold(b.filter(is_in_round))
 
-  kept_forms_agree(a, b, is_in_round)
+  filtered_forms_agree(a, b, is_in_round)
   has_one_allocation(
     a.filter(is_in_round).map(line => line.form),
     a.filter(is_in_round).map(award_of),
     b.filter(is_in_round).map(award_of),
     room,
   )
-  kept_awards_agree(a, b, is_in_round)
+  filtered_awards_agree(a, b, is_in_round)
 }
 
 // These two are about lists in which a test keeps the same places.
-proof fn kept_forms_agree(a: [Line], b: [Line], keeps: fn(Line) -> Bool) {
+proof fn filtered_forms_agree(a: [Line], b: [Line], keeps: fn(Line) -> Bool) {
   require a.size == b.size
   require every i in 0..a.size { keeps(a[i]) == keeps(b[i]) and a[i].form == b[i].form }
   claim a.filter(keeps).map(line => line.form) == b.filter(keeps).map(line => line.form)
   decreases a.size
 
-  if a.size > 0 { kept_forms_agree(a[..a.size - 1], b[..a.size - 1], keeps) }
+  if a.size > 0 {
+    filtered_forms_agree(a[..a.size - 1], b[..a.size - 1], keeps)
+  }
 }
 
-proof fn kept_awards_agree(a: [Line], b: [Line], keeps: fn(Line) -> Bool) {
+proof fn filtered_awards_agree(a: [Line], b: [Line], keeps: fn(Line) -> Bool) {
   require a.size == b.size, every i in 0..a.size { keeps(a[i]) == keeps(b[i]) }
   require a.filter(keeps).map(award_of) == b.filter(keeps).map(award_of)
   claim every i in 0..a.size {
@@ -334,7 +343,7 @@ proof fn kept_awards_agree(a: [Line], b: [Line], keeps: fn(Line) -> Bool) {
       award_of(a.filter(keeps)[i]) == award_of(b.filter(keeps)[i])
     }
 
-    kept_awards_agree(a[..last], b[..last], keeps)
+    filtered_awards_agree(a[..last], b[..last], keeps)
   }
 }
 

@@ -20,16 +20,18 @@ pub proof fn report_matches_settlement(book: Book, terms: Terms) {
   }
 
   chosen_row_is_settled(Tender.of(book), terms)
-  if settle(book, terms).price is some(price) { cost_is_counted(settle(book, terms).lines, price) }
+  if settle(book, terms).price is some(price) {
+    cost_is_price_times_shares(settle(book, terms).lines, price)
+  }
 }
 
 // Neither the order of a book nor its forms that are out of range make a difference to the report.
 pub proof fn report_ignores_out_of_range(a: Book, b: Book, terms: Terms) {
-  require is_same_tender(a, b)
+  require books_agree_in_range(a, b)
   require report(a, terms) returns _, report(b, terms) returns _
   claim report(a, terms) == report(b, terms)
 
-  tenders_count_alike(a, b)
+  trimming_keeps_agreement(a, b)
   reports_agree(Tender.of(a), Tender.of(b), terms)
 }
 
@@ -52,7 +54,7 @@ proof fn chosen_row_is_settled(tender: Tender, terms: Terms) {
 
   settlement = settle_tender(tender, terms)
   order = draw_order(entries_in_range(tender), terms.seed)
-  only_candidates_count(tender, order)
+  only_range_has_candidates(tender, order)
   best_row_has_best_price(
     report_on(tender, terms),
     settlement.price,
@@ -61,11 +63,11 @@ proof fn chosen_row_is_settled(tender: Tender, terms: Terms) {
     terms.budget,
     find_priority(tender, terms.small_below),
   )
-  if settlement.price is some(price) { cost_is_counted(settlement.lines, price) }
+  if settlement.price is some(price) { cost_is_price_times_shares(settlement.lines, price) }
 }
 
 proof fn reports_agree(a: Tender, b: Tender, terms: Terms) {
-  require counts_alike(a, b)
+  require tenders_agree_in_range(a, b)
   require report_on(a, terms) returns _, report_on(b, terms) returns _
   claim report_on(a, terms) == report_on(b, terms)
 
@@ -74,8 +76,8 @@ proof fn reports_agree(a: Tender, b: Tender, terms: Terms) {
   a_order = draw_order(entries_in_range(a), terms.seed)
   has_one_draw_order(a, b, terms.seed)
   has_one_priority_table(a, b, terms.small_below)
-  only_candidates_count(a, a_order)
-  only_candidates_count(b, draw_order(entries_in_range(b), terms.seed))
+  only_range_has_candidates(a, a_order)
+  only_range_has_candidates(b, draw_order(entries_in_range(b), terms.seed))
   has_one_report(
     x,
     y,
@@ -88,7 +90,7 @@ proof fn reports_agree(a: Tender, b: Tender, terms: Terms) {
 }
 
 // Whether the row has the counts for its price, from forms in the order of the draw.
-spec fn is_counted(row: Candidate, forms: [Form], budget: Budget, priority: Priority) -> Bool {
+spec fn matches_tally(row: Candidate, forms: [Form], budget: Budget, priority: Priority) -> Bool {
   room = budget.units / row.price.units
   left = room - round_buys(requests_at(forms, budget, priority, row.price, true), room)
   standing = round_stands(requests_at(forms, budget, priority, row.price, false), left)
@@ -128,17 +130,17 @@ proof fn has_one_report(
   a: Priority,
   b: Priority,
 ) {
-  require agree_in_range(a, b, range),
+  require priorities_agree_in_range(a, b, range),
     lists_candidates(x, forms, range),
     lists_candidates(y, forms, range)
   require x.strictly_sorted((p, q) => p.price < q.price),
     y.strictly_sorted((p, q) => p.price < q.price)
   require every row in x {
-    is_counted(row, forms, budget, a) and row.is_chosen == is_best_row(row, x)
+    matches_tally(row, forms, budget, a) and row.is_chosen == is_best_row(row, x)
   }
 
   require every row in y {
-    is_counted(row, forms, budget, b) and row.is_chosen == is_best_row(row, y)
+    matches_tally(row, forms, budget, b) and row.is_chosen == is_best_row(row, y)
   }
 
   claim x == y
@@ -157,7 +159,7 @@ proof fn has_one_row(
   a: Priority,
   b: Priority,
 ) {
-  require x.price == y.price, is_counted(x, forms, budget, a), is_counted(y, forms, budget, b)
+  require x.price == y.price, matches_tally(x, forms, budget, a), matches_tally(y, forms, budget, b)
   require every holder: Text { a.covers(holder, x.price) == b.covers(holder, x.price) }
   claim Candidate { ..x, is_chosen: y.is_chosen } == y
 
@@ -169,7 +171,7 @@ proof fn aside_offers_nothing(tender: Tender, forms: [Form], price: Price) {
   claim offered_at(forms, price) == offered_at(tender.forms(), price)
 }
 
-proof fn cost_is_counted(lines: [Line], price: Price) {
+proof fn cost_is_price_times_shares(lines: [Line], price: Price) {
   require every line in lines { keeps_promises(line, price) }
   claim lines.sum(line => line.paid.units) == shares_sold(lines) * price.units
 }
@@ -185,7 +187,7 @@ proof fn row_is_true(
   spec forms = entries.map(entry => entry.form)
   spec inside = entries.filter(entry => can_sell(entry.form, budget, row.price))
 
-  require is_counted(row, forms, budget, priority)
+  require matches_tally(row, forms, budget, priority)
   require answers(lines, entries),
     every entry in entries { entry.form.minimum <= entry.form.shares }
   require every line in lines { keeps_promises(line, row.price) }
@@ -199,16 +201,16 @@ proof fn row_is_true(
   room = capacity(budget, row.price)
   first = lines.filter(is_first)
   second = lines.filter(is_second)
-  round_is_counted(entries, budget, priority, row.price, true)
-  round_is_counted(entries, budget, priority, row.price, false)
+  round_has_same_requests(entries, budget, priority, row.price, true)
+  round_has_same_requests(entries, budget, priority, row.price, false)
   prove requests_of(first.map(entry_of)) == requests_at(forms, budget, priority, row.price, true)
   prove requests_of(second.map(entry_of)) == requests_at(forms, budget, priority, row.price, false)
-  lines_are_counted(first, room)
-  lines_are_counted(second, room - shares_sold(first))
-  cost_is_counted(lines, row.price)
+  lines_match_tally(first, room)
+  lines_match_tally(second, room - shares_sold(first))
+  cost_is_price_times_shares(lines, row.price)
 }
 
-proof fn lines_are_counted(lines: [Line], room: Int) {
+proof fn lines_match_tally(lines: [Line], room: Int) {
   spec requests = requests_of(lines.map(entry_of))
 
   require room >= 0, is_fair_round(lines, room)
@@ -223,7 +225,7 @@ proof fn lines_are_counted(lines: [Line], room: Int) {
   forms = lines.map(line => line.form)
   awards = lines.map(award_of)
   prove requests == forms.map(request_of)
-  allocation_is_counted(forms, awards, room)
+  allocation_matches_tally(forms, awards, room)
   sum_of_run(lines, standing_sales(awards), 0, lines.size, line => if stands(line) {
     line.sold
   } else {

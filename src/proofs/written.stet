@@ -3,15 +3,15 @@ part of buyback
 
 // The next counted form has this form's id just if this one has shares left.
 proof fn next_form_is_found(book: Book, position: Int) {
-  spec counted = counted_forms(book.forms, book)
+  spec counted = kept_forms(book.forms, book)
 
   require 0 <= position < book.forms.size
 
   spec form = book.forms[position]
-  spec next = counted_forms(book.forms[..position], book).size
+  spec next = kept_forms(book.forms[..position], book).size
 
   claim if shares_kept(form, book) > 0 {
-    next < counted.size and counted[next] == as_counted(form, book)
+    next < counted.size and counted[next] == as_kept(form, book)
   } else {
     every other in counted { other.id != form.id }
   }
@@ -32,7 +32,7 @@ proof fn nothing_is_trimmed(book: Book, lines: [Line]) {
 
 proof fn promises_carry_over(book: Book, lines: [Line], counted: [Line], price: Price?) {
   require lines.map(line => line.form) == book.forms
-  require counted.map(line => line.form) == counted_forms(book.forms, book)
+  require counted.map(line => line.form) == kept_forms(book.forms, book)
   require restates(lines, counted), every line in lines { is_trimmed(line, book) }
   require every line in counted { keeps_promises(line, price) and line.trimmed == 0 }
 
@@ -41,33 +41,31 @@ proof fn promises_carry_over(book: Book, lines: [Line], counted: [Line], price: 
   claim lines.sum(line => line.paid.units) == counted.sum(line => line.paid.units)
   claim every holder: Text {
     shares_trimmed(lines, holder)
-      == shares_offered(book.forms, holder)
-        - shares_offered(counted_forms(book.forms, book), holder)
+      == shares_offered(book.forms, holder) - shares_offered(kept_forms(book.forms, book), holder)
   }
 
   claim every holder: Text {
-    shares_sold_by(lines, holder) <= shares_offered(counted_forms(book.forms, book), holder)
+    shares_sold_by(lines, holder) <= shares_offered(kept_forms(book.forms, book), holder)
   }
 
-  each_line_is_counted(book, lines, counted)
+  each_line_has_an_answer(book, lines, counted)
   kept = lines.filter(line => line.outcome is not :void)
   prove shares_sold(kept.map(answer_of)) == shares_sold(lines)
   prove shares_sold(counted.map(answer_of)) == shares_sold(counted)
   prove kept.map(answer_of).sum(line => line.paid.units) == lines.sum(line => line.paid.units)
   prove counted.map(answer_of).sum(line => line.paid.units) == counted.sum(line => line.paid.units)
   prove every holder: Text {
-    shares_offered(counted_forms(book.forms, book), holder) == total_kept(book.forms, holder, book)
+    shares_offered(kept_forms(book.forms, book), holder) == total_kept(book.forms, holder, book)
   }
 }
 
-proof fn each_line_is_counted(book: Book, lines: [Line], counted: [Line]) {
+proof fn each_line_has_an_answer(book: Book, lines: [Line], counted: [Line]) {
   require every line in lines { book.forms.has(line.form) }
-  require counted.map(line => line.form) == counted_forms(book.forms, book),
-    restates(lines, counted)
+  require counted.map(line => line.form) == kept_forms(book.forms, book), restates(lines, counted)
   claim every line in lines {
     if line.outcome is not :void {
       any other in counted {
-        other.form == as_counted(line.form, book) and answer_of(other) == answer_of(line)
+        other.form == as_kept(line.form, book) and answer_of(other) == answer_of(line)
       }
     }
   }
@@ -75,7 +73,7 @@ proof fn each_line_is_counted(book: Book, lines: [Line], counted: [Line]) {
 
 // Only forms that are in range can outlast one that is.
 proof fn range_is_trimmed_alike(a: Book, b: Book) {
-  require is_same_tender(a, b)
+  require books_agree_in_range(a, b)
   claim every form in forms_in_range(a) { shares_kept(form, a) == shares_kept(form, b) } by {
     is_trimmed_alike(form, a, b, other => not is_above_range(other, a.range))
   }
@@ -85,7 +83,7 @@ proof fn void_form_takes_nothing(a: Book, b: Book, at: Int) {
   require 0 <= at < a.forms.size, b.forms == a.forms.without(at), shares_kept(a.forms[at], a) == 0
   require every holder: Text { a.holding(holder) == b.holding(holder) }
   claim every form in b.forms { shares_kept(form, a) == shares_kept(form, b) }
-  claim counted_forms(a.forms, a) == counted_forms(b.forms, b)
+  claim kept_forms(a.forms, a) == kept_forms(b.forms, b)
 
   gone = a.forms[at]
   prove a.forms == a.forms[..at] + [gone] + a.forms[at + 1..]
@@ -95,29 +93,29 @@ proof fn void_form_takes_nothing(a: Book, b: Book, at: Int) {
     is_trimmed_alike(form, a, b, other => other != gone)
   }
 
-  prove counted_forms(a.forms, a) == counted_forms(b.forms, a)
+  prove kept_forms(a.forms, a) == kept_forms(b.forms, a)
 }
 
-proof fn tenders_count_alike(a: Book, b: Book) {
-  require is_same_tender(a, b), Tender.of(a) returns _, Tender.of(b) returns _
-  claim counts_alike(Tender.of(a), Tender.of(b))
+proof fn trimming_keeps_agreement(a: Book, b: Book) {
+  require books_agree_in_range(a, b), Tender.of(a) returns _, Tender.of(b) returns _
+  claim tenders_agree_in_range(Tender.of(a), Tender.of(b))
 
   range_is_trimmed_alike(a, b)
   trimming_keeps_range(a.forms, a)
   trimming_keeps_range(b.forms, b)
   x = forms_in_range(a)
   y = forms_in_range(b)
-  prove counted_forms(x, a) == counted_forms(x, b)
+  prove kept_forms(x, a) == kept_forms(x, b)
   permutation_map(
     x.filter(form => shares_kept(form, b) > 0),
     y.filter(form => shares_kept(form, b) > 0),
-    form => as_counted(form, b),
+    form => as_kept(form, b),
   )
 }
 
 proof fn trimming_keeps_range(forms: [Form], book: Book) {
-  claim counted_forms(forms, book).filter(form => not is_above_range(form, book.range))
-    == counted_forms(forms.filter(form => not is_above_range(form, book.range)), book)
+  claim kept_forms(forms, book).filter(form => not is_above_range(form, book.range))
+    == kept_forms(forms.filter(form => not is_above_range(form, book.range)), book)
   decreases forms.size
 
   if forms.size > 0 { trimming_keeps_range(forms[..forms.size - 1], book) }
@@ -127,8 +125,8 @@ proof fn trimming_keeps_range(forms: [Form], book: Book) {
 proof fn answers_carry_over(a: Book, b: Book, xs: [Line], ys: [Line], x: [Line], y: [Line]) {
   require every line in xs { a.forms.has(line.form) and is_trimmed(line, a) }
   require every line in ys { b.forms.has(line.form) and is_trimmed(line, b) }
-  require x.map(line => line.form) == counted_forms(a.forms, a), restates(xs, x)
-  require y.map(line => line.form) == counted_forms(b.forms, b), restates(ys, y)
+  require x.map(line => line.form) == kept_forms(a.forms, a), restates(xs, x)
+  require y.map(line => line.form) == kept_forms(b.forms, b), restates(ys, y)
   require every line in x {
     every other in y {
       if line.form == other.form { is_same_answer(line, other) }
@@ -141,6 +139,6 @@ proof fn answers_carry_over(a: Book, b: Book, xs: [Line], ys: [Line], x: [Line],
     }
   }
 
-  each_line_is_counted(a, xs, x)
-  each_line_is_counted(b, ys, y)
+  each_line_has_an_answer(a, xs, x)
+  each_line_has_an_answer(b, ys, y)
 }

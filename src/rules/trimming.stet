@@ -48,13 +48,13 @@ pub spec fn viable_shares(forms: [Form], holder: Str, book: Book) -> Int {
   })
 }
 
-pub spec fn as_counted(form: Form, book: Book) -> Form {
+pub spec fn as_kept(form: Form, book: Book) -> Form {
   Form { ..form, shares: shares_kept(form, book) }
 }
 
 // The forms that have shares left, each as a form for just those shares.
-pub spec fn counted_forms(forms: [Form], book: Book) -> [Form] {
-  forms.filter(form => shares_kept(form, book) > 0).map(form => as_counted(form, book))
+pub spec fn kept_forms(forms: [Form], book: Book) -> [Form] {
+  forms.filter(form => shares_kept(form, book) > 0).map(form => as_kept(form, book))
 }
 
 pub spec fn total_kept(forms: [Form], holder: Str, book: Book) -> Int {
