@@ -13,9 +13,7 @@ import ./src/allocation {
   request_of, round_buys, round_stands, standing_sales, standing_shares,
 }
 import ./src/book as books { accepts, shares_offered }
-import ./src/lottery {
-  Entry, draw_ignores_listing, draw_order, keeps_holders_together, with_positions,
-}
+import ./src/lottery { Entry, draw_ignores_listing, keeps_holders_together, with_positions }
 import ./src/price_range { is_announced }
 import ./src/pricing {
   bought_at, can_sell, candidates, capacity, find_price, is_best_price, is_candidate, is_on_offer,
@@ -23,7 +21,7 @@ import ./src/pricing {
 }
 import ./src/priority as priorities { Priority, find_priority, qualifies }
 import ./src/proration { carries_fractions, is_within_one, share_of }
-import ./src/tender as tenders { Tender }
+import ./src/tender as tenders { Tender, entered_forms, entries_in_range }
 import ./src/trimming {
   as_kept, kept_forms, is_trimmed_alike, no_excess_is_kept, shares_kept, total_kept, viable_shares,
 }
@@ -175,6 +173,9 @@ fn lines_as_written(book: Book, counted: [Line]) -> List<Line> {
 // Settles the forms as they count. So a line here has the shares that its form has left, and its
 // position among the forms that aren't void.
 fn settle_tender(tender: Tender, terms: Terms) -> Settlement {
+  spec order = tender.draw_order(terms.seed)
+  spec favored = find_priority(tender, terms.small_below)
+
   // Every form is answered once, in the book's order.
   claim result.lines.size == tender.forms().size
   claim every i, line in result.lines { line.position == i and line.form == tender.forms()[i] }
@@ -198,8 +199,7 @@ fn settle_tender(tender: Tender, terms: Terms) -> Settlement {
   claim (result.price is none) == (shares_sold(result.lines) == 0)
   claim every form in tender.forms() {
     if form.entered_at(tender.range) is some(ask) {
-      order = draw_order(entries_in_range(tender), terms.seed)
-      other = buy_at(ask, order, terms.budget, find_priority(tender, terms.small_below))
+      other = buy_at(ask, order, terms.budget, favored)
       is_no_worse(result, ask, shares_sold(other))
     }
   }
@@ -207,27 +207,19 @@ fn settle_tender(tender: Tender, terms: Terms) -> Settlement {
   // The same, by the count that `buy_at` is proved to match. The proofs that compare two calls need
   // these two.
   claim if result.price is some(price) {
-    shares_sold(result.lines) == bought_at(
-      draw_order(entries_in_range(tender), terms.seed).map(entry => entry.form),
-      terms.budget,
-      find_priority(tender, terms.small_below),
-      price,
-    )
+    shares_sold(result.lines)
+      == bought_at(order.map(entry => entry.form), terms.budget, favored, price)
   }
 
   claim is_best_price(
     result.price,
-    draw_order(entries_in_range(tender), terms.seed).map(entry => entry.form),
+    order.map(entry => entry.form),
     tender.range,
     terms.budget,
-    find_priority(tender, terms.small_below),
+    favored,
   )
 
-  // However a large holding is split, none of it has priority.
-  claim every line in result.lines {
-    if line.has_priority { tender.holding(line.form.holder) < terms.small_below }
-  }
-
+  // Only a small holding qualifies, however a large one is split.
   claim every line in result.lines {
     line.has_priority
       == (result.price is some(price)
@@ -239,10 +231,7 @@ fn settle_tender(tender: Tender, terms: Terms) -> Settlement {
 
   // The withdrawals, the cut and the draw are those of steps 2 to 5, down to the last share.
   claim if result.price is some(price) {
-    has_two_rounds(
-      arranged(result.lines, draw_order(entries_in_range(tender), terms.seed)),
-      capacity(terms.budget, price),
-    )
+    has_two_rounds(arranged(result.lines, order), capacity(terms.budget, price))
   }
 
   claim if result.price is some(price) {
@@ -251,10 +240,7 @@ fn settle_tender(tender: Tender, terms: Terms) -> Settlement {
 
   // However many forms a holder sends, rounding moves their total by less than one share.
   claim if result.price is some(price) {
-    rounds_holders_once(
-      arranged(result.lines, draw_order(entries_in_range(tender), terms.seed)),
-      capacity(terms.budget, price),
-    )
+    rounds_holders_once(arranged(result.lines, order), capacity(terms.budget, price))
   }
 
   // The money that's left couldn't buy anything more at this price.
@@ -266,7 +252,7 @@ fn settle_tender(tender: Tender, terms: Terms) -> Settlement {
     }
   }
 
-  entries = draw_order(entries_in_range(tender), terms.seed)
+  entries = tender.draw_order(terms.seed)
   priority = find_priority(tender, terms.small_below)
   price = find_price(entries, tender.range, terms.budget, priority)
   var lines = if price is some(found) {
@@ -328,6 +314,9 @@ pub fn report(book: Book, terms: Terms) -> List<Candidate> {
 }
 
 fn report_on(tender: Tender, terms: Terms) -> List<Candidate> {
+  spec order = tender.draw_order(terms.seed)
+  spec favored = find_priority(tender, terms.small_below)
+
   claim result.strictly_sorted((a, b) => a.price < b.price)
   claim every row in result { is_candidate(row.price, tender.forms(), tender.range) }
   claim every form in tender.forms() {
@@ -339,25 +328,17 @@ fn report_on(tender: Tender, terms: Terms) -> List<Candidate> {
 
   // Each row is what settling at its price would really come to.
   claim every row in result {
-    order = draw_order(entries_in_range(tender), terms.seed)
-    describes(row, buy_at(row.price, order, terms.budget, find_priority(tender, terms.small_below)))
+    describes(row, buy_at(row.price, order, terms.budget, favored))
   } by {
-    order = draw_order(entries_in_range(tender), terms.seed)
-    favored = find_priority(tender, terms.small_below)
     row_is_true(row, buy_at(row.price, order, terms.budget, favored), order, terms.budget, favored)
   }
 
   // The same, by the counts alone. The proofs that compare two calls need this one.
   claim every row in result {
-    matches_tally(
-      row,
-      draw_order(entries_in_range(tender), terms.seed).map(entry => entry.form),
-      terms.budget,
-      find_priority(tender, terms.small_below),
-    )
+    matches_tally(row, order.map(entry => entry.form), terms.budget, favored)
   }
 
-  entries = draw_order(entries_in_range(tender), terms.seed)
+  entries = tender.draw_order(terms.seed)
   prices = candidates(entries, tender.range)
   offered = offered_at_each(entries, prices)
   priority = find_priority(tender, terms.small_below)
@@ -390,19 +371,6 @@ fn proration_factor(standing: Shares, room: Shares) -> Percent? {
 
   if standing == 0 { return none }
   Percent.units(share_of(in_full.units, standing, room))
-}
-
-// The other forms are set aside before the draw, so they can't change its order.
-fn entries_in_range(tender: Tender) -> List<Entry> {
-  claim result
-    == with_positions(tender.forms()).filter(entry => entry.form.is_in_range(tender.range))
-  claim result.map(entry => entry.form) == entered_forms(tender)
-  claim every entry in result { tender.forms().get(entry.position) == entry.form }
-
-  var entries = with_positions(tender.forms())
-  proof filtering_entries_filters_forms(entries, tender.forms(), tender.range)
-  entries.retain(entry => entry.form.is_in_range(tender.range))
-  entries
 }
 
 fn lines_out_of_range(tender: Tender) -> List<Line> {

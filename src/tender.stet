@@ -1,5 +1,9 @@
 // What a settlement or a report works from: the forms that a book keeps after any trimming.
+part rules/tender, proofs/tender
+
+import ../buyback { is_above_range }
 import ./book as books { Book, Form, Shares, shares_offered }
+import ./lottery { Entry, draw_order, with_positions }
 import ./price_range { PriceRange }
 import ./trimming { as_kept, kept_forms, no_excess_is_kept, shares_kept, trim, viable_shares }
 
@@ -38,3 +42,21 @@ pub fn Tender.forms(self) -> [Form] {
 }
 
 pub fn Tender.holding(self, holder: Str) -> Shares { @book.holding(holder) }
+
+// Returns the forms that are in range, in the order of the draw. The others are set aside first, so
+// they can't change that order.
+pub fn Tender.draw_order(self, seed: Int) -> List<Entry> {
+  draw_order(entries_in_range(self), seed)
+}
+
+pub fn entries_in_range(tender: Tender) -> List<Entry> {
+  claim result
+    == with_positions(tender.forms()).filter(entry => entry.form.is_in_range(tender.range))
+  claim result.map(entry => entry.form) == entered_forms(tender)
+  claim every entry in result { tender.forms().get(entry.position) == entry.form }
+
+  var entries = with_positions(tender.forms())
+  proof filtering_entries_filters_forms(entries, tender.forms(), tender.range)
+  entries.retain(entry => entry.form.is_in_range(tender.range))
+  entries
+}

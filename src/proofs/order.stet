@@ -115,8 +115,8 @@ proof fn has_one_settlement(a: Tender, b: Tender, terms: Terms) {
   // The tenders have one price and one order of the draw, and in that order their lines match.
   x = settle_tender(a, terms)
   y = settle_tender(b, terms)
-  a_order = draw_order(entries_in_range(a), terms.seed)
-  b_order = draw_order(entries_in_range(b), terms.seed)
+  a_order = a.draw_order(terms.seed)
+  b_order = b.draw_order(terms.seed)
   has_one_draw_order(a, b, terms.seed)
   has_one_priority_table(a, b, terms.small_below)  // They differ only above the highest price.
   has_one_price(
@@ -179,8 +179,7 @@ proof fn has_one_priority_table(a: Tender, b: Tender, small_below: Shares) {
 
 proof fn has_one_draw_order(a: Tender, b: Tender, seed: Int) {
   require tenders_agree_in_range(a, b)
-  claim draw_order(entries_in_range(a), seed).map(entry => entry.form)
-    == draw_order(entries_in_range(b), seed).map(entry => entry.form)
+  claim a.draw_order(seed).map(entry => entry.form) == b.draw_order(seed).map(entry => entry.form)
 
   prove entered_forms(a).all_distinct(form => form.id)
 

@@ -53,7 +53,7 @@ proof fn chosen_row_is_settled(tender: Tender, terms: Terms) {
   }
 
   settlement = settle_tender(tender, terms)
-  order = draw_order(entries_in_range(tender), terms.seed)
+  order = tender.draw_order(terms.seed)
   only_range_has_candidates(tender, order)
   best_row_has_best_price(
     report_on(tender, terms),
@@ -73,11 +73,11 @@ proof fn reports_agree(a: Tender, b: Tender, terms: Terms) {
 
   x = report_on(a, terms)
   y = report_on(b, terms)
-  a_order = draw_order(entries_in_range(a), terms.seed)
+  a_order = a.draw_order(terms.seed)
   has_one_draw_order(a, b, terms.seed)
   has_one_priority_table(a, b, terms.small_below)
   only_range_has_candidates(a, a_order)
-  only_range_has_candidates(b, draw_order(entries_in_range(b), terms.seed))
+  only_range_has_candidates(b, b.draw_order(terms.seed))
   has_one_report(
     x,
     y,

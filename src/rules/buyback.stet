@@ -99,10 +99,6 @@ pub spec fn forms_in_range(book: Book) -> [Form] {
   book.forms.filter(form => not is_above_range(form, book.range))
 }
 
-spec fn entered_forms(tender: Tender) -> [Form] {
-  tender.forms().filter(form => not is_above_range(form, tender.range))
-}
-
 // Whether a form that's in range was left out only if step 1 leaves it out, and for the reason that
 // it gives.
 pub spec fn explains_exclusion(line: Line, budget: Budget, price: Price?) -> Bool {

@@ -1,0 +1,16 @@
+part of tender
+
+proof fn filtering_entries_filters_forms(entries: [Entry], forms: [Form], range: PriceRange?) {
+  require entries.size == forms.size
+  require every i, entry in entries {
+    entry.form == forms[i] and entry.form.is_in_range(range) == not is_above_range(forms[i], range)
+  }
+
+  claim entries.filter(entry => entry.form.is_in_range(range)).map(entry => entry.form)
+    == forms.filter(form => not is_above_range(form, range))
+  decreases forms.size
+
+  if forms.size > 0 {
+    filtering_entries_filters_forms(entries[..forms.size - 1], forms[..forms.size - 1], range)
+  }
+}
