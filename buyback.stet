@@ -115,28 +115,23 @@ pub fn settle(book: Book, terms: Terms) -> Settlement {
 
   // The forms that aren't void are answered as forms for the shares that they have left, as if no
   // others had been sent. So all that `settle_tender` claims is true of them.
-  claim result.price == settle_tender(Tender.of(book), terms).price
-  claim restates(result.lines, settle_tender(Tender.of(book), terms).lines)
-  claim shares_sold(result.lines) == shares_sold(settle_tender(Tender.of(book), terms).lines)
+  spec kept = settle_tender(Tender.of(book), terms)
+  claim result.price == kept.price and restates(result.lines, kept.answers)
+  claim shares_sold(result.lines) == shares_bought(kept.answers)
+  claim result.lines.sum(line => line.paid.units) == kept.answers.sum(answer => answer.paid.units)
 
-  var settlement = settle_tender(Tender.of(book), terms)
-  spec counted = settlement.lines
-  if book.trims {
-    settlement.lines = lines_as_written(book, settlement.lines)
-  } else {
-    proof nothing_is_trimmed(book, counted)
-  }
-
-  proof each_line_has_an_answer(book, settlement.lines, counted)
-  proof promises_carry_over(book, settlement.lines, counted, settlement.price)
-  settlement
+  purchase = settle_tender(Tender.of(book), terms)
+  lines = lines_as_written(book, purchase.answers)
+  proof each_line_has_an_answer(book, lines, purchase.answers)
+  proof promises_carry_over(book, lines, purchase.answers, purchase.price)
+  Settlement { price: purchase.price, lines }
 }
 
-// Returns a line for each form as it was written, given those of the forms that had shares left.
-fn lines_as_written(book: Book, counted: [Line]) -> List<Line> {
-  proved require counted.map(line => line.form) == kept_forms(book.forms, book)
-  proved require every line in counted {
-    line.outcome is not :void and line.sold + line.returned == line.form.shares
+// Returns a line for each form as it was written, given the answers to those that trimming kept.
+fn lines_as_written(book: Book, answers: [Answer]) -> List<Line> {
+  proved require answers.map(answer => answer.form) == kept_forms(book.forms, book)
+  proved require every answer in answers {
+    answer.outcome is not :void and answer.sold + answer.returned == answer.form.shares
   }
 
   claim result.size == book.forms.size
@@ -144,49 +139,95 @@ fn lines_as_written(book: Book, counted: [Line]) -> List<Line> {
     line.position == i and line.form == book.forms[i] and is_trimmed(line, book)
   }
 
-  claim restates(result, counted)
+  claim restates(result, answers)
 
   var lines = List<Line>(), next = 0
+  lines.reserve(book.forms.size)
   for position, form in book.forms {
     invariant lines.size == position
-      and next <= counted.size
+      and next <= answers.size
       and next == kept_forms(book.forms[..position], book).size
     invariant every i, line in lines {
       line.position == i and line.form == book.forms[i] and is_trimmed(line, book)
     }
 
-    invariant restates(lines, counted[..next])
+    invariant restates(lines, answers[..next])
 
     proof next_form_is_found(book, position)
-    if counted.get(next) is some(line) and line.form.id == form.id {
-      lines.push(Line { ..line, position, form, trimmed: form.shares - line.form.shares })
+    if answers.get(next) is some(answer) and answer.form.id == form.id {
+      lines.push(kept_line(position, form, answer))
       next += 1
     } else {
-      line = returned_line(Entry { position, form }, :void)
-      lines.push(Line { ..line, returned: 0, trimmed: form.shares })
+      lines.push(void_line(position, form))
     }
   }
 
   lines
 }
 
-// Settles the forms as they count. So a line here has the shares that its form has left, and its
-// position among the forms that aren't void.
-fn settle_tender(tender: Tender, terms: Terms) -> Settlement {
+fn kept_line(position: Int, form: Form, answer: Answer) -> Line {
+  Line {
+    position,
+    form,
+    outcome: answer.outcome,
+    has_priority: answer.has_priority,
+    pro_rata: answer.pro_rata,
+    sold: answer.sold,
+    returned: answer.returned,
+    paid: answer.paid,
+    trimmed: form.shares - answer.form.shares,
+  }
+}
+
+fn void_line(position: Int, form: Form) -> Line {
+  Line {
+    position,
+    form,
+    outcome: :void,
+    has_priority: false,
+    pro_rata: 0,
+    sold: 0,
+    returned: 0,
+    paid: 0,
+    trimmed: form.shares,
+  }
+}
+
+// What became of a form that trimming kept. `settle` makes a `Line` from it.
+data Answer {
+  position: Int,  // The form's position among those that were kept.
+  form: Form,     // It has just the shares that it kept.
+  outcome: Outcome,
+  has_priority: Bool,
+  pro_rata: Shares,
+  sold: Shares,
+  returned: Shares,
+  paid: Money,
+}
+
+data Purchase {
+  price: Price?,          // It's none if nothing could be bought.
+  answers: List<Answer>,  // There's one for each of the tender's forms, in its order.
+}
+
+fn settle_tender(tender: Tender, terms: Terms) -> Purchase {
   spec order = tender.draw_order(terms.seed)
   spec favored = find_priority(tender, terms.small_below)
 
   // Every form is answered once, in the book's order.
-  claim result.lines.size == tender.forms().size
-  claim every i, line in result.lines { line.position == i and line.form == tender.forms()[i] }
-  claim every line in result.lines { keeps_promises(line, result.price) and line.trimmed == 0 }
-  claim result.lines.sum(line => line.paid.units) <= terms.budget.units
-  claim every line in result.lines {
-    explains_sale(line)
-      and if is_above_range(line.form, tender.range) {
-        line.outcome is :out_of_range
+  claim result.answers.size == tender.forms().size
+  claim every i, answer in result.answers {
+    answer.position == i and answer.form == tender.forms()[i]
+  }
+
+  claim every answer in result.answers { is_honored(answer, result.price) }
+  claim result.answers.sum(answer => answer.paid.units) <= terms.budget.units
+  claim every answer in result.answers {
+    fits_outcome(answer)
+      and if is_above_range(answer.form, tender.range) {
+        answer.outcome is :out_of_range
       } else {
-        explains_exclusion(line, terms.budget, result.price)
+        explains_exclusion(answer, terms.budget, result.price)
       }
   }
 
@@ -196,18 +237,18 @@ fn settle_tender(tender: Tender, terms: Terms) -> Settlement {
 
   // The price is a candidate. Settling at any other would buy fewer shares, or as many for more.
   claim if result.price is some(price) { is_candidate(price, tender.forms(), tender.range) }
-  claim (result.price is none) == (shares_sold(result.lines) == 0)
+  claim (result.price is none) == (shares_bought(result.answers) == 0)
   claim every form in tender.forms() {
     if form.entered_at(tender.range) is some(ask) {
       other = buy_at(ask, order, terms.budget, favored)
-      is_no_worse(result, ask, shares_sold(other))
+      is_no_worse(result, ask, shares_bought(other))
     }
   }
 
   // The same, by the count that `buy_at` is proved to match. The proofs that compare two calls need
   // these two.
   claim if result.price is some(price) {
-    shares_sold(result.lines)
+    shares_bought(result.answers)
       == bought_at(order.map(entry => entry.form), terms.budget, favored, price)
   }
 
@@ -220,34 +261,34 @@ fn settle_tender(tender: Tender, terms: Terms) -> Settlement {
   )
 
   // Only a small holding qualifies, however a large one is split.
-  claim every line in result.lines {
-    line.has_priority
+  claim every answer in result.answers {
+    answer.has_priority
       == (result.price is some(price)
-        and can_sell(line.form, terms.budget, price)
-        and qualifies(tender, line.form.holder, terms.small_below, price))
+        and can_sell(answer.form, terms.budget, price)
+        and qualifies(tender, answer.form.holder, terms.small_below, price))
   }
 
-  claim serves_priority_first(result.lines)
+  claim serves_priority_first(result.answers)
 
   // The withdrawals, the cut and the draw are those of steps 2 to 5, down to the last share.
   claim if result.price is some(price) {
-    has_two_rounds(arranged(result.lines, order), capacity(terms.budget, price))
+    has_two_rounds(arranged(result.answers, order), capacity(terms.budget, price))
   }
 
   claim if result.price is some(price) {
-    spares_priority(result.lines, capacity(terms.budget, price))
+    spares_priority(result.answers, capacity(terms.budget, price))
   }
 
   // However many forms a holder sends, rounding moves their total by less than one share.
   claim if result.price is some(price) {
-    rounds_holders_once(arranged(result.lines, order), capacity(terms.budget, price))
+    rounds_holders_once(arranged(result.answers, order), capacity(terms.budget, price))
   }
 
   // The money that's left couldn't buy anything more at this price.
   claim if result.price is some(price) {
-    every line in result.lines {
-      if can_sell(line.form, terms.budget, price) {
-        has_no_more_to_sell(line, capacity(terms.budget, price) - shares_sold(result.lines))
+    every answer in result.answers {
+      if can_sell(answer.form, terms.budget, price) {
+        has_no_more_to_sell(answer, capacity(terms.budget, price) - shares_bought(result.answers))
       }
     }
   }
@@ -255,37 +296,37 @@ fn settle_tender(tender: Tender, terms: Terms) -> Settlement {
   entries = tender.draw_order(terms.seed)
   priority = find_priority(tender, terms.small_below)
   price = find_price(entries, tender.range, terms.budget, priority)
-  var lines = if price is some(found) {
+  var answers = if price is some(found) {
     buy_at(found, entries, terms.budget, priority)
   } else {
-    entries.map(entry => returned_line(entry, :unaffordable))
+    entries.map(entry => returned_answer(entry, :unaffordable))
   }
 
-  prove answers(lines, entries)
+  prove are_answers_to(answers, entries)
 
-  spec made = lines
-  lines.append(lines_out_of_range(tender))
-  spec aside = lines[made.size..]
-  prove lines == made + aside
-  lines.sort_by_int(line => line.position)
-  proof every_form_is_answered(tender, entries, made, aside, lines)
-  proof totals_ignore_aside(made, aside, lines)
+  spec made = answers
+  answers.append(answers_out_of_range(tender))
+  spec aside = answers[made.size..]
+  prove answers == made + aside
+  answers.sort_by_int(answer => answer.position)
+  proof every_form_is_answered(tender, entries, made, aside, answers)
+  proof totals_ignore_aside(made, aside, answers)
   proof only_range_has_candidates(tender, entries)
   proof if price is some(found) {
     rounds_are_arranged(
       made,
-      lines,
+      answers,
       entries,
       entry => can_sell(entry.form, terms.budget, found),
       priority,
       found,
       capacity(terms.budget, found),
     )
-    priority_ignores_aside(made, aside, lines, capacity(terms.budget, found))
-    holders_are_rounded_once(arranged(lines, entries), capacity(terms.budget, found))
+    priority_ignores_aside(made, aside, answers, capacity(terms.budget, found))
+    holders_are_rounded_once(arranged(answers, entries), capacity(terms.budget, found))
   }
 
-  Settlement { price, lines }
+  Purchase { price, answers }
 }
 
 pub type Percent = Decimal(4)
@@ -373,28 +414,28 @@ fn proration_factor(standing: Shares, room: Shares) -> Percent? {
   Percent.units(share_of(in_full.units, standing, room))
 }
 
-fn lines_out_of_range(tender: Tender) -> List<Line> {
+fn answers_out_of_range(tender: Tender) -> List<Answer> {
   claim result.map(entry_of)
     == with_positions(tender.forms()).filter(entry => not entry.form.is_in_range(tender.range))
-  claim every line in result {
-    is_set_aside(line) and is_above_range(line.form, tender.range)
+  claim every answer in result {
+    is_set_aside(answer) and is_above_range(answer.form, tender.range)
   }
 
-  var lines = List<Line>()
+  var answers = List<Answer>()
   for position, form in tender.forms() {
     if not form.is_in_range(tender.range) {
-      lines.push(returned_line(Entry { position, form }, :out_of_range))
+      answers.push(returned_answer(Entry { position, form }, :out_of_range))
     }
   }
 
-  lines
+  answers
 }
 
 // An announced price is at or above a form's ask just if it's at or above the price at which the
 // form is entered. So from here on, the real ask gives the same answers as that price would.
-fn buy_at(price: Price, entries: [Entry], budget: Budget, priority: Priority) -> List<Line> {
+fn buy_at(price: Price, entries: [Entry], budget: Budget, priority: Priority) -> List<Answer> {
   proved require every entry in entries { entry.form.minimum <= entry.form.shares }
-  claim answers(result, entries) and serves_priority_first(result)
+  claim are_answers_to(result, entries) and serves_priority_first(result)
   claim has_two_rounds(result, capacity(budget, price))
     and spares_priority(result, capacity(budget, price))
   claim keeps_order(
@@ -403,30 +444,30 @@ fn buy_at(price: Price, entries: [Entry], budget: Budget, priority: Priority) ->
     priority,
     price,
   )
-  claim result.sum(line => line.paid.units) <= budget.units
-  claim shares_sold(result) == bought_at(entries.map(entry => entry.form), budget, priority, price)
-  claim every line in result {
-    if can_sell(line.form, budget, price) {
-      has_no_more_to_sell(line, capacity(budget, price) - shares_sold(result))
+  claim result.sum(answer => answer.paid.units) <= budget.units
+  claim shares_bought(result)
+    == bought_at(entries.map(entry => entry.form), budget, priority, price)
+  claim every answer in result {
+    if can_sell(answer.form, budget, price) {
+      has_no_more_to_sell(answer, capacity(budget, price) - shares_bought(result))
     }
   }
 
-  claim every line in result {
-    keeps_promises(line, price)
-      and line.trimmed == 0
-      and line.has_priority
-        == (can_sell(line.form, budget, price) and priority.covers(line.form.holder, price))
+  claim every answer in result {
+    is_honored(answer, price)
+      and answer.has_priority
+        == (can_sell(answer.form, budget, price) and priority.covers(answer.form.holder, price))
   }
 
-  claim every line in result {
-    explains_sale(line) and explains_exclusion(line, budget, price)
+  claim every answer in result {
+    fits_outcome(answer) and explains_exclusion(answer, budget, price)
   }
 
   inside = entries.filter(entry => can_sell(entry.form, budget, price))
   outside = entries.filter(entry => not can_sell(entry.form, budget, price))
   considered = buy_small_first(inside, capacity(budget, price), price, priority)
   returned = outside.map(entry => {
-    returned_line(entry, if entry.form.floor() > price { :above_price } else { :unaffordable })
+    returned_answer(entry, if entry.form.floor() > price { :above_price } else { :unaffordable })
   })
 
   prove returned.map(entry_of) == outside
@@ -438,33 +479,36 @@ fn buy_at(price: Price, entries: [Entry], budget: Budget, priority: Priority) ->
   )
   proof rounds_ignore_others(considered, returned, capacity(budget, price))
   proof rounds_match_tally(entries, budget, priority, price)
-  prove shares_sold(considered + returned) == shares_sold(considered)
+  prove shares_bought(considered + returned) == shares_bought(considered)
   considered + returned
 }
 
-fn buy_small_first(entries: [Entry], room: Shares, price: Price, priority: Priority) -> List<Line> {
+fn buy_small_first(
+  entries: [Entry],
+  room: Shares,
+  price: Price,
+  priority: Priority,
+) -> List<Answer> {
   proved require every entry in entries {
     entry.form.minimum <= entry.form.shares and accepts(entry.form, price)
   }
 
-  claim answers(result, entries) and serves_priority_first(result)
+  claim are_answers_to(result, entries) and serves_priority_first(result)
   claim has_two_rounds(result, room) and spares_priority(result, room)
   claim keeps_order(result, entries, priority, price)
-  claim result.sum(line => line.paid.units) <= room * price.units
-  claim shares_sold(result) == both_rounds_buy(entries, room, priority, price)
-  claim every line in result { has_no_more_to_sell(line, room - shares_sold(result)) }
-  claim every line in result {
-    keeps_promises(line, price)
-      and line.trimmed == 0
-      and line.has_priority == priority.covers(line.form.holder, price)
+  claim result.sum(answer => answer.paid.units) <= room * price.units
+  claim shares_bought(result) == both_rounds_buy(entries, room, priority, price)
+  claim every answer in result { has_no_more_to_sell(answer, room - shares_bought(result)) }
+  claim every answer in result {
+    is_honored(answer, price) and answer.has_priority == priority.covers(answer.form.holder, price)
   }
 
-  claim every line in result { takes_part(line) and explains_sale(line) }
+  claim every answer in result { takes_part(answer) and fits_outcome(answer) }
 
   favored = entries.filter(entry => priority.covers(entry.form.holder, price))
   others = entries.filter(entry => not priority.covers(entry.form.holder, price))
   first = buy_from(favored, room, price, has_priority: true)
-  rest = buy_from(others, room - first.sum(line => line.sold), price, has_priority: false)
+  rest = buy_from(others, room - first.sum(answer => answer.sold), price, has_priority: false)
   proof both_parts_answer(entries, entry => priority.covers(entry.form.holder, price), first, rest)
   proof rounds_join(first, rest, room)
   proof first_round_is_served(first, rest, room)
@@ -473,33 +517,33 @@ fn buy_small_first(entries: [Entry], room: Shares, price: Price, priority: Prior
 }
 
 // Buys up to `room` shares from forms of equal rank.
-fn buy_from(entries: [Entry], room: Shares, price: Price, has_priority: Bool) -> List<Line> {
+fn buy_from(entries: [Entry], room: Shares, price: Price, has_priority: Bool) -> List<Answer> {
   proved require every entry in entries {
     entry.form.minimum <= entry.form.shares and accepts(entry.form, price)
   }
 
   claim result.map(entry_of) == entries
-  claim every line in result {
-    keeps_promises(line, price) and line.trimmed == 0 and line.has_priority == has_priority
+  claim every answer in result {
+    is_honored(answer, price) and answer.has_priority == has_priority
   }
 
-  claim every line in result { takes_part(line) and explains_sale(line) }
+  claim every answer in result { takes_part(answer) and fits_outcome(answer) }
   claim is_fair_round(result, room)
-  claim if result.sum(line => line.form.shares) <= room {
-    every line in result { line.returned == 0 }
+  claim if result.sum(answer => answer.form.shares) <= room {
+    every answer in result { answer.returned == 0 }
   }
 
-  claim shares_sold(result) <= room
-  claim shares_sold(result) == round_buys(requests_of(entries), room)
-  claim every line in result { has_no_more_to_sell(line, room - shares_sold(result)) }
-  claim result.sum(line => line.paid.units) == shares_sold(result) * price.units
+  claim shares_bought(result) <= room
+  claim shares_bought(result) == round_buys(requests_of(entries), room)
+  claim every answer in result { has_no_more_to_sell(answer, room - shares_bought(result)) }
+  claim result.sum(answer => answer.paid.units) == shares_bought(result) * price.units
 
   awards = allocate(entries.map(entry => entry.form), room)
-  List.filled_by(entries.size, i => awarded_line(entries[i], awards[i], price, has_priority))
+  List.filled_by(entries.size, i => awarded_answer(entries[i], awards[i], price, has_priority))
 }
 
-fn awarded_line(entry: Entry, award: Award, price: Price, has_priority: Bool) -> Line {
-  Line {
+fn awarded_answer(entry: Entry, award: Award, price: Price, has_priority: Bool) -> Answer {
+  Answer {
     position: entry.position,
     form: entry.form,
     outcome: match award.status {
@@ -515,8 +559,8 @@ fn awarded_line(entry: Entry, award: Award, price: Price, has_priority: Bool) ->
   }
 }
 
-fn returned_line(entry: Entry, outcome: Outcome) -> Line {
-  Line {
+fn returned_answer(entry: Entry, outcome: Outcome) -> Answer {
+  Answer {
     position: entry.position,
     form: entry.form,
     outcome,

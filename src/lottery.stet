@@ -75,9 +75,19 @@ pub fn with_positions(forms: [Form]) -> List<Entry> {
 fn shuffled_holders(entries: [Entry], seed: Int) -> List<Text> {
   claim every entry in entries { result.has(entry.form.holder) }
 
-  var holders: List<Text> = entries.map(entry => entry.form.holder).sorted(), rng = random.new(seed)
+  var holders: List<Text> = sorted_holders(entries), rng = random.new(seed)
   holders.dedup()
   rng.shuffle(edit holders)
+  holders
+}
+
+// This sorts in place, since `sorted` would copy every id a second time.
+fn sorted_holders(entries: [Entry]) -> List<Id> {
+  claim is_permutation(result, entries.map(entry => entry.form.holder))
+  claim result.sorted((a, b) => a < b)
+
+  var holders = entries.map(entry => entry.form.holder)
+  holders.sort()
   holders
 }
 

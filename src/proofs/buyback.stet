@@ -1,42 +1,42 @@
 part of buyback
 
-spec fn entry_of(line: Line) -> Entry { Entry { position: line.position, form: line.form } }
+spec fn entry_of(answer: Answer) -> Entry { Entry { position: answer.position, form: answer.form } }
 
-// Whether the lines are for exactly these entries, in any order.
-spec fn answers(lines: [Line], entries: [Entry]) -> Bool {
-  is_permutation(lines.map(entry_of), entries)
+// Whether the answers are for exactly these entries, in any order.
+spec fn are_answers_to(answers: [Answer], entries: [Entry]) -> Bool {
+  is_permutation(answers.map(entry_of), entries)
 }
 
 // Answering the entries that pass a test, and then those that don't, answers them all.
-proof fn both_parts_answer(entries: [Entry], passes: fn(Entry) -> Bool, a: [Line], b: [Line]) {
-  require answers(a, entries.filter(entry => passes(entry)))
-  require answers(b, entries.filter(entry => not passes(entry)))
-  claim answers(a + b, entries)
+proof fn both_parts_answer(entries: [Entry], passes: fn(Entry) -> Bool, a: [Answer], b: [Answer]) {
+  require are_answers_to(a, entries.filter(entry => passes(entry)))
+  require are_answers_to(b, entries.filter(entry => not passes(entry)))
+  claim are_answers_to(a + b, entries)
 
   prove (a + b).map(entry_of) == a.map(entry_of) + b.map(entry_of)
 }
 
-proof fn sorting_restores_order(lines: [Line], entries: [Entry]) {
-  require answers(lines, entries), lines.sorted((a, b) => a.position < b.position)
+proof fn sorting_restores_order(answers: [Answer], entries: [Entry]) {
+  require are_answers_to(answers, entries), answers.sorted((a, b) => a.position < b.position)
   require every i, entry in entries { entry.position == i }
-  claim lines.size == entries.size
-  claim every i, line in lines { line.position == i and line.form == entries[i].form }
+  claim answers.size == entries.size
+  claim every i, answer in answers { answer.position == i and answer.form == entries[i].form }
 
-  permutation_sorted(lines.map(entry_of), entries, (a, b) => a.position < b.position)
+  permutation_sorted(answers.map(entry_of), entries, (a, b) => a.position < b.position)
 }
 
-// Whether each round's lines are in the order of these entries.
-spec fn keeps_order(lines: [Line], entries: [Entry], priority: Priority, price: Price) -> Bool {
+// Whether each round's answers are in the order of these entries.
+spec fn keeps_order(answers: [Answer], entries: [Entry], priority: Priority, price: Price) -> Bool {
   opaque
-  lines.filter(is_first).map(entry_of)
+  answers.filter(is_first).map(entry_of)
       == entries.filter(entry => priority.covers(entry.form.holder, price))
-    and lines.filter(is_second).map(entry_of)
+    and answers.filter(is_second).map(entry_of)
       == entries.filter(entry => not priority.covers(entry.form.holder, price))
 }
 
 proof fn rounds_keep_order(
-  first: [Line],
-  second: [Line],
+  first: [Answer],
+  second: [Answer],
   entries: [Entry],
   priority: Priority,
   price: Price,
@@ -48,9 +48,9 @@ proof fn rounds_keep_order(
   claim keeps_order(first + second, entries, priority, price)
 }
 
-proof fn rounds_join(first: [Line], second: [Line], room: Int) {
+proof fn rounds_join(first: [Answer], second: [Answer], room: Int) {
   require first.all(is_first), second.all(is_second)
-  require is_fair_round(first, room), is_fair_round(second, room - shares_sold(first))
+  require is_fair_round(first, room), is_fair_round(second, room - shares_bought(first))
   claim (first + second).filter(is_first) == first
   claim (first + second).filter(is_second) == second
   claim has_two_rounds(first + second, room)
@@ -62,42 +62,43 @@ proof fn rounds_join(first: [Line], second: [Line], room: Int) {
 }
 
 // The second round only has what the first had no use for.
-proof fn first_round_is_served(first: [Line], second: [Line], room: Int) {
+proof fn first_round_is_served(first: [Answer], second: [Answer], room: Int) {
   require first.all(is_first), second.all(is_second)
-  require shares_sold(first) + shares_sold(second) <= room
-  require every line in first { has_no_more_to_sell(line, room - shares_sold(first)) }
-  require every line in second {
-    has_no_more_to_sell(line, room - shares_sold(first) - shares_sold(second))
+  require shares_bought(first) + shares_bought(second) <= room
+  require every answer in first { has_no_more_to_sell(answer, room - shares_bought(first)) }
+  require every answer in second {
+    has_no_more_to_sell(answer, room - shares_bought(first) - shares_bought(second))
   }
 
   claim serves_priority_first(first + second)
-  claim every line in first + second {
-    has_no_more_to_sell(line, room - shares_sold(first + second))
+  claim every answer in first + second {
+    has_no_more_to_sell(answer, room - shares_bought(first + second))
   }
 }
 
-proof fn rounds_ignore_others(lines: [Line], others: [Line], room: Int) {
-  require has_two_rounds(lines, room)
-  require every line in others { not is_first(line) and not is_second(line) }
-  claim (lines + others).filter(is_first) == lines.filter(is_first)
-  claim (lines + others).filter(is_second) == lines.filter(is_second)
-  claim has_two_rounds(lines + others, room)
+proof fn rounds_ignore_others(answers: [Answer], others: [Answer], room: Int) {
+  require has_two_rounds(answers, room)
+  require every answer in others { not is_first(answer) and not is_second(answer) }
+  claim (answers + others).filter(is_first) == answers.filter(is_first)
+  claim (answers + others).filter(is_second) == answers.filter(is_second)
+  claim has_two_rounds(answers + others, room)
 }
 
 proof fn rounds_are_arranged(
-  made: [Line],
-  sorted: [Line],
+  made: [Answer],
+  sorted: [Answer],
   entries: [Entry],
   is_inside: fn(Entry) -> Bool,
   priority: Priority,
   price: Price,
   room: Int,
 ) {
-  require answers(made, entries), every line in made { sorted.get(line.position) == line }
+  require are_answers_to(made, entries),
+    every answer in made { sorted.get(answer.position) == answer }
   require every entry in entries { 0 <= entry.position < sorted.size }
-  require every line in made {
-    takes_part(line) == is_inside(entry_of(line))
-      and line.has_priority == (takes_part(line) and priority.covers(line.form.holder, price))
+  require every answer in made {
+    takes_part(answer) == is_inside(entry_of(answer))
+      and answer.has_priority == (takes_part(answer) and priority.covers(answer.form.holder, price))
   }
 
   require has_two_rounds(made, room), keeps_order(made, entries.filter(is_inside), priority, price)
@@ -121,19 +122,20 @@ proof fn rounds_are_arranged(
   )
 }
 
-// A round was made in the order of the entries, so arranging the sorted lines brings it back.
+// A round was made in the order of the entries, so arranging the sorted answers brings it back.
 proof fn round_keeps_order(
-  made: [Line],
-  sorted: [Line],
+  made: [Answer],
+  sorted: [Answer],
   entries: [Entry],
-  is_in_round: fn(Line) -> Bool,
+  is_in_round: fn(Answer) -> Bool,
   is_inside: fn(Entry) -> Bool,
   has_rank: fn(Entry) -> Bool,
 ) {
-  require answers(made, entries), every line in made { sorted.get(line.position) == line }
+  require are_answers_to(made, entries),
+    every answer in made { sorted.get(answer.position) == answer }
   require every entry in entries { 0 <= entry.position < sorted.size }
-  require every line in made {
-    is_in_round(line) == (is_inside(entry_of(line)) and has_rank(entry_of(line)))
+  require every answer in made {
+    is_in_round(answer) == (is_inside(entry_of(answer)) and has_rank(entry_of(answer)))
   }
 
   require made.filter(is_in_round).map(entry_of) == entries.filter(is_inside).filter(has_rank)
@@ -143,19 +145,19 @@ proof fn round_keeps_order(
 }
 
 proof fn filter_arranged(
-  lines: [Line],
+  answers: [Answer],
   entries: [Entry],
-  is_in_round: fn(Line) -> Bool,
+  is_in_round: fn(Answer) -> Bool,
   is_inside: fn(Entry) -> Bool,
   has_rank: fn(Entry) -> Bool,
 ) {
   require every entry in entries {
-    0 <= entry.position < lines.size
-      and is_in_round(lines[entry.position]) == (is_inside(entry) and has_rank(entry))
+    0 <= entry.position < answers.size
+      and is_in_round(answers[entry.position]) == (is_inside(entry) and has_rank(entry))
   }
 
-  claim arranged(lines, entries).filter(is_in_round)
-    == arranged(lines, entries.filter(is_inside).filter(has_rank))
+  claim arranged(answers, entries).filter(is_in_round)
+    == arranged(answers, entries.filter(is_inside).filter(has_rank))
 }
 
 spec fn requests_of(entries: [Entry]) -> [Request] {
@@ -198,56 +200,55 @@ proof fn round_has_same_requests(
 }
 
 // Whether this is the answer to a form that's out of range.
-spec fn is_set_aside(line: Line) -> Bool {
-  line.outcome is :out_of_range
-    and not line.has_priority
-    and line.pro_rata == 0
-    and line.sold == 0
-    and line.returned == line.form.shares
-    and line.paid == 0
-    and line.trimmed == 0
+spec fn is_set_aside(answer: Answer) -> Bool {
+  answer.outcome is :out_of_range
+    and not answer.has_priority
+    and answer.pro_rata == 0
+    and answer.sold == 0
+    and answer.returned == answer.form.shares
+    and answer.paid == 0
 }
 
-// The lines that were made and those that were set aside sort back into the book's order.
+// The answers that were made and those that were set aside sort back into the book's order.
 proof fn every_form_is_answered(
   tender: Tender,
   entries: [Entry],
-  made: [Line],
-  aside: [Line],
-  sorted: [Line],
+  made: [Answer],
+  aside: [Answer],
+  sorted: [Answer],
 ) {
   spec all = with_positions(tender.forms())
 
   require is_permutation(entries, all.filter(entry => entry.form.is_in_range(tender.range)))
-  require answers(made, entries)
+  require are_answers_to(made, entries)
   require aside.map(entry_of) == all.filter(entry => not entry.form.is_in_range(tender.range))
   require is_permutation(sorted, made + aside), sorted.sorted((a, b) => a.position < b.position)
 
   claim sorted.size == tender.forms().size
-  claim every i, line in sorted { line.position == i and line.form == tender.forms()[i] }
-  claim every line in made {
-    sorted.get(line.position) == line and not is_above_range(line.form, tender.range)
+  claim every i, answer in sorted { answer.position == i and answer.form == tender.forms()[i] }
+  claim every answer in made {
+    sorted.get(answer.position) == answer and not is_above_range(answer.form, tender.range)
   }
 
   claim every entry in entries { 0 <= entry.position < sorted.size }
-  claim arranged(sorted, entries).map(line => line.form) == entries.map(entry => entry.form)
+  claim arranged(sorted, entries).map(answer => answer.form) == entries.map(entry => entry.form)
 
   both_parts_answer(all, entry => entry.form.is_in_range(tender.range), made, aside)
   permutation_map(sorted, made + aside, entry_of)
   sorting_restores_order(sorted, all)
 }
 
-proof fn totals_ignore_aside(made: [Line], aside: [Line], sorted: [Line]) {
+proof fn totals_ignore_aside(made: [Answer], aside: [Answer], sorted: [Answer]) {
   require is_permutation(sorted, made + aside), aside.all(is_set_aside)
-  claim every line in sorted { made.has(line) or aside.has(line) }
-  claim shares_sold(sorted) == shares_sold(made)
-  claim sorted.sum(line => line.paid.units) == made.sum(line => line.paid.units)
+  claim every answer in sorted { made.has(answer) or aside.has(answer) }
+  claim shares_bought(sorted) == shares_bought(made)
+  claim sorted.sum(answer => answer.paid.units) == made.sum(answer => answer.paid.units)
   claim if serves_priority_first(made) { serves_priority_first(sorted) }
 
-  permutation_sum(sorted, made + aside, line => if line.has_priority { 0 } else { line.sold })
+  permutation_sum(sorted, made + aside, answer => if answer.has_priority { 0 } else { answer.sold })
 }
 
-proof fn priority_ignores_aside(made: [Line], aside: [Line], sorted: [Line], room: Int) {
+proof fn priority_ignores_aside(made: [Answer], aside: [Answer], sorted: [Answer], room: Int) {
   require is_permutation(sorted, made + aside), aside.all(is_set_aside), spares_priority(made, room)
   claim spares_priority(sorted, room)
 }

@@ -21,8 +21,8 @@ proof fn shuffle_ignores_listing(a: [Entry], b: [Entry], seed: Int) {
   has_one_sorting(
     a.map(entry => entry.form.holder),
     b.map(entry => entry.form.holder),
-    a.map(entry => entry.form.holder).sorted(),
-    b.map(entry => entry.form.holder).sorted(),
+    sorted_holders(a),
+    sorted_holders(b),
   )
 }
 

@@ -55,8 +55,8 @@ pub proof fn out_of_range_is_ignored(a: Book, b: Book, terms: Terms) {
   range_is_trimmed_alike(a, b)
   trimming_keeps_agreement(a, b)
   has_one_settlement(Tender.of(a), Tender.of(b), terms)
-  x = settle_tender(Tender.of(a), terms).lines
-  y = settle_tender(Tender.of(b), terms).lines
+  x = settle_tender(Tender.of(a), terms).answers
+  y = settle_tender(Tender.of(b), terms).answers
   answers_carry_over(a, b, settle(a, terms).lines, settle(b, terms).lines, x, y)
 }
 
@@ -78,8 +78,8 @@ pub proof fn void_form_is_ignored(a: Book, b: Book, at: Int, terms: Terms) {
   void_form_takes_nothing(a, b, at)
   has_one_settlement(Tender.of(a), Tender.of(b), terms)
   reports_agree(Tender.of(a), Tender.of(b), terms)
-  x = settle_tender(Tender.of(a), terms).lines
-  y = settle_tender(Tender.of(b), terms).lines
+  x = settle_tender(Tender.of(a), terms).answers
+  y = settle_tender(Tender.of(b), terms).answers
   answers_carry_over(a, b, settle(a, terms).lines, settle(b, terms).lines, x, y)
 }
 
@@ -106,13 +106,13 @@ proof fn has_one_settlement(a: Tender, b: Tender, terms: Terms) {
   require tenders_agree_in_range(a, b)
   require settle_tender(a, terms) returns _, settle_tender(b, terms) returns _
   claim settle_tender(a, terms).price == settle_tender(b, terms).price
-  claim every line in settle_tender(a, terms).lines {
-    every other in settle_tender(b, terms).lines {
-      if line.form == other.form { is_same_answer(line, other) }
+  claim every answer in settle_tender(a, terms).answers {
+    every other in settle_tender(b, terms).answers {
+      if answer.form == other.form { differ_only_in_position(answer, other) }
     }
   }
 
-  // The tenders have one price and one order of the draw, and in that order their lines match.
+  // The tenders have one price and one order of the draw, and in that order their answers match.
   x = settle_tender(a, terms)
   y = settle_tender(b, terms)
   a_order = a.draw_order(terms.seed)
@@ -128,10 +128,10 @@ proof fn has_one_settlement(a: Tender, b: Tender, terms: Terms) {
     x.price,
     y.price,
   )
-  order_covers_range(a, a_order, x.lines)
-  order_covers_range(b, b_order, y.lines)
-  xs = arranged(x.lines, a_order)
-  ys = arranged(y.lines, b_order)
+  order_covers_range(a, a_order, x.answers)
+  order_covers_range(b, b_order, y.answers)
+  xs = arranged(x.answers, a_order)
+  ys = arranged(y.answers, b_order)
   prove xs.size == ys.size
   prove every i in 0..xs.size { xs[i].form == ys[i].form }
   if x.price is some(price) {
@@ -141,7 +141,7 @@ proof fn has_one_settlement(a: Tender, b: Tender, terms: Terms) {
   }
 
   has_one_answer(xs, ys, terms.budget, x.price)
-  answers_match_by_id(x.lines, y.lines, a_order, b_order, a.range)
+  answers_match_by_id(x.answers, y.answers, a_order, b_order, a.range)
 }
 
 spec fn is_under_ceiling(price: Price, range: PriceRange?) -> Bool {
@@ -186,28 +186,32 @@ proof fn has_one_draw_order(a: Tender, b: Tender, seed: Int) {
   draw_ignores_listing(entries_in_range(a), entries_in_range(b), seed)
 }
 
-// The order of the draw leads to each line that's in range, and to no other.
-proof fn order_covers_range(tender: Tender, order: [Entry], lines: [Line]) {
+// The order of the draw leads to each answer that's in range, and to no other.
+proof fn order_covers_range(tender: Tender, order: [Entry], answers: [Answer]) {
   require is_permutation(
     order,
     with_positions(tender.forms()).filter(entry => entry.form.is_in_range(tender.range)),
   )
-  require lines.size == tender.forms().size
-  require every i, line in lines { line.position == i and line.form == tender.forms()[i] }
+  require answers.size == tender.forms().size
+  require every i, answer in answers { answer.position == i and answer.form == tender.forms()[i] }
   claim every entry in order {
-    0 <= entry.position < lines.size
-      and lines[entry.position].form == entry.form
+    0 <= entry.position < answers.size
+      and answers[entry.position].form == entry.form
       and not is_above_range(entry.form, tender.range)
   }
 
-  claim every line in lines {
-    is_above_range(line.form, tender.range) or order.has(entry_of(line))
+  claim every answer in answers {
+    is_above_range(answer.form, tender.range) or order.has(entry_of(answer))
   }
 
-  prove lines.map(entry_of) == with_positions(tender.forms())
+  prove answers.map(entry_of) == with_positions(tender.forms())
 }
 
 pub spec fn is_same_answer(a: Line, b: Line) -> Bool { Line { ..a, position: b.position } == b }
+
+spec fn differ_only_in_position(a: Answer, b: Answer) -> Bool {
+  Answer { ..a, position: b.position } == b
+}
 
 proof fn has_one_price(
   forms: [Form],
@@ -257,40 +261,34 @@ proof fn only_range_accepts(forms: [Form], range: PriceRange?, price: Price) {
   if forms.size > 0 { only_range_accepts(forms[..forms.size - 1], range, price) }
 }
 
-proof fn has_one_answer(a: [Line], b: [Line], budget: Budget, price: Price?) {
+proof fn has_one_answer(a: [Answer], b: [Answer], budget: Budget, price: Price?) {
   require a.size == b.size
   require every i in 0..a.size {
     a[i].form == b[i].form and a[i].has_priority == b[i].has_priority
   }
 
-  require every line in a {
-    keeps_promises(line, price)
-      and line.trimmed == 0
-      and explains_sale(line)
-      and explains_exclusion(line, budget, price)
+  require every answer in a {
+    is_honored(answer, price) and fits_outcome(answer) and explains_exclusion(answer, budget, price)
   }
 
-  require every line in b {
-    keeps_promises(line, price)
-      and line.trimmed == 0
-      and explains_sale(line)
-      and explains_exclusion(line, budget, price)
+  require every answer in b {
+    is_honored(answer, price) and fits_outcome(answer) and explains_exclusion(answer, budget, price)
   }
 
   require if price is some(each) {
     has_two_rounds(a, capacity(budget, each)) and has_two_rounds(b, capacity(budget, each))
   }
 
-  claim every i in 0..a.size { is_same_answer(a[i], b[i]) }
+  claim every i in 0..a.size { differ_only_in_position(a[i], b[i]) }
 
   if price is some(each) {
     room = capacity(budget, each)
     has_one_round(a, b, is_first, room)
-    has_one_round(a, b, is_second, room - shares_sold(a.filter(is_first)))
+    has_one_round(a, b, is_second, room - shares_bought(a.filter(is_first)))
   }
 }
 
-proof fn has_one_round(a: [Line], b: [Line], is_in_round: fn(Line) -> Bool, room: Int) {
+proof fn has_one_round(a: [Answer], b: [Answer], is_in_round: fn(Answer) -> Bool, room: Int) {
   require a.size == b.size
   require every i in 0..a.size {
     a[i].form == b[i].form and is_in_round(a[i]) == is_in_round(b[i])
@@ -301,11 +299,11 @@ proof fn has_one_round(a: [Line], b: [Line], is_in_round: fn(Line) -> Bool, room
     if is_in_round(a[i]) { award_of(a[i]) == award_of(b[i]) }
   }
 
-  claim shares_sold(a.filter(is_in_round)) == shares_sold(b.filter(is_in_round))
+  claim shares_bought(a.filter(is_in_round)) == shares_bought(b.filter(is_in_round))
 
   filtered_forms_agree(a, b, is_in_round)
   has_one_allocation(
-    a.filter(is_in_round).map(line => line.form),
+    a.filter(is_in_round).map(answer => answer.form),
     a.filter(is_in_round).map(award_of),
     b.filter(is_in_round).map(award_of),
     room,
@@ -314,10 +312,10 @@ proof fn has_one_round(a: [Line], b: [Line], is_in_round: fn(Line) -> Bool, room
 }
 
 // These two are about lists in which a test keeps the same places.
-proof fn filtered_forms_agree(a: [Line], b: [Line], keeps: fn(Line) -> Bool) {
+proof fn filtered_forms_agree(a: [Answer], b: [Answer], keeps: fn(Answer) -> Bool) {
   require a.size == b.size
   require every i in 0..a.size { keeps(a[i]) == keeps(b[i]) and a[i].form == b[i].form }
-  claim a.filter(keeps).map(line => line.form) == b.filter(keeps).map(line => line.form)
+  claim a.filter(keeps).map(answer => answer.form) == b.filter(keeps).map(answer => answer.form)
   decreases a.size
 
   if a.size > 0 {
@@ -325,7 +323,7 @@ proof fn filtered_forms_agree(a: [Line], b: [Line], keeps: fn(Line) -> Bool) {
   }
 }
 
-proof fn filtered_awards_agree(a: [Line], b: [Line], keeps: fn(Line) -> Bool) {
+proof fn filtered_awards_agree(a: [Answer], b: [Answer], keeps: fn(Answer) -> Bool) {
   require a.size == b.size, every i in 0..a.size { keeps(a[i]) == keeps(b[i]) }
   require a.filter(keeps).map(award_of) == b.filter(keeps).map(award_of)
   claim every i in 0..a.size {
@@ -347,30 +345,30 @@ proof fn filtered_awards_agree(a: [Line], b: [Line], keeps: fn(Line) -> Bool) {
 }
 
 proof fn answers_match_by_id(
-  a: [Line],
-  b: [Line],
+  a: [Answer],
+  b: [Answer],
   a_order: [Entry],
   b_order: [Entry],
   range: PriceRange?,
 ) {
-  require every i, line in a { line.position == i }
-  require every i, line in b { line.position == i }
-  require every line in a {
-    is_above_range(line.form, range) or a_order.has(entry_of(line))
+  require every i, answer in a { answer.position == i }
+  require every i, answer in b { answer.position == i }
+  require every answer in a {
+    is_above_range(answer.form, range) or a_order.has(entry_of(answer))
   }
 
   require a_order.size == b_order.size
   require every entry in a_order { 0 <= entry.position < a.size }
   require every entry in b_order { 0 <= entry.position < b.size }
-  require b.all_distinct(line => line.form.id)
+  require b.all_distinct(answer => answer.form.id)
   require every i in 0..a_order.size {
-    is_same_answer(a[a_order[i].position], b[b_order[i].position])
+    differ_only_in_position(a[a_order[i].position], b[b_order[i].position])
   }
 
-  claim every line in a {
+  claim every answer in a {
     every other in b {
-      if line.form.id == other.form.id and not is_above_range(line.form, range) {
-        is_same_answer(line, other)
+      if answer.form.id == other.form.id and not is_above_range(answer.form, range) {
+        differ_only_in_position(answer, other)
       }
     }
   }

@@ -20,9 +20,6 @@ pub proof fn report_matches_settlement(book: Book, terms: Terms) {
   }
 
   chosen_row_is_settled(Tender.of(book), terms)
-  if settle(book, terms).price is some(price) {
-    cost_is_price_times_shares(settle(book, terms).lines, price)
-  }
 }
 
 // Neither the order of a book nor its forms that are out of range make a difference to the report.
@@ -47,23 +44,23 @@ proof fn chosen_row_is_settled(tender: Tender, terms: Terms) {
 
   claim every row in report_on(tender, terms) {
     if row.is_chosen {
-      row.bought == shares_sold(settle_tender(tender, terms).lines)
-        and row.cost.units == settle_tender(tender, terms).lines.sum(line => line.paid.units)
+      row.bought == shares_bought(settle_tender(tender, terms).answers)
+        and row.cost.units == settle_tender(tender, terms).answers.sum(answer => answer.paid.units)
     }
   }
 
-  settlement = settle_tender(tender, terms)
+  purchase = settle_tender(tender, terms)
   order = tender.draw_order(terms.seed)
   only_range_has_candidates(tender, order)
   best_row_has_best_price(
     report_on(tender, terms),
-    settlement.price,
+    purchase.price,
     order.map(entry => entry.form),
     tender.range,
     terms.budget,
     find_priority(tender, terms.small_below),
   )
-  if settlement.price is some(price) { cost_is_price_times_shares(settlement.lines, price) }
+  if purchase.price is some(price) { cost_is_price_times_shares(purchase.answers, price) }
 }
 
 proof fn reports_agree(a: Tender, b: Tender, terms: Terms) {
@@ -171,15 +168,15 @@ proof fn aside_offers_nothing(tender: Tender, forms: [Form], price: Price) {
   claim offered_at(forms, price) == offered_at(tender.forms(), price)
 }
 
-proof fn cost_is_price_times_shares(lines: [Line], price: Price) {
-  require every line in lines { keeps_promises(line, price) }
-  claim lines.sum(line => line.paid.units) == shares_sold(lines) * price.units
+proof fn cost_is_price_times_shares(answers: [Answer], price: Price) {
+  require every answer in answers { is_honored(answer, price) }
+  claim answers.sum(answer => answer.paid.units) == shares_bought(answers) * price.units
 }
 
-// The lines that `buy_at` makes add up to the row that was counted without them.
+// The answers that `buy_at` makes add up to the row that was counted without them.
 proof fn row_is_true(
   row: Candidate,
-  lines: [Line],
+  answers: [Answer],
   entries: [Entry],
   budget: Budget,
   priority: Priority,
@@ -188,52 +185,52 @@ proof fn row_is_true(
   spec inside = entries.filter(entry => can_sell(entry.form, budget, row.price))
 
   require matches_tally(row, forms, budget, priority)
-  require answers(lines, entries),
+  require are_answers_to(answers, entries),
     every entry in entries { entry.form.minimum <= entry.form.shares }
-  require every line in lines { keeps_promises(line, row.price) }
-  require has_two_rounds(lines, capacity(budget, row.price)),
-    keeps_order(lines, inside, priority, row.price)
-  require shares_sold(lines) == bought_at(forms, budget, priority, row.price)
+  require every answer in answers { is_honored(answer, row.price) }
+  require has_two_rounds(answers, capacity(budget, row.price)),
+    keeps_order(answers, inside, priority, row.price)
+  require shares_bought(answers) == bought_at(forms, budget, priority, row.price)
 
-  claim describes(row, lines)
+  claim describes(row, answers)
 
-  prove every line in lines { entries.has(entry_of(line)) }
+  prove every answer in answers { entries.has(entry_of(answer)) }
   room = capacity(budget, row.price)
-  first = lines.filter(is_first)
-  second = lines.filter(is_second)
+  first = answers.filter(is_first)
+  second = answers.filter(is_second)
   round_has_same_requests(entries, budget, priority, row.price, true)
   round_has_same_requests(entries, budget, priority, row.price, false)
   prove requests_of(first.map(entry_of)) == requests_at(forms, budget, priority, row.price, true)
   prove requests_of(second.map(entry_of)) == requests_at(forms, budget, priority, row.price, false)
-  lines_match_tally(first, room)
-  lines_match_tally(second, room - shares_sold(first))
-  cost_is_price_times_shares(lines, row.price)
+  answers_match_tally(first, room)
+  answers_match_tally(second, room - shares_bought(first))
+  cost_is_price_times_shares(answers, row.price)
 }
 
-proof fn lines_match_tally(lines: [Line], room: Int) {
-  spec requests = requests_of(lines.map(entry_of))
+proof fn answers_match_tally(answers: [Answer], room: Int) {
+  spec requests = requests_of(answers.map(entry_of))
 
-  require room >= 0, is_fair_round(lines, room)
-  require every line in lines { line.form.minimum <= line.form.shares }
+  require room >= 0, is_fair_round(answers, room)
+  require every answer in answers { answer.form.minimum <= answer.form.shares }
 
-  claim shares_sold(lines) == round_buys(requests, room)
-  claim lines.sum(line => if stands(line) { line.form.shares } else { 0 })
+  claim shares_bought(answers) == round_buys(requests, room)
+  claim answers.sum(answer => if stands(answer) { answer.form.shares } else { 0 })
     == round_stands(requests, room)
-  claim lines.sum(line => if stands(line) { line.sold } else { 0 })
+  claim answers.sum(answer => if stands(answer) { answer.sold } else { 0 })
     == min(round_stands(requests, room), room)
 
-  forms = lines.map(line => line.form)
-  awards = lines.map(award_of)
+  forms = answers.map(answer => answer.form)
+  awards = answers.map(award_of)
   prove requests == forms.map(request_of)
   allocation_matches_tally(forms, awards, room)
-  sum_of_run(lines, standing_sales(awards), 0, lines.size, line => if stands(line) {
-    line.sold
+  sum_of_run(answers, standing_sales(awards), 0, answers.size, answer => if stands(answer) {
+    answer.sold
   } else {
     0
   })
 
-  sum_of_run(lines, standing_shares(forms, awards), 0, lines.size, line => if stands(line) {
-    line.form.shares
+  sum_of_run(answers, standing_shares(forms, awards), 0, answers.size, answer => if stands(answer) {
+    answer.form.shares
   } else {
     0
   })

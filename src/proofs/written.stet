@@ -1,9 +1,9 @@
-// What's true of the forms as they count carries over to the forms as they were written.
+// What's true of the answers to the kept forms carries over to the forms as they were written.
 part of buyback
 
-// The next counted form has this form's id just if this one has shares left.
+// The next kept form has this form's id just if this one has shares left.
 proof fn next_form_is_found(book: Book, position: Int) {
-  spec counted = kept_forms(book.forms, book)
+  spec kept = kept_forms(book.forms, book)
 
   require 0 <= position < book.forms.size
 
@@ -11,34 +11,23 @@ proof fn next_form_is_found(book: Book, position: Int) {
   spec next = kept_forms(book.forms[..position], book).size
 
   claim if shares_kept(form, book) > 0 {
-    next < counted.size and counted[next] == as_kept(form, book)
+    next < kept.size and kept[next] == as_kept(form, book)
   } else {
-    every other in counted { other.id != form.id }
+    every other in kept { other.id != form.id }
   }
 
   prove book.forms == book.forms[..position] + [form] + book.forms[position + 1..]
 }
 
-proof fn nothing_is_trimmed(book: Book, lines: [Line]) {
-  require not book.trims, lines.map(line => line.form) == book.forms
-  require every line in lines { line.trimmed == 0 and line.outcome is not :void }
-  claim restates(lines, lines)
-  claim every line in lines { is_trimmed(line, book) }
-
-  prove every form in book.forms { shares_kept(form, book) == form.shares } by {
-    no_excess_is_kept(form, book)
-  }
-}
-
-proof fn promises_carry_over(book: Book, lines: [Line], counted: [Line], price: Price?) {
+proof fn promises_carry_over(book: Book, lines: [Line], answers: [Answer], price: Price?) {
   require lines.map(line => line.form) == book.forms
-  require counted.map(line => line.form) == kept_forms(book.forms, book)
-  require restates(lines, counted), every line in lines { is_trimmed(line, book) }
-  require every line in counted { keeps_promises(line, price) and line.trimmed == 0 }
+  require answers.map(answer => answer.form) == kept_forms(book.forms, book)
+  require restates(lines, answers), every line in lines { is_trimmed(line, book) }
+  require every answer in answers { is_honored(answer, price) }
 
   claim every line in lines { keeps_promises(line, price) }
-  claim shares_sold(lines) == shares_sold(counted)
-  claim lines.sum(line => line.paid.units) == counted.sum(line => line.paid.units)
+  claim shares_sold(lines) == shares_bought(answers)
+  claim lines.sum(line => line.paid.units) == answers.sum(answer => answer.paid.units)
   claim every holder: Text {
     shares_trimmed(lines, holder)
       == shares_offered(book.forms, holder) - shares_offered(kept_forms(book.forms, book), holder)
@@ -48,24 +37,26 @@ proof fn promises_carry_over(book: Book, lines: [Line], counted: [Line], price: 
     shares_sold_by(lines, holder) <= shares_offered(kept_forms(book.forms, book), holder)
   }
 
-  each_line_has_an_answer(book, lines, counted)
+  each_line_has_an_answer(book, lines, answers)
   kept = lines.filter(line => line.outcome is not :void)
-  prove shares_sold(kept.map(answer_of)) == shares_sold(lines)
-  prove shares_sold(counted.map(answer_of)) == shares_sold(counted)
-  prove kept.map(answer_of).sum(line => line.paid.units) == lines.sum(line => line.paid.units)
-  prove counted.map(answer_of).sum(line => line.paid.units) == counted.sum(line => line.paid.units)
+  prove shares_bought(kept.map(answer_of)) == shares_sold(lines)
+  prove shares_bought(answers.map(gist)) == shares_bought(answers)
+  prove kept.map(answer_of).sum(answer => answer.paid.units) == lines.sum(line => line.paid.units)
+  prove answers.map(gist).sum(answer => answer.paid.units)
+    == answers.sum(answer => answer.paid.units)
   prove every holder: Text {
     shares_offered(kept_forms(book.forms, book), holder) == total_kept(book.forms, holder, book)
   }
 }
 
-proof fn each_line_has_an_answer(book: Book, lines: [Line], counted: [Line]) {
+proof fn each_line_has_an_answer(book: Book, lines: [Line], answers: [Answer]) {
   require every line in lines { book.forms.has(line.form) }
-  require counted.map(line => line.form) == kept_forms(book.forms, book), restates(lines, counted)
+  require answers.map(answer => answer.form) == kept_forms(book.forms, book),
+    restates(lines, answers)
   claim every line in lines {
     if line.outcome is not :void {
-      any other in counted {
-        other.form == as_kept(line.form, book) and answer_of(other) == answer_of(line)
+      any other in answers {
+        other.form == as_kept(line.form, book) and gist(other) == answer_of(line)
       }
     }
   }
@@ -121,15 +112,15 @@ proof fn trimming_keeps_range(forms: [Form], book: Book) {
   if forms.size > 0 { trimming_keeps_range(forms[..forms.size - 1], book) }
 }
 
-// `xs` and `ys` answer the books' forms as written, and `x` and `y` as they count.
-proof fn answers_carry_over(a: Book, b: Book, xs: [Line], ys: [Line], x: [Line], y: [Line]) {
+// `xs` and `ys` are the books' lines, and `x` and `y` the answers to the forms that they keep.
+proof fn answers_carry_over(a: Book, b: Book, xs: [Line], ys: [Line], x: [Answer], y: [Answer]) {
   require every line in xs { a.forms.has(line.form) and is_trimmed(line, a) }
   require every line in ys { b.forms.has(line.form) and is_trimmed(line, b) }
-  require x.map(line => line.form) == kept_forms(a.forms, a), restates(xs, x)
-  require y.map(line => line.form) == kept_forms(b.forms, b), restates(ys, y)
-  require every line in x {
+  require x.map(answer => answer.form) == kept_forms(a.forms, a), restates(xs, x)
+  require y.map(answer => answer.form) == kept_forms(b.forms, b), restates(ys, y)
+  require every answer in x {
     every other in y {
-      if line.form == other.form { is_same_answer(line, other) }
+      if answer.form == other.form { differ_only_in_position(answer, other) }
     }
   }
 
