@@ -3,27 +3,33 @@ pub module
 
 part src/rules/buyback
 part src/proofs/buyback
-part src/proofs/splitting
 part src/proofs/order
 part src/proofs/report
 part src/proofs/written
 
 import ./src/allocation {
-  Award, Request, Status, allocate, allocation_matches_tally, has_one_allocation, is_allocation,
-  request_of, round_buys, round_stands, standing_sales, standing_shares,
+  allocation_matches_tally, request_of, round_buys, round_stands, standing_sales, standing_shares,
 }
 import ./src/book as books { accepts, shares_offered }
-import ./src/lottery { Entry, draw_ignores_listing, keeps_holders_together, with_positions }
+import ./src/buying {
+  Answer, are_answers_to, award_of, both_parts_answer, buy_at, cost_is_price_times_shares,
+  differ_only_in_position, entry_of, explains_exclusion, fits_outcome, has_no_more_to_sell,
+  has_one_answer, has_two_rounds, holders_are_rounded_once, is_fair_round, is_first, is_honored,
+  is_second, keeps_order, keeps_to_form, requests_of, returned_answer, round_has_same_requests,
+  rounds_holders_once, serves_priority_first, shares_bought, spares_priority, stands, sum_of_run,
+  takes_part,
+}
+import ./src/lottery { Entry, draw_ignores_listing, with_positions }
 import ./src/price_range { is_announced }
 import ./src/pricing {
-  bought_at, can_sell, candidates, capacity, find_price, is_best_price, is_candidate, is_on_offer,
-  offered_at, offered_at_each, requests_at, tally_each,
+  bought_at, can_sell, candidates, capacity, find_price, is_best_price, is_candidate, offered_at,
+  offered_at_each, requests_at, tally_each,
 }
 import ./src/priority as priorities { Priority, find_priority, qualifies }
-import ./src/proration { carries_fractions, is_within_one, share_of }
+import ./src/proration { share_of }
 import ./src/tender as tenders { Tender, entered_forms, entries_in_range }
 import ./src/trimming {
-  as_kept, kept_forms, is_trimmed_alike, no_excess_is_kept, shares_kept, total_kept, viable_shares,
+  as_kept, is_trimmed_alike, kept_forms, shares_kept, total_kept, viable_shares,
 }
 
 // A caller needs these too.
@@ -191,18 +197,6 @@ fn void_line(position: Int, form: Form) -> Line {
     paid: 0,
     trimmed: form.shares,
   }
-}
-
-// What became of a form that trimming kept. `settle` makes a `Line` from it.
-data Answer {
-  position: Int,  // The form's position among those that were kept.
-  form: Form,     // It has just the shares that it kept.
-  outcome: Outcome,
-  has_priority: Bool,
-  pro_rata: Shares,
-  sold: Shares,
-  returned: Shares,
-  paid: Money,
 }
 
 data Purchase {
@@ -429,145 +423,4 @@ fn answers_out_of_range(tender: Tender) -> List<Answer> {
   }
 
   answers
-}
-
-// An announced price is at or above a form's ask just if it's at or above the price at which the
-// form is entered. So from here on, the real ask gives the same answers as that price would.
-fn buy_at(price: Price, entries: [Entry], budget: Budget, priority: Priority) -> List<Answer> {
-  proved require every entry in entries { entry.form.minimum <= entry.form.shares }
-  claim are_answers_to(result, entries) and serves_priority_first(result)
-  claim has_two_rounds(result, capacity(budget, price))
-    and spares_priority(result, capacity(budget, price))
-  claim keeps_order(
-    result,
-    entries.filter(entry => can_sell(entry.form, budget, price)),
-    priority,
-    price,
-  )
-  claim result.sum(answer => answer.paid.units) <= budget.units
-  claim shares_bought(result)
-    == bought_at(entries.map(entry => entry.form), budget, priority, price)
-  claim every answer in result {
-    if can_sell(answer.form, budget, price) {
-      has_no_more_to_sell(answer, capacity(budget, price) - shares_bought(result))
-    }
-  }
-
-  claim every answer in result {
-    is_honored(answer, price)
-      and answer.has_priority
-        == (can_sell(answer.form, budget, price) and priority.covers(answer.form.holder, price))
-  }
-
-  claim every answer in result {
-    fits_outcome(answer) and explains_exclusion(answer, budget, price)
-  }
-
-  inside = entries.filter(entry => can_sell(entry.form, budget, price))
-  outside = entries.filter(entry => not can_sell(entry.form, budget, price))
-  considered = buy_small_first(inside, capacity(budget, price), price, priority)
-  returned = outside.map(entry => {
-    returned_answer(entry, if entry.form.floor() > price { :above_price } else { :unaffordable })
-  })
-
-  prove returned.map(entry_of) == outside
-  proof both_parts_answer(
-    entries,
-    entry => can_sell(entry.form, budget, price),
-    considered,
-    returned,
-  )
-  proof rounds_ignore_others(considered, returned, capacity(budget, price))
-  proof rounds_match_tally(entries, budget, priority, price)
-  prove shares_bought(considered + returned) == shares_bought(considered)
-  considered + returned
-}
-
-fn buy_small_first(
-  entries: [Entry],
-  room: Shares,
-  price: Price,
-  priority: Priority,
-) -> List<Answer> {
-  proved require every entry in entries {
-    entry.form.minimum <= entry.form.shares and accepts(entry.form, price)
-  }
-
-  claim are_answers_to(result, entries) and serves_priority_first(result)
-  claim has_two_rounds(result, room) and spares_priority(result, room)
-  claim keeps_order(result, entries, priority, price)
-  claim result.sum(answer => answer.paid.units) <= room * price.units
-  claim shares_bought(result) == both_rounds_buy(entries, room, priority, price)
-  claim every answer in result { has_no_more_to_sell(answer, room - shares_bought(result)) }
-  claim every answer in result {
-    is_honored(answer, price) and answer.has_priority == priority.covers(answer.form.holder, price)
-  }
-
-  claim every answer in result { takes_part(answer) and fits_outcome(answer) }
-
-  favored = entries.filter(entry => priority.covers(entry.form.holder, price))
-  others = entries.filter(entry => not priority.covers(entry.form.holder, price))
-  first = buy_from(favored, room, price, has_priority: true)
-  rest = buy_from(others, room - first.sum(answer => answer.sold), price, has_priority: false)
-  proof both_parts_answer(entries, entry => priority.covers(entry.form.holder, price), first, rest)
-  proof rounds_join(first, rest, room)
-  proof first_round_is_served(first, rest, room)
-  proof rounds_keep_order(first, rest, entries, priority, price)
-  first + rest
-}
-
-// Buys up to `room` shares from forms of equal rank.
-fn buy_from(entries: [Entry], room: Shares, price: Price, has_priority: Bool) -> List<Answer> {
-  proved require every entry in entries {
-    entry.form.minimum <= entry.form.shares and accepts(entry.form, price)
-  }
-
-  claim result.map(entry_of) == entries
-  claim every answer in result {
-    is_honored(answer, price) and answer.has_priority == has_priority
-  }
-
-  claim every answer in result { takes_part(answer) and fits_outcome(answer) }
-  claim is_fair_round(result, room)
-  claim if result.sum(answer => answer.form.shares) <= room {
-    every answer in result { answer.returned == 0 }
-  }
-
-  claim shares_bought(result) <= room
-  claim shares_bought(result) == round_buys(requests_of(entries), room)
-  claim every answer in result { has_no_more_to_sell(answer, room - shares_bought(result)) }
-  claim result.sum(answer => answer.paid.units) == shares_bought(result) * price.units
-
-  awards = allocate(entries.map(entry => entry.form), room)
-  List.filled_by(entries.size, i => awarded_answer(entries[i], awards[i], price, has_priority))
-}
-
-fn awarded_answer(entry: Entry, award: Award, price: Price, has_priority: Bool) -> Answer {
-  Answer {
-    position: entry.position,
-    form: entry.form,
-    outcome: match award.status {
-      :standing => if entry.form.minimum == 0 { :accepted } else { :minimum_met }
-      :drawn => :drawn
-      :withdrawn => :withdrawn
-    },
-    has_priority,
-    pro_rata: award.pro_rata,
-    sold: award.sold,
-    returned: entry.form.shares - award.sold,
-    paid: Money.units(award.sold * price.units),
-  }
-}
-
-fn returned_answer(entry: Entry, outcome: Outcome) -> Answer {
-  Answer {
-    position: entry.position,
-    form: entry.form,
-    outcome,
-    has_priority: false,
-    pro_rata: 0,
-    sold: 0,
-    returned: entry.form.shares,
-    paid: 0,
-  }
 }

@@ -1,21 +1,5 @@
 part of buyback
 
-spec fn entry_of(answer: Answer) -> Entry { Entry { position: answer.position, form: answer.form } }
-
-// Whether the answers are for exactly these entries, in any order.
-spec fn are_answers_to(answers: [Answer], entries: [Entry]) -> Bool {
-  is_permutation(answers.map(entry_of), entries)
-}
-
-// Answering the entries that pass a test, and then those that don't, answers them all.
-proof fn both_parts_answer(entries: [Entry], passes: fn(Entry) -> Bool, a: [Answer], b: [Answer]) {
-  require are_answers_to(a, entries.filter(entry => passes(entry)))
-  require are_answers_to(b, entries.filter(entry => not passes(entry)))
-  claim are_answers_to(a + b, entries)
-
-  prove (a + b).map(entry_of) == a.map(entry_of) + b.map(entry_of)
-}
-
 proof fn sorting_restores_order(answers: [Answer], entries: [Entry]) {
   require are_answers_to(answers, entries), answers.sorted((a, b) => a.position < b.position)
   require every i, entry in entries { entry.position == i }
@@ -23,65 +7,6 @@ proof fn sorting_restores_order(answers: [Answer], entries: [Entry]) {
   claim every i, answer in answers { answer.position == i and answer.form == entries[i].form }
 
   permutation_sorted(answers.map(entry_of), entries, (a, b) => a.position < b.position)
-}
-
-// Whether each round's answers are in the order of these entries.
-spec fn keeps_order(answers: [Answer], entries: [Entry], priority: Priority, price: Price) -> Bool {
-  opaque
-  answers.filter(is_first).map(entry_of)
-      == entries.filter(entry => priority.covers(entry.form.holder, price))
-    and answers.filter(is_second).map(entry_of)
-      == entries.filter(entry => not priority.covers(entry.form.holder, price))
-}
-
-proof fn rounds_keep_order(
-  first: [Answer],
-  second: [Answer],
-  entries: [Entry],
-  priority: Priority,
-  price: Price,
-) {
-  require (first + second).filter(is_first) == first, (first + second).filter(is_second) == second
-  require first.map(entry_of) == entries.filter(entry => priority.covers(entry.form.holder, price))
-  require second.map(entry_of)
-    == entries.filter(entry => not priority.covers(entry.form.holder, price))
-  claim keeps_order(first + second, entries, priority, price)
-}
-
-proof fn rounds_join(first: [Answer], second: [Answer], room: Int) {
-  require first.all(is_first), second.all(is_second)
-  require is_fair_round(first, room), is_fair_round(second, room - shares_bought(first))
-  claim (first + second).filter(is_first) == first
-  claim (first + second).filter(is_second) == second
-  claim has_two_rounds(first + second, room)
-
-  filter_join(first, second, is_first)
-  filter_all(first, is_first)
-  filter_join(first, second, is_second)
-  filter_none(first, is_second)
-}
-
-// The second round only has what the first had no use for.
-proof fn first_round_is_served(first: [Answer], second: [Answer], room: Int) {
-  require first.all(is_first), second.all(is_second)
-  require shares_bought(first) + shares_bought(second) <= room
-  require every answer in first { has_no_more_to_sell(answer, room - shares_bought(first)) }
-  require every answer in second {
-    has_no_more_to_sell(answer, room - shares_bought(first) - shares_bought(second))
-  }
-
-  claim serves_priority_first(first + second)
-  claim every answer in first + second {
-    has_no_more_to_sell(answer, room - shares_bought(first + second))
-  }
-}
-
-proof fn rounds_ignore_others(answers: [Answer], others: [Answer], room: Int) {
-  require has_two_rounds(answers, room)
-  require every answer in others { not is_first(answer) and not is_second(answer) }
-  claim (answers + others).filter(is_first) == answers.filter(is_first)
-  claim (answers + others).filter(is_second) == answers.filter(is_second)
-  claim has_two_rounds(answers + others, room)
 }
 
 proof fn rounds_are_arranged(
@@ -158,45 +83,6 @@ proof fn filter_arranged(
 
   claim arranged(answers, entries).filter(is_in_round)
     == arranged(answers, entries.filter(is_inside).filter(has_rank))
-}
-
-spec fn requests_of(entries: [Entry]) -> [Request] {
-  entries.map(entry => entry.form).map(request_of)
-}
-
-spec fn both_rounds_buy(entries: [Entry], room: Int, priority: Priority, price: Price) -> Int {
-  opaque
-
-  favored = entries.filter(entry => priority.covers(entry.form.holder, price))
-  others = entries.filter(entry => not priority.covers(entry.form.holder, price))
-  first = round_buys(requests_of(favored), room)
-  first + round_buys(requests_of(others), room - first)
-}
-
-// The rounds that `buy_at` makes are those that the search for the price counts.
-proof fn rounds_match_tally(entries: [Entry], budget: Budget, priority: Priority, price: Price) {
-  spec inside = entries.filter(entry => can_sell(entry.form, budget, price))
-  spec forms = entries.map(entry => entry.form)
-
-  claim both_rounds_buy(inside, capacity(budget, price), priority, price)
-    == bought_at(forms, budget, priority, price)
-
-  round_has_same_requests(entries, budget, priority, price, true)
-  round_has_same_requests(entries, budget, priority, price, false)
-}
-
-proof fn round_has_same_requests(
-  entries: [Entry],
-  budget: Budget,
-  priority: Priority,
-  price: Price,
-  has_priority: Bool,
-) {
-  claim requests_of(
-    entries
-      .filter(entry => can_sell(entry.form, budget, price))
-      .filter(entry => priority.covers(entry.form.holder, price) == has_priority)
-  ) == requests_at(entries.map(entry => entry.form), budget, priority, price, has_priority)
 }
 
 // Whether this is the answer to a form that's out of range.

@@ -209,10 +209,6 @@ proof fn order_covers_range(tender: Tender, order: [Entry], answers: [Answer]) {
 
 pub spec fn is_same_answer(a: Line, b: Line) -> Bool { Line { ..a, position: b.position } == b }
 
-spec fn differ_only_in_position(a: Answer, b: Answer) -> Bool {
-  Answer { ..a, position: b.position } == b
-}
-
 proof fn has_one_price(
   forms: [Form],
   range: PriceRange?,
@@ -259,89 +255,6 @@ proof fn only_range_accepts(forms: [Form], range: PriceRange?, price: Price) {
   decreases forms.size
 
   if forms.size > 0 { only_range_accepts(forms[..forms.size - 1], range, price) }
-}
-
-proof fn has_one_answer(a: [Answer], b: [Answer], budget: Budget, price: Price?) {
-  require a.size == b.size
-  require every i in 0..a.size {
-    a[i].form == b[i].form and a[i].has_priority == b[i].has_priority
-  }
-
-  require every answer in a {
-    is_honored(answer, price) and fits_outcome(answer) and explains_exclusion(answer, budget, price)
-  }
-
-  require every answer in b {
-    is_honored(answer, price) and fits_outcome(answer) and explains_exclusion(answer, budget, price)
-  }
-
-  require if price is some(each) {
-    has_two_rounds(a, capacity(budget, each)) and has_two_rounds(b, capacity(budget, each))
-  }
-
-  claim every i in 0..a.size { differ_only_in_position(a[i], b[i]) }
-
-  if price is some(each) {
-    room = capacity(budget, each)
-    has_one_round(a, b, is_first, room)
-    has_one_round(a, b, is_second, room - shares_bought(a.filter(is_first)))
-  }
-}
-
-proof fn has_one_round(a: [Answer], b: [Answer], is_in_round: fn(Answer) -> Bool, room: Int) {
-  require a.size == b.size
-  require every i in 0..a.size {
-    a[i].form == b[i].form and is_in_round(a[i]) == is_in_round(b[i])
-  }
-
-  require is_fair_round(a.filter(is_in_round), room), is_fair_round(b.filter(is_in_round), room)
-  claim every i in 0..a.size {
-    if is_in_round(a[i]) { award_of(a[i]) == award_of(b[i]) }
-  }
-
-  claim shares_bought(a.filter(is_in_round)) == shares_bought(b.filter(is_in_round))
-
-  filtered_forms_agree(a, b, is_in_round)
-  has_one_allocation(
-    a.filter(is_in_round).map(answer => answer.form),
-    a.filter(is_in_round).map(award_of),
-    b.filter(is_in_round).map(award_of),
-    room,
-  )
-  filtered_awards_agree(a, b, is_in_round)
-}
-
-// These two are about lists in which a test keeps the same places.
-proof fn filtered_forms_agree(a: [Answer], b: [Answer], keeps: fn(Answer) -> Bool) {
-  require a.size == b.size
-  require every i in 0..a.size { keeps(a[i]) == keeps(b[i]) and a[i].form == b[i].form }
-  claim a.filter(keeps).map(answer => answer.form) == b.filter(keeps).map(answer => answer.form)
-  decreases a.size
-
-  if a.size > 0 {
-    filtered_forms_agree(a[..a.size - 1], b[..a.size - 1], keeps)
-  }
-}
-
-proof fn filtered_awards_agree(a: [Answer], b: [Answer], keeps: fn(Answer) -> Bool) {
-  require a.size == b.size, every i in 0..a.size { keeps(a[i]) == keeps(b[i]) }
-  require a.filter(keeps).map(award_of) == b.filter(keeps).map(award_of)
-  claim every i in 0..a.size {
-    if keeps(a[i]) { award_of(a[i]) == award_of(b[i]) }
-  }
-
-  decreases a.size
-
-  if a.size > 0 {
-    last = a.size - 1
-    count = a[..last].filter(keeps).size
-    prove count == b[..last].filter(keeps).size
-    prove every i in 0..a.filter(keeps).size {
-      award_of(a.filter(keeps)[i]) == award_of(b.filter(keeps)[i])
-    }
-
-    filtered_awards_agree(a[..last], b[..last], keeps)
-  }
 }
 
 proof fn answers_match_by_id(

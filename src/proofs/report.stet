@@ -168,11 +168,6 @@ proof fn aside_offers_nothing(tender: Tender, forms: [Form], price: Price) {
   claim offered_at(forms, price) == offered_at(tender.forms(), price)
 }
 
-proof fn cost_is_price_times_shares(answers: [Answer], price: Price) {
-  require every answer in answers { is_honored(answer, price) }
-  claim answers.sum(answer => answer.paid.units) == shares_bought(answers) * price.units
-}
-
 // The answers that `buy_at` makes add up to the row that was counted without them.
 proof fn row_is_true(
   row: Candidate,

@@ -1,7 +1,7 @@
 // A holder's forms are neighbors in a cut, so the fractions that are carried between them cancel.
-part of buyback
+part of buying
 
-proof fn holders_are_rounded_once(answers: [Answer], room: Int) {
+pub proof fn holders_are_rounded_once(answers: [Answer], room: Int) {
   require has_two_rounds(answers, room), keeps_holders_together(answers.map(answer => answer.form))
   claim rounds_holders_once(answers, room)
 
@@ -75,7 +75,7 @@ proof fn fractions_cancel(grants: [Int], requests: [Int], from: Int, to: Int, ro
   claim is_within_one(grants[from..to].sum(), requests[from..to].sum(), requests.sum(), room)
 }
 
-proof fn sum_of_run(
+pub proof fn sum_of_run(
   answers: [Answer],
   amounts: [Int],
   from: Int,
