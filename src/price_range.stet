@@ -27,6 +27,10 @@ pub spec fn is_announced(price: Price, range: PriceRange) -> Bool {
     and (price.units - range.lowest.units) % range.step.units == 0
 }
 
+pub spec fn is_under_ceiling(price: Price, range: PriceRange?) -> Bool {
+  if range is some(announced) { price <= announced.highest }
+}
+
 // Returns the lowest announced price that's at or above `ask`, or none if they're all below it.
 pub fn PriceRange.round_up(self, ask: Price) -> Price? {
   claim (result is none) == (ask > @highest)

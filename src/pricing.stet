@@ -6,8 +6,8 @@ import ./allocation {
 }
 import ./book { Budget, Form, Price, Shares, accepts }
 import ./lottery { Entry }
-import ./price_range { PriceRange }
-import ./priority as priorities { Priority }
+import ./price_range { PriceRange, is_under_ceiling }
+import ./priority as priorities { Priority, priorities_agree_in_range }
 
 // Returns how many whole shares the budget pays for.
 pub fn capacity(budget: Budget, price: Price) -> Shares {

@@ -1,8 +1,10 @@
 // Decides which holders are bought from first.
 part proofs/priority
 
+import ../buyback { is_above_range }
 import ./book { Form, Price, Shares, accepts, shares_offered }
-import ./tender as tenders { Tender }
+import ./price_range { PriceRange, is_under_ceiling }
+import ./tender as tenders { Tender, entered_forms, tenders_agree_in_range }
 
 // Only the register says whether a holding is small, so the sizes of the forms make no difference.
 pub spec fn qualifies(tender: Tender, holder: Str, small_below: Int, price: Price) -> Bool {

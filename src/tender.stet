@@ -3,7 +3,7 @@ part rules/tender, proofs/tender
 
 import ../buyback { is_above_range }
 import ./book as books { Book, Form, Shares, shares_offered }
-import ./lottery { Entry, draw_order, with_positions }
+import ./lottery { Entry, draw_ignores_listing, draw_order, with_positions }
 import ./price_range { PriceRange }
 import ./trimming { as_kept, kept_forms, no_excess_is_kept, shares_kept, trim, viable_shares }
 

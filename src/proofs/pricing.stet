@@ -53,3 +53,38 @@ proof fn level_is_prefix(steps: [Step], count: Int, price: Int) {
   require every i, step in steps { (i < count) == (step.above < price) }
   claim level_at(steps, price) == steps[..count].sum(step => step.shares)
 }
+
+pub proof fn has_one_price(
+  forms: [Form],
+  range: PriceRange?,
+  budget: Budget,
+  a: Priority,
+  b: Priority,
+  x: Price?,
+  y: Price?,
+) {
+  require priorities_agree_in_range(a, b, range)
+  require is_best_price(x, forms, range, budget, a), is_best_price(y, forms, range, budget, b)
+  claim x == y
+
+  prove every price: Price {
+    if is_under_ceiling(price, range) {
+      bought_at(forms, budget, a, price) == bought_at(forms, budget, b, price)
+    }
+  } by {
+    if is_under_ceiling(price, range) { has_same_requests(forms, budget, a, b, price) }
+  }
+}
+
+pub proof fn has_same_requests(
+  forms: [Form],
+  budget: Budget,
+  a: Priority,
+  b: Priority,
+  price: Price,
+) {
+  require every holder: Text { a.covers(holder, price) == b.covers(holder, price) }
+  claim requests_at(forms, budget, a, price, true) == requests_at(forms, budget, b, price, true)
+  claim requests_at(forms, budget, a, price, false) == requests_at(forms, budget, b, price, false)
+  claim bought_at(forms, budget, a, price) == bought_at(forms, budget, b, price)
+}

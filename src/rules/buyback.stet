@@ -56,26 +56,12 @@ spec fn answer_of(line: Line) -> Answer {
   }
 }
 
-// Whether the purchase buys more than `shares`, or as many for no more than `ask` each.
-pub spec fn is_no_worse(purchase: Purchase, ask: Price, shares: Int) -> Bool {
-  price = purchase.price else return shares == 0
-  bought = shares_bought(purchase.answers)
-  bought > shares or (bought == shares and price <= ask)
-}
-
 pub spec fn is_above_range(form: Form, range: PriceRange?) -> Bool {
   range is some(announced) and form.ask is some(ask) and ask > announced.highest
 }
 
 pub spec fn forms_in_range(book: Book) -> [Form] {
   book.forms.filter(form => not is_above_range(form, book.range))
-}
-
-// The answers of a purchase, taken in the order of these entries.
-internal spec fn arranged(answers: [Answer], entries: [Entry]) -> [Answer] {
-  require every entry in entries { 0 <= entry.position < answers.size }
-
-  entries.map(entry => answers[entry.position])
 }
 
 // Whether the row buys something, no row buys more, and no lower one as many.
