@@ -6,28 +6,14 @@ part src/proofs/order
 part src/proofs/report
 part src/proofs/written
 
-import ./src/allocation {
-  allocation_matches_tally, request_of, round_buys, round_stands, standing_sales, standing_shares,
-}
 import ./src/book as books { shares_offered }
 import ./src/buying {
-  Answer, are_answers_to, award_of, buy_at, cost_is_price_times_shares, differ_only_in_position,
-  entry_of, fits_outcome, has_two_rounds, is_fair_round, is_first, is_honored, is_second,
-  keeps_order, keeps_to_form, requests_of, round_has_same_requests, shares_bought, stands,
-  sum_of_run,
+  Answer, differ_only_in_position, fits_outcome, is_honored, keeps_to_form, shares_bought,
 }
-import ./src/lottery { Entry }
-import ./src/price_range { is_announced, is_under_ceiling }
-import ./src/pricing {
-  bought_at, can_sell, candidates, capacity, has_same_requests, is_best_price, is_candidate,
-  offered_at, offered_at_each, requests_at, tally_each,
-}
-import ./src/priority as priorities {
-  Priority, find_priority, has_one_priority_table, priorities_agree_in_range,
-}
-import ./src/proration { share_of }
-import ./src/settling { has_one_settlement, only_range_has_candidates, settle_tender }
-import ./src/tender as tenders { Tender, entered_forms, has_one_draw_order, tenders_agree_in_range }
+import ./src/price_range { is_announced }
+import ./src/reporting { chosen_row_is_settled, report_on, reports_agree }
+import ./src/settling { has_one_settlement, settle_tender }
+import ./src/tender { Tender, tenders_agree_in_range }
 import ./src/trimming {
   as_kept, is_trimmed_alike, kept_forms, shares_kept, total_kept, viable_shares,
 }
@@ -201,8 +187,6 @@ fn void_line(position: Int, form: Form) -> Line {
 
 pub type Percent = Decimal(4)
 
-const in_full: Percent = 100
-
 // A row of the report: what settling at one price would come to.
 pub data Candidate {
   price: Price,
@@ -222,64 +206,4 @@ pub fn report(book: Book, terms: Terms) -> List<Candidate> {
   claim result == report_on(Tender.of(book), terms)
 
   report_on(Tender.of(book), terms)
-}
-
-fn report_on(tender: Tender, terms: Terms) -> List<Candidate> {
-  spec order = tender.draw_order(terms.seed)
-  spec favored = find_priority(tender, terms.small_below)
-
-  claim result.strictly_sorted((a, b) => a.price < b.price)
-  claim every row in result { is_candidate(row.price, tender.forms(), tender.range) }
-  claim every form in tender.forms() {
-    if form.entered_at(tender.range) is some(price) { result.any(row => row.price == price) }
-  }
-
-  claim every row in result { row.offered == offered_at(tender.forms(), row.price) }
-  claim every row in result { row.is_chosen == is_best_row(row, result) }
-
-  // Each row is what settling at its price would really come to.
-  claim every row in result {
-    describes(row, buy_at(row.price, order, terms.budget, favored))
-  } by {
-    row_is_true(row, buy_at(row.price, order, terms.budget, favored), order, terms.budget, favored)
-  }
-
-  // The same, by the counts alone. The proofs that compare two calls need this one.
-  claim every row in result {
-    matches_tally(row, order.map(entry => entry.form), terms.budget, favored)
-  }
-
-  entries = tender.draw_order(terms.seed)
-  prices = candidates(entries, tender.range)
-  offered = offered_at_each(entries, prices)
-  priority = find_priority(tender, terms.small_below)
-  tallies = tally_each(entries, prices, terms.budget, priority)
-  best = tallies.find_max_by(tally => tally.bought)
-
-  proof only_range_has_candidates(tender, entries)
-  prove every price in prices {
-    offered_at(entries.map(entry => entry.form), price) == offered_at(tender.forms(), price)
-  } by {
-    aside_offers_nothing(tender, entries.map(entry => entry.form), price)
-  }
-
-  rows = List.filled_by(prices.size, at => Candidate {
-    price: prices[at],
-    offered: offered[at],
-    bought: tallies[at].bought,
-    cost: Money.units(tallies[at].bought * prices[at].units),
-    factor: proration_factor(tallies[at].standing, tallies[at].left),
-    is_chosen: best == at and tallies[at].bought > 0,
-  })
-
-  prove every price in prices { rows.any(row => row.price == price) }
-
-  rows
-}
-
-fn proration_factor(standing: Shares, room: Shares) -> Percent? {
-  claim is_factor(result, min(standing, room), standing)
-
-  if standing == 0 { return none }
-  Percent.units(share_of(in_full.units, standing, room))
 }

@@ -71,20 +71,6 @@ pub spec fn is_best_row(row: Candidate, rows: [Candidate]) -> Bool {
   }
 }
 
-// Whether the row has the totals of these answers.
-spec fn describes(row: Candidate, answers: [Answer]) -> Bool {
-  opaque
-
-  cut = answers.filter(is_second)
-  row.bought == shares_bought(answers)
-    and row.cost.units == answers.sum(answer => answer.paid.units)
-    and is_factor(
-      row.factor,
-      cut.sum(answer => if stands(answer) { answer.sold } else { 0 }),
-      cut.sum(answer => if stands(answer) { answer.form.shares } else { 0 }),
-    )
-}
-
 // Whether it's `sold` as a percentage of `shares`, rounded down to four places.
 pub spec fn is_factor(factor: Percent?, sold: Int, shares: Int) -> Bool {
   percent = factor else return shares == 0
