@@ -3,19 +3,19 @@ pub module
 
 part src/rules/buyback
 part src/proofs/order
+part src/proofs/out_of_range
+part src/proofs/void
 part src/proofs/report
-part src/proofs/written
 
 import ./src/book as books { shares_offered }
-import ./src/buying {
-  Answer, differ_only_in_position, fits_outcome, is_honored, keeps_to_form, shares_bought,
-}
+import ./src/buying { Answer, fits_outcome, keeps_to_form, shares_bought }
 import ./src/price_range { is_announced }
 import ./src/reporting { chosen_row_is_settled, report_on, reports_agree }
 import ./src/settling { has_one_settlement, settle_tender }
 import ./src/tender { Tender, tenders_agree_in_range }
-import ./src/trimming {
-  as_kept, is_trimmed_alike, kept_forms, shares_kept, total_kept, viable_shares,
+import ./src/trimming { as_kept, is_trimmed_alike, kept_forms, shares_kept, viable_shares }
+import ./src/written {
+  answers_carry_over, each_line_has_an_answer, lines_as_written, promises_carry_over,
 }
 
 // A caller needs these too.
@@ -71,6 +71,20 @@ pub data Settlement {
 pub fn Settlement.bought(self) -> Int { @lines.sum(line => line.sold) }
 pub fn Settlement.spent(self) -> Money { @lines.sum(line => line.paid) }
 
+pub type Percent = Decimal(4)
+
+// A row of the report: what settling at one price would come to.
+pub data Candidate {
+  price: Price,
+  offered: Shares,  // The shares entered at or below the price, whether or not they could sell.
+  bought: Shares,
+  cost: Money,
+  // How much of their shares the forms without priority would sell, rounded down. Only those that
+  // are `accepted` or `minimum_met` count, and it's none if there aren't any.
+  factor: Percent?,
+  is_chosen: Bool,  // Whether this is the purchase price.
+}
+
 // Decides what the company buys from each form. README.md gives the procedure, and
 // `listing_is_ignored` in src/proofs/order.stet shows that the book's order makes no difference.
 pub fn settle(book: Book, terms: Terms) -> Settlement {
@@ -117,86 +131,6 @@ pub fn settle(book: Book, terms: Terms) -> Settlement {
   proof each_line_has_an_answer(book, lines, purchase.answers)
   proof promises_carry_over(book, lines, purchase.answers, purchase.price)
   Settlement { price: purchase.price, lines }
-}
-
-// Returns a line for each form as it was written, given the answers to those that trimming kept.
-fn lines_as_written(book: Book, answers: [Answer]) -> List<Line> {
-  proved require answers.map(answer => answer.form) == kept_forms(book.forms, book)
-  proved require every answer in answers {
-    answer.outcome is not :void and answer.sold + answer.returned == answer.form.shares
-  }
-
-  claim result.size == book.forms.size
-  claim every i, line in result {
-    line.position == i and line.form == book.forms[i] and is_trimmed(line, book)
-  }
-
-  claim restates(result, answers)
-
-  var lines = List<Line>(), next = 0
-  lines.reserve(book.forms.size)
-  for position, form in book.forms {
-    invariant lines.size == position
-      and next <= answers.size
-      and next == kept_forms(book.forms[..position], book).size
-    invariant every i, line in lines {
-      line.position == i and line.form == book.forms[i] and is_trimmed(line, book)
-    }
-
-    invariant restates(lines, answers[..next])
-
-    proof next_form_is_found(book, position)
-    if answers.get(next) is some(answer) and answer.form.id == form.id {
-      lines.push(kept_line(position, form, answer))
-      next += 1
-    } else {
-      lines.push(void_line(position, form))
-    }
-  }
-
-  lines
-}
-
-fn kept_line(position: Int, form: Form, answer: Answer) -> Line {
-  Line {
-    position,
-    form,
-    outcome: answer.outcome,
-    has_priority: answer.has_priority,
-    pro_rata: answer.pro_rata,
-    sold: answer.sold,
-    returned: answer.returned,
-    paid: answer.paid,
-    trimmed: form.shares - answer.form.shares,
-  }
-}
-
-fn void_line(position: Int, form: Form) -> Line {
-  Line {
-    position,
-    form,
-    outcome: :void,
-    has_priority: false,
-    pro_rata: 0,
-    sold: 0,
-    returned: 0,
-    paid: 0,
-    trimmed: form.shares,
-  }
-}
-
-pub type Percent = Decimal(4)
-
-// A row of the report: what settling at one price would come to.
-pub data Candidate {
-  price: Price,
-  offered: Shares,  // The shares entered at or below the price, whether or not they could sell.
-  bought: Shares,
-  cost: Money,
-  // How much of their shares the forms without priority would sell, rounded down. Only those that
-  // are `accepted` or `minimum_met` count, and it's none if there aren't any.
-  factor: Percent?,
-  is_chosen: Bool,  // Whether this is the purchase price.
 }
 
 // Returns a row for each price at which a form is entered, lowest first.

@@ -1,4 +1,4 @@
-// The report agrees with the settlement, and depends only on the forms that are in range.
+// The report agrees with the settlement.
 part of buyback
 
 // The chosen row is the one for the purchase price, and is exactly what's bought and spent.
@@ -20,14 +20,4 @@ pub proof fn report_matches_settlement(book: Book, terms: Terms) {
   }
 
   chosen_row_is_settled(Tender.of(book), terms)
-}
-
-// Neither the order of a book nor its forms that are out of range make a difference to the report.
-pub proof fn report_ignores_out_of_range(a: Book, b: Book, terms: Terms) {
-  require books_agree_in_range(a, b)
-  require report(a, terms) returns _, report(b, terms) returns _
-  claim report(a, terms) == report(b, terms)
-
-  trimming_keeps_agreement(a, b)
-  reports_agree(Tender.of(a), Tender.of(b), terms)
 }

@@ -1,5 +1,5 @@
 // What's true of the answers to the kept forms carries over to the forms as they were written.
-part of buyback
+part of written
 
 // The next kept form has this form's id just if this one has shares left.
 proof fn next_form_is_found(book: Book, position: Int) {
@@ -19,7 +19,7 @@ proof fn next_form_is_found(book: Book, position: Int) {
   prove book.forms == book.forms[..position] + [form] + book.forms[position + 1..]
 }
 
-proof fn promises_carry_over(book: Book, lines: [Line], answers: [Answer], price: Price?) {
+pub proof fn promises_carry_over(book: Book, lines: [Line], answers: [Answer], price: Price?) {
   require lines.map(line => line.form) == book.forms
   require answers.map(answer => answer.form) == kept_forms(book.forms, book)
   require restates(lines, answers), every line in lines { is_trimmed(line, book) }
@@ -49,7 +49,7 @@ proof fn promises_carry_over(book: Book, lines: [Line], answers: [Answer], price
   }
 }
 
-proof fn each_line_has_an_answer(book: Book, lines: [Line], answers: [Answer]) {
+pub proof fn each_line_has_an_answer(book: Book, lines: [Line], answers: [Answer]) {
   require every line in lines { book.forms.has(line.form) }
   require answers.map(answer => answer.form) == kept_forms(book.forms, book),
     restates(lines, answers)
@@ -62,58 +62,15 @@ proof fn each_line_has_an_answer(book: Book, lines: [Line], answers: [Answer]) {
   }
 }
 
-// Only forms that are in range can outlast one that is.
-proof fn range_is_trimmed_alike(a: Book, b: Book) {
-  require books_agree_in_range(a, b)
-  claim every form in forms_in_range(a) { shares_kept(form, a) == shares_kept(form, b) } by {
-    is_trimmed_alike(form, a, b, other => not is_above_range(other, a.range))
-  }
-}
-
-proof fn void_form_takes_nothing(a: Book, b: Book, at: Int) {
-  require 0 <= at < a.forms.size, b.forms == a.forms.without(at), shares_kept(a.forms[at], a) == 0
-  require every holder: Text { a.holding(holder) == b.holding(holder) }
-  claim every form in b.forms { shares_kept(form, a) == shares_kept(form, b) }
-  claim kept_forms(a.forms, a) == kept_forms(b.forms, b)
-
-  gone = a.forms[at]
-  prove a.forms == a.forms[..at] + [gone] + a.forms[at + 1..]
-  prove b.forms == a.forms[..at] + a.forms[at + 1..]
-  prove a.forms.filter(other => other != gone) == b.forms.filter(other => other != gone)
-  prove every form in b.forms { shares_kept(form, a) == shares_kept(form, b) } by {
-    is_trimmed_alike(form, a, b, other => other != gone)
-  }
-
-  prove kept_forms(a.forms, a) == kept_forms(b.forms, a)
-}
-
-proof fn trimming_keeps_agreement(a: Book, b: Book) {
-  require books_agree_in_range(a, b), Tender.of(a) returns _, Tender.of(b) returns _
-  claim tenders_agree_in_range(Tender.of(a), Tender.of(b))
-
-  range_is_trimmed_alike(a, b)
-  trimming_keeps_range(a.forms, a)
-  trimming_keeps_range(b.forms, b)
-  x = forms_in_range(a)
-  y = forms_in_range(b)
-  prove kept_forms(x, a) == kept_forms(x, b)
-  permutation_map(
-    x.filter(form => shares_kept(form, b) > 0),
-    y.filter(form => shares_kept(form, b) > 0),
-    form => as_kept(form, b),
-  )
-}
-
-proof fn trimming_keeps_range(forms: [Form], book: Book) {
-  claim kept_forms(forms, book).filter(form => not is_above_range(form, book.range))
-    == kept_forms(forms.filter(form => not is_above_range(form, book.range)), book)
-  decreases forms.size
-
-  if forms.size > 0 { trimming_keeps_range(forms[..forms.size - 1], book) }
-}
-
 // `xs` and `ys` are the books' lines, and `x` and `y` the answers to the forms that they keep.
-proof fn answers_carry_over(a: Book, b: Book, xs: [Line], ys: [Line], x: [Answer], y: [Answer]) {
+pub proof fn answers_carry_over(
+  a: Book,
+  b: Book,
+  xs: [Line],
+  ys: [Line],
+  x: [Answer],
+  y: [Answer],
+) {
   require every line in xs { a.forms.has(line.form) and is_trimmed(line, a) }
   require every line in ys { b.forms.has(line.form) and is_trimmed(line, b) }
   require x.map(answer => answer.form) == kept_forms(a.forms, a), restates(xs, x)

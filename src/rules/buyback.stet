@@ -33,17 +33,17 @@ pub spec fn shares_sold_by(lines: [Line], holder: Str) -> Int {
 }
 
 // Whether the lines that aren't void give these answers, in the same order.
-spec fn restates(lines: [Line], answers: [Answer]) -> Bool {
+internal spec fn restates(lines: [Line], answers: [Answer]) -> Bool {
   lines.filter(line => line.outcome is not :void).map(answer_of) == answers.map(gist)
 }
 
 // An answer without its position or its form's shares, which are what trimming can change.
-spec fn gist(answer: Answer) -> Answer {
+internal spec fn gist(answer: Answer) -> Answer {
   Answer { ..answer, position: 0, form: Form { ..answer.form, shares: 0 } }
 }
 
 // The gist of the answer that a line gives.
-spec fn answer_of(line: Line) -> Answer {
+internal spec fn answer_of(line: Line) -> Answer {
   Answer {
     position: 0,
     form: Form { ..line.form, shares: 0 },
@@ -76,3 +76,15 @@ pub spec fn is_factor(factor: Percent?, sold: Int, shares: Int) -> Bool {
   percent = factor else return shares == 0
   shares > 0 and percent.units * shares <= sold * 1_000_000 < (percent.units + 1) * shares
 }
+
+// Whether two books differ only in their order, and in forms that are out of range.
+pub spec fn books_agree_in_range(a: Book, b: Book) -> Bool {
+  a.range == b.range
+    and is_permutation(forms_in_range(a), forms_in_range(b))
+    and every holder: Text { a.holding(holder) == b.holding(holder) }
+}
+
+// The name that callers' own claims may still use.
+pub spec fn is_same_tender(a: Book, b: Book) -> Bool { books_agree_in_range(a, b) }
+
+pub spec fn is_same_answer(a: Line, b: Line) -> Bool { Line { ..a, position: b.position } == b }
