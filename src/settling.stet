@@ -2,7 +2,7 @@
 part rules/settling, proofs/settling
 
 import ../buyback { Terms, is_above_range }
-import ./book { Price }
+import ./book { Budget, Price }
 import ./buying {
   Answer, are_answers_to, both_parts_answer, buy_at, differ_only_in_position, entry_of,
   explains_exclusion, fits_outcome, has_no_more_to_sell, has_one_answer, has_two_rounds,
@@ -13,6 +13,7 @@ import ./lottery { Entry, with_positions }
 import ./price_range { PriceRange, is_announced }
 import ./pricing {
   bought_at, can_sell, capacity, find_price, has_one_price, is_best_price, is_candidate,
+  is_no_better,
 }
 import ./priority as priorities {
   Priority, find_priority, has_one_priority, has_one_priority_table, qualifies,
@@ -24,86 +25,24 @@ pub data Purchase {
   answers: List<Answer>,  // There's one for each of the tender's forms, in its order.
 }
 
+// Settles the forms that trimming kept. src/rules/settling.stet spells out the claims.
 pub fn settle_tender(tender: Tender, terms: Terms) -> Purchase {
   spec order = tender.draw_order(terms.seed)
   spec favored = find_priority(tender, terms.small_below)
 
-  // Every form is answered once, in the book's order.
-  claim result.answers.size == tender.forms().size
-  claim every i, answer in result.answers {
-    answer.position == i and answer.form == tender.forms()[i]
-  }
+  claim answers_each_form(result, tender) and keeps_to_terms(result, tender, terms.budget)
+  claim gives_priority(result, tender, terms)
+  claim follows_procedure(result, order, terms.budget)
+  claim has_best_price(result, tender, order, terms.budget, favored)
 
-  claim every answer in result.answers { is_honored(answer, result.price) }
-  claim result.answers.sum(answer => answer.paid.units) <= terms.budget.units
-  claim every answer in result.answers {
-    fits_outcome(answer)
-      and if is_above_range(answer.form, tender.range) {
-        answer.outcome is :out_of_range
-      } else {
-        explains_exclusion(answer, terms.budget, result.price)
-      }
-  }
-
-  claim if result.price is some(price) and tender.range is some(range) {
-    is_announced(price, range)
-  }
-
-  // The price is a candidate. Settling at any other would buy fewer shares, or as many for more.
-  claim if result.price is some(price) { is_candidate(price, tender.forms(), tender.range) }
-  claim (result.price is none) == (shares_bought(result.answers) == 0)
+  // Really buying at any other candidate would get fewer shares, or as many for more.
   claim every form in tender.forms() {
-    if form.entered_at(tender.range) is some(ask) {
-      other = buy_at(ask, order, terms.budget, favored)
-      is_no_worse(result, ask, shares_bought(other))
+    if form.entered_at(tender.range) is some(other) {
+      is_no_worse(result, other, shares_bought(buy_at(other, order, terms.budget, favored)))
     }
-  }
-
-  // The same, by the count that `buy_at` is proved to match. The proofs that compare two calls need
-  // these two.
-  claim if result.price is some(price) {
-    shares_bought(result.answers)
-      == bought_at(order.map(entry => entry.form), terms.budget, favored, price)
-  }
-
-  claim is_best_price(
-    result.price,
-    order.map(entry => entry.form),
-    tender.range,
-    terms.budget,
-    favored,
-  )
-
-  // Only a small holding qualifies, however a large one is split.
-  claim every answer in result.answers {
-    answer.has_priority
-      == (result.price is some(price)
-        and can_sell(answer.form, terms.budget, price)
-        and qualifies(tender, answer.form.holder, terms.small_below, price))
-  }
-
-  claim serves_priority_first(result.answers)
-
-  // The withdrawals, the cut and the draw are those of steps 2 to 5, down to the last share.
-  claim if result.price is some(price) {
-    has_two_rounds(arranged(result.answers, order), capacity(terms.budget, price))
-  }
-
-  claim if result.price is some(price) {
-    spares_priority(result.answers, capacity(terms.budget, price))
-  }
-
-  // However many forms a holder sends, rounding moves their total by less than one share.
-  claim if result.price is some(price) {
-    rounds_holders_once(arranged(result.answers, order), capacity(terms.budget, price))
-  }
-
-  // The money that's left couldn't buy anything more at this price.
-  claim if result.price is some(price) {
-    every answer in result.answers {
-      if can_sell(answer.form, terms.budget, price) {
-        has_no_more_to_sell(answer, capacity(terms.budget, price) - shares_bought(result.answers))
-      }
+  } by {
+    if form.entered_at(tender.range) is some(other) {
+      prove is_no_better(other, result.price, order.map(entry => entry.form), terms.budget, favored)
     }
   }
 
