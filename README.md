@@ -1,20 +1,24 @@
 # Oversubscribed share buyback
 
-A company offers to spend a fixed sum on its own shares, and holders name the lowest price that they
-will accept. This library finds one purchase price and decides whose shares are bought, with
-priority for small holders and offers conditional on a minimum. The company may announce a range of
-prices beforehand, and get a report of what each price would buy. Forms that offer more than is held
-can be trimmed. A small command drives it.
+A company offers to spend a fixed sum on its own shares, and holders send in forms that name the
+lowest price that they will accept. Often more shares are offered than the sum can buy. This program
+finds one purchase price and decides whose shares are bought. It buys small holdings first, cuts the
+other offers in proportion, and respects a holder's condition to sell a minimum or nothing.
 
-## The command
+It's a library written in Stet, with a small command that reads and writes CSV. Read
+[Limits](#limits) before you rely on a result.
+
+## Settling a buyback
+
+Run these two commands in this folder. They build the program, and settle an example with a budget
+of 10,600. The seed decides a draw, so that anyone can repeat the result.
 
     stet build src/buyback/main.stet -o tmp/buyback
     tmp/buyback example/register.csv example/forms.csv --budget 10600 --seed 1
 
-The register has the columns `holder,shares`, and a holder's rows add up. It may have others, but is
-refused if it has all five of a forms file's. The forms look like this, where a blank minimum means
-no condition. Amounts of money have up to two decimal places, here and in the options. More are
-refused even if they're zeros, since `1.000` may have meant a thousand.
+The first file is the register, which says who holds what in the columns `holder,shares`. The second
+has the forms. A form's `ask` is the lowest price that its holder accepts, and a blank `minimum`
+means that it has no condition.
 
     form,holder,shares,ask,minimum
     1,ann,60,9.50,
@@ -26,7 +30,7 @@ refused even if they're zeros, since `1.000` may have meant a thousand.
     7,flo,300,10.50,
     8,gus,200,9.00,
 
-It prints a row for each form, in the same order, and then the totals on standard error:
+The command prints a row for each form, in the same order, and then the totals on standard error:
 
     form,holder,priority,minimum,pro_rata,outcome,sold,returned,price,paid
     1,ann,true,,60,accepted,60,0,10.00,600.00
@@ -43,6 +47,30 @@ Ann's 60 shares go first. Bob holds 150, so his two forms of 75 have no priority
 form's proportional share before any withdrawals. Dee's and Eve's are below their minimums, so both
 are withdrawn. That lets the others sell in full, and what remains pays for Eve's minimum.
 
+## The procedure
+
+The prices that the forms ask are the *candidates* for the purchase price, and each form is
+*entered* at its ask. A holding is *small* if the register lists fewer than 100 shares for it, and
+`--small-below N` changes that number.
+
+1. **Price.** The price is the candidate at which steps 2 to 5 end up buying the most shares, and
+   the lowest if several tie. If none buys a share, nothing is bought. A form goes on to those steps
+   if it's entered at or below the price, and the budget could pay for its minimum.
+2. **Priority.** Holders who offer the whole of a small holding at or below the price go through
+   steps 3 to 5 first. Everyone else then goes through them with the money that's left.
+3. **Withdrawal.** A form whose proportional share is below its minimum is withdrawn.
+4. **Cut.** The money is shared among the other forms, in proportion to their shares.
+5. **Draw.** If money remains, the withdrawn forms are taken in the order of the draw, and each
+   sells its minimum if that still fits. Those that do then share the rest, in proportion to their
+   unsold shares.
+
+The seed shuffles the holders who sent forms that aren't out of range or void. A holder's forms go
+together, earlier id first, and numbers in an id go by their value, so `f9` is before `f10`. That is
+the order of the draw, and it's the same at every price. A cut follows it too, carrying each
+fraction of a share to the next form, so a holder gains nothing from rounding by sending more forms.
+
+Each form ends with one of these outcomes. The last two only occur with the options below.
+
 | Outcome | The form |
 |-|-|
 | `accepted` | has no minimum, and sold at least its proportional share, which may round to 0 |
@@ -54,50 +82,17 @@ are withdrawn. That lets the others sell in full, and what remains pays for Eve'
 | `out_of_range` | asked more than the highest announced price, whether or not anything was bought |
 | `void` | would have no shares left after `--trim`, or fewer than its minimum, whatever it asked |
 
-A holding is small if it has fewer than 100 shares, which `--small-below N` changes. One bad row,
-such as a form for more than its holder has (without `--trim`), stops the run and names the line.
-The exit code is 1 for bad input, 2 for a bad command line, and 3 if output was lost. An option that
-takes a value and is given twice is a bad command line, even if the values agree.
+NOTES.md lists the rules that must always hold, and a few finer points.
 
-Two mistakes in the files aren't caught:
-
-- `Ann` and `ann` are different holders, and so are names with look-alike letters from different
-  alphabets. A holding of 120 that's listed as 60 under each gets priority twice. Linking them is
-  the register's job.
-- A file needn't end with a line break, so one that was cut short may go unnoticed. If it ends
-  inside its last number, a minimum of 400 can become 4.
-
-### Ids in a spreadsheet
-
-A form's or a holder's id is printed with a `'` before it if a spreadsheet would change it as a
-number, or run it as a formula. The library's ids stay as they were written.
-
-- **Numbers.** An id is marked if it has a digit, doesn't start with a letter, and is made only of
-  digits, spaces, `E`, `e` and the signs `+ - . , / : % $ ( )`. The exception is a whole number of
-  up to 11 digits with no leading zero. So `123456789012`, `007`, `1E5` and `3-4` are marked, and
-  `12`, `ann`, `f10` and `E5` aren't.
-- **Formulas.** So is an id such as `=1+1`, `@ann` or `-ann`. A formula that follows a comma or a
-  semicolon inside an id gets a `'` there.
-- An id that already looks marked, such as `'007`, gets a second `'`. One such as `'tis` doesn't.
-- A number in another column is marked if it has more than 15 significant digits.
-
-The rule has limits. An id with other letters or signs isn't marked, though a spreadsheet may read
-`MAR12` as a date, `£5` as money and `true` as `TRUE`. A few harmless ids are, such as `12E`. Excel,
-LibreOffice and Numbers show the mark as part of the cell. Nothing can restore an id that a
-spreadsheet changed before the files were read.
-
-**A program that reads the rows** has to parse them as CSV, since a row with a mark has all its
-cells in quotes, and then remove the mark. If none of your ids starts with `'` or has a comma, a
-semicolon, a tab or a line break, just drop a leading `'`. Otherwise go by position, since the rows
-are in the order of the forms, or in Stet call `csv.unescape_formula`. The command doesn't remove
-marks from its own input, so there `'007` and `007` are different ids.
+## The command's options
 
 ### A price range
 
-`--lowest 9.00 --highest 11.00 --step 0.25` announces the prices 9.00, 9.25 and so on up to 11.00.
-The step is 0.01 unless it's given, and equal ends make a fixed-price tender. All three are amounts
-above 0. It's a bad command line to give one end alone, a step without the ends, or a highest that
-isn't the lowest plus zero or more whole steps.
+A company may announce its prices beforehand. Adding `--lowest 9.00 --highest 11.00 --step 0.25` to
+the command announces 9.00, 9.25 and so on up to 11.00. The step is 0.01 unless it's given, and
+equal ends make a fixed-price tender. All three are amounts above 0. It's a bad command line to give
+one end alone, a step without the ends, or a highest that isn't the lowest plus zero or more whole
+steps.
 
 - A form is entered at the lowest announced price that's at or above its ask. That price then stands
   for its ask in every rule, priority included.
@@ -109,31 +104,40 @@ isn't the lowest plus zero or more whole steps.
 
 ### Trimming
 
-With `--trim`, if a holder's forms add up to more than they hold, the excess is taken off those
-forms. The rows gain a last column, `trimmed`. Here Ann holds 500, and offers 300 at 10.50, 300 at
-9.00 and 200 at 11.00:
+If a holder's forms add up to more than they hold, the run normally stops. With `--trim`, the excess
+is taken off those forms before the procedure starts, and the rows gain a last column, `trimmed`. In
+this example Ann holds 500, and offers 300 at 10.50, 300 at 9.00 and 200 at 11.00:
+
+    tmp/buyback example/trim/register.csv example/trim/forms.csv --budget 10000 --seed 1 --trim
+
+It prints:
 
     form,holder,priority,minimum,pro_rata,outcome,sold,returned,price,paid,trimmed
     1,ann,false,,200,accepted,200,0,10.50,2100.00,100
     2,ann,false,,300,accepted,300,0,10.50,3150.00,0
     3,ann,false,,0,void,0,0,,0.00,200
+    bought 500 shares at 10.50 for 5250.00, leaving 4750.00
 
 - A holder's forms keep their shares lowest ask first, going by what each form really asked, with
   `any` lowest. So the excess comes off the highest ask.
-- Among equal asks the earlier form goes first. **That goes by the form's id,** so that the file's
-  order never matters. Numbers in an id go by their value, so `f9` is earlier than `f10`.
+- Among equal asks the earlier id goes first, as in the draw, so the file's order never matters.
 - A trimmed form counts as a form for the shares that it has left, here and in the report. Trimmed
   shares were never offered, so they aren't in `returned`.
 - **A minimum isn't lowered.** A form that would keep fewer shares than its minimum keeps none, and
   those shares pass to its holder's next forms.
 - A form with no shares left is `void`, with all its shares in `trimmed`. The other rows and the
   report are as if it had never been sent.
-- Any other bad input still stops the run, even on a form that would be void.
+- A form is checked as it was written, so any other bad input still stops the run, even on a form
+  that would be void.
 
 ### The report
 
-`--report` prints this in place of the forms' rows, with or without a range. The totals on standard
-error stay the same. For the example above, it's:
+With `--report`, the command prints what each candidate would buy, in place of the forms' rows. The
+totals on standard error stay the same.
+
+    tmp/buyback example/register.csv example/forms.csv --budget 10600 --seed 1 --report
+
+It prints a row for each price at which some form is entered, lowest first:
 
     price,offered,bought,cost,factor,chosen
     9.00,200,200,1800.00,100.0000,false
@@ -142,15 +146,49 @@ error stay the same. For the example above, it's:
     10.00,1660,1060,10600.00,100.0000,true
     10.50,1960,960,10080.00,100.0000,false
 
-There's a row for each candidate, which is a price at which some form is entered. With no range, a
-form is entered at its ask.
-
 | Column | What it has |
 |-|-|
 | `offered` | The shares on all forms entered at or below the price, whether or not they could sell |
 | `bought`, `cost` | The shares and money that settling at that price would come to, with the same seed |
 | `factor` | The percentage of their shares that the `accepted` and `minimum_met` forms without priority would sell, rounded down. It's blank if there are no such forms |
 | `chosen` | Whether it's the purchase price |
+
+## The command's input and output
+
+Columns are found by name. A holder's rows in the register add up. The register may have other
+columns, but is refused if it has all five of a forms file's. A file may begin with a byte-order
+mark and end its lines with CRLF. The output has no byte-order mark, and its lines end with LF.
+
+An amount of money has up to two decimal places, in a file or in an option. More are refused even if
+they're zeros, since `1.000` may have meant a thousand.
+
+One bad row stops the run, and the message names its line. A form is bad if it offers no shares, or
+fewer than its minimum, or if its holder isn't in the register or its id is already used. An id
+can't be empty, or look the same as a different one, which it does if they differ only in hidden
+characters, in spacing or in how an accent is typed.
+
+The exit code is 1 for bad input, 2 for a bad command line, and 3 if output was lost. An option that
+takes a value and is given twice is a bad command line, even if the values agree.
+
+### Ids in a spreadsheet
+
+A form's or a holder's id is printed with a `'` before it if a spreadsheet would change it as a
+number, or run it as a formula. The library's ids stay as they were written.
+
+- An id is marked if it has a digit, doesn't start with a letter, and is made only of digits,
+  spaces, `E`, `e` and the signs `+ - . , / : % $ ( )`. The exception is a whole number of up to 11
+  digits with no leading zero. So `123456789012`, `007`, `1E5` and `3-4` are marked, and `12`,
+  `ann`, `f10` and `E5` aren't.
+- An id that could run as a formula, such as `=1+1`, `@ann` or `-ann`, is marked too. A formula that
+  follows a comma or a semicolon inside an id gets a `'` there.
+- An id that already looks marked, such as `'007`, gets a second `'`. One such as `'tis` doesn't.
+- A number in another column is marked if it has more than 15 significant digits.
+
+**A program that reads the rows** has to parse them as CSV, since a row with a mark has all its
+cells in quotes, and then remove the mark. If none of your ids starts with `'` or has a comma, a
+semicolon, a tab or a line break, just drop a leading `'`. Otherwise go by position, since the rows
+are in the order of the forms, or in Stet call `csv.unescape_formula`. The command doesn't remove
+marks from its own input, so there `'007` and `007` are different ids.
 
 ## The library
 
@@ -184,14 +222,18 @@ which a book with no range refuses. Each line of a settlement still has what its
 `report` takes the same arguments as `settle`, and returns the report's rows.
 
 ```stet
-range = PriceRange.of(9, 11, step: 0.25) else panic("11 is eight steps above 9")
-var book = Book.with_range(range)
-book.add_holding("ann", 400)
-book.add_form(Form { id: "1", holder: "ann", shares: 400, ask: none })
+import registrar/buyback { Book, Form, PriceRange, Terms, report }
 
-// 9.00 buys 100 of 400.
-for row in report(book, Terms { budget: 900, seed: 1 }) {
-  Console.print("{row.price} buys {row.bought} of {row.offered}")
+fn main() {
+  range = PriceRange.of(9, 11, step: 0.25) else panic("11 is eight steps above 9")
+  var book = Book.with_range(range)
+  book.add_holding("ann", 400)
+  book.add_form(Form { id: "1", holder: "ann", shares: 400, ask: none })
+
+  // This prints "9.00 buys 100 of 400".
+  for row in report(book, Terms { budget: 900, seed: 1 }) {
+    Console.print("{row.price} buys {row.bought} of {row.offered}")
+  }
 }
 ```
 
@@ -199,34 +241,43 @@ To trim, start the book with `Book(trims: true)` or `Book.with_range(range, trim
 takes forms for more than is held, and `settle` and `report` trim them against the whole holding.
 Each line has its `form` as it was written, and the number of shares `trimmed`.
 
-## The procedure
+## Limits
 
-Any trimming comes first, and the steps only see the shares that are left.
+### Mistakes in the files that aren't caught
 
-1. **Price.** It's the candidate at which steps 2 to 5 end up buying the most shares, and the lowest
-   if several tie. If none buys a share, nothing is bought. A form goes on to those steps if it's
-   entered at or below the price, and the budget could pay for its minimum.
-2. **Priority.** Holders who offer the whole of a small holding at or below the price go through
-   steps 3 to 5 first. Everyone else then goes through them with the money that's left.
-3. **Withdrawal.** A form whose proportional share is below its minimum is withdrawn.
-4. **Cut.** The money is shared among the other forms, in proportion to their shares.
-5. **Draw.** If money remains, the withdrawn forms are taken in the order of the draw, and each
-   sells its minimum if that still fits. Those that do then share the rest, in proportion to their
-   unsold shares.
+- Register rows that are pasted twice add up, so those holdings are doubled.
+- Ids are compared exactly. `Ann` and `ann` are different holders, and so are ids that differ in
+  punctuation, such as `O'Neil` and `O’Neil`, or in look-alike letters from different alphabets. A
+  holding of 120 that's listed as 60 under each gets priority twice. Linking them is the register's
+  job.
+- Ids that a spreadsheet has already changed may merge or split holders. Two accounts that were both
+  saved as `1.20816E+11` are one holder, while `00123` and `123` are two.
+- A file needn't end with a line break, so one that was cut short may go unnoticed. If it ends
+  inside its last number, a minimum of 400 can become 4.
+- With `--trim`, a corrected form doesn't replace the first. If Ann offers all her shares at 9.00,
+  and then again at 11.00, the second form is void and the first still stands. Remove the old form.
+- With `--trim`, a register that's wrong doesn't stop the run. If it lists 50 shares in place of
+  500, the form is trimmed to 50 and may get priority. Only the `trimmed` column shows it.
 
-The seed shuffles the holders who sent forms that aren't out of range or void, and a holder's forms
-go together, earlier id first as in trimming, so 9 is before 10. That is the order of the draw. A
-cut follows it too, carrying each fraction of a share to the next form, so a holder gains nothing
-from rounding by sending more forms.
+### Results that may surprise you
 
-The order is the same at every price. It decides which minimums fit, and so **the seed can move the
-price.** Choose the seed after the forms are in, since someone who knows it can work out the order.
+- The order of the draw decides which minimums fit, so the seed can move the price, and one seed may
+  spend much less than another. Choose it after the forms are in, since someone who knows it can
+  work out the order.
+- Adding or removing a holder's form can make a new draw, even if that form is above the price.
+- With no range the price has no ceiling, so a much higher ask wins if it buys even one more share.
+- The price can come from a form that sells nothing, if the others end up selling more at that
+  price.
 
-With no range the price has no ceiling, so a much higher ask wins if it buys even one more share.
-With or without one, the price can come from a form that sells nothing, if the others end up selling
-more at that price. NOTES.md has the choices that the spec left open.
+### What the marks for spreadsheets miss
 
-## Speed
+An id with other letters or signs isn't marked, though a spreadsheet may read `MAR12` as a date,
+`£5` as money and `true` as `TRUE`. A few harmless ids are marked, such as `12E`. Excel, LibreOffice
+and Numbers show the mark as part of the cell.
+
+### Size and speed
+
+The register's total of shares has to fit in 63 bits, and so does each amount of money in cents.
 
 A million forms usually take about 4 seconds and up to 800 MB. With no minimums, that's so however
 many different asks they have. A range adds nothing to that, however wide it is. Trimming adds up to
@@ -252,11 +303,12 @@ about 600,000 prices it was stopped after five minutes.
 
 ## What's proved, and what's tested
 
-These are proved for every book and terms for which `settle` and `report` return. The claims are in
-buyback.stet and src/proofs/, and the terms that they use are defined in src/rules/.
+`stet prove --thorough` checks the proofs, and `stet test --thorough --scripts` runs the tests.
 
-In a book that trims, the points from Price on are about the forms that aren't void, and the shares
-that those have left.
+### Proved
+
+These hold for every book and terms for which `settle` and `report` return. In a book that trims,
+the points from Price on are about the forms that aren't void, and the shares that those have left.
 
 - **Forms.** Each is answered once, in the book's order, and its shares sold, returned and trimmed
   add up to those written on it. A conditional offer sells at least its written minimum, or nothing.
@@ -311,7 +363,7 @@ These are proved of filling a book (src/book.stet and src/price_range.stet):
 - A refusal changes nothing.
 - A range is refused exactly when its highest price isn't its lowest plus zero or more whole steps.
 
-Only tested:
+### Only tested
 
 - **The shuffle.** The proofs take the order of the holders as the seed gives it. That each holder
   has the same chance, however many forms they send, and that a seed keeps its order from one
@@ -322,21 +374,37 @@ Only tested:
   pieces, as long as the price stays and each piece has the whole form's outcome. Otherwise the
   pieces are a different offer, since some can sell without the rest, and they may sell more or
   less. With trimming, a split can change which forms lose shares, and so what sells.
-- **Which ids look the same:** those that differ only in hidden characters, spacing or how an accent
-  is typed. That's tried with every Unicode character.
-- **Which of two ids is later,** for trimming, the draw and the cut. The proofs take that order as
-  given.
-- **The command,** including the CSV, against the library on random books, and on a million forms in
-  two orders. That a forms file is refused as the register is tried on random headings. Reading
-  `any` and the range's options, and printing the report, are tried on examples. So is `--trim`,
-  which is also compared with a corrected file of a million forms. Extra decimal places and repeated
-  options are tried wherever they can occur. The marks on ids are tried on thousands of ids, but not
-  in a real spreadsheet.
-- Which `Refusal` the book gives, and the totals from `bought` and `spent`.
+- **Ids that look the same.** The proofs take it as given which ids those are. That's tried with
+  every Unicode character.
+- **The order of ids.** The proofs take it as given which of two ids is later, for trimming, the
+  draw and the cut. That's tried on examples and on random numbers.
+- **The command.** What it prints is compared with the library on random books, and it's run on a
+  million forms in two orders. That a forms file is refused as the register is tried on random
+  headings. Reading `any` and the range's options, and printing the report, are tried on examples.
+  So is `--trim`, which is also compared with a corrected file of a million forms. Extra decimal
+  places and repeated options are tried wherever they can occur. The marks on ids are tried on
+  thousands of ids, but not in a real spreadsheet.
+- **Refusals and totals.** Examples check which `Refusal` the book gives, and what `bought` and
+  `spent` add up to.
 
 Whole settlements and reports are also compared with a slow model, which shares no code with the
 claims.
 
-Checked at run time: that ids have no stray spaces, prices and steps are above 0, and shares and
-budgets aren't negative. Overflow is too, so it isn't proved that `settle` and `report` always
-return. The tests try budgets, asks, ranges, holdings and minimums of every magnitude up to 63 bits.
+### Checked as the program runs
+
+The program checks that ids have no stray spaces, that prices and steps are above 0, and that shares
+and budgets aren't negative. It checks for overflow too, so it isn't proved that `settle` and
+`report` always return. The tests try budgets, asks, ranges, holdings and minimums of every
+magnitude up to 63 bits.
+
+## Finding your way in the code
+
+Start with buyback.stet, which has all that a caller can use. `settle` trims the book into a
+*tender* (src/tender.stet), finds the price and answers each form that was kept (src/settling.stet
+and src/buying.stet), and makes a line for each form as it was written (src/written.stet). The
+report comes from src/reporting.stet, and the command is in src/buyback/.
+
+A claim about one call is at the top of its function. The lemmas are in src/proofs/, and so are the
+claims that compare two settlements or reports. A module with many terms for its claims defines them
+in src/rules/, and the other terms are beside the code or the proofs that use them. The slow model
+is in src/model.tests.

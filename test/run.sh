@@ -1,5 +1,5 @@
 #!/bin/sh
-# Runs README.md's example through the built program, $PROGRAM.
+# Runs README.md's examples through the built program, $PROGRAM.
 set -eu
 example="$PWD/example"
 scratch="$(mktemp -d)"
@@ -18,3 +18,8 @@ diff err totals
 "$PROGRAM" "$example/register.csv" "$example/forms.csv" --budget 10600 --seed 1 --trim > out 2> totals
 sed '1s/$/,trimmed/; 2,$s/$/,0/' "$example/result.csv" | diff - out
 diff err totals
+
+# README.md's example of trimming.
+"$PROGRAM" "$example/trim/register.csv" "$example/trim/forms.csv" --budget 10000 --seed 1 --trim > out 2> err
+diff "$example/trim/result.csv" out
+echo "bought 500 shares at 10.50 for 5250.00, leaving 4750.00" | diff - err

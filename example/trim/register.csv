@@ -1,0 +1,2 @@
+holder,shares
+ann,500
