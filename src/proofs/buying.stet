@@ -35,7 +35,6 @@ proof fn rounds_join(first: [Answer], second: [Answer], room: Int) {
   claim (first + second).filter(is_second) == second
   claim has_two_rounds(first + second, room)
 
-  filter_join(first, second, is_first)
   filter_all(first, is_first)
   filter_join(first, second, is_second)
   filter_none(first, is_second)
@@ -168,8 +167,6 @@ proof fn filtered_awards_agree(a: [Answer], b: [Answer], keeps: fn(Answer) -> Bo
 
   if a.size > 0 {
     last = a.size - 1
-    count = a[..last].filter(keeps).size
-    prove count == b[..last].filter(keeps).size
     prove every i in 0..a.filter(keeps).size {
       award_of(a.filter(keeps)[i]) == award_of(b.filter(keeps)[i])
     }

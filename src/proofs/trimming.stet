@@ -17,6 +17,7 @@ proof fn fewer_are_ahead(first: Form, second: Form, forms: [Form]) {
   require forms.has(first), is_ahead(first, second)
   claim forms.count(other => is_ahead(other, first)) < forms.count(other => is_ahead(other, second))
 
+  // Whatever the first count includes, the second does too.
   prove every other in forms {
     if is_ahead(other, first) { is_ahead(other, second) }
   }
