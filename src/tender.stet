@@ -49,7 +49,7 @@ pub fn Tender.draw_order(self, seed: Int) -> List<Entry> {
   draw_order(entries_in_range(self), seed)
 }
 
-pub fn entries_in_range(tender: Tender) -> List<Entry> {
+fn entries_in_range(tender: Tender) -> List<Entry> {
   claim result
     == with_positions(tender.forms()).filter(entry => entry.form.is_in_range(tender.range))
   claim result.map(entry => entry.form) == entered_forms(tender)
