@@ -11,7 +11,7 @@ import ./src/book as books { shares_offered }
 import ./src/buying { Answer, fits_outcome, keeps_to_form, shares_bought }
 import ./src/price_range { is_announced }
 import ./src/reporting { chosen_row_is_settled, report_on, reports_agree }
-import ./src/settling { has_one_settlement, settle_tender }
+import ./src/settling { Purchase, has_one_settlement, settle_tender }
 import ./src/tender { Tender, tenders_agree_in_range }
 import ./src/trimming { as_kept, is_trimmed_alike, kept_forms, shares_kept, viable_shares }
 import ./src/written {
@@ -126,11 +126,11 @@ pub fn settle(book: Book, terms: Terms) -> Settlement {
   claim shares_sold(result.lines) == shares_bought(kept.answers)
   claim result.lines.sum(line => line.paid.units) == kept.answers.sum(answer => answer.paid.units)
 
-  purchase = settle_tender(Tender.of(book), terms)
-  lines = lines_as_written(book, purchase.answers)
-  proof each_line_has_an_answer(book, lines, purchase.answers)
-  proof promises_carry_over(book, lines, purchase.answers, purchase.price)
-  Settlement { price: purchase.price, lines }
+  Purchase { price, answers } = settle_tender(Tender.of(book), terms)
+  lines = lines_as_written(book, answers)
+  proof each_line_has_an_answer(book, lines, kept.answers)
+  proof promises_carry_over(book, lines, kept.answers, price)
+  Settlement { price, lines }
 }
 
 // Returns a row for each price at which a form is entered, lowest first.

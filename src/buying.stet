@@ -77,7 +77,7 @@ pub fn buy_at(price: Price, entries: [Entry], budget: Budget, priority: Priority
 }
 
 fn buy_small_first(
-  entries: [Entry],
+  take entries: List<Entry>,
   room: Shares,
   price: Price,
   priority: Priority,
@@ -86,11 +86,11 @@ fn buy_small_first(
     entry.form.minimum <= entry.form.shares and accepts(entry.form, price)
   }
 
-  claim are_answers_to(result, entries) and serves_priority_first(result)
+  claim are_answers_to(result, old entries) and serves_priority_first(result)
   claim has_two_rounds(result, room) and spares_priority(result, room)
-  claim keeps_order(result, entries, priority, price)
+  claim keeps_order(result, old entries, priority, price)
   claim result.sum(answer => answer.paid.units) <= room * price.units
-  claim shares_bought(result) == both_rounds_buy(entries, room, priority, price)
+  claim shares_bought(result) == both_rounds_buy(old entries, room, priority, price)
   claim every answer in result { has_no_more_to_sell(answer, room - shares_bought(result)) }
   claim every answer in result {
     is_honored(answer, price) and answer.has_priority == priority.covers(answer.form.holder, price)
@@ -99,13 +99,19 @@ fn buy_small_first(
   claim every answer in result { takes_part(answer) and fits_outcome(answer) }
 
   favored = entries.filter(entry => priority.covers(entry.form.holder, price))
-  others = entries.filter(entry => not priority.covers(entry.form.holder, price))
+  var others = entries  // They're usually most of the forms, so they aren't copied.
+  others.retain(entry => not priority.covers(entry.form.holder, price))
   first = buy_from(favored, room, price, has_priority: true)
   rest = buy_from(others, room - first.sum(answer => answer.sold), price, has_priority: false)
-  proof both_parts_answer(entries, entry => priority.covers(entry.form.holder, price), first, rest)
+  proof both_parts_answer(
+    old entries,
+    entry => priority.covers(entry.form.holder, price),
+    first,
+    rest,
+  )
   proof rounds_join(first, rest, room)
   proof first_round_is_served(first, rest, room)
-  proof rounds_keep_order(first, rest, entries, priority, price)
+  proof rounds_keep_order(first, rest, old entries, priority, price)
   first + rest
 }
 

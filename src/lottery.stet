@@ -72,26 +72,26 @@ pub fn with_positions(forms: [Form]) -> List<Entry> {
   List.filled_by(forms.size, position => Entry { position, form: forms[position] })
 }
 
-fn shuffled_holders(entries: [Entry], seed: Int) -> List<Text> {
+fn shuffled_holders(entries: [Entry], seed: Int) -> List<Str> {
   claim every entry in entries { result.has(entry.form.holder) }
 
-  var holders: List<Text> = sorted_holders(entries), rng = random.new(seed)
+  var holders = sorted_holders(entries), rng = random.new(seed)
   holders.dedup()
   rng.shuffle(edit holders)
   holders
 }
 
-// This sorts in place, since `sorted` would copy every id a second time.
-fn sorted_holders(entries: [Entry]) -> List<Id> {
-  claim is_permutation(result, entries.map(entry => entry.form.holder))
+// The ids are borrowed and sorted in place, so that none is copied.
+fn sorted_holders(entries: [Entry]) -> List<Str> {
+  claim is_permutation(result, entries.map(entry => entry.form.holder[..]))
   claim result.sorted((a, b) => a < b)
 
-  var holders = entries.map(entry => entry.form.holder)
+  var holders = entries.map(entry => entry.form.holder[..])
   holders.sort()
   holders
 }
 
-fn places_of(holders: [Text]) -> Map<Text, Int> {
+fn places_of(holders: [Str]) -> Map<Text, Int> {
   claim every holder in holders { result.has(holder) }
   claim every holder, place in result { holders.get(place) == holder }
 

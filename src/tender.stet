@@ -55,8 +55,15 @@ fn entries_in_range(tender: Tender) -> List<Entry> {
   claim result.map(entry => entry.form) == entered_forms(tender)
   claim every entry in result { tender.forms().get(entry.position) == entry.form }
 
-  var entries = with_positions(tender.forms())
-  proof filtering_entries_filters_forms(entries, tender.forms(), tender.range)
-  entries.retain(entry => entry.form.is_in_range(tender.range))
+  proof filtering_entries_filters_forms(
+    with_positions(tender.forms()),
+    tender.forms(),
+    tender.range,
+  )
+  var entries = List<Entry>()
+  for position, form in tender.forms() {
+    if form.is_in_range(tender.range) { entries.push(Entry { position, form }) }
+  }
+
   entries
 }

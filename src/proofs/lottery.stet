@@ -15,12 +15,14 @@ proof fn shuffle_ignores_listing(a: [Entry], b: [Entry], seed: Int) {
   require is_permutation(a.map(entry => entry.form), b.map(entry => entry.form))
   claim shuffled_holders(a, seed) == shuffled_holders(b, seed)
 
-  permutation_map(a.map(entry => entry.form), b.map(entry => entry.form), form => form.holder)
-  prove a.map(entry => entry.form).map(form => form.holder) == a.map(entry => entry.form.holder)
-  prove b.map(entry => entry.form).map(form => form.holder) == b.map(entry => entry.form.holder)
+  permutation_map(a.map(entry => entry.form), b.map(entry => entry.form), form => form.holder[..])
+  prove a.map(entry => entry.form).map(form => form.holder[..])
+    == a.map(entry => entry.form.holder[..])
+  prove b.map(entry => entry.form).map(form => form.holder[..])
+    == b.map(entry => entry.form.holder[..])
   has_one_sorting(
-    a.map(entry => entry.form.holder),
-    b.map(entry => entry.form.holder),
+    a.map(entry => entry.form.holder[..]),
+    b.map(entry => entry.form.holder[..]),
     sorted_holders(a),
     sorted_holders(b),
   )
@@ -32,7 +34,7 @@ proof fn has_one_order(a: [Form], b: [Form], places: Map<Text, Int>) {
   claim a == b
 }
 
-proof fn has_one_sorting(a: [Id], b: [Id], sorted_a: [Id], sorted_b: [Id]) {
+proof fn has_one_sorting(a: [Str], b: [Str], sorted_a: [Str], sorted_b: [Str]) {
   require is_permutation(a, b), is_permutation(sorted_a, a), is_permutation(sorted_b, b)
   require sorted_a.sorted((x, y) => x < y), sorted_b.sorted((x, y) => x < y)
   claim identical(sorted_a, sorted_b)
