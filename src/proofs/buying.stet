@@ -35,7 +35,6 @@ proof fn rounds_join(first: [Answer], second: [Answer], room: Int) {
   claim (first + second).filter(is_second) == second
   claim has_two_rounds(first + second, room)
 
-  filter_all(first, is_first)
   filter_join(first, second, is_second)
   filter_none(first, is_second)
 }
