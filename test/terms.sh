@@ -41,9 +41,9 @@ END
 
 cat > src/main.tests <<'END'
 import registrar/buyback {
-  Line, describes, explains_exclusion, has_no_more_to_sell, has_two_rounds, is_fair_round, is_first,
-  is_no_worse, is_second, report, restates, rounds_holder_once, rounds_holders_once,
-  serves_priority_first, spares_priority,
+  Candidate, Line, Outcome, describes, explains_exclusion, has_no_more_to_sell, has_two_rounds,
+  is_fair_round, is_first, is_no_worse, is_second, report, restates, rounds_holder_once,
+  rounds_holders_once, serves_priority_first, spares_priority,
 }
 
 fn three_lines() -> List<Line> { settle(three_holders(), usual_terms).lines }
@@ -89,6 +89,62 @@ test "a settlement is compared with another price, and with the report" {
   [at_ten, at_eleven] = report(three_holders(), usual_terms) else panic("there are two prices")
   expect at_ten.price == 10 and at_eleven.price == 11
   claim describes(at_ten, settlement.lines) and not describes(at_eleven, settlement.lines)
+}
+
+test "a line's outcome and priority decide its round, and whether it stands" (line: Line) {
+  is_cut = [Outcome.accepted, Outcome.minimum_met].has(line.outcome)
+  fell_short = [Outcome.drawn, Outcome.withdrawn].has(line.outcome)
+  claim stands(line) == is_cut and takes_part(line) == (is_cut or fell_short)
+  claim is_first(line) == line.has_priority
+  claim is_second(line) == (takes_part(line) and not line.has_priority)
+}
+
+test "if nothing could be bought, each form is unaffordable, and any sale would be better" {
+  settlement = settle(three_holders(), Terms { budget: 9, seed: 1 })
+  claim explains_exclusion(settlement.lines[2], 9, none)
+  claim not explains_exclusion(three_lines()[2], 9, none)
+  claim is_no_worse(settlement, 10, 0) and not is_no_worse(settlement, 10, 1)
+}
+
+test "a withdrawn form has no more to sell until there's room for its minimum" {
+  bob = three_lines()[1]
+  form = Form { ..bob.form, minimum: 150 }
+  line = Line { ..bob, form, outcome: :withdrawn, sold: 0, returned: 500, paid: 0 }
+  claim has_no_more_to_sell(line, 149) and not has_no_more_to_sell(line, 150)
+  claim is_fair_round([line], 140) and not is_fair_round([line], 150)
+}
+
+// Ann holds 60, so her first form is void and her second loses 20. Bob's loses 500.
+fn trimmed_book() -> Book {
+  var book = Book(trims: true)
+  book.add_holding("ann", 60)
+  book.add_holding("bob", 500)
+  book.add_form(Form { id: "0", holder: "ann", shares: 10, ask: 11 })
+  book.add_form(Form { id: "1", holder: "ann", shares: 80, ask: 10 })
+  book.add_form(Form { id: "2", holder: "bob", shares: 1000, ask: 10 })
+  book
+}
+
+test "trimmed lines restate those of the forms that were kept" {
+  lines = settle(trimmed_book(), usual_terms).lines
+  [ann, bob, _] = three_lines() else panic("there are three forms")
+  claim restates(lines, [ann, bob]) and restates(lines, lines[1..])
+  claim not restates(lines, [bob, ann]) and not restates(lines, lines)
+}
+
+test "the other terms go by a form's shares as they were written" {
+  [_, ann, bob] = settle(trimmed_book(), usual_terms).lines else panic("there are three forms")
+  expect (ann.sold, ann.trimmed, bob.sold, bob.trimmed) == (60, 20, 140, 500)
+  claim is_fair_round([ann], 60) and not is_fair_round([ann], 61)
+  claim rounds_holder_once([ann], "ann", 60) and not rounds_holder_once([ann], "ann", 61)
+  claim not has_two_rounds([ann, bob], 200) and not rounds_holders_once([ann, bob], 200)
+
+  cut = [Line { ..ann, sold: 50, returned: 10 }]
+  claim spares_priority(cut, 79) and not spares_priority(cut, 80)
+
+  row = report(trimmed_book(), usual_terms)[0]
+  expect row.factor == 28
+  claim describes(Candidate { ..row, factor: 14 }, [ann, bob]) and not describes(row, [ann, bob])
 }
 END
 
