@@ -2,7 +2,7 @@
 part proofs/written
 
 import ../buyback {
-  Line, answer_of, gist, is_same_answer, is_trimmed, keeps_promises, restates, shares_sold,
+  Line, gist, gist_of, gives_answers, is_same_answer, is_trimmed, keeps_promises, shares_sold,
   shares_sold_by, shares_trimmed,
 }
 import ./book as books { Book, Form, Price, Shares, shares_offered }
@@ -21,7 +21,7 @@ pub fn lines_as_written(book: Book, take answers: List<Answer>) -> List<Line> {
     line.position == i and line.form == book.forms[i] and is_trimmed(line, book)
   }
 
-  claim restates(result, old answers)
+  claim gives_answers(result, old answers)
 
   // The answers are taken from the end of the list, so that their forms needn't be copied.
   answers.reverse()
@@ -35,7 +35,7 @@ pub fn lines_as_written(book: Book, take answers: List<Answer>) -> List<Line> {
       line.position == i and line.form == book.forms[i] and is_trimmed(line, book)
     }
 
-    invariant restates(lines, (old answers)[..(old answers).size - answers.size])
+    invariant gives_answers(lines, (old answers)[..(old answers).size - answers.size])
 
     proof next_form_is_found(book, position)
     if answers.last()?.form.id == form.id and answers.pop() is some(answer) {

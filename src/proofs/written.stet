@@ -22,7 +22,7 @@ proof fn next_form_is_found(book: Book, position: Int) {
 pub proof fn promises_carry_over(book: Book, lines: [Line], answers: [Answer], price: Price?) {
   require lines.map(line => line.form) == book.forms
   require answers.map(answer => answer.form) == kept_forms(book.forms, book)
-  require restates(lines, answers), every line in lines { is_trimmed(line, book) }
+  require gives_answers(lines, answers), every line in lines { is_trimmed(line, book) }
   require every answer in answers { is_honored(answer, price) }
 
   claim every line in lines { keeps_promises(line, price) }
@@ -39,9 +39,9 @@ pub proof fn promises_carry_over(book: Book, lines: [Line], answers: [Answer], p
 
   each_line_has_an_answer(book, lines, answers)
   kept = lines.filter(line => line.outcome is not :void)
-  prove shares_bought(kept.map(answer_of)) == shares_sold(lines)
+  prove shares_bought(kept.map(gist_of)) == shares_sold(lines)
   prove shares_bought(answers.map(gist)) == shares_bought(answers)
-  prove kept.map(answer_of).sum(answer => answer.paid.units) == lines.sum(line => line.paid.units)
+  prove kept.map(gist_of).sum(answer => answer.paid.units) == lines.sum(line => line.paid.units)
   prove answers.map(gist).sum(answer => answer.paid.units)
     == answers.sum(answer => answer.paid.units)
   prove every holder: Text {
@@ -52,11 +52,11 @@ pub proof fn promises_carry_over(book: Book, lines: [Line], answers: [Answer], p
 pub proof fn each_line_has_an_answer(book: Book, lines: [Line], answers: [Answer]) {
   require every line in lines { book.forms.has(line.form) }
   require answers.map(answer => answer.form) == kept_forms(book.forms, book),
-    restates(lines, answers)
+    gives_answers(lines, answers)
   claim every line in lines {
     if line.outcome is not :void {
       any other in answers {
-        other.form == as_kept(line.form, book) and gist(other) == answer_of(line)
+        other.form == as_kept(line.form, book) and gist(other) == gist_of(line)
       }
     }
   }
@@ -73,8 +73,8 @@ pub proof fn answers_carry_over(
 ) {
   require every line in xs { a.forms.has(line.form) and is_trimmed(line, a) }
   require every line in ys { b.forms.has(line.form) and is_trimmed(line, b) }
-  require x.map(answer => answer.form) == kept_forms(a.forms, a), restates(xs, x)
-  require y.map(answer => answer.form) == kept_forms(b.forms, b), restates(ys, y)
+  require x.map(answer => answer.form) == kept_forms(a.forms, a), gives_answers(xs, x)
+  require y.map(answer => answer.form) == kept_forms(b.forms, b), gives_answers(ys, y)
   require every answer in x {
     every other in y {
       if answer.form == other.form { differ_only_in_position(answer, other) }

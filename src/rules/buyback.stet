@@ -4,10 +4,10 @@ part of buyback
 // What each holder is promised about their own form.
 pub spec fn keeps_promises(line: Line, price: Price?) -> Bool {
   line.sold + line.returned + line.trimmed == line.form.shares
-    and keeps_to_form(answer_of(line), price)
+    and keeps_to_form(gist_of(line), price)
 }
 
-pub spec fn explains_sale(line: Line) -> Bool { fits_outcome(answer_of(line)) }
+pub spec fn explains_sale(line: Line) -> Bool { fits_outcome(gist_of(line)) }
 
 pub spec fn shares_sold(lines: [Line]) -> Int { lines.sum(line => line.sold) }
 
@@ -33,8 +33,8 @@ pub spec fn shares_sold_by(lines: [Line], holder: Str) -> Int {
 }
 
 // Whether the lines that aren't void give these answers, in the same order.
-internal spec fn restates(lines: [Line], answers: [Answer]) -> Bool {
-  lines.filter(line => line.outcome is not :void).map(answer_of) == answers.map(gist)
+internal spec fn gives_answers(lines: [Line], answers: [Answer]) -> Bool {
+  lines.filter(line => line.outcome is not :void).map(gist_of) == answers.map(gist)
 }
 
 // An answer without its position or its form's shares, which are what trimming can change.
@@ -43,7 +43,7 @@ internal spec fn gist(answer: Answer) -> Answer {
 }
 
 // The gist of the answer that a line gives.
-internal spec fn answer_of(line: Line) -> Answer {
+internal spec fn gist_of(line: Line) -> Answer {
   Answer {
     position: 0,
     form: Form { ..line.form, shares: 0 },
