@@ -2,6 +2,7 @@
 pub module
 
 part src/rules/buyback
+part src/rules/lines
 part src/proofs/order
 part src/proofs/out_of_range
 part src/proofs/void

@@ -4,10 +4,10 @@ part of buyback
 // What each holder is promised about their own form.
 pub spec fn keeps_promises(line: Line, price: Price?) -> Bool {
   line.sold + line.returned + line.trimmed == line.form.shares
-    and keeps_to_form(gist_of(line), price)
+    and keeps_to_form(answer_of(line), price)
 }
 
-pub spec fn explains_sale(line: Line) -> Bool { fits_outcome(gist_of(line)) }
+pub spec fn explains_sale(line: Line) -> Bool { fits_outcome(answer_of(line)) }
 
 pub spec fn shares_sold(lines: [Line]) -> Int { lines.sum(line => line.sold) }
 
@@ -42,11 +42,13 @@ internal spec fn gist(answer: Answer) -> Answer {
   Answer { ..answer, position: 0, form: Form { ..answer.form, shares: 0 } }
 }
 
-// The gist of the answer that a line gives.
-internal spec fn gist_of(line: Line) -> Answer {
+internal spec fn gist_of(line: Line) -> Answer { gist(answer_of(line)) }
+
+// The answer that a line gives, but with its position and its form as they were before trimming.
+spec fn answer_of(line: Line) -> Answer {
   Answer {
-    position: 0,
-    form: Form { ..line.form, shares: 0 },
+    position: line.position,
+    form: line.form,
     outcome: line.outcome,
     has_priority: line.has_priority,
     pro_rata: line.pro_rata,

@@ -126,7 +126,7 @@ pub spec fn stands(answer: Answer) -> Bool { answer.outcome is :accepted | :mini
 
 // Whether a holder's standing forms in one round together sold their exact proportion, to within
 // one share. Rounding each form by itself would let many forms gain nearly a share each.
-spec fn rounds_holder_once(answers: [Answer], holder: Str, room: Int) -> Bool {
+pub spec fn rounds_holder_once(answers: [Answer], holder: Str, room: Int) -> Bool {
   opaque
 
   is_within_one(

@@ -2,7 +2,7 @@
 part of reporting
 
 // Whether the row has the totals of these answers.
-spec fn describes(row: Candidate, answers: [Answer]) -> Bool {
+pub spec fn describes(row: Candidate, answers: [Answer]) -> Bool {
   opaque
 
   cut = answers.filter(is_second)

@@ -69,7 +69,7 @@ spec fn has_best_price(
 }
 
 // Whether the purchase buys more than `shares`, or as many for no more than `other` each.
-spec fn is_no_worse(purchase: Purchase, other: Price, shares: Int) -> Bool {
+pub spec fn is_no_worse(purchase: Purchase, other: Price, shares: Int) -> Bool {
   price = purchase.price else return shares == 0
   bought = shares_bought(purchase.answers)
   bought > shares or (bought == shares and price <= other)
