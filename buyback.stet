@@ -124,6 +124,7 @@ pub fn settle(book: Book, terms: Terms) -> Settlement {
   // others had been sent. So all that `settle_tender` claims is true of them.
   spec kept = settle_tender(Tender.of(book), terms)
   claim result.price == kept.price and gives_answers(result.lines, kept.answers)
+  claim if not book.trims { answers_of(result.lines) == kept.answers }
   claim shares_sold(result.lines) == shares_bought(kept.answers)
   claim result.lines.sum(line => line.paid.units) == kept.answers.sum(answer => answer.paid.units)
 

@@ -53,4 +53,20 @@ pub spec fn restates(lines: [Line], counted: [Line]) -> Bool {
   gives_answers(lines, answers_of(counted))
 }
 
-spec fn answers_of(lines: [Line]) -> [Answer] { lines.map(answer_of) }
+// A caller can't name an `Answer`, so these claims carry what the steps' terms say of each round
+// back to the lines. The proofs in test/terms.sh need them.
+spec fn answers_of(lines: [Line]) -> [Answer] {
+  spec first = lines.filter(is_first)
+  spec second = lines.filter(is_second)
+
+  claim result.filter(buying.is_first) == first.map(answer_of)
+  claim result.filter(buying.is_second) == second.map(answer_of)
+  claim shares_bought(first.map(answer_of)) == shares_sold(first)
+  claim second.map(answer_of).sum(answer => if buying.stands(answer) { answer.sold } else { 0 })
+    == second.sum(line => if stands(line) { line.sold } else { 0 })
+  claim second.map(answer_of)
+      .sum(answer => if buying.stands(answer) { answer.form.shares } else { 0 })
+    == second.sum(line => if stands(line) { line.form.shares } else { 0 })
+
+  lines.map(answer_of)
+}
