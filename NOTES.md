@@ -18,6 +18,8 @@
    trimmed from its holder's other forms that are out of range.
 10. Leaving aside forms that can't keep their minimums, a holder loses to trimming only what they
     offered beyond their holding. If nobody offers too much, trimming only adds its column.
+11. A name that a caller can import stays public, with the same arguments and the same meaning. That
+    includes the terms and lemmas that only claims can use.
 
 ## Other rules that a user would notice
 - A form that the budget can't pay for still helps to complete a small holding, since the whole
@@ -32,3 +34,5 @@
   since a stray space would turn one holding into two.
 - Of two ids that look the same, the second is refused, and not merged with the first. Either is
   fine by itself, as long as it's always written the same way.
+- The terms that weigh a line's shares, such as `is_fair_round`, go by its form as it was written,
+  and not by what trimming left of it.

@@ -241,6 +241,20 @@ To trim, start the book with `Book(trims: true)` or `Book.with_range(range, trim
 takes forms for more than is held, and `settle` and `report` trim them against the whole holding.
 Each line has its `form` as it was written, and the number of shares `trimmed`.
 
+You can state your own claims in the library's terms, which src/rules/buyback.stet and
+src/rules/lines.stet list. A test can use them too, if it says `claim` in place of `expect`.
+
+```stet
+import registrar/buyback { Book, Settlement, Terms, settle, stands, takes_part }
+
+pub fn settle_with_claims(book: Book, terms: Terms) -> Settlement {
+  claim every line in result.lines { if not takes_part(line) { line.sold == 0 } }
+  claim every line in result.lines { if stands(line) { line.sold >= line.pro_rata } }
+
+  settle(book, terms)
+}
+```
+
 ## Limits
 
 ### Mistakes in the files that aren't caught
@@ -386,6 +400,9 @@ These are proved of filling a book (src/book.stet and src/price_range.stet):
   thousands of ids, but not in a real spreadsheet.
 - **Refusals and totals.** Examples check which `Refusal` the book gives, and what `bought` and
   `spent` add up to.
+- **What a caller can import.** Another project uses every public name (test/names.sh). It also
+  tries the terms in src/rules/lines.stet on examples, and proves some claims of its own with them
+  (test/terms.sh).
 
 Whole settlements and reports are also compared with a slow model, which shares no code with the
 claims.
@@ -399,10 +416,11 @@ magnitude up to 63 bits.
 
 ## Finding your way in the code
 
-Start with buyback.stet, which has all that a caller can use. `settle` trims the book into a
-*tender* (src/tender.stet), finds the price and answers each form that was kept (src/settling.stet
-and src/buying.stet), and makes a line for each form as it was written (src/written.stet). The
-report comes from src/reporting.stet, and the command is in src/buyback/.
+Start with buyback.stet. A caller can use whatever is `pub` there or in the parts that it lists.
+`settle` trims the book into a *tender* (src/tender.stet), finds the price and answers each form
+that was kept (src/settling.stet and src/buying.stet), and makes a line for each form as it was
+written (src/written.stet). The report comes from src/reporting.stet, and the command is in
+src/buyback/.
 
 A claim about one call is at the top of its function. The lemmas are in src/proofs/, and so are the
 claims that compare two settlements or reports. A module with many terms for its claims defines them
