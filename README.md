@@ -400,9 +400,9 @@ These are proved of filling a book (src/book.stet and src/price_range.stet):
   thousands of ids, but not in a real spreadsheet.
 - **Refusals and totals.** Examples check which `Refusal` the book gives, and what `bought` and
   `spent` add up to.
-- **What a caller can import.** Another project uses every public name (test/names.sh). It also
-  tries the terms in src/rules/lines.stet on examples, and proves some claims of its own with them
-  (test/terms.sh).
+- **What a caller can import.** Another project uses every public name (test/names.sh), and tries
+  the terms of src/rules/lines.stet on examples (test/terms.sh). src/proofs/caller.stet proves a few
+  claims with them, and slow/caller.sh, which is run by hand, does that from another project.
 
 Whole settlements and reports are also compared with a slow model, which shares no code with the
 claims.

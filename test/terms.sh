@@ -1,5 +1,6 @@
 #!/bin/sh
 # Uses the library's terms in the claims and tests of a new project, as a registrar would.
+# Proving the claims would be slow here, so src/proofs/caller.stet does that.
 set -eu
 library="$PWD"
 scratch="$(mktemp -d)"
@@ -148,47 +149,6 @@ test "the other terms go by a form's shares as they were written" {
 }
 END
 
-# The library defines the terms on its own type for an answer, which a caller can't name. These
-# proofs have to get through without it.
-cat > src/reasoning.stet <<'END'
-import registrar/buyback {
-  Book, Candidate, Line, Settlement, Terms, describes, has_two_rounds, is_factor, is_fair_round,
-  is_first, is_second, rounds_holder_once, rounds_holders_once, serves_priority_first, settle,
-  shares_sold, spares_priority, stands,
-}
-
-pub fn settle_with_priority(book: Book, terms: Terms) -> Settlement {
-  claim if not book.trims { serves_priority_first(result.lines) }
-  claim if not book.trims and result.price is some(price) {
-    spares_priority(result.lines, terms.budget.units / price.units)
-  }
-
-  settle(book, terms)
-}
-
-pub proof fn takes_the_rounds_apart(lines: [Line], holder: Text, room: Int) {
-  spec first = lines.filter(is_first)
-  spec second = lines.filter(is_second)
-
-  require has_two_rounds(lines, room), rounds_holders_once(lines, room)
-  claim is_fair_round(first, room) and is_fair_round(second, room - shares_sold(first))
-  claim rounds_holder_once(first, holder, room)
-  claim rounds_holder_once(second, holder, room - shares_sold(first))
-}
-
-pub proof fn takes_a_row_apart(row: Candidate, lines: [Line]) {
-  spec second = lines.filter(is_second)
-
-  require describes(row, lines)
-  claim row.bought == shares_sold(lines)
-  claim is_factor(
-    row.factor,
-    second.sum(line => if stands(line) { line.sold } else { 0 }),
-    second.sum(line => if stands(line) { line.form.shares } else { 0 }),
-  )
-}
-END
-
 stet build --dev -o ../settle
 ../settle > ../out
 diff - ../out <<'END'
@@ -198,4 +158,3 @@ cy sells 0 for 0.00
 END
 
 stet test src
-stet prove

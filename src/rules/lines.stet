@@ -54,7 +54,7 @@ pub spec fn restates(lines: [Line], counted: [Line]) -> Bool {
 }
 
 // A caller can't name an `Answer`, so these claims carry what the steps' terms say of each round
-// back to the lines. The proofs in test/terms.sh need them.
+// back to the lines. The proofs in src/proofs/caller.stet need them.
 spec fn answers_of(lines: [Line]) -> [Answer] {
   spec first = lines.filter(is_first)
   spec second = lines.filter(is_second)
