@@ -27,6 +27,36 @@ pub fn settle_with_priority(book: Book, terms: Terms) -> Settlement {
   settle(book, terms)
 }
 
+pub fn settle_with_small_in_full(book: Book, terms: Terms) -> Settlement {
+  claim if not book.trims and has_room_for_priority(result, terms) {
+    every line in result.lines {
+      if is_first(line) { line.sold == line.form.shares }
+    }
+  }
+
+  settlement = settle(book, terms)
+
+  // Forms with priority are spared, so they have nothing returned, and here nothing is trimmed.
+  proof if not book.trims
+      and has_room_for_priority(settlement, terms)
+      and settlement.price is some(price) {
+    prove spares_priority(settlement.lines, terms.budget.units / price.units)
+    prove every line in settlement.lines {
+      if line.has_priority { line.returned == 0 }
+    }
+
+    prove every line in settlement.lines { line.trimmed == 0 }
+  }
+
+  settlement
+}
+
+spec fn has_room_for_priority(settlement: Settlement, terms: Terms) -> Bool {
+  price = settlement.price else return false
+  settlement.lines.filter(is_first).sum(line => line.form.shares)
+    <= terms.budget.units / price.units
+}
+
 pub proof fn takes_the_rounds_apart(lines: [Line], holder: Text, room: Int) {
   spec first = lines.filter(is_first)
   spec second = lines.filter(is_second)

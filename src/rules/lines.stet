@@ -62,6 +62,8 @@ spec fn answers_of(lines: [Line]) -> [Answer] {
   claim result.filter(buying.is_first) == first.map(answer_of)
   claim result.filter(buying.is_second) == second.map(answer_of)
   claim shares_bought(first.map(answer_of)) == shares_sold(first)
+  claim first.map(answer_of).sum(answer => answer.form.shares)
+    == first.sum(line => line.form.shares)
   claim second.map(answer_of).sum(answer => if buying.stands(answer) { answer.sold } else { 0 })
     == second.sum(line => if stands(line) { line.sold } else { 0 })
   claim second.map(answer_of)
